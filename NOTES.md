@@ -1,0 +1,48 @@
+# Notes
+
+## Open questions
+- **May a wrong entry be struck out after its piece has been split or joined?** The brief says that
+  such a piece accepts no further work. We take that strictly, so its hours are fixed, mistakes and
+  all. The forms for splitting and approving a join say so.
+- **Should two bones from one block divide the block's hours between them?** The brief counts each
+  entry in a bone's ancestry once, so both bones count those hours in full, and the bones' totals
+  add up to more than the lab worked. Each bone shows how much of its total is shared.
+- **May a curator work at the bench?** We allow it, since a small lab has nobody to spare. A curator
+  can then approve a join that they proposed. The record names who did each.
+
+## Rules that always hold
+A *piece* is anything that can be worked on. A block is the first piece of its line. A piece is
+*open* until it's split, joined or finished.
+
+### Who may do what
+Nobody joins by themselves, and a visitor sees nothing. Each role may also do what those above it do.
+
+| Role | May |
+|-|-|
+| Researcher | See every piece, hour and join. Register blocks, and correct the field records of their own. Add notes to open pieces. |
+| Preparator | For the pieces on their own bench: log hours, strike out their own entries, rename, split, hand in, and propose joins. Withdraw their own proposals. |
+| Curator | Assign pieces, approve or decline joins, and finish or reopen pieces. Rename any open piece, strike out any entry on one, and correct any field record. Invite people, give roles and disable accounts. |
+
+- Only a curator and the person who registered a block can see exactly where it was found.
+- Only a curator can see email addresses.
+
+### Pieces
+- A piece that has been split or joined never changes again, and accepts no further work, even from
+  a screen that's out of date.
+- No piece is ever deleted, and what it came from never changes.
+- No fragment gets lost. Every piece leads back to numbered blocks, and a piece that's split or
+  joined leads on to the pieces that it became.
+- No two pieces have the same label.
+- Only a curator assigns a piece, finishes it or reopens it.
+- Only the person who has a piece on their bench splits it.
+- Pieces are joined only when a curator approves a proposal to join just those pieces.
+- A proposal is never reworded or deleted, and is decided only once.
+- A piece's history is only ever added to.
+
+### Hours
+- Hours are logged only on an open piece, by the person who has it, in their own name.
+- An entry is never deleted or rewritten. A wrong one is struck out, and stays on show.
+- Nobody logs more than 24 hours for one day.
+- A piece's labor total counts each entry in its ancestry once, even where pieces split and rejoin.
+  It counts no other entry, and none that's struck out.
+- A block is complete only when nothing that came from it is still open.
