@@ -1,0 +1,27 @@
+// What people may type. A form shows the message that follows each `where`.
+import time
+
+pub type Name = Text
+  where not it.is_blank() and it.char_count() <= 100, "Enter a name of up to 100 characters."
+
+pub type Line = Text where it.char_count() <= 200, "Keep this to 200 characters."
+pub type Note = Text where it.char_count() <= 2_000, "Keep this to 2,000 characters."
+
+// It has no spaces or slashes, so it can't be mistaken for the label of a join or a fragment.
+pub type FieldNumber = Text
+  where is_field_number(it.trim()), "Use up to 20 letters, digits, hyphens or dots, as in WH-114."
+
+fn is_field_number(text: Str) -> Bool {
+  1 <= text.size <= 20 and text.bytes.all(c => c is 'a'..='z' | 'A'..='Z' | '0'..='9' | '-' | '.')
+}
+
+// What a researcher knows about a block when it arrives.
+pub data FieldRecord {
+  number: FieldNumber,
+  contents: Name,
+  locality: Name,
+  formation: Line = "",
+  taxon: Line = "",
+  collected_on: time.Date? = none,
+  notes: Note = "",
+}

@@ -1,0 +1,18 @@
+// The rows that the server saves.
+import server/store
+import ../share/inputs { FieldRecord, Name }
+
+// Pieces are numbered from 1, in the order that they came to be.
+pub type PieceId = Int
+
+// A block, a fragment or a join. `label` is what's written on its tag, and `name` says what it is.
+pub data Piece { label: Text, name: Name }
+
+pub data PieceIndexes { label: store.Index<Text> }
+
+pub PieceIndexes is store.Indexes<PieceId, Piece> {
+  fn add_keys(edit self, _id: PieceId, piece: Piece) { @label.add_unique(piece.label) }
+}
+
+// Where a block came from. The block itself is the piece that has the same id.
+pub data Block { record: FieldRecord, brought_by: Text }
