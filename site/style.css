@@ -8,7 +8,10 @@
 .me { display: flex; align-items: center; gap: 0.5rem; color: inherit; text-decoration: none }
 .field-pairs { display: grid; grid-template-columns: repeat(auto-fit, minmax(11rem, 1fr)); gap: 1rem }
 
-.sign-in { width: 100%; max-width: 24rem; margin-inline: auto }
+.account { align-items: start }
+
+.emblem { width: 2.5rem; height: 2.5rem; color: var(--primary-text) }
+.sign-in { width: 100%; max-width: 24rem; margin: 8vh auto 0 }
 .signed-out { visibility: hidden }
 .sign-in-again { width: 26rem; border: 0; background: none; box-shadow: none }
 .sign-in-again[open] { display: grid; gap: 1rem }

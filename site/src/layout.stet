@@ -26,7 +26,7 @@ pub view Lobby(children: view()) in Layout { <main class="flow narrow">children(
 
 // Goes around the screens for the lab's members, and keeps them up with what the others do.
 pub view Shell(children: view()) in Layout {
-  live name = await Server.account.my_name()
+  live me = await Server.account.me()
 
   task live { await Server.follow_changes() }
 
@@ -35,11 +35,14 @@ pub view Shell(children: view()) in Layout {
       <a class="brand" href="/"><Icon name={icons.bone}/>"From Block to Bone"</a>
       <nav>
         <Place section="" href="/"><Icon name={icons.box}/>"Blocks"</Place>
+        if @me.role is :curator {
+          <Place section="people" href="/people"><Icon name={icons.users}/>"People"</Place>
+        }
       </nav>
       <div class="row">
         <a class="me" href="/account" aria-label="Your account">
-          <Avatar name={@name}/>
-          <span class="wide-only">{@name}</span>
+          <Avatar name={@me.name}/>
+          <span class="wide-only">{@me.name}</span>
         </a>
         <button
           class="ghost icon"

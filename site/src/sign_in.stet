@@ -1,5 +1,6 @@
 // Signing in and joining. Either one loads the page afresh, at the same address.
 import calls
+import icons { Icon }
 import ../../share/joining { anyone_may_join }
 import ../../src/account
 import ./forms { Field }
@@ -8,7 +9,11 @@ pub view SignInForm() {
   var is_joining = false
 
   <div class="card stack sign-in">
-    <h1>"Welcome"</h1>
+    <hgroup>
+      <Icon name={icons.bone} class="emblem"/>
+      <h1>"From Block to Bone"</h1>
+      <p>"The preparation board for fossil whales from Egypt's desert."</p>
+    </hgroup>
     if @is_joining {
       <JoinForm/>
     } else {
@@ -30,6 +35,8 @@ pub view SignInForm() {
       <button on.click={@is_joining = not @is_joining}>
         if @is_joining { "Back" } else { "Create an account" }
       </button>
+    } else {
+      <p class="muted">"New to the lab? Ask the curator to invite you."</p>
     }
   </div>
 }
