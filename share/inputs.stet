@@ -7,6 +7,10 @@ pub type Name = Text
 pub type Line = Text where it.char_count() <= 200, "Keep this to 200 characters."
 pub type Note = Text where it.char_count() <= 2_000, "Keep this to 2,000 characters."
 
+pub type Remark = Text
+  where not it.is_blank() and it.char_count() <= 2_000,
+    "Write something, in up to 2,000 characters."
+
 // It has no spaces or slashes, so it can't be mistaken for the label of a join or a fragment.
 pub type FieldNumber = Text
   where is_field_number(it.trim()), "Use up to 20 letters, digits, hyphens or dots, as in WH-114."

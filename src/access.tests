@@ -2,19 +2,15 @@ import server/access_test { Customer }
 import server/scenarios { anonymous }
 import server/two_worlds
 import ./account { joined, signed_in }
+import ./lab { Lab, member }
 import ./main { play }
 import ./people { invited }
 
-// This fails if a user can see or change what's another's, or use what's only for staff. It finds
-// each export by itself, so keep it when you replace the example. If the app is meant to share
-// something, list that here.
-test "each route keeps users apart" with scenarios {
+// Everyone in the lab works on the same data, so this tests that visitors, those who have left and
+// lower roles are refused. It finds each export by itself.
+test "each route refuses those who may not use it" with scenarios {
   set_time_limit(5m)
-  access_test.run(play, set_up_users, [
-    :shared("/_calls/account/join"),
-    :shared("/_calls/reset/*"),
-    :shared("/_calls/blocks/*"),
-  ])
+  access_test.run(play, set_up_users, [:shared("/*")])
 }
 
 // The test above lets a `:shared` route send anything. This one plays a scene twice, changing only
@@ -36,14 +32,29 @@ test "only a curator can tell what a member's email address is" with scenarios {
 // This is called for each of two users, on one server. If the test can't make an export work, it
 // prints a line to add here, and a release waits for that.
 fn set_up_users(name: Str) -> Customer {
-  (user, signed_out, admin) = (joined(name), joined("old-{name}"), signed_in("admin"))
+  lab = Lab {
+    hala: member("hala-{name}", :curator),
+    rana: member("rana-{name}", :researcher),
+    mona: member("mona-{name}", :preparator),
+    karim: member("karim-{name}", :preparator),
+  }
+
+  do_some_work(lab, name)
+  (signed_out, leaver) = (joined("old-{name}"), member("left-{name}", :curator))
   expect signed_out.post("/_calls/sign_out", "").status() == 204
-  (leaver, leaver_id) = invited("left-{name}", :curator)
+  lab.hala.send(Server.people.set_disabled(leaver.id, true))
   Customer {
-    people: [user],
-    staff: [copy admin],  // They may see every user's data.
-    staff_only: ["/_calls/people/*"],
-    refused: [(signed_out, "/_calls/account/me")],
-    leavers: [(leaver, admin.new_call(Server.people.set_disabled(leaver_id, true)))],
+    people: [lab.mona.client, lab.rana.client],
+    staff: [lab.hala.client],
+    staff_only: ["/_calls/people/*", "/_calls/curation/*"],
+    refused: [(signed_out, members_only), (leaver.client, members_only)],
   }
 }
+
+// This gives the test a working call of each kind to copy.
+fn do_some_work(lab: Lab, name: Str) { _ = lab.block_for(lab.mona, "{name}-1") }
+
+const members_only = """
+  /_calls/* except /_calls/account/join /_calls/account/sign_in /_calls/reset/* /_calls/session
+  /_calls/sign_out
+  """

@@ -1,7 +1,7 @@
 // The numbered blocks that researchers bring in from the desert.
 import calls
 import fields
-import server/backend { User }
+import server/backend { Tx, User }
 import ../share/inputs { FieldRecord }
 import ./account
 import ./records { Block, Piece, PieceId }
@@ -30,10 +30,10 @@ export query list(_: User, db: State) -> List<BlockRow> {
   })
 }
 
-export mutation register(user: User, edit db: State, typed: FieldRecord) -> PieceId {
+export mutation register(user: User, edit db: State, edit tx: Tx, typed: FieldRecord) -> PieceId {
   record = tidied(typed)
   check_number_is_free(db, record.number)
-  id = db.add_piece(Piece { label: record.number, name: record.contents })
+  id = db.add_piece(tx, Piece { label: record.number, name: record.contents }, :registered)
   db.blocks.insert(id, Block { record, brought_by: user.id })
   id
 }

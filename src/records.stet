@@ -6,13 +6,31 @@ import ../share/inputs { FieldRecord, Name }
 pub type PieceId = Int
 
 // A block, a fragment or a join. `label` is what's written on its tag, and `name` says what it is.
-pub data Piece { label: Text, name: Name }
+pub data Piece {
+  label: Text,
+  name: Name,
+  holder: Text? = none,  // whose bench it's on
+  revision: Int = 1,     // This goes up with each change.
+}
 
-pub data PieceIndexes { label: store.Index<Text> }
+pub data PieceIndexes { label: store.Index<Text>, bench: store.Index<Text> }
 
 pub PieceIndexes is store.Indexes<PieceId, Piece> {
-  fn add_keys(edit self, _id: PieceId, piece: Piece) { @label.add_unique(piece.label) }
+  fn add_keys(edit self, _id: PieceId, piece: Piece) {
+    @label.add_unique(piece.label)
+    if piece.holder is some(holder) { @bench.add(holder) }
+  }
 }
 
 // Where a block came from. The block itself is the piece that has the same id.
 pub data Block { record: FieldRecord, brought_by: Text }
+
+// One line of a piece's history.
+pub data Event { by: Text, at: Moment, change: Change }
+
+pub type Change =
+  | registered
+  | assigned(holder: Text)
+  | unassigned
+  | renamed(from: Text, to: Text)
+  | noted(Text)

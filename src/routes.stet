@@ -3,7 +3,11 @@ import server/backend
 import server/http
 import ./account
 import ./account_mail
+import ./bench
 import ./blocks
+import ./curation
+import ./history
+import ./pieces
 import ./people
 import ./reset
 import ./state { database }
@@ -18,8 +22,12 @@ pub fn config() -> http.Config {
 // A file's add_routes serves its queries and mutations.
 pub fn add(edit router: backend.Router) {
   account.add_routes(edit router)
+  bench.add_routes(edit router)
   blocks.add_routes(edit router)
+  curation.add_routes(edit router)
+  history.add_routes(edit router)
   people.add_routes(edit router)
+  pieces.add_routes(edit router)
   reset.add_routes(edit router)
   backend.add_sign_out(edit router, database)
   router.background(() => account_mail.send_codes(database))

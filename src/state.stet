@@ -1,17 +1,22 @@
-// What the server saves, and the rules that it follows. Rows are held in memory, and each change is
-// synced to a log on disk before the reply is sent.
+// The server's tables. Rows are held in memory, and each change is synced to a log on disk before
+// the reply is sent.
+import calls
 import server/members
 import server/saved_state
 import server/store
 import ../share/inputs { Name }
-import ./records { Block, Piece, PieceId, PieceIndexes }
+import ./records { Block, Change, Event, Piece, PieceId, PieceIndexes }
 import ./roles { Role }
+import ./rules
 
 pub type State {
   // By user id. Show these to others, and not email addresses.
   pub names: store.Table<Text, Name> = store.Table(),
   pub pieces: store.Table<PieceId, Piece, store.InMemory, PieceIndexes> = store.Table(),
   pub blocks: store.Table<PieceId, Block> = store.Table(),
+
+  // By piece, and then numbered from 1.
+  pub history: store.Table<(PieceId, Int), Event> = store.Table(),
 }
 
 pub State is store.Tables
@@ -33,32 +38,46 @@ pub State is saved_state.Stored {
   keeps_jobs = true
   staff_role = Role.curator.rank()  // The lowest rank for an export that takes `Staff`.
 
-  // This runs after every change, whichever mutation, job or sign-up made it. If a rule is broken,
-  // nothing is saved. To add a rule, copy one of these, and test it in state.tests.
+  // This runs after every change. If a rule is broken, nothing is saved.
   fn rules(before: State, after: State, edit tx: saved_state.Tx) {
-    // A new table won't compile until it's listed here. Give it a rule, or write `name: _`.
-    State { names, pieces, blocks } = after
+    // A new table won't compile until it's listed here, so that it isn't left without rules.
+    State { names: _, pieces: _, blocks: _, history: _ } = after
 
-    only_own_name = names.all_changes(before.names, (member_id, _, _) => member_id == tx.user_id)
-    tx.guard_rule(
-      "only a curator can set someone else's name",
-      only_own_name or roles.is_curator(tx.role),
-    )
-
-    tx.guard_rule(
-      "no piece is ever deleted",
-      pieces.all_changes(before.pieces, (_, _, piece) => piece is not none),
-    )
-
-    tx.guard_rule(
-      "nobody registers a block in someone else's name",
-      blocks.all_new_values(before.blocks, block => block.brought_by, id => id == tx.user_id),
-    )
+    rules.for_people(before, after, edit tx)
+    rules.for_blocks(before, after, edit tx)
+    rules.for_pieces(before, after, edit tx)
+    rules.for_history(before, after, edit tx)
   }
 }
 
-pub fn State.add_piece(edit self, take piece: Piece) -> PieceId {
+pub fn State.piece(self, id: PieceId) -> Piece {
+  @pieces.get(id) else fail calls.not_found("There's no such piece.")
+}
+
+pub fn State.add_piece(
+  edit self,
+  tx: saved_state.Tx,
+  take piece: Piece,
+  change: Change,
+) -> PieceId {
   id = @pieces.size() + 1
   @pieces.insert(id, piece)
+  @record(tx, id, change)
   id
+}
+
+pub fn State.change_piece(
+  edit self,
+  tx: saved_state.Tx,
+  id: PieceId,
+  piece: Piece,
+  change: Change,
+) {
+  @pieces.put(id, Piece { ..piece, revision: piece.revision + 1 })
+  @record(tx, id, change)
+}
+
+// Adds to a piece's history.
+pub fn State.record(edit self, tx: saved_state.Tx, id: PieceId, change: Change) {
+  @history.insert((id, @history.count_under(id) + 1), Event { by: tx.user_id, at: tx.now, change })
 }

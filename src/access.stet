@@ -1,0 +1,40 @@
+// Who may do what. Every member sees every piece, so most of this is about changes. What only a
+// curator may do is in the exports that take `Staff`.
+import calls
+import server/backend { User }
+import ./records { Piece, PieceId }
+import ./roles
+import ./state { State }
+
+pub type Action = annotate | describe | work
+
+// The first row that matches wins.
+table piece_rules(action: Action, is_holder: Bool, is_curator: Bool) -> Str? {
+  :annotate          | _    | _    => none
+  :describe or :work | true | _    => none
+  :describe          | _    | true => none
+  _                  | _    | _    => "isn't on your bench. Ask the curator to assign it to you."
+}
+
+fn piece_refusal(user: User, piece: Piece, action: Action) -> Str? {
+  claim if action is :work { (result is none) == (piece.holder == user.id) }
+
+  piece_rules(action, is_holder: piece.holder == user.id, is_curator: roles.is_curator(user.role))
+}
+
+// The page asks this, so that it offers only what the server would allow.
+pub fn may(user: User, piece: Piece, action: Action) -> Bool {
+  piece_refusal(user, piece, action) is none
+}
+
+// Returns the piece if `user` may do `action` to it.
+pub fn piece(db: State, user: User, id: PieceId, action: Action) -> Piece {
+  found = db.piece(id)
+  if piece_refusal(user, found, action) is some(reason) {
+    fail calls.forbidden("{found.label} {reason}")
+  }
+
+  found
+}
+
+pub fn may_decide(user: User) -> Bool { roles.is_curator(user.role) }

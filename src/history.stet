@@ -1,0 +1,34 @@
+// What has happened to each piece, and the notes that people have left on it.
+import server/backend { Tx, User }
+import ../share/inputs { Remark }
+import ./access
+import ./account
+import ./records { Change, PieceId }
+import ./state { State }
+
+// `deed` follows the person's name, and `words` are their own.
+pub data Item { key number: Int, who: Text, at: Moment, deed: Text, words: Text }
+
+// Gives the newest first.
+export query of_piece(_: User, db: State, id: PieceId) -> List<Item> {
+  db.history.all().under(id).reversed().map(row => {
+    event = row.value()
+    (deed, words) = told(db, event.change)
+    Item { number: row.key().1, who: account.name_of(db, event.by), at: event.at, deed, words }
+  })
+}
+
+export mutation add_note(user: User, edit db: State, edit tx: Tx, id: PieceId, note: Remark) {
+  _ = access.piece(db, user, id, :annotate)
+  db.record(tx, id, :noted(note))
+}
+
+fn told(db: State, change: Change) -> (Text, Text) {
+  match change {
+    :registered => ("registered the block", "")
+    :assigned(holder) => ("assigned it to {account.name_of(db, holder)}", "")
+    :unassigned => ("took it off the bench", "")
+    :renamed(from, to) => ("renamed it from “{from}” to “{to}”", "")
+    :noted(note) => ("left a note", note)
+  }
+}

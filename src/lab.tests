@@ -1,0 +1,65 @@
+// A lab for the scenes to play in, with the calls that its people make most.
+import calls { Seen }
+import test_tabs
+import server/scenarios { TestClient }
+import ../share/inputs { FieldNumber, FieldRecord, Name }
+import ./blocks
+import ./curation
+import ./main { play }
+import ./people { invited }
+import ./pieces { Summary }
+import ./records { PieceId }
+import ./roles { Role }
+
+pub data Person { client: TestClient, id: Text }
+
+// Hala is the curator, Rana is a researcher, and Mona and Karim are preparators.
+pub data Lab { hala: Person, rana: Person, mona: Person, karim: Person }
+
+pub fn in_lab(scene: fn(Lab)) {
+  play(() => {
+    scene(Lab {
+      hala: member("Hala", :curator),
+      rana: member("Rana", :researcher),
+      mona: member("Mona", :preparator),
+      karim: member("Karim", :preparator),
+    })
+  })
+}
+
+pub fn member(name: Str, role: Role) -> Person {
+  (client, id) = invited(name, role)
+  Person { client, id }
+}
+
+pub fn Person.send<T: Owned>(self, call: calls.ExportCall<T>) -> T { @client.send(call) }
+pub fn Person.open(self, address: Str) -> test_tabs.BrowserTab { @client.open_tab(address) }
+
+// Returns what the person is told, or none if the call goes through.
+pub fn Person.refusal<T: Owned>(self, call: calls.ExportCall<T>) -> Text? {
+  _ = @client.send(call) catch error { return copy error.message }
+  none
+}
+
+pub fn Lab.piece(self, id: PieceId) -> Summary { @hala.send(Server.pieces.detail(id)).piece }
+pub fn Lab.seen(self, id: PieceId) -> Seen<Summary> { Seen.of(@piece(id)) }
+
+pub fn Lab.register(self, number: FieldNumber, contents: Name = "Skull") -> PieceId {
+  @rana.send(Server.blocks.register(FieldRecord { number, contents, locality: "Wadi Al-Hitan" }))
+}
+
+pub fn Lab.assign(self, id: PieceId, holder: Person) {
+  @hala.send(Server.curation.assign(@seen(id), holder.id))
+}
+
+// Registers a block, and puts it on someone's bench.
+pub fn Lab.block_for(
+  self,
+  holder: Person,
+  number: FieldNumber,
+  contents: Name = "Skull",
+) -> PieceId {
+  id = @register(number, contents)
+  @assign(id, holder)
+  id
+}

@@ -1,0 +1,63 @@
+// These tests break each rule on purpose. The mutations never do, so nothing else would notice if a
+// rule were weakened or removed.
+import ../share/inputs { FieldRecord }
+import ./records { Block, Event, Piece }
+import ./roles { Role }
+
+// Piece 1 is a block on Mona's bench.
+fn sample_lab() -> State {
+  var lab = State {}
+  lab.pieces.insert(1, Piece { label: "WH-1", name: "Skull", holder: "mona" })
+  lab.history.insert((1, 1), Event { by: "rana", at: Moment.epoch(), change: :registered })
+  lab
+}
+
+// Returns the first rule that stops `user_id` from making this edit to the sample. Hala is the
+// curator.
+fn broken_by(user_id: Str, make_edit: fn(edit State)) -> Text? {
+  role = if user_id == "hala" { Role.curator } else { Role.preparator }
+  before = sample_lab()
+  var after = copy before, tx = saved_state.fake_tx(user_id, Moment.epoch(), role.rank())
+  make_edit(edit after)
+  saved_state.run_rules(before, after, edit tx)
+  tx.broken_rule.map(rule => "{rule.text()}")
+}
+
+fn change_piece(edit lab: State, id: Int, change: fn(edit Piece)) {
+  expect lab.pieces.update(id, change)
+}
+
+test "only a curator sets someone else's name" {
+  expect broken_by(each("mona", "hala"), lab => lab.names.put("mona", "Mona")) is none
+  expect broken_by("karim", lab => lab.names.put("mona", "Mona"))
+    == "only a curator sets someone else's name"
+}
+
+test "nobody registers a block in someone else's name" {
+  record = FieldRecord { number: "WH-1", contents: "Skull", locality: "Fayum" }
+  block = Block { record, brought_by: "rana" }
+  expect broken_by("rana", lab => lab.blocks.put(1, block)) is none
+  expect broken_by("hala", lab => lab.blocks.put(1, block))
+    == "nobody registers a block in someone else's name"
+}
+
+test "no piece is ever deleted" {
+  expect broken_by("hala", lab => lab.pieces.remove(1)) == "no piece is ever deleted"
+}
+
+test "only a curator assigns a piece" {
+  expect broken_by("hala", lab => change_piece(edit lab, 1, it => it.holder = "karim")) is none
+  expect broken_by(
+    each("mona", "karim"),
+    lab => change_piece(edit lab, 1, it => it.holder = "karim"),
+  ) == "only a curator assigns a piece"
+}
+
+test "history is only added to, in one's own name" {
+  rule = "history is only added to, in one's own name"
+  note = Event { by: "rana", at: Moment.epoch(), change: :noted("Fragile") }
+  expect broken_by("rana", lab => lab.history.put((1, 2), note)) is none
+  expect broken_by("hala", lab => lab.history.put((1, 2), note)) == rule
+  expect broken_by("rana", lab => lab.history.put((1, 1), note)) == rule
+  expect broken_by("hala", lab => lab.history.remove((1, 1))) == rule
+}
