@@ -3,7 +3,24 @@
 /* The build works out the page's colors from this one, which is the Fayum's iron-stained sandstone. */
 @palette { color: #a4501c; gray: warm }
 
-:root { --font-heading: "Iowan Old Style", "Palatino Linotype", Palatino, Georgia, "Liberation Serif", serif }
+:root {
+  --font-heading: "Iowan Old Style", "Palatino Linotype", Palatino, Georgia, "Liberation Serif", serif;
+  --font-tag: ui-monospace, "Liberation Mono", monospace;
+  --tag: rgb(222 176 84 / 0.16);
+  --tag-edge: rgb(176 132 48 / 0.4);
+}
+
+/* A piece's status has one color, on its badge, its card and its box in a drawing. */
+.to-assign { --tone: var(--muted-foreground); --tint: var(--secondary) }
+.on-bench { --tone: var(--ink-1); --tint: var(--tint-1) }
+.toned { background: var(--tint); color: var(--tone) }
+
+/* A label looks like the paper tag that's tied to the piece. */
+.tag { padding: 0.1em 0.45em; border: 1px solid var(--tag-edge); border-radius: 3px; background: var(--tag); color: var(--foreground); font: 600 0.85em/1.4 var(--font-tag); white-space: nowrap; text-decoration: none }
+a.tag:hover { border-color: var(--primary) }
+
+.who { display: inline-flex; align-items: center; gap: 0.4em; min-width: 0 }
+.who .avatar { width: 1.4rem; height: 1.4rem; font-size: 0.6rem }
 
 .me { display: flex; align-items: center; gap: 0.5rem; color: inherit; text-decoration: none }
 .field-pairs { display: grid; grid-template-columns: repeat(auto-fit, minmax(11rem, 1fr)); gap: 1rem }

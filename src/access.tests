@@ -4,7 +4,7 @@ import server/two_worlds
 import ./account { joined, signed_in }
 import ./lab { Lab, member }
 import ./main { play }
-import ./people { invited }
+import ./people { id_of, invited }
 
 // Everyone in the lab works on the same data, so this tests that visitors, those who have left and
 // lower roles are refused. It finds each export by itself.
@@ -52,7 +52,12 @@ fn set_up_users(name: Str) -> Customer {
 }
 
 // This gives the test a working call of each kind to copy.
-fn do_some_work(lab: Lab, name: Str) { _ = lab.block_for(lab.mona, "{name}-1") }
+fn do_some_work(lab: Lab, name: Str) {
+  lab.hala.send(Server.people.invite("Typo", "typo-{name}@example.com", :researcher))
+  lab.hala.send(Server.people.withdraw(id_of(lab.hala.client, "typo-{name}")))
+
+  _ = lab.block_for(lab.mona, "{name}-1")
+}
 
 const members_only = """
   /_calls/* except /_calls/account/join /_calls/account/sign_in /_calls/reset/* /_calls/session

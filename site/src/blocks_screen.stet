@@ -25,6 +25,13 @@ view BlocksScreen() at "/" in Shell {
       "Register a block"
     </button>
   </header>
-  <DataTable table={@table} label="Blocks" empty="No blocks have come in yet."/>
+  <DataTable table={@table} label="Blocks" empty="No blocks have come in yet.">
+    view cell(block, field) {
+      match field {
+        "number" => <a class="tag" href="/pieces/{block.id}">{block.number}</a>
+        else => "{@table.cell_text(block, field)}"
+      }
+    }
+  </DataTable>
   if @is_registering { <RegisterDialog on.close={@is_registering = false}/> }
 }

@@ -1,0 +1,11 @@
+.piece-title { display: grid; gap: 0.5rem; min-width: 0 }
+.piece-title > * { margin: 0; overflow-wrap: anywhere }
+
+.piece-body { display: grid; gap: 2.5rem; align-items: start }
+.piece-body > * { display: grid; grid-template-columns: minmax(0, 1fr); gap: 2rem; min-width: 0 }
+.piece-body :global(section) { display: grid; grid-template-columns: minmax(0, 1fr); gap: 0.8rem; margin: 0; padding: 0; border: 0 }
+.piece-body :global(section > *) { margin-block: 0 }
+
+@media (min-width: 60rem) {
+  .piece-body { grid-template-columns: minmax(0, 1fr) 20rem }
+}

@@ -1,0 +1,31 @@
+// Everything about one piece.
+import ../../src/history
+import ../../src/pieces
+import ./badges { StatusBadge, Who }
+import ./history_list { History }
+import ./layout { Shell }
+import ./piece_actions { PieceActions }
+
+view PieceScreen(id: Int) at "/pieces/{id}" in Shell {
+  live detail = await Server.pieces.detail(id)
+  live events = await Server.history.of_piece(id)
+  live piece = @detail.piece
+
+  <title>"{@piece.label}: {@piece.name}"</title>
+  <header>
+    <div class="piece-title">
+      <h1>{@piece.name}</h1>
+      <p class="row">
+        <span class="tag">{@piece.label}</span>
+        <StatusBadge status={@piece.status}/>
+        if @piece.holder is some(holder) { <Who name={holder}/> }
+      </p>
+    </div>
+    <PieceActions piece={@piece} allowed={@detail.allowed}/>
+  </header>
+  <div class="piece-body">
+    <aside>
+      <History id={id} events={@events} may_annotate={@detail.allowed.annotate}/>
+    </aside>
+  </div>
+}
