@@ -13,6 +13,9 @@
 /* A piece's status has one color, on its badge, its card and its box in a drawing. */
 .to-assign { --tone: var(--muted-foreground); --tint: var(--secondary) }
 .on-bench { --tone: var(--ink-1); --tint: var(--tint-1) }
+.for-review { --tone: var(--warning); --tint: var(--warning-soft) }
+.finished { --tone: var(--success); --tint: var(--success-soft) }
+.closed { --tone: var(--muted-foreground); --tint: var(--muted) }
 .toned { background: var(--tint); color: var(--tone) }
 
 /* A label looks like the paper tag that's tied to the piece. */

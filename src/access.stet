@@ -3,7 +3,7 @@
 import calls
 import server/backend { User }
 import ./records { Piece, PieceId }
-import ./roles
+import ./roles { Role }
 import ./state { State }
 
 pub type Action = annotate | describe | work
@@ -17,19 +17,22 @@ table piece_rules(action: Action, is_holder: Bool, is_curator: Bool) -> Str? {
 }
 
 fn piece_refusal(user: User, piece: Piece, action: Action) -> Str? {
-  claim if action is :work { (result is none) == (piece.holder == user.id) }
+  claim if action is :work {
+    (result is none) == (piece.holder == user.id and user.role >= 1)
+  }
 
-  piece_rules(action, is_holder: piece.holder == user.id, is_curator: roles.is_curator(user.role))
+  is_holder = piece.holder == user.id and user.role >= Role.preparator.rank()
+  piece_rules(action, is_holder, is_curator: roles.is_curator(user.role))
 }
 
 // The page asks this, so that it offers only what the server would allow.
 pub fn may(user: User, piece: Piece, action: Action) -> Bool {
-  piece_refusal(user, piece, action) is none
+  piece.is_open() and piece_refusal(user, piece, action) is none
 }
 
-// Returns the piece if `user` may do `action` to it.
+// Returns the piece if it's open, and `user` may do `action` to it.
 pub fn piece(db: State, user: User, id: PieceId, action: Action) -> Piece {
-  found = db.piece(id)
+  found = db.open_piece(id)
   if piece_refusal(user, found, action) is some(reason) {
     fail calls.forbidden("{found.label} {reason}")
   }

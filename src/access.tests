@@ -5,6 +5,8 @@ import ./account { joined, signed_in }
 import ./lab { Lab, member }
 import ./main { play }
 import ./people { id_of, invited }
+import ./bench
+import ./curation
 
 // Everyone in the lab works on the same data, so this tests that visitors, those who have left and
 // lower roles are refused. It finds each export by itself.
@@ -56,7 +58,10 @@ fn do_some_work(lab: Lab, name: Str) {
   lab.hala.send(Server.people.invite("Typo", "typo-{name}@example.com", :researcher))
   lab.hala.send(Server.people.withdraw(id_of(lab.hala.client, "typo-{name}")))
 
-  _ = lab.block_for(lab.mona, "{name}-1")
+  block = lab.block_for(lab.mona, "{name}-1")
+  lab.mona.send(Server.bench.hand_in(lab.seen(block)))
+  lab.finish(block)
+  lab.hala.send(Server.curation.reopen(lab.seen(block), "There's rock left."))
 }
 
 const members_only = """

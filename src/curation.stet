@@ -2,9 +2,11 @@
 import calls { Seen }
 import server/backend { Staff, Tx }
 import server/members { Member }
+import ../share/inputs { Line, Remark }
+import ../share/status { Outcome }
 import ./account
 import ./pieces { Summary }
-import ./records { Piece, PieceId }
+import ./records { Change, Finish, Piece, PieceId, Stage }
 import ./roles { Role }
 import ./state { database, State }
 
@@ -23,34 +25,65 @@ export query benches(_: Staff) -> List<Bench> {
 // With no `holder`, the piece goes back to wait for one.
 export mutation assign(_: Staff, edit db: State, edit tx: Tx, seen: Seen<Summary>, holder: Text?) {
   id = seen.value.id
-  piece = db.piece(id)
-  seen.check_unchanged(pieces.summary(db, id, piece))
-  if holder is some(holder_id) and not has_bench(tx, holder_id) {
+  piece = db.open_piece(id)
+  pieces.check_seen(db, seen)
+  if holder is some(holder_id) and bench_of(tx, holder_id) is none {
     fail calls.invalid("That person can't be given pieces. Choose one of the preparators.")
   }
 
   if holder != piece.holder { hand_over(edit db, tx, id, piece, holder) }
 }
 
-// Otherwise the pieces of someone who has left would seem to be in hand.
+pub data Verdict { outcome: Outcome, catalog_number: Line }
+
+export mutation finish(
+  _: Staff,
+  edit db: State,
+  edit tx: Tx,
+  seen: Seen<Summary>,
+  verdict: Verdict,
+) {
+  id = seen.value.id
+  piece = db.open_piece(id)
+  pieces.check_seen(db, seen)
+  Verdict { outcome, catalog_number } = verdict
+  stage = Stage.finished(Finish { outcome, catalog_number, at: tx.now })
+  db.change_piece(tx, id, Piece { ..piece, stage }, :finished(outcome))
+}
+
+// Puts a piece that was handed in or finished back on its last bench, if that's still there.
+export mutation reopen(_: Staff, edit db: State, edit tx: Tx, seen: Seen<Summary>, reason: Remark) {
+  id = seen.value.id
+  piece = db.piece(id)
+  change: Change = match piece.stage {
+    :handed_in => :sent_back(reason)
+    :finished(_) => :reopened(reason)
+    else => fail calls.invalid("{piece.label} is no longer handed in or finished.")
+  }
+
+  pieces.check_seen(db, seen)
+  holder = bench_of(tx, piece.holder else "")
+  db.change_piece(tx, id, Piece { ..piece, stage: :working, holder }, change)
+}
+
+// Otherwise the pieces of someone who has left would seem to be in hand. Any that they've handed
+// in go on waiting for the curator.
 pub fn clear_bench(edit db: State, tx: Tx, holder_id: Str) {
   for id in db.pieces.all_with_key(it => it.bench, holder_id).keys() {
-    hand_over(edit db, tx, id, db.piece(id), none)
+    piece = db.open_piece(id)
+    if piece.stage is :working { hand_over(edit db, tx, id, piece, none) }
   }
 }
 
 fn hand_over(edit db: State, tx: Tx, id: PieceId, piece: Piece, holder: Text?) {
-  change: records.Change = if holder is some(holder_id) {
-    :assigned(holder_id)
-  } else {
-    :unassigned
-  }
+  change: Change = if holder is some(holder_id) { :assigned(holder_id) } else { :unassigned }
 
-  db.change_piece(tx, id, Piece { ..piece, holder }, change)
+  db.change_piece(tx, id, Piece { ..piece, stage: :working, holder }, change)
 }
 
-pub fn has_bench(tx: Tx, person_id: Str) -> Bool {
-  tx.members.get(person_id) is some(member) and can_work(member)
+// Returns the same id, or none if that person can't be given pieces.
+pub fn bench_of(tx: Tx, person_id: Str) -> Text? {
+  if tx.members.get(person_id) is some(member) and can_work(member) { person_id } else { none }
 }
 
 fn can_work(member: Member) -> Bool {

@@ -1,7 +1,9 @@
+import test_tabs { css }
 import server/scenarios
 import ./history
 import ./lab { in_lab }
 import ./people
+import ./bench
 
 with scenarios
 
@@ -49,5 +51,64 @@ test "the pieces of someone who stops preparing go back to be assigned" {
     expect lab.piece(monas).status is :unassigned and lab.piece(karims).holder == "Karim"
     expect lab.rana.send(Server.history.of_piece(monas)).map(it => "{it.who} {it.deed}")
       == ["Hala took it off the bench", "Hala assigned it to Mona", "Rana registered the block"]
+  })
+}
+
+test "a piece is handed in, sent back, finished and reopened" with test_tabs {
+  in_lab(lab => {
+    address = "/pieces/{lab.block_for(lab.mona, "WH-1")}"
+    lab.mona.open(address).click("Hand in")
+    tab = lab.hala.open(address)
+    expect tab.texts(css(".piece-title .badge")) == ["Handed in"]
+    tab.click("Send back")
+    tab.type("What's left to do", "Rock in the orbit.")
+    tab.click("Put back on the bench")
+    expect tab.texts(css(".piece-title .badge")) == ["On the bench"]
+
+    tab.click("Finish")
+    tab.type("Catalog number", "MUVP 512")
+    tab.click("Mark as finished")
+    expect tab.texts(css(".piece-title .badge")) == ["Finished", "MUVP 512"]
+    expect lab.mona.open(address).count(css(".piece-actions button")) == 0
+
+    tab.click("Reopen")
+    tab.type("What's left to do", "A crack has opened.")
+    tab.click("Put back on the bench")
+    expect tab.texts(css(".piece-title .badge")) == ["On the bench"]
+    expect tab.texts(css(".history blockquote")) == ["A crack has opened.", "Rock in the orbit."]
+  })
+}
+
+test "only a curator finishes or reopens, and a finished piece takes no changes" {
+  in_lab(lab => {
+    id = lab.block_for(lab.mona, "WH-1")
+    finishing = Server.curation.finish(lab.seen(id), Verdict { outcome: :bone, catalog_number: "" })
+    expect lab.mona.send(finishing) fails e and e.kind is :forbidden
+    expect lab.karim.send(Server.bench.hand_in(lab.seen(id))) fails e and e.kind is :forbidden
+    lab.hala.send(finishing)
+
+    expect lab.mona.send(Server.curation.reopen(lab.seen(id), "Oops")) fails e
+      and e.kind is :forbidden
+    refusal = "WH-1 is finished. The curator would have to reopen it first."
+    expect lab.mona.refusal(Server.bench.hand_in(lab.seen(id))) == refusal
+    expect lab.hala.refusal(Server.curation.assign(lab.seen(id), lab.karim.id)) == refusal
+    expect lab.rana.refusal(Server.history.add_note(id, "Lovely")) == refusal
+
+    // The piece looks just as it did the first time, but a late Finish mustn't undo the reopening.
+    lab.hala.send(Server.curation.reopen(lab.seen(id), "Oops"))
+    expect lab.hala.send(finishing) fails e and e.code == "changed_elsewhere"
+  })
+}
+
+test "a piece that's sent back after its preparator has left waits to be assigned" {
+  in_lab(lab => {
+    id = lab.block_for(lab.mona, "WH-1")
+    lab.mona.send(Server.bench.hand_in(lab.seen(id)))
+    lab.hala.send(Server.people.set_role(lab.mona.id, :researcher))
+    expect lab.piece(id).status is :handed_in
+    expect lab.mona.send(Server.bench.rename(id, calls.Edit.of("Skull", "Rib"))) fails e
+      and e.kind is :forbidden
+    lab.hala.send(Server.curation.reopen(lab.seen(id), "More to do."))
+    expect lab.piece(id).status is :unassigned
   })
 }

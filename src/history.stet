@@ -30,5 +30,10 @@ fn told(db: State, change: Change) -> (Text, Text) {
     :unassigned => ("took it off the bench", "")
     :renamed(from, to) => ("renamed it from “{from}” to “{to}”", "")
     :noted(note) => ("left a note", note)
+    :handed_in => ("handed it in", "")
+    :finished(:bone) => ("marked it finished", "")
+    :finished(:matrix) => ("set it aside as matrix", "")
+    :sent_back(reason) => ("sent it back", reason)
+    :reopened(reason) => ("reopened it", reason)
   }
 }

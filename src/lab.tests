@@ -2,9 +2,10 @@
 import calls { Seen }
 import test_tabs
 import server/scenarios { TestClient }
-import ../share/inputs { FieldNumber, FieldRecord, Name }
+import ../share/inputs { FieldNumber, FieldRecord, Line, Name }
+import ../share/status { Outcome }
 import ./blocks
-import ./curation
+import ./curation { Verdict }
 import ./main { play }
 import ./people { invited }
 import ./pieces { Summary }
@@ -62,4 +63,8 @@ pub fn Lab.block_for(
   id = @register(number, contents)
   @assign(id, holder)
   id
+}
+
+pub fn Lab.finish(self, id: PieceId, outcome: Outcome = :bone, catalog_number: Line = "") {
+  @hala.send(Server.curation.finish(@seen(id), Verdict { outcome, catalog_number }))
 }

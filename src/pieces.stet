@@ -1,4 +1,5 @@
 // One piece, as the screens show it.
+import calls { Seen }
 import server/backend { User }
 import ../share/inputs { Name }
 import ../share/status { Status }
@@ -16,10 +17,11 @@ pub data Summary {
   name: Name,
   status: Status,
   holder: Text?,
+  catalog_number: Text,
 }
 
 // What the person who is looking may do with a piece.
-pub data Allowed { annotate: Bool, describe: Bool, assign: Bool }
+pub data Allowed { annotate: Bool, describe: Bool, hand_in: Bool, decide: Bool, reopen: Bool }
 
 pub data Detail { piece: Summary, allowed: Allowed }
 
@@ -36,6 +38,7 @@ pub fn summary(db: State, id: PieceId, piece: Piece) -> Summary {
     name: piece.name,
     status: status_of(piece),
     holder: piece.holder.map(holder => account.name_of(db, holder)),
+    catalog_number: if piece.stage is :finished(finish) { finish.catalog_number } else { "" },
   }
 }
 
@@ -43,10 +46,22 @@ pub fn allowed(user: User, piece: Piece) -> Allowed {
   Allowed {
     annotate: access.may(user, piece, :annotate),
     describe: access.may(user, piece, :describe),
-    assign: access.may_decide(user),
+    hand_in: access.may(user, piece, :work) and piece.stage is :working,
+    decide: access.may_decide(user) and piece.is_open(),
+    reopen: access.may_decide(user) and piece.stage is :handed_in | :finished(_),
   }
 }
 
 fn status_of(piece: Piece) -> Status {
-  if piece.holder is none { :unassigned } else { :on_bench }
+  match piece.stage {
+    :working => if piece.holder is none { :unassigned } else { :on_bench }
+    :handed_in => :handed_in
+    :finished(finish) => if finish.outcome is :bone { :bone } else { :matrix }
+  }
+}
+
+// Refuses a decision that was made on a screen that's out of date.
+pub fn check_seen(db: State, seen: Seen<Summary>) {
+  id = seen.value.id
+  seen.check_unchanged(summary(db, id, db.piece(id)))
 }

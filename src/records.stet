@@ -1,6 +1,7 @@
 // The rows that the server saves.
 import server/store
-import ../share/inputs { FieldRecord, Name }
+import ../share/inputs { FieldRecord, Line, Name }
+import ../share/status { Outcome }
 
 // Pieces are numbered from 1, in the order that they came to be.
 pub type PieceId = Int
@@ -9,8 +10,19 @@ pub type PieceId = Int
 pub data Piece {
   label: Text,
   name: Name,
-  holder: Text? = none,  // whose bench it's on
+  stage: Stage = :working,
+  holder: Text? = none,  // whose bench it's on, or was on last
   revision: Int = 1,     // This goes up with each change.
+}
+
+pub type Stage = working | handed_in | finished(Finish)
+
+pub data Finish { outcome: Outcome, catalog_number: Line, at: Moment }
+
+pub fn Piece.is_open(self) -> Bool {
+  claim result == (@stage is :working or @stage is :handed_in)
+
+  @stage is :working | :handed_in
 }
 
 pub data PieceIndexes { label: store.Index<Text>, bench: store.Index<Text> }
@@ -18,7 +30,7 @@ pub data PieceIndexes { label: store.Index<Text>, bench: store.Index<Text> }
 pub PieceIndexes is store.Indexes<PieceId, Piece> {
   fn add_keys(edit self, _id: PieceId, piece: Piece) {
     @label.add_unique(piece.label)
-    if piece.holder is some(holder) { @bench.add(holder) }
+    if piece.is_open() and piece.holder is some(holder) { @bench.add(holder) }
   }
 }
 
@@ -34,3 +46,7 @@ pub type Change =
   | unassigned
   | renamed(from: Text, to: Text)
   | noted(Text)
+  | handed_in
+  | finished(Outcome)
+  | sent_back(reason: Text)
+  | reopened(reason: Text)

@@ -24,6 +24,15 @@ pub fn for_pieces(before: State, after: State, edit tx: Tx) {
   })
 
   tx.guard_rule("only a curator assigns a piece", same_holders or roles.is_curator(tx.role))
+
+  none_finished = after.pieces.all_changes(before.pieces, (_, old_piece, new_piece) => {
+    old_piece?.stage is not some(:finished(_)) and new_piece?.stage is not some(:finished(_))
+  })
+
+  tx.guard_rule(
+    "only a curator finishes or reopens a piece",
+    none_finished or roles.is_curator(tx.role),
+  )
 }
 
 pub fn for_history(before: State, after: State, edit tx: Tx) {

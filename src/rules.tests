@@ -1,13 +1,16 @@
 // These tests break each rule on purpose. The mutations never do, so nothing else would notice if a
 // rule were weakened or removed.
 import ../share/inputs { FieldRecord }
-import ./records { Block, Event, Piece }
+import ./records { Block, Event, Finish, Piece, Stage }
 import ./roles { Role }
 
-// Piece 1 is a block on Mona's bench.
+const finished = Stage.finished(Finish { outcome: :bone, catalog_number: "", at: Moment.epoch() })
+
+// Piece 1 is a block on Mona's bench, and piece 2 is one that's finished.
 fn sample_lab() -> State {
   var lab = State {}
   lab.pieces.insert(1, Piece { label: "WH-1", name: "Skull", holder: "mona" })
+  lab.pieces.insert(2, Piece { label: "WH-2", name: "Rib", stage: finished, holder: "mona" })
   lab.history.insert((1, 1), Event { by: "rana", at: Moment.epoch(), change: :registered })
   lab
 }
@@ -51,6 +54,13 @@ test "only a curator assigns a piece" {
     each("mona", "karim"),
     lab => change_piece(edit lab, 1, it => it.holder = "karim"),
   ) == "only a curator assigns a piece"
+}
+
+test "only a curator finishes or reopens a piece" {
+  (id, stage) = each((1, copy finished), (2, Stage.working))
+  expect broken_by("hala", lab => change_piece(edit lab, id, it => it.stage = copy stage)) is none
+  expect broken_by("mona", lab => change_piece(edit lab, id, it => it.stage = copy stage))
+    == "only a curator finishes or reopens a piece"
 }
 
 test "history is only added to, in one's own name" {

@@ -54,6 +54,16 @@ pub fn State.piece(self, id: PieceId) -> Piece {
   @pieces.get(id) else fail calls.not_found("There's no such piece.")
 }
 
+// Whoever is refused here probably has an old screen, so they're told what became of the piece.
+pub fn State.open_piece(self, id: PieceId) -> Piece {
+  piece = @piece(id)
+  match piece.stage {
+    :working | :handed_in => piece
+    :finished(_) =>
+      fail calls.invalid("{piece.label} is finished. The curator would have to reopen it first.")
+  }
+}
+
 pub fn State.add_piece(
   edit self,
   tx: saved_state.Tx,

@@ -3,7 +3,7 @@ import editing { Draft }
 import widgets/dialog
 import widgets/toasts
 import ../../share/inputs { FieldRecord }
-import ./forms { Buttons, Field }
+import ./forms { Buttons, Field, LongField }
 import ../../src/blocks
 
 pub view RegisterDialog(on.close) {
@@ -41,5 +41,5 @@ view RecordFields(edit record: Draft<FieldRecord>) {
     <Field label="Locality" value={edit @record.locality} placeholder="Wadi Al-Hitan" required/>
     <Field label="Formation" value={edit @record.formation} placeholder="Birket Qarun"/>
   </div>
-  <div><label>"Field notes" <textarea value={edit @record.notes}></textarea></label></div>
+  <LongField label="Field notes" value={edit @record.notes}/>
 }

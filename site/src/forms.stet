@@ -4,6 +4,10 @@
 // the div.
 pub view Field(label: Str, ...input) {<div><label>{label} <input .../></label></div>}
 
+pub view LongField(label: Str, ...textarea) {
+  <div><label>{label} <textarea ...></textarea></label></div>
+}
+
 pub view Buttons(accept: Str, on.cancel) {
   <footer>
     <button type="button" on.click={on.cancel()}>"Cancel"</button>

@@ -1,24 +1,46 @@
 // The buttons at the top of a piece's screen.
+import calls
 import icons { Icon }
 import ../../src/pieces { Allowed, Summary }
 import ./assign_menu { AssignMenu }
 import ./bench_forms { RenameDialog }
+import ./curator_forms { FinishDialog, ReopenDialog }
+import ../../src/bench
 
-type Form = rename
+type Form = rename | finish | reopen
 
 // A dialog stays open even if its button goes, so that the person is told why it can't be saved.
 pub view PieceActions(piece: Summary, allowed: Allowed) {
   var open: Form? = none
+  live decision = calls.deciding_on(piece)
 
   <div class="row piece-actions">
     if allowed.describe {
       <button class="ghost" on.click={@open = :rename}><Icon name={icons.pencil}/>"Rename"</button>
     }
-    if allowed.assign { <AssignMenu piece={piece}/> }
+    if allowed.hand_in {
+      <button on.click={await Server.bench.hand_in(@decision.seen)}>
+        <Icon name={icons.inbox}/>"Hand in"
+      </button>
+    }
+    if allowed.decide { <AssignMenu piece={piece}/> }
+    if allowed.reopen {
+      <button on.click={@open = :reopen}>
+        <Icon name={icons.undo_2}/>
+        if piece.status is :handed_in { "Send back" } else { "Reopen" }
+      </button>
+    }
+    if allowed.decide {
+      <button class.primary={piece.status is :handed_in} on.click={@open = :finish}>
+        <Icon name={icons.check}/>"Finish"
+      </button>
+    }
   </div>
   if @open is some(open) {
     match open {
       :rename => <RenameDialog piece={piece} on.close={@open = none}/>
+      :finish => <FinishDialog piece={piece} seen={@decision.seen} on.close={@open = none}/>
+      :reopen => <ReopenDialog piece={piece} seen={@decision.seen} on.close={@open = none}/>
     }
   }
 }

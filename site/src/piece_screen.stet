@@ -18,6 +18,9 @@ view PieceScreen(id: Int) at "/pieces/{id}" in Shell {
       <p class="row">
         <span class="tag">{@piece.label}</span>
         <StatusBadge status={@piece.status}/>
+        if not @piece.catalog_number.is_blank() {
+          <span class="badge">{@piece.catalog_number}</span>
+        }
         if @piece.holder is some(holder) { <Who name={holder}/> }
       </p>
     </div>
