@@ -29,3 +29,9 @@ pub data FieldRecord {
   collected_on: time.Date? = none,
   notes: Note = "",
 }
+
+pub const max_parts = 50
+
+// The names of the pieces that one is split into.
+pub type Parts = List<Name>
+  where 2 <= it.size <= max_parts, "Split it into 2 to 50 pieces at a time."

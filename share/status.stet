@@ -8,4 +8,5 @@ pub table Status | label: Str     | tone: Literal {
   handed_in      | "Handed in"    | "for-review"
   bone           | "Finished"     | "finished"
   matrix         | "Matrix only"  | "closed"
+  split          | "Split"        | "closed"
 }

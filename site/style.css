@@ -20,7 +20,9 @@
 
 /* A label looks like the paper tag that's tied to the piece. */
 .tag { padding: 0.1em 0.45em; border: 1px solid var(--tag-edge); border-radius: 3px; background: var(--tag); color: var(--foreground); font: 600 0.85em/1.4 var(--font-tag); white-space: nowrap; text-decoration: none }
-a.tag:hover { border-color: var(--primary) }
+.piece-link { color: inherit; text-decoration: none; overflow-wrap: anywhere }
+.piece-link:hover { color: var(--primary-text) }
+a.tag:hover, .piece-link:hover .tag { border-color: var(--primary) }
 
 .who { display: inline-flex; align-items: center; gap: 0.4em; min-width: 0 }
 .who .avatar { width: 1.4rem; height: 1.4rem; font-size: 0.6rem }

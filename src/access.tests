@@ -62,6 +62,7 @@ fn do_some_work(lab: Lab, name: Str) {
   lab.mona.send(Server.bench.hand_in(lab.seen(block)))
   lab.finish(block)
   lab.hala.send(Server.curation.reopen(lab.seen(block), "There's rock left."))
+  _ = lab.mona.split(block)
 }
 
 const members_only = """

@@ -1,7 +1,7 @@
 // What a preparator does to a piece on their bench.
 import calls { Edit, Seen }
 import server/backend { Tx, User }
-import ../share/inputs { Name }
+import ../share/inputs { Name, Parts }
 import ./access
 import ./pieces { Summary }
 import ./records { Piece, PieceId }
@@ -31,4 +31,26 @@ export mutation hand_in(user: User, edit db: State, edit tx: Tx, seen: Seen<Summ
   if piece.stage is :handed_in { return }
   pieces.check_seen(db, seen)
   db.change_piece(tx, id, Piece { ..piece, stage: :handed_in }, :handed_in)
+}
+
+// The parts stay on the same bench. They're numbered on from any others that have the same stem, so
+// a label stays short enough for a tag however often its piece is split.
+export mutation split(
+  user: User,
+  edit db: State,
+  edit tx: Tx,
+  id: PieceId,
+  names: Parts,
+) -> List<PieceId> {
+  piece = access.piece(db, user, id, :work)
+  first_number = db.pieces.count_by(it => it.stem, piece.stem())
+  var parts = List<PieceId>()
+  for i, name in names {
+    label = "{piece.stem()}/{first_number + i}"
+    part = Piece { label, name, parents: [id], holder: piece.holder }
+    parts.push(db.add_piece(tx, part, :split_off(id)))
+  }
+
+  db.change_piece(tx, id, Piece { ..piece, stage: :split(parts) }, :split(parts))
+  parts
 }

@@ -1,3 +1,4 @@
+import test_tabs { css }
 import server/scenarios
 import ./lab { in_lab }
 
@@ -12,5 +13,45 @@ test "a piece is renamed by whoever has it, or by a curator" {
     _ = lab.hala.send(Server.bench.rename(id, Edit.of("Jaw", "Left dentary")))
     expect lab.mona.send(Server.bench.rename(id, Edit.of("Jaw", "Rib"))) fails _
     expect lab.piece(id).name == "Left dentary"
+  })
+}
+
+test "a block is split, and its parts are numbered on from each other" with test_tabs {
+  in_lab(lab => {
+    tab = lab.mona.open("/pieces/{lab.block_for(lab.mona, "WH-1")}")
+    tab.click("Split")
+    tab.type("Piece 1", "Jaw")
+    tab.type("Piece 2", "A slip")
+    for (field, name) in [("Piece 3", "Rib"), ("Piece 4", "Tooth")] {
+      tab.click("Add a piece")
+      tab.type(field, name)
+    }
+
+    tab.click("Remove piece 2")
+    tab.click("Split into 3 pieces")
+    expect tab.texts(css(".became a")) == ["WH-1/1 Jaw", "WH-1/2 Rib", "WH-1/3 Tooth"]
+    expect tab.count(css(".piece-actions button")) == 0 and not tab.is_visible("Add note")
+
+    tab.click(css(".became a", text: "WH-1/2 Rib"))
+    tab.click("Split")
+    tab.type("Piece 1", "Head")
+    tab.type("Piece 2", "Shaft")
+    tab.click("Split into 2 pieces")
+    expect tab.texts(css(".became a")) == ["WH-1/4 Head", "WH-1/5 Shaft"]
+    expect tab.texts(css(".history p"))
+      == ["Mona split it into WH-1/4 and WH-1/5", "Mona split it from WH-1"]
+  })
+}
+
+test "only the person who has a piece splits it, and the parts stay with them" {
+  in_lab(lab => {
+    id = lab.block_for(lab.mona, "WH-1")
+    for other in [copy lab.karim, copy lab.rana, copy lab.hala] {
+      expect other.split(id) fails e and e.kind is :forbidden
+    }
+
+    expect lab.mona.client.post("/_calls/bench/split", `{"id":1,"names":["Jaw"]}`).status() == 400
+    (jaw, rib) = lab.mona.split(id)
+    expect lab.piece(jaw).holder == "Mona" and lab.piece(rib).status is :on_bench
   })
 }

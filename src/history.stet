@@ -35,5 +35,7 @@ fn told(db: State, change: Change) -> (Text, Text) {
     :finished(:matrix) => ("set it aside as matrix", "")
     :sent_back(reason) => ("sent it back", reason)
     :reopened(reason) => ("reopened it", reason)
+    :split(into) => ("split it into {db.labels(into)}", "")
+    :split_off(from) => ("split it from {db.labels([from])}", "")
   }
 }

@@ -11,6 +11,7 @@ import ./people { invited }
 import ./pieces { Summary }
 import ./records { PieceId }
 import ./roles { Role }
+import ./bench
 
 pub data Person { client: TestClient, id: Text }
 
@@ -67,4 +68,15 @@ pub fn Lab.block_for(
 
 pub fn Lab.finish(self, id: PieceId, outcome: Outcome = :bone, catalog_number: Line = "") {
   @hala.send(Server.curation.finish(@seen(id), Verdict { outcome, catalog_number }))
+}
+
+// Splits a piece in two.
+pub fn Person.split(
+  self,
+  id: PieceId,
+  first: Name = "Jaw",
+  second: Name = "Rib",
+) -> (PieceId, PieceId) {
+  parts = @send(Server.bench.split(id, [first, second]))
+  (parts[0], parts[1])
 }

@@ -21,13 +21,17 @@ pub data Summary {
 }
 
 // What the person who is looking may do with a piece.
-pub data Allowed { annotate: Bool, describe: Bool, hand_in: Bool, decide: Bool, reopen: Bool }
+pub data Allowed { annotate: Bool, describe: Bool, work: Bool, decide: Bool, reopen: Bool }
 
-pub data Detail { piece: Summary, allowed: Allowed }
+pub data Detail { piece: Summary, became: List<Summary>, allowed: Allowed }
 
 export query detail(user: User, db: State, id: PieceId) -> Detail {
   piece = db.piece(id)
-  Detail { piece: summary(db, id, piece), allowed: allowed(user, piece) }
+  Detail {
+    piece: summary(db, id, piece),
+    became: summaries(db, piece.children()),
+    allowed: allowed(user, piece),
+  }
 }
 
 pub fn summary(db: State, id: PieceId, piece: Piece) -> Summary {
@@ -42,11 +46,15 @@ pub fn summary(db: State, id: PieceId, piece: Piece) -> Summary {
   }
 }
 
+pub fn summaries(db: State, ids: [PieceId]) -> List<Summary> {
+  ids.map(id => summary(db, id, db.piece(id)))
+}
+
 pub fn allowed(user: User, piece: Piece) -> Allowed {
   Allowed {
     annotate: access.may(user, piece, :annotate),
     describe: access.may(user, piece, :describe),
-    hand_in: access.may(user, piece, :work) and piece.stage is :working,
+    work: access.may(user, piece, :work),
     decide: access.may_decide(user) and piece.is_open(),
     reopen: access.may_decide(user) and piece.stage is :handed_in | :finished(_),
   }
@@ -57,6 +65,7 @@ fn status_of(piece: Piece) -> Status {
     :working => if piece.holder is none { :unassigned } else { :on_bench }
     :handed_in => :handed_in
     :finished(finish) => if finish.outcome is :bone { :bone } else { :matrix }
+    :split(_) => :split
   }
 }
 

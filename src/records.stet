@@ -10,12 +10,13 @@ pub type PieceId = Int
 pub data Piece {
   label: Text,
   name: Name,
+  parents: List<PieceId> = [],  // A block has none.
   stage: Stage = :working,
   holder: Text? = none,  // whose bench it's on, or was on last
   revision: Int = 1,     // This goes up with each change.
 }
 
-pub type Stage = working | handed_in | finished(Finish)
+pub type Stage = working | handed_in | finished(Finish) | split(into: List<PieceId>)
 
 pub data Finish { outcome: Outcome, catalog_number: Line, at: Moment }
 
@@ -25,11 +26,33 @@ pub fn Piece.is_open(self) -> Bool {
   @stage is :working | :handed_in
 }
 
-pub data PieceIndexes { label: store.Index<Text>, bench: store.Index<Text> }
+// Whether it no longer exists as one object, and is only a part of the record.
+pub fn Piece.is_gone(self) -> Bool {
+  claim result == (@stage is :split(_))
+
+  @stage is :split(_)
+}
+
+pub fn Piece.children(self) -> List<PieceId> {
+  match @stage {
+    :split(into) => into
+    :working | :handed_in | :finished(_) => []
+  }
+}
+
+// The label up to any slash, so WH-114 for WH-114/3.
+pub fn Piece.stem(self) -> Str { @label.cut('/').0 }
+
+pub data PieceIndexes {
+  label: store.Index<Text>,
+  stem: store.Index<Text>,
+  bench: store.Index<Text>,
+}
 
 pub PieceIndexes is store.Indexes<PieceId, Piece> {
   fn add_keys(edit self, _id: PieceId, piece: Piece) {
     @label.add_unique(piece.label)
+    @stem.add(piece.stem())
     if piece.is_open() and piece.holder is some(holder) { @bench.add(holder) }
   }
 }
@@ -50,3 +73,5 @@ pub type Change =
   | finished(Outcome)
   | sent_back(reason: Text)
   | reopened(reason: Text)
+  | split(into: List<PieceId>)
+  | split_off(from: PieceId)

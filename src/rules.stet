@@ -16,11 +16,16 @@ pub fn for_blocks(before: State, after: State, edit tx: Tx) {
 }
 
 pub fn for_pieces(before: State, after: State, edit tx: Tx) {
-  all_kept = after.pieces.all_changes(before.pieces, (_, _, piece) => piece is not none)
-  tx.guard_rule("no piece is ever deleted", all_kept)
+  gone_are_fixed = after.pieces.all_old_rows(before.pieces, piece => not piece.is_gone())
+  tx.guard_rule("a piece that was split or joined never changes", gone_are_fixed)
 
   same_holders = after.pieces.all_changes(before.pieces, (_, old_piece, new_piece) => {
-    new_piece?.holder == old_piece?.holder
+    holder = new_piece?.holder
+    if old_piece is none {
+      holder is none or holder == tx.user_id
+    } else {
+      holder == old_piece?.holder
+    }
   })
 
   tx.guard_rule("only a curator assigns a piece", same_holders or roles.is_curator(tx.role))
@@ -35,10 +40,53 @@ pub fn for_pieces(before: State, after: State, edit tx: Tx) {
   )
 }
 
+pub fn for_lineage(before: State, after: State, edit tx: Tx) {
+  origins_kept = after.pieces.all_changes(before.pieces, (_, old_piece, new_piece) => {
+    old_piece is none or new_piece?.parents == old_piece?.parents
+  })
+
+  tx.guard_rule("no piece is deleted, or changes what it came from", origins_kept)
+
+  leads_back = after.pieces.all_changes(before.pieces, (id, old_piece, new_piece) => {
+    (none, some(piece)) = (old_piece, new_piece) else return true
+    if piece.parents.is_empty() { return after.blocks.has(id) }
+    piece.parents.all(parent => {
+      before.pieces.get(parent) is some(was)
+        and was.is_open()
+        and after.pieces.get(parent) is some(now)
+        and now.children().has(id)
+    })
+  })
+
+  tx.guard_rule("a new piece is a block, or takes the place of open pieces", leads_back)
+
+  leads_on = after.pieces.all_changes(before.pieces, (id, _, new_piece) => {
+    piece = new_piece else return true
+    if not piece.is_gone() { return true }
+    not piece.children().is_empty()
+      and piece.children().all(child => after.pieces.get(child) is some(it) and it.parents.has(id))
+  })
+
+  tx.guard_rule("a piece that's split or joined leads to what it became", leads_on)
+
+  split_by_holder = after.pieces.all_changes(before.pieces, (_, old_piece, new_piece) => {
+    new_piece?.stage is not some(:split(_)) or old_piece?.holder == tx.user_id
+  })
+
+  tx.guard_rule("only the person who has a piece splits it", split_by_holder)
+}
+
 pub fn for_history(before: State, after: State, edit tx: Tx) {
   only_added = after.history.all_changes(before.history, (_, old_event, new_event) => {
     old_event is none and new_event?.by == tx.user_id
   })
 
   tx.guard_rule("history is only added to, in one's own name", only_added)
+
+  none_on_gone = after.history.all_changes(before.history, ((id, _), _, _) => {
+    piece = before.pieces.get(id) else return true
+    not piece.is_gone()
+  })
+
+  tx.guard_rule("a piece's history ends when it's split or joined", none_on_gone)
 }

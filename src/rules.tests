@@ -6,11 +6,14 @@ import ./roles { Role }
 
 const finished = Stage.finished(Finish { outcome: :bone, catalog_number: "", at: Moment.epoch() })
 
-// Piece 1 is a block on Mona's bench, and piece 2 is one that's finished.
+// Piece 1 is a block on Mona's bench, and piece 2 is one that's finished. Piece 3 has been split
+// into 4 and 5.
 fn sample_lab() -> State {
   var lab = State {}
   lab.pieces.insert(1, Piece { label: "WH-1", name: "Skull", holder: "mona" })
   lab.pieces.insert(2, Piece { label: "WH-2", name: "Rib", stage: finished, holder: "mona" })
+  lab.pieces.insert(3, Piece { label: "WH-3", name: "Spine", holder: "mona" })
+  force_split(edit lab, 3, [4, 5])
   lab.history.insert((1, 1), Event { by: "rana", at: Moment.epoch(), change: :registered })
   lab
 }
@@ -30,6 +33,15 @@ fn change_piece(edit lab: State, id: Int, change: fn(edit Piece)) {
   expect lab.pieces.update(id, change)
 }
 
+fn force_split(edit lab: State, id: Int, parts: List<Int>) {
+  change_piece(edit lab, id, it => it.stage = :split(parts))
+  for part in parts { lab.pieces.put(part, part_of([id], part)) }
+}
+
+fn part_of(parents: List<Int>, id: Int) -> Piece {
+  Piece { label: "Part/{id}", name: "Part", parents }
+}
+
 test "only a curator sets someone else's name" {
   expect broken_by(each("mona", "hala"), lab => lab.names.put("mona", "Mona")) is none
   expect broken_by("karim", lab => lab.names.put("mona", "Mona"))
@@ -44,8 +56,39 @@ test "nobody registers a block in someone else's name" {
     == "nobody registers a block in someone else's name"
 }
 
-test "no piece is ever deleted" {
-  expect broken_by("hala", lab => lab.pieces.remove(1)) == "no piece is ever deleted"
+test "a piece that was split or joined never changes" {
+  rule = "a piece that was split or joined never changes"
+  expect broken_by("hala", lab => change_piece(edit lab, 3, it => it.name = "Tail")) == rule
+  expect broken_by("hala", lab => change_piece(edit lab, 3, it => it.stage = :working)) == rule
+
+  note = Event { by: "hala", at: Moment.epoch(), change: :noted("Late") }
+  expect broken_by("hala", lab => lab.history.put((3, 1), note))
+    == "a piece's history ends when it's split or joined"
+}
+
+test "no piece is deleted, or changes what it came from" {
+  rule = "no piece is deleted, or changes what it came from"
+  expect broken_by("hala", lab => lab.pieces.remove(1)) == rule
+  expect broken_by("hala", lab => change_piece(edit lab, 4, it => it.parents = [1])) == rule
+}
+
+test "a new piece is a block, or takes the place of open pieces" {
+  rule = "a new piece is a block, or takes the place of open pieces"
+  parents = each(List<Int>(), [1], [3], [99])
+  expect broken_by("mona", lab => lab.pieces.put(9, part_of(parents, 9))) == rule
+  expect broken_by("hala", lab => force_split(edit lab, 2, [8, 9])) == rule
+}
+
+test "a piece that's split or joined leads to what it became" {
+  parts = each(List<Int>(), [8, 9], [4, 5])
+  expect broken_by("mona", lab => change_piece(edit lab, 1, it => it.stage = :split(parts)))
+    == "a piece that's split or joined leads to what it became"
+}
+
+test "only the person who has a piece splits it" {
+  expect broken_by("mona", lab => force_split(edit lab, 1, [8, 9])) is none
+  expect broken_by(each("karim", "hala"), lab => force_split(edit lab, 1, [8, 9]))
+    == "only the person who has a piece splits it"
 }
 
 test "only a curator assigns a piece" {

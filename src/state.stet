@@ -46,6 +46,7 @@ pub State is saved_state.Stored {
     rules.for_people(before, after, edit tx)
     rules.for_blocks(before, after, edit tx)
     rules.for_pieces(before, after, edit tx)
+    rules.for_lineage(before, after, edit tx)
     rules.for_history(before, after, edit tx)
   }
 }
@@ -56,12 +57,24 @@ pub fn State.piece(self, id: PieceId) -> Piece {
 
 // Whoever is refused here probably has an old screen, so they're told what became of the piece.
 pub fn State.open_piece(self, id: PieceId) -> Piece {
+  claim if succeeds { result.is_open() }
+
   piece = @piece(id)
   match piece.stage {
     :working | :handed_in => piece
     :finished(_) =>
       fail calls.invalid("{piece.label} is finished. The curator would have to reopen it first.")
+    :split(into) => fail calls.invalid(
+      "{piece.label} has been split into {@labels(into)}, so it takes no more work."
+    )
   }
+}
+
+// Names pieces in a sentence, as in "WH-1/1, WH-1/2 and WH-1/3".
+pub fn State.labels(self, ids: [PieceId]) -> Text {
+  var labels = ids.filter_map(id => @pieces.get(id)?.label)
+  last = labels.pop() else ""
+  if labels.is_empty() { last } else { "{labels.join(", ")} and {last}" }
 }
 
 pub fn State.add_piece(

@@ -3,11 +3,11 @@ import calls
 import icons { Icon }
 import ../../src/pieces { Allowed, Summary }
 import ./assign_menu { AssignMenu }
-import ./bench_forms { RenameDialog }
+import ./bench_forms { RenameDialog, SplitDialog }
 import ./curator_forms { FinishDialog, ReopenDialog }
 import ../../src/bench
 
-type Form = rename | finish | reopen
+type Form = rename | split | finish | reopen
 
 // A dialog stays open even if its button goes, so that the person is told why it can't be saved.
 pub view PieceActions(piece: Summary, allowed: Allowed) {
@@ -18,7 +18,10 @@ pub view PieceActions(piece: Summary, allowed: Allowed) {
     if allowed.describe {
       <button class="ghost" on.click={@open = :rename}><Icon name={icons.pencil}/>"Rename"</button>
     }
-    if allowed.hand_in {
+    if allowed.work {
+      <button on.click={@open = :split}><Icon name={icons.split}/>"Split"</button>
+    }
+    if allowed.work and piece.status is :on_bench {
       <button on.click={await Server.bench.hand_in(@decision.seen)}>
         <Icon name={icons.inbox}/>"Hand in"
       </button>
@@ -39,6 +42,7 @@ pub view PieceActions(piece: Summary, allowed: Allowed) {
   if @open is some(open) {
     match open {
       :rename => <RenameDialog piece={piece} on.close={@open = none}/>
+      :split => <SplitDialog piece={piece} on.close={@open = none}/>
       :finish => <FinishDialog piece={piece} seen={@decision.seen} on.close={@open = none}/>
       :reopen => <ReopenDialog piece={piece} seen={@decision.seen} on.close={@open = none}/>
     }

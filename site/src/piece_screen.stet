@@ -1,7 +1,7 @@
 // Everything about one piece.
 import ../../src/history
 import ../../src/pieces
-import ./badges { StatusBadge, Who }
+import ./badges { PieceLink, StatusBadge, Who }
 import ./history_list { History }
 import ./layout { Shell }
 import ./piece_actions { PieceActions }
@@ -26,6 +26,12 @@ view PieceScreen(id: Int) at "/pieces/{id}" in Shell {
     </div>
     <PieceActions piece={@piece} allowed={@detail.allowed}/>
   </header>
+  if not @detail.became.is_empty() {
+    <div class="became">
+      <p>"{@piece.label} takes no more work. It became:"</p>
+      for child in @detail.became { <PieceLink piece={child}/> }
+    </div>
+  }
   <div class="piece-body">
     <aside>
       <History id={id} events={@events} may_annotate={@detail.allowed.annotate}/>
