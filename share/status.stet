@@ -9,4 +9,5 @@ pub table Status | label: Str     | tone: Literal {
   bone           | "Finished"     | "finished"
   matrix         | "Matrix only"  | "closed"
   split          | "Split"        | "closed"
+  joined         | "Joined"       | "closed"
 }

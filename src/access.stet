@@ -2,7 +2,7 @@
 // curator may do is in the exports that take `Staff`.
 import calls
 import server/backend { User }
-import ./records { Piece, PieceId }
+import ./records { Join, Piece, PieceId }
 import ./roles { Role }
 import ./state { State }
 
@@ -41,3 +41,11 @@ pub fn piece(db: State, user: User, id: PieceId, action: Action) -> Piece {
 }
 
 pub fn may_decide(user: User) -> Bool { roles.is_curator(user.role) }
+
+pub fn may_withdraw(user: User, join: Join) -> Bool { join.proposed_by == user.id }
+
+pub fn check_may_withdraw(user: User, join: Join) {
+  if not may_withdraw(user, join) {
+    fail calls.forbidden("Only the person who proposed a join can withdraw it.")
+  }
+}

@@ -7,6 +7,7 @@ import ./main { play }
 import ./people { id_of, invited }
 import ./bench
 import ./curation
+import ./joins
 
 // Everyone in the lab works on the same data, so this tests that visitors, those who have left and
 // lower roles are refused. It finds each export by itself.
@@ -48,7 +49,9 @@ fn set_up_users(name: Str) -> Customer {
   Customer {
     people: [lab.mona.client, lab.rana.client],
     staff: [lab.hala.client],
-    staff_only: ["/_calls/people/*", "/_calls/curation/*"],
+    staff_only: [
+      "/_calls/people/*", "/_calls/curation/*", "/_calls/joins/approve", "/_calls/joins/decline",
+    ],
     refused: [(signed_out, members_only), (leaver.client, members_only)],
   }
 }
@@ -62,7 +65,10 @@ fn do_some_work(lab: Lab, name: Str) {
   lab.mona.send(Server.bench.hand_in(lab.seen(block)))
   lab.finish(block)
   lab.hala.send(Server.curation.reopen(lab.seen(block), "There's rock left."))
-  _ = lab.mona.split(block)
+  (jaw, rib) = lab.mona.split(block)
+  lab.mona.send(Server.joins.withdraw(lab.mona.propose(jaw, [rib])))
+  lab.hala.send(Server.joins.decline(lab.mona.propose(jaw, [rib]), "Look again."))
+  _ = lab.join(lab.mona, jaw, [rib])
 }
 
 const members_only = """

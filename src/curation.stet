@@ -5,6 +5,7 @@ import server/members { Member }
 import ../share/inputs { Line, Remark }
 import ../share/status { Outcome }
 import ./account
+import ./joins
 import ./pieces { Summary }
 import ./records { Change, Finish, Piece, PieceId, Stage }
 import ./roles { Role }
@@ -46,6 +47,12 @@ export mutation finish(
   id = seen.value.id
   piece = db.open_piece(id)
   pieces.check_seen(db, seen)
+  if joins.waiting_for(db, id).first() is some((join_id, _)) {
+    fail calls.invalid(
+      "Approve or decline {joins.label(join_id)} first, since it includes {piece.label}."
+    )
+  }
+
   Verdict { outcome, catalog_number } = verdict
   stage = Stage.finished(Finish { outcome, catalog_number, at: tx.now })
   db.change_piece(tx, id, Piece { ..piece, stage }, :finished(outcome))

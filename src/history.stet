@@ -3,6 +3,7 @@ import server/backend { Tx, User }
 import ../share/inputs { Remark }
 import ./access
 import ./account
+import ./joins
 import ./records { Change, PieceId }
 import ./state { State }
 
@@ -37,5 +38,8 @@ fn told(db: State, change: Change) -> (Text, Text) {
     :reopened(reason) => ("reopened it", reason)
     :split(into) => ("split it into {db.labels(into)}", "")
     :split_off(from) => ("split it from {db.labels([from])}", "")
+    :proposed(join_id) => ("proposed it for {joins.label(join_id)}", "")
+    :joined(into) => ("approved joining it into {db.labels([into])}", "")
+    :made_of(parts) => ("approved joining it from {db.labels(parts)}", "")
   }
 }

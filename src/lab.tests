@@ -6,10 +6,11 @@ import ../share/inputs { FieldNumber, FieldRecord, Line, Name }
 import ../share/status { Outcome }
 import ./blocks
 import ./curation { Verdict }
+import ./joins { Proposal }
 import ./main { play }
 import ./people { invited }
 import ./pieces { Summary }
-import ./records { PieceId }
+import ./records { JoinId, PieceId }
 import ./roles { Role }
 import ./bench
 
@@ -79,4 +80,19 @@ pub fn Person.split(
 ) -> (PieceId, PieceId) {
   parts = @send(Server.bench.split(id, [first, second]))
   (parts[0], parts[1])
+}
+
+pub fn Person.propose(self, own: PieceId, others: List<PieceId>, name: Name = "Whole") -> JoinId {
+  @send(Server.joins.propose(own, Proposal { others, name, reason: "The breaks match." }))
+}
+
+// Has someone propose a join, and has it approved.
+pub fn Lab.join(
+  self,
+  proposer: Person,
+  own: PieceId,
+  others: List<PieceId>,
+  name: Name = "Whole",
+) -> PieceId {
+  @hala.send(Server.joins.approve(proposer.propose(own, others, name)))
 }

@@ -66,6 +66,7 @@ fn status_of(piece: Piece) -> Status {
     :handed_in => :handed_in
     :finished(finish) => if finish.outcome is :bone { :bone } else { :matrix }
     :split(_) => :split
+    :joined(_, _) => :joined
   }
 }
 

@@ -1,10 +1,11 @@
 // The rows that the server saves.
 import server/store
-import ../share/inputs { FieldRecord, Line, Name }
+import ../share/inputs { FieldRecord, Line, Name, Note }
 import ../share/status { Outcome }
 
-// Pieces are numbered from 1, in the order that they came to be.
+// Pieces and joins are each numbered from 1, in the order that they came to be.
 pub type PieceId = Int
+pub type JoinId = Int
 
 // A block, a fragment or a join. `label` is what's written on its tag, and `name` says what it is.
 pub data Piece {
@@ -16,7 +17,12 @@ pub data Piece {
   revision: Int = 1,     // This goes up with each change.
 }
 
-pub type Stage = working | handed_in | finished(Finish) | split(into: List<PieceId>)
+pub type Stage =
+  | working
+  | handed_in
+  | finished(Finish)
+  | split(into: List<PieceId>)
+  | joined(into: PieceId, by: JoinId)
 
 pub data Finish { outcome: Outcome, catalog_number: Line, at: Moment }
 
@@ -28,14 +34,15 @@ pub fn Piece.is_open(self) -> Bool {
 
 // Whether it no longer exists as one object, and is only a part of the record.
 pub fn Piece.is_gone(self) -> Bool {
-  claim result == (@stage is :split(_))
+  claim result == (@stage is :split(_) or @stage is :joined(_, _))
 
-  @stage is :split(_)
+  @stage is :split(_) | :joined(_, _)
 }
 
 pub fn Piece.children(self) -> List<PieceId> {
   match @stage {
     :split(into) => into
+    :joined(into, _) => [into]
     :working | :handed_in | :finished(_) => []
   }
 }
@@ -60,6 +67,27 @@ pub PieceIndexes is store.Indexes<PieceId, Piece> {
 // Where a block came from. The block itself is the piece that has the same id.
 pub data Block { record: FieldRecord, brought_by: Text }
 
+// A proposal to join some pieces, which are in order. `name` is for the piece that they'd make.
+pub data Join {
+  parts: List<PieceId>,
+  name: Name,
+  reason: Note,
+  proposed_by: Text,
+  at: Moment,
+  ruling: Ruling? = none,
+}
+
+pub data Ruling { by: Text, at: Moment, decision: Decision }
+pub type Decision = approved(into: PieceId) | declined(reason: Text) | withdrawn
+
+pub data JoinIndexes { piece: store.Index<PieceId> }
+
+pub JoinIndexes is store.Indexes<JoinId, Join> {
+  fn add_keys(edit self, _id: JoinId, join: Join) {
+    for piece in join.parts { @piece.add(piece) }
+  }
+}
+
 // One line of a piece's history.
 pub data Event { by: Text, at: Moment, change: Change }
 
@@ -75,3 +103,6 @@ pub type Change =
   | reopened(reason: Text)
   | split(into: List<PieceId>)
   | split_off(from: PieceId)
+  | proposed(JoinId)
+  | joined(into: PieceId)
+  | made_of(List<PieceId>)

@@ -7,6 +7,7 @@ import ./bench
 import ./blocks
 import ./curation
 import ./history
+import ./joins
 import ./pieces
 import ./people
 import ./reset
@@ -26,6 +27,7 @@ pub fn add(edit router: backend.Router) {
   blocks.add_routes(edit router)
   curation.add_routes(edit router)
   history.add_routes(edit router)
+  joins.add_routes(edit router)
   people.add_routes(edit router)
   pieces.add_routes(edit router)
   reset.add_routes(edit router)

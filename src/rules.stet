@@ -1,6 +1,7 @@
 // What every change to the saved data has to follow, whichever mutation makes it. NOTES.md has
 // these rules in the lab's words, and rules.tests breaks each one.
 import server/saved_state { Tx }
+import ./records { Decision, Join }
 import ./roles
 import ./state { State }
 
@@ -74,6 +75,39 @@ pub fn for_lineage(before: State, after: State, edit tx: Tx) {
   })
 
   tx.guard_rule("only the person who has a piece splits it", split_by_holder)
+}
+
+pub fn for_joins(before: State, after: State, edit tx: Tx) {
+  only_ruled_on = after.joins.all_changes(before.joins, (_, old_join, new_join) => {
+    join = new_join else return false
+    was = old_join else return join.ruling is none and join.proposed_by == tx.user_id
+    was.ruling is none and join == Join { ..was, ruling: join.ruling }
+  })
+
+  tx.guard_rule("a proposal is never reworded or deleted, and is decided once", only_ruled_on)
+
+  by_right_person = after.joins.all_changes(before.joins, (_, _, new_join) => {
+    join = new_join else return true
+    ruling = join.ruling else return true
+    ruling.by == tx.user_id
+      and if ruling.decision is :withdrawn {
+        join.proposed_by == tx.user_id
+      } else {
+        roles.is_curator(tx.role)
+      }
+  })
+
+  tx.guard_rule("a curator rules on a proposal, or its proposer withdraws it", by_right_person)
+
+  as_approved = after.pieces.all_changes(before.pieces, (id, _, new_piece) => {
+    some(:joined(into, join_id)) = new_piece?.stage else return true
+    join = after.joins.get(join_id) else return false
+    join.ruling?.decision == Decision.approved(into)
+      and join.parts.has(id)
+      and after.pieces.get(into)?.parents == join.parts
+  })
+
+  tx.guard_rule("pieces are joined only as a curator has approved", as_approved)
 }
 
 pub fn for_history(before: State, after: State, edit tx: Tx) {

@@ -1,19 +1,21 @@
 // These tests break each rule on purpose. The mutations never do, so nothing else would notice if a
 // rule were weakened or removed.
 import ../share/inputs { FieldRecord }
-import ./records { Block, Event, Finish, Piece, Stage }
+import ./records { Block, Event, Finish, Piece, Ruling, Stage }
 import ./roles { Role }
 
 const finished = Stage.finished(Finish { outcome: :bone, catalog_number: "", at: Moment.epoch() })
 
 // Piece 1 is a block on Mona's bench, and piece 2 is one that's finished. Piece 3 has been split
-// into 4 and 5.
+// into 4 and 5, which Mona has proposed to join again. Her second proposal was declined.
 fn sample_lab() -> State {
   var lab = State {}
   lab.pieces.insert(1, Piece { label: "WH-1", name: "Skull", holder: "mona" })
   lab.pieces.insert(2, Piece { label: "WH-2", name: "Rib", stage: finished, holder: "mona" })
   lab.pieces.insert(3, Piece { label: "WH-3", name: "Spine", holder: "mona" })
   force_split(edit lab, 3, [4, 5])
+  lab.joins.insert(1, proposal_of([4, 5]))
+  lab.joins.insert(2, Join { ..proposal_of([1, 4]), ruling: ruling_by("hala", :declined("No")) })
   lab.history.insert((1, 1), Event { by: "rana", at: Moment.epoch(), change: :registered })
   lab
 }
@@ -40,6 +42,21 @@ fn force_split(edit lab: State, id: Int, parts: List<Int>) {
 
 fn part_of(parents: List<Int>, id: Int) -> Piece {
   Piece { label: "Part/{id}", name: "Part", parents }
+}
+
+fn proposal_of(parts: List<Int>) -> Join {
+  Join { parts, name: "Whole", reason: "", proposed_by: "mona", at: Moment.epoch() }
+}
+
+fn ruling_by(by: Text, decision: Decision) -> Ruling { Ruling { by, at: Moment.epoch(), decision } }
+
+fn force_ruling(edit lab: State, join_id: Int, by: Text, decision: Decision) {
+  expect lab.joins.update(join_id, it => it.ruling = ruling_by(by, decision))
+}
+
+fn force_join(edit lab: State, parts: List<Int>) {
+  for part in parts { change_piece(edit lab, part, it => it.stage = :joined(9, 1)) }
+  lab.pieces.put(9, part_of(parts, 9))
 }
 
 test "only a curator sets someone else's name" {
@@ -104,6 +121,36 @@ test "only a curator finishes or reopens a piece" {
   expect broken_by("hala", lab => change_piece(edit lab, id, it => it.stage = copy stage)) is none
   expect broken_by("mona", lab => change_piece(edit lab, id, it => it.stage = copy stage))
     == "only a curator finishes or reopens a piece"
+}
+
+test "a proposal is never reworded or deleted, and is decided once" {
+  rule = "a proposal is never reworded or deleted, and is decided once"
+  expect broken_by("mona", lab => lab.joins.put(3, proposal_of([1, 5]))) is none
+  expect broken_by("karim", lab => lab.joins.put(3, proposal_of([1, 5]))) == rule
+  expect broken_by("mona", lab => lab.joins.put(1, proposal_of([1, 5]))) == rule
+  expect broken_by("hala", lab => lab.joins.remove(1)) == rule
+  expect broken_by("hala", lab => force_ruling(edit lab, 2, "hala", :approved(9))) == rule
+}
+
+test "a curator rules on a proposal, or its proposer withdraws it" {
+  rule = "a curator rules on a proposal, or its proposer withdraws it"
+  expect broken_by("mona", lab => force_ruling(edit lab, 1, "mona", :withdrawn)) is none
+  expect broken_by("karim", lab => force_ruling(edit lab, 1, "karim", :withdrawn)) == rule
+  expect broken_by("mona", lab => force_ruling(edit lab, 1, each("mona", "hala"), :approved(9)))
+    == rule
+}
+
+test "pieces are joined only as a curator has approved" {
+  rule = "pieces are joined only as a curator has approved"
+  expect broken_by("hala", lab => force_join(edit lab, [4, 5])) == rule
+
+  parts: List<Int> = each([4, 5], [4], [1, 4, 5])
+  broken = broken_by("hala", lab => {
+    force_ruling(edit lab, 1, "hala", :approved(9))
+    force_join(edit lab, parts)
+  })
+
+  expect if parts == [4, 5] { broken is none } else { broken == rule }
 }
 
 test "history is only added to, in one's own name" {

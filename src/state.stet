@@ -5,7 +5,7 @@ import server/members
 import server/saved_state
 import server/store
 import ../share/inputs { Name }
-import ./records { Block, Change, Event, Piece, PieceId, PieceIndexes }
+import ./records { Block, Change, Event, Join, JoinId, JoinIndexes, Piece, PieceId, PieceIndexes }
 import ./roles { Role }
 import ./rules
 
@@ -14,6 +14,7 @@ pub type State {
   pub names: store.Table<Text, Name> = store.Table(),
   pub pieces: store.Table<PieceId, Piece, store.InMemory, PieceIndexes> = store.Table(),
   pub blocks: store.Table<PieceId, Block> = store.Table(),
+  pub joins: store.Table<JoinId, Join, store.InMemory, JoinIndexes> = store.Table(),
 
   // By piece, and then numbered from 1.
   pub history: store.Table<(PieceId, Int), Event> = store.Table(),
@@ -41,12 +42,13 @@ pub State is saved_state.Stored {
   // This runs after every change. If a rule is broken, nothing is saved.
   fn rules(before: State, after: State, edit tx: saved_state.Tx) {
     // A new table won't compile until it's listed here, so that it isn't left without rules.
-    State { names: _, pieces: _, blocks: _, history: _ } = after
+    State { names: _, pieces: _, blocks: _, joins: _, history: _ } = after
 
     rules.for_people(before, after, edit tx)
     rules.for_blocks(before, after, edit tx)
     rules.for_pieces(before, after, edit tx)
     rules.for_lineage(before, after, edit tx)
+    rules.for_joins(before, after, edit tx)
     rules.for_history(before, after, edit tx)
   }
 }
@@ -64,9 +66,11 @@ pub fn State.open_piece(self, id: PieceId) -> Piece {
     :working | :handed_in => piece
     :finished(_) =>
       fail calls.invalid("{piece.label} is finished. The curator would have to reopen it first.")
-    :split(into) => fail calls.invalid(
-      "{piece.label} has been split into {@labels(into)}, so it takes no more work."
-    )
+    :split(_) | :joined(_, _) => {
+      verb = if piece.stage is :split(_) { "split" } else { "joined" }
+      fate = "{verb} into {@labels(piece.children())}"
+      fail calls.invalid("{piece.label} has been {fate}, so it takes no more work.")
+    }
   }
 }
 

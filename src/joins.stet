@@ -1,0 +1,97 @@
+// Proposals that some pieces fit together, and the curator's rulings on them.
+import calls
+import server/backend { Staff, Tx, User }
+import ../share/inputs { Name, Note, Remark }
+import ./access
+import ./curation
+import ./records { Decision, Join, JoinId, Piece, PieceId, Ruling }
+import ./state { State }
+
+pub data Proposal { others: List<PieceId>, name: Name, reason: Note }
+
+// The proposer has to have `own` on their bench. The other pieces may be anyone's, or nobody's.
+export mutation propose(
+  user: User,
+  edit db: State,
+  edit tx: Tx,
+  own: PieceId,
+  proposal: Proposal,
+) -> JoinId {
+  _ = access.piece(db, user, own, :work)
+  Proposal { others, name, reason } = proposal
+  parts = Set.of([own] + others).keys().sorted()
+  if parts.size < 2 {
+    fail calls.invalid("Choose at least one other piece.", field: "others")
+  }
+
+  for id in parts { _ = db.open_piece(id) }
+  if waiting_for(db, own).first_where(((_, join)) => join.parts == parts) is some((same, _)) {
+    fail calls.invalid("{label(same)} already proposes just those pieces.")
+  }
+
+  join_id = db.joins.size() + 1
+  db.joins.insert(join_id, Join { parts, name, reason, proposed_by: user.id, at: tx.now })
+  for id in parts { db.record(tx, id, :proposed(join_id)) }
+  join_id
+}
+
+// A proposal is never reworded, so its id says all that the curator saw of it. The new piece goes
+// to the proposer's bench.
+export mutation approve(_: Staff, edit db: State, edit tx: Tx, join_id: JoinId) -> PieceId {
+  join = undecided(db, join_id)
+  for id in join.parts { _ = db.open_piece(id) }
+
+  holder = curation.bench_of(tx, join.proposed_by)
+  whole = Piece { label: label(join_id), name: join.name, parents: join.parts, holder }
+  into = db.add_piece(tx, whole, :made_of(join.parts))
+  for id in join.parts {
+    db.change_piece(
+      tx,
+      id,
+      Piece { ..db.open_piece(id), stage: :joined(into, join_id) },
+      :joined(into),
+    )
+  }
+
+  rule_on(edit db, tx, join_id, join, :approved(into))
+  into
+}
+
+export mutation decline(_: Staff, edit db: State, edit tx: Tx, join_id: JoinId, reason: Remark) {
+  rule_on(edit db, tx, join_id, undecided(db, join_id), :declined(reason))
+}
+
+export mutation withdraw(user: User, edit db: State, edit tx: Tx, join_id: JoinId) {
+  join = undecided(db, join_id)
+  access.check_may_withdraw(user, join)
+  rule_on(edit db, tx, join_id, join, :withdrawn)
+}
+
+fn rule_on(edit db: State, tx: Tx, join_id: JoinId, join: Join, decision: Decision) {
+  db.joins.put(join_id, Join { ..join, ruling: Ruling { by: tx.user_id, at: tx.now, decision } })
+}
+
+fn undecided(db: State, join_id: JoinId) -> Join {
+  join = db.joins.get(join_id) else fail calls.not_found("There's no such proposal.")
+  ruling = join.ruling else return join
+  fail calls.invalid("{label(join_id)} has already been {verb_for(ruling.decision)}.")
+}
+
+pub table verb_for(decision: Decision) -> Str {
+  :approved(_) => "approved"
+  :declined(_) => "declined"
+  :withdrawn   => "withdrawn"
+}
+
+// It has a space in it, so no block can have the same.
+pub fn label(join_id: JoinId) -> Text { "Join {join_id}" }
+
+// A proposal lapses if one of its pieces is split, or goes into another join.
+pub fn is_waiting(db: State, join: Join) -> Bool {
+  join.ruling is none and join.parts.all(id => db.pieces.read(id, it => it.is_open()) == true)
+}
+
+// The proposals that include a piece, and that the curator has yet to rule on.
+pub fn waiting_for(db: State, id: PieceId) -> List<(JoinId, Join)> {
+  db.joins.all_with_key(it => it.piece, id).to_list().filter(((_, join)) => is_waiting(db, join))
+}
