@@ -28,6 +28,7 @@ a.tag:hover, .piece-link:hover .tag { border-color: var(--primary) }
 .who .avatar { width: 1.4rem; height: 1.4rem; font-size: 0.6rem }
 
 .me { display: flex; align-items: center; gap: 0.5rem; color: inherit; text-decoration: none }
+.card-grid { display: grid; grid-template-columns: repeat(auto-fill, minmax(min(20rem, 100%), 1fr)); gap: 1rem }
 .field-pairs { display: grid; grid-template-columns: repeat(auto-fit, minmax(11rem, 1fr)); gap: 1rem }
 
 .account { align-items: start }

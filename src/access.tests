@@ -68,7 +68,8 @@ fn do_some_work(lab: Lab, name: Str) {
   (jaw, rib) = lab.mona.split(block)
   lab.mona.send(Server.joins.withdraw(lab.mona.propose(jaw, [rib])))
   lab.hala.send(Server.joins.decline(lab.mona.propose(jaw, [rib]), "Look again."))
-  _ = lab.join(lab.mona, jaw, [rib])
+  whole = lab.join(lab.mona, jaw, [rib])
+  _ = lab.mona.propose(whole, [lab.register("{name}-2")])
 }
 
 const members_only = """

@@ -88,10 +88,15 @@ pub fn label(join_id: JoinId) -> Text { "Join {join_id}" }
 
 // A proposal lapses if one of its pieces is split, or goes into another join.
 pub fn is_waiting(db: State, join: Join) -> Bool {
-  join.ruling is none and join.parts.all(id => db.pieces.read(id, it => it.is_open()) == true)
+  join.ruling is none and join.parts.all(id => db.is_open(id))
 }
 
 // The proposals that include a piece, and that the curator has yet to rule on.
 pub fn waiting_for(db: State, id: PieceId) -> List<(JoinId, Join)> {
   db.joins.all_with_key(it => it.piece, id).to_list().filter(((_, join)) => is_waiting(db, join))
+}
+
+pub fn all_waiting(db: State) -> List<(JoinId, Join)> {
+  undecided_ones = db.joins.all_with_key(it => it.is_decided, false).to_list()
+  undecided_ones.filter(((_, join)) => is_waiting(db, join))
 }

@@ -34,6 +34,10 @@ export query detail(user: User, db: State, id: PieceId) -> Detail {
   }
 }
 
+export query open_ones(_: User, db: State) -> List<Summary> {
+  db.pieces.all_with_key(it => it.is_open, true).map(row => summary(db, row.key(), row.value()))
+}
+
 pub fn summary(db: State, id: PieceId, piece: Piece) -> Summary {
   Summary {
     id,

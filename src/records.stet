@@ -53,6 +53,7 @@ pub fn Piece.stem(self) -> Str { @label.cut('/').0 }
 pub data PieceIndexes {
   label: store.Index<Text>,
   stem: store.Index<Text>,
+  is_open: store.Index<Bool>,
   bench: store.Index<Text>,
 }
 
@@ -60,6 +61,7 @@ pub PieceIndexes is store.Indexes<PieceId, Piece> {
   fn add_keys(edit self, _id: PieceId, piece: Piece) {
     @label.add_unique(piece.label)
     @stem.add(piece.stem())
+    @is_open.add(piece.is_open())
     if piece.is_open() and piece.holder is some(holder) { @bench.add(holder) }
   }
 }
@@ -80,11 +82,12 @@ pub data Join {
 pub data Ruling { by: Text, at: Moment, decision: Decision }
 pub type Decision = approved(into: PieceId) | declined(reason: Text) | withdrawn
 
-pub data JoinIndexes { piece: store.Index<PieceId> }
+pub data JoinIndexes { piece: store.Index<PieceId>, is_decided: store.Index<Bool> }
 
 pub JoinIndexes is store.Indexes<JoinId, Join> {
   fn add_keys(edit self, _id: JoinId, join: Join) {
     for piece in join.parts { @piece.add(piece) }
+    @is_decided.add(join.ruling is not none)
   }
 }
 

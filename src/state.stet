@@ -57,6 +57,8 @@ pub fn State.piece(self, id: PieceId) -> Piece {
   @pieces.get(id) else fail calls.not_found("There's no such piece.")
 }
 
+pub fn State.is_open(self, id: PieceId) -> Bool { @pieces.read(id, it => it.is_open()) else false }
+
 // Whoever is refused here probably has an old screen, so they're told what became of the piece.
 pub fn State.open_piece(self, id: PieceId) -> Piece {
   claim if succeeds { result.is_open() }

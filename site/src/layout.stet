@@ -35,6 +35,7 @@ pub view Shell(children: view()) in Layout {
       <a class="brand" href="/"><Icon name={icons.bone}/>"From Block to Bone"</a>
       <nav>
         <Place section="" href="/"><Icon name={icons.box}/>"Blocks"</Place>
+        <Place section="joins" href="/joins"><Icon name={icons.merge}/>"Joins"</Place>
         if @me.role is :curator {
           <Place section="people" href="/people"><Icon name={icons.users}/>"People"</Place>
         }

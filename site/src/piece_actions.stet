@@ -5,9 +5,10 @@ import ../../src/pieces { Allowed, Summary }
 import ./assign_menu { AssignMenu }
 import ./bench_forms { RenameDialog, SplitDialog }
 import ./curator_forms { FinishDialog, ReopenDialog }
+import ./join_forms { ProposeDialog }
 import ../../src/bench
 
-type Form = rename | split | finish | reopen
+type Form = rename | split | propose | finish | reopen
 
 // A dialog stays open even if its button goes, so that the person is told why it can't be saved.
 pub view PieceActions(piece: Summary, allowed: Allowed) {
@@ -20,6 +21,7 @@ pub view PieceActions(piece: Summary, allowed: Allowed) {
     }
     if allowed.work {
       <button on.click={@open = :split}><Icon name={icons.split}/>"Split"</button>
+      <button on.click={@open = :propose}><Icon name={icons.merge}/>"Propose a join"</button>
     }
     if allowed.work and piece.status is :on_bench {
       <button on.click={await Server.bench.hand_in(@decision.seen)}>
@@ -43,6 +45,7 @@ pub view PieceActions(piece: Summary, allowed: Allowed) {
     match open {
       :rename => <RenameDialog piece={piece} on.close={@open = none}/>
       :split => <SplitDialog piece={piece} on.close={@open = none}/>
+      :propose => <ProposeDialog piece={piece} on.close={@open = none}/>
       :finish => <FinishDialog piece={piece} seen={@decision.seen} on.close={@open = none}/>
       :reopen => <ReopenDialog piece={piece} seen={@decision.seen} on.close={@open = none}/>
     }

@@ -3,12 +3,15 @@ import ../../src/history
 import ../../src/pieces
 import ./badges { PieceLink, StatusBadge, Who }
 import ./history_list { History }
+import ./join_card { JoinCard }
 import ./layout { Shell }
 import ./piece_actions { PieceActions }
+import ../../src/review
 
 view PieceScreen(id: Int) at "/pieces/{id}" in Shell {
   live detail = await Server.pieces.detail(id)
   live events = await Server.history.of_piece(id)
+  live joins = await Server.review.waiting(id)
   live piece = @detail.piece
 
   <title>"{@piece.label}: {@piece.name}"</title>
@@ -34,6 +37,7 @@ view PieceScreen(id: Int) at "/pieces/{id}" in Shell {
   }
   <div class="piece-body">
     <aside>
+      for join in @joins { <JoinCard join={join}/> }
       <History id={id} events={@events} may_annotate={@detail.allowed.annotate}/>
     </aside>
   </div>

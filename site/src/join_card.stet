@@ -1,0 +1,70 @@
+// A proposed join that waits for the curator.
+import icons { Icon }
+import locale
+import widgets/dialog
+import widgets/relative_time { RelativeTime }
+import widgets/toasts
+import ../../src/joins
+import ../../src/review { Waiting }
+import ./badges { PieceLink }
+import ./join_forms { DeclineDialog }
+
+pub view JoinCard(join: Waiting) {
+  var is_declining = false
+
+  <article class="card join" aria-label={join.label}>
+    <h3><Icon name={icons.merge}/> "{join.label}: {join.name}"</h3>
+    <ul>
+      for piece in join.parts {
+        <li>
+          <PieceLink piece={piece}/>
+          <small class="muted">{piece.holder else "Unassigned"}</small>
+        </li>
+      }
+    </ul>
+    if not join.reason.is_blank() { <p class="reason">{join.reason}</p> }
+    <footer>
+      <small class="muted">
+        "Proposed by {join.proposer}, " <RelativeTime at={join.at} is_past={true}/>
+      </small>
+      if join.may_withdraw {
+        <button
+          class="small ghost"
+          aria-label="Withdraw {join.label}"
+          on.click={await Server.joins.withdraw(join.id)}
+        >
+          "Withdraw"
+        </button>
+      }
+      if join.may_rule {
+        <span class="row">
+          <button class="small" aria-label="Decline {join.label}" on.click={@is_declining = true}>
+            "Decline"
+          </button>
+          <button
+            class="small primary"
+            aria-label="Approve {join.label}"
+            on.click={await approve(join)}
+          >
+            "Approve"
+          </button>
+        </span>
+      }
+    </footer>
+    if @is_declining {
+      <DeclineDialog join={join} on.close={@is_declining = false}/>
+    }
+  </article>
+}
+
+fn approve(join: Waiting) {
+  is_sure = await dialog.confirm(
+    "Join {locale.list(join.parts.map(piece => piece.label))}?",
+    detail: "This can't be undone. Their hours are fixed from now on, and work goes on under {join.label}.",
+    accept: "Join them",
+  )
+
+  if not is_sure { return }
+  _ = await Server.joins.approve(join.id)
+  toasts.show("{join.label} has been approved.", kind: :success)
+}

@@ -1,0 +1,84 @@
+// The forms for proposing a join, and for declining one.
+import text_search
+import widgets/combobox { MultiSelect }
+import widgets/dialog
+import ../../src/joins
+import ../../src/pieces { Summary }
+import ../../src/review { Waiting }
+import ./forms { Buttons, Field, LongField }
+
+pub view ProposeDialog(piece: Summary, on.close) {
+  <dialog.Dialog aria-label="Propose a join with {piece.label}" on.close={on.close()}>
+    <h2>"Propose a join with {piece.label}"</h2>
+    <form
+      key={piece.id}
+      on.submit={
+        _ = await Server.joins.propose(piece.id, form)
+        await on.close()
+      }
+    >
+      <PiecePicker except={piece.id}/>
+      <Field
+        label="What they make together"
+        name="name"
+        value={piece.name}
+        required
+        autocomplete="off"
+      />
+      <LongField
+        label="How they fit"
+        name="reason"
+        placeholder="The breaks, the color, the grain…"
+      />
+      <p class="muted">"Work on the pieces can go on until the curator approves."</p>
+      <Buttons accept="Send to the curator" on.cancel={on.close()}/>
+    </form>
+  </dialog.Dialog>
+}
+
+// The list draws every option that it's given, so a long one is left to be narrowed by typing.
+const most_offered = 50
+
+view PiecePicker(except: Int) {
+  var chosen = List<combobox.Option>()
+  var typed = ""
+  live open_pieces = Server.pieces.open_ones()
+  live options = @open_pieces.map(all => matching(all.filter(it => it.id != except), @typed))
+
+  <fieldset name="others" class="picker">
+    <label for="others">"Pieces that fit it"</label>
+    <MultiSelect
+      id="others"
+      name="others"
+      placeholder="Type a label or a name"
+      chosen={@chosen}
+      options={@options}
+      on.search={@typed = value}
+      on.change={@chosen = value}
+    />
+  </fieldset>
+}
+
+fn matching(candidates: [Summary], typed: Str) -> List<combobox.Option> {
+  var options =
+    candidates.map(it => combobox.Option { value: "{it.id}", label: "{it.label} {it.name}" })
+  options.retain(option => text_search.contains(option.label, typed))
+  options.truncate(most_offered)
+  options
+}
+
+pub view DeclineDialog(join: Waiting, on.close) {
+  <dialog.Dialog aria-label="Declining {join.label}" on.close={on.close()}>
+    <h2>"Decline {join.label}"</h2>
+    <form
+      key={join.id}
+      on.submit={
+        await Server.joins.decline(join.id, form)
+        await on.close()
+      }
+    >
+      <LongField label="Why not" name="reason" required autofocus/>
+      <Buttons accept="Decline the join" on.cancel={on.close()}/>
+    </form>
+  </dialog.Dialog>
+}

@@ -1,0 +1,55 @@
+import test_tabs { css, role }
+import server/scenarios
+import ./lab { in_lab }
+
+with scenarios, test_tabs
+
+test "a preparator proposes a join, and the curator approves it" {
+  in_lab(lab => {
+    (own, other) =
+      (lab.block_for(lab.mona, "WH-1", "Front"), lab.block_for(lab.karim, "WH-2", "Back"))
+    _ = lab.karim.split(other, "Ramus", "Rib")
+    mona = lab.mona.open("/pieces/{own}")
+    mona.click("Propose a join")
+    mona.click("Send to the curator")
+    expect mona.is_visible("Choose at least one other piece.")
+    mona.type("Pieces that fit it", "wh-")
+    expect mona.texts(role(:option)) == ["WH-2/1 Ramus", "WH-2/2 Rib"]
+    mona.click("WH-2/1 Ramus")
+    mona.type("What they make together", "Left dentary")
+    mona.click("Send to the curator")
+    expect mona.texts(css(".join .piece-link")) == ["WH-1 Front", "WH-2/1 Ramus"]
+    expect mona.is_visible("Withdraw Join 1") and not mona.is_visible("Approve Join 1")
+
+    hala = lab.hala.open("/joins")
+    hala.click("Approve Join 1")
+    hala.click("Join them")
+    expect hala.is_visible("No joins are waiting.")
+    hala.click("Join 1")
+    expect hala.texts(css("h1")) == ["Left dentary"]
+    expect hala.texts(css(".history p")) == ["Hala approved joining it from WH-1 and WH-2/1"]
+  })
+}
+
+test "the list of earlier proposals says how each one ended" {
+  in_lab(lab => {
+    own = lab.block_for(lab.mona, "WH-1")
+    for number in 2..=5 { _ = lab.mona.propose(own, [lab.register("WH-{number}")]) }
+
+    lab.mona.open("/joins").click("Withdraw Join 1")
+    tab = lab.hala.open("/joins")
+    tab.click("Decline Join 2")
+    tab.type("Why not", "Too thick.")
+    tab.click("Decline the join")
+    expect tab.texts(css(".join h3")) == ["Join 3: Whole", "Join 4: Whole"]
+    tab.click("Approve Join 3")
+    tab.click("Join them")
+    expect tab.texts(css("tbody td:last-child")) == [
+      "Lapsed Work on WH-1 had ended.",
+      "Approved By Hala",
+      "Declined Hala: Too thick.",
+      "Withdrawn By Mona",
+    ]
+    expect tab.texts(css("tbody td:nth-child(3)"))[0] == "WH-1 and WH-5"
+  })
+}
