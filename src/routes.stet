@@ -6,6 +6,7 @@ import ./account_mail
 import ./bench
 import ./blocks
 import ./curation
+import ./family
 import ./history
 import ./joins
 import ./pieces
@@ -27,6 +28,7 @@ pub fn add(edit router: backend.Router) {
   bench.add_routes(edit router)
   blocks.add_routes(edit router)
   curation.add_routes(edit router)
+  family.add_routes(edit router)
   history.add_routes(edit router)
   joins.add_routes(edit router)
   people.add_routes(edit router)

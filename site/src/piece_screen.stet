@@ -2,16 +2,19 @@
 import ../../src/history
 import ../../src/pieces
 import ./badges { PieceLink, StatusBadge, Who }
+import ./family_drawing { FamilyDrawing }
 import ./history_list { History }
 import ./join_card { JoinCard }
 import ./layout { Shell }
 import ./piece_actions { PieceActions }
 import ../../src/review
+import ../../src/family
 
 view PieceScreen(id: Int) at "/pieces/{id}" in Shell {
   live detail = await Server.pieces.detail(id)
   live events = await Server.history.of_piece(id)
   live joins = await Server.review.waiting(id)
+  live relatives = await Server.family.of_piece(id)
   live piece = @detail.piece
 
   <title>"{@piece.label}: {@piece.name}"</title>
@@ -36,6 +39,12 @@ view PieceScreen(id: Int) at "/pieces/{id}" in Shell {
     </div>
   }
   <div class="piece-body">
+    <div>
+      <section>
+        <h2>"Ancestry"</h2>
+        <FamilyDrawing relatives={@relatives}/>
+      </section>
+    </div>
     <aside>
       for join in @joins { <JoinCard join={join}/> }
       <History id={id} events={@events} may_annotate={@detail.allowed.annotate}/>

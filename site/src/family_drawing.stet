@@ -1,0 +1,81 @@
+// Draws where a piece came from, and what came of it.
+import extra/zoomable { Zoomable }
+import ../../src/family { Relative }
+import ./family_layout { Line, Node, Point, box_height, box_width }
+
+pub view FamilyDrawing(relatives: [Relative]) {
+  live drawing = family_layout.lay_out(nodes_of(relatives))
+
+  <Zoomable label="Ancestry" class="family" most={max(4.0, F64(@drawing.width) / 300.0)}>
+    <svg viewBox="0 0 {@drawing.width} {@drawing.height}" style.max-width="{@drawing.width}px">
+      for line in @drawing.lines key (line.parent, line.child) {
+        <Link line={line} parent={relatives[line.parent]} child={relatives[line.child]}/>
+      }
+      for i, relative in relatives key relative.piece.id {
+        <PieceBox relative={relative} corner={@drawing.boxes[i]}/>
+      }
+    </svg>
+  </Zoomable>
+}
+
+fn nodes_of(relatives: [Relative]) -> List<Node> {
+  var positions = Map<Int, Int>()
+  for i, relative in relatives { positions[relative.piece.id] = i }
+  relatives.map(relative => Node { parents: relative.parents.filter_map(id => positions.get(id)) })
+}
+
+view Link(line: Line, parent: Relative, child: Relative) {
+  <path
+    class="line"
+    class.faint={parent.kinship is :side_branch or child.kinship is :side_branch}
+    role="img"
+    aria-label="{parent.piece.label} to {child.piece.label}"
+    d={curve_through(line.points)}
+  />
+}
+
+// The curve is upright at each point, so it leaves and meets its boxes squarely.
+fn curve_through(points: [Point]) -> Text {
+  var path = "M{points[0].x} {points[0].y}"
+  for i in 1..points.size {
+    (from, to) = (points[i - 1], points[i])
+    halfway = (from.y + to.y) / 2
+    path.add(" C{from.x} {halfway} {to.x} {halfway} {to.x} {to.y}")
+  }
+
+  path
+}
+
+view PieceBox(relative: Relative, corner: Point) {
+  live piece = relative.piece
+
+  <a
+    href="/pieces/{@piece.id}"
+    class="box {@piece.status.tone} {relative.kinship.name}"
+    class.block={relative.is_block}
+    aria-label="{@piece.label}, {@piece.name}, {@piece.status.label}"
+    aria-current={if relative.kinship is :itself { "page" }}
+  >
+    <g transform="translate({corner.x} {corner.y})">
+      <title>"{@piece.label}: {@piece.name}"</title>
+      <rect width={box_width} height={box_height} rx={if relative.is_block { 2 } else { 10 }}/>
+      <text class="label" x="11" y="20">{shortened(@piece.label, 19)}</text>
+      <text class="name" x="11" y="38">{shortened(@piece.name, 23)}</text>
+      <text class="standing" x="11" y="57">
+        if relative.is_block { "Block · " }
+        {@piece.status.label}
+      </text>
+    </g>
+  </a>
+}
+
+// Text in an SVG doesn't wrap or clip. The box's tooltip has all of it.
+fn shortened(text: Str, limit: Int) -> Text {
+  if text.char_count() <= limit { return text }
+  var start = ""
+  for char in text.chars {
+    if start.char_count() < limit - 1 { start.push_char(char) }
+  }
+
+  "{start.trim()}…"
+}

@@ -1,0 +1,36 @@
+import test_tabs { css }
+import server/scenarios
+import ./lab { in_lab }
+
+with scenarios, test_tabs
+
+test "the drawing has each ancestor once, with the side branches and what came after" {
+  in_lab(lab => {
+    (block, other) = (lab.block_for(lab.mona, "A"), lab.block_for(lab.mona, "B"))
+    (left, right) = lab.mona.split(block)
+    (kept, chip) = lab.mona.split(right)
+    _ = lab.mona.split(chip)
+    whole = lab.join(lab.mona, left, [kept])
+    _ = lab.join(lab.mona, whole, [lab.mona.split(other).0])
+
+    tab = lab.rana.open("/pieces/{whole}")
+    expect tab.texts(css(".family .itself .label")) == ["Join 1"]
+    expect tab.texts(css(".family .ancestor .label")) == ["A", "A/1", "A/2", "A/3"]
+    expect tab.texts(css(".family .descendant .label")) == ["Join 2"]
+    expect tab.texts(css(".family .side_branch .label")) == ["A/4", "B/1"]
+    expect tab.texts(css(".family .block .label")) == ["A"]
+
+    firm = [
+      "A to A/1", "A to A/2", "A/2 to A/3", "A/1 to Join 1", "A/3 to Join 1", "Join 1 to Join 2",
+    ]
+    expect tab.count(css(".family .line:not(.faint)")) == firm.size
+    for line in firm {
+      expect tab.count(css(".line:not(.faint)[aria-label='{line}']")) == 1
+    }
+
+    expect tab.count(css(".family .line.faint")) == 2
+
+    tab.click("A/4, Rib, Split")
+    expect tab.texts(css(".family .descendant .label")) == ["A/5", "A/6"]
+  })
+}

@@ -1,0 +1,68 @@
+// What a piece came from, and what came of it. Pieces split and rejoin, so there may be several
+// routes from one to another, but each piece is listed only once.
+import ./records { PieceId }
+import ./state { State }
+
+pub type Direction = back | onward
+
+// The piece itself, and then every piece that it came from.
+pub fn ancestry(db: State, id: PieceId) -> List<PieceId> { line_of(db, id, :back) }
+
+// The piece itself, and then every piece that came from it.
+pub fn descent(db: State, id: PieceId) -> List<PieceId> { line_of(db, id, :onward) }
+
+// Whether `to` is a parent of `from`, or going onward, a piece that `from` was split or joined
+// into.
+spec fn is_linked(db: State, from: PieceId, to: PieceId, direction: Direction) -> Bool {
+  piece = db.pieces.row(from) else return false
+  match (direction, piece.stage) {
+    (:back, _) => piece.parents.has(to)
+    (:onward, :split(parts)) => parts.has(to)
+    (:onward, :joined(whole, _)) => whole == to
+    else => false
+  }
+}
+
+// Whether `line` has just the pieces that links lead to from `start`, each one once.
+pub spec fn is_line(db: State, line: [PieceId], start: PieceId, direction: Direction) -> Bool {
+  has_start = line.size > 0 and line[0] == start
+  has_no_repeats = every i in 0..line.size {
+    every j in 0..i { line[i] != line[j] }
+  }
+
+  misses_none = every i in 0..line.size {
+    every next: PieceId {
+      if is_linked(db, line[i], next, direction) { line.has(next) }
+    }
+  }
+
+  has_no_strangers = every i in 1..line.size {
+    any j in 0..i { is_linked(db, line[j], line[i], direction) }
+  }
+
+  has_start and has_no_repeats and misses_none and has_no_strangers
+}
+
+fn line_of(db: State, start: PieceId, direction: Direction) -> List<PieceId> {
+  claim is_line(db, result, start, direction)
+
+  var line: List<PieceId> = [start], found = Set.of([start]), visited = 0
+  while visited < line.size {
+    for next in links(db, line[visited], direction) {
+      if found.has(next) { continue }
+      found.add(next)
+      line.push(next)
+    }
+
+    visited += 1
+  }
+
+  line
+}
+
+fn links(db: State, id: PieceId, direction: Direction) -> List<PieceId> {
+  claim every next: PieceId { result.has(next) == is_linked(db, id, next, direction) }
+
+  piece = db.pieces.get(id) else return []
+  if direction is :back { piece.parents } else { piece.children() }
+}
