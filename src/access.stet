@@ -2,7 +2,7 @@
 // curator may do is in the exports that take `Staff`.
 import calls
 import server/backend { User }
-import ./records { Join, Piece, PieceId }
+import ./records { Entry, Join, Piece, PieceId }
 import ./roles { Role }
 import ./state { State }
 
@@ -41,6 +41,20 @@ pub fn piece(db: State, user: User, id: PieceId, action: Action) -> Piece {
 }
 
 pub fn may_decide(user: User) -> Bool { roles.is_curator(user.role) }
+
+pub fn may_strike(user: User, entry: Entry) -> Bool {
+  entry.by == user.id or roles.is_curator(user.role)
+}
+
+pub fn entry_to_strike(db: State, user: User, id: PieceId, number: Int) -> Entry {
+  _ = db.open_piece(id)
+  entry = db.entries.get((id, number)) else fail calls.not_found("There's no such entry.")
+  if not may_strike(user, entry) {
+    fail calls.forbidden("Only a curator can strike out someone else's hours.")
+  }
+
+  entry
+}
 
 pub fn may_withdraw(user: User, join: Join) -> Bool { join.proposed_by == user.id }
 

@@ -8,6 +8,7 @@ import ./people { id_of, invited }
 import ./bench
 import ./curation
 import ./joins
+import ./hours
 
 // Everyone in the lab works on the same data, so this tests that visitors, those who have left and
 // lower roles are refused. It finds each export by itself.
@@ -62,6 +63,8 @@ fn do_some_work(lab: Lab, name: Str) {
   lab.hala.send(Server.people.withdraw(id_of(lab.hala.client, "typo-{name}")))
 
   block = lab.block_for(lab.mona, "{name}-1")
+  for _ in 0..2 { lab.mona.log(block, 1) }
+  lab.mona.send(Server.hours.strike(block, 1, "Wrong piece."))
   lab.mona.send(Server.bench.hand_in(lab.seen(block)))
   lab.finish(block)
   lab.hala.send(Server.curation.reopen(lab.seen(block), "There's rock left."))

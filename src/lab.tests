@@ -1,11 +1,14 @@
 // A lab for the scenes to play in, with the calls that its people make most.
 import calls { Seen }
 import test_tabs
+import time
 import server/scenarios { TestClient }
 import ../share/inputs { FieldNumber, FieldRecord, Line, Name }
 import ../share/status { Outcome }
+import ../share/work { Hours, Stint }
 import ./blocks
 import ./curation { Verdict }
+import ./hours { Work }
 import ./joins { Proposal }
 import ./main { play }
 import ./people { invited }
@@ -96,3 +99,19 @@ pub fn Lab.join(
 ) -> PieceId {
   @hala.send(Server.joins.approve(proposer.propose(own, others, name)))
 }
+
+// A scene starts on 2027-03-01.
+pub fn work_of(hours: Stint, day: Str = "2027-03-01") -> Work {
+  Work {
+    day: time.Date.parse(day) else panic("that isn't a date"),
+    hours,
+    method: :air_scribe,
+    note: "",
+  }
+}
+
+pub fn Person.log(self, id: PieceId, hours: Stint, day: Str = "2027-03-01") {
+  @send(Server.hours.log(id, work_of(hours, day: day)))
+}
+
+pub fn Lab.labor(self, id: PieceId) -> Hours { @hala.send(Server.pieces.detail(id)).labor.total }

@@ -3,8 +3,10 @@ import calls { Seen }
 import server/backend { User }
 import ../share/inputs { Name }
 import ../share/status { Status }
+import ../share/work { Hours }
 import ./access
 import ./account
+import ./labor
 import ./records { Piece, PieceId }
 import ./state { State }
 
@@ -23,13 +25,21 @@ pub data Summary {
 // What the person who is looking may do with a piece.
 pub data Allowed { annotate: Bool, describe: Bool, work: Bool, decide: Bool, reopen: Bool }
 
-pub data Detail { piece: Summary, became: List<Summary>, allowed: Allowed }
+// `own` was logged on the piece itself, and `shared` counts toward other pieces too.
+pub data Labor { total: Hours, own: Hours, shared: Hours }
+
+pub data Detail { piece: Summary, became: List<Summary>, labor: Labor, allowed: Allowed }
 
 export query detail(user: User, db: State, id: PieceId) -> Detail {
   piece = db.piece(id)
   Detail {
     piece: summary(db, id, piece),
     became: summaries(db, piece.children()),
+    labor: Labor {
+      total: labor.total(db, id),
+      own: labor.hours_on(db, [id]),
+      shared: labor.shared(db, id),
+    },
     allowed: allowed(user, piece),
   }
 }

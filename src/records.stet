@@ -1,7 +1,9 @@
 // The rows that the server saves.
+import time
 import server/store
 import ../share/inputs { FieldRecord, Line, Name, Note }
 import ../share/status { Outcome }
+import ../share/work { Hours, Method, Stint }
 
 // Pieces and joins are each numbered from 1, in the order that they came to be.
 pub type PieceId = Int
@@ -68,6 +70,35 @@ pub PieceIndexes is store.Indexes<PieceId, Piece> {
 
 // Where a block came from. The block itself is the piece that has the same id.
 pub data Block { record: FieldRecord, brought_by: Text }
+
+// Time that someone spent on a piece. Its key is that piece and a number, which counts from 1.
+pub data Entry {
+  by: Text,
+  day: time.Date,
+  hours: Stint,
+  method: Method,
+  note: Line,
+  logged_at: Moment,
+  strike: Strike? = none,
+}
+
+pub type EntryKey = (PieceId, Int)
+
+pub data Strike { by: Text, at: Moment, reason: Text }
+
+pub fn Entry.counted(self) -> Hours {
+  if @strike is none { @hours } else { 0 }
+}
+
+pub data EntryIndexes { worker_day: store.Index<(Text, time.Date)> }
+
+pub EntryIndexes is store.Indexes<EntryKey, Entry> {
+  fn add_keys(edit self, _key: EntryKey, entry: Entry) {
+    if entry.strike is none {
+      @worker_day.add_amount((entry.by, entry.day), entry.hours.units)
+    }
+  }
+}
 
 // A proposal to join some pieces, which are in order. `name` is for the piece that they'd make.
 pub data Join {

@@ -8,6 +8,7 @@ import ./blocks
 import ./curation
 import ./family
 import ./history
+import ./hours
 import ./joins
 import ./pieces
 import ./people
@@ -30,6 +31,7 @@ pub fn add(edit router: backend.Router) {
   curation.add_routes(edit router)
   family.add_routes(edit router)
   history.add_routes(edit router)
+  hours.add_routes(edit router)
   joins.add_routes(edit router)
   people.add_routes(edit router)
   pieces.add_routes(edit router)

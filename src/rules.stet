@@ -1,7 +1,7 @@
 // What every change to the saved data has to follow, whichever mutation makes it. NOTES.md has
 // these rules in the lab's words, and rules.tests breaks each one.
 import server/saved_state { Tx }
-import ./records { Decision, Join }
+import ./records { Decision, Entry, Join }
 import ./roles
 import ./state { State }
 
@@ -108,6 +108,35 @@ pub fn for_joins(before: State, after: State, edit tx: Tx) {
   })
 
   tx.guard_rule("pieces are joined only as a curator has approved", as_approved)
+}
+
+pub fn for_hours(before: State, after: State, edit tx: Tx) {
+  on_open_pieces = after.entries.all_changes(before.entries, ((id, _), _, _) => before.is_open(id))
+  tx.guard_rule("hours are logged or struck out only on an open piece", on_open_pieces)
+
+  by_holder = after.entries.all_changes(before.entries, ((id, _), old_entry, new_entry) => {
+    old_entry is not none
+      or (new_entry?.by == tx.user_id and before.pieces.get(id)?.holder == tx.user_id)
+  })
+
+  tx.guard_rule("hours are logged by the person who has the piece, in their own name", by_holder)
+
+  only_struck = after.entries.all_changes(before.entries, (_, old_entry, new_entry) => {
+    was = old_entry else return true
+    entry = new_entry else return false
+    was.strike is none
+      and entry == Entry { ..was, strike: entry.strike }
+      and (was.by == tx.user_id or roles.is_curator(tx.role))
+  })
+
+  tx.guard_rule("an entry is only ever struck out, by its author or a curator", only_struck)
+
+  within_a_day = after.entries.all_new_values(
+    before.entries,
+    entry => (entry.by, entry.day),
+    ((by, day)) => after.hours_worked(by, day) <= 24,
+  )
+  tx.guard_rule("nobody logs more than 24 hours for one day", within_a_day)
 }
 
 pub fn for_history(before: State, after: State, edit tx: Tx) {

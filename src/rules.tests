@@ -1,13 +1,16 @@
 // These tests break each rule on purpose. The mutations never do, so nothing else would notice if a
 // rule were weakened or removed.
+import time
 import ../share/inputs { FieldRecord }
-import ./records { Block, Event, Finish, Piece, Ruling, Stage }
+import ../share/work { Stint }
+import ./records { Block, Event, Finish, Piece, Ruling, Stage, Strike }
 import ./roles { Role }
 
 const finished = Stage.finished(Finish { outcome: :bone, catalog_number: "", at: Moment.epoch() })
 
 // Piece 1 is a block on Mona's bench, and piece 2 is one that's finished. Piece 3 has been split
-// into 4 and 5, which Mona has proposed to join again. Her second proposal was declined.
+// into 4 and 5, which Mona has proposed to join again. Her second proposal was declined. She
+// has logged 10 hours on each of 1 and 3.
 fn sample_lab() -> State {
   var lab = State {}
   lab.pieces.insert(1, Piece { label: "WH-1", name: "Skull", holder: "mona" })
@@ -16,6 +19,7 @@ fn sample_lab() -> State {
   force_split(edit lab, 3, [4, 5])
   lab.joins.insert(1, proposal_of([4, 5]))
   lab.joins.insert(2, Join { ..proposal_of([1, 4]), ruling: ruling_by("hala", :declined("No")) })
+  for id in [1, 3] { lab.entries.insert((id, 1), entry_by("mona", 10)) }
   lab.history.insert((1, 1), Event { by: "rana", at: Moment.epoch(), change: :registered })
   lab
 }
@@ -57,6 +61,25 @@ fn force_ruling(edit lab: State, join_id: Int, by: Text, decision: Decision) {
 fn force_join(edit lab: State, parts: List<Int>) {
   for part in parts { change_piece(edit lab, part, it => it.stage = :joined(9, 1)) }
   lab.pieces.put(9, part_of(parts, 9))
+}
+
+fn entry_by(by: Text, hours: Stint) -> Entry {
+  Entry {
+    by,
+    day: time.date(Moment.epoch()),
+    hours,
+    method: :acid,
+    note: "",
+    logged_at: Moment.epoch(),
+  }
+}
+
+fn force_strike(edit lab: State, id: Int) {
+  expect lab.entries.update((id, 1), it => it.strike = Strike {
+    by: "",
+    at: Moment.epoch(),
+    reason: "",
+  })
 }
 
 test "only a curator sets someone else's name" {
@@ -151,6 +174,32 @@ test "pieces are joined only as a curator has approved" {
   })
 
   expect if parts == [4, 5] { broken is none } else { broken == rule }
+}
+
+test "hours are logged or struck out only on an open piece" {
+  rule = "hours are logged or struck out only on an open piece"
+  expect broken_by("mona", lab => lab.entries.put((each(2, 3, 99), 2), entry_by("mona", 1))) == rule
+  expect broken_by("hala", lab => force_strike(edit lab, 3)) == rule
+}
+
+test "hours are logged by the person who has the piece, in their own name" {
+  (caller, author) = each(("karim", "karim"), ("mona", "karim"), ("hala", "mona"))
+  expect broken_by(caller, lab => lab.entries.put((1, 2), entry_by(author, 1)))
+    == "hours are logged by the person who has the piece, in their own name"
+}
+
+test "an entry is only ever struck out, by its author or a curator" {
+  rule = "an entry is only ever struck out, by its author or a curator"
+  expect broken_by(each("mona", "hala"), lab => force_strike(edit lab, 1)) is none
+  expect broken_by("karim", lab => force_strike(edit lab, 1)) == rule
+  expect broken_by("mona", lab => lab.entries.put((1, 1), entry_by("mona", 1))) == rule
+  expect broken_by("hala", lab => lab.entries.remove((1, 1))) == rule
+}
+
+test "nobody logs more than 24 hours for one day" {
+  expect broken_by("mona", lab => lab.entries.put((1, 2), entry_by("mona", 4))) is none
+  expect broken_by("mona", lab => lab.entries.put((1, 2), entry_by("mona", 4.01)))
+    == "nobody logs more than 24 hours for one day"
 }
 
 test "history is only added to, in one's own name" {

@@ -1,11 +1,16 @@
 // The server's tables. Rows are held in memory, and each change is synced to a log on disk before
 // the reply is sent.
 import calls
+import time
 import server/members
 import server/saved_state
 import server/store
 import ../share/inputs { Name }
-import ./records { Block, Change, Event, Join, JoinId, JoinIndexes, Piece, PieceId, PieceIndexes }
+import ../share/work { Hours }
+import ./records {
+  Block, Change, Entry, EntryIndexes, EntryKey, Event, Join, JoinId, JoinIndexes, Piece, PieceId,
+  PieceIndexes,
+}
 import ./roles { Role }
 import ./rules
 
@@ -14,6 +19,7 @@ pub type State {
   pub names: store.Table<Text, Name> = store.Table(),
   pub pieces: store.Table<PieceId, Piece, store.InMemory, PieceIndexes> = store.Table(),
   pub blocks: store.Table<PieceId, Block> = store.Table(),
+  pub entries: store.Table<EntryKey, Entry, store.InMemory, EntryIndexes> = store.Table(),
   pub joins: store.Table<JoinId, Join, store.InMemory, JoinIndexes> = store.Table(),
 
   // By piece, and then numbered from 1.
@@ -42,13 +48,14 @@ pub State is saved_state.Stored {
   // This runs after every change. If a rule is broken, nothing is saved.
   fn rules(before: State, after: State, edit tx: saved_state.Tx) {
     // A new table won't compile until it's listed here, so that it isn't left without rules.
-    State { names: _, pieces: _, blocks: _, joins: _, history: _ } = after
+    State { names: _, pieces: _, blocks: _, entries: _, joins: _, history: _ } = after
 
     rules.for_people(before, after, edit tx)
     rules.for_blocks(before, after, edit tx)
     rules.for_pieces(before, after, edit tx)
     rules.for_lineage(before, after, edit tx)
     rules.for_joins(before, after, edit tx)
+    rules.for_hours(before, after, edit tx)
     rules.for_history(before, after, edit tx)
   }
 }
@@ -81,6 +88,10 @@ pub fn State.labels(self, ids: [PieceId]) -> Text {
   var labels = ids.filter_map(id => @pieces.get(id)?.label)
   last = labels.pop() else ""
   if labels.is_empty() { last } else { "{labels.join(", ")} and {last}" }
+}
+
+pub fn State.hours_worked(self, person_id: Str, day: time.Date) -> Hours {
+  Hours.units(@entries.sum_by(it => it.worker_day, (person_id, day)))
 }
 
 pub fn State.add_piece(

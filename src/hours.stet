@@ -1,0 +1,50 @@
+// Logging time on a piece, and striking out an entry that was wrong.
+import calls
+import time
+import server/backend { Now, Tx, User }
+import ../share/inputs { Line, Remark }
+import ../share/work { Method, Stint, in_hours }
+import ./access
+import ./records { Entry, PieceId, Strike }
+import ./state { State }
+
+pub data Work { day: time.Date, hours: Stint, method: Method, note: Line }
+
+// The server doesn't know the lab's time zone, so it goes by the one in which a day begins first.
+const earliest_zone = 14h
+
+export mutation log(user: User, now: Now, edit db: State, id: PieceId, done: Work) {
+  _ = access.piece(db, user, id, :work)
+  Work { day, hours, method, note } = done
+  if day > time.date(now + earliest_zone) {
+    fail calls.invalid("That day hasn't come yet.", field: "day")
+  }
+
+  so_far = db.hours_worked(user.id, day)
+  if so_far + hours > 24 {
+    fail calls.invalid(
+      "You've already logged {in_hours(so_far)} for that day, which has only 24.",
+      field: "hours",
+    )
+  }
+
+  number = db.entries.count_under(id) + 1
+  db.entries.insert((id, number), Entry { by: user.id, day, hours, method, note, logged_at: now })
+}
+
+// The entry stays on show, but no longer counts.
+export mutation strike(
+  user: User,
+  now: Now,
+  edit db: State,
+  id: PieceId,
+  number: Int,
+  reason: Remark,
+) {
+  entry = access.entry_to_strike(db, user, id, number)
+  if entry.strike is not none {
+    fail calls.invalid("That entry has already been struck out.")
+  }
+
+  db.entries.put((id, number), Entry { ..entry, strike: Strike { by: user.id, at: now, reason } })
+}

@@ -1,0 +1,84 @@
+import server/scenarios
+import ./lab { in_lab }
+
+with scenarios
+
+test "only the person who has a piece logs hours on it" {
+  in_lab(lab => {
+    id = lab.block_for(lab.mona, "WH-1")
+    for other in [copy lab.karim, copy lab.rana, copy lab.hala] {
+      expect other.log(id, 1) fails e and e.kind is :forbidden
+    }
+
+    lab.mona.log(id, 1.5)
+    lab.assign(id, lab.karim)
+    expect lab.mona.log(id, 1) fails e
+      and e.message == "WH-1 isn't on your bench. Ask the curator to assign it to you."
+    lab.karim.log(id, 2)
+    expect lab.labor(id) == 3.5
+  })
+}
+
+test "a piece that was split, joined or finished takes no hours, and gives none up" {
+  in_lab(lab => {
+    id = lab.block_for(lab.mona, "WH-1")
+    lab.mona.log(id, 2)
+    ending = each("split", "joined", "finished")
+    match ending {
+      "split" => _ = lab.mona.split(id)
+      "joined" => _ = lab.join(lab.mona, id, [lab.register("WH-2")])
+      else => lab.finish(id)
+    }
+
+    expect lab.mona.log(id, 1) fails e and e.message.contains(ending)
+    expect lab.hala.send(Server.hours.strike(id, 1, "Wrong")) fails e and e.message.contains(ending)
+    expect lab.labor(id) == 2
+  })
+}
+
+test "a day has 24 hours for each person, over all of their pieces" {
+  in_lab(lab => {
+    (first, second) = (lab.block_for(lab.mona, "WH-1"), lab.block_for(lab.mona, "WH-2"))
+    lab.mona.log(first, 20)
+    expect lab.mona.log(second, 4.01) fails e
+      and e.message == "You've already logged 20 h for that day, which has only 24."
+    lab.mona.log(second, 4)
+    lab.mona.log(second, 8, day: "2027-02-28")
+    lab.karim.log(lab.block_for(lab.karim, "WH-3"), 24)
+
+    lab.mona.send(Server.hours.strike(first, 1, "That should be 2."))
+    lab.mona.log(first, 2)
+    expect lab.labor(first) == 2
+  })
+}
+
+test "hours can't be none, negative or for a day that hasn't come" {
+  in_lab(lab => {
+    id = lab.block_for(lab.mona, "WH-1")
+    expect lab.mona.log(id, 1, day: each("2027-03-02", "9999-12-31")) fails e
+      and e.message == "That day hasn't come yet."
+    for (hours, status) in [("0", 400), ("-3", 400), ("24.01", 400), ("1", 200)] {
+      body = `{"id":1,"done":{"day":"2027-03-01","hours":HOURS,"method":"acid","note":""}}`
+      expect lab.mona.client.post("/_calls/hours/log", body.replace("HOURS", hours)).status()
+        == status
+    }
+  })
+}
+
+test "an entry is struck out once, by its author or a curator" {
+  in_lab(lab => {
+    id = lab.block_for(lab.mona, "WH-1")
+    lab.mona.log(id, 1)
+    lab.mona.log(id, 2)
+    lab.mona.log(id, 4)
+    lab.assign(id, lab.karim)
+    expect lab.karim.refusal(Server.hours.strike(id, 1, "Wrong"))
+      == "Only a curator can strike out someone else's hours."
+    lab.mona.send(Server.hours.strike(id, 1, "Wrong"))
+    lab.hala.send(Server.hours.strike(id, 3, "Wrong"))
+    expect lab.hala.refusal(Server.hours.strike(id, 1, "Again"))
+      == "That entry has already been struck out."
+    expect lab.hala.refusal(Server.hours.strike(id, 4, "Wrong")) == "There's no such entry."
+    expect lab.labor(id) == 2
+  })
+}
