@@ -27,6 +27,8 @@ a.tag:hover, .piece-link:hover .tag { border-color: var(--primary) }
 .who { display: inline-flex; align-items: center; gap: 0.4em; min-width: 0 }
 .who .avatar { width: 1.4rem; height: 1.4rem; font-size: 0.6rem }
 
+.bar { display: block; min-width: 2px; height: 6px; border-radius: 3px; background: var(--chart-1) }
+
 .me { display: flex; align-items: center; gap: 0.5rem; color: inherit; text-decoration: none }
 .card-grid { display: grid; grid-template-columns: repeat(auto-fill, minmax(min(20rem, 100%), 1fr)); gap: 1rem }
 .field-pairs { display: grid; grid-template-columns: repeat(auto-fit, minmax(11rem, 1fr)); gap: 1rem }

@@ -11,6 +11,7 @@ import ./history
 import ./hours
 import ./joins
 import ./pieces
+import ./ledger
 import ./people
 import ./reset
 import ./review
@@ -33,6 +34,7 @@ pub fn add(edit router: backend.Router) {
   history.add_routes(edit router)
   hours.add_routes(edit router)
   joins.add_routes(edit router)
+  ledger.add_routes(edit router)
   people.add_routes(edit router)
   pieces.add_routes(edit router)
   reset.add_routes(edit router)

@@ -1,4 +1,4 @@
-// The small marks that stand for a piece or a person on every screen.
+// The small marks that stand for a piece, a person or a number on every screen.
 import avatar { Avatar }
 import ../../share/status { Status }
 import ../../src/pieces { Summary }
@@ -15,4 +15,9 @@ pub view PieceLink(piece: Summary) {
   <a class="piece-link" href="/pieces/{piece.id}">
     <span class="tag">{piece.label}</span> " {piece.name}"
   </a>
+}
+
+// One number in a `<dl class="stats">`.
+pub view Figure(name: Str, amount: Str, hint: Str) {
+  <div><dt>{name}</dt><dd class="amount">{amount}</dd><dd class="muted">{hint}</dd></div>
 }

@@ -5,10 +5,11 @@ import ../../src/pieces { Allowed, Summary }
 import ./assign_menu { AssignMenu }
 import ./bench_forms { RenameDialog, SplitDialog }
 import ./curator_forms { FinishDialog, ReopenDialog }
+import ./hours_forms { LogDialog }
 import ./join_forms { ProposeDialog }
 import ../../src/bench
 
-type Form = rename | split | propose | finish | reopen
+type Form = rename | log | split | propose | finish | reopen
 
 // A dialog stays open even if its button goes, so that the person is told why it can't be saved.
 pub view PieceActions(piece: Summary, allowed: Allowed) {
@@ -40,12 +41,16 @@ pub view PieceActions(piece: Summary, allowed: Allowed) {
         <Icon name={icons.check}/>"Finish"
       </button>
     }
+    if allowed.work {
+      <button class="primary" on.click={@open = :log}><Icon name={icons.clock}/>"Log hours"</button>
+    }
   </div>
   if @open is some(open) {
     match open {
       :rename => <RenameDialog piece={piece} on.close={@open = none}/>
       :split => <SplitDialog piece={piece} on.close={@open = none}/>
       :propose => <ProposeDialog piece={piece} on.close={@open = none}/>
+      :log => <LogDialog piece={piece} on.close={@open = none}/>
       :finish => <FinishDialog piece={piece} seen={@decision.seen} on.close={@open = none}/>
       :reopen => <ReopenDialog piece={piece} seen={@decision.seen} on.close={@open = none}/>
     }

@@ -1,20 +1,26 @@
 // Everything about one piece.
+import extra/data_table
+import ../../share/work { in_hours }
 import ../../src/history
-import ../../src/pieces
-import ./badges { PieceLink, StatusBadge, Who }
+import ../../src/pieces { Labor }
+import ./badges { Figure, PieceLink, StatusBadge, Who }
 import ./family_drawing { FamilyDrawing }
 import ./history_list { History }
 import ./join_card { JoinCard }
 import ./layout { Shell }
+import ./ledger_table { Breakdown, LedgerTable }
 import ./piece_actions { PieceActions }
 import ../../src/review
 import ../../src/family
+import ../../src/ledger
 
 view PieceScreen(id: Int) at "/pieces/{id}" in Shell {
   live detail = await Server.pieces.detail(id)
   live events = await Server.history.of_piece(id)
   live joins = await Server.review.waiting(id)
   live relatives = await Server.family.of_piece(id)
+  live lines = await Server.ledger.of_piece(id)
+  live table = data_table.table(@lines, ledger_table.id_of, ledger_table.columns)
   live piece = @detail.piece
 
   <title>"{@piece.label}: {@piece.name}"</title>
@@ -38,16 +44,40 @@ view PieceScreen(id: Int) at "/pieces/{id}" in Shell {
       for child in @detail.became { <PieceLink piece={child}/> }
     </div>
   }
+  <LaborFigures labor={@detail.labor}/>
   <div class="piece-body">
     <div>
       <section>
         <h2>"Ancestry"</h2>
         <FamilyDrawing relatives={@relatives}/>
       </section>
+      <section>
+        <h2>"Every hour in its ancestry"</h2>
+        <LedgerTable table={@table} empty="No hours have been logged yet."/>
+      </section>
     </div>
     <aside>
       for join in @joins { <JoinCard join={join}/> }
+      <Breakdown title="Labor by person" lines={@lines} by={:who}/>
+      <Breakdown title="Labor by method" lines={@lines} by={:method}/>
       <History id={id} events={@events} may_annotate={@detail.allowed.annotate}/>
     </aside>
   </div>
+}
+
+view LaborFigures(labor: Labor) {
+  <dl class="stats">
+    <Figure
+      name="Labor total"
+      amount={in_hours(labor.total)}
+      hint="Each entry in its ancestry, once"
+    />
+    <Figure name="On this piece" amount={in_hours(labor.own)} hint="Logged under this label"/>
+    <Figure
+      name="Inherited"
+      amount={in_hours(labor.total - labor.own)}
+      hint="Logged on what it came from"
+    />
+    <Figure name="Shared" amount={in_hours(labor.shared)} hint="In its side branches' totals too"/>
+  </dl>
 }

@@ -1,0 +1,6 @@
+small { display: block }
+del { color: var(--muted-foreground) }
+
+.breakdown { display: grid; gap: 0.6rem; margin: 0; padding: 0; list-style: none }
+.breakdown li { display: grid; grid-template-columns: 1fr auto; gap: 0.2rem 1rem; margin: 0 }
+.breakdown .bar { grid-column: 1 / -1 }

@@ -1,0 +1,91 @@
+// A table of logged hours, and the bars that add them up.
+import icons { Icon }
+import locale
+import extra/data_table
+import ../../share/work { Hours, in_hours }
+import ../../src/ledger { Line }
+import ./hours_forms { StrikeDialog }
+
+pub const columns = [
+  data_table.column("day", "Day"),
+  data_table.column("label", "Piece"),
+  data_table.column("who", "Who", filter: true),
+  data_table.column("method", "Work", filter: true, cell_class: "wrap", also_shows: ["note"]),
+  data_table.column("counted", "Hours"),
+  data_table.actions_column("Corrections"),
+]
+
+pub fn id_of(line: Line) -> Text { "{line.piece_id}-{line.number}" }
+
+pub view LedgerTable(table: data_table.table<Line>, empty: Str) {
+  var striking: Line? = none
+
+  <data_table.Table table={table} label="Hours" empty={empty} class="ledger">
+    view cell(line, field) {
+      match field {
+        "label" => <a class="tag" href="/pieces/{line.piece_id}">{line.label}</a>
+        "method" => <Description line={line}/>
+        "counted" => if line.strike is none {
+          {in_hours(line.hours)}
+        } else {
+          <del>{in_hours(line.hours)}</del>
+        }
+        "actions" => if line.may_strike {
+          <button
+            class="ghost icon small"
+            title="Strike out"
+            aria-label="Strike out {in_hours(line.hours)} on {line.label}, {locale.date(line.day)}"
+            on.click={@striking = line}
+          >
+            <Icon name={icons.strikethrough}/>
+          </button>
+        }
+        else => "{table.cell_text(line, field)}"
+      }
+    }
+  </data_table.Table>
+  if table.page_count > 1 { <data_table.Footer table={table}/> }
+  if @striking is some(line) { <StrikeDialog line={line} on.close={@striking = none}/> }
+}
+
+view Description(line: Line) {
+  <div>
+    {line.method}
+    if not line.note.is_blank() { <small class="muted">{line.note}</small> }
+    if line.strike is some(strike) { <small class="danger">{strike}</small> }
+  </div>
+}
+
+pub type Grouping = who | method
+
+// The largest share comes first.
+pub view Breakdown(title: Str, lines: [Line], by: Grouping) {
+  live totals = totals_of(lines, by)
+
+  if @totals.first() is some((_, largest)) {
+    <section>
+      <h2>{title}</h2>
+      <ul class="breakdown by-{by.name}">
+        for (name, hours) in @totals key name {
+          <li>
+            <span>{name}</span>
+            " "
+            <span class="number">{in_hours(hours)}</span>
+            <span class="bar" style.width="{hours.units * 100 / largest.units}%"></span>
+          </li>
+        }
+      </ul>
+    </section>
+  }
+}
+
+fn totals_of(lines: [Line], by: Grouping) -> List<(Text, Hours)> {
+  var totals = Map<Text, Hours>()
+  for line in lines.filter(it => it.counted > 0) {
+    totals.get_or_insert(if by is :who { line.who } else { line.method }, 0) += line.counted
+  }
+
+  totals
+    .map((name, hours) => (copy name, hours))
+    .sorted_by(((name, hours)) => (-hours.units, copy name))
+}

@@ -1,0 +1,50 @@
+// Lists of logged hours, from which anyone can check a total.
+import fields
+import time
+import server/backend { User }
+import ../share/work { Hours }
+import ./access
+import ./account
+import ./lineage
+import ./records { Entry, EntryKey, PieceId }
+import ./state { State }
+
+// `counted` is 0 for an entry that's struck out, and `strike` then says who did that and why.
+pub data Line {
+  piece_id: PieceId,
+  number: Int,
+  label: Text,
+  day: time.Date,
+  who: Text,
+  method: Text,
+  note: Text,
+  hours: Hours,
+  counted: Hours,
+  strike: Text?,
+  may_strike: Bool,
+}
+
+pub Line is fields.Fields
+
+// Every entry in a piece's ancestry.
+export query of_piece(user: User, db: State, id: PieceId) -> List<Line> {
+  lines(user, db, lineage.ancestry(db, id).flat_map(it => db.entries.all().under(it).to_list()))
+}
+
+// Gives the latest first.
+fn lines(user: User, db: State, take entries: List<(EntryKey, Entry)>) -> List<Line> {
+  entries.sort_by(((_, entry)) => (entry.day, entry.logged_at))
+  entries.reversed().map((((piece_id, number), entry)) => Line {
+    piece_id,
+    number,
+    label: db.labels([piece_id]),
+    day: entry.day,
+    who: account.name_of(db, entry.by),
+    method: entry.method.label,
+    note: entry.note,
+    hours: entry.hours,
+    counted: entry.counted(),
+    strike: entry.strike.map(it => "Struck out by {account.name_of(db, it.by)}: {it.reason}"),
+    may_strike: db.is_open(piece_id) and entry.strike is none and access.may_strike(user, entry),
+  })
+}
