@@ -29,6 +29,7 @@ a.tag:hover, .piece-link:hover .tag { border-color: var(--primary) }
 
 .bar { display: block; min-width: 2px; height: 6px; border-radius: 3px; background: var(--chart-1) }
 
+main.flow:not(.narrow) { max-width: 84rem }
 .me { display: flex; align-items: center; gap: 0.5rem; color: inherit; text-decoration: none }
 .card-grid { display: grid; grid-template-columns: repeat(auto-fill, minmax(min(20rem, 100%), 1fr)); gap: 1rem }
 .field-pairs { display: grid; grid-template-columns: repeat(auto-fit, minmax(11rem, 1fr)); gap: 1rem }

@@ -7,7 +7,7 @@ with scenarios, test_tabs
 
 test "a researcher registers a block, and its number can't be used again" {
   play(() => {
-    tab = joined("rana").open_tab("/")
+    tab = joined("rana").open_tab("/blocks")
     expect tab.is_visible("No blocks have come in yet.")
     for number in [" wh-114 ", "Wh-114"] {
       tab.click("Register a block")

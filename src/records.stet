@@ -57,6 +57,7 @@ pub data PieceIndexes {
   stem: store.Index<Text>,
   is_open: store.Index<Bool>,
   bench: store.Index<Text>,
+  bone_finished: store.Index<Moment>,
 }
 
 pub PieceIndexes is store.Indexes<PieceId, Piece> {
@@ -65,6 +66,9 @@ pub PieceIndexes is store.Indexes<PieceId, Piece> {
     @stem.add(piece.stem())
     @is_open.add(piece.is_open())
     if piece.is_open() and piece.holder is some(holder) { @bench.add(holder) }
+    if piece.stage is :finished(finish) and finish.outcome is :bone {
+      @bone_finished.add(finish.at)
+    }
   }
 }
 

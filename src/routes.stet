@@ -5,6 +5,7 @@ import ./account
 import ./account_mail
 import ./bench
 import ./blocks
+import ./board
 import ./curation
 import ./family
 import ./history
@@ -29,6 +30,7 @@ pub fn add(edit router: backend.Router) {
   account.add_routes(edit router)
   bench.add_routes(edit router)
   blocks.add_routes(edit router)
+  board.add_routes(edit router)
   curation.add_routes(edit router)
   family.add_routes(edit router)
   history.add_routes(edit router)

@@ -5,6 +5,7 @@ import site
 import ./layout { Lobby }
 import ./account_screen
 import ./blocks_screen
+import ./board_screen
 import ./joins_screen
 import ./people_screen
 import ./piece_screen

@@ -12,7 +12,7 @@ const columns = [
   data_table.column("brought_by", "Brought by", filter: true),
 ]
 
-view BlocksScreen() at "/" in Shell {
+view BlocksScreen() at "/blocks" in Shell {
   live blocks = await Server.blocks.list()
   live table = data_table.table(@blocks, block => "{block.id}", columns)
   var is_registering = false

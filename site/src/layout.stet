@@ -34,7 +34,8 @@ pub view Shell(children: view()) in Layout {
     <header>
       <a class="brand" href="/"><Icon name={icons.bone}/>"From Block to Bone"</a>
       <nav>
-        <Place section="" href="/"><Icon name={icons.box}/>"Blocks"</Place>
+        <Place section="" href="/"><Icon name={icons.kanban}/>"Board"</Place>
+        <Place section="blocks" href="/blocks"><Icon name={icons.box}/>"Blocks"</Place>
         <Place section="joins" href="/joins"><Icon name={icons.merge}/>"Joins"</Place>
         if @me.role is :curator {
           <Place section="people" href="/people"><Icon name={icons.users}/>"People"</Place>
