@@ -29,7 +29,12 @@ a.tag:hover, .piece-link:hover .tag { border-color: var(--primary) }
 
 .bar { display: block; min-width: 2px; height: 6px; border-radius: 3px; background: var(--chart-1) }
 
-main.flow:not(.narrow) { max-width: 84rem }
+/* The board needs more room than the look gives a page, and the bar lines up with it. */
+@media (min-width: 70rem) {
+  .shell > main.flow { max-width: 88rem; padding-inline: 2rem }
+  .shell > header { padding-inline: max(2rem, 50% - 42rem) }
+}
+
 .me { display: flex; align-items: center; gap: 0.5rem; color: inherit; text-decoration: none }
 .card-grid { display: grid; grid-template-columns: repeat(auto-fill, minmax(min(20rem, 100%), 1fr)); gap: 1rem }
 .field-pairs { display: grid; grid-template-columns: repeat(auto-fit, minmax(11rem, 1fr)); gap: 1rem }

@@ -1,5 +1,7 @@
 // The pieces that a drawing of one piece's ancestry shows.
 import server/backend { User }
+import ../share/work { Hours }
+import ./labor
 import ./lineage
 import ./pieces { Summary }
 import ./records { PieceId }
@@ -9,8 +11,14 @@ import ./state { State }
 // there to show where the rest of the rock went, or came from.
 pub type Kinship = ancestor | itself | descendant | side_branch
 
-// `parents` leaves out any that the drawing doesn't show.
-pub data Relative { piece: Summary, kinship: Kinship, is_block: Bool, parents: List<PieceId> }
+// `hours` were logged on the piece itself. `parents` leaves out any that the drawing doesn't show.
+pub data Relative {
+  piece: Summary,
+  kinship: Kinship,
+  is_block: Bool,
+  hours: Hours,
+  parents: List<PieceId>,
+}
 
 // Every piece comes after its parents.
 export query of_piece(_: User, db: State, id: PieceId) -> List<Relative> {
@@ -21,6 +29,7 @@ export query of_piece(_: User, db: State, id: PieceId) -> List<Relative> {
       piece: pieces.summary(db, relative, piece),
       kinship: kinships.get(relative) else panic("that's one of its keys"),
       is_block: piece.parents.is_empty(),
+      hours: labor.hours_on(db, [relative]),
       parents: piece.parents.filter(parent => kinships.has(parent)),
     }
   })

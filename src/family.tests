@@ -7,7 +7,9 @@ with scenarios, test_tabs
 test "the drawing has each ancestor once, with the side branches and what came after" {
   in_lab(lab => {
     (block, other) = (lab.block_for(lab.mona, "A"), lab.block_for(lab.mona, "B"))
+    lab.mona.log(block, 3)
     (left, right) = lab.mona.split(block)
+    lab.mona.log(right, 0.5)
     (kept, chip) = lab.mona.split(right)
     _ = lab.mona.split(chip)
     whole = lab.join(lab.mona, left, [kept])
@@ -16,6 +18,7 @@ test "the drawing has each ancestor once, with the side branches and what came a
     tab = lab.rana.open("/pieces/{whole}")
     expect tab.texts(css(".family .itself .label")) == ["Join 1"]
     expect tab.texts(css(".family .ancestor .label")) == ["A", "A/1", "A/2", "A/3"]
+    expect tab.texts(css(".family .ancestor .hours")) == ["3 h", "0 h", "0.5 h", "0 h"]
     expect tab.texts(css(".family .descendant .label")) == ["Join 2"]
     expect tab.texts(css(".family .side_branch .label")) == ["A/4", "B/1"]
     expect tab.texts(css(".family .block .label")) == ["A"]
@@ -32,5 +35,18 @@ test "the drawing has each ancestor once, with the side branches and what came a
 
     tab.click("A/4, Rib, Split")
     expect tab.texts(css(".family .descendant .label")) == ["A/5", "A/6"]
+  })
+}
+
+// Only a real browser notices a box that's in the page but isn't drawn.
+test "a browser draws the boxes, and a click on one opens its piece" {
+  in_lab(lab => {
+    block = lab.block_for(lab.mona, "A")
+    tab = lab.rana.open("/pieces/{lab.mona.split(block).0}")
+    (parent, child) =
+      (tab.bounding_box(css(".ancestor rect")), tab.bounding_box(css(".itself rect")))
+    expect parent.height > 50.0 and child.y > parent.y + parent.height
+    tab.click("A, Skull, Split")
+    expect tab.address() == "/pieces/{block}"
   })
 }

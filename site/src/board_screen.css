@@ -1,4 +1,4 @@
-input[type=search] { flex: 0 1 16rem; min-width: 8rem }
+input[type=search] { flex: 0 1 16rem; min-width: 8rem; margin: 0 }
 
 .board { display: grid; grid-template-columns: minmax(0, 1fr); gap: 0.75rem; align-items: start }
 

@@ -11,6 +11,7 @@ svg { display: block; width: 100%; margin: 0.5rem auto }
 .box.itself rect, .box:hover rect { stroke: var(--primary); stroke-width: 2.5; stroke-dasharray: none }
 
 text { fill: var(--foreground); font-size: 12.5px }
-.side_branch :is(.label, .name) { fill: var(--muted-foreground) }
+.side_branch :is(.label, .name, .hours) { fill: var(--muted-foreground) }
 .label { font: 700 13px var(--font-tag) }
+.hours { font-weight: 600; text-anchor: end }
 .standing { fill: var(--tone); font-size: 11.5px; font-weight: 600 }

@@ -1,5 +1,6 @@
 // Draws where a piece came from, and what came of it.
 import extra/zoomable { Zoomable }
+import ../../share/work { in_hours }
 import ../../src/family { Relative }
 import ./family_layout { Line, Node, Point, box_height, box_width }
 
@@ -16,6 +17,9 @@ pub view FamilyDrawing(relatives: [Relative]) {
       }
     </svg>
   </Zoomable>
+  <small class="muted">
+    "Blocks are the shaded boxes. Each box has the hours logged on it alone. Dashed ones are side branches, which don't count toward this piece."
+  </small>
 }
 
 fn nodes_of(relatives: [Relative]) -> List<Node> {
@@ -49,24 +53,23 @@ fn curve_through(points: [Point]) -> Text {
 view PieceBox(relative: Relative, corner: Point) {
   live piece = relative.piece
 
-  <a
-    href="/pieces/{@piece.id}"
-    class="box {@piece.status.tone} {relative.kinship.name}"
-    class.block={relative.is_block}
-    aria-label="{@piece.label}, {@piece.name}, {@piece.status.label}"
-    aria-current={if relative.kinship is :itself { "page" }}
-  >
-    <g transform="translate({corner.x} {corner.y})">
+  // The group goes outside, since a link at the top of a view would be made as HTML and not drawn.
+  <g transform="translate({corner.x} {corner.y})">
+    <a
+      href="/pieces/{@piece.id}"
+      class="box {@piece.status.tone} {relative.kinship.name}"
+      class.block={relative.is_block}
+      aria-label="{@piece.label}, {@piece.name}, {@piece.status.label}"
+      aria-current={if relative.kinship is :itself { "page" }}
+    >
       <title>"{@piece.label}: {@piece.name}"</title>
       <rect width={box_width} height={box_height} rx={if relative.is_block { 2 } else { 10 }}/>
       <text class="label" x="11" y="20">{shortened(@piece.label, 19)}</text>
       <text class="name" x="11" y="38">{shortened(@piece.name, 23)}</text>
-      <text class="standing" x="11" y="57">
-        if relative.is_block { "Block · " }
-        {@piece.status.label}
-      </text>
-    </g>
-  </a>
+      <text class="standing" x="11" y="57">{@piece.status.label}</text>
+      <text class="hours" x={box_width - 11} y="57">{in_hours(relative.hours)}</text>
+    </a>
+  </g>
 }
 
 // Text in an SVG doesn't wrap or clip. The box's tooltip has all of it.

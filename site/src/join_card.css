@@ -1,4 +1,4 @@
-.join { display: grid; gap: 0.6rem; align-content: start; padding: 0.85rem; border-left: 3px solid var(--primary) }
+.join { display: grid; gap: 0.6rem; align-content: start; margin: 0; padding: 0.85rem; border-color: var(--primary) }
 .join > * { margin: 0 }
 
 h3 { font: 600 1em/1.5 var(--font-sans); overflow-wrap: anywhere }
