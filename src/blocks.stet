@@ -3,29 +3,45 @@ import calls
 import fields
 import server/backend { Tx, User }
 import ../share/inputs { FieldRecord }
+import ../share/work { Hours }
 import ./account
+import ./labor
+import ./lineage
+import ./pieces { Summary }
 import ./records { Block, Piece, PieceId }
 import ./state { State }
 
+pub type Progress = unfinished | complete
+
+// `hours` has each entry on the block or on anything that came from it, once.
 pub data BlockRow {
   key id: PieceId,
   number: Text,
   contents: Text,
   locality: Text,
   brought_by: Text,
+  progress: Progress,
+  unfinished: List<Summary>,
+  finished_count: Int,
+  hours: Hours,
 }
 
 pub BlockRow is fields.Fields
 
+// Gives the newest first.
 export query list(_: User, db: State) -> List<BlockRow> {
-  db.blocks.all().reversed().map(row => {
-    block = row.value()
+  db.blocks.all().reversed().to_list().map(((id, block)) => {
+    (descent, unfinished) = (lineage.descent(db, id), lineage.unfinished(db, id))
     BlockRow {
-      id: row.key(),
+      id,
       number: block.record.number,
       contents: block.record.contents,
       locality: block.record.locality,
       brought_by: account.name_of(db, block.brought_by),
+      progress: if unfinished.is_empty() { :complete } else { :unfinished },
+      unfinished: pieces.summaries(db, unfinished.sorted()),
+      finished_count: descent.count(it => db.piece(it).stage is :finished(_)),
+      hours: labor.hours_on(db, descent),
     }
   })
 }

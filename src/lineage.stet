@@ -11,6 +11,16 @@ pub fn ancestry(db: State, id: PieceId) -> List<PieceId> { line_of(db, id, :back
 // The piece itself, and then every piece that came from it.
 pub fn descent(db: State, id: PieceId) -> List<PieceId> { line_of(db, id, :onward) }
 
+// The open pieces that came from a block, or the block itself while it's open.
+pub fn unfinished(db: State, block: PieceId) -> List<PieceId> {
+  claim every id: PieceId {
+    result.has(id)
+      == (descent(db, block).has(id) and db.pieces.row(id)?.stage is some(:working | :handed_in))
+  }
+
+  descent(db, block).filter(id => db.is_open(id))
+}
+
 // Whether `to` is a parent of `from`, or going onward, a piece that `from` was split or joined
 // into.
 spec fn is_linked(db: State, from: PieceId, to: PieceId, direction: Direction) -> Bool {

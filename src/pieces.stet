@@ -1,5 +1,6 @@
 // One piece, as the screens show it.
 import calls { Seen }
+import fields
 import server/backend { User }
 import ../share/inputs { Name }
 import ../share/status { Status }
@@ -21,6 +22,8 @@ pub data Summary {
   holder: Text?,
   catalog_number: Text,
 }
+
+pub Summary is fields.Fields
 
 // What the person who is looking may do with a piece.
 pub data Allowed { annotate: Bool, describe: Bool, work: Bool, decide: Bool, reopen: Bool }
