@@ -43,8 +43,7 @@ test "a browser draws the boxes, and a click on one opens its piece" {
   in_lab(lab => {
     block = lab.block_for(lab.mona, "A")
     tab = lab.rana.open("/pieces/{lab.mona.split(block).0}")
-    (parent, child) =
-      (tab.bounding_box(css(".ancestor rect")), tab.bounding_box(css(".itself rect")))
+    (parent, child) = (tab.bounding_box(css(".ancestor")), tab.bounding_box(css(".itself")))
     expect parent.height > 50.0 and child.y > parent.y + parent.height
     tab.click("A, Skull, Split")
     expect tab.address() == "/pieces/{block}"

@@ -4,18 +4,21 @@ import ../../share/work { in_hours }
 import ../../src/family { Relative }
 import ./family_layout { Line, Node, Point, box_height, box_width }
 
+// The lines are an SVG, and the boxes are links that lie over it. Both shrink to fit the frame.
 pub view FamilyDrawing(relatives: [Relative]) {
   live drawing = family_layout.lay_out(nodes_of(relatives))
 
   <Zoomable label="Ancestry" class="family" most={max(4.0, F64(@drawing.width) / 300.0)}>
-    <svg viewBox="0 0 {@drawing.width} {@drawing.height}" style.max-width="{@drawing.width}px">
-      for line in @drawing.lines key (line.parent, line.child) {
-        <Link line={line} parent={relatives[line.parent]} child={relatives[line.child]}/>
-      }
+    <div class="sheet" style.--width={@drawing.width}>
+      <svg viewBox="0 0 {@drawing.width} {@drawing.height}">
+        for line in @drawing.lines key (line.parent, line.child) {
+          <Link line={line} parent={relatives[line.parent]} child={relatives[line.child]}/>
+        }
+      </svg>
       for i, relative in relatives key relative.piece.id {
         <PieceBox relative={relative} corner={@drawing.boxes[i]}/>
       }
-    </svg>
+    </div>
   </Zoomable>
   <small class="muted">
     "Blocks are the shaded boxes. Each box has the hours logged on it alone. Dashed ones are side branches, which don't count toward this piece."
@@ -53,32 +56,22 @@ fn curve_through(points: [Point]) -> Text {
 view PieceBox(relative: Relative, corner: Point) {
   live piece = relative.piece
 
-  // The group goes outside, since a link at the top of a view would be made as HTML and not drawn.
-  <g transform="translate({corner.x} {corner.y})">
-    <a
-      href="/pieces/{@piece.id}"
-      class="box {@piece.status.tone} {relative.kinship.name}"
-      class.block={relative.is_block}
-      aria-label="{@piece.label}, {@piece.name}, {@piece.status.label}"
-      aria-current={if relative.kinship is :itself { "page" }}
-    >
-      <title>"{@piece.label}: {@piece.name}"</title>
-      <rect width={box_width} height={box_height} rx={if relative.is_block { 2 } else { 10 }}/>
-      <text class="label" x="11" y="20">{shortened(@piece.label, 19)}</text>
-      <text class="name" x="11" y="38">{shortened(@piece.name, 23)}</text>
-      <text class="standing" x="11" y="57">{@piece.status.label}</text>
-      <text class="hours" x={box_width - 11} y="57">{in_hours(relative.hours)}</text>
-    </a>
-  </g>
-}
-
-// Text in an SVG doesn't wrap or clip. The box's tooltip has all of it.
-fn shortened(text: Str, limit: Int) -> Text {
-  if text.char_count() <= limit { return text }
-  var start = ""
-  for char in text.chars {
-    if start.char_count() < limit - 1 { start.push_char(char) }
-  }
-
-  "{start.trim()}…"
+  <a
+    href="/pieces/{@piece.id}"
+    class="box {@piece.status.tone} {relative.kinship.name}"
+    class.block={relative.is_block}
+    style.--x={corner.x}
+    style.--y={corner.y}
+    style.--box-width={box_width}
+    style.--box-height={box_height}
+    title="{@piece.label}: {@piece.name}"
+    aria-label="{@piece.label}, {@piece.name}, {@piece.status.label}"
+    aria-current={if relative.kinship is :itself { "page" }}
+    draggable="false"
+  >
+    <span class="label">{@piece.label}</span>
+    <span class="name">{@piece.name}</span>
+    <span class="standing">{@piece.status.label}</span>
+    <span class="hours">{in_hours(relative.hours)}</span>
+  </a>
 }

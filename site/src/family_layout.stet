@@ -1,7 +1,7 @@
 // Works out where the boxes and lines of a family's drawing go. It runs down the page, with each
 // piece in a row below all of its parents.
 
-pub const box_width = 172
+pub const box_width = 156
 pub const box_height = 68
 const row_gap = 36
 const gap = 16  // between neighbors in a row, and around the drawing

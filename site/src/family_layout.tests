@@ -5,8 +5,8 @@ test "a split that rejoins is drawn as a diamond" {
     Node { parents: [0] },
     Node { parents: [1, 2] },
   ])
-  expect drawing.boxes.map(box => (box.x, box.y)) == [(110, 16), (16, 120), (204, 120), (110, 224)]
-  expect (drawing.width, drawing.height) == (392, 308)
+  expect drawing.boxes.map(box => (box.x, box.y)) == [(102, 16), (16, 120), (188, 120), (102, 224)]
+  expect (drawing.width, drawing.height) == (360, 308)
 }
 
 // Each node takes its parents from those before it, by the bits of its number.
