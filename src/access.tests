@@ -72,10 +72,11 @@ fn do_some_work(lab: Lab, name: Str) {
   lab.mona.send(Server.joins.withdraw(lab.mona.propose(jaw, [rib])))
   lab.hala.send(Server.joins.decline(lab.mona.propose(jaw, [rib]), "Look again."))
   whole = lab.join(lab.mona, jaw, [rib])
+  lab.finish(lab.register("{name}-3"))
   _ = lab.mona.propose(whole, [lab.register("{name}-2")])
 }
 
 const members_only = """
-  /_calls/* except /_calls/account/join /_calls/account/sign_in /_calls/reset/* /_calls/session
+  /bones.csv /_calls/* except /_calls/account/join /_calls/account/sign_in /_calls/reset/* /_calls/session
   /_calls/sign_out
   """

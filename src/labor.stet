@@ -12,7 +12,7 @@ pub fn total(db: State, id: PieceId) -> Hours { hours_on(db, lineage.ancestry(db
 pub fn shared(db: State, id: PieceId) -> Hours {
   ancestry = Set.of(lineage.ancestry(db, id))
   forks = ancestry.keys().filter(ancestor => {
-    ancestor != id and db.piece(ancestor).children().any(child => not ancestry.has(child))
+    ancestor != id and lineage.links(db, ancestor, :onward).any(child => not ancestry.has(child))
   })
 
   hours_on(db, Set.of(forks.flat_map(fork => lineage.ancestry(db, fork))).keys())

@@ -11,6 +11,11 @@ pub fn ancestry(db: State, id: PieceId) -> List<PieceId> { line_of(db, id, :back
 // The piece itself, and then every piece that came from it.
 pub fn descent(db: State, id: PieceId) -> List<PieceId> { line_of(db, id, :onward) }
 
+// The numbered blocks that a piece came from, oldest first.
+pub fn source_blocks(db: State, id: PieceId) -> List<PieceId> {
+  ancestry(db, id).filter(ancestor => db.blocks.has(ancestor)).sorted()
+}
+
 // The open pieces that came from a block, or the block itself while it's open.
 pub fn unfinished(db: State, block: PieceId) -> List<PieceId> {
   claim every id: PieceId {
@@ -70,7 +75,7 @@ fn line_of(db: State, start: PieceId, direction: Direction) -> List<PieceId> {
   line
 }
 
-fn links(db: State, id: PieceId, direction: Direction) -> List<PieceId> {
+pub fn links(db: State, id: PieceId, direction: Direction) -> List<PieceId> {
   claim every next: PieceId { result.has(next) == is_linked(db, id, next, direction) }
 
   piece = db.pieces.get(id) else return []

@@ -1,11 +1,13 @@
 // The server's routes.
 import server/backend
 import server/http
+import server/verbs { Verbs }
 import ./account
 import ./account_mail
 import ./bench
 import ./blocks
 import ./board
+import ./bones
 import ./curation
 import ./family
 import ./history
@@ -31,6 +33,8 @@ pub fn add(edit router: backend.Router) {
   bench.add_routes(edit router)
   blocks.add_routes(edit router)
   board.add_routes(edit router)
+  bones.add_routes(edit router)
+  router.read("GET /bones.csv", bones.download)
   curation.add_routes(edit router)
   family.add_routes(edit router)
   history.add_routes(edit router)

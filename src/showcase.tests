@@ -102,7 +102,7 @@ test "each screen opens for each kind of person" with scenarios, test_tabs {
     for person in [copy lab.hala, copy lab.mona, copy lab.rana] {
       for (address, heading) in [
         ("/", "Preparation board"), ("/blocks", "Blocks"), ("/joins", "Joins"),
-        ("/pieces/10", "Left dentary"),
+        ("/bones", "Finished bones"), ("/pieces/10", "Left dentary"),
       ] {
         tab = person.open(address)
         expect tab.texts(css("h1")) == [heading]

@@ -6,6 +6,7 @@ import ./layout { Lobby }
 import ./account_screen
 import ./blocks_screen
 import ./board_screen
+import ./bones_screen
 import ./joins_screen
 import ./people_screen
 import ./piece_screen

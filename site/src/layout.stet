@@ -37,6 +37,7 @@ pub view Shell(children: view()) in Layout {
         <Place section="" href="/"><Icon name={icons.kanban}/>"Board"</Place>
         <Place section="blocks" href="/blocks"><Icon name={icons.box}/>"Blocks"</Place>
         <Place section="joins" href="/joins"><Icon name={icons.merge}/>"Joins"</Place>
+        <Place section="bones" href="/bones"><Icon name={icons.bone}/>"Bones"</Place>
         if @me.role is :curator {
           <Place section="people" href="/people"><Icon name={icons.users}/>"People"</Place>
         }
