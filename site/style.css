@@ -39,6 +39,16 @@ a.tag:hover, .piece-link:hover .tag { border-color: var(--primary) }
 .card-grid { display: grid; grid-template-columns: repeat(auto-fill, minmax(min(20rem, 100%), 1fr)); gap: 1rem }
 .field-pairs { display: grid; grid-template-columns: repeat(auto-fit, minmax(11rem, 1fr)); gap: 1rem }
 
+.with-aside { display: grid; gap: 2.5rem; align-items: start }
+.with-aside > * { display: grid; grid-template-columns: minmax(0, 1fr); gap: 2rem; min-width: 0 }
+.with-aside section { display: grid; grid-template-columns: minmax(0, 1fr); gap: 0.8rem; margin: 0; padding: 0; border: 0 }
+.with-aside section > * { margin-block: 0 }
+
+@media (min-width: 60rem) {
+  .with-aside { grid-template-columns: minmax(0, 1fr) 20rem }
+}
+
+main > .stats { margin-bottom: 2rem }
 .account { align-items: start }
 
 .emblem { width: 2.5rem; height: 2.5rem; color: var(--primary-text) }

@@ -1,7 +1,7 @@
 // Lists of logged hours, from which anyone can check a total.
 import fields
 import time
-import server/backend { User }
+import server/backend { Now, User }
 import ../share/work { Hours }
 import ./access
 import ./account
@@ -29,6 +29,16 @@ pub Line is fields.Fields
 // Every entry in a piece's ancestry.
 export query of_piece(user: User, db: State, id: PieceId) -> List<Line> {
   lines(user, db, lineage.ancestry(db, id).flat_map(it => db.entries.all().under(it).to_list()))
+}
+
+pub data Timesheet { month: time.YearMonth, lines: List<Line> }
+
+// Every entry for the days of one month, which is this one unless another is asked for.
+export query of_month(user: User, now: Now, db: State, asked: time.YearMonth?) -> Timesheet {
+  today = time.date(now)
+  month = asked else time.YearMonth { year: today.year, month: today.month }
+  found = db.entries.all_by(it => it.day).from(month.first_day()).through(month.last_day())
+  Timesheet { month, lines: lines(user, db, found.to_list()) }
 }
 
 // Gives the latest first.

@@ -1,6 +1,7 @@
 import test_tabs { css }
 import server/scenarios
 import ./lab { in_lab }
+import ./hours
 
 with scenarios, test_tabs
 
@@ -52,5 +53,32 @@ test "a preparator logs hours, and strikes out a slip" {
     expect tab.texts(css(".by-method li")) == ["Acid bath 1.5 h"]
     expect tab.texts(css(".ledger del")) == ["15 h"]
     expect tab.is_visible("Struck out by Mona: I missed the point.")
+  })
+}
+
+test "the timesheet has each month's entries, and adds up those that match" {
+  in_lab(lab => {
+    (block, other) = (lab.block_for(lab.mona, "A"), lab.block_for(lab.karim, "B"))
+    lab.mona.log(block, 16, day: "2027-02-10")
+    lab.mona.send(Server.hours.strike(block, 1, "Wrong"))
+    lab.mona.log(block, 1, day: "2027-01-31")
+    lab.mona.log(block, 2, day: "2027-02-01")
+    lab.karim.log(other, 4, day: "2027-02-28")
+    lab.karim.log(other, 8, day: "2027-03-01")
+    _ = lab.mona.split(block)
+
+    tab = lab.rana.open("/hours")
+    expect tab.texts(css(".stats .amount")) == ["8 h"]
+    tab.click("Previous month")
+    expect tab.texts(css("h1")) == ["Hours in February 2027"]
+    expect tab.texts(css(".ledger td:first-child"))
+      == ["Feb 28, 2027", "Feb 10, 2027", "Feb 1, 2027"]
+    expect tab.texts(css(".stats .amount")) == ["6 h"]
+    expect tab.texts(css(".by-who li")) == ["Karim 4 h", "Mona 2 h"]
+    tab.type("Search", "mona")
+    expect tab.texts(css(".stats .amount")) == ["2 h"]
+
+    tab.visit("/hours?month=2020-06")
+    expect tab.is_visible("No hours were logged for this month.")
   })
 }

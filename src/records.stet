@@ -94,10 +94,11 @@ pub fn Entry.counted(self) -> Hours {
   if @strike is none { @hours } else { 0 }
 }
 
-pub data EntryIndexes { worker_day: store.Index<(Text, time.Date)> }
+pub data EntryIndexes { day: store.Index<time.Date>, worker_day: store.Index<(Text, time.Date)> }
 
 pub EntryIndexes is store.Indexes<EntryKey, Entry> {
   fn add_keys(edit self, _key: EntryKey, entry: Entry) {
+    @day.add(entry.day)
     if entry.strike is none {
       @worker_day.add_amount((entry.by, entry.day), entry.hours.units)
     }

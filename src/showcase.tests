@@ -101,8 +101,12 @@ test "each screen opens for each kind of person" with scenarios, test_tabs {
   in_busy_lab(lab => {
     for person in [copy lab.hala, copy lab.mona, copy lab.rana] {
       for (address, heading) in [
-        ("/", "Preparation board"), ("/blocks", "Blocks"), ("/joins", "Joins"),
-        ("/bones", "Finished bones"), ("/pieces/10", "Left dentary"),
+        ("/", "Preparation board"),
+        ("/blocks", "Blocks"),
+        ("/joins", "Joins"),
+        ("/hours", "Hours in March 2027"),
+        ("/bones", "Finished bones"),
+        ("/pieces/10", "Left dentary"),
       ] {
         tab = person.open(address)
         expect tab.texts(css("h1")) == [heading]

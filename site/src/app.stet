@@ -7,6 +7,7 @@ import ./account_screen
 import ./blocks_screen
 import ./board_screen
 import ./bones_screen
+import ./hours_screen
 import ./joins_screen
 import ./people_screen
 import ./piece_screen

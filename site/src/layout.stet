@@ -38,6 +38,7 @@ pub view Shell(children: view()) in Layout {
         <Place section="blocks" href="/blocks"><Icon name={icons.box}/>"Blocks"</Place>
         <Place section="joins" href="/joins"><Icon name={icons.merge}/>"Joins"</Place>
         <Place section="bones" href="/bones"><Icon name={icons.bone}/>"Bones"</Place>
+        <Place section="hours" href="/hours"><Icon name={icons.clock}/>"Hours"</Place>
         if @me.role is :curator {
           <Place section="people" href="/people"><Icon name={icons.users}/>"People"</Place>
         }

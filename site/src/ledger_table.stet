@@ -8,10 +8,10 @@ import ./hours_forms { StrikeDialog }
 
 pub const columns = [
   data_table.column("day", "Day"),
-  data_table.column("label", "Piece"),
+  data_table.column("label", "Piece", cell_class: "card-top"),
   data_table.column("who", "Who", filter: true),
   data_table.column("method", "Work", filter: true, cell_class: "wrap", also_shows: ["note"]),
-  data_table.column("counted", "Hours"),
+  data_table.column("counted", "Hours", cell_class: "card-top"),
   data_table.actions_column("Corrections"),
 ]
 
@@ -23,6 +23,7 @@ pub view LedgerTable(table: data_table.table<Line>, empty: Str) {
   <data_table.Table table={table} label="Hours" empty={empty} class="ledger">
     view cell(line, field) {
       match field {
+        "day" => "{locale.date(line.day)}"
         "label" => <a class="tag" href="/pieces/{line.piece_id}">{line.label}</a>
         "method" => <Description line={line}/>
         "counted" => if line.strike is none {

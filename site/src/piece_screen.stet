@@ -45,7 +45,7 @@ view PieceScreen(id: Int) at "/pieces/{id}" in Shell {
     </div>
   }
   <LaborFigures labor={@detail.labor}/>
-  <div class="piece-body">
+  <div class="with-aside">
     <div>
       <section>
         <h2>"Ancestry"</h2>
