@@ -1,8 +1,10 @@
-// Who may do what. Every member sees every piece, so most of this is about changes. What only a
-// curator may do is in the exports that take `Staff`.
+// Who may do what. Every member sees everything but the find spots, so most of this is about
+// changes. What only a curator may do is in the exports that take `Staff`.
 import calls
 import server/backend { User }
-import ./records { Entry, Join, Piece, PieceId }
+import server/private_rows { Private }
+import ../share/inputs { Line }
+import ./records { Block, Entry, Join, Piece, PieceId }
 import ./roles { Role }
 import ./state { State }
 
@@ -41,6 +43,29 @@ pub fn piece(db: State, user: User, id: PieceId, action: Action) -> Piece {
 }
 
 pub fn may_decide(user: User) -> Bool { roles.is_curator(user.role) }
+
+pub fn may_correct(user: User, block: Block) -> Bool {
+  block.brought_by == user.id or roles.is_curator(user.role)
+}
+
+pub fn block_to_correct(db: State, user: User, id: PieceId) -> Block {
+  block = db.blocks.get(id) else fail calls.not_found("There's no such block.")
+  if not may_correct(user, block) {
+    fail calls.forbidden(
+      "Only a curator, or the person who registered this block, can change its record."
+    )
+  }
+
+  block
+}
+
+// This is the only way to look inside a saved find spot, as main.stet claims.
+pub fn find_spot(user: User, stored: Private<Line>) -> Line? {
+  claim (result is not none) == (stored.owner == user.id or user.role >= Role.curator.rank())
+
+  if stored.owner != user.id and not roles.is_curator(user.role) { return none }
+  stored.read(private_rows.read_as(stored.owner))
+}
 
 pub fn may_strike(user: User, entry: Entry) -> Bool {
   entry.by == user.id or roles.is_curator(user.role)

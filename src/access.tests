@@ -1,14 +1,18 @@
+import calls { Edit }
+import time
 import server/access_test { Customer }
 import server/scenarios { anonymous }
 import server/two_worlds
 import ./account { joined, signed_in }
-import ./lab { Lab, member }
+import ./lab { Lab, member, staffed }
 import ./main { play }
 import ./people { id_of, invited }
 import ./bench
 import ./curation
 import ./joins
 import ./hours
+import ./field_records
+import ./ledger
 
 // Everyone in the lab works on the same data, so this tests that visitors, those who have left and
 // lower roles are refused. It finds each export by itself.
@@ -17,9 +21,24 @@ test "each route refuses those who may not use it" with scenarios {
   access_test.run(play, set_up_users, [:shared("/*")])
 }
 
-// The test above lets a `:shared` route send anything. This one plays a scene twice, changing only
-// a secret, and fails if any route then sends an outsider something different. Copy it for each
-// thing that your app hides, such as a private title or a bid.
+// The test above lets a `:shared` route send anything. These two play a scene twice, changing only
+// a secret, and fail if any route then sends an outsider something different.
+test "nobody else can tell where a block was found, or that it has been recorded" with scenarios {
+  set_time_limit(5m)
+  two_worlds.run(play, worlds => {
+    lab = staffed("")
+    block = lab.block_for(lab.mona, "WH-1")
+    (jaw, _) = lab.mona.split(block)
+    _ = worlds.secretly(
+      owner: lab.rana.client,
+      outsiders: [lab.mona.client, joined("omar"), anonymous()],
+      () => lab.rana.client.post_call(
+        Server.field_records.set_find_spot(block, Edit.of("", "29.27 N"))
+      ),
+    )
+  })
+}
+
 test "only a curator can tell what a member's email address is" with scenarios {
   set_time_limit(5m)
   two_worlds.run(play, worlds => {
@@ -36,13 +55,7 @@ test "only a curator can tell what a member's email address is" with scenarios {
 // This is called for each of two users, on one server. If the test can't make an export work, it
 // prints a line to add here, and a release waits for that.
 fn set_up_users(name: Str) -> Customer {
-  lab = Lab {
-    hala: member("hala-{name}", :curator),
-    rana: member("rana-{name}", :researcher),
-    mona: member("mona-{name}", :preparator),
-    karim: member("karim-{name}", :preparator),
-  }
-
+  lab = staffed("-{name}")
   do_some_work(lab, name)
   (signed_out, leaver) = (joined("old-{name}"), member("left-{name}", :curator))
   expect signed_out.post("/_calls/sign_out", "").status() == 204
@@ -73,6 +86,7 @@ fn do_some_work(lab: Lab, name: Str) {
   lab.hala.send(Server.joins.decline(lab.mona.propose(jaw, [rib]), "Look again."))
   whole = lab.join(lab.mona, jaw, [rib])
   lab.finish(lab.register("{name}-3"))
+  _ = lab.rana.send(Server.ledger.of_month(time.YearMonth.parse("2027-03")))
   _ = lab.mona.propose(whole, [lab.register("{name}-2")])
 }
 

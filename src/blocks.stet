@@ -55,11 +55,11 @@ export mutation register(user: User, edit db: State, edit tx: Tx, typed: FieldRe
 }
 
 // Numbers are kept in capitals, so that wh-114 and WH-114 can't be two blocks.
-fn tidied(record: FieldRecord) -> FieldRecord {
+pub fn tidied(record: FieldRecord) -> FieldRecord {
   FieldRecord { ..record, number: record.number.trim().upper_ascii() }
 }
 
-fn check_number_is_free(db: State, number: Str) {
+pub fn check_number_is_free(db: State, number: Str) {
   if db.pieces.find(it => it.label, number) is not none {
     fail calls.invalid("There's already a block {number}.", field: "number")
   }

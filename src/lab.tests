@@ -22,15 +22,16 @@ pub data Person { client: TestClient, id: Text }
 // Hala is the curator, Rana is a researcher, and Mona and Karim are preparators.
 pub data Lab { hala: Person, rana: Person, mona: Person, karim: Person }
 
-pub fn in_lab(scene: fn(Lab)) {
-  play(() => {
-    scene(Lab {
-      hala: member("Hala", :curator),
-      rana: member("Rana", :researcher),
-      mona: member("Mona", :preparator),
-      karim: member("Karim", :preparator),
-    })
-  })
+pub fn in_lab(scene: fn(Lab)) { play(() => scene(staffed(""))) }
+
+// `suffix` tells apart two sets of people on one server.
+pub fn staffed(suffix: Str) -> Lab {
+  Lab {
+    hala: member("Hala{suffix}", :curator),
+    rana: member("Rana{suffix}", :researcher),
+    mona: member("Mona{suffix}", :preparator),
+    karim: member("Karim{suffix}", :preparator),
+  }
 }
 
 pub fn member(name: Str, role: Role) -> Person {

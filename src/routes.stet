@@ -10,6 +10,7 @@ import ./board
 import ./bones
 import ./curation
 import ./family
+import ./field_records
 import ./history
 import ./hours
 import ./joins
@@ -37,6 +38,7 @@ pub fn add(edit router: backend.Router) {
   router.read("GET /bones.csv", bones.download)
   curation.add_routes(edit router)
   family.add_routes(edit router)
+  field_records.add_routes(edit router)
   history.add_routes(edit router)
   hours.add_routes(edit router)
   joins.add_routes(edit router)

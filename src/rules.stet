@@ -11,9 +11,22 @@ pub fn for_people(before: State, after: State, edit tx: Tx) {
 }
 
 pub fn for_blocks(before: State, after: State, edit tx: Tx) {
-  in_own_name =
-    after.blocks.all_new_values(before.blocks, block => block.brought_by, id => id == tx.user_id)
-  tx.guard_rule("nobody registers a block in someone else's name", in_own_name)
+  by_owner = after.blocks.all_changes(before.blocks, (_, old_block, new_block) => {
+    block = new_block else return false
+    was = old_block else return block.brought_by == tx.user_id
+    block.brought_by == was.brought_by
+      and (was.brought_by == tx.user_id or roles.is_curator(tx.role))
+  })
+
+  tx.guard_rule("a field record is written by its owner or a curator", by_owner)
+
+  spots_by_owner = after.find_spots.all_changes(before.find_spots, (id, _, new_spot) => {
+    block = before.blocks.get(id) else return false
+    new_spot?.owner == block.brought_by
+      and (block.brought_by == tx.user_id or roles.is_curator(tx.role))
+  })
+
+  tx.guard_rule("a find spot belongs to whoever registered the block", spots_by_owner)
 }
 
 pub fn for_pieces(before: State, after: State, edit tx: Tx) {

@@ -1,15 +1,16 @@
 // These tests break each rule on purpose. The mutations never do, so nothing else would notice if a
 // rule were weakened or removed.
 import time
-import ../share/inputs { FieldRecord }
+import server/private_rows { Private }
+import ../share/inputs { FieldRecord, Line }
 import ../share/work { Stint }
 import ./records { Block, Event, Finish, Piece, Ruling, Stage, Strike }
 import ./roles { Role }
 
 const finished = Stage.finished(Finish { outcome: :bone, catalog_number: "", at: Moment.epoch() })
 
-// Piece 1 is a block on Mona's bench, and piece 2 is one that's finished. Piece 3 has been split
-// into 4 and 5, which Mona has proposed to join again. Her second proposal was declined. She
+// Piece 1 is Rana's block, on Mona's bench, and piece 2 is one that's finished. Piece 3 has been
+// split into 4 and 5, which Mona has proposed to join again. Her second proposal was declined. She
 // has logged 10 hours on each of 1 and 3.
 fn sample_lab() -> State {
   var lab = State {}
@@ -20,6 +21,7 @@ fn sample_lab() -> State {
   lab.joins.insert(1, proposal_of([4, 5]))
   lab.joins.insert(2, Join { ..proposal_of([1, 4]), ruling: ruling_by("hala", :declined("No")) })
   for id in [1, 3] { lab.entries.insert((id, 1), entry_by("mona", 10)) }
+  lab.blocks.insert(1, block_by("rana", "Fayum"))
   lab.history.insert((1, 1), Event { by: "rana", at: Moment.epoch(), change: :registered })
   lab
 }
@@ -37,6 +39,10 @@ fn broken_by(user_id: Str, make_edit: fn(edit State)) -> Text? {
 
 fn change_piece(edit lab: State, id: Int, change: fn(edit Piece)) {
   expect lab.pieces.update(id, change)
+}
+
+fn block_by(brought_by: Text, locality: Str) -> Block {
+  Block { record: FieldRecord { number: "WH-1", contents: "Skull", locality }, brought_by }
 }
 
 fn force_split(edit lab: State, id: Int, parts: List<Int>) {
@@ -88,12 +94,24 @@ test "only a curator sets someone else's name" {
     == "only a curator sets someone else's name"
 }
 
-test "nobody registers a block in someone else's name" {
-  record = FieldRecord { number: "WH-1", contents: "Skull", locality: "Fayum" }
-  block = Block { record, brought_by: "rana" }
-  expect broken_by("rana", lab => lab.blocks.put(1, block)) is none
-  expect broken_by("hala", lab => lab.blocks.put(1, block))
-    == "nobody registers a block in someone else's name"
+test "a field record is written by its owner or a curator" {
+  rule = "a field record is written by its owner or a curator"
+  expect broken_by("rana", lab => lab.blocks.put(2, block_by("rana", "Fayum"))) is none
+  expect broken_by("hala", lab => lab.blocks.put(2, block_by("rana", "Fayum"))) == rule
+  expect broken_by(each("rana", "hala"), lab => lab.blocks.put(1, block_by("rana", "Siwa"))) is none
+  expect broken_by("mona", lab => lab.blocks.put(1, block_by("rana", "Siwa"))) == rule
+  expect broken_by("hala", lab => lab.blocks.put(1, block_by("hala", "Fayum"))) == rule
+  expect broken_by("hala", lab => lab.blocks.remove(1)) == rule
+}
+
+test "a find spot belongs to whoever registered the block" {
+  rule = "a find spot belongs to whoever registered the block"
+  expect broken_by(
+    each("rana", "hala"),
+    lab => lab.find_spots.put(1, Private<Line>("rana", "Here")),
+  ) is none
+  expect broken_by("mona", lab => lab.find_spots.put(1, Private<Line>("rana", "Here"))) == rule
+  expect broken_by("hala", lab => lab.find_spots.put(1, Private<Line>("mona", "Here"))) == rule
 }
 
 test "a piece that was split or joined never changes" {

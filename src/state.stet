@@ -3,9 +3,10 @@
 import calls
 import time
 import server/members
+import server/private_rows { Private }
 import server/saved_state
 import server/store
-import ../share/inputs { Name }
+import ../share/inputs { Line, Name }
 import ../share/work { Hours }
 import ./records {
   Block, Change, Entry, EntryIndexes, EntryKey, Event, Join, JoinId, JoinIndexes, Piece, PieceId,
@@ -19,6 +20,10 @@ pub type State {
   pub names: store.Table<Text, Name> = store.Table(),
   pub pieces: store.Table<PieceId, Piece, store.InMemory, PieceIndexes> = store.Table(),
   pub blocks: store.Table<PieceId, Block> = store.Table(),
+
+  // Exactly where each block was dug, which a looter would like to know. The row's owner is whoever
+  // brought the block in.
+  pub find_spots: store.Table<PieceId, Private<Line>> = store.Table(),
   pub entries: store.Table<EntryKey, Entry, store.InMemory, EntryIndexes> = store.Table(),
   pub joins: store.Table<JoinId, Join, store.InMemory, JoinIndexes> = store.Table(),
 
@@ -48,7 +53,8 @@ pub State is saved_state.Stored {
   // This runs after every change. If a rule is broken, nothing is saved.
   fn rules(before: State, after: State, edit tx: saved_state.Tx) {
     // A new table won't compile until it's listed here, so that it isn't left without rules.
-    State { names: _, pieces: _, blocks: _, entries: _, joins: _, history: _ } = after
+    State { names: _, pieces: _, blocks: _, find_spots: _, entries: _, joins: _, history: _ } =
+      after
 
     rules.for_people(before, after, edit tx)
     rules.for_blocks(before, after, edit tx)

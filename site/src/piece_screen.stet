@@ -10,15 +10,18 @@ import ./join_card { JoinCard }
 import ./layout { Shell }
 import ./ledger_table { Breakdown, LedgerTable }
 import ./piece_actions { PieceActions }
+import ./sources { Sources }
 import ../../src/review
 import ../../src/family
 import ../../src/ledger
+import ../../src/field_records
 
 view PieceScreen(id: Int) at "/pieces/{id}" in Shell {
   live detail = await Server.pieces.detail(id)
   live events = await Server.history.of_piece(id)
   live joins = await Server.review.waiting(id)
   live relatives = await Server.family.of_piece(id)
+  live sources = await Server.field_records.of_piece(id)
   live lines = await Server.ledger.of_piece(id)
   live table = data_table.table(@lines, ledger_table.id_of, ledger_table.columns)
   live piece = @detail.piece
@@ -60,6 +63,7 @@ view PieceScreen(id: Int) at "/pieces/{id}" in Shell {
       for join in @joins { <JoinCard join={join}/> }
       <Breakdown title="Labor by person" lines={@lines} by={:who}/>
       <Breakdown title="Labor by method" lines={@lines} by={:method}/>
+      <Sources sources={@sources}/>
       <History id={id} events={@events} may_annotate={@detail.allowed.annotate}/>
     </aside>
   </div>
