@@ -36,6 +36,8 @@ test "nobody else can tell where a block was found, or that it has been recorded
         Server.field_records.set_find_spot(block, Edit.of("", "29.27 N"))
       ),
     )
+
+    _ = lab.mona.send(Server.bench.rename(jaw, Edit.of("Jaw", "Dentary")))
   })
 }
 

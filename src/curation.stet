@@ -65,7 +65,8 @@ export mutation reopen(_: Staff, edit db: State, edit tx: Tx, seen: Seen<Summary
   change: Change = match piece.stage {
     :handed_in => :sent_back(reason)
     :finished(_) => :reopened(reason)
-    else => fail calls.invalid("{piece.label} is no longer handed in or finished.")
+    :working => fail calls.invalid("{piece.label} is already being worked on.")
+    :split(_) | :joined(_, _) => fail db.no_more_work(piece)
   }
 
   pieces.check_seen(db, seen)

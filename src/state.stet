@@ -72,7 +72,6 @@ pub fn State.piece(self, id: PieceId) -> Piece {
 
 pub fn State.is_open(self, id: PieceId) -> Bool { @pieces.read(id, it => it.is_open()) else false }
 
-// Whoever is refused here probably has an old screen, so they're told what became of the piece.
 pub fn State.open_piece(self, id: PieceId) -> Piece {
   claim if succeeds { result.is_open() }
 
@@ -81,12 +80,16 @@ pub fn State.open_piece(self, id: PieceId) -> Piece {
     :working | :handed_in => piece
     :finished(_) =>
       fail calls.invalid("{piece.label} is finished. The curator would have to reopen it first.")
-    :split(_) | :joined(_, _) => {
-      verb = if piece.stage is :split(_) { "split" } else { "joined" }
-      fate = "{verb} into {@labels(piece.children())}"
-      fail calls.invalid("{piece.label} has been {fate}, so it takes no more work.")
-    }
+    :split(_) | :joined(_, _) => fail @no_more_work(piece)
   }
+}
+
+// Whoever gets this probably has an old screen, so they're told what became of the piece.
+pub fn State.no_more_work(self, gone: Piece) -> calls.CallError {
+  verb = if gone.stage is :split(_) { "split" } else { "joined" }
+  calls.invalid(
+    "{gone.label} has been {verb} into {@labels(gone.children())}, so it takes no more work."
+  )
 }
 
 // Names pieces in a sentence, as in "WH-1/1, WH-1/2 and WH-1/3".

@@ -1,0 +1,168 @@
+// What happens between people: old screens, races, lost replies and crashes.
+import calls { Edit }
+import tasks
+import test_tabs { css }
+import server/scenarios { becomes_true, kill, start, wait }
+import ./bench
+import ./curation { Verdict }
+import ./family
+import ./history
+import ./hours
+import ./joins { Proposal }
+import ./lab { in_lab, work_of }
+import ./pieces
+
+with scenarios
+
+test "hours typed on a screen from before a join are refused, and stay in the form" with test_tabs {
+  in_lab(lab => {
+    (monas, karims) = (lab.block_for(lab.mona, "A"), lab.block_for(lab.karim, "B"))
+    tab = lab.mona.open(each("/", "/pieces/1"))
+    tab.click(if tab.address() == "/" { "Log hours on A" } else { "Log hours" })
+    tab.type("Hours spent", "2.5")
+
+    whole = lab.join(lab.karim, karims, [monas])
+    wait(each(0s, 1m))  // The screen behind the form may or may not have caught up.
+    tab.click("Save hours")
+    expect tab.is_visible("A has been joined into Join 1, so it takes no more work.")
+    expect tab.value("Hours spent") == "2.5"
+    expect lab.labor(whole) == 0
+  })
+}
+
+test "a piece isn't split again from a second tab" with test_tabs {
+  in_lab(lab => {
+    id = lab.block_for(lab.mona, "A")
+    tab = lab.mona.open("/pieces/{id}")
+    tab.click("Split")
+    tab.type("Piece 1", "Skull")
+    tab.type("Piece 2", "Tooth")
+    _ = lab.mona.split(id, "Jaw", "Rib")
+    tab.click("Split into 2 pieces")
+    expect tab.is_visible("A has been split into A/1 and A/2, so it takes no more work.")
+    expect lab.rana.send(Server.family.of_piece(id)).size == 3
+  })
+}
+
+test "every call that works on a piece is refused once it's split or joined" {
+  in_lab(lab => {
+    (id, other) = (lab.block_for(lab.mona, "A"), lab.block_for(lab.mona, "B"))
+    lab.mona.log(id, 1)
+    (seen, proposal) = (lab.seen(id), lab.mona.propose(id, [other]))
+    if each(true, false) {
+      _ = lab.mona.split(id)
+    } else {
+      _ = lab.join(lab.mona, id, [lab.register("C")])
+    }
+
+    refusals = [
+      lab.mona.refusal(Server.hours.log(id, work_of(1))),
+      lab.mona.refusal(Server.hours.strike(id, 1, "Wrong")),
+      lab.mona.refusal(Server.bench.split(id, ["Jaw", "Rib"])),
+      lab.mona.refusal(Server.bench.rename(id, Edit.of("Skull", "Jaw"))),
+      lab.mona.refusal(Server.bench.hand_in(seen)),
+      lab.mona.refusal(Server.joins.propose(id, Proposal {
+        others: [other],
+        name: "Jaw",
+        reason: "",
+      })),
+      lab.mona.refusal(Server.joins.propose(other, Proposal {
+        others: [id],
+        name: "Jaw",
+        reason: "",
+      })),
+      lab.rana.refusal(Server.history.add_note(id, "Late")),
+      lab.hala.refusal(Server.joins.approve(proposal)),
+      lab.hala.refusal(Server.curation.assign(seen, lab.karim.id)),
+      lab.hala.refusal(Server.curation.finish(seen, Verdict {
+        outcome: :bone,
+        catalog_number: "",
+      })),
+      lab.hala.refusal(Server.curation.reopen(seen, "More")),
+    ]
+    for refusal in refusals {
+      expect refusal?.ends_with("so it takes no more work.") == true
+    }
+  })
+}
+
+test "when a split, two joins and some hours race, one thing becomes of the piece" {
+  in_lab(lab => {
+    id = lab.block_for(lab.mona, "A")
+    (first, second) =
+      (lab.mona.propose(id, [lab.register("B")]), lab.mona.propose(id, [lab.register("C")]))
+    simulate(only: [], () => {
+      went_through = tasks.map_index(4, i => match i {
+        0 => lab.mona.refusal(Server.hours.log(id, work_of(2))) is none
+        1 => lab.mona.refusal(Server.bench.split(id, ["Jaw", "Rib"])) is none
+        2 => lab.hala.refusal(Server.joins.approve(first)) is none
+        else => lab.hala.refusal(Server.joins.approve(second)) is none
+      })
+
+      expect went_through[1..].count(it => it) == 1
+      became = lab.rana.send(Server.pieces.detail(id)).became
+      expect became.size == if went_through[1] { 2 } else { 1 }
+      for child in became {
+        expect lab.labor(child.id) == if went_through[0] { 2 } else { 0 }
+      }
+    })
+  })
+}
+
+test "of five entries at once, only as many go in as fit in the day" {
+  in_lab(lab => {
+    id = lab.block_for(lab.mona, "A")
+    simulate(only: [], () => {
+      refusals = tasks.map_index(5, _ => lab.mona.refusal(Server.hours.log(id, work_of(7))))
+      expect refusals.count(it => it is none) == 3 and lab.labor(id) == 21
+    })
+  })
+}
+
+test "hours are logged once, whatever the network does" with test_tabs {
+  in_lab(lab => {
+    id = lab.block_for(lab.mona, "A")
+    tab = lab.mona.open("/pieces/{id}")
+    tab.click("Log hours")
+    tab.type("Hours spent", "3")
+    tab.set_network(each(:lost_request(1), :lost_reply(1), :repeat(5s)))
+    tab.click("Save hours")
+    wait(45s)
+    expect lab.labor(id) == 3 and tab.texts(css(".stats .amount"))[0] == "3 h"
+  })
+}
+
+test "a split happens whole and once, even if the server crashes or its disk fails" {
+  in_lab(lab => {
+    id = lab.block_for(lab.mona, "A")
+    same_call = lab.mona.client.with_header("idempotency-key", "the-split")
+    splitting = Server.bench.split(id, ["Jaw", "Rib"])
+    _ = simulate(() => same_call.post_call(splitting))
+    expect same_call.send(splitting) == [2, 3]
+    expect lab.rana.send(Server.family.of_piece(id)).map(it => it.piece.label)
+      == ["A", "A/1", "A/2"]
+  })
+}
+
+test "after a restart the totals are the same, and a split piece is still closed" {
+  in_lab(lab => {
+    id = lab.block_for(lab.mona, "A")
+    lab.mona.log(id, 20)
+    (left, right) = lab.mona.split(id)
+    whole = lab.join(lab.mona, left, [right])
+    kill()
+    start([])
+    expect lab.labor(whole) == 20
+    expect lab.mona.log(id, 1) fails e and e.message.starts_with("A has been split")
+    expect lab.mona.log(whole, 5) fails e and e.message.starts_with("You've already logged 20 h")
+  })
+}
+
+test "a board that's left open follows what the others do" with test_tabs {
+  in_lab(lab => {
+    id = lab.block_for(lab.mona, "A")
+    tab = lab.rana.open("/")
+    _ = lab.mona.split(id)
+    expect becomes_true(15s, () => tab.texts(css(".piece-card .tag")) == ["A/1", "A/2"])
+  })
+}
