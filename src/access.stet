@@ -19,10 +19,6 @@ table piece_rules(action: Action, is_holder: Bool, is_curator: Bool) -> Str? {
 }
 
 fn piece_refusal(user: User, piece: Piece, action: Action) -> Str? {
-  claim if action is :work {
-    (result is none) == (piece.holder == user.id and user.role >= 1)
-  }
-
   is_holder = piece.holder == user.id and user.role >= Role.preparator.rank()
   piece_rules(action, is_holder, is_curator: roles.is_curator(user.role))
 }
@@ -34,6 +30,14 @@ pub fn may(user: User, piece: Piece, action: Action) -> Bool {
 
 // Returns the piece if it's open, and `user` may do `action` to it.
 pub fn piece(db: State, user: User, id: PieceId, action: Action) -> Piece {
+  // The rules would all hold if nobody could work, so this claims just when someone can.
+  claim if action is :work {
+    succeeds
+      == (db.is_open(id)
+        and db.pieces.row(id)?.holder == user.id
+        and user.role >= Role.preparator.rank())
+  }
+
   found = db.open_piece(id)
   if piece_refusal(user, found, action) is some(reason) {
     fail calls.forbidden("{found.label} {reason}")

@@ -45,7 +45,30 @@ export mutation split(
   piece = access.piece(db, user, id, :work)
   first_number = db.pieces.count_by(it => it.stem, piece.stem())
   var parts = List<PieceId>()
+
+  // The invariants tell the prover that the loop adds the parts, and touches nothing else.
+  spec start = db
   for i, name in names {
+    invariant parts.size == i
+    invariant every part in parts {
+      start.pieces.row(part) is none
+        and db.pieces.row(part) is some(new)
+        and new.stage is :working
+        and new.parents == [id]
+        and new.holder == piece.holder
+    }
+
+    invariant every other: PieceId {
+      parts.has(other) or identical(db.pieces.row(other), start.pieces.row(other))
+    }
+
+    invariant every key: (PieceId, Int) {
+      identical(db.history.row(key), start.history.row(key))
+        or (start.history.row(key) is none
+          and parts.has(key.0)
+          and db.history.row(key)?.by == tx.user_id)
+    }
+
     label = "{piece.stem()}/{first_number + i}"
     part = Piece { label, name, parents: [id], holder: piece.holder }
     parts.push(db.add_piece(tx, part, :split_off(id)))

@@ -41,7 +41,7 @@ export query list(_: User, db: State) -> List<BlockRow> {
       progress: if unfinished.is_empty() { :complete } else { :unfinished },
       unfinished: pieces.summaries(db, unfinished.sorted()),
       finished_count: descent.count(it => db.piece(it).stage is :finished(_)),
-      hours: labor.hours_on(db, descent),
+      hours: labor.hours_on(db, Set.of(descent)),
     }
   })
 }

@@ -29,7 +29,7 @@ export query of_piece(_: User, db: State, id: PieceId) -> List<Relative> {
       piece: pieces.summary(db, relative, piece),
       kinship: kinships.get(relative) else panic("that's one of its keys"),
       is_block: piece.parents.is_empty(),
-      hours: labor.hours_on(db, [relative]),
+      hours: labor.hours_on(db, Set.of([relative])),
       parents: piece.parents.filter(parent => kinships.has(parent)),
     }
   })

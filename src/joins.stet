@@ -4,7 +4,7 @@ import server/backend { Staff, Tx, User }
 import ../share/inputs { Name, Note, Remark }
 import ./access
 import ./curation
-import ./records { Decision, Join, JoinId, Piece, PieceId, Ruling }
+import ./records { Decision, Join, JoinId, Piece, PieceId, Ruling, Stage }
 import ./state { State }
 
 pub data Proposal { others: List<PieceId>, name: Name, reason: Note }
@@ -24,7 +24,7 @@ export mutation propose(
     fail calls.invalid("Choose at least one other piece.", field: "others")
   }
 
-  for id in parts { _ = db.open_piece(id) }
+  check_all_open(db, parts)
   if waiting_for(db, own).first_where(((_, join)) => join.parts == parts) is some((same, _)) {
     fail calls.invalid("{label(same)} already proposes just those pieces.")
   }
@@ -39,12 +39,25 @@ export mutation propose(
 // to the proposer's bench.
 export mutation approve(_: Staff, edit db: State, edit tx: Tx, join_id: JoinId) -> PieceId {
   join = undecided(db, join_id)
-  for id in join.parts { _ = db.open_piece(id) }
+  check_all_open(db, join.parts)
 
   holder = curation.bench_of(tx, join.proposed_by)
   whole = Piece { label: label(join_id), name: join.name, parents: join.parts, holder }
   into = db.add_piece(tx, whole, :made_of(join.parts))
-  for id in join.parts {
+
+  // The invariant tells the prover that the loop closes the parts, and no other piece.
+  spec start = db
+  for done, id in join.parts {
+    invariant every other: PieceId {
+      if join.parts[..done].has(other) {
+        db.pieces.row(other) is some(now)
+          and now.stage == Stage.joined(into, join_id)
+          and now.parents == start.pieces.row(other)?.parents
+      } else {
+        identical(db.pieces.row(other), start.pieces.row(other))
+      }
+    }
+
     db.change_piece(
       tx,
       id,
@@ -65,6 +78,14 @@ export mutation withdraw(user: User, edit db: State, edit tx: Tx, join_id: JoinI
   join = undecided(db, join_id)
   access.check_may_withdraw(user, join)
   rule_on(edit db, tx, join_id, join, :withdrawn)
+}
+
+fn check_all_open(db: State, ids: [PieceId]) {
+  claim if succeeds {
+    every id in ids { db.is_open(id) }
+  }
+
+  for id in ids { _ = db.open_piece(id) }
 }
 
 fn rule_on(edit db: State, tx: Tx, join_id: JoinId, join: Join, decision: Decision) {

@@ -5,7 +5,7 @@ import server/backend { Now, User }
 import ../share/work { Hours }
 import ./access
 import ./account
-import ./lineage
+import ./labor
 import ./records { Entry, EntryKey, PieceId }
 import ./state { State }
 
@@ -28,7 +28,7 @@ pub Line is fields.Fields
 
 // Every entry in a piece's ancestry.
 export query of_piece(user: User, db: State, id: PieceId) -> List<Line> {
-  lines(user, db, lineage.ancestry(db, id).flat_map(it => db.entries.all().under(it).to_list()))
+  lines(user, db, labor.entries_behind(db, id))
 }
 
 pub data Timesheet { month: time.YearMonth, lines: List<Line> }

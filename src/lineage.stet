@@ -6,10 +6,18 @@ import ./state { State }
 pub type Direction = back | onward
 
 // The piece itself, and then every piece that it came from.
-pub fn ancestry(db: State, id: PieceId) -> List<PieceId> { line_of(db, id, :back) }
+pub fn ancestry(db: State, id: PieceId) -> List<PieceId> {
+  claim is_line(db, result, id, :back)
+
+  line_of(db, id, :back)
+}
 
 // The piece itself, and then every piece that came from it.
-pub fn descent(db: State, id: PieceId) -> List<PieceId> { line_of(db, id, :onward) }
+pub fn descent(db: State, id: PieceId) -> List<PieceId> {
+  claim is_line(db, result, id, :onward)
+
+  line_of(db, id, :onward)
+}
 
 // The numbered blocks that a piece came from, oldest first.
 pub fn source_blocks(db: State, id: PieceId) -> List<PieceId> {
@@ -40,12 +48,23 @@ spec fn is_linked(db: State, from: PieceId, to: PieceId, direction: Direction) -
 
 // Whether `line` has just the pieces that links lead to from `start`, each one once.
 pub spec fn is_line(db: State, line: [PieceId], start: PieceId, direction: Direction) -> Bool {
+  is_line_so_far(db, line, start, direction, line.size)
+}
+
+// The same, if only the links of the first `visited` pieces have been followed.
+spec fn is_line_so_far(
+  db: State,
+  line: [PieceId],
+  start: PieceId,
+  direction: Direction,
+  visited: Int,
+) -> Bool {
   has_start = line.size > 0 and line[0] == start
   has_no_repeats = every i in 0..line.size {
     every j in 0..i { line[i] != line[j] }
   }
 
-  misses_none = every i in 0..line.size {
+  misses_none = every i in 0..visited {
     every next: PieceId {
       if is_linked(db, line[i], next, direction) { line.has(next) }
     }
@@ -63,7 +82,18 @@ fn line_of(db: State, start: PieceId, direction: Direction) -> List<PieceId> {
 
   var line: List<PieceId> = [start], found = Set.of([start]), visited = 0
   while visited < line.size {
-    for next in links(db, line[visited], direction) {
+    invariant 0 <= visited <= line.size
+    invariant is_line_so_far(db, line, start, direction, visited)
+    invariant every id: PieceId { found.has(id) == line.has(id) }
+
+    neighbors = links(db, line[visited], direction)
+    spec current = line[visited]
+    for done, next in neighbors {
+      invariant visited < line.size and line[visited] == current
+      invariant is_line_so_far(db, line, start, direction, visited)
+      invariant every id: PieceId { found.has(id) == line.has(id) }
+      invariant every k in 0..done { line.has(neighbors[k]) }
+
       if found.has(next) { continue }
       found.add(next)
       line.push(next)
@@ -80,4 +110,30 @@ pub fn links(db: State, id: PieceId, direction: Direction) -> List<PieceId> {
 
   piece = db.pieces.get(id) else return []
   if direction is :back { piece.parents } else { piece.children() }
+}
+
+// A split or a join loses nothing: whatever a piece's parent came from, the piece came from too.
+pub proof fn keeps_ancestors(db: State, id: PieceId, parent: PieceId) {
+  require db.pieces.row(id) is some(piece) and piece.parents.has(parent)
+  claim every ancestor in ancestry(db, parent) { ancestry(db, id).has(ancestor) }
+
+  (own, parents) = (ancestry(db, id), ancestry(db, parent))
+  has_first_of(db, own, id, parents, parent, parents.size)
+}
+
+// By induction, since each piece in `other` is linked to one that comes before it.
+proof fn has_first_of(
+  db: State,
+  line: [PieceId],
+  start: PieceId,
+  other: [PieceId],
+  other_start: PieceId,
+  count: Int,
+) {
+  require is_line(db, line, start, :back) and is_line(db, other, other_start, :back)
+  require line.has(other_start) and 1 <= count <= other.size
+  claim every i in 0..count { line.has(other[i]) }
+  decreases count
+
+  if count > 1 { has_first_of(db, line, start, other, other_start, count - 1) }
 }

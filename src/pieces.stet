@@ -40,7 +40,7 @@ export query detail(user: User, db: State, id: PieceId) -> Detail {
     became: summaries(db, piece.children()),
     labor: Labor {
       total: labor.total(db, id),
-      own: labor.hours_on(db, [id]),
+      own: labor.hours_on(db, Set.of([id])),
       shared: labor.shared(db, id),
     },
     allowed: allowed(user, piece),

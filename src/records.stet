@@ -113,7 +113,7 @@ pub data Join {
   proposed_by: Text,
   at: Moment,
   ruling: Ruling? = none,
-}
+} where parts.size >= 2
 
 pub data Ruling { by: Text, at: Moment, decision: Decision }
 pub type Decision = approved(into: PieceId) | declined(reason: Text) | withdrawn

@@ -1,5 +1,7 @@
 // The server's tables. Rows are held in memory, and each change is synced to a log on disk before
 // the reply is sent.
+part rows
+
 import calls
 import time
 import server/members
@@ -56,77 +58,116 @@ pub State is saved_state.Stored {
     State { names: _, pieces: _, blocks: _, find_spots: _, entries: _, joins: _, history: _ } =
       after
 
-    rules.for_people(before, after, edit tx)
-    rules.for_blocks(before, after, edit tx)
-    rules.for_pieces(before, after, edit tx)
-    rules.for_lineage(before, after, edit tx)
-    rules.for_joins(before, after, edit tx)
-    rules.for_hours(before, after, edit tx)
-    rules.for_history(before, after, edit tx)
+    kept_names = tx.keeps_rule(
+      "only a curator sets someone else's name",
+      rules.names_are_own(before, after, tx),
+    )
+    proved require kept_names
+
+    kept_records = tx.keeps_rule(
+      "a field record is written by its owner or a curator",
+      rules.records_are_own(before, after, tx),
+    )
+    proved require kept_records
+
+    kept_find_spots = tx.keeps_rule(
+      "a find spot belongs to whoever registered the block",
+      rules.find_spots_are_own(before, after, tx),
+    )
+    proved require kept_find_spots
+
+    kept_gone_pieces = tx.keeps_rule(
+      "a piece that was split or joined never changes",
+      rules.gone_pieces_are_fixed(before, after),
+    )
+    proved require kept_gone_pieces
+
+    kept_assigning =
+      tx.keeps_rule("only a curator assigns a piece", rules.curator_assigns(before, after, tx))
+    proved require kept_assigning
+
+    kept_finishing = tx.keeps_rule(
+      "only a curator finishes or reopens a piece",
+      rules.curator_finishes(before, after, tx),
+    )
+    proved require kept_finishing
+
+    kept_origins = tx.keeps_rule(
+      "no piece is deleted, or changes what it came from",
+      rules.origins_are_kept(before, after),
+    )
+    proved require kept_origins
+
+    kept_leading_back = tx.keeps_rule(
+      "a new piece is a block, or takes the place of open pieces",
+      rules.new_pieces_lead_back(before, after),
+    )
+    proved require kept_leading_back
+
+    kept_leading_on = tx.keeps_rule(
+      "a piece that's split or joined leads to what it became",
+      rules.gone_pieces_lead_on(before, after),
+    )
+    proved require kept_leading_on
+
+    kept_splitting = tx.keeps_rule(
+      "only the person who has a piece splits it",
+      rules.holder_splits(before, after, tx),
+    )
+    proved require kept_splitting
+
+    kept_proposals = tx.keeps_rule(
+      "a proposal is never reworded or deleted, and is decided once",
+      rules.proposals_are_kept(before, after, tx),
+    )
+    proved require kept_proposals
+
+    kept_rulings = tx.keeps_rule(
+      "a curator rules on a proposal, or its proposer withdraws it",
+      rules.curator_rules(before, after, tx),
+    )
+    proved require kept_rulings
+
+    kept_joining = tx.keeps_rule(
+      "pieces are joined only as a curator has approved",
+      rules.joins_are_approved(before, after),
+    )
+    proved require kept_joining
+
+    kept_open_pieces = tx.keeps_rule(
+      "hours are logged or struck out only on an open piece",
+      rules.hours_are_on_open_pieces(before, after),
+    )
+    proved require kept_open_pieces
+
+    kept_logging = tx.keeps_rule(
+      "hours are logged by the person who has the piece, in their own name",
+      rules.holder_logs(before, after, tx),
+    )
+    proved require kept_logging
+
+    kept_entries = tx.keeps_rule(
+      "an entry is only ever struck out, by its author or a curator",
+      rules.entries_are_kept(before, after, tx),
+    )
+    proved require kept_entries
+
+    // The prover doesn't follow an index's sums, so this one is only checked on every change.
+    tx.guard_rule(
+      "nobody logs more than 24 hours for one day",
+      rules.days_have_24_hours(before, after),
+    )
+
+    kept_history = tx.keeps_rule(
+      "history is only added to, in one's own name",
+      rules.history_is_kept(before, after, tx),
+    )
+    proved require kept_history
+
+    kept_ended_history = tx.keeps_rule(
+      "a piece's history ends when it's split or joined",
+      rules.history_ends(before, after),
+    )
+    proved require kept_ended_history
   }
-}
-
-pub fn State.piece(self, id: PieceId) -> Piece {
-  @pieces.get(id) else fail calls.not_found("There's no such piece.")
-}
-
-pub fn State.is_open(self, id: PieceId) -> Bool { @pieces.read(id, it => it.is_open()) else false }
-
-pub fn State.open_piece(self, id: PieceId) -> Piece {
-  claim if succeeds { result.is_open() }
-
-  piece = @piece(id)
-  match piece.stage {
-    :working | :handed_in => piece
-    :finished(_) =>
-      fail calls.invalid("{piece.label} is finished. The curator would have to reopen it first.")
-    :split(_) | :joined(_, _) => fail @no_more_work(piece)
-  }
-}
-
-// Whoever gets this probably has an old screen, so they're told what became of the piece.
-pub fn State.no_more_work(self, gone: Piece) -> calls.CallError {
-  verb = if gone.stage is :split(_) { "split" } else { "joined" }
-  calls.invalid(
-    "{gone.label} has been {verb} into {@labels(gone.children())}, so it takes no more work."
-  )
-}
-
-// Names pieces in a sentence, as in "WH-1/1, WH-1/2 and WH-1/3".
-pub fn State.labels(self, ids: [PieceId]) -> Text {
-  var labels = ids.filter_map(id => @pieces.get(id)?.label)
-  last = labels.pop() else ""
-  if labels.is_empty() { last } else { "{labels.join(", ")} and {last}" }
-}
-
-pub fn State.hours_worked(self, person_id: Str, day: time.Date) -> Hours {
-  Hours.units(@entries.sum_by(it => it.worker_day, (person_id, day)))
-}
-
-pub fn State.add_piece(
-  edit self,
-  tx: saved_state.Tx,
-  take piece: Piece,
-  change: Change,
-) -> PieceId {
-  id = @pieces.size() + 1
-  @pieces.insert(id, piece)
-  @record(tx, id, change)
-  id
-}
-
-pub fn State.change_piece(
-  edit self,
-  tx: saved_state.Tx,
-  id: PieceId,
-  piece: Piece,
-  change: Change,
-) {
-  @pieces.put(id, Piece { ..piece, revision: piece.revision + 1 })
-  @record(tx, id, change)
-}
-
-// Adds to a piece's history.
-pub fn State.record(edit self, tx: saved_state.Tx, id: PieceId, change: Change) {
-  @history.insert((id, @history.count_under(id) + 1), Event { by: tx.user_id, at: tx.now, change })
 }

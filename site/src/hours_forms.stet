@@ -13,6 +13,7 @@ pub view LogDialog(piece: Summary, on.close) {
 
   <dialog.Dialog aria-label="Hours on {piece.label}" on.close={on.close()}>
     <h2>"Log hours on {piece.label}"</h2>
+    // allow(unchecked-edit): This adds an entry, and only suggests today's date.
     <form
       key={piece.id}
       on.submit={

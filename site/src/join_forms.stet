@@ -10,6 +10,7 @@ import ./forms { Buttons, Field, LongField }
 pub view ProposeDialog(piece: Summary, on.close) {
   <dialog.Dialog aria-label="Propose a join with {piece.label}" on.close={on.close()}>
     <h2>"Propose a join with {piece.label}"</h2>
+    // allow(unchecked-edit): This adds a proposal, and only suggests the piece's name for it.
     <form
       key={piece.id}
       on.submit={

@@ -1,0 +1,72 @@
+// Finding and changing the rows that several features share.
+part of state
+
+pub fn State.piece(self, id: PieceId) -> Piece {
+  @pieces.get(id) else fail calls.not_found("There's no such piece.")
+}
+
+pub fn State.is_open(self, id: PieceId) -> Bool {
+  // The rules and the mutations both call this, so only this claim would notice a mistake in it.
+  claim result == (@pieces.row(id)?.stage is some(:working | :handed_in))
+
+  @pieces.read(id, it => it.is_open()) else false
+}
+
+pub fn State.open_piece(self, id: PieceId) -> Piece {
+  claim succeeds == @is_open(id)
+
+  piece = @piece(id)
+  match piece.stage {
+    :working | :handed_in => piece
+    :finished(_) =>
+      fail calls.invalid("{piece.label} is finished. The curator would have to reopen it first.")
+    :split(_) | :joined(_, _) => fail @no_more_work(piece)
+  }
+}
+
+// Whoever gets this probably has an old screen, so they're told what became of the piece.
+pub fn State.no_more_work(self, gone: Piece) -> calls.CallError {
+  verb = if gone.stage is :split(_) { "split" } else { "joined" }
+  calls.invalid(
+    "{gone.label} has been {verb} into {@labels(gone.children())}, so it takes no more work."
+  )
+}
+
+// Names pieces in a sentence, as in "WH-1/1, WH-1/2 and WH-1/3".
+pub fn State.labels(self, ids: [PieceId]) -> Text {
+  var labels = ids.filter_map(id => @pieces.get(id)?.label)
+  last = labels.pop() else ""
+  if labels.is_empty() { last } else { "{labels.join(", ")} and {last}" }
+}
+
+pub fn State.hours_worked(self, person_id: Str, day: time.Date) -> Hours {
+  Hours.units(@entries.sum_by(it => it.worker_day, (person_id, day)))
+}
+
+pub fn State.add_piece(
+  edit self,
+  tx: saved_state.Tx,
+  take piece: Piece,
+  change: Change,
+) -> PieceId {
+  id = @pieces.size() + 1
+  @pieces.insert(id, piece)
+  @record(tx, id, change)
+  id
+}
+
+pub fn State.change_piece(
+  edit self,
+  tx: saved_state.Tx,
+  id: PieceId,
+  piece: Piece,
+  change: Change,
+) {
+  @pieces.put(id, Piece { ..piece, revision: piece.revision + 1 })
+  @record(tx, id, change)
+}
+
+// Adds to a piece's history.
+pub fn State.record(edit self, tx: saved_state.Tx, id: PieceId, change: Change) {
+  @history.insert((id, @history.count_under(id) + 1), Event { by: tx.user_id, at: tx.now, change })
+}
