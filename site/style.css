@@ -48,6 +48,7 @@ a.tag:hover, .piece-link:hover .tag { border-color: var(--primary) }
   .with-aside { grid-template-columns: minmax(0, 1fr) 20rem }
 }
 
+main > section { border-top: 1px solid var(--border) }
 main > .stats { margin-bottom: 2rem }
 .account { align-items: start }
 

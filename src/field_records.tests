@@ -11,7 +11,7 @@ test "a researcher corrects their record and its number, and adds the find spot"
     address = "/pieces/{lab.register("WH-11")}"
     tab = lab.rana.open(address)
     tab.click("Correct the record of WH-11")
-    tab.type("Taxon", "Dorudon")
+    tab.type("Taxon (optional)", "Dorudon")
     tab.type("Field number", "wh-2")
     tab.click("Save")
     expect tab.is_visible("There's already a block WH-2.")

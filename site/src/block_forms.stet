@@ -84,11 +84,11 @@ view RecordFields(edit record: Draft<FieldRecord>) {
       required
       autofocus
     />
-    <Field label="Collected on" type="date" value={edit @record.collected_on}/>
+    <Field label="Collected on (optional)" type="date" value={edit @record.collected_on}/>
     <Field label="Contents" value={edit @record.contents} placeholder="Skull and jaws" required/>
-    <Field label="Taxon" value={edit @record.taxon} placeholder="Dorudon atrox"/>
+    <Field label="Taxon (optional)" value={edit @record.taxon} placeholder="Dorudon atrox"/>
     <Field label="Locality" value={edit @record.locality} placeholder="Wadi Al-Hitan" required/>
-    <Field label="Formation" value={edit @record.formation} placeholder="Birket Qarun"/>
+    <Field label="Formation (optional)" value={edit @record.formation} placeholder="Birket Qarun"/>
   </div>
-  <LongField label="Field notes" value={edit @record.notes}/>
+  <LongField label="Field notes (optional)" value={edit @record.notes}/>
 }

@@ -15,7 +15,7 @@ const columns = [
   data_table.column("brought_by", "Brought by", filter: true),
   data_table.column("progress", "Progress", filter: true),
   data_table.column("unfinished", "Still open", sortable: false, cell_class: "wrap"),
-  data_table.column("hours", "Hours"),
+  data_table.column("hours", "Hours to date"),
 ]
 
 view BlocksScreen() at "/blocks" in Shell {
@@ -58,6 +58,9 @@ view BlocksScreen() at "/blocks" in Shell {
       }
     }
   </DataTable>
+  <p class="muted">
+    "A block's hours include the work on everything that came from it, so a join of two blocks counts toward both."
+  </p>
   if @is_registering { <RegisterDialog on.close={@is_registering = false}/> }
 }
 

@@ -1,4 +1,4 @@
-input[type=search] { flex: 0 1 16rem; min-width: 8rem; margin: 0 }
+input[type=search] { flex: 0 1 16rem; margin: 0 }
 
 .board { display: grid; grid-template-columns: minmax(0, 1fr); gap: 0.75rem; align-items: start }
 
@@ -12,6 +12,7 @@ h3 { display: flex; align-items: center; gap: 0.3rem; grid-column: 1 / -1; font:
 
 /* On a phone, the benches come before the queues. */
 @media (max-width: 39.99rem) {
+  input[type=search] { flex-basis: 100% }
   .lane.on-bench { order: -1 }
 }
 

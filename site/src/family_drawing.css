@@ -1,5 +1,7 @@
 .family { border: 1px solid var(--border); border-radius: var(--radius); background: var(--muted); overflow: hidden }
-.sheet { position: relative; container-type: inline-size; width: calc(var(--width) * 1px); max-width: 100%; margin: 0.75rem auto }
+
+/* The bottom margin keeps the last row clear of the zoom buttons. */
+.sheet { position: relative; container-type: inline-size; width: calc(var(--width) * 1px); max-width: 100%; margin: 0.5rem auto 2.25rem }
 svg { display: block; width: 100% }
 
 .line { fill: none; stroke: var(--primary); stroke-width: 2 }

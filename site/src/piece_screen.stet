@@ -47,6 +47,11 @@ view PieceScreen(id: Int) at "/pieces/{id}" in Shell {
       for child in @detail.became { <PieceLink piece={child}/> }
     </div>
   }
+  if not @joins.is_empty() {
+    <div class="card-grid">
+      for join in @joins { <JoinCard join={join}/> }
+    </div>
+  }
   <LaborFigures labor={@detail.labor}/>
   <div class="with-aside">
     <div>
@@ -60,7 +65,6 @@ view PieceScreen(id: Int) at "/pieces/{id}" in Shell {
       </section>
     </div>
     <aside>
-      for join in @joins { <JoinCard join={join}/> }
       <Breakdown title="Labor by person" lines={@lines} by={:who}/>
       <Breakdown title="Labor by method" lines={@lines} by={:method}/>
       <Sources sources={@sources}/>
