@@ -53,3 +53,16 @@ test "a card offers each person only what they may do" {
     expect cards_in(karim, "On the bench") == ["B 2.25 h Skull", "A 0 h Skull"]
   })
 }
+
+test "a search finds a piece by an old tag or a catalog number" {
+  in_lab(lab => {
+    (jaw, rest) = lab.mona.split(lab.block_for(lab.mona, "WH-1"), "Jaw", "Rest")
+    _ = lab.mona.split(rest)
+    lab.finish(jaw, catalog_number: "CGM 7")
+    tab = lab.rana.open("/")
+    tab.type("Find a piece", "wh-1/")
+    expect tab.texts(css(".closed-matches li")) == ["WH-1/2 Rest Split", "WH-1/1 Jaw Finished"]
+    tab.type("Find a piece", "cgm 7")
+    expect tab.texts(css(".closed-matches li")) == ["WH-1/1 Jaw Finished"]
+  })
+}

@@ -1,6 +1,7 @@
 // One piece, as the screens show it.
 import calls { Seen }
 import fields
+import text_search
 import server/backend { User }
 import ../share/inputs { Name }
 import ../share/status { Status }
@@ -49,6 +50,24 @@ export query detail(user: User, db: State, id: PieceId) -> Detail {
 
 export query open_ones(_: User, db: State) -> List<Summary> {
   db.pieces.all_with_key(it => it.is_open, true).map(row => summary(db, row.key(), row.value()))
+}
+
+const most_found = 30
+
+// Finds pieces that are no longer open, as from the label on an old tag. The newest come first.
+export query search_closed(_: User, db: State, words: Text) -> List<Summary> {
+  var found = List<Summary>()
+  if words.is_blank() { return found }
+  for row in db.pieces.all_with_key(it => it.is_open, false).reversed() {
+    piece = summary(db, row.key(), row.value())
+    if text_search.contains("{piece.label} {piece.name} {piece.catalog_number}", words.trim()) {
+      found.push(piece)
+    }
+
+    if found.size == most_found { break }
+  }
+
+  found
 }
 
 pub fn summary(db: State, id: PieceId, piece: Piece) -> Summary {

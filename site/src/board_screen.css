@@ -1,5 +1,8 @@
 input[type=search] { flex: 0 1 16rem; margin: 0 }
 
+.closed-matches { display: flex; flex-wrap: wrap; gap: 0.5rem 1.5rem; padding: 0.75rem 1rem; border: 1px solid var(--border); border-radius: var(--radius); list-style: none }
+.closed-matches li { margin: 0 }
+
 .board { display: grid; grid-template-columns: minmax(0, 1fr); gap: 0.75rem; align-items: start }
 
 .lane { display: grid; grid-template-columns: minmax(0, 1fr); gap: 0.6rem; padding: 0.7rem; border-top: 3px solid var(--tone); border-radius: var(--radius); background: var(--secondary) }

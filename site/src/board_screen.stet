@@ -5,7 +5,7 @@ import ../../src/account
 import ../../src/board { Card }
 import ../../src/pieces { Summary }
 import ../../src/review
-import ./badges { Who }
+import ./badges { PieceLink, StatusBadge, Who }
 import ./block_forms { RegisterDialog }
 import ./hours_forms { LogDialog }
 import ./join_card { JoinCard }
@@ -40,6 +40,7 @@ view BoardScreen(edit search: Text = "") at "/" in Shell {
       <Icon name={icons.plus}/>"Register a block"
     </button>
   </header>
+  if not @search.is_blank() { <ClosedMatches search={@search}/> }
   <div class="board">
     <Lane
       title="To assign"
@@ -81,6 +82,19 @@ view BoardScreen(edit search: Text = "") at "/" in Shell {
 
 fn matches(piece: Summary, search: Str) -> Bool {
   text_search.contains("{piece.label} {piece.name} {piece.holder else ""}", search.trim())
+}
+
+// The lanes leave out most of what has been split, joined or finished, but a search should find it.
+view ClosedMatches(search: Str) {
+  live found = Server.pieces.search_closed(search)
+
+  if @found is some(found) and not found.is_empty() {
+    <ul class="closed-matches" aria-label="Closed pieces that match">
+      for piece in found {
+        <li><PieceLink piece={piece}/> " " <StatusBadge status={piece.status}/></li>
+      }
+    </ul>
+  }
 }
 
 view Lane(title: Str, tone: Literal, count: Int, empty: Str, children: view()) {
