@@ -4,7 +4,7 @@ import ../share/inputs { Remark }
 import ./access
 import ./account
 import ./joins
-import ./records { Change, PieceId }
+import ./records { Change, Join, JoinId, PieceId }
 import ./state { State }
 
 // `deed` follows the person's name, and `words` are their own.
@@ -38,8 +38,17 @@ fn told(db: State, change: Change) -> (Text, Text) {
     :reopened(reason) => ("reopened it", reason)
     :split(into) => ("split it into {db.labels(into)}", "")
     :split_off(from) => ("split it from {db.labels([from])}", "")
-    :proposed(join_id) => ("proposed it for {joins.label(join_id)}", "")
+    :proposed(join_id) => ("proposed it for {joins.label(join_id)}", proposal(db, join_id).reason)
+    :declined(join_id, reason) => ("declined {joins.label(join_id)}", reason)
+    :withdrew(join_id) => ("withdrew {joins.label(join_id)}", "")
     :joined(into) => ("approved joining it into {db.labels([into])}", "")
-    :made_of(parts) => ("approved joining it from {db.labels(parts)}", "")
+    :made_by(join_id) => {
+      Join { parts, proposed_by, reason, .. } = proposal(db, join_id)
+      ("approved {account.name_of(db, proposed_by)}'s join of {db.labels(parts)}", reason)
+    }
   }
+}
+
+fn proposal(db: State, join_id: JoinId) -> Join {
+  db.joins.get(join_id) else panic("no proposal is ever deleted")
 }

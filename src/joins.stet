@@ -4,7 +4,7 @@ import server/backend { Staff, Tx, User }
 import ../share/inputs { Name, Note, Remark }
 import ./access
 import ./curation
-import ./records { Decision, Join, JoinId, Piece, PieceId, Ruling, Stage }
+import ./records { Change, Decision, Join, JoinId, Piece, PieceId, Ruling, Stage }
 import ./state { State }
 
 pub data Proposal { others: List<PieceId>, name: Name, reason: Note }
@@ -43,7 +43,7 @@ export mutation approve(_: Staff, edit db: State, edit tx: Tx, join_id: JoinId) 
 
   holder = curation.bench_of(tx, join.proposed_by)
   whole = Piece { label: label(join_id), name: join.name, parents: join.parts, holder }
-  into = db.add_piece(tx, whole, :made_of(join.parts))
+  into = db.add_piece(tx, whole, :made_by(join_id))
 
   // The invariant tells the prover that the loop closes the parts, and no other piece.
   spec start = db
@@ -71,13 +71,22 @@ export mutation approve(_: Staff, edit db: State, edit tx: Tx, join_id: JoinId) 
 }
 
 export mutation decline(_: Staff, edit db: State, edit tx: Tx, join_id: JoinId, reason: Remark) {
-  rule_on(edit db, tx, join_id, undecided(db, join_id), :declined(reason))
+  join = undecided(db, join_id)
+  rule_on(edit db, tx, join_id, join, :declined(reason))
+  tell_open_parts(edit db, tx, join, :declined(join_id, reason))
 }
 
 export mutation withdraw(user: User, edit db: State, edit tx: Tx, join_id: JoinId) {
   join = undecided(db, join_id)
   access.check_may_withdraw(user, join)
   rule_on(edit db, tx, join_id, join, :withdrawn)
+  tell_open_parts(edit db, tx, join, :withdrew(join_id))
+}
+
+fn tell_open_parts(edit db: State, tx: Tx, join: Join, change: Change) {
+  for id in join.parts {
+    if db.is_open(id) { db.record(tx, id, change) }
+  }
 }
 
 fn check_all_open(db: State, ids: [PieceId]) {
@@ -98,7 +107,7 @@ fn undecided(db: State, join_id: JoinId) -> Join {
   fail calls.invalid("{label(join_id)} has already been {verb_for(ruling.decision)}.")
 }
 
-pub table verb_for(decision: Decision) -> Str {
+table verb_for(decision: Decision) -> Str {
   :approved(_) => "approved"
   :declined(_) => "declined"
   :withdrawn   => "withdrawn"

@@ -2,6 +2,7 @@ import server/scenarios
 import ./lab { in_lab }
 import ./people
 import ./bench
+import ./history
 
 with scenarios
 
@@ -83,5 +84,15 @@ test "a join whose proposer has left waits to be assigned" {
     proposal = lab.mona.propose(lab.block_for(lab.mona, "WH-1"), [lab.register("WH-2")])
     lab.hala.send(Server.people.set_disabled(lab.mona.id, true))
     expect lab.piece(lab.hala.send(Server.joins.approve(proposal))).status is :unassigned
+  })
+}
+
+test "a proposal that has lapsed can still be declined, and leaves its split piece alone" {
+  in_lab(lab => {
+    own = lab.block_for(lab.mona, "WH-1")
+    proposal = lab.mona.propose(own, [lab.register("WH-2")])
+    _ = lab.mona.split(own)
+    lab.hala.send(Server.joins.decline(proposal, "No."))
+    expect lab.rana.send(Server.history.of_piece(own))[0].deed == "split it into WH-1/1 and WH-1/2"
   })
 }

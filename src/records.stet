@@ -143,5 +143,7 @@ pub type Change =
   | split(into: List<PieceId>)
   | split_off(from: PieceId)
   | proposed(JoinId)
+  | declined(join: JoinId, reason: Text)
+  | withdrew(JoinId)
   | joined(into: PieceId)
-  | made_of(List<PieceId>)
+  | made_by(JoinId)

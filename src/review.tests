@@ -16,6 +16,7 @@ test "a preparator proposes a join, and the curator approves it" {
     mona.type("Pieces that fit it", "wh-")
     expect mona.texts(role(:option)) == ["WH-2/1 Ramus", "WH-2/2 Rib"]
     mona.click("WH-2/1 Ramus")
+    mona.type("How they fit", "The grain runs on.")
     mona.type("What they make together", "Left dentary")
     mona.click("Send to the curator")
     expect mona.texts(css(".join .piece-link")) == ["WH-1 Front", "WH-2/1 Ramus"]
@@ -27,7 +28,8 @@ test "a preparator proposes a join, and the curator approves it" {
     expect hala.is_visible("No joins are waiting.")
     hala.click("Join 1")
     expect hala.texts(css("h1")) == ["Left dentary"]
-    expect hala.texts(css(".history p")) == ["Hala approved joining it from WH-1 and WH-2/1"]
+    expect hala.texts(css(".history p")) == ["Hala approved Mona's join of WH-1 and WH-2/1"]
+    expect hala.texts(css(".history blockquote")) == ["The grain runs on."]
   })
 }
 
@@ -51,5 +53,10 @@ test "the list of earlier proposals says how each one ended" {
       "Withdrawn By Mona",
     ]
     expect tab.texts(css("tbody td:nth-child(3)"))[0] == "WH-1 and WH-5"
+
+    tab.visit("/pieces/{own}")
+    expect tab.texts(css(".history p"))[..3]
+      == ["Hala approved joining it into Join 3", "Hala declined Join 2", "Mona withdrew Join 1"]
+    expect tab.texts(css(".history blockquote"))[0] == "Too thick."
   })
 }
