@@ -74,7 +74,7 @@ fn set_up_users(name: Str) -> Customer {
 
 // This gives the test a working call of each kind to copy.
 fn do_some_work(lab: Lab, name: Str) {
-  lab.hala.send(Server.people.invite("Typo", "typo-{name}@example.com", :researcher))
+  lab.hala.send(Server.people.invite("Typo-{name}", "typo-{name}@example.com", :researcher))
   lab.hala.send(Server.people.withdraw(id_of(lab.hala.client, "typo-{name}")))
 
   block = lab.block_for(lab.mona, "{name}-1")

@@ -1,5 +1,6 @@
 // Joining, signing in, and a user's own account.
 import calls { Edit }
+import unicode
 import server/backend { Password, Session, User }
 import ../share/inputs
 import ../share/joining { anyone_may_join }
@@ -20,8 +21,20 @@ export query me(user: User, db: State) -> Me {
 
 export mutation rename(user: User, edit db: State, change: Edit<UserName>) -> UserName {
   name = change.over(me(user, db).name)
-  db.names.put(user.id, name)
+  set_name(edit db, user.id, name)
   name
+}
+
+// Hours are shown and added up by name, so two people with the same one would be taken for one.
+pub fn set_name(edit db: State, user_id: Str, name: UserName) {
+  key = unicode.name_key(name)
+  if db.names.all()
+      .to_list()
+      .any(((id, other)) => id != user_id and unicode.name_key(other) == key) {
+    fail calls.invalid("Someone in the lab already has that name. Add a surname or an initial.")
+  }
+
+  db.names.put(user_id, name)
 }
 
 // The page calls this twice: the first call mails a code, and the second brings it. Without that, a

@@ -89,3 +89,19 @@ test "the first curator puts in their own name" with scenarios, test_tabs {
     expect tab.has_text("Your account", "Hala Mansour")
   })
 }
+
+test "no two people share a name" with scenarios {
+  play(() => {
+    (_, bo, admin) = (joined("ann"), joined("bo"), signed_in("admin"))
+    refusal = "Someone in the lab already has that name. Add a surname or an initial."
+    expect bo.send(Server.account.rename(Edit.of("bo", " ANN"))) fails e and e.message == refusal
+    expect admin.send(Server.people.invite("Ann", "amy@example.com", :researcher)) fails e
+      and e.message == refusal
+    _ = bo.send(Server.account.rename(Edit.of("bo", "Bo")))
+
+    // Inviting someone again sends them a new link.
+    for _ in 0..2 {
+      admin.send(Server.people.invite("Amy", "amy@example.com", :researcher))
+    }
+  })
+}
