@@ -93,6 +93,6 @@ fn do_some_work(lab: Lab, name: Str) {
 }
 
 const members_only = """
-  /bones.csv /_calls/* except /_calls/account/join /_calls/account/sign_in /_calls/reset/* /_calls/session
+  /bones.csv /_calls/* except /_calls/account/sign_in /_calls/reset/* /_calls/session
   /_calls/sign_out
   """
