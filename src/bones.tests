@@ -33,6 +33,7 @@ test "each finished bone is listed with its blocks and its labor" {
       "=Tooth | A/4 |  | A | Mar 1, 2027 | 2.25 h | 6.25 h",
     ]
     expect tab.attribute(css("tr:first-child .bars .shared"), "style")?.contains("19%") == true
+    expect tab.attribute(css("tr:first-child .bars :last-child"), "style")?.contains("80%") == true
   })
 }
 

@@ -2,7 +2,7 @@ import test_tabs { css }
 import server/scenarios
 import ./history
 import ./lab { in_lab }
-import ./people
+import ./people { id_of }
 import ./bench
 
 with scenarios
@@ -16,7 +16,8 @@ test "only a curator assigns a piece, and only to someone who can work on it" {
     }
 
     lab.hala.send(Server.people.set_disabled(lab.karim.id, true))
-    for unfit in [copy lab.rana.id, copy lab.karim.id, "nobody"] {
+    lab.hala.send(Server.people.invite("Omar", "omar@example.com", :preparator))
+    for unfit in [copy lab.rana.id, copy lab.karim.id, id_of(lab.hala.client, "omar"), "nobody"] {
       expect lab.hala.refusal(Server.curation.assign(lab.seen(id), unfit))
         == "That person can't be given pieces. Choose one of the preparators."
     }
@@ -69,6 +70,7 @@ test "a piece is handed in, sent back, finished and reopened" with test_tabs {
     tab.type("Catalog number", "MUVP 512")
     tab.click("Mark as finished")
     expect tab.texts(css(".piece-title .badge")) == ["Finished", "MUVP 512"]
+    expect tab.texts(css(".piece-actions button")) == ["Reopen"]
     expect lab.mona.open(address).count(css(".piece-actions button")) == 0
 
     tab.click("Reopen")

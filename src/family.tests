@@ -39,12 +39,16 @@ test "the drawing has each ancestor once, with the side branches and what came a
 }
 
 // Only a real browser notices a box that's in the page but isn't drawn.
-test "a browser draws the boxes, and a click on one opens its piece" {
+test "a browser draws a line between the boxes, and a click on one opens its piece" {
   in_lab(lab => {
     block = lab.block_for(lab.mona, "A")
     tab = lab.rana.open("/pieces/{lab.mona.split(block).0}")
     (parent, child) = (tab.bounding_box(css(".ancestor")), tab.bounding_box(css(".itself")))
     expect parent.height > 50.0 and child.y > parent.y + parent.height
+    line = tab.bounding_box(css(".line:not(.faint)"))
+    expect (line.y - parent.y - parent.height).abs() < 3.0
+      and (line.y + line.height - child.y).abs() < 3.0
+    expect (line.x - child.x - child.width / 2.0).abs() < 3.0
     tab.click("A, Skull, Split")
     expect tab.address() == "/pieces/{block}"
   })

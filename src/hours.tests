@@ -82,3 +82,12 @@ test "an entry is struck out once, by its author or a curator" {
     expect lab.labor(id) == 2
   })
 }
+
+test "just after midnight in Cairo, the new day can be logged" {
+  in_lab(lab => {
+    id = lab.block_for(lab.mona, "WH-1")
+    scenarios.wait(13h + 30m)  // It's then 22:30 on March 1 in UTC.
+    lab.mona.log(id, 0.5, day: "2027-03-02")
+    expect lab.mona.log(id, 1, day: "2027-03-03") fails _
+  })
+}

@@ -26,7 +26,17 @@ test "a rejoined piece's screen counts each entry in its ancestry once" {
     expect tab.texts(css(".ledger td:nth-child(5)"))
       == ["16 h", "4 h", "1 h", "2 h", "0.5 h", "0.25 h"]
     expect tab.texts(css(".by-who li")) == ["Mona 19.25 h", "Karim 4.5 h"]
-    expect tab.count(css(".ledger td button")) == 0
+    expect tab.attribute(css(".by-who li:last-child .bar"), "style")?.contains(" 23%") == true
+
+    // Only the entry on the open piece can be struck out, and only by its author or a curator.
+    for (person, buttons) in [
+      (copy lab.rana, 0),
+      (copy lab.karim, 0),
+      (copy lab.mona, 1),
+      (copy lab.hala, 1),
+    ] {
+      expect person.open("/pieces/{whole}").count(css(".ledger td button")) == buttons
+    }
   })
 }
 

@@ -21,6 +21,7 @@ test "a preparator proposes a join, and the curator approves it" {
     mona.click("Send to the curator")
     expect mona.texts(css(".join .piece-link")) == ["WH-1 Front", "WH-2/1 Ramus"]
     expect mona.is_visible("Withdraw Join 1") and not mona.is_visible("Approve Join 1")
+    expect lab.karim.open("/pieces/{other}").count(css(".join")) == 0
 
     hala = lab.hala.open("/joins")
     hala.click("Approve Join 1")
