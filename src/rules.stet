@@ -41,9 +41,9 @@ pub inline fn gone_pieces_are_fixed(before: State, after: State) -> Bool {
 pub inline fn curator_assigns(before: State, after: State, tx: Tx) -> Bool {
   roles.is_curator(tx.role)
     or after.pieces.all_changes(before.pieces, (_, old_piece, new_piece) => {
-      holder = new_piece?.holder
-      was = old_piece else return holder is none or holder == tx.user_id
-      holder == was.holder
+      piece = new_piece else return true
+      if old_piece is some(was) { return piece.holder == was.holder }
+      piece.holder is none or (piece.holder == tx.user_id and not piece.parents.is_empty())
     })
 }
 
@@ -62,12 +62,16 @@ pub inline fn origins_are_kept(before: State, after: State) -> Bool {
   })
 }
 
+// Only a join makes a piece with several parents, or else two splits could get round the curator.
 pub inline fn new_pieces_lead_back(before: State, after: State) -> Bool {
   after.pieces.all_changes(before.pieces, (id, old_piece, new_piece) => {
     (none, some(piece)) = (old_piece, new_piece) else return true
     if piece.parents.is_empty() { return after.blocks.has(id) }
     piece.parents.all(parent => {
-      before.is_open(parent) and after.pieces.get(parent) is some(now) and now.children().has(id)
+      before.is_open(parent)
+        and after.pieces.get(parent) is some(now)
+        and now.children().has(id)
+        and (piece.parents.size == 1 or now.stage is :joined(_, _))
     })
   })
 }

@@ -137,6 +137,20 @@ test "a new piece is a block, or takes the place of open pieces" {
   expect broken_by("hala", lab => force_split(edit lab, 2, [8, 9])) == rule
 }
 
+test "two splits can't stand in for a join" {
+  broken = broken_by("mona", lab => {
+    for part in [4, 5] { change_piece(edit lab, part, it => it.stage = :split([9])) }
+    lab.pieces.put(9, part_of([4, 5], 9))
+  })
+
+  expect broken == "a new piece is a block, or takes the place of open pieces"
+}
+
+test "a preparator can't register a block onto their own bench" {
+  block = Piece { label: "WH-9", name: "Skull", holder: "mona" }
+  expect broken_by("mona", lab => lab.pieces.put(9, block)) == "only a curator assigns a piece"
+}
+
 test "a piece that's split or joined leads to what it became" {
   parts = each(List<Int>(), [8, 9], [4, 5])
   expect broken_by("mona", lab => change_piece(edit lab, 1, it => it.stage = :split(parts)))
