@@ -55,7 +55,7 @@ export mutation finish(
 
   Verdict { outcome, catalog_number } = verdict
   stage = Stage.finished(Finish { outcome, catalog_number, at: tx.now })
-  db.change_piece(tx, id, Piece { ..piece, stage }, :finished(outcome))
+  db.change_piece(tx, id, Piece { ..piece, stage }, :finished(outcome, catalog_number))
 }
 
 // Puts a piece that was handed in or finished back on its last bench, if that's still there.

@@ -78,6 +78,7 @@ test "a piece is handed in, sent back, finished and reopened" with test_tabs {
     tab.click("Put back on the bench")
     expect tab.texts(css(".piece-title .badge")) == ["On the bench"]
     expect tab.texts(css(".history blockquote")) == ["A crack has opened.", "Rock in the orbit."]
+    expect tab.texts(css(".history p"))[1] == "Hala marked it finished as MUVP 512"
   })
 }
 

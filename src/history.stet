@@ -32,8 +32,9 @@ fn told(db: State, change: Change) -> (Text, Text) {
     :renamed(from, to) => ("renamed it from “{from}” to “{to}”", "")
     :noted(note) => ("left a note", note)
     :handed_in => ("handed it in", "")
-    :finished(:bone) => ("marked it finished", "")
-    :finished(:matrix) => ("set it aside as matrix", "")
+    :finished(:bone, number) if not number.is_blank() => ("marked it finished as {number}", "")
+    :finished(:bone, _) => ("marked it finished", "")
+    :finished(:matrix, _) => ("set it aside as matrix", "")
     :sent_back(reason) => ("sent it back", reason)
     :reopened(reason) => ("reopened it", reason)
     :split(into) => ("split it into {db.labels(into)}", "")

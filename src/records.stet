@@ -137,7 +137,7 @@ pub type Change =
   | renamed(from: Text, to: Text)
   | noted(Text)
   | handed_in
-  | finished(Outcome)
+  | finished(outcome: Outcome, catalog_number: Text)
   | sent_back(reason: Text)
   | reopened(reason: Text)
   | split(into: List<PieceId>)
