@@ -15,7 +15,8 @@ A *piece* is anything that can be worked on. A block is the first piece of its l
 *open* until it's split, joined or finished.
 
 ### Who may do what
-Nobody joins by themselves, and a visitor sees nothing. Each role may also do what those above it do.
+Nobody joins by themselves, and a visitor sees nothing. Each role may also do all that the rows
+before it may.
 
 | Role | May |
 |-|-|
@@ -46,3 +47,25 @@ Nobody joins by themselves, and a visitor sees nothing. Each role may also do wh
 - A piece's labor total counts each entry in its ancestry once, even where pieces split and rejoin.
   It counts no other entry, and none that's struck out.
 - A block is complete only when nothing that came from it is still open.
+
+## Other rules that people will notice
+- A field number has up to 20 letters, digits, hyphens or dots, and is kept in capitals. It can be
+  corrected only while the block is open. The rest of a field record can be corrected at any time.
+- A block that was registered by mistake can't be deleted. The curator finishes it as matrix.
+- A split makes 2 to 50 pieces, which stay on the same bench. They're labeled WH-114/1, WH-114/2 and
+  so on, and splitting one of those goes on with the next numbers.
+- A proposal needs one piece from the proposer's bench. The others may be any open pieces, and work
+  on them goes on while it waits. Two waiting proposals can't be for just the same pieces.
+- An approved join makes a piece such as Join 3, on the proposer's bench. Neither a split nor a join
+  can be undone, but pieces can be joined or split again.
+- A proposal lapses when one of its pieces is split, or goes into another join.
+- A piece that's handed in is still open. The curator finishes it, or sends it back with a reason.
+  They can also finish a piece that wasn't handed in, but not one that a proposal is waiting for.
+- A piece is finished as a bone, or as matrix if it held no fossil. Only bones are listed with their
+  labor. A finished piece takes no work, notes or joins until it's reopened.
+- Hours are logged to a hundredth, for any day that has begun somewhere on earth.
+- A block's hours to date include the work on all that came from it, so a join of two blocks counts
+  toward both.
+- When someone is disabled or made a researcher, the pieces that they're working on go back to be
+  assigned. Their hours stay. Someone can be given pieces once they've accepted their invitation.
+- Nobody can take or be invited under a name that another member has.
