@@ -2,12 +2,17 @@
 // says whether a change keeps one rule, and `State.rules` has their wording. rules.tests breaks
 // each one. They're inline so that the prover can follow each row through a mutation's loops.
 import server/saved_state { Tx }
-import ./records { Decision, Entry, Join }
-import ./roles
+import ./records { Decision, Entry, Join, PieceId, Stage }
+import ./roles { Role }
 import ./state { State }
 
 fn is_by_or_curator(tx: Tx, person_id: Str) -> Bool {
   person_id == tx.user_id or roles.is_curator(tx.role)
+}
+
+// Someone who has been made a researcher is still named on the pieces that they'd handed in.
+inline fn is_on_own_bench(db: State, tx: Tx, id: PieceId) -> Bool {
+  db.is_open(id) and db.pieces.get(id)?.holder == tx.user_id and tx.role >= Role.preparator.rank()
 }
 
 // ## People and blocks
@@ -101,6 +106,16 @@ pub inline fn proposals_are_kept(before: State, after: State, tx: Tx) -> Bool {
   })
 }
 
+// Naming one piece twice would make a join of one.
+pub inline fn proposer_has_a_part(before: State, after: State, tx: Tx) -> Bool {
+  after.joins.all_changes(before.joins, (_, old_join, new_join) => {
+    (none, some(join)) = (old_join, new_join) else return true
+    join.parts[0] != join.parts[1]
+      and join.parts.all(id => before.is_open(id))
+      and join.parts.any(id => is_on_own_bench(before, tx, id))
+  })
+}
+
 pub inline fn curator_rules(before: State, after: State, tx: Tx) -> Bool {
   after.joins.all_changes(before.joins, (_, _, new_join) => {
     join = new_join else return true
@@ -121,6 +136,15 @@ pub inline fn joins_are_approved(before: State, after: State) -> Bool {
     join.ruling?.decision == Decision.approved(into)
       and join.parts.has(id)
       and after.pieces.get(into)?.parents == join.parts
+  })
+}
+
+pub inline fn approvals_join(before: State, after: State) -> Bool {
+  after.joins.all_changes(before.joins, (join_id, _, new_join) => {
+    join = new_join else return true
+    some(:approved(into)) = join.ruling?.decision else return true
+    not before.pieces.has(into)
+      and join.parts.all(id => after.pieces.get(id)?.stage == Stage.joined(into, join_id))
   })
 }
 

@@ -187,6 +187,12 @@ test "a proposal is never reworded or deleted, and is decided once" {
   expect broken_by("hala", lab => force_ruling(edit lab, 2, "hala", :approved(9))) == rule
 }
 
+test "a proposal is for open pieces, and one is on the proposer's bench" {
+  parts: List<Int> = each([4, 5], [1, 1], [1, 2], [1, 3], [1, 4, 99])
+  expect broken_by("mona", lab => lab.joins.put(3, proposal_of(parts)))
+    == "a proposal is for open pieces, and one is on the proposer's bench"
+}
+
 test "a curator rules on a proposal, or its proposer withdraws it" {
   rule = "a curator rules on a proposal, or its proposer withdraws it"
   expect broken_by("mona", lab => force_ruling(edit lab, 1, "mona", :withdrawn)) is none
@@ -206,6 +212,11 @@ test "pieces are joined only as a curator has approved" {
   })
 
   expect if parts == [4, 5] { broken is none } else { broken == rule }
+}
+
+test "an approval joins all of the proposal's pieces into a new one" {
+  rule = "an approval joins all of the proposal's pieces into a new one"
+  expect broken_by("hala", lab => force_ruling(edit lab, 1, "hala", :approved(each(1, 9)))) == rule
 }
 
 test "hours are logged or struck out only on an open piece" {

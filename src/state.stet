@@ -122,6 +122,12 @@ pub State is saved_state.Stored {
     )
     proved require kept_proposals
 
+    kept_proposing = tx.keeps_rule(
+      "a proposal is for open pieces, and one is on the proposer's bench",
+      rules.proposer_has_a_part(before, after, tx),
+    )
+    proved require kept_proposing
+
     kept_rulings = tx.keeps_rule(
       "a curator rules on a proposal, or its proposer withdraws it",
       rules.curator_rules(before, after, tx),
@@ -133,6 +139,12 @@ pub State is saved_state.Stored {
       rules.joins_are_approved(before, after),
     )
     proved require kept_joining
+
+    kept_approvals = tx.keeps_rule(
+      "an approval joins all of the proposal's pieces into a new one",
+      rules.approvals_join(before, after),
+    )
+    proved require kept_approvals
 
     kept_open_pieces = tx.keeps_rule(
       "hours are logged or struck out only on an open piece",
