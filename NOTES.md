@@ -9,6 +9,8 @@
   add up to more than the lab worked. Each bone shows how much of its total is shared.
 - **May a curator work at the bench?** We allow it, since a small lab has nobody to spare. A curator
   can then approve a join that they proposed. The record names who did each.
+- **May a preparator strike out their own entry once the piece has left their bench?** The table
+  below says only on their own bench, so they have to ask a curator. Earlier versions allowed it.
 
 ## Rules that always hold
 A *piece* is anything that can be worked on. A block is the first piece of its line. A piece is

@@ -71,24 +71,32 @@ pub fn find_spot(user: User, stored: Private<Line>) -> Line? {
   stored.read(private_rows.read_as(stored.owner))
 }
 
-pub fn may_strike(user: User, entry: Entry) -> Bool {
-  entry.by == user.id or roles.is_curator(user.role)
+// `logged_on` is the entry's piece.
+pub fn may_strike(user: User, logged_on: Piece, entry: Entry) -> Bool {
+  if roles.is_curator(user.role) { return logged_on.is_open() }
+  entry.by == user.id and may(user, logged_on, :work)
 }
 
 pub fn entry_to_strike(db: State, user: User, id: PieceId, number: Int) -> Entry {
-  _ = db.open_piece(id)
+  logged_on = db.open_piece(id)
   entry = db.entries.get((id, number)) else fail calls.not_found("There's no such entry.")
-  if not may_strike(user, entry) {
+  if may_strike(user, logged_on, entry) { return entry }
+  if entry.by != user.id {
     fail calls.forbidden("Only a curator can strike out someone else's hours.")
   }
 
-  entry
+  fail calls.forbidden("{logged_on.label} has left your bench. Ask the curator to strike it out.")
 }
 
-pub fn may_withdraw(user: User, join: Join) -> Bool { join.proposed_by == user.id }
+pub fn may_withdraw(user: User, join: Join) -> Bool {
+  join.proposed_by == user.id and user.role >= Role.preparator.rank()
+}
 
 pub fn check_may_withdraw(user: User, join: Join) {
-  if not may_withdraw(user, join) {
+  if may_withdraw(user, join) { return }
+  if join.proposed_by != user.id {
     fail calls.forbidden("Only the person who proposed a join can withdraw it.")
   }
+
+  fail calls.forbidden("You're no longer a preparator. Ask the curator to decline it.")
 }

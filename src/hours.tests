@@ -1,5 +1,10 @@
 import server/scenarios
 import ./lab { in_lab }
+import ./ledger
+import ./bench
+import ./people
+import ./joins
+import ./review
 
 with scenarios
 
@@ -74,12 +79,31 @@ test "an entry is struck out once, by its author or a curator" {
     lab.assign(id, lab.karim)
     expect lab.karim.refusal(Server.hours.strike(id, 1, "Wrong"))
       == "Only a curator can strike out someone else's hours."
-    lab.mona.send(Server.hours.strike(id, 1, "Wrong"))
+    expect lab.mona.refusal(Server.hours.strike(id, 1, "Wrong"))
+      == "WH-1 has left your bench. Ask the curator to strike it out."
+    expect lab.mona.send(Server.ledger.of_piece(id)).all(line => not line.may_strike)
     lab.hala.send(Server.hours.strike(id, 3, "Wrong"))
+    lab.assign(id, lab.mona)
+    lab.mona.send(Server.hours.strike(id, 1, "Wrong"))
     expect lab.hala.refusal(Server.hours.strike(id, 1, "Again"))
       == "That entry has already been struck out."
     expect lab.hala.refusal(Server.hours.strike(id, 4, "Wrong")) == "There's no such entry."
     expect lab.labor(id) == 2
+  })
+}
+
+test "someone who has been made a researcher can't strike out hours or withdraw a proposal" {
+  in_lab(lab => {
+    id = lab.block_for(lab.mona, "WH-1")
+    lab.mona.log(id, 1)
+    proposal = lab.mona.propose(id, [lab.register("WH-2")])
+    lab.mona.send(Server.bench.hand_in(lab.seen(id)))  // so that it still has her name on it
+    lab.hala.send(Server.people.set_role(lab.mona.id, :researcher))
+    expect lab.mona.refusal(Server.hours.strike(id, 1, "Wrong"))
+      == "WH-1 has left your bench. Ask the curator to strike it out."
+    expect lab.mona.refusal(Server.joins.withdraw(proposal))
+      == "You're no longer a preparator. Ask the curator to decline it."
+    expect not lab.mona.send(Server.review.waiting(id))[0].may_withdraw
   })
 }
 

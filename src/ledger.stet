@@ -55,6 +55,7 @@ fn lines(user: User, db: State, take entries: List<(EntryKey, Entry)>) -> List<L
     hours: entry.hours,
     counted: entry.counted(),
     strike: entry.strike.map(it => "Struck out by {account.name_of(db, it.by)}: {it.reason}"),
-    may_strike: db.is_open(piece_id) and entry.strike is none and access.may_strike(user, entry),
+    may_strike: entry.strike is none
+      and db.pieces.read(piece_id, piece => access.may_strike(user, piece, entry)) == true,
   })
 }

@@ -91,8 +91,8 @@ pub inline fn gone_pieces_lead_on(before: State, after: State) -> Bool {
 }
 
 pub inline fn holder_splits(before: State, after: State, tx: Tx) -> Bool {
-  after.pieces.all_changes(before.pieces, (_, old_piece, new_piece) => {
-    new_piece?.stage is not some(:split(_)) or old_piece?.holder == tx.user_id
+  after.pieces.all_changes(before.pieces, (id, _, new_piece) => {
+    new_piece?.stage is not some(:split(_)) or is_on_own_bench(before, tx, id)
   })
 }
 
@@ -122,7 +122,7 @@ pub inline fn curator_rules(before: State, after: State, tx: Tx) -> Bool {
     ruling = join.ruling else return true
     if ruling.by != tx.user_id { return false }
     if ruling.decision is :withdrawn {
-      join.proposed_by == tx.user_id
+      join.proposed_by == tx.user_id and tx.role >= Role.preparator.rank()
     } else {
       roles.is_curator(tx.role)
     }
@@ -157,17 +157,26 @@ pub inline fn hours_are_on_open_pieces(before: State, after: State) -> Bool {
 pub inline fn holder_logs(before: State, after: State, tx: Tx) -> Bool {
   after.entries.all_changes(before.entries, ((id, _), old_entry, new_entry) => {
     old_entry is not none
-      or (new_entry?.by == tx.user_id and before.pieces.get(id)?.holder == tx.user_id)
+      or (new_entry?.by == tx.user_id
+        and new_entry?.strike is none
+        and is_on_own_bench(before, tx, id))
   })
 }
 
 pub inline fn entries_are_kept(before: State, after: State, tx: Tx) -> Bool {
-  after.entries.all_changes(before.entries, (_, old_entry, new_entry) => {
+  after.entries.all_changes(before.entries, ((id, _), old_entry, new_entry) => {
     was = old_entry else return true
     entry = new_entry else return false
     was.strike is none
       and entry == Entry { ..was, strike: entry.strike }
-      and is_by_or_curator(tx, was.by)
+      and (roles.is_curator(tx.role) or (was.by == tx.user_id and is_on_own_bench(before, tx, id)))
+  })
+}
+
+pub inline fn strikes_are_signed(before: State, after: State, tx: Tx) -> Bool {
+  after.entries.all_changes(before.entries, (_, _, new_entry) => {
+    strike = new_entry?.strike else return true
+    strike.by == tx.user_id
   })
 }
 

@@ -11,7 +11,8 @@ const finished = Stage.finished(Finish { outcome: :bone, catalog_number: "", at:
 
 // Piece 1 is Rana's block, on Mona's bench, and piece 2 is one that's finished. Piece 3 has been
 // split into 4 and 5, which Mona has proposed to join again. Her second proposal was declined. She
-// has logged 10 hours on each of 1 and 3.
+// has logged 10 hours on each of 1 and 3. Piece 6 is on Karim's bench, with an hour of hers from
+// the day before.
 fn sample_lab() -> State {
   var lab = State {}
   lab.pieces.insert(1, Piece { label: "WH-1", name: "Skull", holder: "mona" })
@@ -21,6 +22,8 @@ fn sample_lab() -> State {
   lab.joins.insert(1, proposal_of([4, 5]))
   lab.joins.insert(2, Join { ..proposal_of([1, 4]), ruling: ruling_by("hala", :declined("No")) })
   for id in [1, 3] { lab.entries.insert((id, 1), entry_by("mona", 10)) }
+  lab.pieces.insert(6, Piece { label: "WH-6", name: "Tooth", holder: "karim" })
+  lab.entries.insert((6, 1), Entry { ..entry_by("mona", 1), day: time.date(Moment.epoch() - 24h) })
   lab.blocks.insert(1, block_by("rana", "Fayum"))
   lab.history.insert((1, 1), Event { by: "rana", at: Moment.epoch(), change: :registered })
   lab
@@ -29,7 +32,10 @@ fn sample_lab() -> State {
 // Returns the first rule that stops `user_id` from making this edit to the sample. Hala is the
 // curator.
 fn broken_by(user_id: Str, make_edit: fn(edit State)) -> Text? {
-  role = if user_id == "hala" { Role.curator } else { Role.preparator }
+  broken_as(if user_id == "hala" { :curator } else { :preparator }, user_id, make_edit)
+}
+
+fn broken_as(role: Role, user_id: Str, make_edit: fn(edit State)) -> Text? {
   before = sample_lab()
   var after = copy before, tx = saved_state.fake_tx(user_id, Moment.epoch(), role.rank())
   make_edit(edit after)
@@ -80,12 +86,10 @@ fn entry_by(by: Text, hours: Stint) -> Entry {
   }
 }
 
-fn force_strike(edit lab: State, id: Int) {
-  expect lab.entries.update((id, 1), it => it.strike = Strike {
-    by: "",
-    at: Moment.epoch(),
-    reason: "",
-  })
+fn strike_by(by: Text) -> Strike { Strike { by, at: Moment.epoch(), reason: "" } }
+
+fn force_strike(edit lab: State, id: Int, by: Text) {
+  expect lab.entries.update((id, 1), it => it.strike = strike_by(by))
 }
 
 test "only a curator sets someone else's name" {
@@ -222,7 +226,7 @@ test "an approval joins all of the proposal's pieces into a new one" {
 test "hours are logged or struck out only on an open piece" {
   rule = "hours are logged or struck out only on an open piece"
   expect broken_by("mona", lab => lab.entries.put((each(2, 3, 99), 2), entry_by("mona", 1))) == rule
-  expect broken_by("hala", lab => force_strike(edit lab, 3)) == rule
+  expect broken_by("hala", lab => force_strike(edit lab, 3, "hala")) == rule
 }
 
 test "hours are logged by the person who has the piece, in their own name" {
@@ -231,12 +235,37 @@ test "hours are logged by the person who has the piece, in their own name" {
     == "hours are logged by the person who has the piece, in their own name"
 }
 
-test "an entry is only ever struck out, by its author or a curator" {
-  rule = "an entry is only ever struck out, by its author or a curator"
-  expect broken_by(each("mona", "hala"), lab => force_strike(edit lab, 1)) is none
-  expect broken_by("karim", lab => force_strike(edit lab, 1)) == rule
+test "an entry is only ever struck out, by a curator or by its author on their own bench" {
+  rule = "an entry is only ever struck out, by a curator or by its author on their own bench"
+  (allowed, id) = each(("mona", 1), ("hala", 1), ("hala", 6))
+  expect broken_by(allowed, lab => force_strike(edit lab, id, allowed)) is none
+  expect broken_by("karim", lab => force_strike(edit lab, id, "karim")) == rule
+  expect broken_by("mona", lab => force_strike(edit lab, 6, "mona")) == rule
   expect broken_by("mona", lab => lab.entries.put((1, 1), entry_by("mona", 1))) == rule
   expect broken_by("hala", lab => lab.entries.remove((1, 1))) == rule
+}
+
+test "an entry is struck out in one's own name" {
+  (caller, named) = each(("mona", "hala"), ("hala", "mona"))
+  expect broken_by(caller, lab => force_strike(edit lab, 1, named))
+    == "an entry is struck out in one's own name"
+
+  struck = Entry { ..entry_by("mona", 1), strike: strike_by("mona") }
+  expect broken_by("mona", lab => lab.entries.put((1, 2), struck))
+    == "hours are logged by the person who has the piece, in their own name"
+}
+
+test "someone who has been made a researcher does no more bench work" {
+  expect broken_as(:researcher, "mona", lab => force_split(edit lab, 1, [8, 9]))
+    == "only the person who has a piece splits it"
+  expect broken_as(:researcher, "mona", lab => lab.joins.put(3, proposal_of([1, 5])))
+    == "a proposal is for open pieces, and one is on the proposer's bench"
+  expect broken_as(:researcher, "mona", lab => force_ruling(edit lab, 1, "mona", :withdrawn))
+    == "a curator rules on a proposal, or its proposer withdraws it"
+  expect broken_as(:researcher, "mona", lab => lab.entries.put((1, 2), entry_by("mona", 1)))
+    == "hours are logged by the person who has the piece, in their own name"
+  expect broken_as(:researcher, "mona", lab => force_strike(edit lab, 1, "mona"))
+    == "an entry is only ever struck out, by a curator or by its author on their own bench"
 }
 
 test "nobody logs more than 24 hours for one day" {

@@ -159,10 +159,16 @@ pub State is saved_state.Stored {
     proved require kept_logging
 
     kept_entries = tx.keeps_rule(
-      "an entry is only ever struck out, by its author or a curator",
+      "an entry is only ever struck out, by a curator or by its author on their own bench",
       rules.entries_are_kept(before, after, tx),
     )
     proved require kept_entries
+
+    kept_strikes = tx.keeps_rule(
+      "an entry is struck out in one's own name",
+      rules.strikes_are_signed(before, after, tx),
+    )
+    proved require kept_strikes
 
     // The prover doesn't follow an index's sums, so this one is only checked on every change.
     tx.guard_rule(
