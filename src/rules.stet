@@ -96,6 +96,45 @@ pub inline fn holder_splits(before: State, after: State, tx: Tx) -> Bool {
   })
 }
 
+// ## Stages and names
+
+pub inline fn finished_pieces_are_fixed(before: State, after: State) -> Bool {
+  after.pieces.all_changes(before.pieces, (_, old_piece, new_piece) => {
+    old_piece?.stage is not some(:finished(_)) or new_piece?.stage is some(:working)
+  })
+}
+
+pub inline fn holder_hands_in(before: State, after: State, tx: Tx) -> Bool {
+  after.pieces.all_changes(before.pieces, (id, old_piece, new_piece) => {
+    match (old_piece?.stage, new_piece?.stage) {
+      (some(:handed_in), some(:handed_in)) => true
+      (_, some(:handed_in)) => is_on_own_bench(before, tx, id)
+      (some(:handed_in), some(:working)) => roles.is_curator(tx.role)
+      else => true
+    }
+  })
+}
+
+pub inline fn holder_renames(before: State, after: State, tx: Tx) -> Bool {
+  after.pieces.all_changes(before.pieces, (id, old_piece, new_piece) => {
+    (some(was), some(piece)) = (old_piece, new_piece) else return true
+    piece.name == was.name
+      or is_on_own_bench(before, tx, id)
+      or (before.is_open(id) and roles.is_curator(tx.role))
+  })
+}
+
+pub inline fn owner_relabels(before: State, after: State, tx: Tx) -> Bool {
+  after.pieces.all_changes(before.pieces, (id, old_piece, new_piece) => {
+    (some(was), some(piece)) = (old_piece, new_piece) else return true
+    piece.label == was.label
+      or (before.is_open(id)
+        and after.blocks.get(id) is some(block)
+        and block.record.number == piece.label
+        and is_by_or_curator(tx, block.brought_by))
+  })
+}
+
 // ## Joins
 
 pub inline fn proposals_are_kept(before: State, after: State, tx: Tx) -> Bool {
@@ -198,7 +237,14 @@ pub inline fn history_is_kept(before: State, after: State, tx: Tx) -> Bool {
 
 pub inline fn history_ends(before: State, after: State) -> Bool {
   after.history.all_changes(before.history, ((id, _), _, _) => {
-    piece = before.pieces.get(id) else return true
+    piece = before.pieces.get(id) else return after.pieces.has(id)
     not piece.is_gone()
+  })
+}
+
+pub inline fn finished_history_rests(before: State, after: State) -> Bool {
+  after.history.all_changes(before.history, ((id, _), _, new_event) => {
+    before.pieces.get(id)?.stage is not some(:finished(_))
+      or (new_event?.change is some(:reopened(_)) and after.is_open(id))
   })
 }

@@ -4,15 +4,15 @@ import time
 import server/private_rows { Private }
 import ../share/inputs { FieldRecord, Line }
 import ../share/work { Stint }
-import ./records { Block, Event, Finish, Piece, Ruling, Stage, Strike }
+import ./records { Block, Change, Event, Finish, Piece, Ruling, Stage, Strike }
 import ./roles { Role }
 
 const finished = Stage.finished(Finish { outcome: :bone, catalog_number: "", at: Moment.epoch() })
 
 // Piece 1 is Rana's block, on Mona's bench, and piece 2 is one that's finished. Piece 3 has been
 // split into 4 and 5, which Mona has proposed to join again. Her second proposal was declined. She
-// has logged 10 hours on each of 1 and 3. Piece 6 is on Karim's bench, with an hour of hers from
-// the day before.
+// has logged 10 hours on each of 1 and 3. Piece 6 is one that Karim has handed in, with an hour
+// of hers from the day before.
 fn sample_lab() -> State {
   var lab = State {}
   lab.pieces.insert(1, Piece { label: "WH-1", name: "Skull", holder: "mona" })
@@ -22,7 +22,7 @@ fn sample_lab() -> State {
   lab.joins.insert(1, proposal_of([4, 5]))
   lab.joins.insert(2, Join { ..proposal_of([1, 4]), ruling: ruling_by("hala", :declined("No")) })
   for id in [1, 3] { lab.entries.insert((id, 1), entry_by("mona", 10)) }
-  lab.pieces.insert(6, Piece { label: "WH-6", name: "Tooth", holder: "karim" })
+  lab.pieces.insert(6, Piece { label: "WH-6", name: "Tooth", stage: :handed_in, holder: "karim" })
   lab.entries.insert((6, 1), Entry { ..entry_by("mona", 1), day: time.date(Moment.epoch() - 24h) })
   lab.blocks.insert(1, block_by("rana", "Fayum"))
   lab.history.insert((1, 1), Event { by: "rana", at: Moment.epoch(), change: :registered })
@@ -124,7 +124,7 @@ test "a piece that was split or joined never changes" {
   expect broken_by("hala", lab => change_piece(edit lab, 3, it => it.stage = :working)) == rule
 
   note = Event { by: "hala", at: Moment.epoch(), change: :noted("Late") }
-  expect broken_by("hala", lab => lab.history.put((3, 1), note))
+  expect broken_by("hala", lab => lab.history.put((each(3, 99), 1), note))
     == "a piece's history ends when it's split or joined"
 }
 
@@ -180,6 +180,53 @@ test "only a curator finishes or reopens a piece" {
   expect broken_by("hala", lab => change_piece(edit lab, id, it => it.stage = copy stage)) is none
   expect broken_by("mona", lab => change_piece(edit lab, id, it => it.stage = copy stage))
     == "only a curator finishes or reopens a piece"
+}
+
+test "a finished piece changes only by being reopened" {
+  rule = "a finished piece changes only by being reopened"
+  expect broken_by("hala", lab => change_piece(edit lab, 2, it => it.holder = "karim")) == rule
+  expect broken_by("hala", lab => change_piece(edit lab, 2, it => it.stage = :handed_in)) == rule
+}
+
+test "a finished piece takes no notes until it's reopened" {
+  change = each(Change.noted("Lovely"), Change.reopened("It's still finished"))
+  expect broken_by("hala", lab => lab.history.put((2, 1), Event {
+    by: "hala",
+    at: Moment.epoch(),
+    change,
+  })) == "a finished piece takes no notes until it's reopened"
+}
+
+test "the person who has a piece hands it in, and only a curator sends it back" {
+  rule = "the person who has a piece hands it in, and only a curator sends it back"
+  for who in ["mona", "karim", "hala"] {
+    handing_in = broken_by(who, lab => change_piece(edit lab, 1, it => it.stage = :handed_in))
+    expect if who == "mona" { handing_in is none } else { handing_in == rule }
+    sending_back = broken_by(who, lab => change_piece(edit lab, 6, it => it.stage = :working))
+    expect if who == "hala" { sending_back is none } else { sending_back == rule }
+  }
+}
+
+test "an open piece is renamed by the person who has it, or a curator" {
+  rule = "an open piece is renamed by the person who has it, or a curator"
+  for who in ["mona", "karim", "rana", "hala"] {
+    broken = broken_by(who, lab => change_piece(edit lab, 1, it => it.name = "Jaw"))
+    expect if who is "mona" | "hala" { broken is none } else { broken == rule }
+  }
+}
+
+test "a label changes only as an open block's number is corrected" {
+  rule = "a label changes only as an open block's number is corrected"
+  expect broken_by(
+    each("mona", "rana", "hala"),
+    lab => change_piece(edit lab, each(1, 4), it => it.label = "WH-9"),
+  ) == rule
+  broken = broken_by(each("rana", "hala"), lab => {
+    change_piece(edit lab, 1, it => it.label = "WH-9")
+    expect lab.blocks.update(1, it => it.record.number = "WH-9")
+  })
+
+  expect broken is none
 }
 
 test "a proposal is never reworded or deleted, and is decided once" {

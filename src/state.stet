@@ -116,6 +116,30 @@ pub State is saved_state.Stored {
     )
     proved require kept_splitting
 
+    kept_finished_pieces = tx.keeps_rule(
+      "a finished piece changes only by being reopened",
+      rules.finished_pieces_are_fixed(before, after),
+    )
+    proved require kept_finished_pieces
+
+    kept_handing_in = tx.keeps_rule(
+      "the person who has a piece hands it in, and only a curator sends it back",
+      rules.holder_hands_in(before, after, tx),
+    )
+    proved require kept_handing_in
+
+    kept_renaming = tx.keeps_rule(
+      "an open piece is renamed by the person who has it, or a curator",
+      rules.holder_renames(before, after, tx),
+    )
+    proved require kept_renaming
+
+    kept_labels = tx.keeps_rule(
+      "a label changes only as an open block's number is corrected",
+      rules.owner_relabels(before, after, tx),
+    )
+    proved require kept_labels
+
     kept_proposals = tx.keeps_rule(
       "a proposal is never reworded or deleted, and is decided once",
       rules.proposals_are_kept(before, after, tx),
@@ -187,5 +211,11 @@ pub State is saved_state.Stored {
       rules.history_ends(before, after),
     )
     proved require kept_ended_history
+
+    kept_finished_history = tx.keeps_rule(
+      "a finished piece takes no notes until it's reopened",
+      rules.finished_history_rests(before, after),
+    )
+    proved require kept_finished_history
   }
 }
