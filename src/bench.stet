@@ -6,6 +6,7 @@ import ./access
 import ./pieces { Summary }
 import ./records { Piece, PieceId }
 import ./state { State }
+import ./recording
 
 // What a piece is often becomes clear only as the rock comes off.
 export mutation rename(
@@ -49,7 +50,7 @@ export mutation split(
   // The invariants tell the prover that the loop adds the parts, and touches nothing else.
   spec start = db
   for i, name in names {
-    invariant parts.size == i
+    invariant parts.size == i and recording.all_recorded(start, db)
     invariant every part in parts {
       start.pieces.row(part) is none
         and db.pieces.row(part) is some(new)

@@ -10,6 +10,7 @@ import ./pieces { Summary }
 import ./records { Change, Finish, Piece, PieceId, Stage }
 import ./roles { Role }
 import ./state { database, State }
+import ./recording
 
 pub data Bench { key holder_id: Text, name: Text, piece_count: Int }
 
@@ -78,6 +79,8 @@ export mutation reopen(_: Staff, edit db: State, edit tx: Tx, seen: Seen<Summary
 // in go on waiting for the curator.
 pub fn clear_bench(edit db: State, tx: Tx, holder_id: Str) {
   for id in db.pieces.all_with_key(it => it.bench, holder_id).keys() {
+    invariant recording.all_recorded(old db, db)
+
     piece = db.open_piece(id)
     if piece.stage is :working { hand_over(edit db, tx, id, piece, none) }
   }

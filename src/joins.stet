@@ -6,6 +6,7 @@ import ./access
 import ./curation
 import ./records { Change, Decision, Join, JoinId, Piece, PieceId, Ruling, Stage }
 import ./state { State }
+import ./recording
 
 pub data Proposal { others: List<PieceId>, name: Name, reason: Note }
 
@@ -45,9 +46,10 @@ export mutation approve(_: Staff, edit db: State, edit tx: Tx, join_id: JoinId) 
   whole = Piece { label: label(join_id), name: join.name, parents: join.parts, holder }
   into = db.add_piece(tx, whole, :made_by(join_id))
 
-  // The invariant tells the prover that the loop closes the parts, and no other piece.
+  // The invariants tell the prover that the loop closes the parts, and no other piece.
   spec start = db
   for done, id in join.parts {
+    invariant recording.all_recorded(old db, db)
     invariant every other: PieceId {
       if join.parts[..done].has(other) {
         db.pieces.row(other) is some(now)

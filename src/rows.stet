@@ -49,6 +49,10 @@ pub fn State.add_piece(
   take piece: Piece,
   change: Change,
 ) -> PieceId {
+  claim if piece.revision > 0 and recording.tells_of(change, piece) {
+    recording.all_recorded(old self, self)
+  }
+
   id = @pieces.size() + 1
   @pieces.insert(id, piece)
   @record(tx, id, change)
@@ -62,6 +66,10 @@ pub fn State.change_piece(
   piece: Piece,
   change: Change,
 ) {
+  claim if (old @pieces).row(id)?.revision == piece.revision and recording.tells_of(change, piece) {
+    recording.all_recorded(old self, self)
+  }
+
   @pieces.put(id, Piece { ..piece, revision: piece.revision + 1 })
   @record(tx, id, change)
 }

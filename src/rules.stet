@@ -2,6 +2,7 @@
 // says whether a change keeps one rule, and `State.rules` has their wording. rules.tests breaks
 // each one. They're inline so that the prover can follow each row through a mutation's loops.
 import server/saved_state { Tx }
+import ./recording
 import ./records { Decision, Entry, Join, PieceId, Stage }
 import ./roles { Role }
 import ./state { State }
@@ -247,4 +248,8 @@ pub inline fn finished_history_rests(before: State, after: State) -> Bool {
     before.pieces.get(id)?.stage is not some(:finished(_))
       or (new_event?.change is some(:reopened(_)) and after.is_open(id))
   })
+}
+
+pub inline fn changes_are_recorded(before: State, after: State) -> Bool {
+  after.pieces.all_changes(before.pieces, (id, _, _) => recording.is_recorded(before, after, id))
 }

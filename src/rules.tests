@@ -36,9 +36,33 @@ fn broken_by(user_id: Str, make_edit: fn(edit State)) -> Text? {
 }
 
 fn broken_as(role: Role, user_id: Str, make_edit: fn(edit State)) -> Text? {
+  broken_with(role, user_id, (lab, tx) => {
+    make_edit(edit lab)
+    record_changes(edit lab, tx)
+  })
+}
+
+// Gives each changed piece its line of history, so that a test breaks only the rule that it's
+// about.
+fn record_changes(edit lab: State, tx: Tx) {
+  before = sample_lab()
+  for (id, piece) in lab.pieces.all().to_list() {
+    was = before.pieces.get(id)
+    if was == piece { continue }
+    change: Change = if was?.stage is some(:finished(_)) {
+      :reopened("")
+    } else {
+      :renamed("", piece.name)
+    }
+
+    lab.change_piece(tx, id, piece, change)
+  }
+}
+
+fn broken_with(role: Role, user_id: Str, make_edit: fn(edit State, Tx)) -> Text? {
   before = sample_lab()
   var after = copy before, tx = saved_state.fake_tx(user_id, Moment.epoch(), role.rank())
-  make_edit(edit after)
+  make_edit(edit after, tx)
   saved_state.run_rules(before, after, edit tx)
   tx.broken_rule.map(rule => "{rule.text()}")
 }
@@ -328,4 +352,30 @@ test "history is only added to, in one's own name" {
   expect broken_by("hala", lab => lab.history.put((1, 2), note)) == rule
   expect broken_by("rana", lab => lab.history.put((1, 1), note)) == rule
   expect broken_by("hala", lab => lab.history.remove((1, 1))) == rule
+}
+
+test "each change to a piece is a new revision, and is told in its history" {
+  (revision, on, change) = each(
+    (2, 1, Change.assigned("karim")),
+    (1, 1, Change.assigned("karim")),
+    (2, 4, Change.assigned("karim")),
+    (2, 1, Change.assigned("mona")),
+    (2, 1, Change.noted("For Karim")),
+  )
+
+  broken = broken_with(:curator, "hala", (lab, tx) => {
+    lab.pieces.put(1, Piece { label: "WH-1", name: "Skull", holder: "karim", revision })
+    lab.record(tx, on, change)
+  })
+
+  if (revision, on, change) == (2, 1, Change.assigned("karim")) {
+    expect broken is none
+  } else {
+    expect broken == "each change to a piece is a new revision, and is told in its history"
+  }
+}
+
+test "an earlier line of history doesn't cover a later change" {
+  expect broken_with(:curator, "hala", (lab, _) => change_piece(edit lab, 1, it => it.revision = 2))
+    == "each change to a piece is a new revision, and is told in its history"
 }

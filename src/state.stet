@@ -10,6 +10,7 @@ import server/saved_state
 import server/store
 import ../share/inputs { Line, Name }
 import ../share/work { Hours }
+import ./recording
 import ./records {
   Block, Change, Entry, EntryIndexes, EntryKey, Event, Join, JoinId, JoinIndexes, Piece, PieceId,
   PieceIndexes,
@@ -217,5 +218,11 @@ pub State is saved_state.Stored {
       rules.finished_history_rests(before, after),
     )
     proved require kept_finished_history
+
+    kept_recording = tx.keeps_rule(
+      "each change to a piece is a new revision, and is told in its history",
+      rules.changes_are_recorded(before, after),
+    )
+    proved require kept_recording
   }
 }
