@@ -7,6 +7,7 @@ import ../share/work { Method, Stint, in_hours }
 import ./access
 import ./records { Entry, PieceId, Strike }
 import ./state { State }
+import ./workday
 
 pub data Work { day: time.Date, hours: Stint, method: Method, note: Line }
 
@@ -20,7 +21,7 @@ export mutation log(user: User, now: Now, edit db: State, id: PieceId, done: Wor
     fail calls.invalid("That day hasn't come yet.", field: "day")
   }
 
-  so_far = db.hours_worked(user.id, day)
+  so_far = workday.hours_worked(db, user.id, day)
   if so_far + hours > 24 {
     fail calls.invalid(
       "You've already logged {in_hours(so_far)} for that day, which has only 24.",

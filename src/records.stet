@@ -99,9 +99,7 @@ pub data EntryIndexes { day: store.Index<time.Date>, worker_day: store.Index<(Te
 pub EntryIndexes is store.Indexes<EntryKey, Entry> {
   fn add_keys(edit self, _key: EntryKey, entry: Entry) {
     @day.add(entry.day)
-    if entry.strike is none {
-      @worker_day.add_amount((entry.by, entry.day), entry.hours.units)
-    }
+    if entry.strike is none { @worker_day.add((entry.by, entry.day)) }
   }
 }
 

@@ -39,10 +39,6 @@ pub fn State.labels(self, ids: [PieceId]) -> Text {
   if labels.is_empty() { last } else { "{labels.join(", ")} and {last}" }
 }
 
-pub fn State.hours_worked(self, person_id: Str, day: time.Date) -> Hours {
-  Hours.units(@entries.sum_by(it => it.worker_day, (person_id, day)))
-}
-
 pub fn State.add_piece(
   edit self,
   tx: saved_state.Tx,

@@ -6,6 +6,7 @@ import ./recording
 import ./records { Decision, Entry, Join, PieceId, Stage }
 import ./roles { Role }
 import ./state { State }
+import ./workday
 
 fn is_by_or_curator(tx: Tx, person_id: Str) -> Bool {
   person_id == tx.user_id or roles.is_curator(tx.role)
@@ -221,11 +222,10 @@ pub inline fn strikes_are_signed(before: State, after: State, tx: Tx) -> Bool {
 }
 
 pub inline fn days_have_24_hours(before: State, after: State) -> Bool {
-  after.entries.all_new_values(
-    before.entries,
-    entry => (entry.by, entry.day),
-    ((by, day)) => after.hours_worked(by, day) <= 24,
-  )
+  after.entries.all_changes(before.entries, (_, _, new_entry) => {
+    entry = new_entry else return true
+    entry.strike is not none or workday.recount(after, entry.by, entry.day) <= 24
+  })
 }
 
 // ## History

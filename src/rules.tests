@@ -343,6 +343,16 @@ test "nobody logs more than 24 hours for one day" {
   expect broken_by("mona", lab => lab.entries.put((1, 2), entry_by("mona", 4))) is none
   expect broken_by("mona", lab => lab.entries.put((1, 2), entry_by("mona", 4.01)))
     == "nobody logs more than 24 hours for one day"
+
+  // An entry that's struck out makes room, and so does another day.
+  broken = broken_by("mona", lab => {
+    force_strike(edit lab, 1, "mona")
+    lab.entries.put((1, 2), entry_by("mona", 14))
+    lab.entries.put((1, 3), Entry { ..entry_by("mona", 23), day: time.date(Moment.epoch() - 24h) })
+  })
+
+  expect broken is none
+  expect broken_by("karim", lab => lab.entries.put((6, 2), entry_by("karim", 24))) is none
 }
 
 test "history is only added to, in one's own name" {

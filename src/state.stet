@@ -3,13 +3,11 @@
 part rows
 
 import calls
-import time
 import server/members
 import server/private_rows { Private }
 import server/saved_state
 import server/store
 import ../share/inputs { Line, Name }
-import ../share/work { Hours }
 import ./recording
 import ./records {
   Block, Change, Entry, EntryIndexes, EntryKey, Event, Join, JoinId, JoinIndexes, Piece, PieceId,
@@ -195,11 +193,11 @@ pub State is saved_state.Stored {
     )
     proved require kept_strikes
 
-    // The prover doesn't follow an index's sums, so this one is only checked on every change.
-    tx.guard_rule(
+    kept_days = tx.keeps_rule(
       "nobody logs more than 24 hours for one day",
       rules.days_have_24_hours(before, after),
     )
+    proved require kept_days
 
     kept_history = tx.keeps_rule(
       "history is only added to, in one's own name",
