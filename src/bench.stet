@@ -3,10 +3,11 @@ import calls { Edit, Seen }
 import server/backend { Tx, User }
 import ../share/inputs { Name, Parts }
 import ./access
+import ./integrity
 import ./pieces { Summary }
+import ./recording
 import ./records { Piece, PieceId }
 import ./state { State }
-import ./recording
 
 // What a piece is often becomes clear only as the rock comes off.
 export mutation rename(
@@ -43,6 +44,8 @@ export mutation split(
   id: PieceId,
   names: Parts,
 ) -> List<PieceId> {
+  claim if succeeds and integrity.is_whole(old db) { integrity.is_whole(db) }
+
   piece = access.piece(db, user, id, :work)
   first_number = db.pieces.count_by(it => it.stem, piece.stem())
   var parts = List<PieceId>()
@@ -51,8 +54,10 @@ export mutation split(
   spec start = db
   for i, name in names {
     invariant parts.size == i and recording.all_recorded(start, db)
+    invariant db.pieces.size() == start.pieces.size() + i and identical(db.blocks, start.blocks)
     invariant every part in parts {
       start.pieces.row(part) is none
+        and start.pieces.size() < part <= db.pieces.size()
         and db.pieces.row(part) is some(new)
         and new.stage is :working
         and new.parents == [id]
@@ -76,5 +81,9 @@ export mutation split(
   }
 
   db.change_piece(tx, id, Piece { ..piece, stage: :split(parts) }, :split(parts))
+  prove if integrity.is_whole(start) { integrity.is_whole(db) } by {
+    integrity.replacing_keeps_it_whole(start, db, [id], parts)
+  }
+
   parts
 }

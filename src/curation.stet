@@ -5,12 +5,13 @@ import server/members { Member }
 import ../share/inputs { Line, Remark }
 import ../share/status { Outcome }
 import ./account
+import ./integrity
 import ./joins
 import ./pieces { Summary }
+import ./recording
 import ./records { Change, Finish, Piece, PieceId, Stage }
 import ./roles { Role }
 import ./state { database, State }
-import ./recording
 
 pub data Bench { key holder_id: Text, name: Text, piece_count: Int }
 
@@ -80,6 +81,7 @@ export mutation reopen(_: Staff, edit db: State, edit tx: Tx, seen: Seen<Summary
 pub fn clear_bench(edit db: State, tx: Tx, holder_id: Str) {
   for id in db.pieces.all_with_key(it => it.bench, holder_id).keys() {
     invariant recording.all_recorded(old db, db)
+    invariant if integrity.is_whole(old db) { integrity.is_whole(db) }
 
     piece = db.open_piece(id)
     if piece.stage is :working { hand_over(edit db, tx, id, piece, none) }

@@ -4,9 +4,10 @@ import server/backend { Staff, Tx, User }
 import ../share/inputs { Name, Note, Remark }
 import ./access
 import ./curation
+import ./integrity
+import ./recording
 import ./records { Change, Decision, Join, JoinId, Piece, PieceId, Ruling, Stage }
 import ./state { State }
-import ./recording
 
 pub data Proposal { others: List<PieceId>, name: Name, reason: Note }
 
@@ -39,6 +40,8 @@ export mutation propose(
 // A proposal is never reworded, so its id says all that the curator saw of it. The new piece goes
 // to the proposer's bench.
 export mutation approve(_: Staff, edit db: State, edit tx: Tx, join_id: JoinId) -> PieceId {
+  claim if succeeds and integrity.is_whole(old db) { integrity.is_whole(db) }
+
   join = undecided(db, join_id)
   check_all_open(db, join.parts)
 
@@ -50,11 +53,13 @@ export mutation approve(_: Staff, edit db: State, edit tx: Tx, join_id: JoinId) 
   spec start = db
   for done, id in join.parts {
     invariant recording.all_recorded(old db, db)
+    invariant db.pieces.size() == start.pieces.size() and identical(db.blocks, start.blocks)
     invariant every other: PieceId {
       if join.parts[..done].has(other) {
         db.pieces.row(other) is some(now)
           and now.stage == Stage.joined(into, join_id)
           and now.parents == start.pieces.row(other)?.parents
+          and now.label == start.pieces.row(other)?.label
       } else {
         identical(db.pieces.row(other), start.pieces.row(other))
       }
@@ -69,6 +74,10 @@ export mutation approve(_: Staff, edit db: State, edit tx: Tx, join_id: JoinId) 
   }
 
   rule_on(edit db, tx, join_id, join, :approved(into))
+  prove if integrity.is_whole(old db) { integrity.is_whole(db) } by {
+    integrity.replacing_keeps_it_whole(old db, db, join.parts, [into])
+  }
+
   into
 }
 

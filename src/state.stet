@@ -8,6 +8,7 @@ import server/private_rows { Private }
 import server/saved_state
 import server/store
 import ../share/inputs { Line, Name }
+import ./integrity
 import ./recording
 import ./records {
   Block, Change, Entry, EntryIndexes, EntryKey, Event, Join, JoinId, JoinIndexes, Piece, PieceId,
@@ -222,5 +223,19 @@ pub State is saved_state.Stored {
       rules.changes_are_recorded(before, after),
     )
     proved require kept_recording
+  }
+
+  // A new version's first start runs this with an empty `before`, and so audits the saved rows. A
+  // mutation needs no audit, since each is proved to keep the record whole.
+  fn invariants(before: State, after: State, edit checks: saved_state.Checks) {
+    is_sound = before.pieces.size() > 0 or integrity.passes_audit(after)
+    checks.guard_rule(
+      "parents and children name each other, and lead back to numbered blocks",
+      is_sound,
+    )
+
+    proved require if integrity.is_whole(before) and is_sound and checks.have_passed() {
+      integrity.is_whole(after)
+    }
   }
 }
