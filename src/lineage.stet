@@ -1,5 +1,8 @@
 // What a piece came from, and what came of it. Pieces split and rejoin, so there may be several
 // routes from one to another, but each piece is listed only once.
+part lineage_proofs
+
+import ./integrity
 import ./records { PieceId }
 import ./state { State }
 
@@ -21,6 +24,10 @@ pub fn descent(db: State, id: PieceId) -> List<PieceId> {
 
 // The numbered blocks that a piece came from, oldest first.
 pub fn source_blocks(db: State, id: PieceId) -> List<PieceId> {
+  claim every block: PieceId {
+    result.has(block) == (ancestry(db, id).has(block) and db.blocks.row(block) is not none)
+  }
+
   ancestry(db, id).filter(ancestor => db.blocks.has(ancestor)).sorted()
 }
 
@@ -110,30 +117,4 @@ pub fn links(db: State, id: PieceId, direction: Direction) -> List<PieceId> {
 
   piece = db.pieces.get(id) else return []
   if direction is :back { piece.parents } else { piece.children() }
-}
-
-// A split or a join loses nothing: whatever a piece's parent came from, the piece came from too.
-pub proof fn keeps_ancestors(db: State, id: PieceId, parent: PieceId) {
-  require db.pieces.row(id) is some(piece) and piece.parents.has(parent)
-  claim every ancestor in ancestry(db, parent) { ancestry(db, id).has(ancestor) }
-
-  (own, parents) = (ancestry(db, id), ancestry(db, parent))
-  has_first_of(db, own, id, parents, parent, parents.size)
-}
-
-// By induction, since each piece in `other` is linked to one that comes before it.
-proof fn has_first_of(
-  db: State,
-  line: [PieceId],
-  start: PieceId,
-  other: [PieceId],
-  other_start: PieceId,
-  count: Int,
-) {
-  require is_line(db, line, start, :back) and is_line(db, other, other_start, :back)
-  require line.has(other_start) and 1 <= count <= other.size
-  claim every i in 0..count { line.has(other[i]) }
-  decreases count
-
-  if count > 1 { has_first_of(db, line, start, other, other_start, count - 1) }
 }
