@@ -3,13 +3,28 @@ import ../share/work { Hours }
 import ./lineage
 import ./records { Entry, EntryKey, PieceId }
 import ./state { State }
+import ./sums
+
+// What a total has to come to, in hundredths of an hour. This goes once through the lab's entries,
+// so it can't count one twice, however many routes lead to it.
+pub spec fn logged_on(db: State, ids: [PieceId]) -> Int {
+  db.entries.entries().sum(row => share_of(row, ids))
+}
+
+spec fn share_of(row: (EntryKey, Entry), ids: [PieceId]) -> Int {
+  ((piece, _), entry) = row
+  if ids.has(piece) and entry.strike is none { entry.hours.units } else { 0 }
+}
 
 // A piece's labor total.
 pub fn total(db: State, id: PieceId) -> Hours {
   claim result == entries_behind(db, id)
     .sum(((_, entry)) => if entry.strike is none { entry.hours } else { 0 })
+  claim result.units == logged_on(db, lineage.ancestry(db, id))
 
-  entries_behind(db, id).sum(((_, entry)) => entry.counted())
+  listed = entries_behind(db, id)
+  proof adds_up(db, listed, lineage.ancestry(db, id))
+  listed.sum(((_, entry)) => entry.counted())
 }
 
 // Every entry in a piece's ancestry, once.
@@ -32,7 +47,18 @@ pub fn shared(db: State, id: PieceId) -> Hours {
 
 // The hours that were logged on just these pieces.
 pub fn hours_on(db: State, ids: Set<PieceId>) -> Hours {
-  entries_on(db, ids.keys()).sum(((_, entry)) => entry.counted())
+  claim result.units == logged_on(db, ids.keys())
+
+  listed = entries_on(db, ids.keys())
+  proof adds_up(db, listed, ids.keys())
+  listed.sum(((_, entry)) => entry.counted())
+}
+
+proof fn adds_up(db: State, listed: [(EntryKey, Entry)], ids: [PieceId]) {
+  require has_each_once(db, listed, ids)
+  claim listed.sum(((_, entry)) => entry.counted()).units == logged_on(db, ids)
+
+  sums.same_sum(listed, db.entries.entries(), row => share_of(row, ids))
 }
 
 // Whether `listed` has the entries that were logged on those pieces, each once, and no others.
@@ -75,4 +101,21 @@ fn entries_on_one(db: State, id: PieceId) -> List<(EntryKey, Entry)> {
   claim has_each_once(db, result, [id])
 
   db.entries.all().under(id).to_list()
+}
+
+// No piece is credited with more hours than the whole lab has logged.
+pub proof fn makes_up_no_hours(db: State, id: PieceId) {
+  claim total(db, id).units <= db.entries.entries().sum(((_, entry)) => entry.hours.units)
+}
+
+// A split or a join loses no hours: a piece has at least the labor of each of its parents.
+pub proof fn loses_no_hours(db: State, id: PieceId, parent: PieceId) {
+  require db.pieces.row(id) is some(piece) and piece.parents.has(parent)
+
+  claim total(db, parent) <= total(db, id)
+
+  lineage.keeps_ancestors(db, id, parent)
+  (rows, own, parents) =
+    (db.entries.entries(), lineage.ancestry(db, id), lineage.ancestry(db, parent))
+  sum_le(rows, row => share_of(row, parents), row => share_of(row, own))
 }

@@ -3,15 +3,16 @@
 // both.
 import time
 import ../share/work { Hours }
-import ./records { Entry, EntryKey }
+import ./records { Entry }
 import ./state { State }
+import ./sums
 
 // The mutation's sum, of the entries that an index has for that person and day.
 pub fn hours_worked(db: State, person_id: Str, day: time.Date) -> Hours {
   claim result.units == hundredths_logged(db, person_id, day)
 
   own = db.entries.all_with_key(it => it.worker_day, (person_id, day)).to_list()
-  proof same_sum(own, db.entries.entries(), person_id, day)
+  proof sums.same_sum(own, db.entries.entries(), row => share_of(row.1, person_id, day))
   Hours.units(own.sum(((_, entry)) => entry.hours.units))
 }
 
@@ -20,7 +21,7 @@ pub fn recount(db: State, person_id: Str, day: time.Date) -> Hours {
   claim result.units == hundredths_logged(db, person_id, day)
 
   of_day = db.entries.all_with_key(it => it.day, day).to_list()
-  proof same_sum(of_day, db.entries.entries(), person_id, day)
+  proof sums.same_sum(of_day, db.entries.entries(), row => share_of(row.1, person_id, day))
   Hours.units(of_day.sum(((_, entry)) => {
     if entry.by == person_id and entry.strike is none { entry.hours.units } else { 0 }
   }))
@@ -36,32 +37,5 @@ spec fn share_of(entry: Entry, person_id: Str, day: time.Date) -> Int {
     entry.hours.units
   } else {
     0
-  }
-}
-
-// A list that has each row that counts, once, adds up to as much as all of the rows do.
-proof fn same_sum(
-  listed: [(EntryKey, Entry)],
-  all: [(EntryKey, Entry)],
-  person_id: Str,
-  day: time.Date,
-) {
-  require listed.all_distinct(row => row.0) and all.all_distinct(row => row.0)
-  require every row in listed {
-    any other in all { identical(other, row) }
-  }
-
-  require every row in all {
-    share_of(row.1, person_id, day) == 0 or any other in listed { other.0 == row.0 }
-  }
-
-  claim listed.sum(row => share_of(row.1, person_id, day))
-    == all.sum(row => share_of(row.1, person_id, day))
-  decreases listed.size
-
-  if listed.last() is some(last) and all.find_where(row => row.0 == last.0) is some(at) {
-    distinct_without(all, at, row => row.0)
-    sum_without(all, at, row => share_of(row.1, person_id, day))
-    same_sum(listed[..listed.size - 1], all.without(at), person_id, day)
   }
 }
