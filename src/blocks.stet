@@ -5,6 +5,7 @@ import server/backend { Tx, User }
 import ../share/inputs { FieldRecord }
 import ../share/work { Hours }
 import ./account
+import ./integrity
 import ./labor
 import ./lineage
 import ./pieces { Summary }
@@ -30,20 +31,60 @@ pub BlockRow is fields.Fields
 
 // Gives the newest first.
 export query list(_: User, db: State) -> List<BlockRow> {
-  db.blocks.all().reversed().to_list().map(((id, block)) => {
-    (descent, unfinished) = (lineage.descent(db, id), lineage.unfinished(db, id))
-    BlockRow {
-      id,
-      number: block.record.number,
-      contents: block.record.contents,
-      locality: block.record.locality,
-      brought_by: account.name_of(db, block.brought_by),
-      progress: if unfinished.is_empty() { :complete } else { :unfinished },
-      unfinished: pieces.summaries(db, unfinished.sorted()),
-      finished_count: descent.count(it => db.piece(it).stage is :finished(_)),
-      hours: labor.hours_on(db, Set.of(descent)),
+  claim if succeeds {
+    result.all_distinct(row => row.id) and every id: PieceId {
+      (any row in result { row.id == id }) == (db.blocks.row(id) is not none)
     }
-  })
+  }
+
+  claim if succeeds {
+    every row in result { tells_the_truth(db, row, lineage.descent(db, row.id)) }
+  }
+
+  db.blocks.all().reversed().to_list().map(((id, block)) => row_of(db, id, block))
+}
+
+fn row_of(db: State, id: PieceId, block: Block) -> BlockRow {
+  claim if succeeds {
+    result.id == id and tells_the_truth(db, result, lineage.descent(db, id))
+  }
+
+  (descent, unfinished) = (lineage.descent(db, id), lineage.unfinished(db, id))
+  prove if unfinished.first() is some(first) { descent.has(first) and db.is_open(first) }
+  BlockRow {
+    id,
+    number: block.record.number,
+    contents: block.record.contents,
+    locality: block.record.locality,
+    brought_by: account.name_of(db, block.brought_by),
+    progress: if unfinished.is_empty() { :complete } else { :unfinished },
+    unfinished: pieces.summaries(db, unfinished.sorted()),
+    finished_count: descent.count(it => db.piece(it).stage is :finished(_)),
+    hours: labor.to_date(db, id),
+  }
+}
+
+// Whether a block's open pieces, its progress and its hours are those of its descent.
+spec fn tells_the_truth(db: State, row: BlockRow, descent: [PieceId]) -> Bool {
+  lists_open_ones = every id: PieceId {
+    (any piece in row.unfinished { piece.id == id }) == (descent.has(id) and db.is_open(id))
+  }
+
+  is_done = every id in descent { not db.is_open(id) }
+  lists_open_ones
+    and (row.progress is :complete) == is_done
+    and row.hours.units == labor.logged_on(db, descent)
+}
+
+// Nobody is told that a block is complete while an open piece has it in its ancestry.
+pub proof fn complete_leaves_nothing_open(db: State, row: BlockRow, id: PieceId) {
+  require integrity.is_whole(db) and row.progress is :complete and db.is_open(id)
+
+  claim if tells_the_truth(db, row, lineage.descent(db, row.id)) {
+    not lineage.ancestry(db, id).has(row.id)
+  }
+
+  lineage.walks_agree(db, row.id, id)
 }
 
 export mutation register(user: User, edit db: State, edit tx: Tx, typed: FieldRecord) -> PieceId {

@@ -15,6 +15,13 @@ pub data Board { open: List<Card>, finished_lately: List<Card> }
 const finished_shown = 6
 
 export query cards(user: User, db: State) -> Board {
+  claim succeeds and every id: PieceId {
+    (any it in result.open { it.piece.id == id }) == db.is_open(id)
+  }
+
+  claim succeeds and every it in result.open { it.labor == labor.total(db, it.piece.id) }
+  claim succeeds and every it in result.finished_lately { it.labor == labor.total(db, it.piece.id) }
+
   open = db.pieces.all_with_key(it => it.is_open, true).to_list()
   finished = db.pieces.all_by(it => it.bone_finished).reversed().limit(finished_shown).to_list()
   Board {

@@ -25,10 +25,30 @@ pub data Bone {
 
 pub Bone is fields.Fields
 
-export query list(_: User, db: State) -> List<Bone> { all_bones(db) }
+export query list(_: User, db: State) -> List<Bone> {
+  claim succeeds and are_the_bones(db, result)
+
+  all_bones(db)
+}
+
+// Whether `listed` has each finished bone, with its own label and labor, and nothing else.
+spec fn are_the_bones(db: State, listed: [Bone]) -> Bool {
+  has_each = every id: PieceId {
+    (any bone in listed { bone.id == id })
+      == (db.pieces.row(id)?.stage is some(:finished(finish)) and finish.outcome is :bone)
+  }
+
+  has_each and every bone in listed {
+    db.pieces.row(bone.id)?.label == bone.label
+      and bone.labor == labor.total(db, bone.id)
+      and bone.shared == labor.shared(db, bone.id)
+  }
+}
 
 // Gives the latest to be finished first.
 fn all_bones(db: State) -> List<Bone> {
+  claim are_the_bones(db, result)
+
   db.pieces.all_by(it => it.bone_finished).reversed().to_list().map(((id, piece)) => {
     :finished(finish) = piece.stage else panic("only finished pieces are in that index")
     Bone {
@@ -48,23 +68,39 @@ fn all_bones(db: State) -> List<Bone> {
 pub fn download(_: http.SignedIn<Text>, request: Request) -> http.Response {
   database.read(request, db => {
     var sheet = csv.Writer.for_people(',', [:words, :words, :words, :words])
-    sheet.write_row([
-      "Label", "Bone", "Catalog number", "From blocks", "Finished (UTC)", "Labor hours",
-      "Of which shared",
-    ])
-    for bone in all_bones(db) {
-      finished_on: Text = "{time.date(bone.finished_at)}"
-      sheet.write_row([
-        bone.label,
-        bone.name,
-        bone.catalog_number,
-        bone.blocks,
-        finished_on,
-        bone.labor.text(),
-        bone.shared.text(),
-      ])
-    }
-
+    for row in sheet_rows(db) { sheet.write_row(row) }
     sheets.download("bones.csv", sheet)
   })
+}
+
+fn sheet_rows(db: State) -> List<List<Text>> {
+  claim result.size == all_bones(db).size + 1
+  claim every row in result { row.size == 7 }
+  claim result[0][0] == "Label"
+    and result[0][5] == "Labor hours"
+    and result[0][6] == "Of which shared"
+  claim every i, bone in all_bones(db) {
+    result[i + 1][0] == bone.label
+      and result[i + 1][5] == labor.total(db, bone.id).text()
+      and result[i + 1][6] == labor.shared(db, bone.id).text()
+  }
+
+  headings: List<Text> = [
+    "Label", "Bone", "Catalog number", "From blocks", "Finished (UTC)", "Labor hours",
+    "Of which shared",
+  ]
+  [headings] + all_bones(db).map(cells_of)
+}
+
+fn cells_of(bone: Bone) -> List<Text> {
+  finished_on: Text = "{time.date(bone.finished_at)}"
+  [
+    bone.label,
+    bone.name,
+    bone.catalog_number,
+    bone.blocks,
+    finished_on,
+    bone.labor.text(),
+    bone.shared.text(),
+  ]
 }

@@ -45,6 +45,16 @@ pub fn shared(db: State, id: PieceId) -> Hours {
   hours_on(db, Set.of(forks.flat_map(fork => lineage.ancestry(db, fork))))
 }
 
+// The hours that were logged on a block, or on anything that came from it.
+pub fn to_date(db: State, block: PieceId) -> Hours {
+  claim result.units == logged_on(db, lineage.descent(db, block))
+
+  descent = lineage.descent(db, block)
+  listed = entries_on(db, descent)
+  proof adds_up(db, listed, descent)
+  listed.sum(((_, entry)) => entry.counted())
+}
+
 // The hours that were logged on just these pieces.
 pub fn hours_on(db: State, ids: Set<PieceId>) -> Hours {
   claim result.units == logged_on(db, ids.keys())

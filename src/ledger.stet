@@ -28,6 +28,8 @@ pub Line is fields.Fields
 
 // Every entry in a piece's ancestry.
 export query of_piece(user: User, db: State, id: PieceId) -> List<Line> {
+  claim succeeds and result.sum(line => line.counted) == labor.total(db, id)
+
   lines(user, db, labor.entries_behind(db, id))
 }
 

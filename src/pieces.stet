@@ -35,6 +35,13 @@ pub data Labor { total: Hours, own: Hours, shared: Hours }
 pub data Detail { piece: Summary, became: List<Summary>, labor: Labor, allowed: Allowed }
 
 export query detail(user: User, db: State, id: PieceId) -> Detail {
+  claim if succeeds {
+    result.piece.id == id
+      and result.labor.total == labor.total(db, id)
+      and result.labor.own.units == labor.logged_on(db, [id])
+      and result.labor.shared == labor.shared(db, id)
+  }
+
   piece = db.piece(id)
   Detail {
     piece: summary(db, id, piece),
