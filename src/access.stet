@@ -31,12 +31,7 @@ pub fn may(user: User, piece: Piece, action: Action) -> Bool {
 // Returns the piece if it's open, and `user` may do `action` to it.
 pub fn piece(db: State, user: User, id: PieceId, action: Action) -> Piece {
   // The rules would all hold if nobody could work, so this claims just when someone can.
-  claim if action is :work {
-    succeeds
-      == (db.is_open(id)
-        and db.pieces.row(id)?.holder == user.id
-        and user.role >= Role.preparator.rank())
-  }
+  claim if action is :work { succeeds == has_on_bench(db, user, id) }
 
   found = db.open_piece(id)
   if piece_refusal(user, found, action) is some(reason) {
@@ -44,6 +39,10 @@ pub fn piece(db: State, user: User, id: PieceId, action: Action) -> Piece {
   }
 
   found
+}
+
+pub spec fn has_on_bench(db: State, user: User, id: PieceId) -> Bool {
+  db.is_open(id) and db.pieces.row(id)?.holder == user.id and user.role >= Role.preparator.rank()
 }
 
 pub fn may_decide(user: User) -> Bool { roles.is_curator(user.role) }

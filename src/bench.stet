@@ -6,7 +6,7 @@ import ./access
 import ./integrity
 import ./pieces { Summary }
 import ./recording
-import ./records { Piece, PieceId }
+import ./records { Piece, PieceId, Stage }
 import ./state { State }
 
 // What a piece is often becomes clear only as the rock comes off.
@@ -44,6 +44,11 @@ export mutation split(
   id: PieceId,
   names: Parts,
 ) -> List<PieceId> {
+  claim succeeds == access.has_on_bench(old db, user, id)
+  claim if succeeds {
+    result.size == names.size and db.pieces.row(id)?.stage == Stage.split(result)
+  }
+
   claim if succeeds and integrity.is_whole(old db) { integrity.is_whole(db) }
 
   piece = access.piece(db, user, id, :work)

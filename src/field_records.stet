@@ -8,6 +8,7 @@ import ./account
 import ./blocks
 import ./lineage
 import ./records { Block, Piece, PieceId }
+import ./roles { Role }
 import ./state { State }
 
 // `find_spot` is none for someone who may not see it, and blank if it hasn't been recorded.
@@ -21,6 +22,12 @@ pub data Source {
 
 // The blocks that a piece came from.
 export query of_piece(user: User, db: State, id: PieceId) -> List<Source> {
+  claim succeeds and every source in result {
+    source.find_spot is none
+      or db.blocks.row(source.id)?.brought_by == user.id
+      or user.role >= Role.curator.rank()
+  }
+
   lineage.source_blocks(db, id).map(block_id => {
     block = db.blocks.get(block_id) else panic("it was just found")
     Source {

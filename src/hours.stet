@@ -15,6 +15,20 @@ pub data Work { day: time.Date, hours: Stint, method: Method, note: Line }
 const earliest_zone = 14h
 
 export mutation log(user: User, now: Now, edit db: State, id: PieceId, done: Work) {
+  // The rules would all hold if this refused everyone, or saved some other amount.
+  claim succeeds
+    == (access.has_on_bench(old db, user, id)
+      and done.day <= time.date(now + 14h)
+      and workday.hundredths_logged(old db, user.id, done.day) + done.hours.units <= 2_400)
+  claim if succeeds {
+    key = (id, (old db).entries.count_under(id) + 1)
+    db.entries.differs_only_at(old db.entries, key)
+      and (old db).entries.row(key) is none
+      and db.entries.row(key) is some(entry)
+      and (entry.by, entry.day, entry.hours) == (user.id, done.day, done.hours)
+      and entry.strike is none
+  }
+
   _ = access.piece(db, user, id, :work)
   Work { day, hours, method, note } = done
   if day > time.date(now + earliest_zone) {

@@ -40,6 +40,10 @@ export mutation propose(
 // A proposal is never reworded, so its id says all that the curator saw of it. The new piece goes
 // to the proposer's bench.
 export mutation approve(_: Staff, edit db: State, edit tx: Tx, join_id: JoinId) -> PieceId {
+  claim if succeeds {
+    db.joins.row(join_id)?.ruling?.decision == Decision.approved(result)
+  }
+
   claim if succeeds and integrity.is_whole(old db) { integrity.is_whole(db) }
 
   join = undecided(db, join_id)

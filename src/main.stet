@@ -13,12 +13,16 @@ import server/http
 import server/private_rows
 import server/saved_state
 import ./access
+import ./field_records
 import ./people
 import ./routes
 import ./state { database }
 
 // Only access.find_spot can look inside a saved find spot. This doesn't cover a copy of its text.
 claim never uses private_rows.read_as except [access.find_spot]
+
+// Its answer goes only to a block's sources, and to the form that edits the find spot.
+claim never uses access.find_spot except [field_records.of_piece, field_records.set_find_spot]
 
 fn main() {
   system.private_file_modes()  // so that this machine's other users can't read what it saves
