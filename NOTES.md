@@ -70,4 +70,5 @@ before it may.
   toward both.
 - When someone is disabled or made a researcher, the pieces that they're working on go back to be
   assigned. Their hours stay. Someone can be given pieces once they've accepted their invitation.
-- Nobody can take or be invited under a name that another member has.
+- Nobody can take or be invited under a name that another member has. A curator who's added by
+  ADMIN_EMAIL is called Curator, or Curator 2 and so on if that's taken.

@@ -25,14 +25,17 @@ export mutation rename(user: User, edit db: State, change: Edit<UserName>) -> Us
 
 // Hours are shown and added up by name, so two people with the same one would be taken for one.
 pub fn set_name(edit db: State, user_id: Str, name: UserName) {
-  key = unicode.name_key(name)
-  if db.names.all()
-      .to_list()
-      .any(((id, other)) => id != user_id and unicode.name_key(other) == key) {
+  if is_taken(db, user_id, name) {
     fail calls.invalid("Someone in the lab already has that name. Add a surname or an initial.")
   }
 
   db.names.put(user_id, name)
+}
+
+// Whether anyone but `user_id` has that name.
+pub fn is_taken(db: State, user_id: Str, name: Str) -> Bool {
+  key = unicode.name_key(name)
+  db.names.all().to_list().any(((id, other)) => id != user_id and unicode.name_key(other) == key)
 }
 
 export mutation sign_in(edit session: Session, email: Text, password: Password) by anyone {

@@ -23,8 +23,19 @@ pub fn add_first_curator() {
     "ADMIN_PASSWORD",
     database,
     Role.curator.rank(),
-    (draft, curator) => { draft.state.names.insert(curator.id, "Curator") },
+    (draft, curator) => { name_curator(edit draft.state, curator.id) },
   )
+}
+
+// An earlier curator may never have put in their own name.
+fn name_curator(edit db: State, id: Str) {
+  var name = "Curator", number = 1
+  while account.is_taken(db, id, name) {
+    number += 1
+    name = "Curator {number}"
+  }
+
+  db.names.insert(id, name)
 }
 
 pub data Person {

@@ -60,3 +60,12 @@ test "a curator can disable another, even the first, but not themselves" with sc
     expect ann.send(Server.people.set_disabled(ann_id, true)) fails e and e.kind is :forbidden
   })
 }
+
+test "a curator who's added by a new ADMIN_EMAIL doesn't get the first one's name" with scenarios {
+  play(() => {
+    scenarios.kill()
+    scenarios.start(["ADMIN_EMAIL=second@example.com"])
+    names = signed_in("second").send(Server.people.list()).map(person => person.name)
+    expect names.sorted() == ["Curator", "Curator 2"]
+  })
+}
