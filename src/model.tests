@@ -1,111 +1,499 @@
 // Plays random days in the lab through the real server, and compares them with a plain model. The
 // model has no graph to walk: each piece carries the set of entries and blocks that it inherited.
+import calls { Seen }
 import random
+import time
 import server/scenarios
+import ../share/inputs { Name }
+import ../share/status { Status }
 import ../share/work { Hours }
+import ./bench
 import ./blocks
+import ./board
 import ./bones
-import ./curation
-import ./lab { Lab, in_lab }
+import ./curation { Verdict }
+import ./history
+import ./hours
+import ./lab { Lab, Person, in_lab, work_of }
+import ./ledger
+import ./people
+import ./pieces { Summary }
+import ./review
+import ./joins
+import ./field_records
 
-type Standing = open | finished | gone
+table Who | title: Str {
+  hala    | "Hala"
+  rana    | "Rana"
+  mona    | "Mona"
+  karim   | "Karim"
+}
 
-data Model {
-  standing: Standing = :open,
-  is_monas: Bool,
+fn person(lab: Lab, who: Who) -> Person {
+  match who {
+    :hala => lab.hala
+    :rana => lab.rana
+    :mona => lab.mona
+    :karim => lab.karim
+  }
+}
+
+// ## The model
+
+type Standing = working | handed_in | bone | matrix | split | joined
+
+data ModelPiece {
+  standing: Standing = :working,
+  holder: Who? = none,
   entries: Set<Int> = Set(),
   blocks: Set<Int>,
+  changes: Int = 1,
+  remarks: Int = 0,  // the lines of its history that changed nothing
 }
 
-type Move = register | log | split | join | finish | reopen
+data ModelEntry {
+  piece: Int,
+  number: Int,
+  by: Who,
+  day: Text,
+  hours: Hours,
+  is_struck: Bool = false,
+}
 
-const moves: List<Move> = [
-  :register, :log, :log, :log, :split, :split, :join, :join, :join, :finish, :reopen,
+data ModelProposal { parts: List<Int>, by: Who, is_decided: Bool = false }
+
+// A piece's screen, as it was when the piece had had that many changes.
+data Screen { seen: Seen<Summary>, changes: Int }
+
+// Piece n is `pieces[n - 1]`, and the same goes for proposals.
+type Model {
+  pieces: List<ModelPiece> = [],
+  entries: List<ModelEntry> = [],
+  proposals: List<ModelProposal> = [],
+  researchers: Set<Who> = Set.of([Who.rana]),
+  old_screens: Map<Int, Screen> = Map(),
+}
+
+fn Model.ids(self, keep: fn(ModelPiece) -> Bool) -> List<Int> {
+  var ids = List<Int>()
+  for at, piece in @pieces {
+    if keep(piece) { ids.push(at + 1) }
+  }
+
+  ids
+}
+
+fn ModelPiece.is_open(self) -> Bool { @standing is :working | :handed_in }
+fn ModelPiece.is_gone(self) -> Bool { @standing is :split | :joined }
+fn Model.is_open(self, id: Int) -> Bool { @pieces[id - 1].is_open() }
+
+fn Model.is_on_bench(self, who: Who, id: Int) -> Bool {
+  @is_open(id) and @pieces[id - 1].holder == who and not @researchers.has(who)
+}
+
+fn Model.is_waiting(self, proposal: ModelProposal) -> Bool {
+  not proposal.is_decided and proposal.parts.all(id => @is_open(id))
+}
+
+fn Model.hours_of(self, entries: [Int]) -> Hours {
+  entries.filter(at => not @entries[at].is_struck).sum(at => @entries[at].hours)
+}
+
+fn Model.labor(self, id: Int) -> Hours { @hours_of(@pieces[id - 1].entries.keys()) }
+
+// For a piece that still exists, the hours that another such piece has too.
+fn Model.shared(self, id: Int) -> Hours {
+  @hours_of(@pieces[id - 1].entries.keys().filter(entry => {
+    @pieces.count(piece => not piece.is_gone() and piece.entries.has(entry)) > 1
+  }))
+}
+
+fn Model.change(edit self, id: Int, standing: Standing, holder: Who?) {
+  edit piece = @pieces[id - 1]
+  piece = ModelPiece { ..piece, standing, holder, changes: piece.changes + 1 }
+}
+
+fn Model.close(edit self, id: Int, standing: Standing) {
+  @change(id, standing, @pieces[id - 1].holder)
+}
+
+fn Model.remark_on(edit self, ids: [Int]) {
+  for id in ids {
+    if @is_open(id) { @pieces[id - 1].remarks += 1 }
+  }
+}
+
+fn Model.bench_of(self, who: Who?) -> Who? {
+  if who is some(it) and not @researchers.has(it) { who } else { none }
+}
+
+// ## The moves
+
+type Move =
+  | register
+  | assign
+  | log
+  | strike
+  | split
+  | propose
+  | approve
+  | decline
+  | withdraw
+  | hand_in
+  | finish
+  | reopen
+  | note
+  | change_role
+
+const likely_moves: List<Move> = [
+  :assign, :assign, :log, :log, :log, :log, :strike, :split, :split, :propose, :propose, :propose,
+  :approve, :finish, :reopen, :hand_in,
 ]
 
-// Entry n is for n + 1 hundredths of an hour.
-fn hours_of(entries: Set<Int>) -> Hours { Hours.units(entries.keys().sum(entry => entry + 1)) }
+// Makes a call, and expects it to go through just when the model allows it. A 500 isn't a refusal.
+fn try_call<T: Owned>(lab: Lab, who: Who, call: calls.ExportCall<T>, is_allowed: Bool) -> Bool {
+  status = person(lab, who).client.post_call(call).status()
+  expect if is_allowed { status == 200 } else { 400 <= status < 500 }
+  is_allowed
+}
 
-// Tries a move as Mona or the curator, and expects it to go through just when the model allows it.
-fn try_move(lab: Lab, edit pieces: Map<Int, Model>, turn: Int, move: Move, id: Int, other_id: Int) {
-  (piece, other) = (copy (pieces.get(id) else never), copy (pieces.get(other_id) else never))
-  may_work = piece.standing is :open and piece.is_monas
+// Usually the person whom the move is meant for, but it may be anyone.
+fn usually(edit dice: random.Rng, who: Who?) -> Who {
+  if who is some(it) and dice.below(5) > 0 { it } else { Who.all[dice.below(Who.all.size)] }
+}
+
+// Usually one of the last few of `likely`, which are the likeliest to share ancestors. But it may
+// be any number from 1 to `count`.
+fn pick(edit dice: random.Rng, likely: [Int], count: Int) -> Int {
+  if likely.is_empty() or dice.below(6) == 0 { return 1 + dice.below(count) }
+  likely[likely.size - 1 - dice.below(min(likely.size, 6))]
+}
+
+fn Model.pick_open(self, edit dice: random.Rng) -> Int {
+  pick(edit dice, @ids(piece => piece.is_open()), @pieces.size)
+}
+
+// Returns a screen of the piece to decide from, and whether that's up to date.
+fn Model.screen(edit self, lab: Lab, edit dice: random.Rng, id: Int) -> (Seen<Summary>, Bool) {
+  changes = @pieces[id - 1].changes
+  if not @old_screens.has(id) or dice.below(4) > 0 {
+    @old_screens[id] = Screen { seen: lab.seen(id), changes }
+  }
+
+  screen = @old_screens.get(id) else never
+  (screen.seen, screen.changes == changes)
+}
+
+fn Model.register(edit self, lab: Lab) -> Bool {
+  id = @pieces.size + 1
+  expect lab.register("B-{id}") == id
+  @pieces.push(ModelPiece { blocks: Set.of([id]) })
+  true
+}
+
+fn Model.assign(edit self, lab: Lab, edit dice: random.Rng) -> Bool {
+  unassigned = @ids(piece => piece.is_open() and piece.holder is none)
+  id = unassigned.last() else @pick_open(edit dice)
+  who = usually(edit dice, :hala)
+  holder = [some(Who.mona), :mona, :mona, :karim, :karim, :hala, :rana, none][dice.below(8)]
+  (seen, is_fresh) = @screen(lab, edit dice, id)
+  call = Server.curation.assign(seen, holder.map(it => person(lab, it).id))
+  is_allowed = who is :hala and @is_open(id) and is_fresh and @bench_of(holder) == holder
+  if not try_call(lab, who, call, is_allowed) { return false }
+  if holder != @pieces[id - 1].holder { @change(id, :working, holder) }
+  true
+}
+
+// There are few days and the entries are long, so that people run into the limit.
+fn Model.log(edit self, lab: Lab, edit dice: random.Rng) -> Bool {
+  id = @pick_open(edit dice)
+  who = usually(edit dice, @pieces[id - 1].holder)
+  day: Text = "2027-02-0{1 + dice.below(3)}"
+  so_far =
+    @entries.filter(it => it.by == who and it.day == day and not it.is_struck).sum(it => it.hours)
+  to_limit = 2_400 - so_far.units + dice.below(2)  // just within it, or just over
+  hours =
+    Hours.units(if dice.below(6) == 0 { to_limit.clamp(1, 2_400) } else { 1 + dice.below(500) })
+  call = Server.hours.log(id, work_of(hours, day: day))
+  if not try_call(lab, who, call, @is_on_bench(who, id) and so_far + hours <= 24) { return false }
+  @pieces[id - 1].entries.add(@entries.size)
+  number = @entries.count(it => it.piece == id) + 1
+  @entries.push(ModelEntry { piece: id, number, by: who, day, hours })
+  true
+}
+
+fn Model.strike(edit self, lab: Lab, edit dice: random.Rng) -> Bool {
+  if @entries.is_empty() { return false }
+  at = @entries.size - 1 - dice.below(min(@entries.size, 6))
+  ModelEntry { piece, number, by, is_struck, .. } = copy @entries[at]
+  who = usually(edit dice, if dice.below(3) == 0 { Who.hala } else { by })
+  may_strike = if who is :hala { @is_open(piece) } else { who == by and @is_on_bench(who, piece) }
+  call = Server.hours.strike(piece, number, "Wrong")
+  if not try_call(lab, who, call, may_strike and not is_struck) { return false }
+  @entries[at].is_struck = true
+  true
+}
+
+fn Model.split(edit self, lab: Lab, edit dice: random.Rng) -> Bool {
+  id = @pick_open(edit dice)
+  ModelPiece { holder, entries, blocks, .. } = copy @pieces[id - 1]
+  who = usually(edit dice, holder)
+  names: List<Name> = List.filled(2 + dice.below(4), "Part")
+  if not try_call(lab, who, Server.bench.split(id, names), @is_on_bench(who, id)) { return false }
+  for _ in names { @pieces.push(ModelPiece { holder, entries, blocks }) }
+  @close(id, :split)
+  true
+}
+
+fn Model.propose(edit self, lab: Lab, edit dice: random.Rng) -> Bool {
+  own = @pick_open(edit dice)
+  who = usually(edit dice, @pieces[own - 1].holder)
+  var others = List<Int>()
+  for _ in 0..=dice.below(3) { others.push(@pick_open(edit dice)) }
+  parts = Set.of(others + [own]).keys().sorted()
+  is_new = not @proposals.any(it => @is_waiting(it) and it.parts == parts)
+  is_allowed =
+    @is_on_bench(who, own) and parts.size > 1 and parts.all(id => @is_open(id)) and is_new
+  call = Server.joins.propose(own, joins.Proposal { others, name: "Whole", reason: "" })
+  if not try_call(lab, who, call, is_allowed) { return false }
+  @remark_on(parts)
+  @proposals.push(ModelProposal { parts, by: who })
+  true
+}
+
+// Work goes on between a proposal and its ruling, so it may have lapsed.
+fn Model.rule(edit self, lab: Lab, edit dice: random.Rng, move: Move) -> Bool {
+  if @proposals.is_empty() { return false }
+  join_id = pick(edit dice, @waiting(), @proposals.size)
+  proposal = copy @proposals[join_id - 1]
+  who = usually(edit dice, if move is :withdraw { proposal.by } else { Who.hala })
+  went_through = match move {
+    :approve =>
+      try_call(lab, who, Server.joins.approve(join_id), who is :hala and @is_waiting(proposal))
+    :decline => try_call(
+      lab,
+      who,
+      Server.joins.decline(join_id, "No"),
+      who is :hala and not proposal.is_decided,
+    )
+    else => try_call(
+      lab,
+      who,
+      Server.joins.withdraw(join_id),
+      who == proposal.by and not @researchers.has(who) and not proposal.is_decided,
+    )
+  }
+
+  if not went_through { return false }
+  @proposals[join_id - 1].is_decided = true
+  if move is :approve { @join(proposal) } else { @remark_on(proposal.parts) }
+  true
+}
+
+fn Model.waiting(self) -> List<Int> {
+  List.filled_by(@proposals.size, at => at + 1).filter(id => @is_waiting(@proposals[id - 1]))
+}
+
+fn Model.join(edit self, proposal: ModelProposal) {
+  whole = ModelPiece {
+    holder: @bench_of(proposal.by),
+    entries: Set.of(proposal.parts.flat_map(id => @pieces[id - 1].entries.keys())),
+    blocks: Set.of(proposal.parts.flat_map(id => @pieces[id - 1].blocks.keys())),
+  }
+
+  @pieces.push(whole)
+  for id in proposal.parts { @close(id, :joined) }
+}
+
+// Handing a piece in again does nothing, so that's allowed from any screen.
+fn Model.hand_in(edit self, lab: Lab, edit dice: random.Rng) -> Bool {
+  id = @pick_open(edit dice)
+  who = usually(edit dice, @pieces[id - 1].holder)
+  (seen, is_fresh) = @screen(lab, edit dice, id)
+  is_repeat = @pieces[id - 1].standing is :handed_in
+  is_allowed = @is_on_bench(who, id) and (is_fresh or is_repeat)
+  if not try_call(lab, who, Server.bench.hand_in(seen), is_allowed) { return false }
+  if not is_repeat { @close(id, :handed_in) }
+  true
+}
+
+fn Model.finish(edit self, lab: Lab, edit dice: random.Rng) -> Bool {
+  id = @pick_open(edit dice)
+  (who, is_bone) = (usually(edit dice, :hala), dice.below(4) > 0)
+  (seen, is_fresh) = @screen(lab, edit dice, id)
+  verdict = Verdict { outcome: if is_bone { :bone } else { :matrix }, catalog_number: "" }
+  is_awaited = @proposals.any(it => @is_waiting(it) and it.parts.has(id))
+  is_allowed = who is :hala and @is_open(id) and is_fresh and not is_awaited
+  if not try_call(lab, who, Server.curation.finish(seen, verdict), is_allowed) { return false }
+  @close(id, if is_bone { :bone } else { :matrix })
+  true
+}
+
+fn Model.reopen(edit self, lab: Lab, edit dice: random.Rng) -> Bool {
+  done = @ids(piece => piece.standing is :handed_in | :bone | :matrix)
+  id = pick(edit dice, done, @pieces.size)
+  who = usually(edit dice, :hala)
+  (seen, is_fresh) = @screen(lab, edit dice, id)
+  is_allowed = who is :hala and done.has(id) and is_fresh
+  if not try_call(lab, who, Server.curation.reopen(seen, "More"), is_allowed) { return false }
+  @change(id, :working, @bench_of(@pieces[id - 1].holder))
+  true
+}
+
+fn Model.note(edit self, lab: Lab, edit dice: random.Rng) -> Bool {
+  id = 1 + dice.below(@pieces.size)
+  call = Server.history.add_note(id, "Fragile")
+  if not try_call(lab, usually(edit dice, none), call, @is_open(id)) { return false }
+  @remark_on([id])
+  true
+}
+
+// Karim is made a researcher, and later a preparator again.
+fn Model.change_role(edit self, lab: Lab, edit dice: random.Rng) -> Bool {
+  (who, is_demotion) = (usually(edit dice, :hala), not @researchers.has(:karim))
+  call = Server.people.set_role(lab.karim.id, if is_demotion { :researcher } else { :preparator })
+  if not try_call(lab, who, call, who is :hala) { return false }
+  @researchers = Set.of(if is_demotion { [Who.rana, :karim] } else { [Who.rana] })
+  for id in @ids(
+    piece => is_demotion and piece.holder == Who.karim and piece.standing is :working
+  ) {
+    @change(id, :working, none)
+  }
+
+  true
+}
+
+// Returns whether the move went through.
+fn Model.try_move(edit self, lab: Lab, edit dice: random.Rng, move: Move) -> Bool {
   match move {
-    :register => add_block(lab, edit pieces, is_monas: turn % 3 > 0)
-    :log => {
-      expect (lab.mona.log(id, Hours.units(turn + 1)) fails _) != may_work
-      if may_work {
-        pieces[id] = Model { ..piece, entries: Set.of(piece.entries.keys() + [turn]) }
-      }
-    }
-    :split => {
-      expect (lab.mona.split(id) fails _) != may_work
-      if not may_work { return }
-      for _ in 0..2 { pieces[pieces.size + 1] = piece }
-      pieces[id] = Model { ..piece, standing: :gone }
-    }
-    :join => {
-      may_join = may_work and other.standing is :open and other_id != id
-      expect (lab.join(lab.mona, id, [other_id]) fails _) != may_join
-      if not may_join { return }
-      pieces[pieces.size + 1] = Model {
-        is_monas: true,
-        entries: Set.of(piece.entries.keys() + other.entries.keys()),
-        blocks: Set.of(piece.blocks.keys() + other.blocks.keys()),
-      }
-
-      pieces[id] = Model { ..piece, standing: :gone }
-      pieces[other_id] = Model { ..other, standing: :gone }
-    }
-    :finish => {
-      expect (lab.finish(id) fails _) != (piece.standing is :open)
-      if piece.standing is :open { pieces[id] = Model { ..piece, standing: :finished } }
-    }
-    :reopen => {
-      refusal = lab.hala.refusal(Server.curation.reopen(lab.seen(id), "More to do."))
-      expect (refusal is none) == (piece.standing is :finished)
-      if refusal is none { pieces[id] = Model { ..piece, standing: :open } }
-    }
+    :register => @register(lab)
+    :assign => @assign(lab, edit dice)
+    :log => @log(lab, edit dice)
+    :strike => @strike(lab, edit dice)
+    :split => @split(lab, edit dice)
+    :propose => @propose(lab, edit dice)
+    :approve | :decline | :withdraw => @rule(lab, edit dice, move)
+    :hand_in => @hand_in(lab, edit dice)
+    :finish => @finish(lab, edit dice)
+    :reopen => @reopen(lab, edit dice)
+    :note => @note(lab, edit dice)
+    :change_role => @change_role(lab, edit dice)
   }
 }
 
-fn add_block(lab: Lab, edit pieces: Map<Int, Model>, is_monas: Bool) {
-  id = lab.block_for(if is_monas { lab.mona } else { lab.karim }, "B-{pieces.size}")
-  pieces[id] = Model { is_monas, blocks: Set.of([id]) }
+// ## The comparison
+
+fn ModelPiece.status(self) -> Status {
+  match @standing {
+    :working => if @holder is none { :unassigned } else { :on_bench }
+    :handed_in => :handed_in
+    :bone => :bone
+    :matrix => :matrix
+    :split => :split
+    :joined => :joined
+  }
 }
 
-fn expect_same(lab: Lab, pieces: Map<Int, Model>) {
-  for id, piece in pieces { expect lab.labor(id) == hours_of(piece.entries) }
+fn Model.expect_same_pieces(self, lab: Lab) {
+  var labels = Set<Text>()
+  for at, piece in @pieces {
+    id = at + 1
+    detail = lab.rana.send(Server.pieces.detail(id))
+    labels.add(detail.piece.label)
+    expect detail.piece.status == piece.status()
+    expect detail.piece.holder == piece.holder.map(who => Text(who.title))
+    expect detail.labor.total == @labor(id)
+    expect detail.labor.own
+      == @hours_of(piece.entries.keys().filter(it => @entries[it].piece == id))
+    expect piece.is_gone() or detail.labor.shared == @shared(id)
+    expect lab.rana.send(Server.ledger.of_piece(id)).size == piece.entries.size
+    expect lab.rana.send(Server.history.of_piece(id)).size == piece.changes + piece.remarks
+    sources = lab.rana.send(Server.field_records.of_piece(id))
+    expect sources.map(block => block.id) == piece.blocks.keys().sorted()
+  }
 
-  finished = pieces.keys().filter(id => pieces.get(id)?.standing is some(:finished))
+  expect labels.size == @pieces.size
+}
+
+fn Model.expect_same_lists(self, lab: Lab) {
+  cards = lab.rana.send(Server.board.cards()).open
+  expect cards.map(card => (card.piece.id, card.labor))
+    == @ids(it => it.is_open()).map(id => (id, @labor(id)))
+
   listed = lab.rana.send(Server.bones.list())
-  expect listed.map(bone => bone.id).sorted() == finished
-  for bone in listed {
-    expect bone.labor == hours_of((pieces.get(bone.id) else never).entries)
+  expect listed.map(bone => (bone.id, bone.labor, bone.shared)).sorted()
+    == @ids(it => it.standing is :bone).map(id => (id, @labor(id), @shared(id)))
+
+  sheet = lab.rana.client.get("/bones.csv").body.lines()[1..]
+  expect sheet.size == listed.size
+  for at, bone in listed {
+    expect sheet[at].replace("\"", "").ends_with(",{bone.labor.text()},{bone.shared.text()}")
   }
 
-  for block in lab.rana.send(Server.blocks.list()) {
-    open = pieces.keys().filter(id => {
-      pieces.get(id) is some(piece) and piece.standing is :open and piece.blocks.has(block.id)
-    })
+  expect lab.rana.send(Server.review.waiting(none)).map(it => it.id) == @waiting()
+  expect lab.rana.send(Server.review.settled()).size == @proposals.size - @waiting().size
 
-    expect block.unfinished.map(piece => piece.id) == open
-    expect (block.progress is :complete) == open.is_empty()
+  timesheet = lab.rana.send(Server.ledger.of_month(time.YearMonth.parse("2027-02")))
+  expect timesheet.lines.map(line => (line.piece_id, line.number, line.counted)).sorted()
+    == @entries.map(it => (it.piece, it.number, if it.is_struck { 0 } else { it.hours })).sorted()
+}
+
+fn Model.expect_same_blocks(self, lab: Lab) {
+  rows = lab.rana.send(Server.blocks.list())
+  expect rows.map(row => row.id).sorted()
+    == Set.of(@pieces.flat_map(it => it.blocks.keys())).keys().sorted()
+  for row in rows {
+    open = @ids(piece => piece.blocks.has(row.id) and piece.is_open())
+    expect row.unfinished.map(piece => piece.id) == open
+    expect (row.progress is :complete) == open.is_empty()
+    expect row.finished_count
+      == @pieces.count(it => it.blocks.has(row.id) and it.standing is :bone | :matrix)
+    expect row.hours
+      == @entries
+        .filter(it => not it.is_struck and @pieces[it.piece - 1].blocks.has(row.id))
+        .sum(it => it.hours)
   }
+}
+
+// Few blocks are complete by chance, so the curator ends by finishing all that's left.
+fn Model.wind_up(edit self, lab: Lab, edit dice: random.Rng) {
+  for join_id in @waiting() {
+    lab.hala.send(Server.joins.decline(join_id, "No"))
+    @proposals[join_id - 1].is_decided = true
+  }
+
+  var open = @ids(piece => piece.is_open())
+  dice.shuffle(edit open)
+  for id in open {
+    lab.finish(id)
+    @close(id, :bone)
+    @expect_same_blocks(lab)
+  }
+
+  @expect_same_lists(lab)
 }
 
 test "the server agrees with the model on what's allowed, each total and each block"
     with scenarios {
+  set_time_limit(2m)
   var dice = random.new(each(0..8))
   in_lab(lab => {
-    var pieces = Map<Int, Model>()
-    add_block(lab, edit pieces, is_monas: true)
-    for turn in 0..65 {
-      // Recent pieces are the likeliest to be open, and to share ancestors.
-      picks = [0, 1].map(_ => pieces.size - dice.below(min(pieces.size, 5)))
-      try_move(lab, edit pieces, turn, moves[dice.below(moves.size)], picks[0], picks[1])
+    var model = Model {}, made = Set<Move>()
+    _ = model.register(lab)
+    moves = likely_moves + Move.all
+    for turn in 1..=400 {
+      move = moves[dice.below(moves.size)]
+      if model.try_move(lab, edit dice, move) { made.add(move) }
+      if turn % 50 == 0 {
+        model.expect_same_lists(lab)
+        model.expect_same_blocks(lab)
+      }
     }
 
-    expect_same(lab, pieces)
+    model.expect_same_pieces(lab)
+    model.wind_up(lab, edit dice)
+
+    // A server and a model that both refused everything would agree too.
+    expect Move.all.all(move => made.has(move))
   })
 }
