@@ -63,3 +63,9 @@ test "rows that are saved into an empty store are audited, as at a start" {
   saved_state.run_rules(before, after, edit tx)
   expect (tx.broken_rule is none) == (label == "WH-1")
 }
+
+test "the store refuses a second piece with the same label" {
+  lab = sound_lab()
+  expect lab.pieces.has_conflict(6, Piece { label: "WH-3", name: "Part" })
+  expect not lab.pieces.has_conflict(6, Piece { label: "WH-6", name: "Part" })
+}
