@@ -40,11 +40,12 @@ before it may.
 - Only the person who has a piece on their bench splits it.
 - Pieces are joined only when a curator approves a proposal to join just those pieces.
 - A proposal is never reworded or deleted, and is decided only once.
-- A piece's history is only ever added to.
+- A piece's history is only ever added to, and each change to the piece adds a line.
 
 ### Hours
 - Hours are logged only on an open piece, by the person who has it, in their own name.
-- An entry is never deleted or rewritten. A wrong one is struck out, and stays on show.
+- An entry is never deleted or rewritten. A wrong one is struck out in the name of whoever does it,
+  and stays on show.
 - Nobody logs more than 24 hours for one day.
 - A piece's labor total counts each entry in its ancestry once, even where pieces split and rejoin.
   It counts no other entry, and none that's struck out.

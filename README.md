@@ -10,24 +10,36 @@ Open http://127.0.0.1:8080 and sign in. You're the first curator, so put in your
 `stet test --scripts` runs the tests, which need Node 22.15, Python 3 and Chromium, and `stet prove` checks the proofs. Start reading at src/records.stet and src/rules.stet. The page is in site/.
 
 ## What's proved
-These hold for every mutation, and are also checked each time anything is saved (`State.rules`):
-- A piece that has been split or joined never changes, and gains no history. Hours are logged or struck out only on an open piece.
+**Every change.** These hold for every mutation, and are also checked each time anything is saved (src/rules.stet):
+- A piece that has been split or joined never changes, and gains no history. A finished piece changes only by being reopened, and takes no notes until then.
 - No piece is deleted or changes its parents. A new piece is a block, or takes the place of open pieces, and a piece that's split or joined leads to what it became.
-- Only a curator assigns, finishes or reopens a piece, and only the person who has it splits it or logs hours on it. Pieces are joined only as a curator has approved.
-- An entry is only ever struck out, by its author or a curator. A proposal is decided once and never reworded, and history is only added to.
+- Only a curator assigns, sends back, finishes or reopens a piece. Only the preparator or curator who has it splits it, hands it in or logs hours on it, and only they or a curator rename it. A label changes only when an open block's owner or a curator corrects its number.
+- A proposal is for open pieces, one of which is on the proposer's bench. It's decided once and never reworded. Pieces are joined only as a curator has approved, and an approval joins all of them.
+- Hours are logged or struck out only on an open piece. An entry is only ever struck out, by a curator or by its author on their own bench, and the strike is in their own name.
+- No entry takes anyone over 24 hours for one day.
+- History is only added to. Each change to a piece raises its revision, and adds a line that fits the piece as it then is.
 
-These are proved of the functions that work them out. That the screens then show them is only tested.
-- A labor total is the sum of the entries in the piece's ancestry that aren't struck out, each once. A piece's ancestry includes all of its parents' ancestry.
-- A block's unfinished pieces are just the open ones among itself and what came from it.
-- A saved find spot can be read only through one function, which allows just curators and the person who registered the block. That no reply gives one away is tested.
+**The whole record.** An empty lab starts out like this, and every mutation keeps it so (src/integrity.stet, src/lineage_proofs.stet). A new version also checks the links in the saved rows, and won't start if they're wrong.
+- Parents and children name each other. So one piece is in another's ancestry just when the other is among what came from it.
+- Every piece leads back to a block that's labeled with its field number, and on to a piece that's still open or finished.
 
-The proofs take Stet's store on trust, and are about this version's changes, not rows that another version saved.
+**What the server sends.**
+- A labor total is the sum of the entries in the piece's ancestry that aren't struck out, each once. It's never less than a parent's, or more than the whole lab has logged.
+- That total is the one on a card, on a piece's screen, in the list of bones and in the spreadsheet's rows, and a piece's ledger adds up to it. No open piece is left off the board, and the list of bones has just the finished bones.
+- Each block is listed once, with just the open pieces among itself and what came from it, and the hours logged on all of that. It's called complete just when none is open, and so never while an open piece has it in its ancestry.
+- A saved find spot can be read only through one function, which allows just curators and the person who registered the block. Only the list of a piece's sources and the mutation that sets a find spot use it.
 
-## What's only tested
-- The limit of 24 hours a day, and that labels are unique. Both are also checked on every change.
-- That a mutation saves what was asked for, and the words of each refusal.
-- Shared hours, a block's hours, the timesheet, the drawing and everything else on the page.
-- Old screens, races, lost replies, crashes and restarts (src/together.tests), random days compared with a plain model (src/model.tests), and a lab of 900 blocks on the built server (test/large_lab.py).
+**What it accepts.** Hours that break no rule aren't refused, and are saved for the person, day and amount that were asked for. Nor is a split refused to the person who has the piece.
+
+**Where the proofs stop.** They're about the functions behind the routes, and the calls of those that return. They don't cover signing in, turning a reply into JSON or CSV, or the page. They take Stet's store on trust. Apart from the links, they say nothing of rows that another version saved.
+
+## What's only checked or tested
+- The store checks on every change that labels are unique.
+- How much of a total is shared is only tested, against a plain version. So are the timesheet, the drawing, that no bone is listed twice, and everything on the page.
+- That no reply gives away a find spot or an email address, even by a refusal, and that visitors are refused (src/access.tests).
+- That the other mutations accept what they should and save what was asked for, and the words of each refusal. Random days of assigning, logging, striking, splitting, joining and finishing are compared with a plain model (src/model.tests).
+- That a decision from an old screen is refused, and races, lost replies, crashes and restarts (src/together.tests).
+- A lab of 900 blocks on the built server (test/large_lab.py).
 
 ## Ready-made parts
 The page uses Stet's look, data tables, zoomable frame, dialogs, menus, toasts and MultiSelect. It leaves two that might seem to fit. extra/tree_view can't show a piece that has two parents. extra/sortable puts cards in order by dragging, but these cards have no order, and most moves between lanes need a form or someone else's say.
