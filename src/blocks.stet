@@ -51,6 +51,11 @@ fn row_of(db: State, id: PieceId, block: Block) -> BlockRow {
 
   (descent, unfinished) = (lineage.descent(db, id), lineage.unfinished(db, id))
   prove if unfinished.first() is some(first) { descent.has(first) and db.is_open(first) }
+  in_order = unfinished.sorted()
+  prove every open: PieceId {
+    in_order.has(open) == (descent.has(open) and db.is_open(open))
+  }
+
   BlockRow {
     id,
     number: block.record.number,
@@ -58,7 +63,7 @@ fn row_of(db: State, id: PieceId, block: Block) -> BlockRow {
     locality: block.record.locality,
     brought_by: account.name_of(db, block.brought_by),
     progress: if unfinished.is_empty() { :complete } else { :unfinished },
-    unfinished: pieces.summaries(db, unfinished.sorted()),
+    unfinished: pieces.summaries(db, in_order),
     finished_count: descent.count(it => db.piece(it).stage is :finished(_)),
     hours: labor.to_date(db, id),
   }

@@ -90,6 +90,12 @@ pub fn summary(db: State, id: PieceId, piece: Piece) -> Summary {
 }
 
 pub fn summaries(db: State, ids: [PieceId]) -> List<Summary> {
+  claim if succeeds {
+    every id: PieceId {
+      (any piece in result { piece.id == id }) == ids.has(id)
+    }
+  }
+
   ids.map(id => summary(db, id, db.piece(id)))
 }
 
