@@ -66,3 +66,16 @@ test "a search finds a piece by an old tag or a catalog number" {
     expect tab.texts(css(".closed-matches li")) == ["WH-1/1 Jaw Finished"]
   })
 }
+
+test "an old tag is found, however many newer labels begin with it" {
+  in_lab(lab => {
+    lab.finish(lab.register("WH-1"), catalog_number: "CGM 7")
+    for number in 100..130 {
+      lab.finish(lab.register("WH-{number}"), catalog_number: "CGM 7{number}")
+    }
+
+    tab = lab.rana.open("/")
+    tab.type("Find a piece", each("wh-1", "cgm 7"))
+    expect tab.texts(css(".closed-matches .tag"))[..2] == ["WH-1", "WH-129"]
+  })
+}

@@ -34,6 +34,18 @@ test "a preparator proposes a join, and the curator approves it" {
   })
 }
 
+test "a piece is offered for a join by its label, however many others begin with that" {
+  in_lab(lab => {
+    own = lab.block_for(lab.mona, "A")
+    for number in 100..150 { _ = lab.register("WH-{number}") }
+    _ = lab.register("WH-1")
+    tab = lab.mona.open("/pieces/{own}")
+    tab.click("Propose a join")
+    tab.type("Pieces that fit it", "wh-1")
+    expect tab.texts(role(:option))[..2] == ["WH-1 Skull", "WH-100 Skull"]
+  })
+}
+
 test "the list of earlier proposals says how each one ended" {
   in_lab(lab => {
     own = lab.block_for(lab.mona, "WH-1")
