@@ -63,6 +63,16 @@ const most_found = 30
 
 // Finds pieces that are no longer open, as from the label on an old tag. The newest come first.
 export query search_closed(_: User, db: State, words: Text) -> List<Summary> {
+  // The list is cut short, but never so as to lose the piece whose tag someone is holding.
+  claim succeeds and every id: PieceId {
+    if db.pieces.row(id) is some(piece)
+        and not piece.is_open()
+        and not words.is_blank()
+        and text_search.fold(piece.label) == text_search.fold(words.trim()) {
+      any it in result { it.id == id }
+    }
+  }
+
   var found = List<Summary>()
   if words.is_blank() { return found }
   for row in db.pieces.all_with_key(it => it.is_open, false).reversed() {

@@ -61,6 +61,12 @@ view PiecePicker(except: Int) {
 }
 
 fn matching(candidates: [Summary], typed: Str) -> List<combobox.Option> {
+  claim every piece in candidates {
+    if text_search.fold(piece.label) == text_search.fold(typed.trim()) {
+      any option in result { option.value == "{piece.id}" }
+    }
+  }
+
   var options =
     candidates.map(it => combobox.Option { value: "{it.id}", label: "{it.label} {it.name}" })
   options.retain(option => text_search.contains(option.label, typed))
