@@ -27,15 +27,16 @@ Open http://127.0.0.1:8080 and sign in. You're the first curator, so put in your
 - A labor total is the sum of the entries in the piece's ancestry that aren't struck out, each once. It's never less than a parent's, or more than the whole lab has logged.
 - That total is the one on a card, on a piece's screen, in the list of bones and in the spreadsheet's rows, and a piece's ledger adds up to it. No open piece is left off the board, and the list of bones has just the finished bones.
 - Each block is listed once, with just the open pieces among itself and what came from it, and the hours logged on all of that. It's called complete just when none is open, and so never while an open piece has it in its ancestry.
+- A search for a closed piece's whole label finds it, however many others match. The page's picker for a join likewise offers the piece, of those that it's sent, whose label was typed.
 - A saved find spot can be read only through one function, which allows just curators and the person who registered the block. Only the list of a piece's sources and the mutation that sets a find spot use it.
 
 **What it accepts.** Hours that break no rule aren't refused, and are saved for the person, day and amount that were asked for. Nor is a split refused to the person who has the piece.
 
-**Where the proofs stop.** They're about the functions behind the routes, and the calls of those that return. They don't cover signing in, turning a reply into JSON or CSV, or the page. They take Stet's store on trust. Apart from the links, they say nothing of rows that another version saved.
+**Where the proofs stop.** They're about the functions behind the routes, and the calls of those that return. They don't cover signing in, turning a reply into JSON or CSV, or the rest of the page. They take Stet's store on trust. Apart from the links, they say nothing of rows that another version saved.
 
 ## What's only checked or tested
 - The store checks on every change that labels are unique.
-- How much of a total is shared is only tested, against a plain version. So are the timesheet, the drawing, that no bone is listed twice, and everything on the page.
+- How much of a total is shared is only tested, against a plain version. So are the timesheet, the drawing, that no bone is listed twice, and everything else on the page.
 - That no reply gives away a find spot or an email address, even by a refusal, and that visitors are refused (src/access.tests).
 - That the other mutations accept what they should and save what was asked for, and the words of each refusal. Random days of assigning, logging, striking, splitting, joining and finishing are compared with a plain model (src/model.tests).
 - That a decision from an old screen is refused, and races, lost replies, crashes and restarts (src/together.tests).

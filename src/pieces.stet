@@ -4,6 +4,7 @@ import fields
 import text_search
 import server/backend { User }
 import ../share/inputs { Name }
+import ../share/search
 import ../share/status { Status }
 import ../share/work { Hours }
 import ./access
@@ -61,7 +62,8 @@ export query open_ones(_: User, db: State) -> List<Summary> {
 
 const most_found = 30
 
-// Finds pieces that are no longer open, as from the label on an old tag. The newest come first.
+// Finds pieces that are no longer open, as from the label on an old tag. After any that has
+// just that label or catalog number, the newest come first.
 export query search_closed(_: User, db: State, words: Text) -> List<Summary> {
   // The list is cut short, but never so as to lose the piece whose tag someone is holding.
   claim succeeds and every id: PieceId {
@@ -73,18 +75,25 @@ export query search_closed(_: User, db: State, words: Text) -> List<Summary> {
     }
   }
 
-  var found = List<Summary>()
-  if words.is_blank() { return found }
-  for row in db.pieces.all_with_key(it => it.is_open, false).reversed() {
-    piece = summary(db, row.key(), row.value())
-    if text_search.contains("{piece.label} {piece.name} {piece.catalog_number}", words.trim()) {
-      found.push(piece)
+  if words.is_blank() { return [] }
+  closed = db.pieces.all_with_key(it => it.is_open, false).reversed().to_list()
+  candidates = closed.map(((id, piece)) => summary(db, id, piece))
+  prove every id: PieceId {
+    if db.pieces.row(id) is some(piece) and not piece.is_open() {
+      any it in candidates { it.id == id and it.label == piece.label }
     }
-
-    if found.size == most_found { break }
   }
 
-  found
+  search.best_matches(candidates, words, most_found, target_of)
+}
+
+fn target_of(piece: Summary) -> search.Target {
+  claim result.tags.has(piece.label)
+
+  search.Target {
+    tags: [piece.label, piece.catalog_number],
+    text: "{piece.label} {piece.name} {piece.catalog_number}",
+  }
 }
 
 pub fn summary(db: State, id: PieceId, piece: Piece) -> Summary {

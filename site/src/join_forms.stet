@@ -2,6 +2,7 @@
 import text_search
 import widgets/combobox { MultiSelect }
 import widgets/dialog
+import ../../share/search
 import ../../src/joins
 import ../../src/pieces { Summary }
 import ../../src/review { Waiting }
@@ -67,11 +68,12 @@ fn matching(candidates: [Summary], typed: Str) -> List<combobox.Option> {
     }
   }
 
-  var options =
-    candidates.map(it => combobox.Option { value: "{it.id}", label: "{it.label} {it.name}" })
-  options.retain(option => text_search.contains(option.label, typed))
-  options.truncate(most_offered)
-  options
+  offered = search.best_matches(candidates, typed, most_offered, it => search.Target {
+    tags: [it.label],
+    text: "{it.label} {it.name}",
+  })
+
+  offered.map(it => combobox.Option { value: "{it.id}", label: "{it.label} {it.name}" })
 }
 
 pub view DeclineDialog(join: Waiting, on.close) {
