@@ -1,5 +1,5 @@
 // A lab for the scenes to play in, with the calls that its people make most.
-import calls { Seen }
+import calls { Edit, Seen }
 import test_tabs
 import time
 import server/scenarios { TestClient }
@@ -8,6 +8,7 @@ import ../share/status { Outcome }
 import ../share/work { Hours, Stint }
 import ./blocks
 import ./curation { Verdict }
+import ./field_records
 import ./hours { Work }
 import ./joins { Proposal }
 import ./main { play }
@@ -53,6 +54,12 @@ pub fn Lab.seen(self, id: PieceId) -> Seen<Summary> { Seen.of(@piece(id)) }
 
 pub fn Lab.register(self, number: FieldNumber, contents: Name = "Skull") -> PieceId {
   @rana.send(Server.blocks.register(FieldRecord { number, contents, locality: "Wadi Al-Hitan" }))
+}
+
+pub fn Lab.renumber(self, block: PieceId, number: FieldNumber) {
+  record = copy @rana.send(Server.field_records.of_piece(block))[0].record
+  change = Edit.of(record, FieldRecord { ..record, number })
+  _ = @rana.send(Server.field_records.correct(block, change))
 }
 
 pub fn Lab.assign(self, id: PieceId, holder: Person) {

@@ -44,6 +44,27 @@ test "a piece isn't split again from a second tab" with test_tabs {
   })
 }
 
+test "a join isn't approved after one of the labels that the curator read has moved"
+    with test_tabs {
+  in_lab(lab => {
+    (own, other) = (lab.block_for(lab.mona, "A"), lab.register("B"))
+    _ = lab.mona.propose(own, [other])
+    tab = lab.hala.open("/joins")
+    tab.click("Approve Join 1")
+    expect tab.is_visible("Join A and B?")
+
+    lab.renumber(other, "C")
+    _ = lab.register("B")
+    tab.click("Join them")
+    expect lab.piece(other).status is :unassigned
+
+    tab.click("Approve Join 1")
+    expect tab.is_visible("Join A and C?")
+    tab.click("Join them")
+    expect lab.piece(other).status is :joined
+  })
+}
+
 test "every call that works on a piece is refused once it's split or joined" {
   in_lab(lab => {
     (id, other) = (lab.block_for(lab.mona, "A"), lab.block_for(lab.mona, "B"))
