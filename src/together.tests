@@ -1,7 +1,7 @@
 // What happens between people: old screens, races, lost replies and crashes.
 import calls { Edit }
 import tasks
-import test_tabs { css }
+import test_tabs { BrowserTab, css }
 import server/scenarios { becomes_true, kill, start, wait }
 import ./bench
 import ./curation { Verdict }
@@ -9,7 +9,7 @@ import ./family
 import ./history
 import ./hours
 import ./joins { Proposal }
-import ./lab { in_lab, work_of }
+import ./lab { Lab, in_lab, work_of }
 import ./pieces
 
 with scenarios
@@ -63,6 +63,64 @@ test "a join isn't approved after one of the labels that the curator read has mo
     tab.click("Join them")
     expect lab.piece(other).status is :joined
   })
+}
+
+type Decision = assign | hand_in | send_back | finish | approve
+type Meanwhile = nothing | renumbered | renamed | moved_and_back
+
+test "a decision goes through only if the piece is still as its screen showed it" with test_tabs {
+  set_time_limit(2m)
+  in_lab(lab => {
+    decision = each(Decision.assign, :hand_in, :send_back, :finish, :approve)
+    id = lab.block_for(lab.mona, "A")
+    get_ready(lab, id, decision)
+    if decision is :approve { _ = lab.mona.propose(id, [lab.register("B")]) }
+    tab = (if decision is :hand_in { lab.mona } else { lab.hala }).open("/pieces/{id}")
+
+    meanwhile = each(Meanwhile.nothing, :renumbered, :renamed, :moved_and_back)
+    match meanwhile {
+      :nothing => {}
+      :renumbered => lab.renumber(id, "C")
+      :renamed => _ = lab.mona.send(Server.bench.rename(id, Edit.of("Skull", "Rib")))
+      :moved_and_back => {
+        lab.assign(id, lab.karim)
+        lab.assign(id, lab.mona)
+        get_ready(lab, id, decision)
+      }
+    }
+
+    wait(each(0s, 1m))  // The screen may or may not have caught up.
+    before = lab.piece(id)
+    decide(tab, decision)
+    expect (lab.piece(id) != before) == (meanwhile is :nothing)
+  })
+}
+
+fn get_ready(lab: Lab, id: Int, decision: Decision) {
+  if decision is :send_back { lab.mona.send(Server.bench.hand_in(lab.seen(id))) }
+}
+
+fn decide(tab: BrowserTab, decision: Decision) {
+  match decision {
+    :assign => {
+      tab.click(css(".piece-actions button", text: "Reassign"))
+      tab.click("Give to Karim")
+    }
+    :hand_in => tab.click("Hand in")
+    :send_back => {
+      tab.click("Send back")
+      tab.type("What's left to do", "More")
+      tab.click("Put back on the bench")
+    }
+    :finish => {
+      tab.click("Finish")
+      tab.click("Mark as finished")
+    }
+    :approve => {
+      tab.click("Approve Join 1")
+      tab.click("Join them")
+    }
+  }
 }
 
 test "every call that works on a piece is refused once it's split or joined" {
