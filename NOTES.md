@@ -61,6 +61,8 @@ before it may.
   on them goes on while it waits. Two waiting proposals can't be for just the same pieces.
 - An approved join makes a piece such as Join 3, on the proposer's bench. Neither a split nor a join
   can be undone, but pieces can be joined or split again.
+- Assigning, handing in, sending back, finishing, reopening and approving a join are refused if a
+  piece has changed since the screen showed it. Hours and notes don't count as changes to it.
 - A proposal lapses when one of its pieces is split, or goes into another join.
 - A piece that's handed in is still open. The curator finishes it, or sends it back with a reason.
   They can also finish a piece that wasn't handed in, but not one that a proposal is waiting for.

@@ -39,7 +39,7 @@ Open http://127.0.0.1:8080 and sign in. You're the first curator, so put in your
 - How much of a total is shared is only tested, against a plain version. So are the timesheet, the drawing, that no bone is listed twice, and everything else on the page.
 - That no reply gives away a find spot or an email address, even by a refusal, and that visitors are refused (src/access.tests).
 - That the other mutations accept what they should and save what was asked for, and the words of each refusal. Random days of assigning, logging, striking, splitting, joining and finishing are compared with a plain model (src/model.tests).
-- That a decision from an old screen is refused, and races, lost replies, crashes and restarts (src/together.tests).
+- That an assignment, a hand-in, a finish, a sending back or an approval is refused if a piece has changed since its screen showed it. Declining or withdrawing a proposal, and changing someone's role, make no such check. Also races, lost replies, crashes and restarts (src/together.tests).
 - A lab of 900 blocks on the built server (test/large_lab.py).
 
 ## Ready-made parts

@@ -1,10 +1,11 @@
 // Proposals that some pieces fit together, and the curator's rulings on them.
-import calls
+import calls { Seen }
 import server/backend { Staff, Tx, User }
 import ../share/inputs { Name, Note, Remark }
 import ./access
 import ./curation
 import ./integrity
+import ./pieces { Summary }
 import ./recording
 import ./records { Change, Decision, Join, JoinId, Piece, PieceId, Ruling, Stage }
 import ./state { State }
@@ -37,17 +38,21 @@ export mutation propose(
   join_id
 }
 
-// A proposal is never reworded, so its id says all that the curator saw of it. The new piece goes
-// to the proposer's bench.
-export mutation approve(_: Staff, edit db: State, edit tx: Tx, join_id: JoinId) -> PieceId {
+// What an approval rests on. A proposal is never reworded, but its pieces can change as it waits.
+pub data Fit { join_id: JoinId, parts: List<Summary> }
+
+// The new piece goes to the proposer's bench.
+export mutation approve(_: Staff, edit db: State, edit tx: Tx, seen: Seen<Fit>) -> PieceId {
   claim if succeeds {
-    db.joins.row(join_id)?.ruling?.decision == Decision.approved(result)
+    db.joins.row(seen.value.join_id)?.ruling?.decision == Decision.approved(result)
   }
 
   claim if succeeds and integrity.is_whole(old db) { integrity.is_whole(db) }
 
+  join_id = seen.value.join_id
   join = undecided(db, join_id)
   check_all_open(db, join.parts)
+  seen.check_unchanged(Fit { join_id, parts: pieces.summaries(db, join.parts) })
 
   holder = curation.bench_of(tx, join.proposed_by)
   whole = Piece { label: label(join_id), name: join.name, parents: join.parts, holder }

@@ -13,7 +13,7 @@ test "an approved join makes one piece of several, on the proposer's bench" {
     proposal = lab.karim.propose(back, [tip, front, front], "Dentary")
     expect lab.piece(front).status is :on_bench
 
-    whole = lab.piece(lab.hala.send(Server.joins.approve(proposal)))
+    whole = lab.piece(lab.hala.send(lab.approval(proposal)))
     expect (whole.label, whole.name, whole.holder) == ("Join 1", "Dentary", "Karim")
     expect [front, back, tip].all(id => lab.piece(id).status is :joined)
     expect lab.mona.refusal(Server.bench.split(front, ["Jaw", "Rib"]))
@@ -42,16 +42,16 @@ test "only a curator rules on a proposal, only its proposer withdraws it, and on
   in_lab(lab => {
     (own, other) = (lab.block_for(lab.mona, "WH-1"), lab.block_for(lab.karim, "WH-2"))
     first = lab.mona.propose(own, [other])
-    expect lab.mona.send(Server.joins.approve(first)) fails e and e.kind is :forbidden
+    expect lab.mona.send(lab.approval(first)) fails e and e.kind is :forbidden
     expect lab.karim.send(Server.joins.decline(first, "No")) fails e and e.kind is :forbidden
     expect lab.karim.refusal(Server.joins.withdraw(first))
       == "Only the person who proposed a join can withdraw it."
     lab.mona.send(Server.joins.withdraw(first))
-    expect lab.hala.refusal(Server.joins.approve(first)) == "Join 1 has already been withdrawn."
+    expect lab.hala.refusal(lab.approval(first)) == "Join 1 has already been withdrawn."
 
     second = lab.mona.propose(own, [other])
     lab.hala.send(Server.joins.decline(second, "The breaks don't match."))
-    expect lab.hala.refusal(Server.joins.approve(second)) == "Join 2 has already been declined."
+    expect lab.hala.refusal(lab.approval(second)) == "Join 2 has already been declined."
     expect lab.piece(own).status is :on_bench
   })
 }
@@ -61,8 +61,8 @@ test "of two proposals for one piece, only the first to be approved goes through
     (shared, left, right) =
       (lab.block_for(lab.mona, "WH-1"), lab.register("WH-2"), lab.register("WH-3"))
     (first, second) = (lab.mona.propose(shared, [left]), lab.mona.propose(shared, [right]))
-    _ = lab.hala.send(Server.joins.approve(second))
-    expect lab.hala.refusal(Server.joins.approve(first))
+    _ = lab.hala.send(lab.approval(second))
+    expect lab.hala.refusal(lab.approval(first))
       == "WH-1 has been joined into Join 2, so it takes no more work."
     expect lab.piece(left).status is :unassigned
   })
@@ -83,7 +83,7 @@ test "a join whose proposer has left waits to be assigned" {
   in_lab(lab => {
     proposal = lab.mona.propose(lab.block_for(lab.mona, "WH-1"), [lab.register("WH-2")])
     lab.hala.send(Server.people.set_disabled(lab.mona.id, true))
-    expect lab.piece(lab.hala.send(Server.joins.approve(proposal))).status is :unassigned
+    expect lab.piece(lab.hala.send(lab.approval(proposal))).status is :unassigned
   })
 }
 

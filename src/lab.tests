@@ -10,11 +10,12 @@ import ./blocks
 import ./curation { Verdict }
 import ./field_records
 import ./hours { Work }
-import ./joins { Proposal }
+import ./joins { Fit, Proposal }
 import ./main { play }
 import ./people { invited }
 import ./pieces { Summary }
 import ./records { JoinId, PieceId }
+import ./review
 import ./roles { Role }
 import ./bench
 
@@ -97,6 +98,13 @@ pub fn Person.propose(self, own: PieceId, others: List<PieceId>, name: Name = "W
   @send(Server.joins.propose(own, Proposal { others, name, reason: "The breaks match." }))
 }
 
+// The call to approve a proposal, from a screen that shows it as it is now.
+pub fn Lab.approval(self, join_id: JoinId) -> calls.ExportCall<PieceId> {
+  waiting = @hala.send(Server.review.waiting(none))
+  parts = waiting.first_where(it => it.id == join_id)?.parts else []
+  Server.joins.approve(Seen.of(Fit { join_id, parts }))
+}
+
 // Has someone propose a join, and has it approved.
 pub fn Lab.join(
   self,
@@ -105,7 +113,7 @@ pub fn Lab.join(
   others: List<PieceId>,
   name: Name = "Whole",
 ) -> PieceId {
-  @hala.send(Server.joins.approve(proposer.propose(own, others, name)))
+  @hala.send(@approval(proposer.propose(own, others, name)))
 }
 
 // A scene starts on 2027-03-01.

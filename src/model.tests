@@ -268,8 +268,7 @@ fn Model.rule(edit self, lab: Lab, edit dice: random.Rng, move: Move) -> Bool {
   proposal = copy @proposals[join_id - 1]
   who = usually(edit dice, if move is :withdraw { proposal.by } else { Who.hala })
   went_through = match move {
-    :approve =>
-      try_call(lab, who, Server.joins.approve(join_id), who is :hala and @is_waiting(proposal))
+    :approve => try_call(lab, who, lab.approval(join_id), who is :hala and @is_waiting(proposal))
     :decline => try_call(
       lab,
       who,

@@ -65,6 +65,23 @@ test "a join isn't approved after one of the labels that the curator read has mo
   })
 }
 
+test "a curator who's confirming a join as it lapses can't make it" with test_tabs {
+  in_lab(lab => {
+    own = lab.block_for(lab.mona, "A")
+    _ = lab.mona.propose(own, [lab.register("B")])
+    tab = lab.hala.open("/joins")
+    tab.click("Approve Join 1")
+    _ = lab.mona.split(own)
+    if each(true, false) {
+      tab.click("Join them")
+      expect tab.is_visible("A has been split into A/1 and A/2, so it takes no more work.")
+    } else {
+      wait(1m)  // Once the screen has caught up, the question goes with its card.
+      expect not tab.is_visible("Join them") and tab.is_visible("No joins are waiting.")
+    }
+  })
+}
+
 type Decision = assign | hand_in | send_back | finish | approve
 type Meanwhile = nothing | renumbered | renamed | moved_and_back
 
@@ -127,7 +144,7 @@ test "every call that works on a piece is refused once it's split or joined" {
   in_lab(lab => {
     (id, other) = (lab.block_for(lab.mona, "A"), lab.block_for(lab.mona, "B"))
     lab.mona.log(id, 1)
-    (seen, proposal) = (lab.seen(id), lab.mona.propose(id, [other]))
+    (seen, approval) = (lab.seen(id), lab.approval(lab.mona.propose(id, [other])))
     if each(true, false) {
       _ = lab.mona.split(id)
     } else {
@@ -151,7 +168,7 @@ test "every call that works on a piece is refused once it's split or joined" {
         reason: "",
       })),
       lab.rana.refusal(Server.history.add_note(id, "Late")),
-      lab.hala.refusal(Server.joins.approve(proposal)),
+      lab.hala.refusal(approval),
       lab.hala.refusal(Server.curation.assign(seen, lab.karim.id)),
       lab.hala.refusal(Server.curation.finish(seen, Verdict {
         outcome: :bone,
@@ -168,14 +185,14 @@ test "every call that works on a piece is refused once it's split or joined" {
 test "when a split, two joins and some hours race, one thing becomes of the piece" {
   in_lab(lab => {
     id = lab.block_for(lab.mona, "A")
-    (first, second) =
-      (lab.mona.propose(id, [lab.register("B")]), lab.mona.propose(id, [lab.register("C")]))
+    first = lab.approval(lab.mona.propose(id, [lab.register("B")]))
+    second = lab.approval(lab.mona.propose(id, [lab.register("C")]))
     simulate(only: [], () => {
       went_through = tasks.map_index(4, i => match i {
         0 => lab.mona.refusal(Server.hours.log(id, work_of(2))) is none
         1 => lab.mona.refusal(Server.bench.split(id, ["Jaw", "Rib"])) is none
-        2 => lab.hala.refusal(Server.joins.approve(first)) is none
-        else => lab.hala.refusal(Server.joins.approve(second)) is none
+        2 => lab.hala.refusal(first) is none
+        else => lab.hala.refusal(second) is none
       })
 
       expect went_through[1..].count(it => it) == 1

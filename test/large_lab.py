@@ -68,7 +68,8 @@ class Lab:
     def join(self, own, others):
         proposal = {"others": others, "name": "Spine", "reason": ""}
         join_id = self.call("joins/propose", own=own, proposal=proposal)
-        return self.call("joins/approve", join_id=join_id)
+        parts = [self.seen(piece) for piece in sorted([own, *others])]
+        return self.call("joins/approve", seen={"join_id": join_id, "parts": parts})
 
     def finish(self, piece):
         verdict = {"outcome": "bone", "catalog_number": ""}

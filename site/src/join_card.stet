@@ -1,16 +1,30 @@
 // A proposed join that waits for the curator.
+import calls
 import icons { Icon }
 import locale
 import widgets/dialog
 import widgets/relative_time { RelativeTime }
 import widgets/toasts
-import ../../src/joins
+import ../../src/joins { Fit }
 import ../../src/review { Waiting }
 import ./badges { PieceLink }
 import ./join_forms { DeclineDialog }
 
 pub view JoinCard(join: Waiting) {
   var is_declining = false
+  live decision = calls.deciding_on(Fit { join_id: join.id, parts: join.parts })
+
+  fn approve() {
+    is_sure = await dialog.confirm(
+      "Join {locale.list(join.parts.map(piece => piece.label))}?",
+      detail: "This can't be undone. Their hours are fixed from now on, and work goes on under {join.label}.",
+      accept: "Join them",
+    )
+
+    if not is_sure { return }
+    _ = await Server.joins.approve(@decision.seen)
+    toasts.show("{join.label} has been approved.", kind: :success)
+  }
 
   <article class="card join" aria-label={join.label}>
     <h3><Icon name={icons.merge}/> "{join.label}: {join.name}"</h3>
@@ -44,7 +58,7 @@ pub view JoinCard(join: Waiting) {
           <button
             class="small primary"
             aria-label="Approve {join.label}"
-            on.click={await approve(join)}
+            on.click={await approve()}
           >
             "Approve"
           </button>
@@ -55,16 +69,4 @@ pub view JoinCard(join: Waiting) {
       <DeclineDialog join={join} on.close={@is_declining = false}/>
     }
   </article>
-}
-
-fn approve(join: Waiting) {
-  is_sure = await dialog.confirm(
-    "Join {locale.list(join.parts.map(piece => piece.label))}?",
-    detail: "This can't be undone. Their hours are fixed from now on, and work goes on under {join.label}.",
-    accept: "Join them",
-  )
-
-  if not is_sure { return }
-  _ = await Server.joins.approve(join.id)
-  toasts.show("{join.label} has been approved.", kind: :success)
 }
