@@ -76,3 +76,20 @@ test "no two people share a name" with scenarios {
     }
   })
 }
+
+test "nobody takes a name that only differs from another's in what a screen hides" with scenarios {
+  play(() => {
+    (ann, bo) = (joined("ann"), joined("bo"))
+    _ = ann.send(Server.account.rename(Edit.of("ann", "Ann Said")))
+    name: UserName = each("Ann  Said", "Ann\u{a0}Said", "Ann Said\u{200e}")
+    expect bo.send(Server.account.rename(Edit.of("bo", name))) fails e
+      and e.message.starts_with("Someone in the lab already has that name.")
+  })
+}
+
+test "a name that shows as nothing is refused" with scenarios {
+  play(() => {
+    expect joined("bo").send(Server.account.rename(Edit.of("bo", "\u{200e}"))) fails e
+      and e.message == "Enter a name that people can read."
+  })
+}
