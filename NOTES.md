@@ -75,5 +75,6 @@ before it may.
   assigned. Their hours stay. Someone can be given pieces once they've accepted their invitation.
 - A search for closed pieces shows any that has just that label or catalog number, and then the
   newest 30 others. The picker for a join shows the one with that label, and then the oldest 50.
-- Nobody can take or be invited under a name that another member has. A curator who's added by
-  ADMIN_EMAIL is called Curator, or Curator 2 and so on if that's taken.
+- Nobody can take or be invited under a name that another member has, whatever its case, spacing
+  and invisible marks, or under one that shows as nothing. A curator who's added by ADMIN_EMAIL is
+  called Curator, or Curator 2 and so on if that's taken.

@@ -25,6 +25,7 @@ export mutation rename(user: User, edit db: State, change: Edit<UserName>) -> Us
 
 // Hours are shown and added up by name, so two people with the same one would be taken for one.
 pub fn set_name(edit db: State, user_id: Str, name: UserName) {
+  if as_read(name).is_empty() { fail calls.invalid("Enter a name that people can read.") }
   if is_taken(db, user_id, name) {
     fail calls.invalid("Someone in the lab already has that name. Add a surname or an initial.")
   }
@@ -32,10 +33,20 @@ pub fn set_name(edit db: State, user_id: Str, name: UserName) {
   db.names.put(user_id, name)
 }
 
-// Whether anyone but `user_id` has that name.
+// Whether anyone but `user_id` has a name that reads the same.
 pub fn is_taken(db: State, user_id: Str, name: Str) -> Bool {
-  key = unicode.name_key(name)
-  db.names.all().to_list().any(((id, other)) => id != user_id and unicode.name_key(other) == key)
+  key = as_read(name)
+  db.names.all().to_list().any(((id, other)) => id != user_id and as_read(other) == key)
+}
+
+// Leaves out what a reader wouldn't go by: case, invisible marks and the amount of space.
+fn as_read(name: Str) -> Text {
+  var visible = ""
+  for letter in name.chars {
+    if not unicode.is_default_ignorable(letter) { visible.push_char(letter) }
+  }
+
+  unicode.name_key(unicode.words(visible).join(" "))
 }
 
 export mutation sign_in(edit session: Session, email: Text, password: Password) by anyone {
