@@ -1,0 +1,87 @@
+"""Runs the built server for the scripts beside this file, and calls it as its curator."""
+import datetime
+import http.client
+import json
+import os
+import subprocess
+import time
+
+PORT = int(os.environ["PORT"])
+LOGIN = {"email": "curator@example.com", "password": "a-password"}
+
+
+class Lab:
+    def __init__(self):
+        self.cookie = ""
+        self.entry_count = 0
+
+    def start(self):
+        self.cookie = ""
+        settings = {"ADMIN_EMAIL": LOGIN["email"], "ADMIN_PASSWORD": LOGIN["password"]}
+        with open("server.log", "a") as log:
+            self.server = subprocess.Popen(
+                [os.environ["PROGRAM"]], env=os.environ | settings, stdout=log, stderr=log
+            )
+        for _ in range(300):
+            self.connection = http.client.HTTPConnection("127.0.0.1", PORT, timeout=30)
+            try:
+                return self.call("account/sign_in", **LOGIN)
+            except ConnectionError:
+                time.sleep(0.1)
+        raise SystemExit("the server didn't start")
+
+    def stop(self):
+        self.connection.close()
+        self.server.terminate()
+        self.server.wait()
+
+    def call(self, export, **arguments):
+        headers = {
+            "content-type": "application/json",
+            "origin": f"http://127.0.0.1:{PORT}",
+            "cookie": self.cookie,
+        }
+        self.connection.request("POST", f"/_calls/{export}", json.dumps(arguments), headers)
+        reply = self.connection.getresponse()
+        body = reply.read()
+        assert reply.status == 200, (export, reply.status, body)
+        for cookie in reply.headers.get_all("set-cookie", []):
+            self.cookie += cookie.split(";")[0] + "; "
+        return json.loads(body)
+
+    def timed(self, export, **arguments):
+        began = time.monotonic()
+        result = self.call(export, **arguments)
+        print(f"{export}: {(time.monotonic() - began) * 1000:.0f} ms")
+        return result
+
+    def seen(self, piece):
+        return self.call("pieces/detail", id=piece)["piece"]
+
+    def add_block(self, number):
+        """Registers a block, and puts it on the curator's own bench."""
+        record = {"number": number, "contents": "Vertebrae", "locality": "Fayum"}
+        block = self.call("blocks/register", typed=record)
+        self.call("curation/assign", seen=self.seen(block), holder=self.call("account/me")["id"])
+        return block
+
+    def work_on(self, piece, entry_count):
+        """Logs some entries of an hour each."""
+        for _ in range(entry_count):
+            day = datetime.date(2020, 1, 1) + datetime.timedelta(days=self.entry_count // 20)
+            done = {"day": str(day), "hours": 1, "method": "acid", "note": ""}
+            self.call("hours/log", id=piece, done=done)
+            self.entry_count += 1
+
+    def propose(self, own, others):
+        proposal = {"others": others, "name": "Spine", "reason": ""}
+        return self.call("joins/propose", own=own, proposal=proposal)
+
+    def join(self, own, others):
+        join_id = self.propose(own, others)
+        parts = [self.seen(piece) for piece in sorted([own, *others])]
+        return self.call("joins/approve", seen={"join_id": join_id, "parts": parts})
+
+    def finish(self, piece):
+        verdict = {"outcome": "bone", "catalog_number": ""}
+        self.call("curation/finish", seen=self.seen(piece), verdict=verdict)
