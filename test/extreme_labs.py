@@ -1,5 +1,5 @@
 #!/usr/bin/env python3
-"""Gives the built server families of extreme shapes, and checks that its screens still load.
+"""Gives the built server families of extreme shapes, and checks that every screen still loads.
 
 The server stops a query after 10 s of work, so one whose work grows too fast fails here.
 """
@@ -16,6 +16,7 @@ def free_bones_one_by_one(lab, count=1200):
     # Each bone has every hour up to its own split, and shares them all with the rest.
     figures = [(bone["labor"], bone["shared"]) for bone in lab.timed("bones/list")]
     assert sorted(figures) == [(hours, hours) for hours in range(1, count + 1)]
+    return rest
 
 
 def shatter(lab, number, count):
@@ -34,12 +35,67 @@ def propose_many_large_joins(lab, count=100):
     waiting = {card["piece"]["id"]: card["joins"] for card in lab.timed("board/cards")["open"]}
     assert waiting[own] == [f"Join {number}" for number in range(1, count + 1)]
     assert waiting[others[0]] == waiting[own][1:]
+    return own
 
+
+def let_large_proposals_lapse(lab, count=100):
+    own, *others, last = shatter(lab, "LAPSED", 2000)
+    for left_out in range(count):
+        lab.propose(own, others[:left_out] + others[left_out + 1 :] + [last])
+
+    lab.call("bench/split", id=last, names=["Front", "Back"])
+    assert lab.call("review/waiting", piece=own) == []
+    return own
+
+
+def chip_and_glue_back(lab, count=1200):
+    rest, chips = lab.add_block("GLUED"), []
+    for _ in range(count):
+        lab.work_on(rest, 1)
+        chip, rest = lab.call("bench/split", id=rest, names=["Chip", "Rest"])
+        chips.append(chip)
+
+    whole = lab.join(rest, chips)
+    assert lab.call("pieces/detail", id=whole)["labor"] == {"total": count, "own": 0, "shared": 0}
+    return whole
+
+
+def join_blocks_one_by_one(lab, count=600):
+    whole = lab.add_block("SPINE")
+    for number in range(count):
+        lab.work_on(whole, 1)
+        whole = lab.join(whole, [lab.add_block(f"SPINE-{number}")])
+
+    lab.finish(whole)
+    assert len(lab.call("field_records/of_piece", id=whole)) == count + 1
+    return whole
+
+
+def load_every_screen(lab, pieces):
+    for export in ["board/cards", "blocks/list", "bones/list", "review/settled", "pieces/open_ones"]:
+        lab.timed(export)
+
+    lab.timed("review/waiting", piece=None)
+    lab.timed("ledger/of_month", asked="2020-01")
+    lab.timed("pieces/search_closed", words="é" * 300_000)
+    for piece in pieces:
+        lab.timed("review/waiting", piece=piece)
+        lab.timed("pieces/detail", id=piece)
+        for part in ["family", "field_records", "history", "ledger"]:
+            lab.timed(f"{part}/of_piece", id=piece)
+
+
+SHAPES = [
+    free_bones_one_by_one,
+    propose_many_large_joins,
+    let_large_proposals_lapse,
+    chip_and_glue_back,
+    join_blocks_one_by_one,
+]
 
 lab = Lab()
 lab.start()
 try:
-    free_bones_one_by_one(lab)
-    propose_many_large_joins(lab)
+    load_every_screen(lab, [build(lab) for build in SHAPES])
 finally:
     lab.stop()
