@@ -37,12 +37,18 @@ pub fn entries_behind(db: State, id: PieceId) -> List<(EntryKey, Entry)> {
 // The part of that total which other pieces' totals count too, since it was logged before they were
 // split away.
 pub fn shared(db: State, id: PieceId) -> Hours {
-  ancestry = Set.of(lineage.ancestry(db, id))
-  forks = ancestry.keys().filter(ancestor => {
-    ancestor != id and lineage.links(db, ancestor, :onward).any(child => not ancestry.has(child))
-  })
+  ancestry = lineage.ancestry(db, id).sorted()
 
-  hours_on(db, Set.of(forks.flat_map(fork => lineage.ancestry(db, fork))))
+  // An ancestor isn't shared if all of it went into this piece. Children have higher ids than their
+  // parents, so going backward settles each one's children before it.
+  var unshared = Set.of([id])
+  for _, ancestor in reverse ancestry {
+    if lineage.links(db, ancestor, :onward).all(child => unshared.has(child)) {
+      unshared.add(ancestor)
+    }
+  }
+
+  hours_on(db, Set.of(ancestry.filter(ancestor => not unshared.has(ancestor))))
 }
 
 // The hours that were logged on a block, or on anything that came from it.

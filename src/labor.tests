@@ -81,6 +81,24 @@ test "each entry counts once toward each piece that came from its own" (steps: L
   }
 }
 
+test "a closed piece shares the entries that its side branches count too" (steps: List<Step>) {
+  db = lab_after(steps[..min(steps.size, 25)])
+  for id in db.pieces.all_with_key(it => it.is_open, false).keys() {
+    own_heirs = comes_from(db, id)
+    aside =
+      db.pieces.all().keys().filter(it => not own_heirs.has(it) and not comes_from(db, it).has(id))
+    var expected: Hours = 0
+    for ((logged_on, _), entry) in db.entries.all().to_list() {
+      heirs = comes_from(db, logged_on)
+      if entry.strike is none and heirs.has(id) and aside.any(other => heirs.has(other)) {
+        expected += entry.hours
+      }
+    }
+
+    expect shared(db, id) == expected
+  }
+}
+
 test "a piece's descent is whatever came from it" (steps: List<Step>) {
   db = lab_after(steps[..min(steps.size, 40)])
   for id in db.pieces.all().keys() {
