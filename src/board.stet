@@ -24,18 +24,35 @@ export query cards(user: User, db: State) -> Board {
 
   open = db.pieces.all_with_key(it => it.is_open, true).to_list()
   finished = db.pieces.all_by(it => it.bone_finished).reversed().limit(finished_shown).to_list()
+  proposed = waiting_joins_by_piece(db)
   Board {
-    open: open.map(((id, piece)) => card(user, db, id, piece)),
-    finished_lately: finished.map(((id, piece)) => card(user, db, id, piece)),
+    open: open.map(((id, piece)) => card(user, db, id, piece, proposed)),
+    finished_lately: finished.map(((id, piece)) => card(user, db, id, piece, proposed)),
   }
 }
 
-fn card(user: User, db: State, id: PieceId, piece: Piece) -> Card {
+// Asking for each card in turn would check a proposal's pieces once for each of them.
+fn waiting_joins_by_piece(db: State) -> Map<PieceId, List<Text>> {
+  var labels = Map<PieceId, List<Text>>()
+  for (join_id, join) in joins.all_waiting(db) {
+    for id in join.parts { labels.get_or_insert(id, []).push(joins.label(join_id)) }
+  }
+
+  labels
+}
+
+fn card(
+  user: User,
+  db: State,
+  id: PieceId,
+  piece: Piece,
+  proposed: Map<PieceId, List<Text>>,
+) -> Card {
   Card {
     piece: pieces.summary(db, id, piece),
     holder_id: piece.holder else "",
     labor: labor.total(db, id),
-    joins: joins.waiting_for(db, id).map(((join_id, _)) => joins.label(join_id)),
+    joins: proposed.get(id) else [],
     allowed: pieces.allowed(user, piece),
   }
 }
