@@ -7,7 +7,7 @@ import subprocess
 import time
 
 PORT = int(os.environ["PORT"])
-LOGIN = {"email": "curator@example.com", "password": "a-password"}
+PASSWORD = "a-password"
 
 
 class Lab:
@@ -15,9 +15,10 @@ class Lab:
         self.cookie = ""
         self.entry_count = 0
 
-    def start(self):
+    def start(self, email="curator@example.com"):
+        """Signs in as that curator, who is added if they're new."""
         self.cookie = ""
-        settings = {"ADMIN_EMAIL": LOGIN["email"], "ADMIN_PASSWORD": LOGIN["password"]}
+        settings = {"ADMIN_EMAIL": email, "ADMIN_PASSWORD": PASSWORD}
         with open("server.log", "a") as log:
             self.server = subprocess.Popen(
                 [os.environ["PROGRAM"]], env=os.environ | settings, stdout=log, stderr=log
@@ -25,7 +26,7 @@ class Lab:
         for _ in range(300):
             self.connection = http.client.HTTPConnection("127.0.0.1", PORT, timeout=30)
             try:
-                return self.call("account/sign_in", **LOGIN)
+                return self.call("account/sign_in", email=email, password=PASSWORD)
             except ConnectionError:
                 time.sleep(0.1)
         raise SystemExit("the server didn't start")

@@ -1,0 +1,26 @@
+#!/usr/bin/env python3
+"""Checks that someone can be demoted and disabled, however much they've piled on their bench.
+
+The store refuses a change of over 64 MiB, and these pieces come to more than that.
+"""
+from built_server import Lab
+
+PIECES, LONGEST_NAME = 150_000, "🐋" * 100
+
+lab = Lab()
+lab.start("vandal@example.com")
+try:
+    vandal = lab.call("account/me")["id"]
+    pieces = [lab.add_block("A")]
+    while len(pieces) < PIECES:
+        pieces += lab.call("bench/split", id=pieces.pop(0), names=[LONGEST_NAME] * 50)
+
+    lab.stop()
+    lab.start()
+    lab.timed("people/set_role", id=vandal, role="researcher")
+    lab.timed("people/set_disabled", id=vandal, is_disabled=True)
+    [person] = [it for it in lab.call("people/list") if it["id"] == vandal]
+    assert (person["role"], person["is_disabled"]) == ("researcher", True), person
+    assert lab.seen(pieces[0])["status"] == "unassigned"
+finally:
+    lab.stop()
