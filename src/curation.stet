@@ -76,9 +76,15 @@ export mutation reopen(_: Staff, edit db: State, edit tx: Tx, seen: Seen<Summary
   db.change_piece(tx, id, Piece { ..piece, stage: :working, holder }, change)
 }
 
+// That many pieces come to under a tenth of what the store can save in one change.
+const most_cleared = 10_000
+
 // Otherwise the pieces of someone who has left would seem to be in hand. Any that they've handed
 // in go on waiting for the curator.
 pub fn clear_bench(edit db: State, tx: Tx, holder_id: Str) {
+  // This is saved along with the loss of their access, so it must never be too large to save.
+  claim db.history.size() <= (old db).history.size() + most_cleared
+
   for id in db.pieces.all_with_key(it => it.bench, holder_id).keys() {
     invariant recording.all_recorded(old db, db)
     invariant if integrity.is_whole(old db) { integrity.is_whole(db) }
