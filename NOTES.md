@@ -72,7 +72,8 @@ before it may.
 - A block's hours to date include the work on all that came from it, so a join of two blocks counts
   toward both.
 - When someone is disabled or made a researcher, the pieces that they're working on go back to be
-  assigned. Their hours stay. Someone can be given pieces once they've accepted their invitation.
+  assigned, up to the oldest 10,000. Their hours stay.
+- Someone can be given pieces once they've accepted their invitation.
 - A search for closed pieces shows any that has just that label or catalog number, and then the
   newest 30 others. The picker for a join shows the one with that label, and then the oldest 50.
 - Nobody can take or be invited under a name that another member has, whatever its case, spacing

@@ -41,6 +41,7 @@ Open http://127.0.0.1:8080 and sign in. You're the first curator, so put in your
 - That the other mutations accept what they should and save what was asked for, and the words of each refusal. Random days of assigning, logging, striking, splitting, joining and finishing are compared with a plain model (src/model.tests).
 - That an assignment, a hand-in, a finish, a sending back or an approval is refused if a piece has changed since its screen showed it. Declining or withdrawing a proposal, and changing someone's role, make no such check. Also races, lost replies, crashes and restarts (src/together.tests).
 - A lab of 900 blocks on the built server (test/large_lab.py), and that every screen's queries answer for very deep families and very large proposals (test/extreme_labs.py).
+- That someone with 150,000 pieces on their bench can be demoted and disabled (test/flooded_bench.py).
 
 ## Ready-made parts
 The page uses Stet's look, data tables, zoomable frame, dialogs, menus, toasts and MultiSelect. It leaves two that might seem to fit. extra/tree_view can't show a piece that has two parents. extra/sortable puts cards in order by dragging, but these cards have no order, and most moves between lanes need a form or someone else's say.

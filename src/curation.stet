@@ -76,7 +76,7 @@ export mutation reopen(_: Staff, edit db: State, edit tx: Tx, seen: Seen<Summary
   db.change_piece(tx, id, Piece { ..piece, stage: :working, holder }, change)
 }
 
-// That many pieces come to under a tenth of what the store can save in one change.
+// That many pieces come to a small part of what the store can save in one change.
 const most_cleared = 10_000
 
 // Otherwise the pieces of someone who has left would seem to be in hand. Any that they've handed
@@ -85,12 +85,18 @@ pub fn clear_bench(edit db: State, tx: Tx, holder_id: Str) {
   // This is saved along with the loss of their access, so it must never be too large to save.
   claim db.history.size() <= (old db).history.size() + most_cleared
 
+  var cleared = 0
   for id in db.pieces.all_with_key(it => it.bench, holder_id).keys() {
+    invariant cleared <= most_cleared and db.history.size() == (old db).history.size() + cleared
     invariant recording.all_recorded(old db, db)
     invariant if integrity.is_whole(old db) { integrity.is_whole(db) }
 
+    if cleared == most_cleared { break }
     piece = db.open_piece(id)
-    if piece.stage is :working { hand_over(edit db, tx, id, piece, none) }
+    if piece.stage is :working {
+      hand_over(edit db, tx, id, piece, none)
+      cleared += 1
+    }
   }
 }
 
