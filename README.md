@@ -19,6 +19,8 @@ Open http://127.0.0.1:8080 and sign in. You're the first curator, so put in your
 - No entry takes anyone over 24 hours for one day.
 - History is only added to. Each change to a piece raises its revision, and adds a line that fits the piece as it then is.
 
+Those rules go by each person's rank, and a researcher's is proved to be below a preparator's, and that below a curator's.
+
 **The whole record.** An empty lab starts out like this, and every mutation keeps it so (src/integrity.stet, src/lineage_proofs.stet). A new version also checks the links in the saved rows, and won't start if they're wrong.
 - Parents and children name each other. So one piece is in another's ancestry just when the other is among what came from it.
 - Every piece leads back to a block that's labeled with its field number, and on to a piece that's still open or finished.

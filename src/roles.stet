@@ -10,6 +10,9 @@ pub table Role.rank(self) -> Int {
   :curator    => 5
 }
 
+// The rules compare with these ranks too, so they'd all hold if two roles had the same one.
+claim Role.researcher.rank() < Role.preparator.rank() < Role.curator.rank()
+
 pub fn with_rank(rank: Int) -> Role {
   Role.all.filter(role => role.rank() <= rank).max_by(role => role.rank()) else :researcher
 }
