@@ -76,5 +76,5 @@ export mutation set_find_spot(user: User, edit db: State, id: PieceId, change: E
 
 fn find_spot(db: State, user: User, id: PieceId) -> Line {
   stored = db.find_spots.get(id) else return ""
-  access.find_spot(user, stored) else ""
+  access.find_spot(user, stored) else panic("whoever may correct a block may see its find spot")
 }

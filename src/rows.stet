@@ -34,7 +34,7 @@ pub fn State.no_more_work(self, gone: Piece) -> calls.CallError {
 
 // Names pieces in a sentence, as in "WH-1/1, WH-1/2 and WH-1/3".
 pub fn State.labels(self, ids: [PieceId]) -> Text {
-  var labels = ids.filter_map(id => @pieces.get(id)?.label)
+  var labels = ids.map(id => @pieces.get(id)?.label else panic("no piece is ever deleted"))
   last = labels.pop() else ""
   if labels.is_empty() { last } else { "{labels.join(", ")} and {last}" }
 }
