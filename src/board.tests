@@ -2,6 +2,7 @@ import test_tabs { BrowserTab, css }
 import server/scenarios
 import ./bench
 import ./lab { in_lab }
+import ./pieces
 
 with scenarios, test_tabs
 
@@ -77,5 +78,12 @@ test "an old tag is found, however many newer labels begin with it" {
     tab = lab.rana.open("/")
     tab.type("Find a piece", each("wh-1", "cgm 7"))
     expect tab.texts(css(".closed-matches .tag"))[..2] == ["WH-1", "WH-129"]
+  })
+}
+
+test "a lone accent isn't taken for the catalog number of each piece that has none" {
+  in_lab(lab => {
+    for number in 1..=31 { lab.finish(lab.register("WH-{number}")) }
+    expect lab.rana.send(Server.pieces.search_closed("\u{301}")).size == 30
   })
 }

@@ -90,10 +90,9 @@ export query search_closed(_: User, db: State, words: Text) -> List<Summary> {
 fn target_of(piece: Summary) -> search.Target {
   claim result.tags.has(piece.label)
 
-  search.Target {
-    tags: [piece.label, piece.catalog_number],
-    text: "{piece.label} {piece.name} {piece.catalog_number}",
-  }
+  var tags: List<Text> = [piece.label]
+  if not piece.catalog_number.is_blank() { tags.push(piece.catalog_number) }
+  search.Target { tags, text: "{piece.label} {piece.name} {piece.catalog_number}" }
 }
 
 pub fn summary(db: State, id: PieceId, piece: Piece) -> Summary {
