@@ -3,14 +3,28 @@
 ## Open questions
 - **May a wrong entry be struck out after its piece has been split or joined?** The brief says that
   such a piece accepts no further work. We take that strictly, so its hours are fixed, mistakes and
-  all. The forms for splitting and approving a join say so.
+  all. The forms for splitting and approving a join say so. A slip of 20 hours for 2 then stays in
+  every later total, and uses up that person's day. The alternative is to let a curator strike it.
 - **Should two bones from one block divide the block's hours between them?** The brief counts each
   entry in a bone's ancestry once, so both bones count those hours in full, and the bones' totals
-  add up to more than the lab worked. Each bone shows how much of its total is shared.
+  add up to more than the lab worked. Each bone shows how much of its total is shared. That
+  includes hours shared only with matrix, so a block's only bone can have all of its hours shared.
 - **May a curator work at the bench?** We allow it, since a small lab has nobody to spare. A curator
   can then approve a join that they proposed. The record names who did each.
 - **May a preparator strike out their own entry once the piece has left their bench?** The table
   below says only on their own bench, so they have to ask a curator. Earlier versions allowed it.
+- **Should there be a limit on what one member can add?** There's none, and nothing is deleted. With
+  a script, a researcher can bury a piece's screen in notes, and a preparator can stop the board
+  from loading by splitting out 150,000 pieces. They can be disabled, but only a backup undoes it.
+- **Who gets a join if its proposer no longer has any of its pieces?** The proposer still does, even
+  though a curator had reassigned theirs. It could wait to be assigned instead.
+- **Should there be an earliest day for hours?** There's none, so an entry dated 1027 counts toward
+  totals, on a timesheet that nobody will open.
+- **May people choose their own names?** They do, so someone can pass for another by using a letter
+  from another alphabet. Two curators whom an early version both named Curator also have their hours
+  added together by name, until one of them takes another. Only curators might set names instead.
+- **Must catalog numbers be unique, and should a corrected field record keep its old words?** Two
+  bones can share a number. Of a record's corrections, only a new field number is in the history.
 
 ## Rules that always hold
 A *piece* is anything that can be worked on. A block is the first piece of its line. A piece is

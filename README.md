@@ -34,12 +34,14 @@ Those rules go by each person's rank, and a researcher's is proved to be below a
 
 **What it accepts.** Hours that break no rule aren't refused, and are saved for the person, day and amount that were asked for. Nor is a split refused to the person who has the piece.
 
-**Where the proofs stop.** They're about the functions behind the routes, and the calls of those that return. They don't cover signing in, turning a reply into JSON or CSV, or the rest of the page. They take Stet's store on trust. Apart from the links, they say nothing of rows that another version saved.
+**Where the proofs stop.** They're about the functions behind the routes, and the calls of those that return. They don't cover signing in, giving roles, turning a reply into JSON or CSV, or the rest of the page. They take Stet's store on trust. Apart from the links, they say nothing of rows that another version saved.
 
 ## What's only checked or tested
 - The store checks on every change that labels are unique.
 - How much of a total is shared is only tested, against a plain version. So are the timesheet, the drawing, that no bone is listed twice, and everything else on the page.
 - That no reply gives away a find spot or an email address, even by a refusal, and that visitors are refused (src/access.tests).
+- That a piece goes only to someone who can work on it, that a join goes to its proposer, and that a piece isn't finished while a proposal waits for it. The proved rules would let a curator's change break any of those.
+- That no two members get names that differ only in case, spacing or invisible marks.
 - That the other mutations accept what they should and save what was asked for, and the words of each refusal. Random days of assigning, logging, striking, splitting, joining and finishing are compared with a plain model (src/model.tests).
 - That an assignment, a hand-in, a finish, a sending back or an approval is refused if a piece has changed since its screen showed it. Declining or withdrawing a proposal, and changing someone's role, make no such check. Also races, lost replies, crashes and restarts (src/together.tests).
 - A lab of 900 blocks on the built server (test/large_lab.py), and that every screen's queries answer for very deep families and very large proposals (test/extreme_labs.py).
