@@ -1,6 +1,6 @@
 # From Block to Bone
 
-A board for a lab that prepares fossil whales. Researchers register numbered blocks of rock, and the curator assigns them. Preparators log hours, split pieces and propose joins, and the curator approves the joins and marks pieces finished. The app draws each piece's ancestry, and shows which blocks still have open pieces and how much labor each bone took. NOTES.md has who may do what, the rules, and the open questions.
+A board for a lab that prepares fossil whales. Researchers register numbered blocks of rock, and the curator assigns them. Preparators log hours, split pieces and propose joins, and the curator approves the joins and marks pieces finished. The app draws each piece's ancestry, and shows which blocks still have open pieces and how much labor each bone took. NOTES.md has who may do what, and the rules.
 
     stet build
     ADMIN_EMAIL=you@example.com ADMIN_PASSWORD=… SMTP=log tmp/main
@@ -59,3 +59,5 @@ For a hosting service, run `stet release --verify --target x86_64-linux-gnu` and
 - DATA is the folder that it saves in, which has to be on a disk that lasts. After the first start, set DATA_THERE=1, so that it won't start empty if that disk is missing. Back it up with `out/backup --from FOLDER --to NEW_FOLDER`, and never with cp.
 - ADMIN_EMAIL and ADMIN_PASSWORD add a curator. Use an address that's yours, since its mail can reset the password. If no curator can sign in, a new address adds another.
 - SMTP is the mail relay's HOST:PORT, and SMTP_LOGIN is user:password@HOST if it needs a login. MAIL_FROM is the sender's address, and SITE_URL is where a mail's links lead. Nobody can be invited without these. SMTP=log prints each mail instead.
+
+There's no quota on what a member adds, and nothing is deleted. Someone who floods the lab with notes or pieces can be disabled, but only a backup undoes a flood.
