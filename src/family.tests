@@ -53,3 +53,14 @@ test "a browser draws a line between the boxes, and a click on one opens its pie
     expect tab.address() == "/pieces/{block}"
   })
 }
+
+test "the boxes of a block with a long number show their whole labels" {
+  in_lab(lab => {
+    block = lab.block_for(lab.mona, "WADI-HITAN-2026-0114")
+    _ = lab.mona.split(block)
+    tab = lab.rana.open("/pieces/{block}")
+    expect tab.texts(css(".family .label"))
+      == ["WADI-HITAN-2026-0114", "WADI-HITAN-2026-0114/1", "WADI-HITAN-2026-0114/2"]
+    expect not tab.overflows_horizontally(css(".family .label"))
+  })
+}
