@@ -1,6 +1,7 @@
-import test_tabs { css }
+import test_tabs { BoundingBox, css }
 import server/scenarios
-import ./lab { in_lab }
+import ./bench
+import ./lab { Lab, in_lab }
 
 with scenarios, test_tabs
 
@@ -62,5 +63,35 @@ test "the boxes of a block with a long number show their whole labels" {
     expect tab.texts(css(".family .label"))
       == ["WADI-HITAN-2026-0114", "WADI-HITAN-2026-0114/1", "WADI-HITAN-2026-0114/2"]
     expect not tab.overflows_horizontally(css(".family .label"))
+  })
+}
+
+fn split_in(lab: Lab, id: Int, count: Size) -> List<Int> {
+  lab.mona.send(Server.bench.split(id, List.filled(count, "Rib")))
+}
+
+fn is_inside(inner: BoundingBox, outer: BoundingBox) -> Bool {
+  outer.x <= inner.x <= outer.x + outer.width - inner.width
+    and outer.y <= inner.y <= outer.y + outer.height - inner.height
+}
+
+// A field number has up to 20 characters, and the longest label may be any relative's.
+test "every kind of box shows its whole label, however long, and covers no other box" {
+  set_time_limit(2m)
+  in_lab(lab => {
+    number = "W".repeat(each(1, 13, 16, 20))
+    fragments = split_in(lab, split_in(lab, lab.block_for(lab.mona, number), 50)[0], 50)
+    whole = lab.join(lab.mona, fragments[49], [lab.register("B")])
+    tab = lab.rana.open("/pieces/{whole}")
+    expect tab.texts(css(".ancestor .label")) == [number, "{number}/1", "{number}/100", "B"]
+    for width in [1280, 390] {
+      tab.resize(width, 800)
+      expect not tab.overflows_horizontally(css(".family .label"))
+      (boxes, labels) = (tab.bounding_boxes(css(".box")), tab.bounding_boxes(css(".box .label")))
+      expect boxes.size == 103
+      for i, box in boxes {
+        expect is_inside(labels[i], box) and not boxes[..i].any(other => other.overlaps(box))
+      }
+    }
   })
 }
