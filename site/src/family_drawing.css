@@ -1,20 +1,20 @@
-.family { border: 1px solid var(--border); border-radius: var(--radius); background: var(--muted); overflow: hidden }
+.family { position: relative; border: 1px solid var(--border); border-radius: var(--radius); background: var(--muted); overflow: hidden }
+.gauge { position: absolute; inset: 0; pointer-events: none }
 
 /* The bottom margin keeps the last row clear of the zoom buttons. */
-.sheet { position: relative; container-type: inline-size; width: calc(var(--width) * 1px); max-width: 100%; margin: 0.5rem auto 2.25rem }
+.sheet { position: relative; width: calc(var(--width) * var(--fit) * 1px); height: calc(var(--height) * var(--fit) * 1px); margin: 0.5rem auto 2.25rem }
+.full-size { position: absolute; top: 0; left: 0; width: calc(var(--width) * 1px); scale: var(--fit); transform-origin: top left }
 svg { display: block; width: 100% }
 
 .line { fill: none; stroke: var(--primary); stroke-width: 2 }
 .line.faint { stroke: var(--input); stroke-width: 1.25; stroke-dasharray: 4 4 }
 
-/* --unit is one of the layout's units, at the size that the sheet is drawn. */
 .box {
-  --unit: calc(100cqw / var(--width));
   position: absolute;
-  left: calc(var(--x) * var(--unit));
-  top: calc(var(--y) * var(--unit));
-  width: calc(var(--box-width) * var(--unit));
-  height: calc(var(--box-height) * var(--unit));
+  left: calc(var(--x) * 1px);
+  top: calc(var(--y) * 1px);
+  width: calc(var(--box-width) * 1px);
+  height: calc(var(--box-height) * 1px);
   display: grid;
   grid-template-columns: 1fr auto;
   align-content: center;
@@ -23,17 +23,17 @@ svg { display: block; width: 100% }
   border-radius: 0.75em;
   background: var(--card);
   color: var(--foreground);
-  font-size: calc(13.5 * var(--unit));
+  font-size: 13.5px;
   line-height: 1.35;
   text-decoration: none;
 }
 
-.box > span { overflow: hidden; text-overflow: ellipsis; white-space: nowrap }
+.box > :not(.label) { overflow: hidden; text-overflow: ellipsis; white-space: nowrap }
 .box.block { border-radius: 0.15em; background: var(--selected) }
 .box.side_branch { border-style: dashed; background: var(--muted); color: var(--muted-foreground) }
 .box.itself, .box:hover { border: 1px solid var(--primary); box-shadow: 0 0 0 1.5px var(--primary) }
 
 .label, .name { grid-column: 1 / -1 }
-.label { font-family: var(--font-tag); font-weight: 700 }
+.label { font-family: var(--font-tag); font-weight: 700; white-space: nowrap }
 .standing { color: var(--tone); font-size: 0.9em; font-weight: 600 }
 .hours { font-size: 0.9em; font-weight: 600 }

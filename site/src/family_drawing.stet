@@ -1,34 +1,58 @@
 // Draws where a piece came from, and what came of it.
+import browser
 import extra/zoomable { Zoomable }
 import ../../share/work { in_hours }
 import ../../src/family { Relative }
-import ./family_layout { Line, Node, Point, box_height, box_width }
+import ./family_layout { Drawing, Line, Node, Point, box_height }
 
-// The lines are an SVG, and the boxes are links that lie over it. Both shrink to fit the frame.
+// The lines are an SVG, and the boxes are links that lie over it. They're laid out at full size and
+// then shrunk together, so a label that fits its box does at any size.
 pub view FamilyDrawing(relatives: [Relative]) {
   live drawing = family_layout.lay_out(nodes_of(relatives))
+  var frame_width: F64? = none
+  live fit = @frame_width.map(width => min(1.0, width / F64(@drawing.width))) else 1.0
 
-  <Zoomable label="Ancestry" class="family" most={max(4.0, F64(@drawing.width) / 300.0)}>
-    <div class="sheet" style.--width={@drawing.width}>
-      <svg viewBox="0 0 {@drawing.width} {@drawing.height}">
-        for line in @drawing.lines key (line.parent, line.child) {
-          <Link line={line} parent={relatives[line.parent]} child={relatives[line.child]}/>
-        }
-      </svg>
-      for i, relative in relatives key relative.piece.id {
-        <PieceBox relative={relative} corner={@drawing.boxes[i]}/>
-      }
-    </div>
-  </Zoomable>
+  fn measure(gauge: HTMLElement) {
+    ResizeObserver(_ => @frame_width = F64(gauge.client_width)).observe(gauge)
+  }
+
+  <div class="family">
+    // A lone box fits any frame. Leaving it unmeasured also spares most page tests a real browser.
+    if relatives.size > 1 { <div class="gauge" on.mount={measure(element)}></div> }
+    <Zoomable label="Ancestry" most={max(4.0, F64(@drawing.width) / 300.0)}>
+      <div
+        class="sheet"
+        style.--width={@drawing.width}
+        style.--height={@drawing.height}
+        style.--fit={@fit}
+      >
+        <div class="full-size"><Tree relatives={relatives} drawing={@drawing}/></div>
+      </div>
+    </Zoomable>
+  </div>
   <small class="muted">
     "Blocks are the shaded boxes. Each box has the hours logged on it alone. Dashed ones are side branches, which don't count toward this piece."
   </small>
 }
 
+view Tree(relatives: [Relative], drawing: Drawing) {
+  <svg viewBox="0 0 {drawing.width} {drawing.height}">
+    for line in drawing.lines key (line.parent, line.child) {
+      <Link line={line} parent={relatives[line.parent]} child={relatives[line.child]}/>
+    }
+  </svg>
+  for i, relative in relatives key relative.piece.id {
+    <PieceBox relative={relative} corner={drawing.boxes[i]} width={drawing.box_width}/>
+  }
+}
+
 fn nodes_of(relatives: [Relative]) -> List<Node> {
   var positions = Map<Int, Int>()
   for i, relative in relatives { positions[relative.piece.id] = i }
-  relatives.map(relative => Node { parents: relative.parents.filter_map(id => positions.get(id)) })
+  relatives.map(relative => Node {
+    parents: relative.parents.filter_map(id => positions.get(id)),
+    label_length: relative.piece.label.char_count(),
+  })
 }
 
 view Link(line: Line, parent: Relative, child: Relative) {
@@ -53,7 +77,7 @@ fn curve_through(points: [Point]) -> Text {
   path
 }
 
-view PieceBox(relative: Relative, corner: Point) {
+view PieceBox(relative: Relative, corner: Point, width: Int) {
   live piece = relative.piece
 
   <a
@@ -62,7 +86,7 @@ view PieceBox(relative: Relative, corner: Point) {
     class.block={relative.is_block}
     style.--x={corner.x}
     style.--y={corner.y}
-    style.--box-width={box_width}
+    style.--box-width={width}
     style.--box-height={box_height}
     title="{@piece.label}: {@piece.name}"
     aria-label="{@piece.label}, {@piece.name}, {@piece.status.label}"

@@ -1,27 +1,34 @@
 // Works out where the boxes and lines of a family's drawing go. It runs down the page, with each
 // piece in a row below all of its parents.
 
-pub const box_width = 156
+const least_box_width = 156
 pub const box_height = 68
 const row_gap = 36
 const gap = 16  // between neighbors in a row, and around the drawing
 
+// Labels are in a font whose letters all have one width. This has some to spare for a wide font.
+const letter_width = 9
+const box_padding = 12  // on each side of a label
+
 // Parents have to be listed before their children, and are given by their positions in that list.
-pub data Node { parents: List<Int> }
+pub data Node { parents: List<Int>, label_length: Size = 0 }
 
 pub data Point { x: Int, y: Int }
 
 // A line goes through `points`, from the bottom of the parent to the top of the child.
 pub data Line { parent: Int, child: Int, points: List<Point> }
 
-// `boxes` has the top left corner of each node's box.
-pub data Drawing { width: Int, height: Int, boxes: List<Point>, lines: List<Line> }
+// `boxes` has the top left corner of each node's box. They're all wide enough for the longest
+// label.
+pub data Drawing { width: Int, height: Int, box_width: Int, boxes: List<Point>, lines: List<Line> }
 
 // Room in a row, for a box or for a line that passes through. `x` is its middle, and `above` and
 // `below` are the slots that lines tie it to.
 data Slot { row: Int, width: Int, x: Int = 0, above: List<Int> = [], below: List<Int> = [] }
 
 pub fn lay_out(nodes: [Node]) -> Drawing {
+  longest_label = nodes.map(node => node.label_length).max() else 0
+  box_width = max(least_box_width, longest_label * letter_width + 2 * box_padding)
   var slots = rows_of(nodes).map(row => Slot { row, width: box_width })
   var routes = List<List<Int>>()
   for child, node in nodes {
@@ -33,6 +40,7 @@ pub fn lay_out(nodes: [Node]) -> Drawing {
   Drawing {
     width: (slots.map(slot => slot.x + slot.width / 2).max() else 0) + gap,
     height: top_of(row_count) - row_gap + gap,
+    box_width,
     boxes: slots[..nodes.size].map(slot => Point {
       x: slot.x - box_width / 2,
       y: top_of(slot.row),

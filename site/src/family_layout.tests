@@ -9,21 +9,24 @@ test "a split that rejoins is drawn as a diamond" {
   expect (drawing.width, drawing.height) == (360, 308)
 }
 
-// Each node takes its parents from those before it, by the bits of its number.
+// Each node takes its parents from those before it, by the bits of its number, which also gives
+// the length of its label.
 fn family_from(picks: [u8]) -> List<Node> {
   List.filled_by(min(picks.size, 24), child => Node {
     parents: List
       .filled_by(child, i => i)
       .filter(i => child - i <= 8 and (picks[child] >> (child - i - 1)) & 1 == 1),
+    label_length: picks[child] % 28,
   })
 }
 
-fn is_in(point: Point, box: Point) -> Bool {
+fn is_in(point: Point, box: Point, box_width: Int) -> Bool {
   box.x <= point.x <= box.x + box_width and box.y <= point.y <= box.y + box_height
 }
 
 test "no box overlaps another, or is cut off" (picks: List<u8>) {
   drawing = lay_out(family_from(picks))
+  box_width = drawing.box_width
   for i, box in drawing.boxes {
     expect 0 <= box.x <= drawing.width - box_width and 0 <= box.y <= drawing.height - box_height
     expect drawing.boxes[..i].all(
@@ -39,9 +42,11 @@ test "a line runs down from each parent to its child, and touches no other box" 
   for line in drawing.lines {
     Line { parent, child, points } = line
     expect nodes[child].parents.has(parent)
-    expect is_in(points[0], drawing.boxes[parent])
-      and is_in(points[points.size - 1], drawing.boxes[child])
+    expect is_in(points[0], drawing.boxes[parent], drawing.box_width)
+      and is_in(points[points.size - 1], drawing.boxes[child], drawing.box_width)
     for i in 1..points.size { expect 0 < points[i].y - points[i - 1].y <= box_height }
-    expect points[1..points.size - 1].all(point => not drawing.boxes.any(box => is_in(point, box)))
+    expect points[1..points.size - 1].all(
+      point => not drawing.boxes.any(box => is_in(point, box, drawing.box_width))
+    )
   }
 }
