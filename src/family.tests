@@ -1,4 +1,4 @@
-import test_tabs { BoundingBox, css }
+import test_tabs { BoundingBox, BrowserTab, css }
 import server/scenarios
 import ./bench
 import ./lab { Lab, in_lab }
@@ -92,6 +92,25 @@ test "every kind of box shows its whole label, however long, and covers no other
       for i, box in boxes {
         expect is_inside(labels[i], box) and not boxes[..i].any(other => other.overlaps(box))
       }
+    }
+  })
+}
+
+// A label's line is 1.35 times as tall as its letters.
+fn expect_readable(tab: BrowserTab, box: Str) {
+  expect is_inside(tab.bounding_box(css(box)), tab.bounding_box(css(".family")))
+  expect tab.bounding_box(css("{box} .label")).height / 1.35 >= 11.0
+}
+
+test "a block that's split in 24, and each of its fragments, opens with its own box readable" {
+  in_lab(lab => {
+    block = lab.block_for(lab.mona, "WH-200")
+    fragments = split_in(lab, block, 24)
+    tab = lab.rana.open("/")
+    tab.resize(each(1280, 390), 800)
+    for id in [block, fragments[3], fragments[23]] {
+      tab.visit("/pieces/{id}")
+      expect_readable(tab, ".itself")
     }
   })
 }
