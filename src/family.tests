@@ -114,3 +114,114 @@ test "a block that's split in 24, and each of its fragments, opens with its own 
     }
   })
 }
+
+type Shape = small | wide | deep | wide_and_deep
+
+// Returns the block, a piece from the middle of its family, and the last one to be made.
+fn grow_family(lab: Lab, shape: Shape) -> List<Int> {
+  (splits, parts) = match shape {
+    :small => (1, 2)
+    :wide => (1, 50)
+    :deep => (30, 2)
+    :wide_and_deep => (12, 20)
+  }
+
+  var line: List<Int> = [lab.block_for(lab.mona, "WADI-HITAN-2026-0114")]
+  for i in 0..splits { line.push(split_in(lab, line[i], parts)[parts - 1]) }
+  [line[0], line[splits / 2] + 1, line[splits]]
+}
+
+test "a family of any shape opens on its own box, with room to move, in any window" {
+  set_time_limit(2m)
+  in_lab(lab => {
+    ids = grow_family(lab, each(Shape.all))
+    tab = lab.rana.open("/")
+    for (width, height) in [(1280, 800), (390, 800), (320, 568), (800, 390)] {
+      tab.resize(width, height)
+      for id in ids {
+        tab.visit("/pieces/{id}")
+        expect_readable(tab, ".itself")
+        (own, frame) = (tab.bounding_box(css(".itself")), tab.bounding_box(css(".family")))
+        expect 3.0 * own.height <= frame.height < F64(height)
+        expect not own.overlaps(tab.bounding_box(css(".zoomable-buttons")))
+      }
+    }
+  })
+}
+
+test "the box stays in view as its family grows and the window shrinks" {
+  in_lab(lab => {
+    block = lab.block_for(lab.mona, "WH-200")
+    tab = lab.rana.open("/pieces/{block}")
+    var last = block
+    for count in [24, 50] {
+      last = split_in(lab, last, count)[count - 1]
+      scenarios.wait(15s)
+      expect tab.count(css(".box")) == last
+      expect_readable(tab, ".itself")
+    }
+
+    tab.resize(390, 800)
+    expect_readable(tab, ".itself")
+  })
+}
+
+test "the keyboard brings each box into view, and opens it" {
+  set_time_limit(2m)
+  in_lab(lab => {
+    var id = lab.block_for(lab.mona, "WH-200")
+    (splits, parts) = each((1, 24), (12, 2))
+    for _ in 0..splits { id = split_in(lab, id, parts)[0] }
+    tab = lab.rana.open("/pieces/{id}")
+    width = each(1280, 390)
+    tab.resize(width, 800)
+    window = BoundingBox { x: 0.0, y: 0.0, width: F64(width), height: 800.0 }
+    tab.focus(css(".zoomable-frame"))
+    for reached in 1..=25 {
+      tab.press("tab")
+      scenarios.wait(1s)
+      expect tab.attribute(css(":focus"), "href") == "/pieces/{reached}"
+      expect_readable(tab, ".box:focus")
+      expect is_inside(tab.bounding_box(css(":focus")), window)
+    }
+
+    tab.press("enter")
+    expect tab.address() == "/pieces/25"
+  })
+}
+
+// Drags the drawing by its middle, a little at a time, until the box is inside the frame.
+fn drag_into_view(tab: BrowserTab, box: Str) {
+  for _ in 0..30 {
+    (wanted, frame) = (tab.bounding_box(css(box)), tab.bounding_box(css(".family")))
+    if is_inside(wanted, frame) { return }
+    (x, y) = (frame.width / 2.0, frame.height / 2.0)
+    tab.point_at(css(".family"), x, y)
+    tab.pointer_down()
+    tab.point_at(css(".family"), (2.0 * x + frame.x - wanted.x).clamp(-x, 3.0 * x), y)
+    scenarios.wait(1s)  // so that it isn't a flick
+    tab.pointer_up()
+  }
+}
+
+test "each of a wide family's boxes can be dragged into view, and opened with a click" {
+  set_time_limit(2m)
+  in_lab(lab => {
+    block = lab.block_for(lab.mona, "WH-200")
+    fragments = split_in(lab, block, 24)
+    tab = lab.rana.open("/pieces/{fragments[3]}")
+    tab.resize(each(1280, 390), 800)
+    for id in [block] + fragments {
+      box = ".box[href='/pieces/{id}']"
+      drag_into_view(tab, box)
+      expect_readable(tab, box)
+      tab.click(css(box))
+      expect tab.address() == "/pieces/{id}"
+    }
+
+    tab.click("Show all")
+    scenarios.wait(1s)
+    frame = tab.bounding_box(css(".family"))
+    expect tab.bounding_boxes(css(".box")).count(box => is_inside(box, frame)) == 25
+  })
+}
