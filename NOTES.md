@@ -76,6 +76,8 @@ before it may.
   toward both.
 - When someone is disabled or made a researcher, the pieces that they're working on go back to be
   assigned, up to the oldest 10,000. Their hours stay.
+- A drawing opens whole if it can be read that way, and otherwise at full size on the piece's own
+  box. It goes back to that when the family grows or its frame changes size.
 - Someone can be given pieces once they've accepted their invitation.
 - A search for closed pieces shows any that has just that label or catalog number, and then the
   newest 30 others. The picker for a join shows the one with that label, and then the oldest 50.

@@ -198,7 +198,7 @@ fn drag_into_view(tab: BrowserTab, box: Str) {
     (x, y) = (frame.width / 2.0, frame.height / 2.0)
     tab.point_at(css(".family"), x, y)
     tab.pointer_down()
-    tab.point_at(css(".family"), (2.0 * x + frame.x - wanted.x).clamp(-x, 3.0 * x), y)
+    tab.point_at(css(".family"), (2.0 * x + frame.x - wanted.x).clamp(0.0, 2.0 * x), y)
     scenarios.wait(1s)  // so that it isn't a flick
     tab.pointer_up()
   }
@@ -223,5 +223,24 @@ test "each of a wide family's boxes can be dragged into view, and opened with a 
     scenarios.wait(1s)
     frame = tab.bounding_box(css(".family"))
     expect tab.bounding_boxes(css(".box")).count(box => is_inside(box, frame)) == 25
+  })
+}
+
+test "a finger moves the drawing, which then stays put while others log hours" {
+  in_lab(lab => {
+    fragments = split_in(lab, lab.block_for(lab.mona, "WH-200"), 24)
+    tab = lab.rana.open("/pieces/{fragments[3]}")
+    tab.resize(390, 1200)
+    opened_at = tab.bounding_box(css(".itself")).x
+    tab.finger_down(css(".family"), 300.0, 40.0)
+    tab.finger_move(css(".family"), 128.0, 40.0)
+    scenarios.wait(1s)
+    tab.finger_up()
+    lab.mona.log(fragments[3], 2)
+    scenarios.wait(15s)
+    expect tab.texts(css(".itself .hours")) == ["2 h"]
+    expect (opened_at - tab.bounding_box(css(".itself")).x - 172.0).abs() < 1.0
+    tab.tap("WH-200/5, Rib, On the bench")
+    expect tab.address() == "/pieces/{fragments[4]}"
   })
 }

@@ -1,8 +1,17 @@
-.family { position: relative; border: 1px solid var(--border); border-radius: var(--radius); background: var(--muted); overflow: hidden }
-.gauge { position: absolute; inset: 0; pointer-events: none }
+/* --width and --height are the drawing's at full size, and --fit is the share of that which fits.
+   The frame of a wide drawing is taller than it needs to be, so that there's room to move around. */
+.family {
+  position: relative;
+  box-sizing: content-box;
+  height: min(60svh, max(var(--height) * 1px, min(var(--width) * 0.6px, 20rem)));
+  border: 1px solid var(--border);
+  border-radius: var(--radius);
+  background: var(--muted);
+  overflow: hidden;
+}
 
-/* The bottom margin keeps the last row clear of the zoom buttons. */
-.sheet { position: relative; width: calc(var(--width) * var(--fit) * 1px); height: calc(var(--height) * var(--fit) * 1px); margin: 0.5rem auto 2.25rem }
+.gauge { position: absolute; inset: 0; pointer-events: none }
+.sheet { position: relative; width: calc(var(--width) * var(--fit) * 1px); height: calc(var(--height) * var(--fit) * 1px); margin: auto }
 .full-size { position: absolute; top: 0; left: 0; width: calc(var(--width) * 1px); scale: var(--fit); transform-origin: top left }
 svg { display: block; width: 100% }
 

@@ -1,48 +1,75 @@
 // Draws where a piece came from, and what came of it.
 import browser
-import extra/zoomable { Zoomable }
+import page
+import extra/zoomable { Zoom, Zoomable }
 import ../../share/work { in_hours }
 import ../../src/family { Relative }
 import ./family_layout { Drawing, Line, Node, Point, box_height }
+import ./family_zoom { Frame }
 
 // The lines are an SVG, and the boxes are links that lie over it. They're laid out at full size and
 // then shrunk together, so a label that fits its box does at any size.
 pub view FamilyDrawing(relatives: [Relative]) {
   live drawing = family_layout.lay_out(nodes_of(relatives))
-  var frame_width: F64? = none
-  live fit = @frame_width.map(width => min(1.0, width / F64(@drawing.width))) else 1.0
+  live own_box = @drawing.boxes[
+    relatives.find_where(it => it.kinship is :itself) else panic("a piece is in its own family")
+  ]
+  var frame: Frame? = none
+  var zoom = Zoom.new()
+  live fit = @frame.map(it => family_zoom.fit(@drawing, it)) else 1.0
 
   fn measure(gauge: HTMLElement) {
-    ResizeObserver(_ => @frame_width = F64(gauge.client_width)).observe(gauge)
+    ResizeObserver(_ => {
+      @frame = Frame { width: F64(gauge.client_width), height: F64(gauge.client_height) }
+    }).observe(gauge)
   }
 
-  <div class="family">
+  task open_on_own_box {
+    restart on @frame, @drawing
+
+    if @frame is some(frame) { @zoom = family_zoom.opening_on(@own_box, @drawing, frame) }
+  }
+
+  fn bring_into_view(box: Point) {
+    if @frame is some(frame) {
+      @zoom = family_zoom.centered_on(box, @drawing, frame, @zoom.scale)
+    }
+  }
+
+  <div
+    class="family"
+    style.--width={@drawing.width}
+    style.--height={family_zoom.sheet_height(@drawing)}
+    style.--fit={@fit}
+  >
     // A lone box fits any frame. Leaving it unmeasured also spares most page tests a real browser.
     if relatives.size > 1 { <div class="gauge" on.mount={measure(element)}></div> }
-    <Zoomable label="Ancestry" most={max(4.0, F64(@drawing.width) / 300.0)}>
-      <div
-        class="sheet"
-        style.--width={@drawing.width}
-        style.--height={@drawing.height}
-        style.--fit={@fit}
-      >
-        <div class="full-size"><Tree relatives={relatives} drawing={@drawing}/></div>
+    <Zoomable label="Ancestry" zoom={edit @zoom} most={4.0 / @fit} fills={true}>
+      <div class="sheet">
+        <div class="full-size">
+          <Tree relatives={relatives} drawing={@drawing} on.tab_to={bring_into_view(value)}/>
+        </div>
       </div>
     </Zoomable>
   </div>
   <small class="muted">
-    "Blocks are the shaded boxes. Each box has the hours logged on it alone. Dashed ones are side branches, which don't count toward this piece."
+    "Blocks are the shaded boxes. Each box has the hours logged on it alone. Dashed ones are side branches, which don't count toward this piece. Drag a large drawing to see the rest."
   </small>
 }
 
-view Tree(relatives: [Relative], drawing: Drawing) {
+view Tree(relatives: [Relative], drawing: Drawing, on.tab_to: Point) {
   <svg viewBox="0 0 {drawing.width} {drawing.height}">
     for line in drawing.lines key (line.parent, line.child) {
       <Link line={line} parent={relatives[line.parent]} child={relatives[line.child]}/>
     }
   </svg>
   for i, relative in relatives key relative.piece.id {
-    <PieceBox relative={relative} corner={drawing.boxes[i]} width={drawing.box_width}/>
+    <PieceBox
+      relative={relative}
+      corner={drawing.boxes[i]}
+      width={drawing.box_width}
+      on.tab_to={on.tab_to(drawing.boxes[i])}
+    />
   }
 }
 
@@ -77,7 +104,7 @@ fn curve_through(points: [Point]) -> Text {
   path
 }
 
-view PieceBox(relative: Relative, corner: Point, width: Int) {
+view PieceBox(relative: Relative, corner: Point, width: Int, on.tab_to) {
   live piece = relative.piece
 
   <a
@@ -92,6 +119,8 @@ view PieceBox(relative: Relative, corner: Point, width: Int) {
     aria-label="{@piece.label}, {@piece.name}, {@piece.status.label}"
     aria-current={if relative.kinship is :itself { "page" }}
     draggable="false"
+    // A press gives it the focus too, and mustn't move it from under the pointer.
+    on.focus={if page.exists(".box:focus-visible") { on.tab_to() }}
   >
     <span class="label">{@piece.label}</span>
     <span class="name">{@piece.name}</span>
