@@ -14,10 +14,13 @@ pub data Work { day: time.Date, hours: Stint, method: Method, note: Line }
 // The server doesn't know the lab's time zone, so it goes by the one in which a day begins first.
 const earliest_zone = 14h
 
+const first_year = 2000  // An earlier one is a slip of the keys.
+
 export mutation log(user: User, now: Now, edit db: State, id: PieceId, done: Work) {
   // The rules would all hold if this refused everyone, or saved some other amount.
   claim succeeds
     == (access.has_on_bench(old db, user, id)
+      and done.day.year >= 2000
       and done.day <= time.date(now + 14h)
       and workday.hundredths_logged(old db, user.id, done.day) + done.hours.units <= 2_400)
   claim if succeeds {
@@ -31,6 +34,10 @@ export mutation log(user: User, now: Now, edit db: State, id: PieceId, done: Wor
 
   _ = access.piece(db, user, id, :work)
   Work { day, hours, method, note } = done
+  if day.year < first_year {
+    fail calls.invalid("Hours can't be dated before 1 January {first_year}.", field: "day")
+  }
+
   if day > time.date(now + earliest_zone) {
     fail calls.invalid("That day hasn't come yet.", field: "day")
   }

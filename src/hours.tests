@@ -1,3 +1,4 @@
+import test_tabs { css }
 import server/scenarios
 import ./lab { in_lab }
 import ./ledger
@@ -113,5 +114,23 @@ test "just after midnight in Cairo, the new day can be logged" {
     scenarios.wait(13h + 30m)  // It's then 22:30 on March 1 in UTC.
     lab.mona.log(id, 0.5, day: "2027-03-02")
     expect lab.mona.log(id, 1, day: "2027-03-03") fails _
+  })
+}
+
+test "hours can't be dated before 2000, and the form says so beside the day" with test_tabs {
+  in_lab(lab => {
+    id = lab.block_for(lab.mona, "WH-1")
+    tab = lab.mona.open("/pieces/{id}")
+    tab.click("Log hours")
+    tab.type("Hours spent", "2")
+    tab.type("Day", each("1027-01-05", "1999-12-31"))
+    tab.click("Save hours")
+    expect tab.texts(css("div:has(> label > [name=day]) > label + *"))
+      == ["Hours can't be dated before 1 January 2000."]
+    expect lab.mona.send(Server.ledger.of_piece(id)).is_empty()
+
+    tab.type("Day", "2000-01-01")
+    tab.click("Save hours")
+    expect tab.texts(css(".ledger td:first-child")) == ["Jan 1, 2000"] and lab.labor(id) == 2
   })
 }

@@ -208,14 +208,16 @@ fn Model.assign(edit self, lab: Lab, edit dice: random.Rng) -> Bool {
 fn Model.log(edit self, lab: Lab, edit dice: random.Rng) -> Bool {
   id = @pick_open(edit dice)
   who = usually(edit dice, @pieces[id - 1].holder)
-  day: Text = "2027-02-0{1 + dice.below(3)}"
+  is_too_early = dice.below(20) == 0
+  day: Text = if is_too_early { "1999-12-31" } else { "2027-02-0{1 + dice.below(3)}" }
   so_far =
     @entries.filter(it => it.by == who and it.day == day and not it.is_struck).sum(it => it.hours)
   to_limit = 2_400 - so_far.units + dice.below(2)  // just within it, or just over
   hours =
     Hours.units(if dice.below(6) == 0 { to_limit.clamp(1, 2_400) } else { 1 + dice.below(500) })
   call = Server.hours.log(id, work_of(hours, day: day))
-  if not try_call(lab, who, call, @is_on_bench(who, id) and so_far + hours <= 24) { return false }
+  is_allowed = @is_on_bench(who, id) and so_far + hours <= 24 and not is_too_early
+  if not try_call(lab, who, call, is_allowed) { return false }
   @pieces[id - 1].entries.add(@entries.size)
   number = @entries.count(it => it.piece == id) + 1
   @entries.push(ModelEntry { piece: id, number, by: who, day, hours })
