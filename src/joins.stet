@@ -41,10 +41,17 @@ export mutation propose(
 // What an approval rests on. A proposal is never reworded, but its pieces can change as it waits.
 pub data Fit { join_id: JoinId, parts: List<Summary> }
 
-// The new piece goes to the proposer's bench.
+// The new piece goes to the proposer's bench, unless that would undo a reassignment.
 export mutation approve(_: Staff, edit db: State, edit tx: Tx, seen: Seen<Fit>) -> PieceId {
   claim if succeeds {
     db.joins.row(seen.value.join_id)?.ruling?.decision == Decision.approved(result)
+  }
+
+  // Nobody gains the new piece but a proposer who had one of its parts.
+  claim if succeeds and db.pieces.row(result)?.holder is some(given_to) {
+    (old db).joins.row(seen.value.join_id) is some(proposal)
+      and given_to == proposal.proposed_by
+      and any id in proposal.parts { (old db).pieces.row(id)?.holder == given_to }
   }
 
   claim if succeeds and integrity.is_whole(old db) { integrity.is_whole(db) }
@@ -54,7 +61,8 @@ export mutation approve(_: Staff, edit db: State, edit tx: Tx, seen: Seen<Fit>) 
   check_all_open(db, join.parts)
   seen.check_unchanged(Fit { join_id, parts: pieces.summaries(db, join.parts) })
 
-  holder = curation.bench_of(tx, join.proposed_by)
+  has_a_part = join.parts.any(id => db.pieces.get(id)?.holder == join.proposed_by)
+  holder = if has_a_part { curation.bench_of(tx, join.proposed_by) } else { none }
   whole = Piece { label: label(join_id), name: join.name, parents: join.parts, holder }
   into = db.add_piece(tx, whole, :made_by(join_id))
 

@@ -87,6 +87,25 @@ test "a join whose proposer has left waits to be assigned" {
   })
 }
 
+test "a join goes to its proposer only if one of its pieces is on their bench at the approval" {
+  in_lab(lab => {
+    (own, other) = (lab.block_for(lab.mona, "WH-4"), lab.block_for(lab.karim, "WH-5"))
+    proposal = lab.mona.propose(own, [other])
+    lab.assign(own, lab.karim)
+    other_is = each("Karim's", "Mona's", "handed in by Mona")
+    if other_is != "Karim's" { lab.assign(other, lab.mona) }
+    if other_is == "handed in by Mona" { lab.mona.send(Server.bench.hand_in(lab.seen(other))) }
+
+    whole = lab.piece(lab.hala.send(lab.approval(proposal)))
+    if other_is == "Karim's" {
+      expect whole.status is :unassigned
+      expect lab.mona.log(whole.id, 1) fails e and e.kind is :forbidden
+    } else {
+      expect whole.status is :on_bench and whole.holder == "Mona"
+    }
+  })
+}
+
 test "a proposal that has lapsed can still be declined, and leaves its split piece alone" {
   in_lab(lab => {
     own = lab.block_for(lab.mona, "WH-1")

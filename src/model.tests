@@ -296,8 +296,9 @@ fn Model.waiting(self) -> List<Int> {
 }
 
 fn Model.join(edit self, proposal: ModelProposal) {
+  has_a_part = proposal.parts.any(id => @is_on_bench(proposal.by, id))
   whole = ModelPiece {
-    holder: @bench_of(proposal.by),
+    holder: if has_a_part { proposal.by } else { none },
     entries: Set.of(proposal.parts.flat_map(id => @pieces[id - 1].entries.keys())),
     blocks: Set.of(proposal.parts.flat_map(id => @pieces[id - 1].blocks.keys())),
   }
