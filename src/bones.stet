@@ -11,7 +11,7 @@ import ./lineage
 import ./records { PieceId }
 import ./state { database, State }
 
-// `shared` is the part of `labor` that other pieces' totals count too.
+// `shared` is the part of `labor` that other bones' or open pieces' totals count too.
 pub data Bone {
   key id: PieceId,
   label: Text,

@@ -1,5 +1,6 @@
 import test_tabs { css }
 import server/scenarios { anonymous }
+import ./curation
 import ./lab { Lab, in_lab }
 
 with scenarios, test_tabs
@@ -45,5 +46,38 @@ test "the spreadsheet has the same figures, runs no formula, and is only for mem
       `"A/4","'=Tooth","","A","2027-03-01","6.25","2.25"`,
     ]
     expect anonymous().get("/bones.csv").status() == 401
+  })
+}
+
+// The bone is the first to be finished, and so the last in the lists.
+fn expect_shared(lab: Lab, bone: Int, hours: Int) {
+  tab = lab.rana.open("/pieces/{bone}")
+  expect tab.texts(css(".stats .amount")) == ["13 h", "3 h", "10 h", "{hours} h"]
+  tab.visit("/bones")
+  expect tab.texts(css("tbody tr:last-child td"))[5..] == ["{hours} h", "13 h"]
+  tab.close()
+  expect lab.rana.client.get("/bones.csv").body.trim().ends_with(",13.00,{hours}.00")
+}
+
+test "hours are shared only while a side branch has something open, or a bone" {
+  set_time_limit(2m)
+  in_lab(lab => {
+    block = lab.block_for(lab.mona, "WH-3")
+    lab.mona.log(block, 10)
+    (bone, rest) = lab.mona.split(block)
+    lab.mona.log(bone, 3)
+    lab.finish(bone)
+    expect_shared(lab, bone, 10)
+
+    (third, fourth) = lab.mona.split(rest)
+    lab.finish(third, outcome: :matrix)
+    expect_shared(lab, bone, 10)
+    lab.finish(fourth, outcome: :matrix)
+    expect_shared(lab, bone, 0)
+
+    lab.hala.send(Server.curation.reopen(lab.seen(fourth), "There's a tooth in it."))
+    expect_shared(lab, bone, 10)
+    lab.finish(fourth)
+    expect_shared(lab, bone, 10)
   })
 }

@@ -35,20 +35,21 @@ pub fn entries_behind(db: State, id: PieceId) -> List<(EntryKey, Entry)> {
 }
 
 // The part of that total which other pieces' totals count too, since it was logged before they were
-// split away.
+// split away. A side branch that has all been finished as matrix shares nothing.
 pub fn shared(db: State, id: PieceId) -> Hours {
-  ancestry = lineage.ancestry(db, id).sorted()
+  earlier = lineage.ancestry(db, id)[1..].sorted()
 
-  // An ancestor isn't shared if all of it went into this piece. Children have higher ids than their
-  // parents, so going backward settles each one's children before it.
-  var unshared = Set.of([id])
-  for _, ancestor in reverse ancestry {
-    if lineage.links(db, ancestor, :onward).all(child => unshared.has(child)) {
-      unshared.add(ancestor)
-    }
+  // Children have higher ids than their parents, so going backward settles each ancestor's children
+  // before it. `ruled_out` has the pieces through which nothing is shared.
+  var shared_ones = Set<PieceId>(), ruled_out = Set.of([id])
+  for _, ancestor in reverse earlier {
+    children = lineage.links(db, ancestor, :onward)
+    is_shared = children.any(child => shared_ones.has(child))
+      or lineage.leads_to_fossil(db, children, edit ruled_out)
+    if is_shared { shared_ones.add(ancestor) } else { ruled_out.add(ancestor) }
   }
 
-  hours_on(db, Set.of(ancestry.filter(ancestor => not unshared.has(ancestor))))
+  hours_on(db, shared_ones)
 }
 
 // The hours that were logged on a block, or on anything that came from it.

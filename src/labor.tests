@@ -1,10 +1,11 @@
 // These compare the totals with a slow, plain version, on families that split and rejoin at random.
 import time
+import ../share/status { Outcome }
 import ../share/work { Stint }
-import ./records { Entry, Piece, Strike }
+import ./records { Entry, Finish, Piece, Strike }
 
 // Each number picks one of the open pieces.
-type Step = block | split(u8) | join(u8, u8) | log(u8, Stint, is_struck: Bool)
+type Step = block | split(u8) | join(u8, u8) | finish(u8, Outcome) | log(u8, Stint, is_struck: Bool)
 
 fn lab_after(steps: [Step]) -> State {
   var db = State {}
@@ -13,6 +14,7 @@ fn lab_after(steps: [Step]) -> State {
     open = db.pieces.all_with_key(it => it.is_open, true).keys()
     next = db.pieces.size() + 1
     match step {
+      _ if open.is_empty() => add(edit db, [])
       :block => add(edit db, [])
       :split(pick) => {
         id = open[pick % open.size]
@@ -26,6 +28,10 @@ fn lab_after(steps: [Step]) -> State {
         for id in parts {
           expect db.pieces.update(id, it => it.stage = :joined(next, 1))
         }
+      }
+      :finish(pick, outcome) => {
+        finish = Finish { outcome, catalog_number: "", at: Moment.epoch() }
+        expect db.pieces.update(open[pick % open.size], it => it.stage = :finished(copy finish))
       }
       :log(pick, hours, is_struck) => log(edit db, open[pick % open.size], hours, is_struck)
     }
@@ -65,28 +71,42 @@ fn comes_from(db: State, ancestor: PieceId) -> Set<PieceId> {
   found
 }
 
+// The pieces that are open, or are finished bones.
+fn fossils(db: State) -> List<PieceId> {
+  db.pieces.all().keys().filter(id => match db.pieces.get(id)?.stage {
+    some(:working | :handed_in) => true
+    some(:finished(finish)) => finish.outcome is :bone
+    else => false
+  })
+}
+
 test "each entry counts once toward each piece that came from its own" (steps: List<Step>) {
   db = lab_after(steps[..min(steps.size, 40)])
-  open = db.pieces.all_with_key(it => it.is_open, true).keys()
-  for id in open {
+  sharers = fossils(db)
+  for id in sharers {
     var expected: Hours = 0, expected_shared: Hours = 0
     for ((logged_on, _), entry) in db.entries.all().to_list() {
       heirs = comes_from(db, logged_on)
       if entry.strike is not none or not heirs.has(id) { continue }
       expected += entry.hours
-      if open.any(other => other != id and heirs.has(other)) { expected_shared += entry.hours }
+      if sharers.any(other => other != id and heirs.has(other)) { expected_shared += entry.hours }
     }
 
     expect (total(db, id), shared(db, id)) == (expected, expected_shared)
   }
 }
 
-test "a closed piece shares the entries that its side branches count too" (steps: List<Step>) {
+test "a closed piece shares the entries that its side branches count too, unless they're matrix" (
+  steps: List<Step>,
+) {
   db = lab_after(steps[..min(steps.size, 25)])
   for id in db.pieces.all_with_key(it => it.is_open, false).keys() {
     own_heirs = comes_from(db, id)
-    aside =
-      db.pieces.all().keys().filter(it => not own_heirs.has(it) and not comes_from(db, it).has(id))
+    aside = db.pieces.all().keys().filter(it => {
+      heirs = comes_from(db, it)
+      not own_heirs.has(it) and not heirs.has(id) and fossils(db).any(fossil => heirs.has(fossil))
+    })
+
     var expected: Hours = 0
     for ((logged_on, _), entry) in db.entries.all().to_list() {
       heirs = comes_from(db, logged_on)

@@ -41,6 +41,22 @@ pub fn unfinished(db: State, block: PieceId) -> List<PieceId> {
   descent(db, block).filter(id => db.is_open(id))
 }
 
+// Whether any of those pieces, or anything that came from them, is open or is a finished bone. This
+// passes over the pieces in `ruled_out`, and if it finds nothing, adds all that it has looked at.
+// It stops at the nearest, since the list of bones asks this for each bone of a large family.
+pub fn leads_to_fossil(db: State, starts: [PieceId], edit ruled_out: Set<PieceId>) -> Bool {
+  var waiting = Deque.of(starts), seen = Set<PieceId>()
+  while waiting.pop_front() is some(id) {
+    if ruled_out.has(id) or seen.has(id) { continue }
+    if db.pieces.read(id, piece => piece.is_open() or piece.is_bone()) == true { return true }
+    seen.add(id)
+    for child in links(db, id, :onward) { waiting.push_back(child) }
+  }
+
+  for id in seen { ruled_out.add(id) }
+  false
+}
+
 // Whether `to` is a parent of `from`, or going onward, a piece that `from` was split or joined
 // into.
 spec fn is_linked(db: State, from: PieceId, to: PieceId, direction: Direction) -> Bool {

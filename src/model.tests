@@ -101,10 +101,10 @@ fn Model.hours_of(self, entries: [Int]) -> Hours {
 
 fn Model.labor(self, id: Int) -> Hours { @hours_of(@pieces[id - 1].entries.keys()) }
 
-// For a piece that still exists, the hours that another such piece has too.
+// For a piece that still exists, the hours that another open piece or bone has too.
 fn Model.shared(self, id: Int) -> Hours {
   @hours_of(@pieces[id - 1].entries.keys().filter(entry => {
-    @pieces.count(piece => not piece.is_gone() and piece.entries.has(entry)) > 1
+    @ids(it => (it.is_open() or it.standing is :bone) and it.entries.has(entry)).any(it => it != id)
   }))
 }
 

@@ -41,6 +41,8 @@ pub fn Piece.is_gone(self) -> Bool {
   @stage is :split(_) | :joined(_, _)
 }
 
+pub fn Piece.is_bone(self) -> Bool { @stage is :finished(finish) and finish.outcome is :bone }
+
 pub fn Piece.children(self) -> List<PieceId> {
   match @stage {
     :split(into) => into

@@ -83,6 +83,6 @@ class Lab:
         parts = [self.seen(piece) for piece in sorted([own, *others])]
         return self.call("joins/approve", seen={"join_id": join_id, "parts": parts})
 
-    def finish(self, piece):
-        verdict = {"outcome": "bone", "catalog_number": ""}
+    def finish(self, piece, outcome="bone"):
+        verdict = {"outcome": outcome, "catalog_number": ""}
         self.call("curation/finish", seen=self.seen(piece), verdict=verdict)

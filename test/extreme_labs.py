@@ -60,6 +60,21 @@ def chip_and_glue_back(lab, count=1200):
     return whole
 
 
+def pile_up_matrix(lab, count=600):
+    """Each chip is glued to those before it, so every side branch leads through one long line."""
+    rest, pile = lab.add_block("PILED"), None
+    for _ in range(count):
+        lab.work_on(rest, 1)
+        chip, rest = lab.call("bench/split", id=rest, names=["Chip", "Rest"])
+        pile = lab.join(chip, [pile]) if pile else chip
+
+    assert lab.call("pieces/detail", id=rest)["labor"]["shared"] == count
+    lab.finish(pile, "matrix")
+    assert lab.call("pieces/detail", id=rest)["labor"] == {"total": count, "own": 0, "shared": 0}
+    lab.finish(rest)
+    return rest
+
+
 def join_blocks_one_by_one(lab, count=600):
     whole = lab.add_block("SPINE")
     for number in range(count):
@@ -90,6 +105,7 @@ SHAPES = [
     propose_many_large_joins,
     let_large_proposals_lapse,
     chip_and_glue_back,
+    pile_up_matrix,
     join_blocks_one_by_one,
 ]
 

@@ -48,7 +48,7 @@ view BonesScreen() at "/bones" in Shell {
     }
   </DataTable>
   <p class="muted">
-    "The pale part of a bar is shared: it was logged before other pieces were split away, so it counts toward them too. That's why the totals can add up to more than the lab has worked."
+    "The pale part of a bar is shared: it was logged before other bones or open pieces were split away, so it counts toward them too. That's why the totals can add up to more than the lab has worked. Matrix shares no hours."
   </p>
 }
 
