@@ -70,14 +70,13 @@ pub fn find_spot(user: User, stored: Private<Line>) -> Line? {
   stored.read(private_rows.read_as(stored.owner))
 }
 
-// `logged_on` is the entry's piece.
+// `logged_on` is the entry's piece. A curator may put the record right on one that's closed too.
 pub fn may_strike(user: User, logged_on: Piece, entry: Entry) -> Bool {
-  if roles.is_curator(user.role) { return logged_on.is_open() }
-  entry.by == user.id and may(user, logged_on, :work)
+  roles.is_curator(user.role) or (entry.by == user.id and may(user, logged_on, :work))
 }
 
 pub fn entry_to_strike(db: State, user: User, id: PieceId, number: Int) -> Entry {
-  logged_on = db.open_piece(id)
+  logged_on = if roles.is_curator(user.role) { db.piece(id) } else { db.open_piece(id) }
   entry = db.entries.get((id, number)) else fail calls.not_found("There's no such entry.")
   if may_strike(user, logged_on, entry) { return entry }
   if entry.by != user.id {

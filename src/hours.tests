@@ -3,6 +3,7 @@ import server/scenarios
 import ./lab { in_lab }
 import ./ledger
 import ./bench
+import ./history
 import ./people
 import ./joins
 import ./review
@@ -25,7 +26,7 @@ test "only the person who has a piece logs hours on it" {
   })
 }
 
-test "a piece that was split, joined or finished takes no hours, and gives none up" {
+test "a piece that was split, joined or finished takes no hours, and only a curator strikes any out" {
   in_lab(lab => {
     id = lab.block_for(lab.mona, "WH-1")
     lab.mona.log(id, 2)
@@ -37,8 +38,13 @@ test "a piece that was split, joined or finished takes no hours, and gives none 
     }
 
     expect lab.mona.log(id, 1) fails e and e.message.contains(ending)
-    expect lab.hala.send(Server.hours.strike(id, 1, "Wrong")) fails e and e.message.contains(ending)
+    expect lab.mona.send(Server.hours.strike(id, 1, "Wrong")) fails e and e.message.contains(ending)
     expect lab.labor(id) == 2
+
+    before = (lab.piece(id), lab.rana.send(Server.history.of_piece(id)))
+    lab.hala.send(Server.hours.strike(id, 1, "Wrong"))
+    expect lab.labor(id) == 0
+    expect (lab.piece(id), lab.rana.send(Server.history.of_piece(id))) == before
   })
 }
 

@@ -229,7 +229,7 @@ fn Model.strike(edit self, lab: Lab, edit dice: random.Rng) -> Bool {
   at = @entries.size - 1 - dice.below(min(@entries.size, 6))
   ModelEntry { piece, number, by, is_struck, .. } = copy @entries[at]
   who = usually(edit dice, if dice.below(3) == 0 { Who.hala } else { by })
-  may_strike = if who is :hala { @is_open(piece) } else { who == by and @is_on_bench(who, piece) }
+  may_strike = who is :hala or (who == by and @is_on_bench(who, piece))
   call = Server.hours.strike(piece, number, "Wrong")
   if not try_call(lab, who, call, may_strike and not is_struck) { return false }
   @entries[at].is_struck = true

@@ -192,7 +192,9 @@ pub inline fn approvals_join(before: State, after: State) -> Bool {
 // ## Hours
 
 pub inline fn hours_are_on_open_pieces(before: State, after: State) -> Bool {
-  after.entries.all_changes(before.entries, ((id, _), _, _) => before.is_open(id))
+  after.entries.all_changes(before.entries, ((id, _), old_entry, _) => {
+    old_entry is not none or before.is_open(id)
+  })
 }
 
 pub inline fn holder_logs(before: State, after: State, tx: Tx) -> Bool {

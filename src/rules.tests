@@ -294,10 +294,10 @@ test "an approval joins all of the proposal's pieces into a new one" {
   expect broken_by("hala", lab => force_ruling(edit lab, 1, "hala", :approved(each(1, 9)))) == rule
 }
 
-test "hours are logged or struck out only on an open piece" {
-  rule = "hours are logged or struck out only on an open piece"
-  expect broken_by("mona", lab => lab.entries.put((each(2, 3, 99), 2), entry_by("mona", 1))) == rule
-  expect broken_by("hala", lab => force_strike(edit lab, 3, "hala")) == rule
+test "hours are logged only on an open piece" {
+  who = each("mona", "hala")
+  expect broken_by(who, lab => lab.entries.put((each(2, 3, 99), 2), entry_by(who, 1)))
+    == "hours are logged only on an open piece"
 }
 
 test "hours are logged by the person who has the piece, in their own name" {
@@ -308,10 +308,10 @@ test "hours are logged by the person who has the piece, in their own name" {
 
 test "an entry is only ever struck out, by a curator or by its author on their own bench" {
   rule = "an entry is only ever struck out, by a curator or by its author on their own bench"
-  (allowed, id) = each(("mona", 1), ("hala", 1), ("hala", 6))
+  (allowed, id) = each(("mona", 1), ("hala", 1), ("hala", 3), ("hala", 6))
   expect broken_by(allowed, lab => force_strike(edit lab, id, allowed)) is none
   expect broken_by("karim", lab => force_strike(edit lab, id, "karim")) == rule
-  expect broken_by("mona", lab => force_strike(edit lab, 6, "mona")) == rule
+  expect broken_by("mona", lab => force_strike(edit lab, each(3, 6), "mona")) == rule
   expect broken_by("mona", lab => lab.entries.put((1, 1), entry_by("mona", 1))) == rule
   expect broken_by("hala", lab => lab.entries.remove((1, 1))) == rule
 }

@@ -171,7 +171,7 @@ pub State is saved_state.Stored {
     proved require kept_approvals
 
     kept_open_pieces = tx.keeps_rule(
-      "hours are logged or struck out only on an open piece",
+      "hours are logged only on an open piece",
       rules.hours_are_on_open_pieces(before, after),
     )
     proved require kept_open_pieces

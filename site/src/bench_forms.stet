@@ -75,7 +75,7 @@ pub view SplitDialog(piece: Summary, on.close) {
         </button>
       </div>
       <p class="alert warning">
-        "This can't be undone. Log and check your hours on it first, since they're fixed once it's split."
+        "This can't be undone. Log and check your hours on it first. Once it's split it takes no more, and only a curator can correct them."
       </p>
       <Buttons accept="Split into {@rows.size} pieces" on.cancel={on.close()}/>
     </form>

@@ -17,7 +17,7 @@ pub view JoinCard(join: Waiting) {
   fn approve() {
     is_sure = await dialog.confirm(
       "Join {locale.list(join.parts.map(piece => piece.label))}?",
-      detail: "This can't be undone. Their hours are fixed from now on, and work goes on under {join.label}.",
+      detail: "This can't be undone. They'll take no more hours, and only a curator can correct those that they have. Work goes on under {join.label}.",
       accept: "Join them",
     )
 
