@@ -77,7 +77,7 @@ pub fn may_strike(user: User, logged_on: Piece, entry: Entry) -> Bool {
 
 pub fn entry_to_strike(db: State, user: User, id: PieceId, number: Int) -> Entry {
   logged_on = if roles.is_curator(user.role) { db.piece(id) } else { db.open_piece(id) }
-  entry = db.entries.get((id, number)) else fail calls.not_found("There's no such entry.")
+  entry = db.entry(id, number)
   if may_strike(user, logged_on, entry) { return entry }
   if entry.by != user.id {
     fail calls.forbidden("Only a curator can strike out someone else's hours.")

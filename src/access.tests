@@ -67,6 +67,7 @@ fn set_up_users(name: Str) -> Customer {
     staff: [lab.hala.client],
     staff_only: [
       "/_calls/people/*", "/_calls/curation/*", "/_calls/joins/approve", "/_calls/joins/decline",
+      "/_calls/hours/lower",
     ],
     refused: [(signed_out, members_only), (leaver.client, members_only)],
   }
@@ -80,6 +81,7 @@ fn do_some_work(lab: Lab, name: Str) {
   block = lab.block_for(lab.mona, "{name}-1")
   for _ in 0..2 { lab.mona.log(block, 1) }
   lab.mona.send(Server.hours.strike(block, 1, "Wrong piece."))
+  lab.hala.send(Server.hours.lower(block, 2, 0.5, "Half of that."))
   lab.mona.send(Server.bench.hand_in(lab.seen(block)))
   lab.finish(block)
   lab.hala.send(Server.curation.reopen(lab.seen(block), "There's rock left."))

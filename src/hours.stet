@@ -1,11 +1,11 @@
-// Logging time on a piece, and striking out an entry that was wrong.
+// Logging time on a piece, and correcting an entry that was wrong.
 import calls
 import time
-import server/backend { Now, Tx, User }
+import server/backend { Now, Staff, Tx, User }
 import ../share/inputs { Line, Remark }
 import ../share/work { Method, Stint, in_hours }
 import ./access
-import ./records { Entry, PieceId, Strike }
+import ./records { Entry, Lowering, PieceId, Strike }
 import ./state { State }
 import ./workday
 
@@ -29,6 +29,7 @@ export mutation log(user: User, now: Now, edit db: State, id: PieceId, done: Wor
       and (old db).entries.row(key) is none
       and db.entries.row(key) is some(entry)
       and (entry.by, entry.day, entry.hours) == (user.id, done.day, done.hours)
+      and entry.counted() == done.hours
       and entry.strike is none
   }
 
@@ -64,9 +65,44 @@ export mutation strike(
   reason: Remark,
 ) {
   entry = access.entry_to_strike(db, user, id, number)
+  check_not_struck(entry)
+  db.entries.put((id, number), Entry { ..entry, strike: Strike { by: user.id, at: now, reason } })
+}
+
+// The entry goes on showing what was first logged. This isn't work, so its piece may be closed.
+export mutation lower(
+  staff: Staff,
+  now: Now,
+  edit db: State,
+  id: PieceId,
+  number: Int,
+  hours: Stint,
+  reason: Remark,
+) {
+  claim succeeds == ((old db).entries.row((id, number)) is some(was) and hours < was.counted())
+  claim identical(db, State { ..old db, entries: db.entries })
+  claim if succeeds {
+    db.entries.differs_only_at(old db.entries, (id, number))
+      and db.entries.row((id, number)) is some(lowered)
+      and lowered.counted() == hours
+      and lowered.lowerings.last()?.reason == reason
+  }
+
+  var entry = db.entry(id, number)
+  check_not_struck(entry)
+  if hours >= entry.counted() {
+    fail calls.invalid(
+      "Enter less than the {in_hours(entry.counted())} that it counts now.",
+      field: "hours",
+    )
+  }
+
+  entry.lowerings.push(Lowering { by: staff.id, at: now, reason, hours })
+  db.entries.put((id, number), entry)
+}
+
+fn check_not_struck(entry: Entry) {
   if entry.strike is not none {
     fail calls.invalid("That entry has already been struck out.")
   }
-
-  db.entries.put((id, number), Entry { ..entry, strike: Strike { by: user.id, at: now, reason } })
 }

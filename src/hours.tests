@@ -140,3 +140,16 @@ test "hours can't be dated before 2000, and the form says so beside the day" wit
     expect tab.texts(css(".ledger td:first-child")) == ["Jan 1, 2000"] and lab.labor(id) == 2
   })
 }
+
+test "only a curator lowers an entry, and its author can still strike it out on their own bench" {
+  in_lab(lab => {
+    id = lab.block_for(lab.mona, "WH-2")
+    lab.mona.log(id, 8)
+    expect lab.mona.send(Server.hours.lower(id, 1, 5, "Slip")) fails e and e.kind is :forbidden
+    expect lab.hala.refusal(Server.hours.lower(id, 2, 5, "Slip")) == "There's no such entry."
+    lab.hala.send(Server.hours.lower(id, 1, 5, "Slip"))
+    expect lab.labor(id) == 5
+    lab.mona.send(Server.hours.strike(id, 1, "Wrong block"))
+    expect lab.labor(id) == 0
+  })
+}

@@ -13,13 +13,12 @@ pub spec fn logged_on(db: State, ids: [PieceId]) -> Int {
 
 spec fn share_of(row: (EntryKey, Entry), ids: [PieceId]) -> Int {
   ((piece, _), entry) = row
-  if ids.has(piece) and entry.strike is none { entry.hours.units } else { 0 }
+  if ids.has(piece) { records.hundredths_now(entry) } else { 0 }
 }
 
 // A piece's labor total.
 pub fn total(db: State, id: PieceId) -> Hours {
-  claim result == entries_behind(db, id)
-    .sum(((_, entry)) => if entry.strike is none { entry.hours } else { 0 })
+  claim result == entries_behind(db, id).sum(((_, entry)) => entry.counted())
   claim result.units == logged_on(db, lineage.ancestry(db, id))
 
   listed = entries_behind(db, id)

@@ -56,7 +56,7 @@ data ModelEntry {
   number: Int,
   by: Who,
   day: Text,
-  hours: Hours,
+  hours: Hours,  // what it counts now, unless it's struck
   is_struck: Bool = false,
 }
 
@@ -134,6 +134,7 @@ type Move =
   | assign
   | log
   | strike
+  | lower
   | split
   | propose
   | approve
@@ -147,7 +148,7 @@ type Move =
 
 const likely_moves: List<Move> = [
   :assign, :assign, :log, :log, :log, :log, :strike, :split, :split, :propose, :propose, :propose,
-  :approve, :finish, :reopen, :hand_in,
+  :approve, :finish, :reopen, :hand_in, :lower,
 ]
 
 // Makes a call, and expects it to go through just when the model allows it. A 500 isn't a refusal.
@@ -233,6 +234,22 @@ fn Model.strike(edit self, lab: Lab, edit dice: random.Rng) -> Bool {
   call = Server.hours.strike(piece, number, "Wrong")
   if not try_call(lab, who, call, may_strike and not is_struck) { return false }
   @entries[at].is_struck = true
+  true
+}
+
+// The amount is often the same as the entry's, or a hundredth to either side of it.
+fn Model.lower(edit self, lab: Lab, edit dice: random.Rng) -> Bool {
+  if @entries.is_empty() { return false }
+  at = pick(edit dice, List.filled_by(@entries.size, i => i + 1), @entries.size) - 1
+  ModelEntry { piece, number, hours, is_struck, .. } = copy @entries[at]
+  units = if dice.below(2) == 0 { hours.units - 1 + dice.below(3) } else { dice.below(500) }
+  (who, lowered) = (usually(edit dice, :hala), Hours.units(units.clamp(1, 2_400)))
+  call = Server.hours.lower(piece, number, lowered, "Too much")
+  if not try_call(lab, who, call, who is :hala and not is_struck and lowered < hours) {
+    return false
+  }
+
+  @entries[at].hours = lowered
   true
 }
 
@@ -372,6 +389,7 @@ fn Model.try_move(edit self, lab: Lab, edit dice: random.Rng, move: Move) -> Boo
     :assign => @assign(lab, edit dice)
     :log => @log(lab, edit dice)
     :strike => @strike(lab, edit dice)
+    :lower => @lower(lab, edit dice)
     :split => @split(lab, edit dice)
     :propose => @propose(lab, edit dice)
     :approve | :decline | :withdraw => @rule(lab, edit dice, move)

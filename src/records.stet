@@ -1,7 +1,7 @@
 // The rows that the server saves.
 import time
 import server/store
-import ../share/inputs { FieldRecord, Line, Name, Note }
+import ../share/inputs { FieldRecord, Line, Name, Note, Remark }
 import ../share/status { Outcome }
 import ../share/work { Hours, Method, Stint }
 
@@ -81,19 +81,34 @@ pub data Block { record: FieldRecord, brought_by: Text }
 pub data Entry {
   by: Text,
   day: time.Date,
-  hours: Stint,
+  hours: Stint,  // as it was first logged
   method: Method,
   note: Line,
   logged_at: Moment,
+  lowerings: List<Lowering> = [],  // oldest first
   strike: Strike? = none,
-}
+} where lowerings.all(lowering => lowering.hours < hours)
 
 pub type EntryKey = (PieceId, Int)
 
+pub data Lowering { by: Text, at: Moment, reason: Remark, hours: Stint }
 pub data Strike { by: Text, at: Moment, reason: Text }
 
 pub fn Entry.counted(self) -> Hours {
-  if @strike is none { @hours } else { 0 }
+  // The rules and the figures both call this, so only this claim would notice a mistake in it.
+  claim result.units == hundredths_now(self)
+
+  if @strike is not none { return 0 }
+  @lowerings.last()?.hours else @hours
+}
+
+// What an entry counts for now, in hundredths of an hour.
+pub spec fn hundredths_now(entry: Entry) -> Int {
+  match (entry.strike, entry.lowerings.size) {
+    (some(_), _) => 0
+    (none, 0) => entry.hours.units
+    (none, count) => entry.lowerings[count - 1].hours.units
+  }
 }
 
 pub data EntryIndexes { day: store.Index<time.Date>, worker_day: store.Index<(Text, time.Date)> }

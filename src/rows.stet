@@ -24,6 +24,10 @@ pub fn State.open_piece(self, id: PieceId) -> Piece {
   }
 }
 
+pub fn State.entry(self, id: PieceId, number: Int) -> Entry {
+  @entries.get((id, number)) else fail calls.not_found("There's no such entry.")
+}
+
 // Whoever gets this probably has an old screen, so they're told what became of the piece.
 pub fn State.no_more_work(self, gone: Piece) -> calls.CallError {
   verb = if gone.stage is :split(_) { "split" } else { "joined" }

@@ -202,6 +202,7 @@ pub inline fn holder_logs(before: State, after: State, tx: Tx) -> Bool {
     old_entry is not none
       or (new_entry?.by == tx.user_id
         and new_entry?.strike is none
+        and new_entry?.lowerings.size == 0
         and is_on_own_bench(before, tx, id))
   })
 }
@@ -211,8 +212,27 @@ pub inline fn entries_are_kept(before: State, after: State, tx: Tx) -> Bool {
     was = old_entry else return true
     entry = new_entry else return false
     was.strike is none
-      and entry == Entry { ..was, strike: entry.strike }
+      and entry == Entry { ..was, lowerings: entry.lowerings, strike: entry.strike }
       and (roles.is_curator(tx.role) or (was.by == tx.user_id and is_on_own_bench(before, tx, id)))
+  })
+}
+
+pub inline fn hours_never_rise(before: State, after: State) -> Bool {
+  after.entries.all_changes(before.entries, (_, old_entry, new_entry) => {
+    (some(was), some(entry)) = (old_entry, new_entry) else return true
+    entry.counted() <= was.counted()
+  })
+}
+
+pub inline fn curator_lowers(before: State, after: State, tx: Tx) -> Bool {
+  after.entries.all_changes(before.entries, (_, old_entry, new_entry) => {
+    (some(was), some(entry)) = (old_entry, new_entry) else return true
+    if entry.lowerings == was.lowerings { return true }
+    latest = entry.lowerings.last() else return false
+    entry.lowerings[..entry.lowerings.size - 1] == was.lowerings
+      and latest.hours < was.counted()
+      and latest.by == tx.user_id
+      and roles.is_curator(tx.role)
   })
 }
 
@@ -224,9 +244,10 @@ pub inline fn strikes_are_signed(before: State, after: State, tx: Tx) -> Bool {
 }
 
 pub inline fn days_have_24_hours(before: State, after: State) -> Bool {
-  after.entries.all_changes(before.entries, (_, _, new_entry) => {
+  after.entries.all_changes(before.entries, (_, old_entry, new_entry) => {
     entry = new_entry else return true
-    entry.strike is not none or workday.recount(after, entry.by, entry.day) <= 24
+    is_correction = entry.counted() <= (old_entry?.counted() else 0)
+    is_correction or workday.recount(after, entry.by, entry.day) <= 24
   })
 }
 

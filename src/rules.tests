@@ -4,7 +4,7 @@ import time
 import server/private_rows { Private }
 import ../share/inputs { FieldRecord, Line }
 import ../share/work { Stint }
-import ./records { Block, Change, Event, Finish, Piece, Ruling, Stage, Strike }
+import ./records { Block, Change, Event, Finish, Lowering, Piece, Ruling, Stage, Strike }
 import ./roles { Role }
 
 const finished = Stage.finished(Finish { outcome: :bone, catalog_number: "", at: Moment.epoch() })
@@ -12,7 +12,7 @@ const finished = Stage.finished(Finish { outcome: :bone, catalog_number: "", at:
 // Piece 1 is Rana's block, on Mona's bench, and piece 2 is one that's finished. Piece 3 has been
 // split into 4 and 5, which Mona has proposed to join again. Her second proposal was declined. She
 // has logged 10 hours on each of 1 and 3. Piece 6 is one that Karim has handed in, with an hour
-// of hers from the day before.
+// of hers from the day before, which Hala has lowered from 3.
 fn sample_lab() -> State {
   var lab = State {}
   lab.pieces.insert(1, Piece { label: "WH-1", name: "Skull", holder: "mona" })
@@ -23,7 +23,8 @@ fn sample_lab() -> State {
   lab.joins.insert(2, Join { ..proposal_of([1, 4]), ruling: ruling_by("hala", :declined("No")) })
   for id in [1, 3] { lab.entries.insert((id, 1), entry_by("mona", 10)) }
   lab.pieces.insert(6, Piece { label: "WH-6", name: "Tooth", stage: :handed_in, holder: "karim" })
-  lab.entries.insert((6, 1), Entry { ..entry_by("mona", 1), day: time.date(Moment.epoch() - 24h) })
+  lab.entries.insert((6, 1), Entry { ..entry_by("mona", 3), day: time.date(Moment.epoch() - 24h) })
+  force_lowerings(edit lab, 6, [("hala", 1)])
   lab.blocks.insert(1, block_by("rana", "Fayum"))
   lab.history.insert((1, 1), Event { by: "rana", at: Moment.epoch(), change: :registered })
   lab
@@ -114,6 +115,14 @@ fn strike_by(by: Text) -> Strike { Strike { by, at: Moment.epoch(), reason: "" }
 
 fn force_strike(edit lab: State, id: Int, by: Text) {
   expect lab.entries.update((id, 1), it => it.strike = strike_by(by))
+}
+
+// Replaces the entry's lowerings with these, each of which has its author and its hours.
+fn force_lowerings(edit lab: State, id: Int, lowerings: [(Str, Stint)]) {
+  expect lab.entries.update((id, 1), it => {
+    it.lowerings =
+      lowerings.map(((by, hours)) => Lowering { by, at: Moment.epoch(), reason: "Slip", hours })
+  })
 }
 
 test "only a curator sets someone else's name" {
@@ -306,14 +315,50 @@ test "hours are logged by the person who has the piece, in their own name" {
     == "hours are logged by the person who has the piece, in their own name"
 }
 
-test "an entry is only ever struck out, by a curator or by its author on their own bench" {
-  rule = "an entry is only ever struck out, by a curator or by its author on their own bench"
+test "an entry is only ever corrected, by a curator or by its author on their own bench" {
+  rule = "an entry is only ever corrected, by a curator or by its author on their own bench"
   (allowed, id) = each(("mona", 1), ("hala", 1), ("hala", 3), ("hala", 6))
   expect broken_by(allowed, lab => force_strike(edit lab, id, allowed)) is none
   expect broken_by("karim", lab => force_strike(edit lab, id, "karim")) == rule
   expect broken_by("mona", lab => force_strike(edit lab, each(3, 6), "mona")) == rule
   expect broken_by("mona", lab => lab.entries.put((1, 1), entry_by("mona", 1))) == rule
   expect broken_by("hala", lab => lab.entries.remove((1, 1))) == rule
+}
+
+test "no entry counts for more than it did" {
+  rule = "no entry counts for more than it did"
+  expect broken_by("hala", lab => force_lowerings(edit lab, 6, [("hala", 1), ("hala", 2)])) == rule
+  expect broken_by("hala", lab => force_lowerings(edit lab, 6, [])) == rule
+}
+
+test "only a curator lowers an entry, in their own name, and each lowering is kept" {
+  rule = "only a curator lowers an entry, in their own name, and each lowering is kept"
+  expect broken_by("hala", lab => force_lowerings(edit lab, 3, [("hala", 2)])) is none
+  expect broken_by("hala", lab => force_lowerings(edit lab, 6, [("hala", 1), ("hala", 0.5)]))
+    is none
+  for (caller, named) in [("mona", "mona"), ("mona", "hala"), ("hala", "mona")] {
+    expect broken_by(caller, lab => force_lowerings(edit lab, 1, [(named, 2)])) == rule
+  }
+
+  expect broken_by("hala", lab => force_lowerings(edit lab, 6, [("hala", 1), ("hala", 1)])) == rule
+  expect broken_by("hala", lab => force_lowerings(edit lab, 6, [("hala", 0.5)])) == rule
+  expect broken_by("hala", lab => force_lowerings(edit lab, 6, [("mona", 1), ("hala", 0.5)]))
+    == rule
+
+  // A strike mustn't wipe out what came before it.
+  broken = broken_by("hala", lab => {
+    force_lowerings(edit lab, 6, [])
+    force_strike(edit lab, 6, "hala")
+  })
+
+  expect broken == rule
+}
+
+test "a new entry hasn't been lowered" {
+  lowering = Lowering { by: "hala", at: Moment.epoch(), reason: "Slip", hours: 1 }
+  lowered = Entry { ..entry_by("mona", 2), lowerings: [lowering] }
+  expect broken_by("mona", lab => lab.entries.put((1, 2), lowered))
+    == "hours are logged by the person who has the piece, in their own name"
 }
 
 test "an entry is struck out in one's own name" {
@@ -336,7 +381,7 @@ test "someone who has been made a researcher does no more bench work" {
   expect broken_as(:researcher, "mona", lab => lab.entries.put((1, 2), entry_by("mona", 1)))
     == "hours are logged by the person who has the piece, in their own name"
   expect broken_as(:researcher, "mona", lab => force_strike(edit lab, 1, "mona"))
-    == "an entry is only ever struck out, by a curator or by its author on their own bench"
+    == "an entry is only ever corrected, by a curator or by its author on their own bench"
 }
 
 test "nobody logs more than 24 hours for one day" {

@@ -183,10 +183,20 @@ pub State is saved_state.Stored {
     proved require kept_logging
 
     kept_entries = tx.keeps_rule(
-      "an entry is only ever struck out, by a curator or by its author on their own bench",
+      "an entry is only ever corrected, by a curator or by its author on their own bench",
       rules.entries_are_kept(before, after, tx),
     )
     proved require kept_entries
+
+    kept_amounts =
+      tx.keeps_rule("no entry counts for more than it did", rules.hours_never_rise(before, after))
+    proved require kept_amounts
+
+    kept_lowerings = tx.keeps_rule(
+      "only a curator lowers an entry, in their own name, and each lowering is kept",
+      rules.curator_lowers(before, after, tx),
+    )
+    proved require kept_lowerings
 
     kept_strikes = tx.keeps_rule(
       "an entry is struck out in one's own name",

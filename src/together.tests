@@ -215,6 +215,24 @@ test "of five entries at once, only as many go in as fit in the day" {
   })
 }
 
+test "when corrections race with each other and with new hours, the lowest stands" {
+  in_lab(lab => {
+    (id, other) = (lab.block_for(lab.mona, "A"), lab.block_for(lab.mona, "B"))
+    lab.mona.log(id, 20)
+    (part, _) = lab.mona.split(id)
+    simulate(only: [], () => {
+      went_through = tasks.map_index(4, i => match i {
+        0 | 1 => lab.hala.refusal(Server.hours.lower(id, 1, 2, "Typed 20 for 2")) is none
+        2 => lab.hala.refusal(Server.hours.lower(id, 1, 12, "Typed 20 for 12")) is none
+        else => lab.mona.refusal(Server.hours.log(other, work_of(22))) is none
+      })
+
+      expect went_through[0] != went_through[1] and lab.labor(part) == 2
+      expect lab.labor(other) == if went_through[3] { 22 } else { 0 }
+    })
+  })
+}
+
 test "hours are logged once, whatever the network does" with test_tabs {
   in_lab(lab => {
     id = lab.block_for(lab.mona, "A")

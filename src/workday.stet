@@ -13,7 +13,7 @@ pub fn hours_worked(db: State, person_id: Str, day: time.Date) -> Hours {
 
   own = db.entries.all_with_key(it => it.worker_day, (person_id, day)).to_list()
   proof sums.same_sum(own, db.entries.entries(), row => share_of(row.1, person_id, day))
-  Hours.units(own.sum(((_, entry)) => entry.hours.units))
+  Hours.units(own.sum(((_, entry)) => entry.counted().units))
 }
 
 // The rule's sum, which looks at each of the day's entries.
@@ -23,7 +23,7 @@ pub fn recount(db: State, person_id: Str, day: time.Date) -> Hours {
   of_day = db.entries.all_with_key(it => it.day, day).to_list()
   proof sums.same_sum(of_day, db.entries.entries(), row => share_of(row.1, person_id, day))
   Hours.units(of_day.sum(((_, entry)) => {
-    if entry.by == person_id and entry.strike is none { entry.hours.units } else { 0 }
+    if entry.by == person_id { entry.counted().units } else { 0 }
   }))
 }
 
@@ -33,9 +33,5 @@ pub spec fn hundredths_logged(db: State, person_id: Str, day: time.Date) -> Int 
 }
 
 spec fn share_of(entry: Entry, person_id: Str, day: time.Date) -> Int {
-  if entry.by == person_id and entry.day == day and entry.strike is none {
-    entry.hours.units
-  } else {
-    0
-  }
+  if entry.by == person_id and entry.day == day { records.hundredths_now(entry) } else { 0 }
 }

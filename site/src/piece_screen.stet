@@ -86,6 +86,10 @@ view LaborFigures(labor: Labor) {
       amount={in_hours(labor.total - labor.own)}
       hint="Logged on what it came from"
     />
-    <Figure name="Shared" amount={in_hours(labor.shared)} hint="With side branches, other than matrix"/>
+    <Figure
+      name="Shared"
+      amount={in_hours(labor.shared)}
+      hint="With side branches, other than matrix"
+    />
   </dl>
 }
