@@ -42,7 +42,7 @@ a.tag:hover, .piece-link:hover .tag { border-color: var(--primary) }
 .with-aside { display: grid; gap: 2.5rem; align-items: start }
 .with-aside > * { display: grid; grid-template-columns: minmax(0, 1fr); gap: 2rem; min-width: 0 }
 .with-aside section { display: grid; grid-template-columns: minmax(0, 1fr); gap: 0.8rem; margin: 0; padding: 0; border: 0 }
-.with-aside section > * { margin-block: 0 }
+.with-aside section > :not(dialog) { margin-block: 0 }
 
 @media (min-width: 60rem) {
   .with-aside { grid-template-columns: minmax(0, 1fr) 20rem }

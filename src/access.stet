@@ -70,6 +70,8 @@ pub fn find_spot(user: User, stored: Private<Line>) -> Line? {
   stored.read(private_rows.read_as(stored.owner))
 }
 
+pub fn may_lower(user: User) -> Bool { roles.is_curator(user.role) }
+
 // `logged_on` is the entry's piece. A curator may put the record right on one that's closed too.
 pub fn may_strike(user: User, logged_on: Piece, entry: Entry) -> Bool {
   roles.is_curator(user.role) or (entry.by == user.id and may(user, logged_on, :work))

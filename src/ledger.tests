@@ -28,12 +28,12 @@ test "a rejoined piece's screen counts each entry in its ancestry once" {
     expect tab.texts(css(".by-who li")) == ["Mona 19.25 h", "Karim 4.5 h"]
     expect tab.attribute(css(".by-who li:last-child .bar"), "style")?.contains(" 23%") == true
 
-    // A curator can strike out any entry, and its author only the one on the open piece.
+    // A curator can lower or strike out any entry. Its author can only strike out the open piece's.
     for (person, buttons) in [
       (copy lab.rana, 0),
       (copy lab.karim, 0),
       (copy lab.mona, 1),
-      (copy lab.hala, 6),
+      (copy lab.hala, 12),
     ] {
       expect person.open("/pieces/{whole}").count(css(".ledger td button")) == buttons
     }

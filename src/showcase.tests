@@ -29,7 +29,7 @@ fn prepare_a_skull(lab: Lab) {
   skull = arrive(lab, "WH-114", "Skull and jaws", "Dorudon atrox")
   lab.assign(skull, mona)
   mona.work(skull, "02-01", 6, :jacket, "Opened the jacket")
-  mona.work(skull, "02-02", 7.5, :air_scribe, "Exposed the left side")
+  mona.work(skull, "02-02", 17.5, :air_scribe, "Exposed the left side")
   parts =
     mona.send(Server.bench.split(skull, ["Braincase", "Left dentary, front", "Jaw in matrix"]))
   mona.work(parts[0], "02-03", 5, :acid, "")
@@ -53,6 +53,7 @@ fn prepare_a_skull(lab: Lab) {
   lab.rana.send(Server.history.add_note(dentary, "Please leave the wear facets uncoated."))
   lab.finish(dentary, catalog_number: "CGM 60584")
   lab.finish(bulla, catalog_number: "CGM 60585")
+  lab.hala.send(Server.hours.lower(skull, 2, 7.5, "The bench book says 7.5."))
 }
 
 fn prepare_a_spine(lab: Lab) {

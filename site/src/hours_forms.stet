@@ -1,4 +1,4 @@
-// The forms for logging hours, and for striking an entry out.
+// The forms for logging hours, and for correcting an entry.
 import locale
 import widgets/dialog
 import widgets/toasts
@@ -46,9 +46,36 @@ pub view LogDialog(piece: Summary, on.close) {
   </dialog.Dialog>
 }
 
+pub view LowerDialog(line: Line, on.close) {
+  <dialog.Dialog aria-label="Lower an entry" on.close={on.close()}>
+    <h2>"Lower {in_hours(line.counted)} on {line.label}"</h2>
+    <form
+      key={(line.piece_id, line.number)}
+      on.submit={
+        await Server.hours.lower(line.piece_id, line.number, form)
+        await on.close()
+      }
+    >
+      <p class="muted">
+        "{line.who}'s entry for {locale.date(line.day)} will go on showing what was first logged. It can't be raised again."
+      </p>
+      <Field
+        label="Hours that should count"
+        name="hours"
+        inputmode="decimal"
+        autocomplete="off"
+        required
+        autofocus
+      />
+      <LongField label="What's wrong with it" name="reason" required/>
+      <Buttons accept="Lower it" on.cancel={on.close()}/>
+    </form>
+  </dialog.Dialog>
+}
+
 pub view StrikeDialog(line: Line, on.close) {
   <dialog.Dialog aria-label="Strike out an entry" on.close={on.close()}>
-    <h2>"Strike out {in_hours(line.hours)} on {line.label}"</h2>
+    <h2>"Strike out {in_hours(line.counted)} on {line.label}"</h2>
     <form
       key={(line.piece_id, line.number)}
       on.submit={

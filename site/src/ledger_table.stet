@@ -4,7 +4,7 @@ import locale
 import extra/data_table
 import ../../share/work { Hours, in_hours }
 import ../../src/ledger { Line }
-import ./hours_forms { StrikeDialog }
+import ./hours_forms { LowerDialog, StrikeDialog }
 
 pub const columns = [
   data_table.column("day", "Day"),
@@ -18,6 +18,7 @@ pub const columns = [
 pub fn id_of(line: Line) -> Text { "{line.piece_id}-{line.number}" }
 
 pub view LedgerTable(table: data_table.table<Line>, empty: Str) {
+  var lowering: Line? = none
   var striking: Line? = none
 
   <data_table.Table table={table} label="Hours" empty={empty} class="ledger">
@@ -26,26 +27,14 @@ pub view LedgerTable(table: data_table.table<Line>, empty: Str) {
         "day" => "{locale.date(line.day)}"
         "label" => <a class="tag" href="/pieces/{line.piece_id}">{line.label}</a>
         "method" => <Description line={line}/>
-        "counted" => if line.strike is none {
-          {in_hours(line.hours)}
-        } else {
-          <del>{in_hours(line.hours)}</del>
-        }
-        "actions" => if line.may_strike {
-          <button
-            class="ghost icon small"
-            title="Strike out"
-            aria-label="Strike out {in_hours(line.hours)} on {line.label}, {locale.date(line.day)}"
-            on.click={@striking = line}
-          >
-            <Icon name={icons.strikethrough}/>
-          </button>
-        }
+        "counted" => <Amount line={line}/>
+        "actions" => <Corrections line={line} on.lower={@lowering = line} on.strike={@striking = line}/>
         else => "{table.cell_text(line, field)}"
       }
     }
   </data_table.Table>
   if table.page_count > 1 { <data_table.Footer table={table}/> }
+  if @lowering is some(line) { <LowerDialog line={line} on.close={@lowering = none}/> }
   if @striking is some(line) { <StrikeDialog line={line} on.close={@striking = none}/> }
 }
 
@@ -53,8 +42,31 @@ view Description(line: Line) {
   <div>
     {line.method}
     if not line.note.is_blank() { <small class="muted">{line.note}</small> }
+    for i, lowering in line.lowerings key i { <small class="danger">{lowering}</small> }
     if line.strike is some(strike) { <small class="danger">{strike}</small> }
   </div>
+}
+
+view Amount(line: Line) {
+  <span>
+    if line.counted != line.hours { <del>{in_hours(line.hours)}</del> " " }
+    {in_hours(line.counted)}
+  </span>
+}
+
+view Corrections(line: Line, on.lower, on.strike) {
+  live entry = "{in_hours(line.counted)} on {line.label}, {locale.date(line.day)}"
+
+  if line.may_lower {
+    <button class="ghost icon small" title="Lower" aria-label="Lower {@entry}" on.click={on.lower()}>
+      <Icon name={icons.clock_arrow_down}/>
+    </button>
+  }
+  if line.may_strike {
+    <button class="ghost icon small" title="Strike out" aria-label="Strike out {@entry}" on.click={on.strike()}>
+      <Icon name={icons.strikethrough}/>
+    </button>
+  }
 }
 
 pub type Grouping = who | method

@@ -1,0 +1,136 @@
+// A curator puts wrong hours right, after their piece has been split, joined and finished.
+import test_tabs { css }
+import server/scenarios { kill, start }
+import ./blocks
+import ./history
+import ./hours
+import ./lab { Lab, in_lab }
+
+with scenarios, test_tabs
+
+// Mona types 20 for 2 on a block, which becomes a bone of 24 hours. Returns the block and the bone.
+fn make_a_slip(lab: Lab) -> (Int, Int) {
+  block = lab.block_for(lab.mona, "WH-1")
+  lab.mona.log(block, 20, day: "2026-12-01")
+  (left, right) = lab.mona.split(block)
+  lab.mona.log(left, 1, day: "2026-12-02")
+  lab.mona.log(right, 3, day: "2026-12-02")
+  bone = lab.join(lab.mona, left, [right])
+  lab.finish(bone)
+  expect lab.labor(bone) == 24
+  (block, bone)
+}
+
+// Who logged the slip, what's said of it, and its hours.
+fn slip_on(tab: test_tabs.BrowserTab) -> List<Text> {
+  tab.texts(css(".ledger tr:last-child :is(td:nth-child(3), small, td:nth-child(5))"))
+}
+
+test "every figure follows a lowered entry, which shows what was first logged and who lowered it" {
+  in_lab(lab => {
+    (block, bone) = make_a_slip(lab)
+    before = (lab.piece(block), lab.rana.send(Server.history.of_piece(block)))
+    tab = lab.hala.open("/pieces/{bone}")
+    tab.click("Lower 20 h on WH-1, Dec 1, 2026")
+    tab.type("Hours that should count", "2")
+    tab.type("What's wrong with it", "Typed 20 for 2")
+    tab.click("Lower it")
+
+    shown: List<Text> = ["Mona", "Lowered to 2 h by Hala: Typed 20 for 2", "20 h 2 h"]
+    expect slip_on(tab) == shown and tab.texts(css(".ledger del")) == ["20 h"]
+    expect tab.texts(css(".stats .amount")) == ["6 h", "0 h", "6 h", "0 h"]
+    expect tab.texts(css(".family .hours")) == ["2 h", "1 h", "3 h", "0 h"]
+    expect tab.texts(css(".by-who li")) == ["Mona 6 h"]
+    tab.visit("/pieces/{block + 1}")
+    expect tab.texts(css(".stats .amount")) == ["3 h", "1 h", "2 h", "2 h"]
+    tab.visit("/bones")
+    expect tab.texts(css("tbody td:last-child")) == ["6 h"]
+    tab.visit("/hours?month=2026-12")
+    expect slip_on(tab) == shown and tab.texts(css(".stats .amount")) == ["6 h"]
+    expect lab.rana.client.get("/bones.csv").body.trim().ends_with(",6.00,0.00")
+    expect lab.rana.send(Server.blocks.list()).map(row => row.hours) == [6]
+    expect (lab.piece(block), lab.rana.send(Server.history.of_piece(block))) == before
+
+    other = lab.block_for(lab.mona, "WH-2")
+    expect lab.mona.log(other, 22.01, day: "2026-12-01") fails e
+      and e.message == "You've already logged 2 h for that day, which has only 24."
+    lab.mona.log(other, 22, day: "2026-12-01")
+  })
+}
+
+test "a lowering needs a reason and a smaller amount, even from a screen that's out of date" {
+  in_lab(lab => {
+    (block, bone) = make_a_slip(lab)
+    tab = lab.hala.open("/pieces/{bone}")
+    tab.click("Lower 20 h on WH-1, Dec 1, 2026")
+    lab.hala.send(Server.hours.lower(block, 1, 2, "Typed 20 for 2"))
+    for (amount, reason, refusal) in [
+      ("3", "Slip", "Enter less than the 2 h that it counts now."),
+      ("0", "Slip", "Enter more than 0 hours, and up to 24."),
+      ("2", "Slip", "Enter less than the 2 h that it counts now."),
+      ("1", " ", "Write something, in up to 2,000 characters."),
+    ] {
+      tab.type("Hours that should count", amount)
+      tab.type("What's wrong with it", reason)
+      tab.click("Lower it")
+      expect tab.is_visible(refusal) and lab.labor(bone) == 6
+    }
+
+    // The page stops the first two itself, but a caller needn't use the page.
+    for (rest, status) in [
+      (`"hours":0,"reason":"Slip"}`, 400),
+      (`"hours":1,"reason":" "}`, 400),
+      (`"hours":1,"reason":"Slip"}`, 200),
+    ] {
+      body = `{"id":1,"number":1,` + rest
+      expect lab.hala.client.post("/_calls/hours/lower", body).status() == status
+    }
+  })
+}
+
+test "only a curator corrects a closed piece's entry, and every correction outlasts a restart" {
+  in_lab(lab => {
+    (block, bone) = make_a_slip(lab)
+    lab.hala.send(Server.hours.lower(block, 1, 2, "Typed 20 for 2"))
+    closed = "WH-1 has been split into WH-1/1 and WH-1/2, so it takes no more work."
+    for person in [copy lab.mona, copy lab.rana] {
+      expect person.send(Server.hours.lower(block, 1, 1, "Slip")) fails e and e.kind is :forbidden
+      expect person.refusal(Server.hours.strike(block, 1, "Slip")) == closed
+    }
+
+    expect lab.mona.log(block, 1) fails e and e.message == closed
+    lab.hala.send(Server.hours.lower(block, 1, 1.5, "Less a break"))
+    expect lab.labor(bone) == 5.5
+
+    tab = lab.hala.open("/hours?month=2026-12")
+    tab.click("Strike out 1.5 h on WH-1, Dec 1, 2026")
+    tab.type("What's wrong with it", "Wrong block")
+    tab.click("Strike it out")
+    expect lab.labor(bone) == 4 and tab.count(css(".ledger tr:last-child td button")) == 0
+    expect lab.hala.refusal(Server.hours.lower(block, 1, 1, "Slip"))
+      == "That entry has already been struck out."
+
+    kill()
+    start([])
+    expect slip_on(lab.rana.open("/pieces/{bone}")) == [
+      "Mona",
+      "Lowered to 2 h by Hala: Typed 20 for 2",
+      "Lowered to 1.5 h by Hala: Less a break",
+      "Struck out by Hala: Wrong block",
+      "20 h 0 h",
+    ]
+  })
+}
+
+test "on a phone, a lowered entry with a long label fits, and its two buttons are apart" {
+  in_lab(lab => {
+    block = lab.block_for(lab.mona, "WADI-HITAN-2026-0114")
+    lab.mona.log(block, 20.25)
+    lab.hala.send(Server.hours.lower(block, 1, 10.25, "A slip"))
+    tab = lab.hala.open("/hours")
+    tab.resize(390, 800)
+    buttons = tab.bounding_boxes(css(".ledger td button"))
+    expect buttons.size == 2 and not buttons[0].overlaps(buttons[1])
+    expect not tab.overflows_horizontally(css("html"))
+  })
+}
