@@ -71,9 +71,9 @@ export mutation strike(
 
 // The entry goes on showing what was first logged. This isn't work, so its piece may be closed.
 export mutation lower(
-  staff: Staff,
-  now: Now,
+  _: Staff,
   edit db: State,
+  edit tx: Tx,
   id: PieceId,
   number: Int,
   hours: Stint,
@@ -97,7 +97,7 @@ export mutation lower(
     )
   }
 
-  entry.lowerings.push(Lowering { by: staff.id, at: now, reason, hours })
+  entry.lowerings.push(Lowering { by: tx.user_id, at: tx.now, reason, hours })
   db.entries.put((id, number), entry)
 }
 
