@@ -1,0 +1,49 @@
+#!/usr/bin/env python3
+"""Starts the built server on data that was saved before entries could be lowered.
+
+That version wrote older_data.tar.gz. Its curator logged three entries on WH-1, one of them in the
+year 1027, struck out another, and split the block into pieces 2 and 3.
+"""
+import pathlib
+import tarfile
+
+from built_server import Lab
+
+
+def entries(lab):
+    lines = lab.call("ledger/of_piece", id=2)
+    assert {(it["who"], it["method"], it["note"]) for it in lines} == {("Curator", "Acid bath", "Bath")}
+    return [(it["day"], it["hours"], it["counted"], it["lowerings"], it.get("strike")) for it in lines]
+
+
+def total(lab):
+    return lab.call("pieces/detail", id=2)["labor"]["total"]
+
+
+STRUCK = ("2026-12-02", 4, 0, [], "Struck out by Curator: Wrong block")
+
+with tarfile.open(pathlib.Path(__file__).with_suffix(".tar.gz")) as archive:
+    archive.extractall("data")
+
+lab = Lab()
+lab.start()
+try:
+    assert entries(lab) == [STRUCK, ("2026-12-01", 20, 20, [], None), ("1027-01-05", 8, 8, [], None)]
+    assert total(lab) == 28
+    assert len(lab.call("ledger/of_month", asked="1027-01")["lines"]) == 1
+
+    lab.call("hours/lower", id=1, number=1, hours=2, reason="Typo")
+    lab.call("hours/lower", id=1, number=3, hours=5, reason="Typo")
+    assert total(lab) == 7
+    lab.call("hours/strike", id=1, number=3, reason="Too old")
+
+    lab.stop()
+    lab.start()
+    assert total(lab) == 2
+    assert entries(lab) == [
+        STRUCK,
+        ("2026-12-01", 20, 2, ["Lowered to 2 h by Curator: Typo"], None),
+        ("1027-01-05", 8, 0, ["Lowered to 5 h by Curator: Typo"], "Struck out by Curator: Too old"),
+    ]
+finally:
+    lab.stop()
