@@ -76,7 +76,7 @@ test "a lowering needs a reason and a smaller amount, even from a screen that's 
       expect tab.is_visible(refusal) and lab.labor(bone) == 6
     }
 
-    // The page stops the first two itself, but a caller needn't use the page.
+    // The page stops a 0 or a blank itself, but a caller needn't use the page.
     for (rest, status) in [
       (`"hours":0,"reason":"Slip"}`, 400),
       (`"hours":1,"reason":" "}`, 400),

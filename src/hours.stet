@@ -64,6 +64,8 @@ export mutation strike(
   number: Int,
   reason: Remark,
 ) {
+  claim identical(db, State { ..old db, entries: db.entries })
+
   entry = access.entry_to_strike(db, user, id, number)
   check_not_struck(entry)
   db.entries.put((id, number), Entry { ..entry, strike: Strike { by: user.id, at: now, reason } })

@@ -28,7 +28,11 @@ pub view LedgerTable(table: data_table.table<Line>, empty: Str) {
         "label" => <a class="tag" href="/pieces/{line.piece_id}">{line.label}</a>
         "method" => <Description line={line}/>
         "counted" => <Amount line={line}/>
-        "actions" => <Corrections line={line} on.lower={@lowering = line} on.strike={@striking = line}/>
+        "actions" => <Corrections
+          line={line}
+          on.lower={@lowering = line}
+          on.strike={@striking = line}
+        />
         else => "{table.cell_text(line, field)}"
       }
     }
@@ -58,12 +62,22 @@ view Corrections(line: Line, on.lower, on.strike) {
   live entry = "{in_hours(line.counted)} on {line.label}, {locale.date(line.day)}"
 
   if line.may_lower {
-    <button class="ghost icon small" title="Lower" aria-label="Lower {@entry}" on.click={on.lower()}>
+    <button
+      class="ghost icon small"
+      title="Lower"
+      aria-label="Lower {@entry}"
+      on.click={on.lower()}
+    >
       <Icon name={icons.clock_arrow_down}/>
     </button>
   }
   if line.may_strike {
-    <button class="ghost icon small" title="Strike out" aria-label="Strike out {@entry}" on.click={on.strike()}>
+    <button
+      class="ghost icon small"
+      title="Strike out"
+      aria-label="Strike out {@entry}"
+      on.click={on.strike()}
+    >
       <Icon name={icons.strikethrough}/>
     </button>
   }
