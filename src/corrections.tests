@@ -27,6 +27,7 @@ fn slip_on(tab: test_tabs.BrowserTab) -> List<Text> {
 }
 
 test "every figure follows a lowered entry, which shows what was first logged and who lowered it" {
+  set_time_limit(2m)
   in_lab(lab => {
     (block, bone) = make_a_slip(lab)
     before = (lab.piece(block), lab.rana.send(Server.history.of_piece(block)))

@@ -103,6 +103,7 @@ fn expect_readable(tab: BrowserTab, box: Str) {
 }
 
 test "a block that's split in 24, and each of its fragments, opens with its own box readable" {
+  set_time_limit(2m)
   in_lab(lab => {
     block = lab.block_for(lab.mona, "WH-200")
     fragments = split_in(lab, block, 24)

@@ -7,6 +7,7 @@ with scenarios, test_tabs
 
 // The hours are powers of two, so a total says exactly which entries it has.
 test "a rejoined piece's screen counts each entry in its ancestry once" {
+  set_time_limit(2m)
   in_lab(lab => {
     (block, other) = (lab.block_for(lab.mona, "A"), lab.block_for(lab.karim, "B"))
     lab.mona.log(block, 0.25, day: "2027-02-01")

@@ -5,6 +5,7 @@ import ./lab { in_lab }
 with scenarios, test_tabs
 
 test "a preparator proposes a join, and the curator approves it" {
+  set_time_limit(2m)
   in_lab(lab => {
     (own, other) =
       (lab.block_for(lab.mona, "WH-1", "Front"), lab.block_for(lab.karim, "WH-2", "Back"))

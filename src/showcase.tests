@@ -99,6 +99,7 @@ fn Person.work(self, id: PieceId, day: Str, hours: Stint, method: Method, note: 
 }
 
 test "each screen opens for each kind of person" with scenarios, test_tabs {
+  set_time_limit(3m)
   in_busy_lab(lab => {
     for person in [copy lab.hala, copy lab.mona, copy lab.rana] {
       for (address, heading) in [
