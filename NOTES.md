@@ -10,9 +10,9 @@ before it may.
 
 | Role | May |
 |-|-|
-| Researcher | See every piece, hour and join. Register blocks, and correct the field records of their own. Add notes to open pieces. |
+| Researcher | See every piece, hour, join and specimen. Register blocks, and correct the field records of their own. Add notes to open pieces. |
 | Preparator | For the pieces on their own bench: log hours, strike out their own entries, rename, split, hand in, and propose joins. Withdraw their own proposals. |
-| Curator | Assign pieces, approve or decline joins, and finish or reopen pieces. Rename any open piece, lower or strike out any entry on any piece, and correct any field record. Invite people, give roles and disable accounts. |
+| Curator | Assign pieces, approve or decline joins, and finish or reopen pieces. Rename any open piece, lower or strike out any entry on any piece, and correct any field record. Create and rename specimens, and move blocks between them. Invite people, give roles and disable accounts. |
 
 - Only a curator and the person who registered a block can see exactly where it was found.
 - Only a curator can see email addresses.
@@ -47,6 +47,18 @@ before it may.
   hours in full.
 - A block is complete only when nothing that came from it is still open.
 
+### Specimens
+A *specimen* is one animal. Approved joins *tie* blocks together, directly or through other blocks.
+- A block is in one specimen at most, and its pieces follow it. The rest are under "No specimen".
+- Tied blocks are always in the same specimen, or all in none. So they move together, and a join
+  across two specimens isn't approved.
+- A specimen is never deleted, and no two have names that differ only in case or spacing.
+- A move changes no piece or its history. A specimen's history has each block that came or went,
+  when and by whom, and is only ever added to.
+- Every hour is accounted for once, to the hundredth. The specimens and "No specimen" add up to all
+  that the lab's entries count now. Within each, the portions and matrix add up to its hours.
+- No portion is more than that piece's labor total.
+
 ## Other rules that people will notice
 - A field number has up to 20 letters, digits, hyphens or dots, and is kept in capitals. It can be
   corrected only while the block is open. The rest of a field record can be corrected at any time,
@@ -74,10 +86,26 @@ before it may.
   that branch, or something that came from it, is open or is a finished bone. Matrix shares none.
 - A block's hours to date include the work on all that came from it, so a join of two blocks counts
   toward both.
+- A specimen's name has up to 100 characters. Spaces and invisible marks don't set two names apart,
+  so "DorudonA" is taken if "Dorudon A" is. None can be called "No specimen".
+- Blocks can be moved several at a time, even once they're split, joined or finished. The form names
+  all that are tied to them, and where each is. It's refused if that has changed since.
+- A join across two specimens can be proposed, and its card warns of it. Approving a join between a
+  specimen's pieces and pieces in none brings their blocks in, with all that are tied to them. The
+  card names those first, and the approval is refused if they've changed since.
+- Each piece's own hours are divided equally among the bones and open pieces that have them in their
+  totals, which gives each its *portion*. Leftover hundredths go one each to those that were made
+  first. If there are none, the hours count as matrix. Portions always cover all time.
+- A specimen is complete when it has blocks, and nothing in it is open.
+- A period includes its first and last day, and either may be blank. The last can't be before the
+  first. Its hours and its spreadsheet go by the blocks that the specimen has now. The spreadsheet
+  has the oldest day first, and includes the entries that were struck out.
+- "No specimen" has the same screens as a specimen. Its history has the moves into and out of it.
 - When someone is disabled or made a researcher, the pieces that they're working on go back to be
   assigned, up to the oldest 10,000. Their hours stay.
 - A drawing opens whole if it can be read that way, and otherwise at full size on the piece's own
-  box. It goes back to that when the family grows or its frame changes size.
+  box, with a fragment's parent just above it. It goes back to that when the family grows or its
+  frame changes size.
 - Someone can be given pieces once they've accepted their invitation.
 - A search for closed pieces shows any that has just that label or catalog number, and then the
   newest 30 others. The picker for a join shows the one with that label, and then the oldest 50.
