@@ -1,10 +1,12 @@
 // A curator puts wrong hours right, after their piece has been split, joined and finished.
+import calls { Edit }
 import test_tabs { css }
 import server/scenarios { kill, start }
+import ./account
 import ./blocks
 import ./history
-import ./hours
-import ./lab { Lab, in_lab }
+import ./hours { Work }
+import ./lab { Lab, in_lab, member, work_of }
 
 with scenarios, test_tabs
 
@@ -133,5 +135,36 @@ test "on a phone, a lowered entry with a long label fits, and its two buttons ar
     buttons = tab.bounding_boxes(css(".ledger td button"))
     expect buttons.size == 2 and not buttons[0].overlaps(buttons[1])
     expect not tab.overflows_horizontally(css("html"))
+  })
+}
+
+test "both of a curator's buttons are whole, however long the rest of their row is" {
+  set_time_limit(2m)
+  in_lab(lab => {
+    (number, name, note) =
+      each(("WH-1", "Sara", ""), ("WADI-HITAN-2026-0114", "Abdelrahman".repeat(5), "x".repeat(200)))
+    person = member("sara", :preparator)
+    _ = person.send(Server.account.rename(Edit.of("sara", name)))
+    (part, _) = person.split(lab.block_for(person, number))
+    person.send(Server.hours.log(part, Work { ..work_of(20.25), method: :gluing, note }))
+    lab.hala.send(Server.hours.lower(part, 1, 10.25, "A slip"))
+    for address in ["/hours", "/pieces/{part}"] {
+      tab = lab.hala.open(address)
+      for width in [1280, 1024, 390] {
+        tab.resize(width, 800)
+        buttons = tab.bounding_boxes(css(".ledger td button"))
+        expect buttons.size == 2 and not buttons[0].overlaps(buttons[1])
+        for outer in [".ledger", "html"] {
+          frame = tab.bounding_box(css(outer))
+          expect buttons.all(it => frame.x <= it.x and it.x + it.width <= frame.x + frame.width)
+        }
+
+        // A row's cell cuts off what's outside it. The narrower tables are cards, whose cells
+        // don't.
+        expect width < 1280 or not tab.overflows_horizontally(css(".ledger td:last-child"))
+      }
+
+      tab.close()
+    }
   })
 }

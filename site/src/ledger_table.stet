@@ -9,10 +9,10 @@ import ./hours_forms { LowerDialog, StrikeDialog }
 pub const columns = [
   data_table.column("day", "Day"),
   data_table.column("label", "Piece", cell_class: "card-top"),
-  data_table.column("who", "Who", filter: true),
+  data_table.column("who", "Who", filter: true, cell_class: "wrap"),
   data_table.column("method", "Work", filter: true, cell_class: "wrap", also_shows: ["note"]),
   data_table.column("counted", "Hours", cell_class: "card-top"),
-  data_table.actions_column("Corrections"),
+  data_table.actions_column("Corrections", width: 96),  // A curator has two buttons.
 ]
 
 pub fn id_of(line: Line) -> Text { "{line.piece_id}-{line.number}" }
@@ -21,7 +21,7 @@ pub view LedgerTable(table: data_table.table<Line>, empty: Str) {
   var lowering: Line? = none
   var striking: Line? = none
 
-  <data_table.Table table={table} label="Hours" empty={empty} class="ledger">
+  <data_table.Table table={table} label="Hours" empty={empty} class="ledger in-pane">
     view cell(line, field) {
       match field {
         "day" => "{locale.date(line.day)}"
