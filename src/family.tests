@@ -102,16 +102,17 @@ fn expect_readable(tab: BrowserTab, box: Str) {
   expect tab.bounding_box(css("{box} .label")).height / 1.35 >= 11.0
 }
 
-test "a block that's split in 24, and each of its fragments, opens with its own box readable" {
+test "a block that's split in 24, and each of its fragments, opens with its box and the block's" {
   set_time_limit(2m)
   in_lab(lab => {
     block = lab.block_for(lab.mona, "WH-200")
     fragments = split_in(lab, block, 24)
     tab = lab.rana.open("/")
     tab.resize(each(1280, 390), 800)
-    for id in [block, fragments[3], fragments[23]] {
+    for id in [block, fragments[0], fragments[3], fragments[23]] {
       tab.visit("/pieces/{id}")
       expect_readable(tab, ".itself")
+      expect_readable(tab, ".block")
     }
   })
 }
@@ -132,7 +133,7 @@ fn grow_family(lab: Lab, shape: Shape) -> List<Int> {
   [line[0], line[splits / 2] + 1, line[splits]]
 }
 
-test "a family of any shape opens on its own box, with room to move, in any window" {
+test "a family of any shape opens on its own box and its parent's, with room to move, in any window" {
   set_time_limit(2m)
   in_lab(lab => {
     ids = grow_family(lab, each(Shape.all))
@@ -144,7 +145,13 @@ test "a family of any shape opens on its own box, with room to move, in any wind
         expect_readable(tab, ".itself")
         (own, frame) = (tab.bounding_box(css(".itself")), tab.bounding_box(css(".family")))
         expect 3.0 * own.height <= frame.height < F64(height)
-        expect not own.overlaps(tab.bounding_box(css(".zoomable-buttons")))
+        buttons = tab.bounding_box(css(".zoomable-buttons"))
+        expect not own.overlaps(buttons)
+        family = lab.rana.send(Server.family.of_piece(id))
+        for parent in family.filter(it => it.kinship is :itself).flat_map(it => it.parents) {
+          expect_readable(tab, ".box[href='/pieces/{parent}']")
+          expect not tab.bounding_box(css(".box[href='/pieces/{parent}']")).overlaps(buttons)
+        }
       }
     }
   })

@@ -10,11 +10,20 @@ import ./family_zoom { Frame }
 // The lines are an SVG, and the boxes are links that lie over it. They're laid out at full size and
 // then shrunk together, so a label that fits its box does at any size.
 pub view FamilyDrawing(relatives: [Relative]) {
-  live drawing = family_layout.lay_out(nodes_of(relatives))
-  live own_box = @drawing.boxes[
-    relatives.find_where(it => it.kinship is :itself) else panic("a piece is in its own family")
-  ]
   var frame: Frame? = none
+  live nodes = nodes_of(relatives)
+  live own =
+    relatives.find_where(it => it.kinship is :itself) else panic("a piece is in its own family")
+  live split_from = if @nodes[@own].parents is [parent] { some(parent) } else { none }
+  live balanced = family_layout.lay_out(@nodes)
+
+  // A parent is centered over its fragments, which can be far from the one that a drawing opens on.
+  live is_in_part = @frame is some(it) and not family_zoom.is_readable_whole(@balanced, it)
+  live drawing = if @is_in_part and @split_from is some(parent) {
+    family_layout.with_parent_above(@balanced, parent, @own)
+  } else {
+    @balanced
+  }
   var zoom = Zoom.new()
   live fit = @frame.map(it => family_zoom.fit(@drawing, it)) else 1.0
 
@@ -27,7 +36,10 @@ pub view FamilyDrawing(relatives: [Relative]) {
   task open_on_own_box {
     restart on @frame, @drawing
 
-    if @frame is some(frame) { @zoom = family_zoom.opening_on(@own_box, @drawing, frame) }
+    if @frame is some(frame) {
+      parent_box = @split_from.map(parent => @drawing.boxes[parent])
+      @zoom = family_zoom.opening_on(@drawing.boxes[@own], parent_box, @drawing, frame)
+    }
   }
 
   fn bring_into_view(box: Point) {

@@ -49,6 +49,31 @@ pub fn lay_out(nodes: [Node]) -> Drawing {
   }
 }
 
+// Slides the rows above one box sideways, so that its parent is straight above it.
+pub fn with_parent_above(take drawing: Drawing, parent: Int, child: Int) -> Drawing {
+  (shift, top) = (drawing.boxes[child].x - drawing.boxes[parent].x, drawing.boxes[child].y)
+  slide(edit drawing, shift, above: top)
+
+  bends = drawing.lines.flat_map(line => line.points.map(point => point.x))
+  edges = bends + drawing.boxes.flat_map(box => [box.x, box.x + drawing.box_width])
+  (left, right) = (edges.min() else never, edges.max() else never)
+  slide(edit drawing, gap - left, above: drawing.height)
+  drawing.width = right - left + 2 * gap
+  drawing
+}
+
+fn slide(edit drawing: Drawing, shift: Int, above: Int) {
+  for edit box in drawing.boxes {
+    if box.y < above { box.x += shift }
+  }
+
+  for edit line in drawing.lines {
+    for edit point in line.points {
+      if point.y < above { point.x += shift }
+    }
+  }
+}
+
 fn top_of(row: Int) -> Int { gap + row * (box_height + row_gap) }
 
 fn rows_of(nodes: [Node]) -> List<Int> {

@@ -24,8 +24,18 @@ fn is_in(point: Point, box: Point, box_width: Int) -> Bool {
   box.x <= point.x <= box.x + box_width and box.y <= point.y <= box.y + box_height
 }
 
-test "no box overlaps another, or is cut off" (picks: List<u8>) {
-  drawing = lay_out(family_from(picks))
+// Lays the nodes out. If one is chosen and has a parent, that's then slid above it.
+fn drawing_of(nodes: [Node], chosen: u8?) -> Drawing {
+  drawing = lay_out(nodes)
+  child = Int(chosen else return drawing) % max(nodes.size, 1)
+  parent = nodes.get(child)?.parents.first() else return drawing
+  slid = with_parent_above(drawing, parent, child)
+  expect slid.boxes[parent].x == slid.boxes[child].x
+  slid
+}
+
+test "no box overlaps another, or is cut off" (picks: List<u8>, chosen: u8?) {
+  drawing = drawing_of(family_from(picks), chosen)
   box_width = drawing.box_width
   for i, box in drawing.boxes {
     expect 0 <= box.x <= drawing.width - box_width and 0 <= box.y <= drawing.height - box_height
@@ -35,9 +45,12 @@ test "no box overlaps another, or is cut off" (picks: List<u8>) {
   }
 }
 
-test "a line runs down from each parent to its child, and touches no other box" (picks: List<u8>) {
+test "a line runs down from each parent to its child, and touches no other box" (
+  picks: List<u8>,
+  chosen: u8?,
+) {
   nodes = family_from(picks)
-  drawing = lay_out(nodes)
+  drawing = drawing_of(nodes, chosen)
   expect drawing.lines.size == nodes.sum(node => node.parents.size)
   for line in drawing.lines {
     Line { parent, child, points } = line

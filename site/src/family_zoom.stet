@@ -16,10 +16,16 @@ pub fn fit(drawing: Drawing, frame: Frame) -> F64 {
   min(1.0, min(frame.width / F64(drawing.width), frame.height / F64(sheet_height(drawing))))
 }
 
-// Shows the whole drawing if that can be read, and otherwise the box at full size.
-pub fn opening_on(box: Point, drawing: Drawing, frame: Frame) -> Zoom {
-  share = fit(drawing, frame)
-  centered_on(box, drawing, frame, if share >= least_readable { 1.0 } else { 1.0 / share })
+pub fn is_readable_whole(drawing: Drawing, frame: Frame) -> Bool {
+  fit(drawing, frame) >= least_readable
+}
+
+// Shows the whole drawing if that can be read. Otherwise it shows the box at full size, along with
+// any parent that's above it.
+pub fn opening_on(box: Point, parent: Point?, drawing: Drawing, frame: Frame) -> Zoom {
+  y = if parent is some(above) { (above.y + box.y + button_room) / 2 } else { box.y }
+  scale = if is_readable_whole(drawing, frame) { 1.0 } else { 1.0 / fit(drawing, frame) }
+  centered_on(Point { x: box.x, y }, drawing, frame, scale)
 }
 
 // Puts the box as near the middle of the frame as the drawing's edges allow.
