@@ -13,6 +13,7 @@ import ./joins
 import ./hours
 import ./field_records
 import ./ledger
+import ./specimens
 
 // Everyone in the lab works on the same data, so this tests that visitors, those who have left and
 // lower roles are refused. It finds each export by itself.
@@ -67,7 +68,7 @@ fn set_up_users(name: Str) -> Customer {
     staff: [lab.hala.client],
     staff_only: [
       "/_calls/people/*", "/_calls/curation/*", "/_calls/joins/approve", "/_calls/joins/decline",
-      "/_calls/hours/lower",
+      "/_calls/hours/lower", "/_calls/specimens/create", "/_calls/specimens/rename",
     ],
     refused: [(signed_out, members_only), (leaver.client, members_only)],
   }
@@ -92,6 +93,8 @@ fn do_some_work(lab: Lab, name: Str) {
   lab.finish(lab.register("{name}-3"))
   _ = lab.rana.send(Server.ledger.of_month(time.YearMonth.parse("2027-03")))
   _ = lab.mona.propose(whole, [lab.register("{name}-2")])
+  animal = lab.specimen("Whale")
+  _ = lab.hala.send(Server.specimens.rename(animal, Edit.of("Whale", "Whale-{name}")))
 }
 
 const members_only = """

@@ -40,7 +40,7 @@ pub fn is_taken(db: State, user_id: Str, name: Str) -> Bool {
 }
 
 // Leaves out what a reader wouldn't go by: case, invisible marks and the amount of space.
-fn as_read(name: Str) -> Text {
+pub fn as_read(name: Str) -> Text {
   var visible = ""
   for letter in name.chars {
     if not unicode.is_default_ignorable(letter) { visible.push_char(letter) }

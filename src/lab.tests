@@ -18,6 +18,7 @@ import ./records { JoinId, PieceId }
 import ./review
 import ./roles { Role }
 import ./bench
+import ./specimens
 
 pub data Person { client: TestClient, id: Text }
 
@@ -131,3 +132,5 @@ pub fn Person.log(self, id: PieceId, hours: Stint, day: Str = "2027-03-01") {
 }
 
 pub fn Lab.labor(self, id: PieceId) -> Hours { @hala.send(Server.pieces.detail(id)).labor.total }
+
+pub fn Lab.specimen(self, name: Name) -> Int { @hala.send(Server.specimens.create(name)) }

@@ -2,8 +2,10 @@
 import time
 import server/store
 import ../share/inputs { FieldRecord, Line, Name, Note, Remark }
+import ../share/specimen { SpecimenId }
 import ../share/status { Outcome }
 import ../share/work { Hours, Method, Stint }
+import ./account
 
 // Pieces and joins are each numbered from 1, in the order that they came to be.
 pub type PieceId = Int
@@ -162,3 +164,16 @@ pub type Change =
   | withdrew(JoinId)
   | joined(into: PieceId)
   | made_by(JoinId)
+
+pub data Specimen { name: Name }
+
+// Two specimens' names have to differ by more than case or spacing, which this leaves out.
+pub fn name_key(name: Str) -> Text { account.as_read(name).replace(" ", "") }
+
+pub data SpecimenIndexes { name: store.Index<Text> }
+
+pub SpecimenIndexes is store.Indexes<SpecimenId, Specimen> {
+  fn add_keys(edit self, _id: SpecimenId, animal: Specimen) {
+    @name.add_unique(name_key(animal.name))
+  }
+}

@@ -8,6 +8,7 @@ import ./bench
 import ./blocks
 import ./board
 import ./bones
+import ./costs
 import ./curation
 import ./family
 import ./field_records
@@ -19,6 +20,7 @@ import ./ledger
 import ./people
 import ./reset
 import ./review
+import ./specimens
 import ./state { database }
 
 // To keep one user from filling the server, add `calls_per_tenant` (`stet doc OVERLOAD`).
@@ -36,6 +38,7 @@ pub fn add(edit router: backend.Router) {
   board.add_routes(edit router)
   bones.add_routes(edit router)
   router.read("GET /bones.csv", bones.download)
+  costs.add_routes(edit router)
   curation.add_routes(edit router)
   family.add_routes(edit router)
   field_records.add_routes(edit router)
@@ -47,6 +50,7 @@ pub fn add(edit router: backend.Router) {
   pieces.add_routes(edit router)
   reset.add_routes(edit router)
   review.add_routes(edit router)
+  specimens.add_routes(edit router)
   backend.add_sign_out(edit router, database)
   router.background(() => account_mail.send_links(database))
 }

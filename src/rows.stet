@@ -78,3 +78,8 @@ pub fn State.change_piece(
 pub fn State.record(edit self, tx: saved_state.Tx, id: PieceId, change: Change) {
   @history.insert((id, @history.count_under(id) + 1), Event { by: tx.user_id, at: tx.now, change })
 }
+
+pub fn State.specimen_name(self, id: SpecimenId) -> Text {
+  if id == no_specimen { return no_specimen_name }
+  @specimens.get(id)?.name else fail calls.not_found("There's no such specimen.")
+}

@@ -2,6 +2,7 @@
 // says whether a change keeps one rule, and `State.rules` has their wording. rules.tests breaks
 // each one. They're inline so that the prover can follow each row through a mutation's loops.
 import server/saved_state { Tx }
+import ../share/specimen { no_specimen }
 import ./recording
 import ./records { Decision, Entry, Join, PieceId, Stage }
 import ./roles { Role }
@@ -275,4 +276,12 @@ pub inline fn finished_history_rests(before: State, after: State) -> Bool {
 
 pub inline fn changes_are_recorded(before: State, after: State) -> Bool {
   after.pieces.all_changes(before.pieces, (id, _, _) => recording.is_recorded(before, after, id))
+}
+
+// ## Specimens
+
+pub inline fn curator_names_specimens(before: State, after: State, tx: Tx) -> Bool {
+  after.specimens.all_changes(before.specimens, (id, _, new_specimen) => {
+    id != no_specimen and new_specimen is not none and roles.is_curator(tx.role)
+  })
 }

@@ -4,7 +4,7 @@ import time
 import server/private_rows { Private }
 import ../share/inputs { FieldRecord, Line }
 import ../share/work { Stint }
-import ./records { Block, Change, Event, Finish, Lowering, Piece, Ruling, Stage, Strike }
+import ./records { Block, Change, Event, Finish, Lowering, Piece, Ruling, Specimen, Stage, Strike }
 import ./roles { Role }
 
 const finished = Stage.finished(Finish { outcome: :bone, catalog_number: "", at: Moment.epoch() })
@@ -12,7 +12,7 @@ const finished = Stage.finished(Finish { outcome: :bone, catalog_number: "", at:
 // Piece 1 is Rana's block, on Mona's bench, and piece 2 is one that's finished. Piece 3 has been
 // split into 4 and 5, which Mona has proposed to join again. Her second proposal was declined. She
 // has logged 10 hours on each of 1 and 3. Piece 6 is one that Karim has handed in, with an hour
-// of hers from the day before, which Hala has lowered from 3.
+// of hers from the day before, which Hala has lowered from 3. Specimens 1 and 2 are empty.
 fn sample_lab() -> State {
   var lab = State {}
   lab.pieces.insert(1, Piece { label: "WH-1", name: "Skull", holder: "mona" })
@@ -27,6 +27,7 @@ fn sample_lab() -> State {
   force_lowerings(edit lab, 6, [("hala", 1)])
   lab.blocks.insert(1, block_by("rana", "Fayum"))
   lab.history.insert((1, 1), Event { by: "rana", at: Moment.epoch(), change: :registered })
+  for (id, name) in [(1, "A"), (2, "B")] { lab.specimens.insert(id, Specimen { name }) }
   lab
 }
 
@@ -433,4 +434,13 @@ test "each change to a piece is a new revision, and is told in its history" {
 test "an earlier line of history doesn't cover a later change" {
   expect broken_with(:curator, "hala", (lab, _) => change_piece(edit lab, 1, it => it.revision = 2))
     == "each change to a piece is a new revision, and is told in its history"
+}
+
+test "only a curator creates or renames a specimen, and none is deleted" {
+  rule = "only a curator creates or renames a specimen, and none is deleted"
+  id = each(1, 3)
+  expect broken_by("hala", lab => lab.specimens.put(id, Specimen { name: "C" })) is none
+  expect broken_by("mona", lab => lab.specimens.put(id, Specimen { name: "C" })) == rule
+  expect broken_by("hala", lab => lab.specimens.put(0, Specimen { name: "C" })) == rule
+  expect broken_by("hala", lab => lab.specimens.remove(2)) == rule
 }

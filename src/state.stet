@@ -8,11 +8,12 @@ import server/private_rows { Private }
 import server/saved_state
 import server/store
 import ../share/inputs { Line, Name }
+import ../share/specimen { SpecimenId, no_specimen, no_specimen_name }
 import ./integrity
 import ./recording
 import ./records {
   Block, Change, Entry, EntryIndexes, EntryKey, Event, Join, JoinId, JoinIndexes, Piece, PieceId,
-  PieceIndexes,
+  PieceIndexes, Specimen, SpecimenIndexes,
 }
 import ./roles { Role }
 import ./rules
@@ -31,6 +32,7 @@ pub type State {
 
   // By piece, and then numbered from 1.
   pub history: store.Table<(PieceId, Int), Event> = store.Table(),
+  pub specimens: store.Table<SpecimenId, Specimen, store.InMemory, SpecimenIndexes> = store.Table(),
 }
 
 pub State is store.Tables
@@ -55,7 +57,7 @@ pub State is saved_state.Stored {
   // This runs after every change. If a rule is broken, nothing is saved.
   fn rules(before: State, after: State, edit tx: saved_state.Tx) {
     // A new table won't compile until it's listed here, so that it isn't left without rules.
-    State { names: _, pieces: _, blocks: _, find_spots: _, entries: _, joins: _, history: _ } =
+    State { names: _, pieces: _, blocks: _, find_spots: _, entries: _, joins: _, history: _, specimens: _ } =
       after
 
     kept_names = tx.keeps_rule(
@@ -233,6 +235,12 @@ pub State is saved_state.Stored {
       rules.changes_are_recorded(before, after),
     )
     proved require kept_recording
+
+    kept_specimens = tx.keeps_rule(
+      "only a curator creates or renames a specimen, and none is deleted",
+      rules.curator_names_specimens(before, after, tx),
+    )
+    proved require kept_specimens
   }
 
   // A new version's first start runs this with an empty `before`, and so audits the saved rows. A

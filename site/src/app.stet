@@ -13,6 +13,8 @@ import ./people_screen
 import ./piece_screen
 import ./reset_screens
 import ./sign_in { SignInForm }
+import ./specimen_screen
+import ./specimens_screen
 
 // The page's settings, which an ordinary app leaves as they are.
 const config = site.Config {}

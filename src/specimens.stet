@@ -1,0 +1,50 @@
+// The animals that the blocks belong to.
+import calls { Edit }
+import fields
+import unicode
+import server/backend { Staff, User }
+import ../share/inputs { Name }
+import ../share/specimen { SpecimenId, no_specimen, no_specimen_name }
+import ./records { Specimen }
+import ./state { State }
+
+// A specimen, or "No specimen", as a link or a form shows it.
+pub data Named { key id: SpecimenId, name: Text }
+
+pub Named is fields.Fields
+
+pub fn named(db: State, id: SpecimenId) -> Named { Named { id, name: db.specimen_name(id) } }
+
+// Gives the oldest first, and "No specimen" last.
+export query names(_: User, db: State) -> List<Named> { all_ids(db).map(id => named(db, id)) }
+
+pub fn all_ids(db: State) -> List<SpecimenId> { db.specimens.all().keys() + [no_specimen] }
+
+export mutation create(_: Staff, edit db: State, name: Name) -> SpecimenId {
+  id = db.specimens.size() + 1
+  _ = set_name(edit db, id, name)
+  id
+}
+
+export mutation rename(_: Staff, edit db: State, id: SpecimenId, change: Edit<Name>) -> Name {
+  if id == no_specimen { fail calls.invalid("“{no_specimen_name}” can't be renamed.") }
+  animal = db.specimens.get(id) else fail calls.not_found("There's no such specimen.")
+  set_name(edit db, id, change.over(animal.name))
+}
+
+fn set_name(edit db: State, id: SpecimenId, typed: Name) -> Name {
+  key = records.name_key(typed)
+  if key.is_empty() { fail calls.invalid("Enter a name that people can read.") }
+
+  if key == records.name_key(no_specimen_name) {
+    fail calls.invalid("That name is kept for the blocks that are in none.")
+  }
+
+  if db.specimens.find(it => it.name, key) is some((other_id, other)) and other_id != id {
+    fail calls.invalid("There's already a specimen called {other.name}.")
+  }
+
+  name: Name = unicode.trim(typed)
+  db.specimens.put(id, Specimen { name })
+  name
+}

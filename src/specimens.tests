@@ -1,0 +1,95 @@
+import calls { Edit }
+import tasks
+import test_tabs { css }
+import server/scenarios { anonymous, kill, start }
+import ./lab { Lab, in_lab }
+
+with scenarios, test_tabs
+
+fn names_in(lab: Lab) -> List<Text> {
+  lab.rana.send(Server.specimens.names()).map(it => copy it.name)
+}
+
+test "a curator creates a specimen and renames it, and that outlasts a restart" {
+  in_lab(lab => {
+    tab = lab.hala.open("/specimens")
+    tab.click("New specimen")
+    tab.type("Name", " Dorudon A ")
+    tab.click("Create")
+    expect tab.address() == "/specimens/1" and names_in(lab) == ["Dorudon A", "No specimen"]
+
+    tab.click("Rename")
+    tab.type("Name", "DORUDON A")
+    tab.click("Save")
+    expect tab.texts(css("h1")) == ["DORUDON A"]
+    kill()
+    start([])
+    expect names_in(lab) == ["DORUDON A", "No specimen"]
+  })
+}
+
+test "a name that's blank, too long or too like another is refused, whether new or changed" {
+  in_lab(lab => {
+    (_, other) = (lab.specimen("Dorudon A"), lab.specimen("B"))
+    (tab, is_new) = (lab.hala.open("/specimens"), each(true, false))
+    if not is_new { tab.visit("/specimens/{other}") }
+    tab.click(if is_new { "New specimen" } else { "Rename" })
+    taken = "There's already a specimen called Dorudon A."
+    for (typed, message) in [
+      (Text(" dorudon  a"), taken),
+      ("  ", "Enter a name of up to 100 characters."),
+      ("DorudonA", taken),
+      ("é".repeat(101), "Enter a name of up to 100 characters."),
+      ("Doru\u{200b}don\u{a0}A", taken),
+      ("\u{200b}", "Enter a name of up to 100 characters."),
+      ("\u{3164}", "Enter a name that people can read."),
+      ("no  SPECIMEN", "That name is kept for the blocks that are in none."),
+    ] {
+      tab.type("Name", typed)
+      tab.click(if is_new { "Create" } else { "Save" })
+      expect tab.is_visible(message)
+    }
+
+    expect names_in(lab) == ["Dorudon A", "B", "No specimen"]
+    expect lab.specimen("é".repeat(100)) == 3
+  })
+}
+
+test "of two specimens that are given one name at once, only one gets it" {
+  in_lab(lab => {
+    other = lab.specimen("B")
+    simulate(only: [], () => {
+      refusals = tasks.map_index(2, i => match i {
+        0 => lab.hala.refusal(Server.specimens.create("Dorudon A"))
+        else => lab.hala.refusal(Server.specimens.rename(other, Edit.of("B", "dorudon a")))
+      })
+
+      expect refusals.count(it => it is none) == 1
+    })
+  })
+}
+
+test "the other members see a specimen, but can't create or rename one" {
+  in_lab(lab => {
+    id = lab.specimen("Dorudon A")
+    person = each(lab.mona, lab.rana)
+    tab = person.open("/specimens")
+    expect not tab.is_visible("New specimen")
+    tab.click("Dorudon A")
+    expect tab.texts(css("h1")) == ["Dorudon A"] and not tab.is_visible("Rename")
+    expect person.client.post_call(Server.specimens.create("B")).status() == 403
+    renaming = Server.specimens.rename(id, Edit.of("Dorudon A", "B"))
+    expect person.client.post_call(renaming).status() == 403
+    expect not anonymous().open_tab(each("/specimens", "/specimens/1")).screen().contains("Dorudon")
+  })
+}
+
+test "a specimen that isn't there has no screen, and “No specimen” can't be renamed" {
+  in_lab(lab => {
+    tab = lab.hala.open("/specimens/1")
+    expect tab.is_visible("There's no such specimen.")
+    tab.visit("/specimens/0")
+    expect tab.texts(css("h1")) == ["No specimen"] and not tab.is_visible("Rename")
+    expect lab.hala.refusal(Server.specimens.rename(0, Edit.of("No specimen", "A"))) is not none
+  })
+}
