@@ -69,6 +69,7 @@ fn set_up_users(name: Str) -> Customer {
     staff_only: [
       "/_calls/people/*", "/_calls/curation/*", "/_calls/joins/approve", "/_calls/joins/decline",
       "/_calls/hours/lower", "/_calls/specimens/create", "/_calls/specimens/rename",
+      "/_calls/moves/move",
     ],
     refused: [(signed_out, members_only), (leaver.client, members_only)],
   }
@@ -95,6 +96,7 @@ fn do_some_work(lab: Lab, name: Str) {
   _ = lab.mona.propose(whole, [lab.register("{name}-2")])
   animal = lab.specimen("Whale")
   _ = lab.hala.send(Server.specimens.rename(animal, Edit.of("Whale", "Whale-{name}")))
+  lab.move([block], animal)
 }
 
 const members_only = """

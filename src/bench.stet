@@ -35,7 +35,7 @@ export mutation hand_in(user: User, edit db: State, edit tx: Tx, seen: Seen<Summ
   db.change_piece(tx, id, Piece { ..piece, stage: :handed_in }, :handed_in)
 }
 
-// The parts stay on the same bench. They're numbered on from any others that have the same stem, so
+// The parts stay on the same bench, and in the same specimen. They're numbered on from any others that have the same stem, so
 // a label stays short enough for a tag however often its piece is split.
 export mutation split(
   user: User,
@@ -85,6 +85,7 @@ export mutation split(
     parts.push(db.add_piece(tx, part, :split_off(id)))
   }
 
+  for part in parts { db.place(part, db.specimen_of(id)) }
   db.change_piece(tx, id, Piece { ..piece, stage: :split(parts) }, :split(parts))
   prove if integrity.is_whole(start) { integrity.is_whole(db) } by {
     integrity.replacing_keeps_it_whole(start, db, [id], parts)

@@ -2,6 +2,7 @@
 import calls { Seen }
 import server/backend { Staff, Tx, User }
 import ../share/inputs { Name, Note, Remark }
+import ../share/specimen { SpecimenId, no_specimen }
 import ./access
 import ./curation
 import ./integrity
@@ -9,6 +10,7 @@ import ./pieces { Summary }
 import ./recording
 import ./records { Change, Decision, Join, JoinId, Piece, PieceId, Ruling, Stage }
 import ./state { State }
+import ./ties
 
 pub data Proposal { others: List<PieceId>, name: Name, reason: Note }
 
@@ -59,12 +61,21 @@ export mutation approve(_: Staff, edit db: State, edit tx: Tx, seen: Seen<Fit>) 
   join_id = seen.value.join_id
   join = undecided(db, join_id)
   check_all_open(db, join.parts)
+  home = one_specimen(db, join.parts)
   seen.check_unchanged(Fit { join_id, parts: pieces.summaries(db, join.parts) })
+  ties.move_families(
+    edit db,
+    tx,
+    join.parts.filter(id => db.specimen_of(id) != home),
+    home,
+    join_id,
+  )
 
   has_a_part = join.parts.any(id => db.pieces.get(id)?.holder == join.proposed_by)
   holder = if has_a_part { curation.bench_of(tx, join.proposed_by) } else { none }
   whole = Piece { label: label(join_id), name: join.name, parents: join.parts, holder }
   into = db.add_piece(tx, whole, :made_by(join_id))
+  db.place(into, home)
 
   // The invariants tell the prover that the loop closes the parts, and no other piece.
   spec start = db
@@ -96,6 +107,24 @@ export mutation approve(_: Staff, edit db: State, edit tx: Tx, seen: Seen<Fit>) 
   }
 
   into
+}
+
+// The specimen that a join of those pieces would be in. It's refused if they're in several.
+fn one_specimen(db: State, parts: [PieceId]) -> SpecimenId {
+  among = specimens_among(db, parts)
+  if among.size > 1 {
+    names = state.in_a_sentence(among.map(id => db.specimen_name(id)))
+    fail calls.invalid(
+      "These pieces are in different specimens, {names}. Move their blocks into one first."
+    )
+  }
+
+  among.first() else no_specimen
+}
+
+// Gives the oldest first, and leaves out "No specimen".
+fn specimens_among(db: State, parts: [PieceId]) -> List<SpecimenId> {
+  Set.of(parts.map(id => db.specimen_of(id))).keys().filter(it => it != no_specimen).sorted()
 }
 
 export mutation decline(_: Staff, edit db: State, edit tx: Tx, join_id: JoinId, reason: Remark) {

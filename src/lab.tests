@@ -12,6 +12,7 @@ import ./field_records
 import ./hours { Work }
 import ./joins { Fit, Proposal }
 import ./main { play }
+import ./moves
 import ./people { invited }
 import ./pieces { Summary }
 import ./records { JoinId, PieceId }
@@ -134,3 +135,16 @@ pub fn Person.log(self, id: PieceId, hours: Stint, day: Str = "2027-03-01") {
 pub fn Lab.labor(self, id: PieceId) -> Hours { @hala.send(Server.pieces.detail(id)).labor.total }
 
 pub fn Lab.specimen(self, name: Name) -> Int { @hala.send(Server.specimens.create(name)) }
+
+// The call to move blocks, from a form that names all that are tied to them now.
+pub fn Lab.moving(self, chosen: List<PieceId>, to: Int) -> calls.ExportCall<()> {
+  Server.moves.move(Seen.of(@hala.send(Server.moves.plan(chosen))), to)
+}
+
+pub fn Lab.move(self, chosen: List<PieceId>, to: Int) { @hala.send(@moving(chosen, to)) }
+
+// The name of each block's specimen.
+pub fn Lab.whereabouts(self, ids: [PieceId]) -> List<Text> {
+  plan = @hala.send(Server.moves.plan(ids))
+  ids.map(id => plan.first_where(it => it.id == id)?.now_in.name else panic("it was chosen"))
+}

@@ -41,6 +41,25 @@ pub fn unfinished(db: State, block: PieceId) -> List<PieceId> {
   descent(db, block).filter(id => db.is_open(id))
 }
 
+// Those pieces, and every piece that splits and joins link them to by any route, oldest first. The
+// blocks among them are the ones that are tied together.
+pub fn families(db: State, starts: [PieceId]) -> List<PieceId> {
+  var found = Set.of(starts)
+  var waiting: List<PieceId> = starts
+  while waiting.pop() is some(id) {
+    for next in next_of_kin(db, id) {
+      if found.add(next) { waiting.push(next) }
+    }
+  }
+
+  found.keys().sorted()
+}
+
+// A piece's parents and its children.
+pub fn next_of_kin(db: State, id: PieceId) -> List<PieceId> {
+  db.pieces.read(id, piece => piece.parents + piece.children()) else []
+}
+
 // Whether any of those pieces, or anything that came from them, is open or is a finished bone. This
 // passes over the pieces in `ruled_out`, and if it finds nothing, adds all that it has looked at.
 // It stops at the nearest, since the list of bones asks this for each bone of a large family.

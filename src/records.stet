@@ -177,3 +177,19 @@ pub SpecimenIndexes is store.Indexes<SpecimenId, Specimen> {
     @name.add_unique(name_key(animal.name))
   }
 }
+
+// A block going from one specimen to another, either of which may be `no_specimen`. `join` is the
+// one whose approval brought it.
+pub data Move { by: Text, at: Moment, from: SpecimenId, to: SpecimenId, join: JoinId? }
+
+// A number that the blocks of one change share, and that's higher for each change, and the block.
+pub type MoveKey = (Int, PieceId)
+
+pub data MoveIndexes { specimen: store.Index<SpecimenId> }
+
+pub MoveIndexes is store.Indexes<MoveKey, Move> {
+  fn add_keys(edit self, _key: MoveKey, move: Move) {
+    @specimen.add(move.from)
+    @specimen.add(move.to)
+  }
+}

@@ -17,6 +17,7 @@ import ./hours
 import ./joins
 import ./pieces
 import ./ledger
+import ./moves
 import ./people
 import ./reset
 import ./review
@@ -46,6 +47,7 @@ pub fn add(edit router: backend.Router) {
   hours.add_routes(edit router)
   joins.add_routes(edit router)
   ledger.add_routes(edit router)
+  moves.add_routes(edit router)
   people.add_routes(edit router)
   pieces.add_routes(edit router)
   reset.add_routes(edit router)

@@ -36,11 +36,14 @@ pub fn State.no_more_work(self, gone: Piece) -> calls.CallError {
   )
 }
 
-// Names pieces in a sentence, as in "WH-1/1, WH-1/2 and WH-1/3".
 pub fn State.labels(self, ids: [PieceId]) -> Text {
-  var labels = ids.map(id => @pieces.get(id)?.label else panic("no piece is ever deleted"))
-  last = labels.pop() else ""
-  if labels.is_empty() { last } else { "{labels.join(", ")} and {last}" }
+  in_a_sentence(ids.map(id => @pieces.get(id)?.label else panic("no piece is ever deleted")))
+}
+
+// As in "WH-1/1, WH-1/2 and WH-1/3".
+pub fn in_a_sentence(take names: List<Text>) -> Text {
+  last = names.pop() else ""
+  if names.is_empty() { last } else { "{names.join(", ")} and {last}" }
 }
 
 pub fn State.add_piece(
@@ -82,4 +85,15 @@ pub fn State.record(edit self, tx: saved_state.Tx, id: PieceId, change: Change) 
 pub fn State.specimen_name(self, id: SpecimenId) -> Text {
   if id == no_specimen { return no_specimen_name }
   @specimens.get(id)?.name else fail calls.not_found("There's no such specimen.")
+}
+
+pub fn State.specimen_of(self, id: PieceId) -> SpecimenId {
+  // The rules and the figures both call this, so only this claim would notice a mistake in it.
+  claim result == (@placements.row(id) else no_specimen)
+
+  @placements.get(id) else no_specimen
+}
+
+pub fn State.place(edit self, id: PieceId, to: SpecimenId) {
+  if @specimen_of(id) != to { @placements.put(id, to) }
 }

@@ -285,3 +285,29 @@ pub inline fn curator_names_specimens(before: State, after: State, tx: Tx) -> Bo
     id != no_specimen and new_specimen is not none and roles.is_curator(tx.role)
   })
 }
+
+// A new piece isn't moved, but starts out with its parents, as `State.invariants` has it.
+pub inline fn curator_moves(before: State, after: State, tx: Tx) -> Bool {
+  after.placements.all_changes(before.placements, (id, _, _) => {
+    if not before.pieces.has(id) { return after.pieces.has(id) and not after.blocks.has(id) }
+    to = after.specimen_of(id)
+    roles.is_curator(tx.role) and (to == no_specimen or after.specimens.has(to))
+  })
+}
+
+pub inline fn moves_are_recorded(before: State, after: State) -> Bool {
+  after.placements.all_changes(before.placements, (id, _, _) => {
+    key = (before.moves.size() + 1, id)
+    not before.blocks.has(id) or (after.moves.has(key) and not before.moves.has(key))
+  })
+}
+
+pub inline fn moves_are_kept(before: State, after: State, tx: Tx) -> Bool {
+  after.moves.all_changes(before.moves, ((_, block), old_move, new_move) => {
+    (none, some(move)) = (old_move, new_move) else return false
+    move.by == tx.user_id
+      and move.from == before.specimen_of(block)
+      and move.to == after.specimen_of(block)
+      and move.from != move.to
+  })
+}

@@ -4,7 +4,9 @@ import time
 import server/private_rows { Private }
 import ../share/inputs { FieldRecord, Line }
 import ../share/work { Stint }
-import ./records { Block, Change, Event, Finish, Lowering, Piece, Ruling, Specimen, Stage, Strike }
+import ./records {
+  Block, Change, Event, Finish, Lowering, Move, Piece, Ruling, Specimen, Stage, Strike,
+}
 import ./roles { Role }
 
 const finished = Stage.finished(Finish { outcome: :bone, catalog_number: "", at: Moment.epoch() })
@@ -12,7 +14,8 @@ const finished = Stage.finished(Finish { outcome: :bone, catalog_number: "", at:
 // Piece 1 is Rana's block, on Mona's bench, and piece 2 is one that's finished. Piece 3 has been
 // split into 4 and 5, which Mona has proposed to join again. Her second proposal was declined. She
 // has logged 10 hours on each of 1 and 3. Piece 6 is one that Karim has handed in, with an hour
-// of hers from the day before, which Hala has lowered from 3. Specimens 1 and 2 are empty.
+// of hers from the day before, which Hala has lowered from 3. She has put that piece in specimen 2,
+// and 1 is empty.
 fn sample_lab() -> State {
   var lab = State {}
   lab.pieces.insert(1, Piece { label: "WH-1", name: "Skull", holder: "mona" })
@@ -28,6 +31,8 @@ fn sample_lab() -> State {
   lab.blocks.insert(1, block_by("rana", "Fayum"))
   lab.history.insert((1, 1), Event { by: "rana", at: Moment.epoch(), change: :registered })
   for (id, name) in [(1, "A"), (2, "B")] { lab.specimens.insert(id, Specimen { name }) }
+  lab.placements.insert(6, 2)
+  lab.moves.insert((1, 6), move_by("hala", 0, 2))
   lab
 }
 
@@ -443,4 +448,64 @@ test "only a curator creates or renames a specimen, and none is deleted" {
   expect broken_by("mona", lab => lab.specimens.put(id, Specimen { name: "C" })) == rule
   expect broken_by("hala", lab => lab.specimens.put(0, Specimen { name: "C" })) == rule
   expect broken_by("hala", lab => lab.specimens.remove(2)) == rule
+}
+
+fn move_by(by: Text, from: Int, to: Int) -> Move {
+  Move { by, at: Moment.epoch(), from, to, join: none }
+}
+
+// Moves block 1, and adds that line to the specimens' history.
+fn force_move(edit lab: State, to: Int, told: Move) {
+  lab.placements.put(1, to)
+  lab.moves.put((2, 1), told)
+}
+
+test "only a curator moves a piece, and only to a specimen that exists" {
+  rule = "only a curator moves a piece, and only to a specimen that exists"
+  expect broken_by("hala", lab => force_move(edit lab, 1, move_by("hala", 0, 1))) is none
+  expect broken_by("rana", lab => force_move(edit lab, 1, move_by("rana", 0, 1))) == rule
+  expect broken_by("hala", lab => force_move(edit lab, 3, move_by("hala", 0, 3))) == rule
+  expect broken_by("mona", lab => lab.placements.remove(6)) == rule
+  expect broken_by("hala", lab => lab.placements.put(9, 1)) == rule
+  expect broken_by("rana", lab => {
+    lab.pieces.put(9, part_of([], 9))
+    lab.blocks.put(9, block_by("rana", "Fayum"))
+    lab.placements.put(9, 1)
+  }) == rule
+}
+
+test "each block that moves is told in the specimens' history" {
+  expect broken_by("hala", lab => lab.placements.put(1, 1))
+    == "each block that moves is told in the specimens' history"
+}
+
+test "a specimen's history is only added to, truly and in one's own name" {
+  rule = "a specimen's history is only added to, truly and in one's own name"
+  told = each(move_by("mona", 0, 1), move_by("hala", 2, 1), move_by("hala", 0, 2))
+  expect broken_by("hala", lab => force_move(edit lab, 1, told)) == rule
+  expect broken_by("hala", lab => lab.moves.put((2, 1), move_by("hala", 0, 0))) == rule
+  expect broken_by("hala", lab => lab.moves.put((1, 6), move_by("hala", 1, 2))) == rule
+  expect broken_by("hala", lab => lab.moves.remove((1, 6))) == rule
+}
+
+test "a new piece is in the same specimen as what it came from" {
+  rule = "a new piece is in the same specimen as what it came from"
+  for (placed, broken) in [(2, none), (0, some(rule)), (1, some(rule))] {
+    expect broken_by("karim", lab => {
+      force_split(edit lab, 6, [7, 8])
+      lab.place(7, 2)
+      lab.place(8, placed)
+    }) == broken
+  }
+}
+
+test "tied pieces move together" {
+  expect broken_by("hala", lab => {
+    for id in [3, 4, 5] { lab.place(id, 1) }
+  }) is none
+
+  left_behind = each(3, 4, 5)
+  expect broken_by("hala", lab => {
+    for id in [3, 4, 5].filter(it => it != left_behind) { lab.place(id, 1) }
+  }) == "tied pieces move together"
 }

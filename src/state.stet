@@ -12,11 +12,12 @@ import ../share/specimen { SpecimenId, no_specimen, no_specimen_name }
 import ./integrity
 import ./recording
 import ./records {
-  Block, Change, Entry, EntryIndexes, EntryKey, Event, Join, JoinId, JoinIndexes, Piece, PieceId,
+  Block, Change, Entry, EntryIndexes, EntryKey, Event, Join, JoinId, JoinIndexes, Move, MoveIndexes, MoveKey, Piece, PieceId,
   PieceIndexes, Specimen, SpecimenIndexes,
 }
 import ./roles { Role }
 import ./rules
+import ./ties
 
 pub type State {
   // By user id. Show these to others, and not email addresses.
@@ -33,6 +34,11 @@ pub type State {
   // By piece, and then numbered from 1.
   pub history: store.Table<(PieceId, Int), Event> = store.Table(),
   pub specimens: store.Table<SpecimenId, Specimen, store.InMemory, SpecimenIndexes> = store.Table(),
+
+  // Which specimen each piece is in, whether it's a block or came from one. Read it with
+  // `specimen_of`, since a piece that has never been in one has no row.
+  pub placements: store.Table<PieceId, SpecimenId> = store.Table(),
+  pub moves: store.Table<MoveKey, Move, store.InMemory, MoveIndexes> = store.Table(),
 }
 
 pub State is store.Tables
@@ -57,7 +63,7 @@ pub State is saved_state.Stored {
   // This runs after every change. If a rule is broken, nothing is saved.
   fn rules(before: State, after: State, edit tx: saved_state.Tx) {
     // A new table won't compile until it's listed here, so that it isn't left without rules.
-    State { names: _, pieces: _, blocks: _, find_spots: _, entries: _, joins: _, history: _, specimens: _ } =
+    State { names: _, pieces: _, blocks: _, find_spots: _, entries: _, joins: _, history: _, specimens: _, placements: _, moves: _ } =
       after
 
     kept_names = tx.keeps_rule(
@@ -241,6 +247,24 @@ pub State is saved_state.Stored {
       rules.curator_names_specimens(before, after, tx),
     )
     proved require kept_specimens
+
+    kept_moving = tx.keeps_rule(
+      "only a curator moves a piece, and only to a specimen that exists",
+      rules.curator_moves(before, after, tx),
+    )
+    proved require kept_moving
+
+    kept_move_recording = tx.keeps_rule(
+      "each block that moves is told in the specimens' history",
+      rules.moves_are_recorded(before, after),
+    )
+    proved require kept_move_recording
+
+    kept_moves = tx.keeps_rule(
+      "a specimen's history is only added to, truly and in one's own name",
+      rules.moves_are_kept(before, after, tx),
+    )
+    proved require kept_moves
   }
 
   // A new version's first start runs this with an empty `before`, and so audits the saved rows. A
@@ -255,5 +279,14 @@ pub State is saved_state.Stored {
     proved require if integrity.is_whole(before) and is_sound and checks.have_passed() {
       integrity.is_whole(after)
     }
+
+    kept_following = checks.keeps_rule(
+      "a new piece is in the same specimen as what it came from",
+      ties.new_pieces_follow(before, after),
+    )
+    proved require kept_following
+
+    kept_ties = checks.keeps_rule("tied pieces move together", ties.move_together(before, after))
+    proved require kept_ties
   }
 }

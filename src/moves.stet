@@ -1,0 +1,45 @@
+// Putting blocks in a specimen, moving them to another and taking them out.
+import calls { Seen }
+import server/backend { Staff, Tx, User }
+import ../share/specimen { SpecimenId }
+import ./records { PieceId }
+import ./specimens { Named }
+import ./state { State }
+import ./ties
+
+pub data Placed { key id: PieceId, number: Text, now_in: Named }
+
+// The chosen blocks and all that are tied to them, which is what a move's form names.
+export query plan(_: User, db: State, chosen: List<PieceId>) -> List<Placed> { placed(db, chosen) }
+
+fn placed(db: State, chosen: [PieceId]) -> List<Placed> {
+  if not chosen.all(id => db.blocks.has(id)) { fail calls.not_found("There's no such block.") }
+  ties.tied_blocks(db, chosen).map(id => Placed {
+    id,
+    number: db.labels([id]),
+    now_in: specimens.named(db, db.specimen_of(id)),
+  })
+}
+
+// This isn't work on the blocks, so they may be closed.
+export mutation move(
+  _: Staff,
+  edit db: State,
+  edit tx: Tx,
+  seen: Seen<List<Placed>>,
+  to: SpecimenId,
+) {
+  _ = db.specimen_name(to)
+  named = seen.value.map(block => block.id)
+  if named.is_empty() { fail calls.invalid("Choose at least one block.") }
+  current = placed(db, named)
+  if current.size > named.size {
+    seen.check_unchanged(
+      current,
+      message: "More blocks have been tied to these, so nothing was moved. Look at the list again.",
+    )
+  }
+
+  seen.check_unchanged(current)
+  ties.move_families(edit db, tx, named, to, join: none)
+}
