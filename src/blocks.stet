@@ -10,6 +10,7 @@ import ./labor
 import ./lineage
 import ./pieces { Summary }
 import ./records { Block, Piece, PieceId }
+import ./specimens { Named }
 import ./state { State }
 
 pub type Progress = unfinished | complete
@@ -21,6 +22,7 @@ pub data BlockRow {
   contents: Text,
   locality: Text,
   brought_by: Text,
+  animal: Named,
   progress: Progress,
   unfinished: List<Summary>,
   finished_count: Int,
@@ -62,6 +64,7 @@ fn row_of(db: State, id: PieceId, block: Block) -> BlockRow {
     contents: block.record.contents,
     locality: block.record.locality,
     brought_by: account.name_of(db, block.brought_by),
+    animal: specimens.named(db, db.specimen_of(id)),
     progress: if unfinished.is_empty() { :complete } else { :unfinished },
     unfinished: pieces.summaries(db, in_order),
     finished_count: descent.count(it => db.piece(it).stage is :finished(_)),

@@ -26,14 +26,14 @@ test "a researcher registers a block, and its number can't be used again" {
     expect tab.is_visible("Use up to 20 letters, digits, hyphens or dots, as in WH-114.")
     tab.click("Cancel")
     expect tab.texts(css("tbody td"))
-      == ["WH-114", "Skull", "Fayum", "rana", "0 of 1 finished", "WH-114", "0 h"]
+      == ["WH-114", "Skull", "Fayum", "rana", "0 of 1 finished", "WH-114", "0 h", "No specimen"]
   })
 }
 
 // Each row has the block's number, its progress, its open pieces and its hours.
 fn progress_in(tab: test_tabs.BrowserTab) -> List<Text> {
   cells = tab.texts(css("tbody td"))
-  cells.chunks(7).map(row => "{row[0]}: {row[4]} [{row[5]}] {row[6]}")
+  cells.chunks(8).map(row => "{row[0]}: {row[4]} [{row[5]}] {row[6]}")
 }
 
 test "a block stays unfinished until all that came from it is, even through another's join" {

@@ -148,3 +148,8 @@ pub fn Lab.whereabouts(self, ids: [PieceId]) -> List<Text> {
   plan = @hala.send(Server.moves.plan(ids))
   ids.map(id => plan.first_where(it => it.id == id)?.now_in.name else panic("it was chosen"))
 }
+
+// The blocks that came to a specimen or left it, newest first.
+pub fn Lab.comings_and_goings(self, id: Int) -> List<Text> {
+  @rana.send(Server.moves.of_specimen(id)).map(it => "{it.who} {it.deed}")
+}

@@ -1,8 +1,11 @@
 // Putting blocks in a specimen, moving them to another and taking them out.
 import calls { Seen }
 import server/backend { Staff, Tx, User }
-import ../share/specimen { SpecimenId }
-import ./records { PieceId }
+import ../share/specimen { SpecimenId, no_specimen }
+import ./account
+import ./history { Item }
+import ./joins
+import ./records { Move, PieceId }
 import ./specimens { Named }
 import ./state { State }
 import ./ties
@@ -42,4 +45,34 @@ export mutation move(
 
   seen.check_unchanged(current)
   ties.move_families(edit db, tx, named, to, join: none)
+}
+
+// The blocks that came or went in each change, newest first.
+export query of_specimen(_: User, db: State, id: SpecimenId) -> List<Item> {
+  var changes = Map<(Int, SpecimenId), (Move, List<PieceId>)>()
+  for ((number, block), it) in db.moves.all_with_key(it => it.specimen, id).to_list() {
+    changes.get_or_insert((number, it.from), (it, [])).1.push(block)
+  }
+
+  var items = List<Item>()
+  for _, (it, blocks) in changes {
+    (who, deed) = (account.name_of(db, it.by), told(db, it, db.labels(blocks)))
+    items.push(Item { number: items.size + 1, who, at: it.at, deed, words: "" })
+  }
+
+  items.reversed()
+}
+
+fn told(db: State, it: Move, blocks: Str) -> Text {
+  (from, to) = (db.specimen_name(it.from), db.specimen_name(it.to))
+  if it.join is some(join_id) {
+    return "brought {blocks} into {to} by approving {joins.label(join_id)}"
+  }
+
+  if it.from == no_specimen { return "put {blocks} in {to}" }
+  if it.to == no_specimen {
+    "took {blocks} out of {from}"
+  } else {
+    "moved {blocks} from {from} to {to}"
+  }
 }

@@ -5,7 +5,7 @@ import unicode
 import server/backend { Staff, User }
 import ../share/inputs { Name }
 import ../share/specimen { SpecimenId, no_specimen, no_specimen_name }
-import ./records { Specimen }
+import ./records { PieceId, Specimen }
 import ./state { State }
 
 // A specimen, or "No specimen", as a link or a form shows it.
@@ -19,6 +19,11 @@ pub fn named(db: State, id: SpecimenId) -> Named { Named { id, name: db.specimen
 export query names(_: User, db: State) -> List<Named> { all_ids(db).map(id => named(db, id)) }
 
 pub fn all_ids(db: State) -> List<SpecimenId> { db.specimens.all().keys() + [no_specimen] }
+
+// Its blocks and all that came from them, oldest first.
+pub fn pieces_in(db: State, id: SpecimenId) -> List<PieceId> {
+  db.pieces.all().keys().filter(piece => db.specimen_of(piece) == id)
+}
 
 export mutation create(_: Staff, edit db: State, name: Name) -> SpecimenId {
   id = db.specimens.size() + 1

@@ -2,6 +2,7 @@
 import avatar { Avatar }
 import ../../share/status { Status }
 import ../../src/pieces { Summary }
+import ../../src/specimens { Named }
 
 pub view StatusBadge(status: Status) {
   <span class="badge toned {status.tone}">{status.label}</span>
@@ -15,6 +16,10 @@ pub view PieceLink(piece: Summary) {
   <a class="piece-link" href="/pieces/{piece.id}">
     <span class="tag">{piece.label}</span> " {piece.name}"
   </a>
+}
+
+pub view SpecimenLink(animal: Named) {
+  <a class="specimen-link" href="/specimens/{animal.id}">{animal.name}</a>
 }
 
 // One number in a `<dl class="stats">`.

@@ -1,12 +1,15 @@
 // Every block that has come in, and what's left to do on each.
 import icons { Icon }
+import router
 import extra/data_table { DataTable }
 import ./block_forms { RegisterDialog }
 import ./layout { Shell }
 import ../../share/work { in_hours }
 import ../../src/blocks { BlockRow }
 import ../../src/pieces { Summary }
-import ./badges { Figure }
+import ./badges { Figure, SpecimenLink }
+import ./move_form { MoveButton }
+import ../../src/account
 
 const columns = [
   data_table.column("number", "Block"),
@@ -16,11 +19,15 @@ const columns = [
   data_table.column("progress", "Progress", filter: true),
   data_table.column("unfinished", "Still open", sortable: false, cell_class: "wrap"),
   data_table.column("hours", "Hours to date"),
+  data_table.column("animal.name", "Specimen", filter: true, cell_class: "wrap"),
 ]
 
-view BlocksScreen() at "/blocks" in Shell {
+// `into` is the specimen from whose screen a curator has come to choose blocks.
+view BlocksScreen(into: Int? = none) at "/blocks" in Shell {
+  live me = await Server.account.me()
   live blocks = await Server.blocks.list()
-  live table = data_table.table(@blocks, block => "{block.id}", columns)
+  live may_move = @me.role is :curator
+  live table = data_table.table(@blocks, block => "{block.id}", columns, selectable: @may_move)
   live unfinished_count = @blocks.count(block => block.progress is :unfinished)
   var is_registering = false
 
@@ -47,13 +54,29 @@ view BlocksScreen() at "/blocks" in Shell {
       hint="Blocks with nothing left to do"
     />
   </dl>
+  if @may_move and into is not none {
+    <p class="alert">"Tick the blocks to put in the specimen, and then press Move ticked blocks."</p>
+  }
   <DataTable table={@table} label="Blocks" empty="No blocks have come in yet.">
+    view buttons() {
+      if @may_move {
+        <MoveButton
+          ticked={@table.rows_when_selected().map(block => block.id)}
+          into={into}
+          on.moved={
+            @table.clear_selection()
+            if into is not none { router.push("/specimens/{value}") }
+          }
+        />
+      }
+    }
     view cell(block, field) {
       match field {
         "number" => <a class="tag" href="/pieces/{block.id}">{block.number}</a>
         "progress" => <ProgressBar block={block}/>
         "unfinished" => <OpenPieces pieces={block.unfinished}/>
         "hours" => "{in_hours(block.hours)}"
+        "animal.name" => <SpecimenLink animal={block.animal}/>
         else => "{@table.cell_text(block, field)}"
       }
     }

@@ -6,16 +6,20 @@ pub view History(id: Int, events: [history.Item], may_annotate: Bool) {
   <section>
     <h2>"History"</h2>
     if may_annotate { <NoteForm id={id}/> }
-    <ol class="history">
-      for item in events {
-        <li>
-          <p><strong>{item.who}</strong> " {item.deed}"</p>
-          if not item.words.is_blank() { <blockquote>{item.words}</blockquote> }
-          <RelativeTime at={item.at} is_past={true} class="muted"/>
-        </li>
-      }
-    </ol>
+    <Timeline events={events}/>
   </section>
+}
+
+pub view Timeline(events: [history.Item]) {
+  <ol class="history">
+    for item in events {
+      <li>
+        <p><strong>{item.who}</strong> " {item.deed}"</p>
+        if not item.words.is_blank() { <blockquote>{item.words}</blockquote> }
+        <RelativeTime at={item.at} is_past={true} class="muted"/>
+      </li>
+    }
+  </ol>
 }
 
 view NoteForm(id: Int) {

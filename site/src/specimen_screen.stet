@@ -1,12 +1,17 @@
 // Everything about one specimen, or about the blocks that are in none.
 import icons { Icon }
+import extra/data_table { DataTable }
 import ../../share/specimen { no_specimen }
-import ../../src/costs
+import ../../src/costs { Member }
+import ../../src/moves
+import ./history_list { Timeline }
 import ./layout { Shell }
+import ./move_form { MoveButton }
 import ./specimen_forms { RenameDialog }
 
 view SpecimenScreen(id: Int) at "/specimens/{id}" in Shell {
   live statement = await Server.costs.of_specimen(id)
+  live events = await Server.moves.of_specimen(id)
   live animal = @statement.animal
   var is_renaming = false
 
@@ -15,7 +20,50 @@ view SpecimenScreen(id: Int) at "/specimens/{id}" in Shell {
     <hgroup><h1>{@animal.name}</h1></hgroup>
     if @statement.may_change and id != no_specimen {
       <button on.click={@is_renaming = true}><Icon name={icons.pencil}/>"Rename"</button>
+      <a class="button primary" href="/blocks?into={id}"><Icon name={icons.plus}/>"Put blocks in"</a>
     }
   </header>
+  <div class="with-aside">
+    <div>
+      <BlockTable blocks={@statement.blocks} may_move={@statement.may_change}/>
+    </div>
+    <aside>
+      <section>
+        <h2>"History"</h2>
+        if @events.is_empty() { <p class="muted">"No block has come or gone."</p> }
+        <Timeline events={@events}/>
+      </section>
+    </aside>
+  </div>
   if @is_renaming { <RenameDialog animal={@animal} on.close={@is_renaming = false}/> }
+}
+
+const block_columns = [
+  data_table.column("number", "Block"),
+  data_table.column("contents", "Contents", cell_class: "wrap"),
+  data_table.column("locality", "Locality", cell_class: "wrap"),
+]
+
+view BlockTable(blocks: List<Member>, may_move: Bool) {
+  live table = data_table.table(blocks, block => "{block.id}", block_columns, selectable: may_move)
+
+  <section class="blocks">
+    <h2>"Blocks"</h2>
+    <DataTable table={@table} label="Blocks" empty="There are no blocks here.">
+      view buttons() {
+        if may_move {
+          <MoveButton
+            ticked={@table.rows_when_selected().map(block => block.id)}
+            on.moved={@table.clear_selection()}
+          />
+        }
+      }
+      view cell(block, field) {
+        match field {
+          "number" => <a class="tag" href="/pieces/{block.id}">{block.number}</a>
+          else => "{@table.cell_text(block, field)}"
+        }
+      }
+    </DataTable>
+  </section>
 }
