@@ -9,6 +9,7 @@ import ./integrity
 import ./pieces { Summary }
 import ./recording
 import ./records { Change, Decision, Join, JoinId, Piece, PieceId, Ruling, Stage }
+import ./specimens { Named }
 import ./state { State }
 import ./ties
 
@@ -41,7 +42,10 @@ export mutation propose(
 }
 
 // What an approval rests on. A proposal is never reworded, but its pieces can change as it waits.
-pub data Fit { join_id: JoinId, parts: List<Summary> }
+pub data Fit { join_id: JoinId, parts: List<Summary>, intake: Intake? = none }
+
+// The blocks that an approval would bring into a specimen.
+pub data Intake { blocks: Text, into: Named }
 
 // The new piece goes to the proposer's bench, unless that would undo a reassignment.
 export mutation approve(_: Staff, edit db: State, edit tx: Tx, seen: Seen<Fit>) -> PieceId {
@@ -62,7 +66,9 @@ export mutation approve(_: Staff, edit db: State, edit tx: Tx, seen: Seen<Fit>) 
   join = undecided(db, join_id)
   check_all_open(db, join.parts)
   home = one_specimen(db, join.parts)
-  seen.check_unchanged(Fit { join_id, parts: pieces.summaries(db, join.parts) })
+  var finder = ties.Finder()
+  intake = intake_of(db, join.parts, edit finder)
+  seen.check_unchanged(Fit { join_id, parts: pieces.summaries(db, join.parts), intake })
   ties.move_families(
     edit db,
     tx,
@@ -123,8 +129,15 @@ fn one_specimen(db: State, parts: [PieceId]) -> SpecimenId {
 }
 
 // Gives the oldest first, and leaves out "No specimen".
-fn specimens_among(db: State, parts: [PieceId]) -> List<SpecimenId> {
+pub fn specimens_among(db: State, parts: [PieceId]) -> List<SpecimenId> {
   Set.of(parts.map(id => db.specimen_of(id))).keys().filter(it => it != no_specimen).sorted()
+}
+
+pub fn intake_of(db: State, parts: [PieceId], edit finder: ties.Finder) -> Intake? {
+  [home] = specimens_among(db, parts) else return none
+  strays = parts.filter(id => db.specimen_of(id) != home)
+  if strays.is_empty() { return none }
+  Intake { blocks: db.labels(finder.tied_blocks(db, strays)), into: specimens.named(db, home) }
 }
 
 export mutation decline(_: Staff, edit db: State, edit tx: Tx, join_id: JoinId, reason: Remark) {

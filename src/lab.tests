@@ -103,8 +103,8 @@ pub fn Person.propose(self, own: PieceId, others: List<PieceId>, name: Name = "W
 // The call to approve a proposal, from a screen that shows it as it is now.
 pub fn Lab.approval(self, join_id: JoinId) -> calls.ExportCall<PieceId> {
   waiting = @hala.send(Server.review.waiting(none))
-  parts = waiting.first_where(it => it.id == join_id)?.parts else []
-  Server.joins.approve(Seen.of(Fit { join_id, parts }))
+  card = waiting.first_where(it => it.id == join_id)
+  Server.joins.approve(Seen.of(Fit { join_id, parts: card?.parts else [], intake: card?.intake }))
 }
 
 // Has someone propose a join, and has it approved.

@@ -3,11 +3,13 @@ import fields
 import server/backend { User }
 import ./access
 import ./account
-import ./joins
+import ./joins { Intake }
 import ./pieces { Summary }
 import ./records { Join, JoinId, PieceId }
 import ./state { State }
+import ./ties
 
+// `specimens` names those that its pieces are in. It can't be approved while there are several.
 pub data Waiting {
   key id: JoinId,
   label: Text,
@@ -16,6 +18,8 @@ pub data Waiting {
   proposer: Text,
   at: Moment,
   parts: List<Summary>,
+  specimens: List<Text>,
+  intake: Intake?,
   may_rule: Bool,
   may_withdraw: Bool,
 }
@@ -39,6 +43,7 @@ pub Settled is fields.Fields
 // Gives the oldest first. With a `piece`, it gives only those that include it.
 export query waiting(user: User, db: State, piece: PieceId?) -> List<Waiting> {
   found = if piece is some(id) { joins.waiting_for(db, id) } else { joins.all_waiting(db) }
+  var finder = ties.Finder()
   found.map(((id, join)) => Waiting {
     id,
     label: joins.label(id),
@@ -47,6 +52,8 @@ export query waiting(user: User, db: State, piece: PieceId?) -> List<Waiting> {
     proposer: account.name_of(db, join.proposed_by),
     at: join.at,
     parts: pieces.summaries(db, join.parts),
+    specimens: joins.specimens_among(db, join.parts).map(it => db.specimen_name(it)),
+    intake: joins.intake_of(db, join.parts, edit finder),
     may_rule: access.may_decide(user),
     may_withdraw: access.may_withdraw(user, join),
   })

@@ -26,6 +26,24 @@ pub fn tied_blocks(db: State, ids: [PieceId]) -> List<PieceId> {
   lineage.families(db, ids).filter(id => db.blocks.has(id))
 }
 
+// Finds the same for many proposals in turn, and walks each family only once.
+pub type Finder { family_of: Map<PieceId, Size> = Map(), blocks: List<List<PieceId>> = [] }
+
+pub fn Finder.new() -> Finder { Finder {} }
+
+pub fn Finder.tied_blocks(edit self, db: State, ids: [PieceId]) -> List<PieceId> {
+  var families = Set<Size>()
+  for id in ids { families.add(@family_of.get(id) else @walk_from(db, id)) }
+  families.keys().flat_map(family => @blocks[family]).sorted()
+}
+
+fn Finder.walk_from(edit self, db: State, id: PieceId) -> Size {
+  family = lineage.families(db, [id])
+  for piece in family { @family_of[piece] = @blocks.size }
+  @blocks.push(family.filter(piece => db.blocks.has(piece)))
+  @blocks.size - 1
+}
+
 // Moves those pieces and all that's tied to them, and records each block that this moves.
 pub fn move_families(edit db: State, tx: Tx, ids: [PieceId], to: SpecimenId, join: JoinId?) {
   number = db.moves.size() + 1

@@ -8,6 +8,7 @@ ul { display: grid; gap: 0.35rem; padding: 0; list-style: none }
 li { display: flex; flex-wrap: wrap; align-items: baseline; justify-content: space-between; gap: 0 0.75rem; margin: 0 }
 
 .reason { font-style: italic; white-space: pre-line; overflow-wrap: anywhere }
+.alert { overflow-wrap: anywhere }
 
 footer { display: flex; flex-wrap: wrap; align-items: center; gap: 0.5rem }
 footer small { flex: 1 1 auto }

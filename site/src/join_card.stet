@@ -12,7 +12,7 @@ import ./join_forms { DeclineDialog }
 
 pub view JoinCard(join: Waiting) {
   var is_declining = false
-  live decision = calls.deciding_on(Fit { join_id: join.id, parts: join.parts })
+  live decision = calls.deciding_on(Fit { join_id: join.id, parts: join.parts, intake: join.intake })
 
   fn approve() {
     is_sure = await dialog.confirm(
@@ -37,6 +37,14 @@ pub view JoinCard(join: Waiting) {
       }
     </ul>
     if not join.reason.is_blank() { <p class="reason">{join.reason}</p> }
+    if join.specimens.size > 1 {
+      <p class="alert warning">
+        "These pieces are in different specimens, {locale.list(join.specimens)}. This can't be approved until a curator moves their blocks into one."
+      </p>
+    }
+    if join.intake is some(intake) {
+      <p class="alert">"If this is approved, {intake.blocks} will go into {intake.into.name}."</p>
+    }
     <footer>
       <small class="muted">
         "Proposed by {join.proposer}, " <RelativeTime at={join.at} is_past={true}/>
