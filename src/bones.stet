@@ -8,7 +8,9 @@ import server/sheets
 import ../share/work { Hours }
 import ./labor
 import ./lineage
+import ./portions
 import ./records { PieceId }
+import ./specimens { Named }
 import ./state { database, State }
 
 // `shared` is the part of `labor` that other bones' or open pieces' totals count too.
@@ -21,6 +23,8 @@ pub data Bone {
   finished_at: Moment,
   labor: Hours,
   shared: Hours,
+  animal: Named,
+  portion: Hours,
 }
 
 pub Bone is fields.Fields
@@ -49,7 +53,9 @@ spec fn are_the_bones(db: State, listed: [Bone]) -> Bool {
 fn all_bones(db: State) -> List<Bone> {
   claim are_the_bones(db, result)
 
-  db.pieces.all_by(it => it.bone_finished).reversed().to_list().map(((id, piece)) => {
+  finished = db.pieces.all_by(it => it.bone_finished).reversed().to_list()
+  division = portions.around(db, finished.map(((id, _)) => id))
+  finished.map(((id, piece)) => {
     :finished(finish) = piece.stage else panic("only finished pieces are in that index")
     Bone {
       id,
@@ -60,6 +66,8 @@ fn all_bones(db: State) -> List<Bone> {
       finished_at: finish.at,
       labor: labor.total(db, id),
       shared: labor.shared(db, id),
+      animal: specimens.named(db, db.specimen_of(id)),
+      portion: division.portions.get(id) else panic("every bone has a portion"),
     }
   })
 }
@@ -67,7 +75,9 @@ fn all_bones(db: State) -> List<Bone> {
 // The same list, as a spreadsheet for a report or a grant.
 pub fn download(_: http.SignedIn<Text>, request: Request) -> http.Response {
   database.read(request, db => {
-    var sheet = csv.Writer.for_people(',', [:words, :words, :words, :words])
+    var sheet = csv.Writer.for_people(',', [
+      :words, :words, :words, :words, :general, :general, :general, :words,
+    ])
     for row in sheet_rows(db) { sheet.write_row(row) }
     sheets.download("bones.csv", sheet)
   })
@@ -75,19 +85,23 @@ pub fn download(_: http.SignedIn<Text>, request: Request) -> http.Response {
 
 fn sheet_rows(db: State) -> List<List<Text>> {
   claim result.size == all_bones(db).size + 1
-  claim every row in result { row.size == 7 }
+  claim every row in result { row.size == 9 }
   claim result[0][0] == "Label"
     and result[0][5] == "Labor hours"
     and result[0][6] == "Of which shared"
+    and result[0][7] == "Specimen"
+    and result[0][8] == "Portion hours"
   claim every i, bone in all_bones(db) {
     result[i + 1][0] == bone.label
       and result[i + 1][5] == labor.total(db, bone.id).text()
       and result[i + 1][6] == labor.shared(db, bone.id).text()
+      and result[i + 1][7] == bone.animal.name
+      and result[i + 1][8] == bone.portion.text()
   }
 
   headings: List<Text> = [
     "Label", "Bone", "Catalog number", "From blocks", "Finished (UTC)", "Labor hours",
-    "Of which shared",
+    "Of which shared", "Specimen", "Portion hours",
   ]
   [headings] + all_bones(db).map(cells_of)
 }
@@ -102,5 +116,7 @@ fn cells_of(bone: Bone) -> List<Text> {
     finished_on,
     bone.labor.text(),
     bone.shared.text(),
+    bone.animal.name,
+    bone.portion.text(),
   ]
 }

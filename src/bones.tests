@@ -29,9 +29,9 @@ test "each finished bone is listed with its blocks and its labor" {
     expect tab.is_visible("The curator hasn't marked any bone finished yet.")
     finish_two_bones(lab)
     tab.reload()
-    expect tab.texts(css("tbody td")).chunks(7).map(row => row.join(" | ")) == [
-      "Jaw | Join 1 | CGM 1 | A and B | Mar 1, 2027 | 2.25 h | 11.75 h",
-      "=Tooth | A/4 |  | A | Mar 1, 2027 | 2.25 h | 6.25 h",
+    expect tab.texts(css("tbody td")).chunks(9).map(row => row.join(" | ")) == [
+      "Jaw | Join 1 | CGM 1 | A and B | Mar 1, 2027 | 2.25 h | 11.75 h | No specimen | 10.62 h",
+      "=Tooth | A/4 |  | A | Mar 1, 2027 | 2.25 h | 6.25 h | No specimen | 5.13 h",
     ]
     expect tab.attribute(css("tr:first-child .bars .shared"), "style")?.contains("19%") == true
     expect tab.attribute(css("tr:first-child .bars :last-child"), "style")?.contains("80%") == true
@@ -42,21 +42,24 @@ test "the spreadsheet has the same figures, runs no formula, and is only for mem
   in_lab(lab => {
     finish_two_bones(lab)
     expect lab.rana.client.get("/bones.csv").body.lines()[1..] == [
-      "Join 1,Jaw,CGM 1,A and B,2027-03-01,11.75,2.25",
-      `"A/4","'=Tooth","","A","2027-03-01","6.25","2.25"`,
+      "Join 1,Jaw,CGM 1,A and B,2027-03-01,11.75,2.25,No specimen,10.62",
+      `"A/4","'=Tooth","","A","2027-03-01","6.25","2.25","No specimen","5.13"`,
     ]
     expect anonymous().get("/bones.csv").status() == 401
   })
 }
 
 // The bone is the first to be finished, and so the last in the lists.
-fn expect_shared(lab: Lab, bone: Int, hours: Int) {
+fn expect_shared(lab: Lab, bone: Int, hours: Int, portion: Int) {
   tab = lab.rana.open("/pieces/{bone}")
-  expect tab.texts(css(".stats .amount")) == ["13 h", "3 h", "10 h", "{hours} h"]
+  expect tab.texts(css(".stats .amount")) == ["13 h", "3 h", "10 h", "{hours} h", "{portion} h"]
   tab.visit("/bones")
-  expect tab.texts(css("tbody tr:last-child td"))[5..] == ["{hours} h", "13 h"]
+  expect tab.texts(css("tbody tr:last-child td"))[5..]
+    == ["{hours} h", "13 h", "No specimen", "{portion} h"]
   tab.close()
-  expect lab.rana.client.get("/bones.csv").body.trim().ends_with(",13.00,{hours}.00")
+  expect lab.rana.client.get("/bones.csv").body
+    .trim()
+    .ends_with(",13.00,{hours}.00,No specimen,{portion}.00")
 }
 
 test "hours are shared only while a side branch has something open, or a bone" {
@@ -67,17 +70,17 @@ test "hours are shared only while a side branch has something open, or a bone" {
     (bone, rest) = lab.mona.split(block)
     lab.mona.log(bone, 3)
     lab.finish(bone)
-    expect_shared(lab, bone, 10)
+    expect_shared(lab, bone, 10, portion: 8)
 
     (third, fourth) = lab.mona.split(rest)
     lab.finish(third, outcome: :matrix)
-    expect_shared(lab, bone, 10)
+    expect_shared(lab, bone, 10, portion: 8)
     lab.finish(fourth, outcome: :matrix)
-    expect_shared(lab, bone, 0)
+    expect_shared(lab, bone, 0, portion: 13)
 
     lab.hala.send(Server.curation.reopen(lab.seen(fourth), "There's a tooth in it."))
-    expect_shared(lab, bone, 10)
+    expect_shared(lab, bone, 10, portion: 8)
     lab.finish(fourth)
-    expect_shared(lab, bone, 10)
+    expect_shared(lab, bone, 10, portion: 8)
   })
 }

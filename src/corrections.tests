@@ -41,16 +41,16 @@ test "every figure follows a lowered entry, which shows what was first logged an
 
     shown: List<Text> = ["Mona", "Lowered to 2 h by Hala: Typed 20 for 2", "20 h 2 h"]
     expect slip_on(tab) == shown and tab.texts(css(".ledger del")) == ["20 h"]
-    expect tab.texts(css(".stats .amount")) == ["6 h", "0 h", "6 h", "0 h"]
+    expect tab.texts(css(".stats .amount")) == ["6 h", "0 h", "6 h", "0 h", "6 h"]
     expect tab.texts(css(".family .hours")) == ["2 h", "1 h", "3 h", "0 h"]
     expect tab.texts(css(".by-who li")) == ["Mona 6 h"]
     tab.visit("/pieces/{block + 1}")
     expect tab.texts(css(".stats .amount")) == ["3 h", "1 h", "2 h", "2 h"]
     tab.visit("/bones")
-    expect tab.texts(css("tbody td:last-child")) == ["6 h"]
+    expect tab.texts(css("tbody td"))[6..] == ["6 h", "No specimen", "6 h"]
     tab.visit("/hours?month=2026-12")
     expect slip_on(tab) == shown and tab.texts(css(".stats .amount")) == ["6 h"]
-    expect lab.rana.client.get("/bones.csv").body.trim().ends_with(",6.00,0.00")
+    expect lab.rana.client.get("/bones.csv").body.trim().ends_with(",6.00,0.00,No specimen,6.00")
     expect lab.rana.send(Server.blocks.list()).map(row => row.hours) == [6]
     expect (lab.piece(block), lab.rana.send(Server.history.of_piece(block))) == before
 

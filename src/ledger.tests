@@ -22,7 +22,7 @@ test "a rejoined piece's screen counts each entry in its ancestry once" {
     lab.mona.log(whole, 16, day: "2027-02-07")
 
     tab = lab.rana.open("/pieces/{whole}")
-    expect tab.texts(css(".stats .amount")) == ["23.75 h", "16 h", "7.75 h", "0.5 h"]
+    expect tab.texts(css(".stats .amount")) == ["23.75 h", "16 h", "7.75 h", "0.5 h", "23.5 h"]
     expect tab.texts(css(".ledger td:nth-child(2)")) == ["Join 1", "B/1", "A/1", "A/2", "B", "A"]
     expect tab.texts(css(".ledger td:nth-child(5)"))
       == ["16 h", "4 h", "1 h", "2 h", "0.5 h", "0.25 h"]
@@ -60,7 +60,7 @@ test "a preparator logs hours, and strikes out a slip" {
     tab.click("Strike out 15 h on WH-1, Mar 1, 2027")
     tab.type("What's wrong with it", "I missed the point.")
     tab.click("Strike it out")
-    expect tab.texts(css(".stats .amount")) == ["1.5 h", "1.5 h", "0 h", "0 h"]
+    expect tab.texts(css(".stats .amount")) == ["1.5 h", "1.5 h", "0 h", "0 h", "1.5 h"]
     expect tab.texts(css(".by-method li")) == ["Acid bath 1.5 h"]
     expect tab.texts(css(".ledger del")) == ["15 h"]
     expect tab.is_visible("Struck out by Mona: I missed the point.")

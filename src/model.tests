@@ -447,7 +447,9 @@ fn Model.expect_same_lists(self, lab: Lab) {
   sheet = lab.rana.client.get("/bones.csv").body.lines()[1..]
   expect sheet.size == listed.size
   for at, bone in listed {
-    expect sheet[at].replace("\"", "").ends_with(",{bone.labor.text()},{bone.shared.text()}")
+    expect sheet[at].replace("\"", "").ends_with(
+      ",{bone.labor.text()},{bone.shared.text()},{bone.animal.name},{bone.portion.text()}"
+    )
   }
 
   expect lab.rana.send(Server.review.waiting(none)).map(it => it.id) == @waiting()

@@ -45,6 +45,9 @@ pub fn Piece.is_gone(self) -> Bool {
 
 pub fn Piece.is_bone(self) -> Bool { @stage is :finished(finish) and finish.outcome is :bone }
 
+// Whether it's a bone or an open piece, which are the ones that get a portion of the hours.
+pub fn Piece.is_heir(self) -> Bool { @is_open() or @is_bone() }
+
 pub fn Piece.children(self) -> List<PieceId> {
   match @stage {
     :split(into) => into

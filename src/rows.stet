@@ -84,7 +84,12 @@ pub fn State.record(edit self, tx: saved_state.Tx, id: PieceId, change: Change) 
 
 pub fn State.specimen_name(self, id: SpecimenId) -> Text {
   if id == no_specimen { return no_specimen_name }
-  @specimens.get(id)?.name else fail calls.not_found("There's no such specimen.")
+  @specimens.get(id)?.name else panic("no specimen is ever deleted")
+}
+
+// For an id that a caller gave, which may be `no_specimen`.
+pub fn State.check_specimen(self, id: SpecimenId) {
+  if id != no_specimen and not @specimens.has(id) { fail calls.not_found("There's no such specimen.") }
 }
 
 pub fn State.specimen_of(self, id: PieceId) -> SpecimenId {

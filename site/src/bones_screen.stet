@@ -4,6 +4,7 @@ import locale
 import extra/data_table { DataTable }
 import ../../share/work { Hours, in_hours }
 import ../../src/bones { Bone }
+import ./badges { SpecimenLink }
 import ./layout { Shell }
 
 const columns = [
@@ -14,6 +15,8 @@ const columns = [
   data_table.column("finished_at", "Finished"),
   data_table.column("shared", "Shared"),
   data_table.column("labor", "Labor total"),
+  data_table.column("animal.name", "Specimen", filter: true, cell_class: "wrap"),
+  data_table.column("portion", "Portion"),
 ]
 
 view BonesScreen() at "/bones" in Shell {
@@ -43,12 +46,14 @@ view BonesScreen() at "/bones" in Shell {
         "finished_at" => "{locale.moment_date(bone.finished_at)}"
         "shared" => <span class="muted">{in_hours(bone.shared)}</span>
         "labor" => <LaborBar bone={bone} most={@most}/>
+        "animal.name" => <SpecimenLink animal={bone.animal}/>
+        "portion" => "{in_hours(bone.portion)}"
         else => "{@table.cell_text(bone, field)}"
       }
     }
   </DataTable>
   <p class="muted">
-    "The pale part of a bar is shared: it was logged before other bones or open pieces were split away, so it counts toward them too. That's why the totals can add up to more than the lab has worked. Matrix shares no hours."
+    "The pale part of a bar is shared: it was logged before other bones or open pieces were split away, so it counts toward them too. That's why the totals can add up to more than the lab has worked. Matrix shares no hours. A portion divides those hours among the pieces that share them, so the portions do add up."
   </p>
 }
 

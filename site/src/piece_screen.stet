@@ -1,9 +1,10 @@
 // Everything about one piece.
 import extra/data_table
-import ../../share/work { in_hours }
+import ../../share/work { Hours, in_hours }
+import ../../src/costs
 import ../../src/history
 import ../../src/pieces { Labor }
-import ./badges { Figure, PieceLink, StatusBadge, Who }
+import ./badges { Figure, PieceLink, SpecimenLink, StatusBadge, Who }
 import ./family_drawing { FamilyDrawing }
 import ./history_list { History }
 import ./join_card { JoinCard }
@@ -18,6 +19,7 @@ import ../../src/field_records
 
 view PieceScreen(id: Int) at "/pieces/{id}" in Shell {
   live detail = await Server.pieces.detail(id)
+  live belonging = await Server.costs.of_piece(id)
   live events = await Server.history.of_piece(id)
   live joins = await Server.review.waiting(id)
   live relatives = await Server.family.of_piece(id)
@@ -37,6 +39,7 @@ view PieceScreen(id: Int) at "/pieces/{id}" in Shell {
           <span class="badge">{@piece.catalog_number}</span>
         }
         if @piece.holder is some(holder) { <Who name={holder}/> }
+        <SpecimenLink animal={@belonging.animal}/>
       </p>
     </div>
     <PieceActions piece={@piece} allowed={@detail.allowed}/>
@@ -52,7 +55,7 @@ view PieceScreen(id: Int) at "/pieces/{id}" in Shell {
       for join in @joins { <JoinCard join={join}/> }
     </div>
   }
-  <LaborFigures labor={@detail.labor}/>
+  <LaborFigures labor={@detail.labor} portion={@belonging.portion}/>
   <div class="with-aside">
     <div>
       <section>
@@ -73,7 +76,7 @@ view PieceScreen(id: Int) at "/pieces/{id}" in Shell {
   </div>
 }
 
-view LaborFigures(labor: Labor) {
+view LaborFigures(labor: Labor, portion: Hours?) {
   <dl class="stats">
     <Figure
       name="Labor total"
@@ -91,5 +94,8 @@ view LaborFigures(labor: Labor) {
       amount={in_hours(labor.shared)}
       hint="With side branches, other than matrix"
     />
+    if portion is some(hours) {
+      <Figure name="Portion" amount={in_hours(hours)} hint="With shared hours divided equally"/>
+    }
   </dl>
 }

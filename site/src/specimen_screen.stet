@@ -2,8 +2,10 @@
 import icons { Icon }
 import extra/data_table { DataTable }
 import ../../share/specimen { no_specimen }
-import ../../src/costs { Member }
+import ../../share/work { in_hours }
+import ../../src/costs { Heir, Member }
 import ../../src/moves
+import ./badges { Figure, StatusBadge }
 import ./history_list { Timeline }
 import ./layout { Shell }
 import ./move_form { MoveButton }
@@ -23,8 +25,18 @@ view SpecimenScreen(id: Int) at "/specimens/{id}" in Shell {
       <a class="button primary" href="/blocks?into={id}"><Icon name={icons.plus}/>"Put blocks in"</a>
     }
   </header>
+  <dl class="stats">
+    <Figure name="Hours" amount={in_hours(@statement.hours)} hint="Each entry once, for all time"/>
+    <Figure
+      name="Portions"
+      amount={in_hours(@statement.heirs.sum(heir => heir.portion))}
+      hint="Of its bones and open pieces"
+    />
+    <Figure name="Matrix" amount={in_hours(@statement.matrix)} hint="On rock that held no fossil"/>
+  </dl>
   <div class="with-aside">
     <div>
+      <HeirTable heirs={@statement.heirs}/>
       <BlockTable blocks={@statement.blocks} may_move={@statement.may_change}/>
     </div>
     <aside>
@@ -36,6 +48,36 @@ view SpecimenScreen(id: Int) at "/specimens/{id}" in Shell {
     </aside>
   </div>
   if @is_renaming { <RenameDialog animal={@animal} on.close={@is_renaming = false}/> }
+}
+
+const heir_columns = [
+  data_table.column("piece.name", "Piece", cell_class: "wrap"),
+  data_table.column("piece.label", "Label", cell_class: "card-top"),
+  data_table.column("piece.status", "Status"),
+  data_table.column("labor", "Labor total"),
+  data_table.column("portion", "Portion"),
+]
+
+view HeirTable(heirs: List<Heir>) {
+  live table = data_table.table(heirs, heir => "{heir.piece.id}", heir_columns)
+
+  <section class="heirs">
+    <h2>"Bones and open pieces"</h2>
+    <DataTable table={@table} label="Bones and open pieces" empty="There are no bones or open pieces here." class="in-pane">
+      view cell(heir, field) {
+        match field {
+          "piece.name" => <a class="row-link" href="/pieces/{heir.piece.id}">{heir.piece.name}</a>
+          "piece.label" => <span class="tag">{heir.piece.label}</span>
+          "piece.status" => <StatusBadge status={heir.piece.status}/>
+          "labor" => <span class="muted">{in_hours(heir.labor)}</span>
+          else => <strong>{in_hours(heir.portion)}</strong>
+        }
+      }
+    </DataTable>
+    <p class="muted">
+      "Each piece's own hours are divided equally among the bones and open pieces that have them in their labor totals. Leftover hundredths go to the oldest."
+    </p>
+  </section>
 }
 
 const block_columns = [
