@@ -12,6 +12,58 @@ import ./records { PieceId }
 import ./specimens { Named }
 import ./state { State }
 
+pub data Tally {
+  key id: SpecimenId,
+  name: Text,
+  hours: Hours,
+  block_count: Int,
+  bone_count: Int,
+  open_count: Int,
+  is_complete: Bool,
+}
+
+pub Tally is fields.Fields
+
+// `total` is all that the lab's entries count now.
+pub data Overview { rows: List<Tally>, total: Hours, may_create: Bool }
+
+// Gives the oldest first, and "No specimen" last.
+export query list(user: User, db: State) -> Overview {
+  var groups = List.filled(db.specimens.size() + 1, List<PieceId>())
+  for id in db.pieces.all().keys() { groups[db.specimen_of(id)].push(id) }
+  hours = hours_by_specimen(db)
+  rows = List.filled_by(hours.size, id => tally(db, id, groups[id], hours[id]))
+  Overview {
+    rows: rows[1..] + rows[..1],
+    total: hours.sum(it => it),
+    may_create: access.may_decide(user),
+  }
+}
+
+// A specimen's id is its place in the list.
+fn hours_by_specimen(db: State) -> List<Hours> {
+  var hours = List.filled(db.specimens.size() + 1, Hours.units(0))
+  for ((piece, _), entry) in db.entries.all().to_list() {
+    hours[db.specimen_of(piece)] += entry.counted()
+  }
+
+  hours
+}
+
+fn tally(db: State, id: SpecimenId, inside: [PieceId], hours: Hours) -> Tally {
+  block_count = inside.count(piece => db.blocks.has(piece))
+  open_count = inside.count(piece => db.is_open(piece))
+  Tally {
+    id,
+    name: db.specimen_name(id),
+    hours,
+    block_count,
+    bone_count: inside.count(piece => db.pieces.read(piece, it => it.is_bone()) == true),
+    open_count,
+    is_complete: block_count > 0 and open_count == 0,
+  }
+}
+
 pub data Member { key id: PieceId, number: Text, contents: Text, locality: Text }
 
 pub Member is fields.Fields

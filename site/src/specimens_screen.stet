@@ -1,17 +1,23 @@
 // Every specimen, and what each has cost.
 import icons { Icon }
-import extra/data_table { DataTable }
-import ../../src/account
-import ../../src/specimens
+import extra/data_table
+import ../../share/work { in_hours }
+import ../../src/costs
 import ./layout { Shell }
 import ./specimen_forms { CreateDialog }
 
-const columns = [data_table.column("name", "Specimen", cell_class: "wrap")]
+const columns = [
+  data_table.column("name", "Specimen", cell_class: "wrap"),
+  data_table.column("block_count", "Blocks"),
+  data_table.column("bone_count", "Bones"),
+  data_table.column("open_count", "Open pieces"),
+  data_table.column("is_complete", "Progress"),
+  data_table.column("hours", "Hours", cell_class: "card-top"),
+]
 
 view SpecimensScreen() at "/specimens" in Shell {
-  live me = await Server.account.me()
-  live rows = await Server.specimens.names()
-  live table = data_table.table(@rows, row => "{row.id}", columns)
+  live overview = await Server.costs.list()
+  live table = data_table.table(@overview.rows, row => "{row.id}", columns)
   var is_creating = false
 
   <title>"Specimens"</title>
@@ -20,20 +26,29 @@ view SpecimensScreen() at "/specimens" in Shell {
       <h1>"Specimens"</h1>
       <p>"A specimen is one animal. Each hour that the lab has logged is here just once."</p>
     </hgroup>
-    if @me.role is :curator {
+    if @overview.may_create {
       <button class="primary" on.click={@is_creating = true}>
         <Icon name={icons.plus}/>
         "New specimen"
       </button>
     }
   </header>
-  <DataTable table={@table} label="Specimens">
+  <data_table.Search table={@table}/>
+  <data_table.Table table={@table} label="Specimens">
     view cell(row, field) {
       match field {
         "name" => <a class="row-link" href="/specimens/{row.id}">{row.name}</a>
+        "is_complete" => if row.is_complete {
+          <span class="badge toned finished">"Complete"</span>
+        } else {
+          <span class="muted">"Not complete"</span>
+        }
+        "hours" => <strong>{in_hours(row.hours)}</strong>
         else => "{@table.cell_text(row, field)}"
       }
     }
-  </DataTable>
+  </data_table.Table>
+  if @table.page_count > 1 { <data_table.Footer table={@table}/> }
+  <p class="lab-total">"The lab's total " <strong>{in_hours(@overview.total)}</strong></p>
   if @is_creating { <CreateDialog on.close={@is_creating = false}/> }
 }

@@ -1,0 +1,52 @@
+import test_tabs { css }
+import server/scenarios { kill, start }
+import ./curation
+import ./hours
+import ./lab { Lab, in_lab }
+import ./portions { prepare_dorudon }
+
+with scenarios, test_tabs
+
+// Each row has the name, the numbers of blocks, bones and open pieces, the progress and the hours.
+fn list_in(lab: Lab) -> List<Text> {
+  tab = lab.mona.open("/specimens")
+  rows = tab.texts(css("tbody td")).chunks(6).map(row => row.join(" | "))
+  total = tab.texts(css(".lab-total"))
+  tab.close()
+  rows + total
+}
+
+test "the list has each specimen's hours, pieces and progress, and ends with the lab's total" {
+  set_time_limit(2m)
+  in_lab(lab => {
+    expect list_in(lab) == ["No specimen | 0 | 0 | 0 | Not complete | 0 h", "The lab's total 0 h"]
+    prepare_dorudon(lab)
+    rock = lab.block_for(lab.mona, "WH-4")
+    lab.mona.log(rock, 2)
+    lab.finish(rock, outcome: :matrix)
+    other = lab.specimen("Basilosaurus B")
+    expect list_in(lab) == [
+      "Dorudon A | 2 | 1 | 2 | Not complete | 20 h",
+      "Basilosaurus B | 0 | 0 | 0 | Not complete | 0 h",
+      "No specimen | 1 | 0 | 0 | Complete | 2 h",
+      "The lab's total 22 h",
+    ]
+
+    lab.finish(5, outcome: :matrix)
+    lab.hala.send(Server.hours.lower(1, 1, 5.01, "A slip"))
+    lab.finish(4)
+    expect list_in(lab)[0] == "Dorudon A | 2 | 2 | 0 | Complete | 15.01 h"
+    lab.hala.send(Server.curation.reopen(lab.seen(5), "There's a tooth in it."))
+    expect list_in(lab)[0] == "Dorudon A | 2 | 2 | 1 | Not complete | 15.01 h"
+
+    lab.move([2], other)
+    kill()
+    start([])
+    expect list_in(lab) == [
+      "Dorudon A | 0 | 0 | 0 | Not complete | 0 h",
+      "Basilosaurus B | 2 | 2 | 1 | Not complete | 15.01 h",
+      "No specimen | 1 | 0 | 0 | Complete | 2 h",
+      "The lab's total 17.01 h",
+    ]
+  })
+}
