@@ -15,6 +15,18 @@ pub table Method | label: Str {
   other          | "Other"
 }
 
+// Adds up the hours under each name that has any. The largest comes first.
+pub fn subtotals(items: [(Text, Hours)]) -> List<(Text, Hours)> {
+  var totals = Map<Text, Hours>()
+  for (name, hours) in items {
+    if hours > 0 { totals.get_or_insert(name, 0) += hours }
+  }
+
+  totals
+    .map((name, hours) => (copy name, hours))
+    .sorted_by(((name, hours)) => (-hours.units, copy name))
+}
+
 // As in "2 h" or "1.25 h".
 pub fn in_hours(hours: Hours) -> Text {
   exact = hours.text()

@@ -100,6 +100,6 @@ fn do_some_work(lab: Lab, name: Str) {
 }
 
 const members_only = """
-  /bones.csv /_calls/* except /_calls/account/sign_in /_calls/reset/* /_calls/session
-  /_calls/sign_out
+  /bones.csv /specimens/:id/hours.csv /_calls/* except /_calls/account/sign_in /_calls/reset/*
+  /_calls/session /_calls/sign_out
   """

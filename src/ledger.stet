@@ -6,7 +6,7 @@ import ../share/work { Hours, in_hours }
 import ./access
 import ./account
 import ./labor
-import ./records { Entry, EntryKey, Lowering, PieceId }
+import ./records { Entry, EntryKey, Lowering, PieceId, Strike }
 import ./state { State }
 
 // `hours` is what was first logged, and `counted` is what counts now. `lowerings`, and then any
@@ -72,11 +72,22 @@ fn lines(user: User, db: State, take entries: List<(EntryKey, Entry)>) -> List<L
     hours: entry.hours,
     counted: entry.counted(),
     lowerings: entry.lowerings.map(it => told(db, it)),
-    strike: entry.strike.map(it => "Struck out by {account.name_of(db, it.by)}: {it.reason}"),
+    strike: entry.strike.map(it => struck(db, it)),
     may_lower: entry.strike is none and access.may_lower(user),
     may_strike: entry.strike is none
       and db.pieces.read(piece_id, piece => access.may_strike(user, piece, entry)) == true,
   })
+}
+
+// Who made each of an entry's corrections and why, oldest first.
+pub fn corrections(db: State, entry: Entry) -> List<Text> {
+  var remarks = entry.lowerings.map(it => told(db, it))
+  if entry.strike is some(strike) { remarks.push(struck(db, strike)) }
+  remarks
+}
+
+fn struck(db: State, strike: Strike) -> Text {
+  "Struck out by {account.name_of(db, strike.by)}: {strike.reason}"
 }
 
 fn told(db: State, lowering: Lowering) -> Text {

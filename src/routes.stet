@@ -19,6 +19,7 @@ import ./pieces
 import ./ledger
 import ./moves
 import ./people
+import ./periods
 import ./reset
 import ./review
 import ./specimens
@@ -49,6 +50,8 @@ pub fn add(edit router: backend.Router) {
   ledger.add_routes(edit router)
   moves.add_routes(edit router)
   people.add_routes(edit router)
+  periods.add_routes(edit router)
+  router.read("GET /specimens/:id/hours.csv", periods.download)
   pieces.add_routes(edit router)
   reset.add_routes(edit router)
   review.add_routes(edit router)

@@ -2,7 +2,7 @@
 import icons { Icon }
 import locale
 import extra/data_table
-import ../../share/work { Hours, in_hours }
+import ../../share/work { Hours, in_hours, subtotals }
 import ../../src/ledger { Line }
 import ./hours_forms { LowerDialog, StrikeDialog }
 
@@ -85,15 +85,20 @@ view Corrections(line: Line, on.lower, on.strike) {
 
 pub type Grouping = who | method
 
-// The largest share comes first.
 pub view Breakdown(title: Str, lines: [Line], by: Grouping) {
-  live totals = totals_of(lines, by)
+  live totals =
+    subtotals(lines.map(line => (copy (if by is :who { line.who } else { line.method }), line.counted)))
 
-  if @totals.first() is some((_, largest)) {
+  <Bars title={title} totals={@totals} by={by}/>
+}
+
+// `totals` has the largest first.
+pub view Bars(title: Str, totals: [(Text, Hours)], by: Grouping) {
+  if totals.first() is some((_, largest)) {
     <section>
       <h2>{title}</h2>
       <ul class="breakdown by-{by.name}">
-        for (name, hours) in @totals key name {
+        for (name, hours) in totals key name {
           <li>
             <span>{name}</span>
             " "
@@ -104,15 +109,4 @@ pub view Breakdown(title: Str, lines: [Line], by: Grouping) {
       </ul>
     </section>
   }
-}
-
-fn totals_of(lines: [Line], by: Grouping) -> List<(Text, Hours)> {
-  var totals = Map<Text, Hours>()
-  for line in lines.filter(it => it.counted > 0) {
-    totals.get_or_insert(if by is :who { line.who } else { line.method }, 0) += line.counted
-  }
-
-  totals
-    .map((name, hours) => (copy name, hours))
-    .sorted_by(((name, hours)) => (-hours.units, copy name))
 }

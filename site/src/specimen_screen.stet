@@ -1,18 +1,22 @@
 // Everything about one specimen, or about the blocks that are in none.
 import icons { Icon }
+import time
 import extra/data_table { DataTable }
 import ../../share/specimen { no_specimen }
 import ../../share/work { in_hours }
 import ../../src/costs { Heir, Member }
 import ../../src/moves
+import ../../src/periods { Period }
 import ./badges { Figure, StatusBadge }
 import ./history_list { Timeline }
 import ./layout { Shell }
 import ./move_form { MoveButton }
+import ./period_report { PeriodReport }
 import ./specimen_forms { RenameDialog }
 
-view SpecimenScreen(id: Int) at "/specimens/{id}" in Shell {
+view SpecimenScreen(id: Int, edit first: time.Date? = none, edit last: time.Date? = none) at "/specimens/{id}" in Shell {
   live statement = await Server.costs.of_specimen(id)
+  live report = await Server.periods.of_specimen(id, Period { first: @first, last: @last })
   live events = await Server.moves.of_specimen(id)
   live animal = @statement.animal
   var is_renaming = false
@@ -40,6 +44,7 @@ view SpecimenScreen(id: Int) at "/specimens/{id}" in Shell {
       <BlockTable blocks={@statement.blocks} may_move={@statement.may_change}/>
     </div>
     <aside>
+      <PeriodReport id={id} report={@report} on.choose={(@first, @last) = (value.first, value.last)}/>
       <section>
         <h2>"History"</h2>
         if @events.is_empty() { <p class="muted">"No block has come or gone."</p> }
