@@ -24,6 +24,9 @@
 .piece-link:hover { color: var(--primary-text) }
 a.tag:hover, .piece-link:hover .tag { border-color: var(--primary) }
 
+/* A long name mustn't make its table or its screen scroll sideways. */
+td.wrap, h1, dialog h2 { overflow-wrap: anywhere }
+
 .who { display: inline-flex; align-items: center; gap: 0.4em; min-width: 0 }
 .who .avatar { width: 1.4rem; height: 1.4rem; font-size: 0.6rem }
 
@@ -33,6 +36,11 @@ a.tag:hover, .piece-link:hover .tag { border-color: var(--primary) }
 @media (min-width: 70rem) {
   .shell > main.flow { max-width: 88rem; padding-inline: 2rem }
   .shell > header { padding-inline: max(2rem, 50% - 42rem) }
+}
+
+/* On a tablet the bar has room for the links' words, but not for their icons too. */
+@media (48rem < width < 66rem) {
+  .shell > header nav svg { display: none }
 }
 
 .me { display: flex; align-items: center; gap: 0.5rem; color: inherit; text-decoration: none }

@@ -30,8 +30,8 @@ test "each finished bone is listed with its blocks and its labor" {
     finish_two_bones(lab)
     tab.reload()
     expect tab.texts(css("tbody td")).chunks(9).map(row => row.join(" | ")) == [
-      "Jaw | Join 1 | CGM 1 | A and B | Mar 1, 2027 | 2.25 h | 11.75 h | No specimen | 10.62 h",
-      "=Tooth | A/4 |  | A | Mar 1, 2027 | 2.25 h | 6.25 h | No specimen | 5.13 h",
+      "Jaw | Join 1 | CGM 1 | A and B | Mar 1, 2027 | 2.25 h | 11.75 h | 10.62 h | No specimen",
+      "=Tooth | A/4 |  | A | Mar 1, 2027 | 2.25 h | 6.25 h | 5.13 h | No specimen",
     ]
     expect tab.attribute(css("tr:first-child .bars .shared"), "style")?.contains("19%") == true
     expect tab.attribute(css("tr:first-child .bars :last-child"), "style")?.contains("80%") == true
@@ -55,7 +55,7 @@ fn expect_shared(lab: Lab, bone: Int, hours: Int, portion: Int) {
   expect tab.texts(css(".stats .amount")) == ["13 h", "3 h", "10 h", "{hours} h", "{portion} h"]
   tab.visit("/bones")
   expect tab.texts(css("tbody tr:last-child td"))[5..]
-    == ["{hours} h", "13 h", "No specimen", "{portion} h"]
+    == ["{hours} h", "13 h", "{portion} h", "No specimen"]
   tab.close()
   expect lab.rana.client.get("/bones.csv").body
     .trim()

@@ -47,7 +47,7 @@ test "every figure follows a lowered entry, which shows what was first logged an
     tab.visit("/pieces/{block + 1}")
     expect tab.texts(css(".stats .amount")) == ["3 h", "1 h", "2 h", "2 h"]
     tab.visit("/bones")
-    expect tab.texts(css("tbody td"))[6..] == ["6 h", "No specimen", "6 h"]
+    expect tab.texts(css("tbody td"))[6..] == ["6 h", "6 h", "No specimen"]
     tab.visit("/hours?month=2026-12")
     expect slip_on(tab) == shown and tab.texts(css(".stats .amount")) == ["6 h"]
     expect lab.rana.client.get("/bones.csv").body.trim().ends_with(",6.00,0.00,No specimen,6.00")

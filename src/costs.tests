@@ -50,3 +50,35 @@ test "the list has each specimen's hours, pieces and progress, and ends with the
     ]
   })
 }
+
+test "the specimens' screens need no sideways scrolling, however long their names are" {
+  set_time_limit(2m)
+  in_lab(lab => {
+    long = "W".repeat(100)
+    block = lab.block_for(lab.mona, "WADI-HITAN-2026-0114", contents: long)
+    lab.move([block], lab.specimen(long))
+    lab.mona.log(block, 20.25)
+    (bone, rest) = lab.mona.split(block, long, long)
+    lab.finish(bone)
+    _ = lab.mona.propose(rest, [lab.register("WADI-HITAN-2026-0115", contents: long)])
+    tab = lab.hala.open("/")
+    width = each(1280, 770, 390)
+    tab.resize(width, 800)
+    for address in ["/specimens", "/specimens/0", "/specimens/1"] {
+      tab.visit(address)
+      expect not tab.overflows_horizontally(css("html, nav, :has(> table)"))
+    }
+
+    tab.click("Select WADI-HITAN-2026-0114")
+    tab.click("Move ticked blocks")
+    expect not tab.overflows_horizontally(css("html, dialog, .moving"))
+    for address in ["/", "/blocks", "/bones", "/pieces/{rest}"] {
+      tab.visit("{address}")
+      expect not tab.overflows_horizontally(css("html"))
+    }
+
+    tab.visit("/bones")
+    tab.click(css(".specimen-link"))
+    expect tab.address() == "/specimens/1"
+  })
+}

@@ -19,7 +19,7 @@ fn show(tab: BrowserTab, first: Str, last: Str) -> List<Text> {
 
 // The rows that the link on the screen gives, after the headings.
 fn downloaded(person: Person, tab: BrowserTab) -> List<Text> {
-  address = tab.attribute("Download its entries", "href") else panic("it's a link")
+  address = tab.attribute("Download CSV", "href") else panic("it's a link")
   person.client.get(address).body.lines()[1..].map(line => Text(line))
 }
 

@@ -65,7 +65,7 @@ test "a bone's screen, its row and the spreadsheet have its specimen and portion
     expect tab.texts(css("tbody tr")).size == 2
     tab.click("Filter by Specimen")
     tab.click(css("label", showing: "Dorudon A"))
-    expect tab.texts(css("tbody td"))[5..] == ["10 h", "17 h", "Dorudon A", "10.33 h"]
+    expect tab.texts(css("tbody td"))[5..] == ["10 h", "17 h", "10.33 h", "Dorudon A"]
     sheet = lab.rana.client.get("/bones.csv").body.lines()
     expect sheet[0].ends_with(",Labor hours,Of which shared,Specimen,Portion hours")
     expect sheet[1].ends_with(",No specimen,0.00")

@@ -18,7 +18,8 @@ pub fn in_busy_lab(scene: fn(Lab)) {
   in_lab(lab => {
     prepare_a_skull(lab)
     prepare_a_spine(lab)
-    _ = arrive(lab, "WH-131", "Hind limb", "Basilosaurus isis")
+    limb = arrive(lab, "WH-131", "Hind limb", "Basilosaurus isis")
+    lab.move([limb], 2)
     _ = arrive(lab, "QS-17", "Ribs and sternum", "Saghacetus osiris")
     scene(lab)
   })
@@ -27,6 +28,7 @@ pub fn in_busy_lab(scene: fn(Lab)) {
 fn prepare_a_skull(lab: Lab) {
   (mona, karim) = (copy lab.mona, copy lab.karim)
   skull = arrive(lab, "WH-114", "Skull and jaws", "Dorudon atrox")
+  lab.move([skull], lab.specimen("Dorudon A"))
   lab.assign(skull, mona)
   mona.work(skull, "02-01", 6, :jacket, "Opened the jacket")
   mona.work(skull, "02-02", 17.5, :air_scribe, "Exposed the left side")
@@ -59,6 +61,7 @@ fn prepare_a_skull(lab: Lab) {
 fn prepare_a_spine(lab: Lab) {
   (mona, karim) = (copy lab.mona, copy lab.karim)
   spine = arrive(lab, "WH-122", "Three lumbar vertebrae", "Basilosaurus isis")
+  lab.move([spine], lab.specimen("Basilosaurus B"))
   lab.assign(spine, karim)
   karim.work(spine, "02-17", 7, :jacket, "")
   parts =
@@ -105,6 +108,9 @@ test "each screen opens for each kind of person" with scenarios, test_tabs {
       for (address, heading) in [
         ("/", "Preparation board"),
         ("/blocks", "Blocks"),
+        ("/specimens", "Specimens"),
+        ("/specimens/1", "Dorudon A"),
+        ("/specimens/0", "No specimen"),
         ("/joins", "Joins"),
         ("/hours", "Hours in March 2027"),
         ("/bones", "Finished bones"),

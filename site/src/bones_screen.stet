@@ -15,8 +15,8 @@ const columns = [
   data_table.column("finished_at", "Finished"),
   data_table.column("shared", "Shared"),
   data_table.column("labor", "Labor total"),
-  data_table.column("animal.name", "Specimen", filter: true, cell_class: "wrap"),
   data_table.column("portion", "Portion"),
+  data_table.column("animal.name", "Specimen", filter: true, cell_class: "wrap"),
 ]
 
 view BonesScreen() at "/bones" in Shell {
@@ -53,7 +53,7 @@ view BonesScreen() at "/bones" in Shell {
     }
   </DataTable>
   <p class="muted">
-    "The pale part of a bar is shared: it was logged before other bones or open pieces were split away, so it counts toward them too. That's why the totals can add up to more than the lab has worked. Matrix shares no hours. A portion divides those hours among the pieces that share them, so the portions do add up."
+    "The pale part of a bar is shared: it was logged before other bones or open pieces were split away, so it counts toward them too. That's why the totals can add up to more than the lab has worked. Matrix shares no hours. Portions divide the shared hours instead, so they count each hour once."
   </p>
 }
 

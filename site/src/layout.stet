@@ -36,7 +36,7 @@ pub view Shell(children: view()) in Layout {
       <nav>
         <Place section="" href="/"><Icon name={icons.kanban}/>"Board"</Place>
         <Place section="blocks" href="/blocks"><Icon name={icons.box}/>"Blocks"</Place>
-        <Place section="specimens" href="/specimens"><Icon name={icons.fish}/>"Specimens"</Place>
+        <Place section="specimens" href="/specimens"><Icon name={icons.skull}/>"Specimens"</Place>
         <Place section="joins" href="/joins"><Icon name={icons.merge}/>"Joins"</Place>
         <Place section="bones" href="/bones"><Icon name={icons.bone}/>"Bones"</Place>
         <Place section="hours" href="/hours"><Icon name={icons.clock}/>"Hours"</Place>

@@ -29,10 +29,10 @@ pub view PeriodReport(id: Int, report: Report, on.choose: Period) {
       <button>"Show this period"</button>
     </form>
     <dl class="stats">
-      <Figure name={described(@period)} amount={in_hours(report.hours)} hint="Portions cover all time"/>
+      <Figure name={described(@period)} amount={in_hours(report.hours)} hint="Worked in this period"/>
     </dl>
     <a class="button" href="/specimens/{id}/hours.csv?first={written(@period.first)}&last={written(@period.last)}" download>
-      <Icon name={icons.download}/>"Download its entries"
+      <Icon name={icons.download}/>"Download CSV"
     </a>
   </section>
   <Bars title="By person" totals={report.by_person} by={:who}/>

@@ -80,7 +80,7 @@ view HeirTable(heirs: List<Heir>) {
       }
     </DataTable>
     <p class="muted">
-      "Each piece's own hours are divided equally among the bones and open pieces that have them in their labor totals. Leftover hundredths go to the oldest."
+      "Each piece's own hours are divided equally among the bones and open pieces that have them in their labor totals. Leftover hundredths go to the oldest. Portions always cover all time."
     </p>
   </section>
 }
