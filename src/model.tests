@@ -1,6 +1,6 @@
 // Plays random days in the lab through the real server, and compares them with a plain model. The
 // model has no graph to walk: each piece carries the set of entries and blocks that it inherited.
-import calls { Seen }
+import calls { Edit, Seen }
 import random
 import time
 import server/scenarios
@@ -11,14 +11,18 @@ import ./bench
 import ./blocks
 import ./board
 import ./bones
+import ./costs
 import ./curation { Verdict }
 import ./history
 import ./hours
 import ./lab { Lab, Person, in_lab, work_of }
 import ./ledger
+import ./moves
 import ./people
+import ./periods { Period }
 import ./pieces { Summary }
 import ./review
+import ./specimens
 import ./joins
 import ./field_records
 
@@ -72,6 +76,10 @@ type Model {
   proposals: List<ModelProposal> = [],
   researchers: Set<Who> = Set.of([Who.rana]),
   old_screens: Map<Int, Screen> = Map(),
+  specimen_names: List<Text> = [],
+  homes: Map<Int, Int> = Map(),        // by block, with 0 or nothing for "No specimen"
+  move_counts: Map<Int, Int> = Map(),  // how often a block has come or gone, by specimen
+  old_form: List<(Int, Int)> = [],     // the blocks that a move's form named, and their homes
 }
 
 fn Model.ids(self, keep: fn(ModelPiece) -> Bool) -> List<Int> {
@@ -84,6 +92,7 @@ fn Model.ids(self, keep: fn(ModelPiece) -> Bool) -> List<Int> {
 }
 
 fn ModelPiece.is_open(self) -> Bool { @standing is :working | :handed_in }
+fn ModelPiece.gets_a_portion(self) -> Bool { @is_open() or @standing is :bone }
 fn ModelPiece.is_gone(self) -> Bool { @standing is :split | :joined }
 fn Model.is_open(self, id: Int) -> Bool { @pieces[id - 1].is_open() }
 
@@ -127,6 +136,51 @@ fn Model.bench_of(self, who: Who?) -> Who? {
   if who is some(it) and not @researchers.has(it) { who } else { none }
 }
 
+fn Model.home_of_block(self, block: Int) -> Int { @homes.get(block) else 0 }
+
+fn Model.home_of(self, piece: ModelPiece) -> Int {
+  homes = Set.of(piece.blocks.keys().map(block => @home_of_block(block))).keys()
+  expect homes.size == 1
+  homes[0]
+}
+
+// Two blocks are tied if any piece has both, or if both are tied to a third.
+fn Model.tied_to(self, blocks: [Int]) -> List<Int> {
+  touching = @pieces.filter(piece => blocks.any(block => piece.blocks.has(block)))
+  tied = Set.of(touching.flat_map(piece => piece.blocks.keys())).keys().sorted()
+  if tied == blocks { tied } else { @tied_to(tied) }
+}
+
+fn Model.specimens_among(self, parts: [Int]) -> List<Int> {
+  Set.of(parts.map(id => @home_of(@pieces[id - 1]))).keys().filter(home => home != 0)
+}
+
+fn Model.put(edit self, blocks: [Int], to: Int) {
+  for block in blocks {
+    from = @home_of_block(block)
+    if from == to { continue }
+    for id in [from, to] { @move_counts.get_or_insert(id, 0) += 1 }
+    @homes[block] = to
+  }
+}
+
+// Deals each piece's hundredths out like cards, from the oldest. Piece 0 stands for matrix.
+fn Model.portions(self, home: Int) -> Map<Int, Hours> {
+  var dealt = Map.of(
+    [0] + @ids(it => it.gets_a_portion() and @home_of(it) == home),
+    id => (id, Hours.units(0)),
+  )
+  for id in @ids(piece => @home_of(piece) == home) {
+    own = @pieces[id - 1].entries.keys().filter(at => @entries[at].piece == id)
+    heirs = @ids(it => it.gets_a_portion() and own.any(at => it.entries.has(at)))
+    for card in 0..@hours_of(own).units {
+      dealt.get_or_insert(if heirs.is_empty() { 0 } else { heirs[card % heirs.size] }, 0) += 0.01
+    }
+  }
+
+  dealt
+}
+
 // ## The moves
 
 type Move =
@@ -145,10 +199,12 @@ type Move =
   | reopen
   | note
   | change_role
+  | name_specimen
+  | move_blocks
 
 const likely_moves: List<Move> = [
   :assign, :assign, :log, :log, :log, :log, :strike, :split, :split, :propose, :propose, :propose,
-  :approve, :finish, :reopen, :hand_in, :lower,
+  :approve, :finish, :reopen, :hand_in, :lower, :lower, :move_blocks,
 ]
 
 // Makes a call, and expects it to go through just when the model allows it. A 500 isn't a refusal.
@@ -286,8 +342,10 @@ fn Model.rule(edit self, lab: Lab, edit dice: random.Rng, move: Move) -> Bool {
   join_id = pick(edit dice, @waiting(), @proposals.size)
   proposal = copy @proposals[join_id - 1]
   who = usually(edit dice, if move is :withdraw { proposal.by } else { Who.hala })
+  may_approve =
+    who is :hala and @is_waiting(proposal) and @specimens_among(proposal.parts).size <= 1
   went_through = match move {
-    :approve => try_call(lab, who, lab.approval(join_id), who is :hala and @is_waiting(proposal))
+    :approve => try_call(lab, who, lab.approval(join_id), may_approve)
     :decline => try_call(
       lab,
       who,
@@ -320,8 +378,61 @@ fn Model.join(edit self, proposal: ModelProposal) {
     blocks: Set.of(proposal.parts.flat_map(id => @pieces[id - 1].blocks.keys())),
   }
 
+  @put(@tied_to(whole.blocks.keys()), @specimens_among(proposal.parts).first() else 0)
   @pieces.push(whole)
   for id in proposal.parts { @close(id, :joined) }
+}
+
+// There are few names, so that they often clash. An id that's one too high creates a specimen.
+fn Model.name_specimen(edit self, lab: Lab, edit dice: random.Rng) -> Bool {
+  (who, id) = (usually(edit dice, :hala), 1 + dice.below(@specimen_names.size + 1))
+  name: Text = "{["Whale ", "WHALE  "][dice.below(2)]}{dice.below(4)}"
+  holder = @specimen_names.find_where(other => other.bytes.last() == name.bytes.last())
+  is_allowed = who is :hala and (holder is none or holder == id - 1)
+  if @specimen_names.get(id - 1) is some(was) {
+    if not try_call(lab, who, Server.specimens.rename(id, Edit.of(was, name)), is_allowed) {
+      return false
+    }
+
+    @specimen_names[id - 1] = name
+  } else {
+    if not try_call(lab, who, Server.specimens.create(name), is_allowed) { return false }
+    @specimen_names.push(name)
+  }
+
+  true
+}
+
+fn Model.name_of(self, home: Int) -> Text { @specimen_names.get(home - 1) else "No specimen" }
+
+fn Model.form_for(self, chosen: [Int]) -> List<(Int, Int)> {
+  @tied_to(chosen).map(block => (block, @home_of_block(block)))
+}
+
+// The form is sometimes the last one again, and the specimen sometimes doesn't exist.
+fn Model.move_blocks(edit self, lab: Lab, edit dice: random.Rng) -> Bool {
+  if @old_form.is_empty() or dice.below(4) > 0 {
+    var chosen = List<Int>()
+    for _ in 0..=dice.below(2) {
+      chosen.push(@pieces[@pick_open(edit dice) - 1].blocks.keys()[0])
+    }
+
+    @old_form = @form_for(chosen)
+    expect lab.hala.send(Server.moves.plan(chosen)).map(it => (it.id, it.now_in.id)) == @old_form
+  }
+
+  shown = @old_form.map(((id, home)) => moves.Placed {
+    id,
+    number: "B-{id}",
+    now_in: specimens.Named { id: home, name: @name_of(home) },
+  })
+
+  (who, to) = (usually(edit dice, :hala), dice.below(@specimen_names.size + 2))
+  named = shown.map(block => block.id)
+  is_allowed = who is :hala and to <= @specimen_names.size and @form_for(named) == @old_form
+  if not try_call(lab, who, Server.moves.move(Seen.of(shown), to), is_allowed) { return false }
+  @put(named, to)
+  true
 }
 
 // Handing a piece in again does nothing, so that's allowed from any screen.
@@ -398,6 +509,8 @@ fn Model.try_move(edit self, lab: Lab, edit dice: random.Rng, move: Move) -> Boo
     :reopen => @reopen(lab, edit dice)
     :note => @note(lab, edit dice)
     :change_role => @change_role(lab, edit dice)
+    :name_specimen => @name_specimen(lab, edit dice)
+    :move_blocks => @move_blocks(lab, edit dice)
   }
 }
 
@@ -416,6 +529,7 @@ fn ModelPiece.status(self) -> Status {
 
 fn Model.expect_same_pieces(self, lab: Lab) {
   var labels = Set<Text>()
+  dealt = List.filled_by(@specimen_names.size + 1, home => @portions(home))
   for at, piece in @pieces {
     id = at + 1
     detail = lab.rana.send(Server.pieces.detail(id))
@@ -428,6 +542,9 @@ fn Model.expect_same_pieces(self, lab: Lab) {
     expect piece.is_gone() or detail.labor.shared == @shared(id)
     expect lab.rana.send(Server.ledger.of_piece(id)).size == piece.entries.size
     expect lab.rana.send(Server.history.of_piece(id)).size == piece.changes + piece.remarks
+    belonging = lab.rana.send(Server.costs.of_piece(id))
+    expect belonging.animal.id == @home_of(piece)
+      and belonging.portion == dealt[@home_of(piece)].get(id)
     sources = lab.rana.send(Server.field_records.of_piece(id))
     expect sources.map(block => block.id) == piece.blocks.keys().sorted()
   }
@@ -467,6 +584,7 @@ fn Model.expect_same_blocks(self, lab: Lab) {
   for row in rows {
     open = @ids(piece => piece.blocks.has(row.id) and piece.is_open())
     expect row.unfinished.map(piece => piece.id) == open
+    expect row.animal.name == @name_of(@home_of_block(row.id))
     expect (row.progress is :complete) == open.is_empty()
     expect row.finished_count
       == @pieces.count(it => it.blocks.has(row.id) and it.standing is :bone | :matrix)
@@ -474,6 +592,57 @@ fn Model.expect_same_blocks(self, lab: Lab) {
       == @entries
         .filter(it => not it.is_struck and @pieces[it.piece - 1].blocks.has(row.id))
         .sum(it => it.hours)
+  }
+}
+
+fn Model.expect_same_specimens(self, lab: Lab) {
+  overview = lab.rana.send(Server.costs.list())
+  expect overview.rows.size == @specimen_names.size + 1
+  expect overview.total == @hours_of(List.filled_by(@entries.size, at => at))
+  expect overview.rows.sum(row => row.hours) == overview.total
+  bones = lab.rana.send(Server.bones.list())
+  for row in overview.rows {
+    (statement, dealt) = (lab.rana.send(Server.costs.of_specimen(row.id)), @portions(row.id))
+    inside = @pieces.filter(piece => @home_of(piece) == row.id)
+    blocks = Set.of(inside.flat_map(piece => piece.blocks.keys())).keys().sorted()
+    expect row.name == @name_of(row.id) and statement.blocks.map(block => block.id) == blocks
+    expect (row.block_count, row.bone_count, row.open_count)
+      == (blocks.size, inside.count(it => it.standing is :bone), inside.count(it => it.is_open()))
+    expect row.is_complete == (not blocks.is_empty() and not inside.any(it => it.is_open()))
+    expect row.hours == statement.hours and row.hours == dealt.values().sum(it => it)
+    expect [(0, statement.matrix)] + statement.heirs.map(it => (it.piece.id, it.portion))
+      == dealt.map((id, hours) => (id, hours))
+    expect statement.heirs.all(it => it.portion <= it.labor and it.labor == @labor(it.piece.id))
+    for bone in bones.filter(it => @home_of(@pieces[it.id - 1]) == row.id) {
+      expect bone.animal.name == row.name and dealt.get(bone.id) == bone.portion
+    }
+
+    told = lab.rana.send(Server.moves.of_specimen(row.id))
+    expect told.sum(it => it.deed.split_text("B-").size - 1) == (@move_counts.get(row.id) else 0)
+
+    report = lab.rana.send(Server.periods.of_specimen(row.id, Period {
+      first: time.Date.parse("2027-02-02"),
+    }))
+
+    worked = @entries.filter(it => {
+      not it.is_struck and it.day != "2027-02-01" and @home_of(@pieces[it.piece - 1]) == row.id
+    })
+
+    expect report.hours == worked.sum(it => it.hours)
+    for who in Who.all {
+      expect report.by_person.filter(it => it.0 == who.title).sum(it => it.1)
+        == worked.filter(it => it.by == who).sum(it => it.hours)
+    }
+  }
+
+  for card in lab.rana.send(Server.review.waiting(none)) {
+    parts = @proposals[card.id - 1].parts
+    among = @specimens_among(parts).sorted()
+    strays = @tied_to(parts.flat_map(id => @pieces[id - 1].blocks.keys()))
+      .filter(it => @home_of_block(it) == 0)
+    expect card.specimens == among.map(home => @name_of(home))
+    expect (card.intake?.blocks else "").replace(" and", ",")
+      == if among.size == 1 { strays.map(id => "B-{id}").join(", ") } else { "" }
   }
 }
 
@@ -493,22 +662,24 @@ fn Model.wind_up(edit self, lab: Lab, edit dice: random.Rng) {
   }
 
   @expect_same_lists(lab)
+  @expect_same_specimens(lab)
 }
 
-test "the server agrees with the model on what's allowed, each total and each block"
+test "the server agrees with the model on what's allowed, each total, block and specimen"
     with scenarios {
   set_time_limit(2m)
   var dice = random.new(each(0..8))
   in_lab(lab => {
     var model = Model {}, made = Set<Move>()
     _ = model.register(lab)
-    moves = likely_moves + Move.all
-    for turn in 1..=400 {
-      move = moves[dice.below(moves.size)]
+    choices = likely_moves + Move.all
+    for turn in 1..=450 {
+      move = choices[dice.below(choices.size)]
       if model.try_move(lab, edit dice, move) { made.add(move) }
       if turn % 50 == 0 {
         model.expect_same_lists(lab)
         model.expect_same_blocks(lab)
+        model.expect_same_specimens(lab)
       }
     }
 
