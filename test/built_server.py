@@ -56,6 +56,16 @@ class Lab:
         print(f"{export}: {(time.monotonic() - began) * 1000:.0f} ms")
         return result
 
+    def download(self, path):
+        """Returns a spreadsheet's lines."""
+        began = time.monotonic()
+        self.connection.request("GET", path, headers={"cookie": self.cookie})
+        reply = self.connection.getresponse()
+        body = reply.read()
+        assert reply.status == 200, (path, reply.status, body)
+        print(f"{path}: {(time.monotonic() - began) * 1000:.0f} ms")
+        return body.decode().splitlines()
+
     def seen(self, piece):
         return self.call("pieces/detail", id=piece)["piece"]
 
@@ -80,8 +90,12 @@ class Lab:
 
     def join(self, own, others):
         join_id = self.propose(own, others)
-        parts = [self.seen(piece) for piece in sorted([own, *others])]
-        return self.call("joins/approve", seen={"join_id": join_id, "parts": parts})
+        [card] = [it for it in self.call("review/waiting", piece=own) if it["id"] == join_id]
+        fit = {"join_id": join_id, "parts": card["parts"], "intake": card.get("intake")}
+        return self.call("joins/approve", seen=fit)
+
+    def move(self, blocks, specimen):
+        self.call("moves/move", seen=self.call("moves/plan", chosen=blocks), to=specimen)
 
     def finish(self, piece, outcome="bone"):
         verdict = {"outcome": outcome, "catalog_number": ""}

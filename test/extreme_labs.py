@@ -86,9 +86,46 @@ def join_blocks_one_by_one(lab, count=600):
     return whole
 
 
+def propose_many_intakes(lab, count=1000):
+    """Each proposal would bring the same large family into a specimen."""
+    own, *others = shatter(lab, "STRAY", 20_000)
+    placed = lab.add_block("PLACED")
+    lab.move([placed], lab.call("specimens/create", name="Placed"))
+    for other in others[:count]:
+        lab.propose(placed, [other])
+
+    cards = lab.timed("review/waiting", piece=placed)
+    assert [card["intake"]["blocks"] for card in cards] == ["STRAY"] * count
+    return placed
+
+
+def check_specimens(lab):
+    """Every hour is accounted for once, and no portion is over its piece's total."""
+    overview = lab.timed("costs/list")
+    assert overview["total"] == sum(row["hours"] for row in overview["rows"]) == lab.entry_count
+    for row in overview["rows"]:
+        statement = lab.timed("costs/of_specimen", id=row["id"])
+        hundredths = sum(round(heir["portion"] * 100) for heir in statement["heirs"])
+        assert hundredths + round(statement["matrix"] * 100) == row["hours"] * 100
+        assert all(heir["portion"] <= heir["labor"] for heir in statement["heirs"])
+        assert lab.timed("periods/of_specimen", id=row["id"], period={})["hours"] == row["hours"]
+        assert len(lab.download(f"/specimens/{row['id']}/hours.csv")) == row["hours"] + 1
+        lab.timed("moves/of_specimen", id=row["id"])
+
+
+def move_everything(lab):
+    plan = lab.timed("moves/plan", chosen=[block["id"] for block in lab.call("blocks/list")])
+    specimen = lab.call("specimens/create", name="Everything")
+    lab.timed("moves/move", seen=plan, to=specimen)
+    assert lab.call("costs/of_specimen", id=specimen)["hours"] == lab.entry_count
+
+
 def load_every_screen(lab, pieces):
     for export in ["board/cards", "blocks/list", "bones/list", "review/settled", "pieces/open_ones"]:
         lab.timed(export)
+
+    lab.timed("specimens/names")
+    check_specimens(lab)
 
     lab.timed("review/waiting", piece=None)
     lab.timed("ledger/of_month", asked="2020-01")
@@ -96,7 +133,7 @@ def load_every_screen(lab, pieces):
     for piece in pieces:
         lab.timed("review/waiting", piece=piece)
         lab.timed("pieces/detail", id=piece)
-        for part in ["family", "field_records", "history", "ledger"]:
+        for part in ["costs", "family", "field_records", "history", "ledger"]:
             lab.timed(f"{part}/of_piece", id=piece)
 
 
@@ -107,11 +144,14 @@ SHAPES = [
     chip_and_glue_back,
     pile_up_matrix,
     join_blocks_one_by_one,
+    propose_many_intakes,
 ]
 
 lab = Lab()
 lab.start()
 try:
     load_every_screen(lab, [build(lab) for build in SHAPES])
+    move_everything(lab)
+    check_specimens(lab)
 finally:
     lab.stop()

@@ -1,7 +1,8 @@
 #!/usr/bin/env python3
 """Checks that someone can be demoted and disabled, however much they've piled on their bench.
 
-The store refuses a change of over 64 MiB, and these pieces come to more than that.
+The store refuses a change of over 64 MiB, and these pieces come to more than that. Their block
+can still be moved to a specimen.
 """
 from built_server import Lab
 
@@ -14,6 +15,10 @@ try:
     pieces = [lab.add_block("A")]
     while len(pieces) < PIECES:
         pieces += lab.call("bench/split", id=pieces.pop(0), names=[LONGEST_NAME] * 50)
+
+    lab.move([1], lab.call("specimens/create", name="Flood"))
+    assert lab.timed("costs/list")["rows"][0]["open_count"] == len(pieces)
+    assert lab.timed("costs/of_piece", id=pieces[-1])["animal"]["name"] == "Flood"
 
     lab.stop()
     lab.start()

@@ -24,6 +24,7 @@ def prepare_whale(lab, whale):
             spine = lab.join(vertebra, halves)
         else:
             spine = vertebra
+            lab.move([block], lab.call("specimens/create", name=f"Whale {whale}"))
     lab.finish(spine)
     return spine
 
@@ -41,6 +42,15 @@ def check(lab, spines):
     unfinished = {block["number"] for block in lab.timed("blocks/list") if block["unfinished"]}
     assert unfinished == {f"W{whale}-0" for whale in range(WHALES)}
     assert len(lab.timed("board/cards")["open"]) == WHALES
+
+    # The joins have brought each whale's other blocks into its specimen.
+    whale_hours = BLOCKS_PER_WHALE * 3 * ENTRIES_PER_PIECE
+    rows = [(it["block_count"], it["hours"]) for it in lab.timed("costs/list")["rows"]]
+    assert rows == [(BLOCKS_PER_WHALE, whale_hours)] * WHALES + [(0, 0)]
+    for bone in bones:
+        # A block's hours are halved between its rib and the spine.
+        assert bone["portion"] == 1.5 * ENTRIES_PER_PIECE * (BLOCKS_PER_WHALE if bone["id"] in spines else 1)
+
     assert len(lab.timed("ledger/of_piece", id=spines[0])) == spine_hours
 
 
