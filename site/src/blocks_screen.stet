@@ -55,7 +55,9 @@ view BlocksScreen(into: Int? = none) at "/blocks" in Shell {
     />
   </dl>
   if @may_move and into is not none {
-    <p class="alert">"Tick the blocks to put in the specimen, and then press Move ticked blocks."</p>
+    <p class="alert">
+      "Tick the blocks to put in the specimen, and then press Move ticked blocks."
+    </p>
   }
   <DataTable table={@table} label="Blocks" empty="No blocks have come in yet.">
     view buttons() {

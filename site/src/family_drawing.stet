@@ -24,6 +24,7 @@ pub view FamilyDrawing(relatives: [Relative]) {
   } else {
     @balanced
   }
+
   var zoom = Zoom.new()
   live fit = @frame.map(it => family_zoom.fit(@drawing, it)) else 1.0
 

@@ -12,7 +12,8 @@ import ./join_forms { DeclineDialog }
 
 pub view JoinCard(join: Waiting) {
   var is_declining = false
-  live decision = calls.deciding_on(Fit { join_id: join.id, parts: join.parts, intake: join.intake })
+  live decision =
+    calls.deciding_on(Fit { join_id: join.id, parts: join.parts, intake: join.intake })
 
   fn approve() {
     is_sure = await dialog.confirm(

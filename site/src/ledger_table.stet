@@ -86,8 +86,9 @@ view Corrections(line: Line, on.lower, on.strike) {
 pub type Grouping = who | method
 
 pub view Breakdown(title: Str, lines: [Line], by: Grouping) {
-  live totals =
-    subtotals(lines.map(line => (copy (if by is :who { line.who } else { line.method }), line.counted)))
+  live totals = subtotals(
+    lines.map(line => (copy (if by is :who { line.who } else { line.method }), line.counted))
+  )
 
   <Bars title={title} totals={@totals} by={by}/>
 }

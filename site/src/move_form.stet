@@ -17,7 +17,12 @@ pub view MoveButton(ticked: List<Int>, into: SpecimenId? = none, on.moved: Speci
     "Move ticked blocks"
   </button>
   if @chosen is some(blocks) {
-    <MoveDialog chosen={blocks} into={into} on.close={@chosen = none} on.moved={await on.moved(value)}/>
+    <MoveDialog
+      chosen={blocks}
+      into={into}
+      on.close={@chosen = none}
+      on.moved={await on.moved(value)}
+    />
   }
 }
 
@@ -28,15 +33,29 @@ view MoveDialog(chosen: List<Int>, into: SpecimenId?, on.close, on.moved: Specim
   <dialog.Dialog aria-label="Move blocks" on.close={on.close()}>
     <h2>"Move blocks"</h2>
     if @plan is some(plan) and @choices is some(choices) {
-      <MoveForm chosen={chosen} plan={plan} choices={choices} into={into} on.cancel={on.close()} on.moved={
-        await on.moved(value)
-        await on.close()
-      }/>
+      <MoveForm
+        chosen={chosen}
+        plan={plan}
+        choices={choices}
+        into={into}
+        on.cancel={on.close()}
+        on.moved={
+          await on.moved(value)
+          await on.close()
+        }
+      />
     }
   </dialog.Dialog>
 }
 
-view MoveForm(chosen: [Int], plan: List<Placed>, choices: [Named], into: SpecimenId?, on.cancel, on.moved: SpecimenId) {
+view MoveForm(
+  chosen: [Int],
+  plan: List<Placed>,
+  choices: [Named],
+  into: SpecimenId?,
+  on.cancel,
+  on.moved: SpecimenId,
+) {
   live decision = calls.deciding_on(plan)
   live ticked = Set.of(chosen)
 
@@ -46,6 +65,7 @@ view MoveForm(chosen: [Int], plan: List<Placed>, choices: [Named], into: Specime
     await on.moved(to)
   }
 
+  // allow(unchecked-edit): This only suggests a specimen, and the blocks go as a decision.
   <form data-never-store="" on.submit={await send(form)}>
     <p class="muted">
       "Blocks that joins have tied together move together, with all their pieces and hours."

@@ -29,9 +29,17 @@ pub view PeriodReport(id: Int, report: Report, on.choose: Period) {
       <button>"Show this period"</button>
     </form>
     <dl class="stats">
-      <Figure name={described(@period)} amount={in_hours(report.hours)} hint="Worked in this period"/>
+      <Figure
+        name={described(@period)}
+        amount={in_hours(report.hours)}
+        hint="Worked in this period"
+      />
     </dl>
-    <a class="button" href="/specimens/{id}/hours.csv?first={written(@period.first)}&last={written(@period.last)}" download>
+    <a
+      class="button"
+      href="/specimens/{id}/hours.csv?first={written(@period.first)}&last={written(@period.last)}"
+      download
+    >
       <Icon name={icons.download}/>"Download CSV"
     </a>
   </section>
@@ -39,7 +47,9 @@ pub view PeriodReport(id: Int, report: Report, on.choose: Period) {
   <Bars title="By method" totals={report.by_method} by={:method}/>
 }
 
-fn written(day: time.Date?) -> Text { if day is some(it) { "{it}" } else { "" } }
+fn written(day: time.Date?) -> Text {
+  if day is some(it) { "{it}" } else { "" }
+}
 
 fn described(period: Period) -> Text {
   match (period.first, period.last) {

@@ -15,7 +15,14 @@ pub view CreateDialog(on.close) {
         router.push("/specimens/{id}")
       }
     >
-      <Field label="Name" name="name" placeholder="Dorudon A" autocomplete="off" required autofocus/>
+      <Field
+        label="Name"
+        name="name"
+        placeholder="Dorudon A"
+        autocomplete="off"
+        required
+        autofocus
+      />
       <Buttons accept="Create" on.cancel={on.close()}/>
     </form>
   </dialog.Dialog>

@@ -14,7 +14,11 @@ import ./move_form { MoveButton }
 import ./period_report { PeriodReport }
 import ./specimen_forms { RenameDialog }
 
-view SpecimenScreen(id: Int, edit first: time.Date? = none, edit last: time.Date? = none) at "/specimens/{id}" in Shell {
+view SpecimenScreen(
+  id: Int,
+  edit first: time.Date? = none,
+  edit last: time.Date? = none,
+) at "/specimens/{id}" in Shell {
   live statement = await Server.costs.of_specimen(id)
   live report = await Server.periods.of_specimen(id, Period { first: @first, last: @last })
   live events = await Server.moves.of_specimen(id)
@@ -26,7 +30,9 @@ view SpecimenScreen(id: Int, edit first: time.Date? = none, edit last: time.Date
     <hgroup><h1>{@animal.name}</h1></hgroup>
     if @statement.may_change and id != no_specimen {
       <button on.click={@is_renaming = true}><Icon name={icons.pencil}/>"Rename"</button>
-      <a class="button primary" href="/blocks?into={id}"><Icon name={icons.plus}/>"Put blocks in"</a>
+      <a class="button primary" href="/blocks?into={id}">
+        <Icon name={icons.plus}/>"Put blocks in"
+      </a>
     }
   </header>
   <dl class="stats">
@@ -44,7 +50,11 @@ view SpecimenScreen(id: Int, edit first: time.Date? = none, edit last: time.Date
       <BlockTable blocks={@statement.blocks} may_move={@statement.may_change}/>
     </div>
     <aside>
-      <PeriodReport id={id} report={@report} on.choose={(@first, @last) = (value.first, value.last)}/>
+      <PeriodReport
+        id={id}
+        report={@report}
+        on.choose={(@first, @last) = (value.first, value.last)}
+      />
       <section>
         <h2>"History"</h2>
         if @events.is_empty() { <p class="muted">"No block has come or gone."</p> }
@@ -52,7 +62,9 @@ view SpecimenScreen(id: Int, edit first: time.Date? = none, edit last: time.Date
       </section>
     </aside>
   </div>
-  if @is_renaming { <RenameDialog animal={@animal} on.close={@is_renaming = false}/> }
+  if @is_renaming {
+    <RenameDialog animal={@animal} on.close={@is_renaming = false}/>
+  }
 }
 
 const heir_columns = [
@@ -68,7 +80,12 @@ view HeirTable(heirs: List<Heir>) {
 
   <section class="heirs">
     <h2>"Bones and open pieces"</h2>
-    <DataTable table={@table} label="Bones and open pieces" empty="There are no bones or open pieces here." class="in-pane">
+    <DataTable
+      table={@table}
+      label="Bones and open pieces"
+      empty="There are no bones or open pieces here."
+      class="in-pane"
+    >
       view cell(heir, field) {
         match field {
           "piece.name" => <a class="row-link" href="/pieces/{heir.piece.id}">{heir.piece.name}</a>
