@@ -35,8 +35,9 @@ export mutation hand_in(user: User, edit db: State, edit tx: Tx, seen: Seen<Summ
   db.change_piece(tx, id, Piece { ..piece, stage: :handed_in }, :handed_in)
 }
 
-// The parts stay on the same bench, and in the same specimen. They're numbered on from any others that have the same stem, so
-// a label stays short enough for a tag however often its piece is split.
+// The parts stay on the same bench, and in the same specimen. They're numbered on from any others
+// that have the same stem, so a label stays short enough for a tag however often its piece is
+// split.
 export mutation split(
   user: User,
   edit db: State,
@@ -80,12 +81,20 @@ export mutation split(
           and db.history.row(key)?.by == tx.user_id)
     }
 
+    invariant every other: PieceId {
+      if parts.has(other) {
+        db.specimen_of(other) == start.specimen_of(id)
+      } else {
+        identical(db.placements.row(other), start.placements.row(other))
+      }
+    }
+
     label = "{piece.stem()}/{first_number + i}"
     part = Piece { label, name, parents: [id], holder: piece.holder }
     parts.push(db.add_piece(tx, part, :split_off(id)))
+    db.place(parts[i], db.specimen_of(id))
   }
 
-  for part in parts { db.place(part, db.specimen_of(id)) }
   db.change_piece(tx, id, Piece { ..piece, stage: :split(parts) }, :split(parts))
   prove if integrity.is_whole(start) { integrity.is_whole(db) } by {
     integrity.replacing_keeps_it_whole(start, db, [id], parts)

@@ -2,6 +2,7 @@
 import server/saved_state
 import ../share/inputs { FieldRecord }
 import ./records { Block, Stage }
+import ./ties
 
 // Block 1 was split into 3 and 4, and 4 was joined to block 2, which made 5.
 fn sound_lab() -> State {
@@ -68,4 +69,12 @@ test "the store refuses a second piece with the same label" {
   lab = sound_lab()
   expect lab.pieces.has_conflict(6, Piece { label: "WH-3", name: "Part" })
   expect not lab.pieces.has_conflict(6, Piece { label: "WH-6", name: "Part" })
+}
+
+test "a start finds a piece that isn't in the same specimen as its parents" {
+  var lab = sound_lab()
+  for id in 1..=5 { lab.place(id, 1) }
+  expect ties.pass_audit(lab)
+  lab.place(each(1..=5), each(0, 2))
+  expect not ties.pass_audit(lab)
 }

@@ -66,22 +66,12 @@ export mutation approve(_: Staff, edit db: State, edit tx: Tx, seen: Seen<Fit>) 
   join = undecided(db, join_id)
   check_all_open(db, join.parts)
   home = one_specimen(db, join.parts)
-  var finder = ties.Finder()
-  intake = intake_of(db, join.parts, edit finder)
-  seen.check_unchanged(Fit { join_id, parts: pieces.summaries(db, join.parts), intake })
-  ties.move_families(
-    edit db,
-    tx,
-    join.parts.filter(id => db.specimen_of(id) != home),
-    home,
-    join_id,
-  )
+  seen.check_unchanged(fit_of(db, join_id, join.parts))
 
   has_a_part = join.parts.any(id => db.pieces.get(id)?.holder == join.proposed_by)
   holder = if has_a_part { curation.bench_of(tx, join.proposed_by) } else { none }
   whole = Piece { label: label(join_id), name: join.name, parents: join.parts, holder }
   into = db.add_piece(tx, whole, :made_by(join_id))
-  db.place(into, home)
 
   // The invariants tell the prover that the loop closes the parts, and no other piece.
   spec start = db
@@ -108,11 +98,23 @@ export mutation approve(_: Staff, edit db: State, edit tx: Tx, seen: Seen<Fit>) 
   }
 
   rule_on(edit db, tx, join_id, join, :approved(into))
+  ties.take_in(edit db, tx, into, home, join_id)
+  prove recording.all_recorded(old db, db) and ties.are_with_kin_if_moved(old db, db)
+  prove ties.is_with_parents(db, into)
+  prove every id: PieceId {
+    id == into or db.pieces.row(id)?.parents == (old db).pieces.row(id)?.parents
+  }
+
   prove if integrity.is_whole(old db) { integrity.is_whole(db) } by {
     integrity.replacing_keeps_it_whole(old db, db, join.parts, [into])
   }
 
   into
+}
+
+fn fit_of(db: State, join_id: JoinId, parts: [PieceId]) -> Fit {
+  var finder = ties.Finder()
+  Fit { join_id, parts: pieces.summaries(db, parts), intake: intake_of(db, parts, edit finder) }
 }
 
 // The specimen that a join of those pieces would be in. It's refused if they're in several.

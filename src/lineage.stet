@@ -44,10 +44,40 @@ pub fn unfinished(db: State, block: PieceId) -> List<PieceId> {
 // Those pieces, and every piece that splits and joins link them to by any route, oldest first. The
 // blocks among them are the ones that are tied together.
 pub fn families(db: State, starts: [PieceId]) -> List<PieceId> {
+  claim every id in starts { result.has(id) }
+  claim every id in result {
+    every next: PieceId {
+      if are_kin(db, id, next) { result.has(next) }
+    }
+  }
+
+  claim is_oldest_first(result)
+
   var found = Set.of(starts)
   var waiting: List<PieceId> = starts
   while waiting.pop() is some(id) {
-    for next in next_of_kin(db, id) {
+    invariant every start in starts { found.has(start) }
+    invariant every it: PieceId {
+      if found.has(it) and not waiting.has(it) {
+        every next: PieceId {
+          if are_kin(db, it, next) { found.has(next) }
+        }
+      }
+    }
+
+    kin = next_of_kin(db, id)
+    for done, next in kin {
+      invariant every start in starts { found.has(start) }
+      invariant every it: PieceId {
+        if found.has(it) and not waiting.has(it) and it != id {
+          every other: PieceId {
+            if are_kin(db, it, other) { found.has(other) }
+          }
+        }
+      }
+
+      invariant every k in 0..done { found.has(kin[k]) }
+
       if found.add(next) { waiting.push(next) }
     }
   }
@@ -55,8 +85,21 @@ pub fn families(db: State, starts: [PieceId]) -> List<PieceId> {
   found.keys().sorted()
 }
 
+// It has no piece twice either.
+pub spec fn is_oldest_first(ids: [PieceId]) -> Bool {
+  every i in 0..ids.size {
+    every j in 0..i { ids[j] < ids[i] }
+  }
+}
+
+pub spec fn are_kin(db: State, id: PieceId, next: PieceId) -> Bool {
+  is_linked(db, id, next, :back) or is_linked(db, id, next, :onward)
+}
+
 // A piece's parents and its children.
 pub fn next_of_kin(db: State, id: PieceId) -> List<PieceId> {
+  claim every next: PieceId { result.has(next) == are_kin(db, id, next) }
+
   db.pieces.read(id, piece => piece.parents + piece.children()) else []
 }
 

@@ -32,7 +32,6 @@ export mutation move(
   seen: Seen<List<Placed>>,
   to: SpecimenId,
 ) {
-  db.check_specimen(to)
   named = seen.value.map(block => block.id)
   if named.is_empty() { fail calls.invalid("Choose at least one block.") }
   current = placed(db, named)

@@ -1,7 +1,6 @@
 import test_tabs { css }
 import server/scenarios
 import ./bench
-import ./costs
 import ./curation
 import ./history
 import ./hours

@@ -89,7 +89,9 @@ pub fn State.specimen_name(self, id: SpecimenId) -> Text {
 
 // For an id that a caller gave, which may be `no_specimen`.
 pub fn State.check_specimen(self, id: SpecimenId) {
-  if id != no_specimen and not @specimens.has(id) { fail calls.not_found("There's no such specimen.") }
+  if id != no_specimen and not @specimens.has(id) {
+    fail calls.not_found("There's no such specimen.")
+  }
 }
 
 pub fn State.specimen_of(self, id: PieceId) -> SpecimenId {

@@ -289,7 +289,10 @@ pub inline fn curator_names_specimens(before: State, after: State, tx: Tx) -> Bo
 // A new piece isn't moved, but starts out with its parents, as `State.invariants` has it.
 pub inline fn curator_moves(before: State, after: State, tx: Tx) -> Bool {
   after.placements.all_changes(before.placements, (id, _, _) => {
-    if not before.pieces.has(id) { return after.pieces.has(id) and not after.blocks.has(id) }
+    if not before.pieces.has(id) and after.pieces.get(id)?.parents.is_empty() == false {
+      return true
+    }
+
     to = after.specimen_of(id)
     roles.is_curator(tx.role) and (to == no_specimen or after.specimens.has(to))
   })
@@ -298,7 +301,8 @@ pub inline fn curator_moves(before: State, after: State, tx: Tx) -> Bool {
 pub inline fn moves_are_recorded(before: State, after: State) -> Bool {
   after.placements.all_changes(before.placements, (id, _, _) => {
     key = (before.moves.size() + 1, id)
-    not before.blocks.has(id) or (after.moves.has(key) and not before.moves.has(key))
+    is_block = before.blocks.has(id) and before.pieces.has(id)
+    not is_block or (after.moves.has(key) and not before.moves.has(key))
   })
 }
 

@@ -466,7 +466,7 @@ test "only a curator moves a piece, and only to a specimen that exists" {
   expect broken_by("rana", lab => force_move(edit lab, 1, move_by("rana", 0, 1))) == rule
   expect broken_by("hala", lab => force_move(edit lab, 3, move_by("hala", 0, 3))) == rule
   expect broken_by("mona", lab => lab.placements.remove(6)) == rule
-  expect broken_by("hala", lab => lab.placements.put(9, 1)) == rule
+  expect broken_by("mona", lab => lab.placements.put(9, 1)) == rule
   expect broken_by("rana", lab => {
     lab.pieces.put(9, part_of([], 9))
     lab.blocks.put(9, block_by("rana", "Fayum"))

@@ -12,8 +12,8 @@ import ../share/specimen { SpecimenId, no_specimen, no_specimen_name }
 import ./integrity
 import ./recording
 import ./records {
-  Block, Change, Entry, EntryIndexes, EntryKey, Event, Join, JoinId, JoinIndexes, Move, MoveIndexes, MoveKey, Piece, PieceId,
-  PieceIndexes, Specimen, SpecimenIndexes,
+  Block, Change, Entry, EntryIndexes, EntryKey, Event, Join, JoinId, JoinIndexes, Move, MoveIndexes,
+  MoveKey, Piece, PieceId, PieceIndexes, Specimen, SpecimenIndexes,
 }
 import ./roles { Role }
 import ./rules
@@ -63,8 +63,18 @@ pub State is saved_state.Stored {
   // This runs after every change. If a rule is broken, nothing is saved.
   fn rules(before: State, after: State, edit tx: saved_state.Tx) {
     // A new table won't compile until it's listed here, so that it isn't left without rules.
-    State { names: _, pieces: _, blocks: _, find_spots: _, entries: _, joins: _, history: _, specimens: _, placements: _, moves: _ } =
-      after
+    State {
+      names: _,
+      pieces: _,
+      blocks: _,
+      find_spots: _,
+      entries: _,
+      joins: _,
+      history: _,
+      specimens: _,
+      placements: _,
+      moves: _,
+    } = after
 
     kept_names = tx.keeps_rule(
       "only a curator sets someone else's name",
@@ -288,5 +298,14 @@ pub State is saved_state.Stored {
 
     kept_ties = checks.keeps_rule("tied pieces move together", ties.move_together(before, after))
     proved require kept_ties
+
+    are_tied = before.pieces.size() > 0 or ties.pass_audit(after)
+    checks.guard_rule("tied blocks are in the same specimen", are_tied)
+    proved require if ties.hold(before)
+        and are_tied
+        and integrity.is_whole(after)
+        and checks.have_passed() {
+      ties.hold(after)
+    }
   }
 }
