@@ -46,6 +46,8 @@ spec fn are_the_bones(db: State, listed: [Bone]) -> Bool {
     db.pieces.row(bone.id)?.label == bone.label
       and bone.labor == labor.total(db, bone.id)
       and bone.shared == labor.shared(db, bone.id)
+      and bone.animal.id == db.specimen_of(bone.id)
+      and 0 <= bone.portion <= bone.labor
   }
 }
 

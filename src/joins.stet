@@ -60,6 +60,13 @@ export mutation approve(_: Staff, edit db: State, edit tx: Tx, seen: Seen<Fit>) 
       and any id in proposal.parts { (old db).pieces.row(id)?.holder == given_to }
   }
 
+  // No piece that's joined is taken out of its specimen, so a join across two isn't approved.
+  claim if succeeds and (old db).joins.row(seen.value.join_id) is some(proposal) {
+    every id in proposal.parts {
+      (old db).specimen_of(id) == no_specimen or (old db).specimen_of(id) == db.specimen_of(result)
+    }
+  }
+
   claim if succeeds and integrity.is_whole(old db) { integrity.is_whole(db) }
 
   join_id = seen.value.join_id
@@ -119,6 +126,12 @@ fn fit_of(db: State, join_id: JoinId, parts: [PieceId]) -> Fit {
 
 // The specimen that a join of those pieces would be in. It's refused if they're in several.
 fn one_specimen(db: State, parts: [PieceId]) -> SpecimenId {
+  claim if succeeds {
+    every id in parts {
+      db.specimen_of(id) == no_specimen or db.specimen_of(id) == result
+    }
+  }
+
   among = specimens_among(db, parts)
   if among.size > 1 {
     names = state.in_a_sentence(among.map(id => db.specimen_name(id)))

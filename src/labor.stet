@@ -119,6 +119,48 @@ fn entries_on_one(db: State, id: PieceId) -> List<(EntryKey, Entry)> {
   db.entries.all().under(id).to_list()
 }
 
+// The part of a piece's total that was logged on the pieces in `ids`.
+pub spec fn inherited(db: State, heir: PieceId, ids: [PieceId]) -> Int {
+  db.entries.entries()
+    .sum(row => if lineage.comes_from(db, heir, row.0.0) { share_of(row, ids) } else { 0 })
+}
+
+// Whether an amount is no more than a piece's labor total, and isn't negative.
+pub spec fn is_within_total(db: State, id: PieceId, hundredths: Int) -> Bool {
+  hundredths >= 0 and every line: List<PieceId> {
+    if lineage.is_line(db, line, id, :back) { hundredths <= logged_on(db, line) }
+  }
+}
+
+pub proof fn inherits_no_more(db: State, heir: PieceId, ids: [PieceId], hundredths: Int) {
+  require 0 <= hundredths <= inherited(db, heir, ids)
+  claim is_within_total(db, heir, hundredths)
+
+  prove every line: List<PieceId> {
+    if lineage.is_line(db, line, heir, :back) { inherited(db, heir, ids) <= logged_on(db, line) }
+  } by {
+    prove every id: PieceId {
+      if lineage.comes_from(db, heir, id) { line.has(id) }
+    } by {
+      unfold lineage.comes_from(db, heir, id)
+    }
+  }
+}
+
+// These two add up a list of pieces from its end.
+pub proof fn one_more(db: State, ids: [PieceId], at: Int) {
+  require lineage.is_oldest_first(ids) and 0 <= at < ids.size
+  claim logged_on(db, ids[at..]) == logged_on(db, ids[at + 1..]) + logged_on(db, [ids[at]])
+}
+
+pub proof fn one_more_inherited(db: State, heir: PieceId, ids: [PieceId], at: Int) {
+  require lineage.is_oldest_first(ids) and 0 <= at < ids.size
+  claim inherited(db, heir, ids[at + 1..]) >= 0
+  claim inherited(db, heir, ids[at..])
+    == inherited(db, heir, ids[at + 1..])
+      + (if lineage.comes_from(db, heir, ids[at]) { logged_on(db, [ids[at]]) } else { 0 })
+}
+
 // No piece is credited with more hours than the whole lab has logged.
 pub proof fn makes_up_no_hours(db: State, id: PieceId) {
   claim total(db, id).units <= db.entries.entries().sum(((_, entry)) => entry.hours.units)

@@ -129,3 +129,22 @@ proof fn has_first_of(
 
   if count > 1 { has_first_of(db, line, start, other, other_start, count - 1) }
 }
+
+// Whether `id` is in a piece's ancestry. This needs no walk, so it suits a loop's invariant.
+pub spec fn comes_from(db: State, heir: PieceId, id: PieceId) -> Bool {
+  opaque
+  every line: List<PieceId> {
+    if is_line(db, line, heir, :back) { line.has(id) }
+  }
+}
+
+pub proof fn comes_from_itself(db: State, id: PieceId) { claim comes_from(db, id, id) }
+
+pub proof fn comes_from_parent(db: State, heir: PieceId, id: PieceId, parent: PieceId) {
+  require comes_from(db, heir, id)
+    and db.pieces.row(id) is some(piece)
+    and piece.parents.has(parent)
+  claim comes_from(db, heir, parent)
+
+  prove is_linked(db, id, parent, :back)
+}

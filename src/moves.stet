@@ -32,6 +32,21 @@ export mutation move(
   seen: Seen<List<Placed>>,
   to: SpecimenId,
 ) {
+  claim identical(db, State { ..old db, placements: db.placements, moves: db.moves })
+
+  // The blocks that move are just those that the form named.
+  claim if succeeds {
+    every block in seen.value { db.specimen_of(block.id) == to }
+  }
+
+  claim if succeeds {
+    every id: PieceId {
+      if db.blocks.row(id) is not none and db.specimen_of(id) != (old db).specimen_of(id) {
+        any block in seen.value { block.id == id }
+      }
+    }
+  }
+
   named = seen.value.map(block => block.id)
   if named.is_empty() { fail calls.invalid("Choose at least one block.") }
   current = placed(db, named)

@@ -2,6 +2,7 @@ import calls { Seen }
 import tasks
 import test_tabs { BrowserTab, css }
 import server/scenarios { kill, start, wait }
+import ./costs
 import ./history
 import ./lab { in_lab, member }
 import ./review
@@ -139,6 +140,7 @@ test "the form names every tied block, and is refused if another is tied meanwhi
     (a, b) = (lab.specimen("A"), lab.specimen("B"))
     blocks = List.filled_by(5, i => lab.block_for(lab.mona, "WH-{i + 5}"))
     lab.move([blocks[0]], a)
+    for block in blocks { lab.mona.log(block, 1) }
     (jaw, rib) = lab.mona.split(blocks[2])
     first = lab.join(lab.mona, blocks[0], [blocks[1]])
     _ = lab.join(lab.mona, jaw, [blocks[3]])
@@ -174,6 +176,7 @@ test "the form names every tied block, and is refused if another is tied meanwhi
     expect lab.comings_and_goings(a)[..2]
       == ["Hala moved {all_five} from A to B", "Nour brought WH-9 into A by approving Join 4"]
     expect lab.comings_and_goings(b) == ["Hala moved {all_five} from A to B"]
+    expect lab.rana.send(Server.costs.list()).rows.map(it => it.hours) == [0, 5, 0]
 
     tab.visit("/specimens/{b}")
     open_form_for(tab, ["WH-5"])

@@ -28,6 +28,11 @@ pub data Report {
 }
 
 export query of_specimen(_: User, db: State, id: SpecimenId, period: Period) -> Report {
+  claim if succeeds {
+    result.hours.units == db.entries.entries()
+      .sum(row => if belongs(db, row, id, period) { records.hundredths_now(row.1) } else { 0 })
+  }
+
   check(db, id, period)
   entries = entries_in(db, id, period)
   Report {
@@ -36,6 +41,13 @@ export query of_specimen(_: User, db: State, id: SpecimenId, period: Period) -> 
     by_person: subtotals(entries.map(((_, it)) => (account.name_of(db, it.by), it.counted()))),
     by_method: subtotals(entries.map(((_, it)) => (Text(it.method.label), it.counted()))),
   }
+}
+
+spec fn belongs(db: State, row: (EntryKey, Entry), id: SpecimenId, period: Period) -> Bool {
+  ((piece, _), entry) = row
+  is_too_early = period.first is some(first) and entry.day < first
+  is_too_late = period.last is some(last) and entry.day > last
+  db.specimen_of(piece) == id and not is_too_early and not is_too_late
 }
 
 fn check(db: State, id: SpecimenId, period: Period) {

@@ -5,6 +5,7 @@ import unicode
 import server/backend { Staff, User }
 import ../share/inputs { Name }
 import ../share/specimen { SpecimenId, no_specimen, no_specimen_name }
+import ./lineage
 import ./records { PieceId, Specimen }
 import ./state { State }
 
@@ -22,6 +23,11 @@ pub fn all_ids(db: State) -> List<SpecimenId> { db.specimens.all().keys() + [no_
 
 // Its blocks and all that came from them, oldest first.
 pub fn pieces_in(db: State, id: SpecimenId) -> List<PieceId> {
+  claim lineage.is_oldest_first(result)
+  claim every piece: PieceId {
+    result.has(piece) == (db.pieces.row(piece) is not none and db.specimen_of(piece) == id)
+  }
+
   db.pieces.all().keys().filter(piece => db.specimen_of(piece) == id)
 }
 

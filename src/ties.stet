@@ -130,6 +130,7 @@ fn Finder.walk_from(edit self, db: State, id: PieceId) -> Size {
 // too, with all that's tied to them.
 pub fn take_in(edit db: State, tx: Tx, whole: PieceId, home: SpecimenId, join: JoinId) {
   claim identical(db, State { ..old db, placements: db.placements, moves: db.moves })
+  claim if succeeds { db.specimen_of(whole) == home }
   claim if succeeds { is_with_kin(db, whole) and are_with_kin_if_moved(old db, db) }
 
   if lineage.next_of_kin(db, whole).all(part => db.specimen_of(part) == home) {
