@@ -146,7 +146,11 @@ pub fn Lab.move(self, chosen: List<PieceId>, to: Int) { @hala.send(@moving(chose
 // The name of each block's specimen.
 pub fn Lab.whereabouts(self, ids: [PieceId]) -> List<Text> {
   plan = @hala.send(Server.moves.plan(ids))
-  ids.map(id => plan.first_where(it => it.id == id)?.now_in.name else panic("it was chosen"))
+  names = @hala.send(Server.specimens.names())
+  ids.map(id => {
+    now_in = plan.first_where(it => it.id == id)?.now_in
+    names.first_where(it => it.id == now_in)?.name else panic("it was chosen")
+  })
 }
 
 // The blocks that came to a specimen or left it, newest first.

@@ -418,14 +418,10 @@ fn Model.move_blocks(edit self, lab: Lab, edit dice: random.Rng) -> Bool {
     }
 
     @old_form = @form_for(chosen)
-    expect lab.hala.send(Server.moves.plan(chosen)).map(it => (it.id, it.now_in.id)) == @old_form
+    expect lab.hala.send(Server.moves.plan(chosen)).map(it => (it.id, it.now_in)) == @old_form
   }
 
-  shown = @old_form.map(((id, home)) => moves.Placed {
-    id,
-    number: "B-{id}",
-    now_in: specimens.Named { id: home, name: @name_of(home) },
-  })
+  shown = @old_form.map(((id, home)) => moves.Placed { id, number: "B-{id}", now_in: home })
 
   (who, to) = (usually(edit dice, :hala), dice.below(@specimen_names.size + 2))
   named = shown.map(block => block.id)

@@ -6,22 +6,19 @@ import ./account
 import ./history { Item }
 import ./joins
 import ./records { Move, PieceId }
-import ./specimens { Named }
 import ./state { State }
 import ./ties
 
-pub data Placed { key id: PieceId, number: Text, now_in: Named }
+// A move sends these back, so they leave out the specimen's name, which could make it too large.
+pub data Placed { key id: PieceId, number: Text, now_in: SpecimenId }
 
 // The chosen blocks and all that are tied to them, which is what a move's form names.
 export query plan(_: User, db: State, chosen: List<PieceId>) -> List<Placed> { placed(db, chosen) }
 
 fn placed(db: State, chosen: [PieceId]) -> List<Placed> {
   if not chosen.all(id => db.blocks.has(id)) { fail calls.not_found("There's no such block.") }
-  ties.tied_blocks(db, chosen).map(id => Placed {
-    id,
-    number: db.labels([id]),
-    now_in: specimens.named(db, db.specimen_of(id)),
-  })
+  ties.tied_blocks(db, chosen)
+    .map(id => Placed { id, number: db.labels([id]), now_in: db.specimen_of(id) })
 }
 
 // This isn't work on the blocks, so they may be closed.

@@ -149,6 +149,7 @@ test "the form names every tied block, and is refused if another is tied meanwhi
     tab = lab.hala.open("/specimens/{a}")
     open_form_for(tab, ["WH-8"])
     expect tab.texts(css(".moving .tag")) == ["WH-5", "WH-6", "WH-7", "WH-8"]
+    expect tab.texts(css(".moving small"))[2..] == ["Tied by a join. Now under A", "Now under A"]
     tab.type("Move to", "B")
     (nour, approval) =
       (member("Nour", :curator), lab.approval(lab.mona.propose(third, [blocks[4]])))

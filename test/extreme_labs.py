@@ -114,10 +114,14 @@ def check_specimens(lab):
 
 
 def move_everything(lab):
+    for number in range(3000):
+        lab.call("blocks/register", typed={"number": f"MANY-{number}", "contents": "Rib", "locality": "Fayum"})
+
     plan = lab.timed("moves/plan", chosen=[block["id"] for block in lab.call("blocks/list")])
-    specimen = lab.call("specimens/create", name="Everything")
+    specimen = lab.call("specimens/create", name="🐋" * 100)
     lab.timed("moves/move", seen=plan, to=specimen)
     assert lab.call("costs/of_specimen", id=specimen)["hours"] == lab.entry_count
+    lab.move([block["id"] for block in plan], 0)
 
 
 def load_every_screen(lab, pieces):

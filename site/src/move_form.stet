@@ -58,6 +58,7 @@ view MoveForm(
 ) {
   live decision = calls.deciding_on(plan)
   live ticked = Set.of(chosen)
+  live names = Map.of(choices, choice => (choice.id, copy choice.name))
 
   fn send(to: SpecimenId) {
     await Server.moves.move(@decision.seen, to)
@@ -77,7 +78,7 @@ view MoveForm(
           " "
           <small class="muted">
             if not @ticked.has(block.id) { "Tied by a join. " }
-            "Now under {block.now_in.name}"
+            if @names.get(block.now_in) is some(name) { "Now under {name}" }
           </small>
         </li>
       }
