@@ -96,6 +96,10 @@ export mutation approve(_: Staff, edit db: State, edit tx: Tx, seen: Seen<Fit>) 
       }
     }
 
+    prove every other: PieceId {
+      join.parts[..done + 1].has(other) == (other == id or join.parts[..done].has(other))
+    }
+
     db.change_piece(
       tx,
       id,

@@ -1,5 +1,7 @@
 // Fragments that fit are one animal. Each piece is kept in the same specimen as its parents, so
 // blocks that joins have tied together are in the same one too.
+part ties_proofs
+
 import server/backend { Tx }
 import ../share/specimen { SpecimenId, no_specimen }
 import ./integrity
@@ -7,25 +9,16 @@ import ./lineage
 import ./records { JoinId, Move, MoveKey, PieceId }
 import ./state { State }
 
-pub spec fn hold(db: State) -> Bool {
-  opaque
-  every id: PieceId {
-    if db.pieces.row(id) is some(piece) {
-      every parent in piece.parents { db.specimen_of(parent) == db.specimen_of(id) }
-    }
-  }
-}
-
-pub proof fn hold_in_a_new_lab() { claim hold(State {}) }
-
 // Tests every row, for a start on rows that another version saved.
 pub fn pass_audit(db: State) -> Bool {
   claim result == hold(db)
 
-  db.pieces.all().keys().all(id => is_with_parents(db, id))
+  db.pieces.all().keys().all(id => has_parents_beside_it(db, id))
 }
 
-pub fn is_with_parents(db: State, id: PieceId) -> Bool {
+fn has_parents_beside_it(db: State, id: PieceId) -> Bool {
+  claim result == is_with_parents(db, id)
+
   piece = db.pieces.get(id) else return true
   piece.parents.all(parent => db.specimen_of(parent) == db.specimen_of(id))
 }
@@ -33,7 +26,7 @@ pub fn is_with_parents(db: State, id: PieceId) -> Bool {
 // `State.invariants` asks these two of every change.
 pub inline fn new_pieces_follow(before: State, after: State) -> Bool {
   after.pieces.all_changes(before.pieces, (id, old_piece, new_piece) => {
-    old_piece?.parents == new_piece?.parents or is_with_parents(after, id)
+    old_piece?.parents == new_piece?.parents or has_parents_beside_it(after, id)
   })
 }
 
@@ -45,62 +38,6 @@ fn has_kin_beside_it(db: State, id: PieceId) -> Bool {
   claim result == is_with_kin(db, id)
 
   lineage.next_of_kin(db, id).all(next => db.specimen_of(next) == db.specimen_of(id))
-}
-
-pub spec fn is_with_kin(db: State, id: PieceId) -> Bool {
-  opaque
-  every next: PieceId {
-    if lineage.are_kin(db, id, next) { db.specimen_of(next) == db.specimen_of(id) }
-  }
-}
-
-pub spec fn are_with_kin_if_moved(before: State, after: State) -> Bool {
-  every id: PieceId {
-    identical(after.placements.row(id), before.placements.row(id)) or is_with_kin(after, id)
-  }
-}
-
-pub proof fn go_on_holding(before: State, after: State) {
-  about hold(before), hold(after)
-
-  require hold(before) and integrity.is_whole(after) and are_with_kin_if_moved(before, after)
-  require every id: PieceId {
-    after.pieces.row(id)?.parents == before.pieces.row(id)?.parents or is_with_parents(after, id)
-  }
-
-  claim hold(after)
-
-  unfold hold(before)
-  prove every id: PieceId {
-    every parent: PieceId {
-      if after.pieces.row(id) is some(piece) and piece.parents.has(parent) {
-        after.specimen_of(parent) == after.specimen_of(id)
-      }
-    }
-  } by {
-    prove integrity.is_linked_up(after, id)
-    prove lineage.are_kin(after, id, parent) and lineage.are_kin(after, parent, id)
-    cases is_with_kin(after, id), is_with_kin(after, parent)
-  }
-}
-
-// A piece is in the same specimen as each block that it came from. So two blocks that went into one
-// join are in the same one, and so is any block that's tied to either.
-pub proof fn pieces_follow_blocks(db: State, id: PieceId) {
-  require hold(db)
-  claim every block in lineage.source_blocks(db, id) { db.specimen_of(block) == db.specimen_of(id) }
-
-  line = lineage.ancestry(db, id)
-  first_are_together(db, line, id, line.size)
-}
-
-proof fn first_are_together(db: State, line: [PieceId], id: PieceId, count: Int) {
-  require hold(db) and lineage.is_line(db, line, id, :back) and 1 <= count <= line.size
-  claim every i in 0..count { db.specimen_of(line[i]) == db.specimen_of(id) }
-  decreases count
-
-  unfold hold(db)
-  if count > 1 { first_are_together(db, line, id, count - 1) }
 }
 
 // The blocks in those pieces' families, oldest first.
@@ -130,7 +67,7 @@ fn Finder.walk_from(edit self, db: State, id: PieceId) -> Size {
 // too, with all that's tied to them.
 pub fn take_in(edit db: State, tx: Tx, whole: PieceId, home: SpecimenId, join: JoinId) {
   claim identical(db, State { ..old db, placements: db.placements, moves: db.moves })
-  claim if succeeds { db.specimen_of(whole) == home }
+  claim if succeeds { db.specimen_of(whole) == home and is_with_parents(db, whole) }
   claim if succeeds { is_with_kin(db, whole) and are_with_kin_if_moved(old db, db) }
 
   if lineage.next_of_kin(db, whole).all(part => db.specimen_of(part) == home) {
@@ -160,34 +97,5 @@ pub fn move_families(edit db: State, tx: Tx, ids: [PieceId], to: SpecimenId, joi
     }
 
     db.place(id, to)
-  }
-}
-
-// Whether just those pieces have gone to that specimen, and the history has just the blocks that
-// did.
-spec fn has_moved(before: State, after: State, ids: [PieceId], by: Str, to: SpecimenId) -> Bool {
-  are_placed = every id: PieceId {
-    if ids.has(id) and before.specimen_of(id) != to {
-      after.placements.row(id) == to
-    } else {
-      identical(after.placements.row(id), before.placements.row(id))
-    }
-  }
-
-  are_placed and every key: MoveKey {
-    (number, id) = key
-    from = before.specimen_of(id)
-    if number == before.moves.size() + 1
-        and ids.has(id)
-        and from != to
-        and before.blocks.row(id) is not none {
-      before.moves.row(key) is none
-        and after.moves.row(key) is some(it)
-        and it.by == by
-        and it.from == from
-        and it.to == to
-    } else {
-      identical(after.moves.row(key), before.moves.row(key))
-    }
   }
 }
