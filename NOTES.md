@@ -1,5 +1,9 @@
 # Notes
 
+## Open questions
+- Should "DorudonA" be allowed beside "Dorudon A"? They differ only in spacing, so it's refused for
+  now. So is "Whale 1 2" beside "Whale 12".
+
 ## Rules that always hold
 A *piece* is anything that can be worked on. A block is the first piece of its line. A piece is
 *open* until it's split, joined or finished.
