@@ -1,8 +1,9 @@
 # Notes
 
 ## Open questions
-- Should "DorudonA" be allowed beside "Dorudon A"? They differ only in spacing, so it's refused for
-  now. So is "Whale 1 2" beside "Whale 12".
+- Should late hours be taken on a piece that has been split or joined? SPEC.md says that it accepts
+  no further work, so they're refused for now, even within the seven days. A morning is therefore
+  still lost if the next preparator splits the piece, or a join is approved, before it's logged.
 
 ## Rules that always hold
 A *piece* is anything that can be worked on. A block is the first piece of its line. A piece is
@@ -15,7 +16,7 @@ before it may.
 | Role | May |
 |-|-|
 | Researcher | See every piece, hour, join and specimen. Register blocks, and correct the field records of their own. Add notes to open pieces. |
-| Preparator | For the pieces on their own bench: log hours, strike out their own entries, rename, split, hand in, and propose joins. Withdraw their own proposals. |
+| Preparator | For the pieces on their own bench: log hours, strike out their own entries, rename, split, hand in, and propose joins. Withdraw their own proposals. Log late hours on a piece that has just left their bench. |
 | Curator | Assign pieces, approve or decline joins, and finish or reopen pieces. Rename any open piece, lower or strike out any entry on any piece, and correct any field record. Create and rename specimens, and move blocks between them. Invite people, give roles and disable accounts. |
 
 - Only a curator and the person who registered a block can see exactly where it was found.
@@ -36,7 +37,12 @@ before it may.
 - A piece's history is only ever added to, and each change to the piece adds a line.
 
 ### Hours
-- Hours are logged only on an open piece, by the person who has it, in their own name.
+- Hours are logged in one's own name, by someone who is then a preparator or a curator. Nobody logs
+  them on a piece that they never had.
+- They're logged on an open piece by the person who has it, or *late*, by someone whose bench it
+  last left less than 168 hours ago. A late entry's day had begun, somewhere on earth, when it left.
+- A late entry counts in every figure as any other does. It changes no piece or its history, and
+  gives its author no other right to the piece.
 - A piece that has been split or joined never gains an entry, and no entry ever counts for more
   than it did.
 - An entry is never deleted, and keeps its person, day, piece and method. What was first logged, and
@@ -81,10 +87,16 @@ A *specimen* is one animal. Approved joins *tie* blocks together, directly or th
 - A piece that's handed in is still open. The curator finishes it, or sends it back with a reason.
   They can also finish a piece that wasn't handed in, but not one that a proposal is waiting for.
 - A piece is finished as a bone, or as matrix if it held no fossil. Only bones are listed with their
-  labor. A finished piece takes no work, notes or joins until it's reopened. Bones may share a
-  catalog number.
+  labor. A finished piece takes no notes, joins or work until it's reopened, apart from late hours.
+  Bones may share a catalog number.
 - Hours are logged to a hundredth, for any day from 1 January 2000 that has begun somewhere on
   earth. Older entries that are already saved still count, and can be corrected.
+- A piece leaves a bench when it's reassigned, taken back or finished, and not when it's handed in.
+  It also leaves when it goes back to be assigned because its holder was disabled or made a
+  researcher. Pieces that left before late hours were introduced take none.
+- "Recently on your bench" has the pieces on which someone can log late hours, latest first, with
+  when their time runs out. So it leaves out any that are back on their bench, split or joined. The
+  board's search narrows it, and it isn't shown when it's empty.
 - A correction is judged by what the entry counts when it arrives, whatever its screen showed.
 - A piece's hours are shared if they were logged before a side branch was split away, but only while
   that branch, or something that came from it, is open or is a finished bone. Matrix shares none.
