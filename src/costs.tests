@@ -72,13 +72,26 @@ test "the specimens' screens need no sideways scrolling, however long their name
     tab.click("Select WADI-HITAN-2026-0114")
     tab.click("Move ticked blocks")
     expect not tab.overflows_horizontally(css("html, dialog, .moving"))
-    for address in ["/", "/blocks", "/bones", "/pieces/{rest}"] {
+    for address in ["/", "/blocks", "/blocks?into=1", "/bones", "/pieces/{rest}"] {
       tab.visit("{address}")
       expect not tab.overflows_horizontally(css("html"))
     }
 
     tab.visit("/bones")
     tab.click(css(".specimen-link"))
+    expect tab.address() == "/specimens/1"
+  })
+}
+
+test "a piece's specimen is labeled, on a line below the person's name" {
+  in_lab(lab => {
+    id = lab.block_for(lab.karim, "WH-30")
+    lab.move([id], lab.specimen("Dorudon A"))
+    tab = lab.rana.open("/pieces/{id}")
+    expect tab.texts(css(".belonging")) == ["Specimen: Dorudon A"]
+    (name, line) = (tab.bounding_box(css(".piece-title .who")), tab.bounding_box(css(".belonging")))
+    expect name.y + name.height <= line.y
+    tab.click(css(".belonging a"))
     expect tab.address() == "/specimens/1"
   })
 }

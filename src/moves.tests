@@ -113,6 +113,7 @@ test "a curator puts several blocks in at once, and Blocks shows and filters by 
     expect tab.is_visible("There are no blocks here.")
       and tab.is_visible("No block has come or gone.")
     tab.click("Put blocks in")
+    expect tab.is_visible("Tick the blocks to put in Dorudon A, and then press Move ticked blocks.")
     expect tab.is_disabled("Move ticked blocks")
     open_form_for(tab, ["WH-1", "WH-2"])
     tab.click("Move 2 blocks")

@@ -2,3 +2,5 @@
 progress { width: 4.5rem }
 
 .open-pieces { display: inline-flex; flex-wrap: wrap; gap: 0.3rem }
+
+.alert { overflow-wrap: anywhere }

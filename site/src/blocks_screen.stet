@@ -10,6 +10,7 @@ import ../../src/pieces { Summary }
 import ./badges { Figure, SpecimenLink }
 import ./move_form { MoveButton }
 import ../../src/account
+import ../../src/specimens
 
 const columns = [
   data_table.column("number", "Block"),
@@ -26,6 +27,7 @@ const columns = [
 view BlocksScreen(into: Int? = none) at "/blocks" in Shell {
   live me = await Server.account.me()
   live blocks = await Server.blocks.list()
+  live animals = await Server.specimens.names()
   live may_move = @me.role is :curator
   live table = data_table.table(@blocks, block => "{block.id}", columns, selectable: @may_move)
   live unfinished_count = @blocks.count(block => block.progress is :unfinished)
@@ -54,9 +56,9 @@ view BlocksScreen(into: Int? = none) at "/blocks" in Shell {
       hint="Blocks with nothing left to do"
     />
   </dl>
-  if @may_move and into is not none {
+  if @may_move and @animals.first_where(it => it.id == into) is some(animal) {
     <p class="alert">
-      "Tick the blocks to put in the specimen, and then press Move ticked blocks."
+      "Tick the blocks to put in {animal.name}, and then press Move ticked blocks."
     </p>
   }
   <DataTable table={@table} label="Blocks" empty="No blocks have come in yet.">

@@ -39,6 +39,9 @@ view PieceScreen(id: Int) at "/pieces/{id}" in Shell {
           <span class="badge">{@piece.catalog_number}</span>
         }
         if @piece.holder is some(holder) { <Who name={holder}/> }
+      </p>
+      <p class="belonging">
+        <span class="muted">"Specimen: "</span>
         <SpecimenLink animal={@belonging.animal}/>
       </p>
     </div>
