@@ -56,6 +56,9 @@ pub fn Piece.children(self) -> List<PieceId> {
   }
 }
 
+// Whose bench it's on now.
+pub fn Piece.bench(self) -> Text? { if @is_open() { @holder } else { none } }
+
 // The label up to any slash, so WH-114 for WH-114/3.
 pub fn Piece.stem(self) -> Str { @label.cut('/').0 }
 
@@ -76,6 +79,19 @@ pub PieceIndexes is store.Indexes<PieceId, Piece> {
     if piece.stage is :finished(finish) and finish.outcome is :bone {
       @bone_finished.add(finish.at)
     }
+  }
+}
+
+// The last time that a piece left someone's bench.
+pub data Departure { at: Moment }
+
+pub type DepartureKey = (Text, PieceId)  // the person, and the piece
+
+pub data DepartureIndexes { person_time: store.Index<(Text, Moment)> }
+
+pub DepartureIndexes is store.Indexes<DepartureKey, Departure> {
+  fn add_keys(edit self, key: DepartureKey, departure: Departure) {
+    @person_time.add((key.0, departure.at))
   }
 }
 

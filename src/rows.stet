@@ -73,6 +73,10 @@ pub fn State.change_piece(
     recording.all_recorded(old self, self)
   }
 
+  if @pieces.get(id)?.bench() is some(holder) and piece.bench() != holder and not piece.is_gone() {
+    @departures.put((holder, id), Departure { at: tx.now })
+  }
+
   @pieces.put(id, Piece { ..piece, revision: piece.revision + 1 })
   @record(tx, id, change)
 }

@@ -190,6 +190,29 @@ pub inline fn approvals_join(before: State, after: State) -> Bool {
   })
 }
 
+// ## Leaving a bench
+
+// Whether the change took the piece off that person's bench, other than by a split or a join.
+inline fn has_left(before: State, after: State, person_id: Str, id: PieceId) -> Bool {
+  (some(was), some(piece)) = (before.pieces.get(id), after.pieces.get(id)) else return false
+  was.is_open()
+    and was.holder == person_id
+    and (piece.stage is :finished(_) or (piece.is_open() and piece.holder != person_id))
+}
+
+pub inline fn departures_are_recorded(before: State, after: State, tx: Tx) -> Bool {
+  after.pieces.all_changes(before.pieces, (id, old_piece, _) => {
+    holder = old_piece?.holder else return true
+    not has_left(before, after, holder, id) or after.departures.get((holder, id))?.at == tx.now
+  })
+}
+
+pub inline fn departures_are_true(before: State, after: State, tx: Tx) -> Bool {
+  after.departures.all_changes(before.departures, ((person_id, id), _, new_departure) => {
+    new_departure?.at == tx.now and has_left(before, after, person_id, id)
+  })
+}
+
 // ## Hours
 
 pub inline fn hours_are_on_open_pieces(before: State, after: State) -> Bool {

@@ -5,7 +5,7 @@ import server/private_rows { Private }
 import ../share/inputs { FieldRecord, Line }
 import ../share/work { Stint }
 import ./records {
-  Block, Change, Event, Finish, Lowering, Move, Piece, Ruling, Specimen, Stage, Strike,
+  Block, Change, Departure, Event, Finish, Lowering, Move, Piece, Ruling, Specimen, Stage, Strike,
 }
 import ./roles { Role }
 
@@ -15,7 +15,7 @@ const finished = Stage.finished(Finish { outcome: :bone, catalog_number: "", at:
 // split into 4 and 5, which Mona has proposed to join again. Her second proposal was declined. She
 // has logged 10 hours on each of 1 and 3. Piece 6 is one that Karim has handed in, with an hour
 // of hers from the day before, which Hala has lowered from 3. She has put that piece in specimen 2,
-// and 1 is empty.
+// and 1 is empty. Piece 6 left Mona's bench a week ago.
 fn sample_lab() -> State {
   var lab = State {}
   lab.pieces.insert(1, Piece { label: "WH-1", name: "Skull", holder: "mona" })
@@ -28,6 +28,7 @@ fn sample_lab() -> State {
   lab.pieces.insert(6, Piece { label: "WH-6", name: "Tooth", stage: :handed_in, holder: "karim" })
   lab.entries.insert((6, 1), Entry { ..entry_by("mona", 3), day: time.date(Moment.epoch() - 24h) })
   force_lowerings(edit lab, 6, [("hala", 1)])
+  lab.departures.insert(("mona", 6), Departure { at: Moment.epoch() - 168h })
   lab.blocks.insert(1, block_by("rana", "Fayum"))
   lab.history.insert((1, 1), Event { by: "rana", at: Moment.epoch(), change: :registered })
   for (id, name) in [(1, "A"), (2, "B")] { lab.specimens.insert(id, Specimen { name }) }
@@ -49,8 +50,8 @@ fn broken_as(role: Role, user_id: Str, make_edit: fn(edit State)) -> Text? {
   })
 }
 
-// Gives each changed piece its line of history, so that a test breaks only the rule that it's
-// about.
+// Gives each changed piece its line of history and any departure, so that a test breaks only the
+// rule that it's about.
 fn record_changes(edit lab: State, tx: Tx) {
   before = sample_lab()
   for (id, piece) in lab.pieces.all().to_list() {
@@ -62,6 +63,7 @@ fn record_changes(edit lab: State, tx: Tx) {
       :renamed("", piece.name)
     }
 
+    if was is some(earlier) { lab.pieces.put(id, earlier) }
     lab.change_piece(tx, id, piece, change)
   }
 }
@@ -309,6 +311,27 @@ test "an approval joins all of the proposal's pieces into a new one" {
   expect broken_by("hala", lab => force_ruling(edit lab, 1, "hala", :approved(each(1, 9)))) == rule
 }
 
+test "when a piece leaves a bench, the time is saved" {
+  (holder, stage) = each((some("karim"), Stage.working), (none, :working), ("mona", copy finished))
+  expect broken_with(:curator, "hala", (lab, _) => {
+    change_piece(edit lab, 1, it => it = Piece { ..it, holder, stage })
+  }) == "when a piece leaves a bench, the time is saved"
+}
+
+test "that time is set only as the piece leaves that person's bench" {
+  rule = "that time is set only as the piece leaves that person's bench"
+  now = Departure { at: Moment.epoch() }
+  for id in [1, 2, 3, 6, 99] {
+    expect broken_by("hala", lab => lab.departures.put(("mona", id), now)) == rule
+  }
+
+  expect broken_by("hala", lab => lab.departures.remove(("mona", 6))) == rule
+  expect broken_by("hala", lab => {
+    change_piece(edit lab, 1, it => it.holder = none)
+    lab.departures.put(("karim", 1), now)
+  }) == rule
+}
+
 test "hours are logged only on an open piece" {
   who = each("mona", "hala")
   expect broken_by(who, lab => lab.entries.put((each(2, 3, 99), 2), entry_by(who, 1)))
@@ -426,6 +449,7 @@ test "each change to a piece is a new revision, and is told in its history" {
 
   broken = broken_with(:curator, "hala", (lab, tx) => {
     lab.pieces.put(1, Piece { label: "WH-1", name: "Skull", holder: "karim", revision })
+    lab.departures.put(("mona", 1), Departure { at: tx.now })
     lab.record(tx, on, change)
   })
 

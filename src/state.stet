@@ -12,7 +12,7 @@ import ../share/specimen { SpecimenId, no_specimen, no_specimen_name }
 import ./integrity
 import ./recording
 import ./records {
-  Block, Change, Entry, EntryIndexes, EntryKey, Event, Join, JoinId, JoinIndexes, Move, MoveIndexes,
+  Block, Change, Departure, DepartureIndexes, DepartureKey, Entry, EntryIndexes, EntryKey, Event, Join, JoinId, JoinIndexes, Move, MoveIndexes,
   MoveKey, Piece, PieceId, PieceIndexes, Specimen, SpecimenIndexes,
 }
 import ./roles { Role }
@@ -39,6 +39,9 @@ pub type State {
   // `specimen_of`, since a piece that has never been in one has no row.
   pub placements: store.Table<PieceId, SpecimenId> = store.Table(),
   pub moves: store.Table<MoveKey, Move, store.InMemory, MoveIndexes> = store.Table(),
+
+  // A split or a join adds no row here, since those pieces take no late hours.
+  pub departures: store.Table<DepartureKey, Departure, store.InMemory, DepartureIndexes> = store.Table(),
 }
 
 pub State is store.Tables
@@ -74,6 +77,7 @@ pub State is saved_state.Stored {
       specimens: _,
       placements: _,
       moves: _,
+      departures: _,
     } = after
 
     kept_names = tx.keeps_rule(
@@ -187,6 +191,18 @@ pub State is saved_state.Stored {
       rules.approvals_join(before, after),
     )
     proved require kept_approvals
+
+    kept_leaving = tx.keeps_rule(
+      "when a piece leaves a bench, the time is saved",
+      rules.departures_are_recorded(before, after, tx),
+    )
+    proved require kept_leaving
+
+    kept_departures = tx.keeps_rule(
+      "that time is set only as the piece leaves that person's bench",
+      rules.departures_are_true(before, after, tx),
+    )
+    proved require kept_departures
 
     kept_open_pieces = tx.keeps_rule(
       "hours are logged only on an open piece",
