@@ -1,7 +1,7 @@
 // Who may do what. Every member sees everything but the find spots, so most of this is about
 // changes. What only a curator may do is in the exports that take `Staff`.
 import calls
-import server/backend { User }
+import server/backend { Now, User }
 import server/private_rows { Private }
 import ../share/inputs { Line }
 import ./records { Block, Entry, Join, Piece, PieceId }
@@ -43,6 +43,46 @@ pub fn piece(db: State, user: User, id: PieceId, action: Action) -> Piece {
 
 pub spec fn has_on_bench(db: State, user: User, id: PieceId) -> Bool {
   db.is_open(id) and db.pieces.row(id)?.holder == user.id and user.role >= Role.preparator.rank()
+}
+
+// How long someone can go on logging hours on a piece, once it has left their bench.
+pub const grace = 168h
+
+// Returns when the piece left their bench, if they may now log late hours on it.
+pub fn left_lately(db: State, user: User, now: Now, id: PieceId) -> Moment? {
+  found = try db.pieces.get(id)
+  if user.role < Role.preparator.rank() or found.is_gone() or found.bench() == user.id {
+    return none
+  }
+
+  departure = try db.departures.get((user.id, id))
+  if departure.at > now - grace { departure.at } else { none }
+}
+
+pub fn may_log(db: State, user: User, now: Now, id: PieceId) -> Bool {
+  may(user, db.piece(id), :work) or left_lately(db, user, now, id) is not none
+}
+
+pub fn check_may_log(db: State, user: User, now: Now, id: PieceId) {
+  if may_log(db, user, now, id) { return }
+  found = db.piece(id)
+  if user.role >= Role.preparator.rank()
+      and not found.is_gone()
+      and db.departures.has((user.id, id)) {
+    fail calls.forbidden(
+      "{found.label} left your bench over seven days ago, so it's too late to log hours on it."
+    )
+  }
+
+  _ = piece(db, user, id, :work)  // This refuses them, and says why.
+}
+
+pub spec fn may_log_late(db: State, user: User, now: Now, id: PieceId) -> Bool {
+  user.role >= Role.preparator.rank()
+    and db.pieces.row(id)?.stage is some(:working | :handed_in | :finished(_))
+    and not has_on_bench(db, user, id)
+    and db.departures.row((user.id, id)) is some(left)
+    and left.at > now - 168h
 }
 
 pub fn may_decide(user: User) -> Bool { roles.is_curator(user.role) }

@@ -19,10 +19,14 @@ const first_year = 2000  // An earlier one is a slip of the keys.
 export mutation log(user: User, now: Now, edit db: State, id: PieceId, done: Work) {
   // The rules would all hold if this refused everyone, or saved some other amount.
   claim succeeds
-    == (access.has_on_bench(old db, user, id)
+    == ((access.has_on_bench(old db, user, id)
+        or (access.may_log_late(old db, user, now, id)
+          and (old db).departures.row((user.id, id)) is some(left)
+          and done.day <= time.date(left.at + 14h)))
       and done.day.year >= 2000
       and done.day <= time.date(now + 14h)
       and workday.hundredths_logged(old db, user.id, done.day) + done.hours.units <= 2_400)
+  claim identical(db, State { ..old db, entries: db.entries })
   claim if succeeds {
     key = (id, (old db).entries.count_under(id) + 1)
     db.entries.differs_only_at(old db.entries, key)
@@ -33,7 +37,7 @@ export mutation log(user: User, now: Now, edit db: State, id: PieceId, done: Wor
       and entry.strike is none
   }
 
-  _ = access.piece(db, user, id, :work)
+  access.check_may_log(db, user, now, id)
   Work { day, hours, method, note } = done
   if day.year < first_year {
     fail calls.invalid("Hours can't be dated before 1 January {first_year}.", field: "day")
@@ -41,6 +45,10 @@ export mutation log(user: User, now: Now, edit db: State, id: PieceId, done: Wor
 
   if day > time.date(now + earliest_zone) {
     fail calls.invalid("That day hasn't come yet.", field: "day")
+  }
+
+  if access.left_lately(db, user, now, id) is some(at) and day > time.date(at + earliest_zone) {
+    fail calls.invalid("{db.piece(id).label} left your bench before that day began.", field: "day")
   }
 
   so_far = workday.hours_worked(db, user.id, day)

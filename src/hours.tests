@@ -10,7 +10,7 @@ import ./review
 
 with scenarios
 
-test "only the person who has a piece logs hours on it" {
+test "only the person who has a piece, or had it lately, logs hours on it" {
   in_lab(lab => {
     id = lab.block_for(lab.mona, "WH-1")
     for other in [copy lab.karim, copy lab.rana, copy lab.hala] {
@@ -18,15 +18,17 @@ test "only the person who has a piece logs hours on it" {
     }
 
     lab.mona.log(id, 1.5)
-    lab.assign(id, lab.karim)
-    expect lab.mona.log(id, 1) fails e
+    expect lab.karim.log(id, 1) fails e
       and e.message == "WH-1 isn't on your bench. Ask the curator to assign it to you."
+    lab.assign(id, lab.karim)
+    scenarios.move_clock(168h)
+    expect lab.mona.log(id, 1) fails e and e.kind is :forbidden
     lab.karim.log(id, 2)
     expect lab.labor(id) == 3.5
   })
 }
 
-test "a piece that was split, joined or finished takes no hours, and only a curator strikes any out" {
+test "a piece that was split, joined or finished takes no new work, and only a curator strikes any out" {
   in_lab(lab => {
     id = lab.block_for(lab.mona, "WH-1")
     lab.mona.log(id, 2)
@@ -37,7 +39,9 @@ test "a piece that was split, joined or finished takes no hours, and only a cura
       else => lab.finish(id)
     }
 
-    expect lab.mona.log(id, 1) fails e and e.message.contains(ending)
+    // Mona had it, so she could still log late hours if it's finished.
+    logger = if ending == "finished" { lab.karim } else { lab.mona }
+    expect logger.log(id, 1) fails e and e.message.contains(ending)
     expect lab.mona.send(Server.hours.strike(id, 1, "Wrong")) fails e and e.message.contains(ending)
     expect lab.labor(id) == 2
 

@@ -52,7 +52,8 @@ data ModelPiece {
   entries: Set<Int> = Set(),
   blocks: Set<Int>,
   changes: Int = 1,
-  remarks: Int = 0,  // the lines of its history that changed nothing
+  remarks: Int = 0,             // the lines of its history that changed nothing
+  left: Map<Who, Int> = Map(),  // the hour at which it last left each bench
 }
 
 data ModelEntry {
@@ -79,6 +80,7 @@ type Model {
   specimen_names: List<Text> = [],
   homes: Map<Int, Int> = Map(),        // by block, with 0 or nothing for "No specimen"
   move_counts: Map<Int, Int> = Map(),  // how often a block has come or gone, by specimen
+  hour: Int = 9,                       // counted from the start of 1 March, in UTC
   old_form: List<(Int, Int)> = [],     // the blocks that a move's form named, and their homes
 }
 
@@ -100,6 +102,19 @@ fn Model.is_on_bench(self, who: Who, id: Int) -> Bool {
   @is_open(id) and @pieces[id - 1].holder == who and not @researchers.has(who)
 }
 
+// The hour at which the piece left them, if they can log late hours on it.
+fn Model.left_lately(self, who: Who, id: Int) -> Int? {
+  piece = @pieces[id - 1]
+  if piece.is_gone() or @is_on_bench(who, id) or @researchers.has(who) { return none }
+  hour = try piece.left.get(who)
+  if @hour - hour < 168 { hour } else { none }
+}
+
+// The latest day that has begun somewhere at that hour.
+fn day_begun_at(hour: Int) -> Text {
+  "{time.Date.parse("2027-03-01")?.plus_days((hour + 14) / 24) else panic("it's this year")}"
+}
+
 fn Model.is_waiting(self, proposal: ModelProposal) -> Bool {
   not proposal.is_decided and proposal.parts.all(id => @is_open(id))
 }
@@ -119,7 +134,9 @@ fn Model.shared(self, id: Int) -> Hours {
 
 fn Model.change(edit self, id: Int, standing: Standing, holder: Who?) {
   edit piece = @pieces[id - 1]
+  had_it = if piece.is_open() { piece.holder } else { none }
   piece = ModelPiece { ..piece, standing, holder, changes: piece.changes + 1 }
+  if had_it is some(who) and (holder != who or not piece.is_open()) { piece.left[who] = @hour }
 }
 
 fn Model.close(edit self, id: Int, standing: Standing) {
@@ -187,6 +204,8 @@ type Move =
   | register
   | assign
   | log
+  | log_late
+  | wait
   | strike
   | lower
   | split
@@ -204,7 +223,7 @@ type Move =
 
 const likely_moves: List<Move> = [
   :assign, :assign, :log, :log, :log, :log, :strike, :split, :split, :propose, :propose, :propose,
-  :approve, :finish, :reopen, :hand_in, :lower, :lower, :move_blocks,
+  :approve, :finish, :reopen, :hand_in, :lower, :lower, :move_blocks, :log_late, :log_late,
 ]
 
 // Makes a call, and expects it to go through just when the model allows it. A 500 isn't a refusal.
@@ -267,13 +286,41 @@ fn Model.log(edit self, lab: Lab, edit dice: random.Rng) -> Bool {
   who = usually(edit dice, @pieces[id - 1].holder)
   is_too_early = dice.below(20) == 0
   day: Text = if is_too_early { "1999-12-31" } else { "2027-02-0{1 + dice.below(3)}" }
+  @log_on(lab, edit dice, id, who, day)
+}
+
+// The day is the last that had begun when the piece left, or the one after it.
+fn Model.log_late(edit self, lab: Lab, edit dice: random.Rng) -> Bool {
+  likely = @ids(piece => not piece.is_gone() and piece.left.any((_, hour) => @hour - hour < 200))
+  id = pick(edit dice, likely, @pieces.size)
+  left = copy @pieces[id - 1].left
+  who = usually(edit dice, left.keys().get(dice.below(max(left.size, 1))))
+  day = day_begun_at((left.get(who) else @hour) + [0, 0, 1, 24][dice.below(4)])
+  @log_on(lab, edit dice, id, who, day) and not @is_on_bench(who, id)
+}
+
+fn Model.may_log(self, who: Who, id: Int, day: Str) -> Bool {
+  hour = if @is_on_bench(who, id) { @hour } else { @left_lately(who, id) else return false }
+  "2000-01-01" <= day <= day_begun_at(hour)
+}
+
+// The clock stops at four weeks, before everyone's sign-in runs out.
+fn Model.wait(edit self, edit dice: random.Rng) -> Bool {
+  hours = [1, 1, 23, 24, 72, 96][dice.below(6)]
+  if @hour + hours > 28 * 24 { return false }
+  scenarios.move_clock(1h * hours)
+  @hour += hours
+  true
+}
+
+fn Model.log_on(edit self, lab: Lab, edit dice: random.Rng, id: Int, who: Who, day: Text) -> Bool {
   so_far =
     @entries.filter(it => it.by == who and it.day == day and not it.is_struck).sum(it => it.hours)
   to_limit = 2_400 - so_far.units + dice.below(2)  // just within it, or just over
   hours =
     Hours.units(if dice.below(6) == 0 { to_limit.clamp(1, 2_400) } else { 1 + dice.below(500) })
   call = Server.hours.log(id, work_of(hours, day: day))
-  is_allowed = @is_on_bench(who, id) and so_far + hours <= 24 and not is_too_early
+  is_allowed = @may_log(who, id, day) and so_far + hours <= 24
   if not try_call(lab, who, call, is_allowed) { return false }
   @pieces[id - 1].entries.add(@entries.size)
   number = @entries.count(it => it.piece == id) + 1
@@ -495,6 +542,8 @@ fn Model.try_move(edit self, lab: Lab, edit dice: random.Rng, move: Move) -> Boo
     :register => @register(lab)
     :assign => @assign(lab, edit dice)
     :log => @log(lab, edit dice)
+    :log_late => @log_late(lab, edit dice)
+    :wait => @wait(edit dice)
     :strike => @strike(lab, edit dice)
     :lower => @lower(lab, edit dice)
     :split => @split(lab, edit dice)
@@ -568,8 +617,11 @@ fn Model.expect_same_lists(self, lab: Lab) {
   expect lab.rana.send(Server.review.waiting(none)).map(it => it.id) == @waiting()
   expect lab.rana.send(Server.review.settled()).size == @proposals.size - @waiting().size
 
-  timesheet = lab.rana.send(Server.ledger.of_month(time.YearMonth.parse("2027-02")))
-  expect timesheet.lines.map(line => (line.piece_id, line.number, line.counted)).sorted()
+  lines = Set.of(@entries.map(it => copy it.day[..7])).keys().flat_map(month => {
+    lab.rana.send(Server.ledger.of_month(time.YearMonth.parse(month))).lines
+  })
+
+  expect lines.map(line => (line.piece_id, line.number, line.counted)).sorted()
     == @entries.map(it => (it.piece, it.number, if it.is_struck { 0 } else { it.hours })).sorted()
 }
 
@@ -669,7 +721,7 @@ test "the server agrees with the model on what's allowed, each total, block and 
     var model = Model {}, made = Set<Move>()
     _ = model.register(lab)
     choices = likely_moves + Move.all
-    for turn in 1..=450 {
+    for turn in 1..=500 {
       move = choices[dice.below(choices.size)]
       if model.try_move(lab, edit dice, move) { made.add(move) }
       if turn % 50 == 0 {
@@ -683,6 +735,6 @@ test "the server agrees with the model on what's allowed, each total, block and 
     model.wind_up(lab, edit dice)
 
     // A server and a model that both refused everything would agree too.
-    expect Move.all.all(move => made.has(move))
+    expect Move.all.filter(move => not made.has(move)) == []
   })
 }

@@ -57,7 +57,9 @@ pub fn Piece.children(self) -> List<PieceId> {
 }
 
 // Whose bench it's on now.
-pub fn Piece.bench(self) -> Text? { if @is_open() { @holder } else { none } }
+pub fn Piece.bench(self) -> Text? {
+  if @is_open() { @holder } else { none }
+}
 
 // The label up to any slash, so WH-114 for WH-114/3.
 pub fn Piece.stem(self) -> Str { @label.cut('/').0 }

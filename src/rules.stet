@@ -1,6 +1,7 @@
 // What every change to the saved data has to follow, whichever mutation makes it. Each function
 // says whether a change keeps one rule, and `State.rules` has their wording. rules.tests breaks
 // each one. They're inline so that the prover can follow each row through a mutation's loops.
+import time
 import server/saved_state { Tx }
 import ../share/specimen { no_specimen }
 import ./recording
@@ -215,20 +216,26 @@ pub inline fn departures_are_true(before: State, after: State, tx: Tx) -> Bool {
 
 // ## Hours
 
-pub inline fn hours_are_on_open_pieces(before: State, after: State) -> Bool {
+pub inline fn gone_pieces_gain_no_hours(before: State, after: State) -> Bool {
   after.entries.all_changes(before.entries, ((id, _), old_entry, _) => {
-    old_entry is not none or before.is_open(id)
+    old_entry is not none or before.pieces.get(id)?.is_gone() == false
   })
 }
 
 pub inline fn holder_logs(before: State, after: State, tx: Tx) -> Bool {
   after.entries.all_changes(before.entries, ((id, _), old_entry, new_entry) => {
-    old_entry is not none
-      or (new_entry?.by == tx.user_id
-        and new_entry?.strike is none
-        and new_entry?.lowerings.size == 0
-        and is_on_own_bench(before, tx, id))
+    (none, some(entry)) = (old_entry, new_entry) else return true
+    entry.by == tx.user_id
+      and entry.strike is none
+      and entry.lowerings.is_empty()
+      and (is_on_own_bench(before, tx, id) or is_in_time(before, tx, id, entry.day))
   })
+}
+
+// For a late entry. A day begins first in the zone that's 14 hours ahead of UTC.
+inline fn is_in_time(db: State, tx: Tx, id: PieceId, day: time.Date) -> Bool {
+  left = db.departures.get((tx.user_id, id)) else return false
+  tx.role >= Role.preparator.rank() and left.at > tx.now - 168h and day <= time.date(left.at + 14h)
 }
 
 pub inline fn entries_are_kept(before: State, after: State, tx: Tx) -> Bool {

@@ -68,9 +68,14 @@ fn record_changes(edit lab: State, tx: Tx) {
   }
 }
 
-fn broken_with(role: Role, user_id: Str, make_edit: fn(edit State, Tx)) -> Text? {
+fn broken_with(
+  role: Role,
+  user_id: Str,
+  make_edit: fn(edit State, Tx),
+  now: Moment = Moment.epoch(),
+) -> Text? {
   before = sample_lab()
-  var after = copy before, tx = saved_state.fake_tx(user_id, Moment.epoch(), role.rank())
+  var after = copy before, tx = saved_state.fake_tx(user_id, now, role.rank())
   make_edit(edit after, tx)
   saved_state.run_rules(before, after, edit tx)
   tx.broken_rule.map(rule => "{rule.text()}")
@@ -332,16 +337,38 @@ test "that time is set only as the piece leaves that person's bench" {
   }) == rule
 }
 
-test "hours are logged only on an open piece" {
+test "a piece that was split or joined gains no hours" {
   who = each("mona", "hala")
-  expect broken_by(who, lab => lab.entries.put((each(2, 3, 99), 2), entry_by(who, 1)))
-    == "hours are logged only on an open piece"
+  expect broken_by(who, lab => lab.entries.put((each(3, 99), 2), entry_by(who, 1)))
+    == "a piece that was split or joined gains no hours"
 }
 
-test "hours are logged by the person who has the piece, in their own name" {
+test "hours are logged in one's own name, by someone who has the piece or had it lately" {
   (caller, author) = each(("karim", "karim"), ("mona", "karim"), ("hala", "mona"))
   expect broken_by(caller, lab => lab.entries.put((1, 2), entry_by(author, 1)))
-    == "hours are logged by the person who has the piece, in their own name"
+    == "hours are logged in one's own name, by someone who has the piece or had it lately"
+}
+
+test "a late entry is a preparator's, within 168 hours, and for a day that had begun" {
+  rule = "hours are logged in one's own name, by someone who has the piece or had it lately"
+  for id in [2, 6] {
+    for who in ["mona", "hala"] {
+      expect broken_by(who, lab => lab.entries.put((id, 2), entry_by(who, 1))) == rule
+    }
+  }
+
+  // Piece 6 left her at midnight, so the next day hadn't begun anywhere.
+  left = Moment.epoch() - 168h
+  for (role, day, now, is_taken) in [
+    (Role.preparator, left, left + 168h - 1ms, true),
+    (Role.preparator, left, left + 168h, false),
+    (Role.preparator, left + 24h, left + 48h, false),
+    (Role.researcher, left, left + 48h, false),
+  ] {
+    entry = Entry { ..entry_by("mona", 1), day: time.date(day) }
+    broken = broken_with(role, "mona", (lab, _) => lab.entries.put((6, 2), entry), now: now)
+    expect if is_taken { broken is none } else { broken == rule }
+  }
 }
 
 test "an entry is only ever corrected, by a curator or by its author on their own bench" {
@@ -387,7 +414,7 @@ test "a new entry hasn't been lowered" {
   lowering = Lowering { by: "hala", at: Moment.epoch(), reason: "Slip", hours: 1 }
   lowered = Entry { ..entry_by("mona", 2), lowerings: [lowering] }
   expect broken_by("mona", lab => lab.entries.put((1, 2), lowered))
-    == "hours are logged by the person who has the piece, in their own name"
+    == "hours are logged in one's own name, by someone who has the piece or had it lately"
 }
 
 test "an entry is struck out in one's own name" {
@@ -397,7 +424,7 @@ test "an entry is struck out in one's own name" {
 
   struck = Entry { ..entry_by("mona", 1), strike: strike_by("mona") }
   expect broken_by("mona", lab => lab.entries.put((1, 2), struck))
-    == "hours are logged by the person who has the piece, in their own name"
+    == "hours are logged in one's own name, by someone who has the piece or had it lately"
 }
 
 test "someone who has been made a researcher does no more bench work" {
@@ -408,7 +435,7 @@ test "someone who has been made a researcher does no more bench work" {
   expect broken_as(:researcher, "mona", lab => force_ruling(edit lab, 1, "mona", :withdrawn))
     == "a curator rules on a proposal, or its proposer withdraws it"
   expect broken_as(:researcher, "mona", lab => lab.entries.put((1, 2), entry_by("mona", 1)))
-    == "hours are logged by the person who has the piece, in their own name"
+    == "hours are logged in one's own name, by someone who has the piece or had it lately"
   expect broken_as(:researcher, "mona", lab => force_strike(edit lab, 1, "mona"))
     == "an entry is only ever corrected, by a curator or by its author on their own bench"
 }

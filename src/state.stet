@@ -12,8 +12,9 @@ import ../share/specimen { SpecimenId, no_specimen, no_specimen_name }
 import ./integrity
 import ./recording
 import ./records {
-  Block, Change, Departure, DepartureIndexes, DepartureKey, Entry, EntryIndexes, EntryKey, Event, Join, JoinId, JoinIndexes, Move, MoveIndexes,
-  MoveKey, Piece, PieceId, PieceIndexes, Specimen, SpecimenIndexes,
+  Block, Change, Departure, DepartureIndexes, DepartureKey, Entry, EntryIndexes, EntryKey, Event,
+  Join, JoinId, JoinIndexes, Move, MoveIndexes, MoveKey, Piece, PieceId, PieceIndexes, Specimen,
+  SpecimenIndexes,
 }
 import ./roles { Role }
 import ./rules
@@ -41,7 +42,8 @@ pub type State {
   pub moves: store.Table<MoveKey, Move, store.InMemory, MoveIndexes> = store.Table(),
 
   // A split or a join adds no row here, since those pieces take no late hours.
-  pub departures: store.Table<DepartureKey, Departure, store.InMemory, DepartureIndexes> = store.Table(),
+  pub departures: store.Table<DepartureKey, Departure, store.InMemory, DepartureIndexes> =
+    store.Table(),
 }
 
 pub State is store.Tables
@@ -204,14 +206,14 @@ pub State is saved_state.Stored {
     )
     proved require kept_departures
 
-    kept_open_pieces = tx.keeps_rule(
-      "hours are logged only on an open piece",
-      rules.hours_are_on_open_pieces(before, after),
+    kept_gone_hours = tx.keeps_rule(
+      "a piece that was split or joined gains no hours",
+      rules.gone_pieces_gain_no_hours(before, after),
     )
-    proved require kept_open_pieces
+    proved require kept_gone_hours
 
     kept_logging = tx.keeps_rule(
-      "hours are logged by the person who has the piece, in their own name",
+      "hours are logged in one's own name, by someone who has the piece or had it lately",
       rules.holder_logs(before, after, tx),
     )
     proved require kept_logging
