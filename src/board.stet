@@ -1,6 +1,7 @@
 // The board, which has a card for each open piece.
-import server/backend { User }
+import server/backend { Now, User }
 import ../share/work { Hours }
+import ./access
 import ./joins
 import ./labor
 import ./pieces { Allowed, Summary }
@@ -10,11 +11,14 @@ import ./state { State }
 // `joins` has the labels of the proposals that wait for it.
 pub data Card { piece: Summary, holder_id: Text, labor: Hours, joins: List<Text>, allowed: Allowed }
 
-pub data Board { open: List<Card>, finished_lately: List<Card> }
+// A piece that has left the bench of the person who is looking. They can log on it `until` then.
+pub data Recent { piece: Summary, until: Moment }
+
+pub data Board { open: List<Card>, finished_lately: List<Card>, recent: List<Recent> }
 
 const finished_shown = 6
 
-export query cards(user: User, db: State) -> Board {
+export query cards(user: User, now: Now, db: State) -> Board {
   claim succeeds and every id: PieceId {
     (any it in result.open { it.piece.id == id }) == db.is_open(id)
   }
@@ -28,7 +32,18 @@ export query cards(user: User, db: State) -> Board {
   Board {
     open: open.map(((id, piece)) => card(user, db, id, piece, proposed)),
     finished_lately: finished.map(((id, piece)) => card(user, db, id, piece, proposed)),
+    recent: recently_on_bench(db, user, now),
   }
+}
+
+// Gives the latest first.
+fn recently_on_bench(db: State, user: User, now: Now) -> List<Recent> {
+  since = (copy user.id, now - access.grace)
+  departures = db.departures.all_by(it => it.person_time).under(user.id).after(since).reversed()
+  departures.keys().filter_map(((_, id)) => {
+    left_at = try access.left_lately(db, user, now, id)
+    Recent { piece: pieces.summary(db, id, try db.pieces.get(id)), until: left_at + access.grace }
+  })
 }
 
 // Asking for each card in turn would check a proposal's pieces once for each of them.

@@ -1,13 +1,19 @@
 // Logging hours on a piece that has just left one's bench. A scene starts at 09:00 on 1 March.
 import calls { Edit }
 import tasks
-import server/scenarios { anonymous, kill, move_clock, start }
+import test_tabs { BrowserTab, css }
+import time
+import server/scenarios { anonymous, kill, move_clock, start, wait }
 import ./bench
+import ./board
+import ./bones
+import ./costs
 import ./curation
 import ./history
 import ./hours
 import ./lab { Lab, Person, in_lab, work_of }
 import ./people
+import ./periods { Period }
 
 with scenarios
 
@@ -25,6 +31,108 @@ fn can_log(person: Person, id: Int, day: Str) -> Bool {
   status = person.client.post_call(Server.hours.log(id, work_of(1, day: "2027-{day}"))).status()
   expect status < 500
   status == 200
+}
+
+fn listed_for(person: Person) -> List<Text> {
+  person.send(Server.board.cards()).recent.map(it => copy it.piece.label)
+}
+
+fn fill_in(tab: BrowserTab, hours: Str, day: Str) {
+  tab.type("Hours spent", hours)
+  tab.type("Day", "2027-{day}")
+  tab.click("Save hours")
+}
+
+test "Karim logs his morning from the board, and it counts for the piece and its specimen"
+    with test_tabs {
+  in_lab(lab => {
+    id = pass_on(lab)
+    lab.mona.log(id, 2)
+    monas = lab.mona.open("/pieces/{id}")
+    wait(10h)
+    tab = lab.karim.open("/")
+    expect tab.texts(css(".recent :is(h2, a, small)"))
+      == ["Recently on your bench", "WH-30 Skull", "Until Mar 8, 2027, 9:00 AM"]
+    tab.click("Log hours on WH-30")
+    fill_in(tab, "3", "03-01")
+    expect tab.texts(css("[aria-label=\"Mona's bench\"] a")) == ["WH-30 5 h Skull"]
+    tab.type("Find a piece", "WH-31")
+    expect not tab.is_visible("Recently on your bench")
+
+    tab.visit("/pieces/{id}")
+    expect tab.texts(css(".by-who li")) == ["Karim 3 h", "Mona 2 h"]
+    expect tab.texts(css(".piece-actions button, .ledger td button")) == ["Log hours"]
+    march = Period { first: time.Date.parse("2027-03-01"), last: time.Date.parse("2027-03-31") }
+    report = lab.rana.send(Server.periods.of_specimen(1, march))
+    expect report.hours == 5 and report.by_person == [("Karim", 3), ("Mona", 2)]
+
+    monas.click("Hand in")
+    expect lab.piece(id).status is :handed_in
+    expect not lab.mona.open("/").is_visible("Recently on your bench")
+  })
+}
+
+test "the form refuses a later day beside that field, and anything once the time is up"
+    with test_tabs {
+  in_lab(lab => {
+    id = pass_on(lab)
+    wait(48h)
+    tab = lab.karim.open(each("/", "/pieces/1"))
+    tab.click(if tab.address() == "/" { "Log hours on WH-30" } else { "Log hours" })
+    fill_in(tab, "1", "03-02")
+    expect tab.texts(css("div:has(> label > [name=day]) > label + *"))
+      == ["WH-30 left your bench before that day began."]
+
+    move_clock(120h)
+    fill_in(tab, "1", "03-01")
+    expect tab.has_text(css("dialog[open]"), "WH-30 left your bench over seven days ago")
+    expect lab.labor(id) == 0
+    expect not lab.karim.open("/").is_visible("Recently on your bench")
+    expect not lab.karim.open("/pieces/{id}").is_visible("Log hours")
+  })
+}
+
+test "finished pieces take late hours, and stay finished" with test_tabs {
+  in_lab(lab => {
+    (bone, rock) = (lab.block_for(lab.mona, "WH-31"), lab.block_for(lab.mona, "WH-32"))
+    lab.move([bone, rock], lab.specimen("Basilosaurus B"))
+    lab.mona.log(bone, 6)
+    lab.mona.send(Server.bench.hand_in(lab.seen(bone)))
+    expect listed_for(lab.mona).is_empty()
+    lab.finish(bone)
+    lab.finish(rock, outcome: :matrix)
+    expect listed_for(lab.mona) == ["WH-32", "WH-31"]
+
+    wait(24h)
+    tab = lab.mona.open("/pieces/{bone}")
+    tab.click("Log hours")
+    fill_in(tab, "2.5", "03-01")
+    lab.mona.log(rock, 1)
+    expect lab.rana.send(Server.bones.list()).map(it => (it.labor, it.portion)) == [(8.5, 8.5)]
+    row = copy lab.rana.client.get("/bones.csv").body.lines()[1]
+    expect row.contains("2027-03-01") and row.ends_with(",8.50,0.00,Basilosaurus B,8.50")
+    statement = lab.rana.send(Server.costs.of_specimen(1))
+    expect (statement.hours, statement.matrix) == (9.5, 1)
+    expect lab.rana.send(Server.costs.list()).rows[0].is_complete
+  })
+}
+
+test "twelve pieces need no sideways scrolling, and their buttons are whole" with test_tabs {
+  set_time_limit(2m)
+  in_lab(lab => {
+    for number in 10..22 {
+      name: Text = if number % 2 == 0 { "W".repeat(100) } else { "Rib" }
+      lab.finish(lab.block_for(lab.mona, "WADI-HITAN-2026-01{number}", contents: name))
+    }
+
+    tab = lab.mona.open("/")
+    for width in [1280, 390] {
+      tab.resize(width, 800)
+      expect not tab.overflows_horizontally(css("html, .recent, .recent :is(li, button)"))
+      buttons = tab.bounding_boxes(css(".recent button"))
+      expect buttons.size == 12 and buttons.all(it => 0.0 <= it.x and it.x + it.width <= F64(width))
+    }
+  })
 }
 
 test "a late entry changes no piece, and gives its author no other right to it" {
@@ -66,12 +174,14 @@ test "a late entry's day had begun somewhere when the piece left" {
 test "there are 168 hours to log in, with or without a restart" {
   in_lab(lab => {
     id = pass_on(lab)
+    recent = lab.karim.send(Server.board.cards()).recent
     if each(false, true) {
       kill()
       start([])
     }
 
     move_clock(168h - 1m)
+    expect recent.size == 1 and lab.karim.send(Server.board.cards()).recent == recent
     lab.karim.log(id, 1)
     move_clock(1m)
     expect lab.karim.log(id, 1) fails e
@@ -93,7 +203,7 @@ test "each person's seven days run from the last time that the piece left them" 
     move_clock(120h)  // 9 March
     expect not can_log(lab.karim, id, "03-01") and can_log(lab.mona, id, "03-01")
     lab.assign(id, lab.karim)
-    expect can_log(lab.karim, id, "03-09")
+    expect can_log(lab.karim, id, "03-09") and listed_for(lab.karim).is_empty()
 
     move_clock(24h)
     take_back(lab, id)
@@ -113,10 +223,11 @@ test "a late entry has to fit in its day, and be a preparator's or a curator's" 
 
     move_clock(24h)
     lab.hala.send(Server.people.set_role(lab.karim.id, :researcher))
-    expect not can_log(lab.karim, id, "02-28")
+    expect not can_log(lab.karim, id, "02-28") and listed_for(lab.karim).is_empty()
     move_clock(24h)
     lab.hala.send(Server.people.set_role(lab.karim.id, each(:preparator, :curator)))
     expect can_log(lab.karim, id, "02-28") and not can_log(lab.rana, id, "02-28")
+    expect listed_for(lab.karim) == ["WH-1", "WH-30"]  // The demotion took WH-1 off his bench.
     expect anonymous().post_call(Server.hours.log(id, work_of(1))).status() == 401
   })
 }
@@ -132,6 +243,7 @@ test "a piece that was split or joined takes no late hours, and nor does what it
 
     for person in [copy lab.karim, copy lab.mona] {
       expect person.log(id, 1) fails e and e.message.ends_with("so it takes no more work.")
+      expect listed_for(person).is_empty()
     }
 
     expect not can_log(lab.karim, became, "03-01")

@@ -602,6 +602,15 @@ fn Model.expect_same_lists(self, lab: Lab) {
   expect cards.map(card => (card.piece.id, card.labor))
     == @ids(it => it.is_open()).map(id => (id, @labor(id)))
 
+  for who in Who.all {
+    recent = person(lab, who).send(Server.board.cards()).recent.map(it => it.piece.id)
+    left =
+      List.filled_by(@pieces.size, at => at + 1).filter(id => @left_lately(who, id) is not none)
+    expect recent.sorted() == left
+    hours = recent.filter_map(id => @left_lately(who, id))
+    expect hours.reversed() == hours.sorted()
+  }
+
   listed = lab.rana.send(Server.bones.list())
   expect listed.map(bone => (bone.id, bone.labor, bone.shared)).sorted()
     == @ids(it => it.standing is :bone).map(id => (id, @labor(id), @shared(id)))

@@ -2,7 +2,7 @@
 import calls { Seen }
 import fields
 import text_search
-import server/backend { User }
+import server/backend { Now, User }
 import ../share/inputs { Name }
 import ../share/search
 import ../share/status { Status }
@@ -33,9 +33,16 @@ pub data Allowed { annotate: Bool, describe: Bool, work: Bool, decide: Bool, reo
 // `own` was logged on the piece itself, and `shared` counts toward other pieces too.
 pub data Labor { total: Hours, own: Hours, shared: Hours }
 
-pub data Detail { piece: Summary, became: List<Summary>, labor: Labor, allowed: Allowed }
+// `may_log` covers late hours too.
+pub data Detail {
+  piece: Summary,
+  became: List<Summary>,
+  labor: Labor,
+  allowed: Allowed,
+  may_log: Bool,
+}
 
-export query detail(user: User, db: State, id: PieceId) -> Detail {
+export query detail(user: User, now: Now, db: State, id: PieceId) -> Detail {
   claim if succeeds {
     result.piece.id == id
       and result.labor.total == labor.total(db, id)
@@ -53,6 +60,7 @@ export query detail(user: User, db: State, id: PieceId) -> Detail {
       shared: labor.shared(db, id),
     },
     allowed: allowed(user, piece),
+    may_log: access.may_log(db, user, now, id),
   }
 }
 

@@ -11,6 +11,7 @@ import ./hours_forms { LogDialog }
 import ./join_card { JoinCard }
 import ./layout { Shell }
 import ./piece_card { PieceCard }
+import ./recent_list { RecentList }
 
 view BoardScreen(edit search: Text = "") at "/" in Shell {
   live me = await Server.account.me()
@@ -22,6 +23,7 @@ view BoardScreen(edit search: Text = "") at "/" in Shell {
   live on_benches = @open.filter(card => card.piece.status is :on_bench)
   live handed_in = @open.filter(card => card.piece.status is :handed_in)
   live finished = @board.finished_lately.filter(card => matches(card.piece, @search))
+  live recent = @board.recent.filter(it => matches(it.piece, @search))
   var is_registering = false
 
   // This is kept here and not in a card, since a card goes when its piece is split or joined.
@@ -41,6 +43,9 @@ view BoardScreen(edit search: Text = "") at "/" in Shell {
     </button>
   </header>
   if not @search.is_blank() { <ClosedMatches search={@search}/> }
+  if not @recent.is_empty() {
+    <RecentList recent={@recent} on.log={@logging_on = value}/>
+  }
   <div class="board">
     <Lane
       title="To assign"

@@ -12,7 +12,7 @@ import ../../src/bench
 type Form = rename | log | split | propose | finish | reopen
 
 // A dialog stays open even if its button goes, so that the person is told why it can't be saved.
-pub view PieceActions(piece: Summary, allowed: Allowed) {
+pub view PieceActions(piece: Summary, allowed: Allowed, may_log: Bool) {
   var open: Form? = none
   live decision = calls.deciding_on(piece)
 
@@ -41,7 +41,7 @@ pub view PieceActions(piece: Summary, allowed: Allowed) {
         <Icon name={icons.check}/>"Finish"
       </button>
     }
-    if allowed.work {
+    if may_log {
       <button class="primary" on.click={@open = :log}><Icon name={icons.clock}/>"Log hours"</button>
     }
   </div>

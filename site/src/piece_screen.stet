@@ -45,7 +45,7 @@ view PieceScreen(id: Int) at "/pieces/{id}" in Shell {
         <SpecimenLink animal={@belonging.animal}/>
       </p>
     </div>
-    <PieceActions piece={@piece} allowed={@detail.allowed}/>
+    <PieceActions piece={@piece} allowed={@detail.allowed} may_log={@detail.may_log}/>
   </header>
   if not @detail.became.is_empty() {
     <div class="became">
