@@ -16,6 +16,7 @@ def free_bones_one_by_one(lab, count=1200):
     # Each bone has every hour up to its own split, and shares them all with the rest.
     figures = [(bone["labor"], bone["shared"]) for bone in lab.timed("bones/list")]
     assert sorted(figures) == [(hours, hours) for hours in range(1, count + 1)]
+    assert len(lab.timed("board/cards")["recent"]) == count
     return rest
 
 

@@ -4,7 +4,7 @@
 The store refuses a change of over 64 MiB, and these pieces come to more than that. Their block
 can still be moved to a specimen.
 """
-from built_server import Lab
+from built_server import PASSWORD, Lab
 
 PIECES, LONGEST_NAME = 150_000, "🐋" * 100
 
@@ -27,5 +27,13 @@ try:
     [person] = [it for it in lab.call("people/list") if it["id"] == vandal]
     assert (person["role"], person["is_disabled"]) == ("researcher", True), person
     assert lab.seen(pieces[0])["status"] == "unassigned"
+
+    # If they're let back in, they can log late hours on what was taken from them.
+    lab.call("people/set_disabled", id=vandal, is_disabled=False)
+    lab.call("people/set_role", id=vandal, role="preparator")
+    lab.cookie = ""
+    lab.call("account/sign_in", email="vandal@example.com", password=PASSWORD)
+    lab.work_on(pieces[0], 1)
+    assert lab.timed("pieces/detail", id=pieces[0])["labor"]["own"] == 1
 finally:
     lab.stop()
