@@ -50,6 +50,9 @@ pub const grace = 168h
 
 // Returns when the piece left their bench, if they may now log late hours on it.
 pub fn left_lately(db: State, user: User, now: Now, id: PieceId) -> Moment? {
+  claim (result is not none) == may_log_late(db, user, now, id)
+  claim result is none or result == db.departures.row((user.id, id))?.at
+
   found = try db.pieces.get(id)
   if user.role < Role.preparator.rank() or found.is_gone() or found.bench() == user.id {
     return none

@@ -25,6 +25,9 @@ export query cards(user: User, now: Now, db: State) -> Board {
 
   claim succeeds and every it in result.open { it.labor == labor.total(db, it.piece.id) }
   claim succeeds and every it in result.finished_lately { it.labor == labor.total(db, it.piece.id) }
+  claim succeeds and every id: PieceId {
+    (any it in result.recent { it.piece.id == id }) == access.may_log_late(db, user, now, id)
+  }
 
   open = db.pieces.all_with_key(it => it.is_open, true).to_list()
   finished = db.pieces.all_by(it => it.bone_finished).reversed().limit(finished_shown).to_list()
@@ -38,9 +41,18 @@ export query cards(user: User, now: Now, db: State) -> Board {
 
 // Gives the latest first.
 fn recently_on_bench(db: State, user: User, now: Now) -> List<Recent> {
+  claim every id: PieceId {
+    (any it in result { it.piece.id == id }) == access.may_log_late(db, user, now, id)
+  }
+
   since = (copy user.id, now - access.grace)
-  departures = db.departures.all_by(it => it.person_time).under(user.id).after(since).reversed()
-  departures.keys().filter_map(((_, id)) => {
+  departures =
+    db.departures.all_by(it => it.person_time).after(since).through(user.id).reversed().keys()
+  prove every id: PieceId {
+    if access.may_log_late(db, user, now, id) { departures.has((user.id, id)) }
+  }
+
+  departures.filter_map(((_, id)) => {
     left_at = try access.left_lately(db, user, now, id)
     Recent { piece: pieces.summary(db, id, try db.pieces.get(id)), until: left_at + access.grace }
   })

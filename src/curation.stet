@@ -9,7 +9,7 @@ import ./integrity
 import ./joins
 import ./pieces { Summary }
 import ./recording
-import ./records { Change, Finish, Piece, PieceId, Stage }
+import ./records { Change, DepartureKey, Finish, Piece, PieceId, Stage }
 import ./roles { Role }
 import ./state { database, State }
 
@@ -85,11 +85,32 @@ pub fn clear_bench(edit db: State, tx: Tx, holder_id: Str) {
   // This is saved along with the loss of their access, so it must never be too large to save.
   claim db.history.size() <= (old db).history.size() + most_cleared
 
+  // The invariants tell the prover that the loop takes pieces off this bench, and does no more.
   var cleared = 0
   for id in db.pieces.all_with_key(it => it.bench, holder_id).keys() {
     invariant cleared <= most_cleared and db.history.size() == (old db).history.size() + cleared
     invariant recording.all_recorded(old db, db)
     invariant if integrity.is_whole(old db) { integrity.is_whole(db) }
+    invariant every other: PieceId {
+      identical(db.pieces.row(other), (old db).pieces.row(other))
+        or ((old db).pieces.row(other) is some(was)
+          and was.stage is :working
+          and was.holder == holder_id
+          and db.pieces.row(other) is some(now)
+          and now == Piece { ..was, holder: none, revision: now.revision }
+          and db.departures.row((holder_id, other))?.at == tx.now)
+    }
+
+    invariant every key: (PieceId, Int) {
+      identical(db.history.row(key), (old db).history.row(key)) or (old db).is_open(key.0)
+    }
+
+    invariant every key: DepartureKey {
+      identical(db.departures.row(key), (old db).departures.row(key))
+        or (key.0 == holder_id
+          and db.departures.row(key)?.at == tx.now
+          and not identical(db.pieces.row(key.1), (old db).pieces.row(key.1)))
+    }
 
     if cleared == most_cleared { break }
     piece = db.open_piece(id)

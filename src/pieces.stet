@@ -48,6 +48,8 @@ export query detail(user: User, now: Now, db: State, id: PieceId) -> Detail {
       and result.labor.total == labor.total(db, id)
       and result.labor.own.units == labor.logged_on(db, [id])
       and result.labor.shared == labor.shared(db, id)
+      and result.may_log
+        == (access.has_on_bench(db, user, id) or access.may_log_late(db, user, now, id))
   }
 
   piece = db.piece(id)
