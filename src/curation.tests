@@ -71,7 +71,7 @@ test "a piece is handed in, sent back, finished and reopened" with test_tabs {
     tab.click("Mark as finished")
     expect tab.texts(css(".piece-title .badge")) == ["Finished", "MUVP 512"]
     expect tab.texts(css(".piece-actions button")) == ["Reopen"]
-    expect lab.mona.open(address).count(css(".piece-actions button")) == 0
+    expect lab.mona.open(address).texts(css(".piece-actions button")) == ["Log hours"]
 
     tab.click("Reopen")
     tab.type("What's left to do", "A crack has opened.")
