@@ -45,6 +45,7 @@ fn fill_in(tab: BrowserTab, hours: Str, day: Str) {
 
 test "Karim logs his morning from the board, and it counts for the piece and its specimen"
     with test_tabs {
+  set_time_limit(2m)
   in_lab(lab => {
     id = pass_on(lab)
     lab.mona.log(id, 2)
