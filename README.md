@@ -10,40 +10,50 @@ Open http://127.0.0.1:8080 and sign in. You're the first curator, so put in your
 `stet test --scripts` runs the tests, which need Node 22.15, Python 3 and Chromium, and `stet prove` checks the proofs. Start reading at src/records.stet and src/rules.stet. The page is in site/.
 
 ## What's proved
-**Every change.** These hold for every mutation, and are also checked each time anything is saved (src/rules.stet):
-- A piece that has been split or joined never changes, and gains no history. A finished piece changes only by being reopened, and takes no notes until then.
+A *piece* is a block, a fragment or a join, and is *open* until it's split, joined or finished. An *entry* is one person's hours on a piece for a day. It *counts* for less once it's lowered, and for nothing once it's struck out. A *specimen* is one animal, and its hours are divided into *portions* among its bones and open pieces. What's left is *matrix*, the work on rock that held no fossil.
+
+**Every change** keeps these rules, which are also checked each time anything is saved (src/rules.stet):
+- A piece that has been split or joined never changes, and gains no history and no hours, not even late ones. A finished piece changes only by being reopened, and takes no notes until then.
 - No piece is deleted or changes its parents. A new piece is a block, or takes the place of open pieces, and a piece that's split or joined leads to what it became.
-- Only a curator assigns, sends back, finishes or reopens a piece. Only the preparator or curator who has it splits it or hands it in, and only they or a curator rename it. A label changes only when an open block's owner or a curator corrects its number.
-- A proposal is for open pieces, one of which is on the proposer's bench. It's decided once and never reworded. Pieces are joined only as a curator has approved, and an approval joins all of them.
-- Hours are logged in one's own name, by a preparator or curator who has the piece, or whose bench it left less than 168 hours ago. Such a late entry's day had begun somewhere when it left. That time is saved whenever a piece is reassigned, taken back or finished, only for the person who had it, and in no other way. So nobody logs on a piece that they never had.
-- A piece that has been split or joined never gains an entry, not even a late one. No entry ever counts for more than it did.
-- An entry keeps what was first logged, with its person, day, piece and method, and every correction. Only a curator lowers it, to below what it counts. A curator strikes it out, or its author does on their own bench, and it then never changes. Each correction is in its maker's own name.
+- Only a curator assigns, sends back, finishes or reopens a piece. Only the preparator or curator who has it splits it or hands it in, and only they or a curator rename it. A label changes only when an open block's number is corrected, by a curator or whoever registered it.
+- A proposal to join is for open pieces, one of which is on the proposer's bench. It's decided once and never reworded. Pieces are joined only as a curator has approved, and an approval joins all of them.
+- Hours are logged under one's own account, by a preparator or curator who has the piece, or whose bench it left less than 168 hours ago. So nobody logs on a piece that they never had.
+- Late hours are for a day that had begun, somewhere on earth, when the piece left that bench. It leaves just when it's reassigned, taken back or finished.
+- An entry keeps what was first logged, with its person, day, piece and method, and every correction and who made it. It never counts for more than it did.
+- Only a curator lowers an entry. A curator can strike it out, and so can its author while they have the piece. It then never changes.
 - No new entry takes anyone over 24 hours for one day, going by what their entries count now.
-- History is only added to. Each change to a piece raises its revision, and adds a line that fits the piece as it then is.
-- Only a curator creates or renames a specimen, or moves a piece to another. No specimen is deleted. Each block that moves adds a line to the specimens' history, in the mover's name, with where it was and where it went. That history is only added to.
+- A piece's history is only added to, and each change to the piece adds a line.
+- Only a curator creates or renames a specimen, or moves a piece to another. No specimen is deleted. Each block that moves adds a line to the specimens' history, with who moved it, where it was and where it went. That history is only added to.
 
-Those rules go by each person's rank, and a researcher's is proved to be below a preparator's, and that below a curator's.
-
-**The whole record.** An empty lab starts out like this, and every mutation keeps it so (src/integrity.stet, src/lineage_proofs.stet, src/ties.stet). A new version also checks the links and the ties in the saved rows, and won't start if they're wrong.
-- Parents and children name each other. So one piece is in another's ancestry just when the other is among what came from it.
+**The whole record** starts out like this, and every change keeps it so (src/integrity.stet, src/lineage_proofs.stet, src/ties.stet). A new version also checks this of the saved data, and won't start if it's wrong.
+- One piece is in another's ancestry just when the other is among what came from it.
 - Every piece leads back to a block that's labeled with its field number, and on to a piece that's still open or finished.
-- Every piece is in the same specimen as each block that it came from. So tied blocks are in the same specimen, or all in none.
+- Every piece is in the same specimen as each block that it came from. So blocks that joins have tied together are in the same specimen, or all in none.
 
-**What the server sends.**
+**What the server sends:**
 - A labor total is the sum of the entries in the piece's ancestry, each once, at what it counts now. It's never less than a parent's, or more than the whole lab has logged.
-- That total is the one on a card, on a piece's screen, in the list of bones and in the spreadsheet's rows, and a piece's ledger adds up to it. No open piece is left off the board, and the list of bones has just the finished bones.
-- The board's "Recently on your bench" has just the pieces on which that person can log late hours, and a piece's screen is told to offer logging just when it's one of those or is on their bench. The list's order and the deadlines that it shows are only tested.
-- Each line of a ledger or a timesheet has what was first logged, what counts now, and a remark for each correction. That the remark has the right name and reason is only tested.
-- Each block is listed once, with just the open pieces among itself and what came from it, and the hours logged on all of that. It's called complete just when none is open, and so never while an open piece has it in its ancestry.
-- In the list of specimens, each one's hours are those of the entries on its pieces, once, at what they count now. With "No specimen" they add up to the lab's total, which is all that its entries count now.
-- A specimen's screen has just its bones and open pieces, and their portions and its matrix hours add up to its hours, to the hundredth. No portion is negative or more than its piece's labor total, there, on the piece's screen or in the list of bones. How the hours are divided is only tested.
-- A period's hours are those of the specimen's entries from its first day through its last.
-- A search for a closed piece's whole label finds it, however many others match. The page's picker for a join likewise offers the piece, of those that it's sent, whose label was typed.
-- A saved find spot can be read only through one function, which allows just curators and the person who registered the block. Only the list of a piece's sources and the mutation that sets a find spot use it.
+- That total is the one on a card, on a piece's screen, in the list of bones and in its spreadsheet. The entries that are listed on the piece's screen add up to it.
+- The board is sent every open piece, and the list of bones has just the finished bones. Which lane a piece goes in is only tested.
+- "Recently on your bench" has just the pieces on which that person can log late hours. A piece's screen offers logging just when it's one of those or is on their bench. The list's order and its deadlines are only tested.
+- Each entry that's listed, for a piece or a month, has what was first logged, what counts now, and a remark for each correction.
+- Each block is listed once, with just the open pieces among itself and what came from it, and the hours logged on all of that. It's called complete just when none is open.
+- In the list of specimens, each one's hours are those of the entries on its pieces, once, at what they count now. With "No specimen" they add up to all that the lab's entries count now.
+- A specimen's screen has just its bones and open pieces, and their portions and its matrix add up to its hours, to the hundredth. No portion, on any screen, is negative or more than its piece's labor total. How the hours are divided, and which are matrix, is only tested.
+- A specimen's total for a period is that of its entries from the first day through the last.
+- A search for a closed piece's whole label finds it, however many others match. The picker for a join likewise offers the piece, of those that it's sent, whose label was typed. Finding a bone by its catalog number is only tested.
+- A block's saved find spot can be read only for a curator or the person who registered the block.
 
-**What it accepts.** Hours are refused for a day before 2000. Those that break no rule aren't refused, and are saved for the person, day and amount that were asked for. An entry, late or not, changes no piece or its history. A curator's lowering is taken on any piece just when it's below what the entry counts, and is saved with its amount and reason. Neither that nor a strike changes a piece or its history. A split isn't refused to the person who has the piece. An approval gives the new piece to nobody but a proposer who had one of its parts, and never joins pieces of two specimens. A move takes all the blocks that its form named and no others, and changes no piece, entry or piece's history.
+**What it accepts:**
+- Hours are refused for a day before 2000, or one that hasn't begun anywhere. Any others that keep the rules above are saved, for the person, day and amount that were asked for.
+- A curator can lower an entry on any piece, to any amount above 0 that's below what it counts. The amount and the reason are saved.
+- Logging, lowering and striking out change no piece or its history.
+- The person who has a piece can split it, as long as the new labels are free. That they always are is only tested.
+- An approved join goes on nobody's bench but that of a proposer who had one of its parts. It never joins pieces of two specimens.
+- A move takes all the blocks that its form named and no others, and changes no piece, entry or piece's history.
 
-**Where the proofs stop.** They're about the functions behind the routes, and the calls of those that return. They don't cover signing in, giving roles, turning a reply into JSON or CSV, or the rest of the page. They take Stet's store on trust. Apart from the links and the ties, they say nothing of rows that another version saved.
+**Where the proofs stop.** They cover which pieces the server sends, and the figures above. The words beside those are only tested: people's names, a piece's status, and an entry's day, method and remarks. In particular, the proofs tell people apart by account, so they don't stop two from having names that look the same (see REVIEWS.md).
+
+They don't cover signing in, giving roles, turning a reply into JSON or CSV, or any of the page but the picker. They don't promise that a call finishes, and they take Stet's store on trust. Of data that another version saved, they cover only what's under "The whole record".
 
 ## What's only checked or tested
 - The store checks on every change that labels are unique, and that no two specimens' names differ only in case or spacing.
@@ -52,7 +62,7 @@ Those rules go by each person's rank, and a researcher's is proved to be below a
 - In Chromium, that the drawing's labels are whole, that it opens with the piece's own box readable and a fragment's parent's too, and that each box can be reached by pointer and by keyboard (src/family.tests). Also that a curator's correction buttons are whole, as are those under "Recently on your bench", and that neither that list nor the specimens' screens scroll sideways.
 - That no reply gives away a find spot or an email address, even by a refusal, and that visitors are refused (src/access.tests).
 - That a piece goes only to someone who can work on it, that a join does go to a proposer who still has one of its pieces, and that a piece isn't finished while a proposal waits for it. The proved rules would let a curator's change break any of those.
-- That no two members get names that differ only in case, spacing or invisible marks.
+- That no two members get names that differ only in case, in the amount of space between words, or in the usual invisible marks. Some other blank characters get through.
 - That the other mutations accept what they should and save what was asked for, and the words of each refusal. Random days of assigning, logging on time and late, lowering, striking, splitting, joining, finishing and moving blocks are compared with a plain model (src/model.tests).
 - That an assignment, a hand-in, a finish, a sending back or an approval is refused if a piece has changed since its screen showed it. Declining or withdrawing a proposal, correcting an entry, and changing someone's role, make no such check. Also races, lost replies, crashes and restarts (src/together.tests, src/moves.tests, src/late_hours.tests).
 - A lab of 900 blocks on the built server (test/large_lab.py), and that every screen's queries answer for very deep families and very large proposals (test/extreme_labs.py).
