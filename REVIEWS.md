@@ -58,3 +58,64 @@ I saw each of these. They follow NOTES.md, but could hurt someone.
   picker among 100 like labels; random clicks; and long names and links at 390, 768 and 1280 wide.
 - A curator's board of 3,000 open pieces opened in 1.6 s, and the drawing of 834 fragments that were
   joined one at a time in 4.4 s.
+
+## 9 January 2027, a second review, at 413d76a
+The code is the same as above, so those two bugs are still open. This one looked at what that left:
+the forms for splits and joins, accounts and mail, tables, the drawing's lines, and damaged data.
+It found two more small bugs, both in Chromium on the built server, and no wrong total.
+
+### Bugs
+**1. "Split into 3 pieces" makes two, for good, if one piece's name is just a space.**
+- *Input:* Mona presses Split on her block, and then Add a piece. She types `Jaw`, one space and
+  `Rib` in the three rows, as she might for a scrap that she can't name yet, and presses "Split into
+  3 pieces".
+- *Right answer:* it's refused, with a message at Piece 2. That's what happens if the row is empty,
+  and the server refuses those three names too. NOTES.md says that no fragment gets lost.
+- *What it did:* closed the form with no message, and split the block into two: /1 Jaw and /2 Rib.
+  The second fragment has no record, and the third has the label that would have been its. A split
+  can't be undone.
+
+**2. Enter on a label that the join's picker can't find sends the proposal without that piece.**
+- *Input:* Mona has WH-1, WH-2 is open, and WH-3 is finished. In "Propose a join" on WH-1 she types
+  `WH-2` and Enter, which adds it, and then `WH-3` and Enter. A mistyped label does the same.
+- *Right answer:* the form stays open and nothing is sent. She has named three pieces, and a proposal
+  is never reworded.
+- *What it did:* showed "No matches", and at Enter closed the form and sent the curator a proposal
+  to join just WH-1 and WH-2, with the suggested name and no reason. Nothing said that WH-3 was left
+  out. She can withdraw it if she notices before it's approved. Pressing "Send to the curator" also
+  drops a label that's typed and not yet picked, even an open piece's.
+
+### For the owner to decide
+I saw each of these. None breaks NOTES.md, but they could hurt someone.
+- **Mending a typo in a finished bone's name or catalog number has side effects.** The only way is to
+  reopen it and finish it again. The Finish form then starts blank, so unless the number is typed
+  again, the bone loses it and a search for it finds nothing. The finished date becomes today. Its
+  last holder gets seven new days: Mona logged 3 h for 15 March on a bone first finished on 1 March.
+- **A wrong field number is permanent once the block is split, and shuts out the right block.** WH-114
+  was registered as WH-141 and split. It couldn't be corrected, and the real WH-141 was refused.
+- **A join that was approved by mistake ties two animals for good.** After it's split again, the two
+  blocks still only move together, and each half's total has both blocks' hours.
+- **"Make a researcher" empties a bench in one click, with no question.** Making Karim a preparator
+  again gave back none of his 30 pieces. That menu also changes while it's open: once another curator
+  had disabled him, the click that was meant for Disable enabled him again.
+- **A disabled curator's invitations still work.** Eve invited a second address as a curator, and was
+  disabled. She then used the link, and was a curator again. People does list the invitation.
+- **A curator isn't told when the relay refuses an invitation's mail.** Only the server's log says so.
+- **A click outside a form throws away what's typed,** such as a block's field notes, with no question.
+- **In Blocks, a new search clears the ticks.** Find and tick WH-17, and then WH-41, and the move has
+  only WH-41. Its form does show that.
+
+### What I tried, and found nothing
+- Accounts: odd and repeated addresses, a second invitation, used and outdated links, a demoted
+  curator's open screens, Back after signing out, and ADMIN_EMAIL naming a member or a disabled curator.
+- A mail relay that refuses, defers or hangs, with good mail among the bad and a kill while it hung.
+- A data file that's cut short, emptied, missing, overwritten in part or replaced while in use, and a
+  second server on the same data through a link. Each was refused, and none gave a wrong answer.
+- 60 drawings from six random families, at 390 and 1280 wide, against a model of my own: every
+  ancestor, line and figure was right, no boxes overlapped, and no line passed behind one.
+- Approve, Finish and Send back left open through someone else's change; double clicks; searching and
+  paging the tables; seven time zones; half-typed dates; and addresses that lead nowhere.
+- A lab of 3,000 blocks and 99,000 entries, with 250 blocks joined one at a time in each whale. The
+  slowest screen, Blocks, opened in 2.5 s, and the lab's total was right after a kill.
+- `stet release` passes. I couldn't try its `--verify`, `stet deploy docker` or out/backup, since they
+  need tools that weren't installed.
