@@ -1,8 +1,11 @@
 // What becomes of a curator's invitations once they're no longer a curator.
+import random
+import tasks
 import server/scenarios { anonymous, checkpoint, kill, start, wait }
 import ./account { mailed_code, signed_in }
 import ./lab { Person, in_lab, member }
-import ./people
+import ./main { play }
+import ./people { id_of }
 import ./reset
 import ./roles { Role }
 
@@ -78,5 +81,134 @@ test "a curator's invitations stay for as long as they're a curator" {
     lab.hala.send(Server.people.set_role(eve.id, :curator))
     lab.hala.send(Server.people.set_disabled(eve.id, false))
     for code in codes { expect is_accepted(code) }
+  })
+}
+
+test "whatever races with a curator's removal, it succeeds and leaves no invitation of theirs" {
+  set_time_limit(2m)
+  in_lab(lab => {
+    eve = member("Eve", :curator)
+    code = invite(eve, "Ann", :curator)
+    removal =
+      each(Server.people.set_disabled(eve.id, true), Server.people.set_role(eve.id, :preparator))
+    simulate(only: [], () => {
+      went_through = tasks.map_index(3, i => match i {
+        0 => lab.hala.refusal(removal) is none
+        1 => eve.refusal(Server.people.invite("Di", "di@example.com", :curator)) is none
+        else => is_accepted(code)
+      })
+
+      expect went_through[0] and still_invited(lab.hala).is_empty()
+      expect lab.hala.send(Server.people.list()).any(it => it.name == "Ann") == went_through[2]
+    })
+  })
+}
+
+// ## Random comings and goings
+
+// Someone whom People should list. Until they accept, `sender` is whoever invited them last, and
+// `code` is in the one link that should work.
+data Listed { role: Role, is_disabled: Bool = false, sender: Text? = none, code: Text? = none }
+
+// By name. It leaves out the first curator, who stays one throughout.
+type Roll { people: Map<Text, Listed> = Map(), codes_sent: List<Text> = [], withdrawn: Int = 0 }
+
+type Step = invite | accept | withdraw | give_role | disable | enable | restart
+
+fn Roll.curators(self) -> List<Text> {
+  var names: List<Text> = ["admin"]
+  for name, it in @people {
+    if it.role is :curator and not it.is_disabled and it.sender is none { names.push(name) }
+  }
+
+  names
+}
+
+// The curator `by` takes the step on `name`, unless it makes no sense for them.
+fn Roll.try_step(edit self, step: Step, by: Text, name: Text, role: Role) {
+  client = signed_in(by)
+  found = copy @people.get(name)
+  if step is :invite {
+    if found is some(it) and (it.sender is none or it.is_disabled) { return }
+    code = invite(Person { client, id: id_of(client, by) }, name, role)
+    @people[name] = Listed { role, sender: by, code }
+    @codes_sent.push(code)
+    return
+  }
+
+  was = found else return
+  id = id_of(client, name)
+  match step {
+    :accept if was.code is some(code) => {
+      expect is_accepted(code)
+      @people[name] = Listed { role: was.role }
+    }
+    :withdraw if was.sender is not none => {
+      client.send(Server.people.withdraw(id))
+      _ = @people.swap_remove(name)
+    }
+    :give_role if name != by => {
+      client.send(Server.people.set_role(id, role))
+      @people[name] = Listed { ..was, role }
+    }
+    :disable if name != by => {
+      client.send(Server.people.set_disabled(id, true))
+      @people[name] = Listed { ..was, is_disabled: true, code: none }
+    }
+    :enable if name != by => {
+      client.send(Server.people.set_disabled(id, false))
+      @people[name] = Listed { ..was, is_disabled: false }
+    }
+    :restart => restart()
+    else => {}
+  }
+}
+
+// However its sender stopped being a curator, an invitation goes with them.
+fn Roll.drop_orphans(edit self) {
+  (curators, count) = (@curators(), @people.size)
+  @people.retain((_, it) => curators.has(it.sender else "admin"))
+  @withdrawn += count - @people.size
+}
+
+fn Roll.expect_same(self) {
+  listed = signed_in("admin").send(Server.people.list()).filter(it => it.may_change)
+  expect listed
+      .map(it => (copy it.name, it.role, it.is_disabled, it.is_invited))
+      .sorted_by(it => copy it.0)
+    == @people
+      .map((name, it) => (copy name, it.role, it.is_disabled, it.sender is not none))
+      .sorted_by(it => copy it.0)
+}
+
+test "an invitation stands just while whoever sent it last has been a curator ever since" {
+  set_time_limit(2m)
+  var dice = random.new(each(0..6))
+  play(() => {
+    var roll = Roll {}
+    for name in ["eve", "fay"] {
+      for step in [Step.invite, :accept] { roll.try_step(step, "admin", name, :curator) }
+    }
+
+    steps = Step.all[..] + [Step.invite, :invite, :invite, :give_role, :enable]
+    for _ in 0..150 {
+      curators = roll.curators()
+      name: Text = if dice.below(2) == 0 {
+        ["eve", "fay"][dice.below(2)]
+      } else {
+        "guest{dice.below(8)}"
+      }
+
+      role = [Role.curator, :curator, :curator, :preparator, :researcher][dice.below(5)]
+      roll.try_step(steps[dice.below(steps.size)], curators[dice.below(curators.size)], name, role)
+      roll.drop_orphans()
+      roll.expect_same()
+    }
+
+    for code in roll.codes_sent {
+      expect is_accepted(code) == roll.people.any((_, it) => it.code == code)
+    }
+
+    expect roll.withdrawn > 0  // Otherwise the steps were too few to show anything.
   })
 }
