@@ -22,6 +22,10 @@ before it may.
 - Only a curator and the person who registered a block can see exactly where it was found.
 - Only a curator can see email addresses.
 - A curator may work at the bench, and approve their own join. The record names who did each.
+- An invitation belongs to whoever sent it last, and can't be accepted once they've stopped being a
+  curator. Disabling them or giving them another role withdraws, for good, each one that hasn't
+  been accepted. Those who have accepted stay.
+- Removing a curator always succeeds, however many pieces or invitations they have.
 
 ### Pieces
 - A piece that has been split or joined never changes again, and accepts no further work, even from
@@ -122,6 +126,8 @@ A *specimen* is one animal. Approved joins *tie* blocks together, directly or th
 - A drawing opens whole if it can be read that way, and otherwise at full size on the piece's own
   box, with a fragment's parent just above it. It goes back to that when the family grows or its
   frame changes size.
+- A removed curator's invitations all stop working, and leave People, at once. If there are over
+  1,000, the names and addresses of the rest are freed in the next few seconds.
 - Someone can be given pieces once they've accepted their invitation.
 - A search for closed pieces shows any that has just that label or catalog number, and then the
   newest 30 others. The picker for a join shows the one with that label, and then the oldest 50.

@@ -24,6 +24,7 @@ A *piece* is a block, a fragment or a join, and is *open* until it's split, join
 - No new entry takes anyone over 24 hours for one day, going by what their entries count now.
 - A piece's history is only added to, and each change to the piece adds a line.
 - Only a curator creates or renames a specimen, or moves a piece to another. No specimen is deleted. Each block that moves adds a line to the specimens' history, with who moved it, where it was and where it went. That history is only added to.
+- An invitation is saved under the curator who sent it last. That it stops working when they're removed is only tested.
 
 **The whole record** starts out like this, and every change keeps it so (src/integrity.stet, src/lineage_proofs.stet, src/ties.stet). A new version also checks this of the saved data, and won't start if it's wrong.
 - One piece is in another's ancestry just when the other is among what came from it.
@@ -62,6 +63,7 @@ They don't cover signing in, giving roles, turning a reply into JSON or CSV, or 
 - In Chromium, that the drawing's labels are whole, that it opens with the piece's own box readable and a fragment's parent's too, and that each box can be reached by pointer and by keyboard (src/family.tests). Also that a curator's correction buttons are whole, as are those under "Recently on your bench", and that neither that list nor the specimens' screens scroll sideways.
 - That no reply gives away a find spot or an email address, even by a refusal, and that visitors are refused (src/access.tests).
 - That a piece goes only to someone who can work on it, that a join does go to a proposer who still has one of its pieces, and that a piece isn't finished while a proposal waits for it. The proved rules would let a curator's change break any of those.
+- That disabling or demoting a curator withdraws just the invitations that they sent last and nobody has accepted. Random invitations and removals are compared with a plain model (src/invitations.tests), and 2,500 are withdrawn on the built server (test/flooded_invitations.py).
 - That no two members get names that differ only in case, in the amount of space between words, or in the usual invisible marks. Some other blank characters get through.
 - That the other mutations accept what they should and save what was asked for, and the words of each refusal. Random days of assigning, logging on time and late, lowering, striking, splitting, joining, finishing and moving blocks are compared with a plain model (src/model.tests).
 - That an assignment, a hand-in, a finish, a sending back or an approval is refused if a piece has changed since its screen showed it. Declining or withdrawing a proposal, correcting an entry, and changing someone's role, make no such check. Also races, lost replies, crashes and restarts (src/together.tests, src/moves.tests, src/late_hours.tests).
@@ -86,6 +88,8 @@ For a hosting service, run `stet release --verify --target x86_64-linux-gnu` and
 
 One move takes up to about 30,000 blocks, since a request holds 2 MB.
 
+Earlier versions didn't save who sent an invitation. So an invitation from before the upgrade belongs to nobody, and still works if its sender is removed, until it expires a week after it was mailed. Withdraw it in People, or send it again to make it your own.
+
 There's no quota on what a member adds, and nothing is deleted. Someone who floods the lab with notes or pieces can be disabled, but only a backup undoes a flood.
 
-A version from before late hours won't start on data in which a piece has since left a bench. Nor will one from before specimens on data that has any, or one from before entries could be lowered once one has been. So take a backup before you upgrade.
+A version that didn't save an invitation's sender won't start on data that has any. Nor will one from before late hours on data in which a piece has since left a bench, one from before specimens on data that has any, or one from before entries could be lowered once one has been. So take a backup before you upgrade.

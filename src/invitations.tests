@@ -19,9 +19,12 @@ fn invite(sender: Person, name: Str, role: Role = :preparator) -> Text {
 }
 
 fn is_accepted(code: Str) -> Bool {
-  status = anonymous().post_call(Server.reset.set_password(code, "a-password")).status()
-  expect status == 200 or status == 403
-  status == 200
+  anonymous().send(Server.reset.set_password(code, "a-password")) catch refusal {
+    expect refusal.code == "bad-link"
+    return false
+  }
+
+  true
 }
 
 fn still_invited(curator: Person) -> List<Text> {
@@ -82,6 +85,15 @@ test "a curator's invitations stay for as long as they're a curator" {
     lab.hala.send(Server.people.set_disabled(eve.id, false))
     for code in codes { expect is_accepted(code) }
   })
+}
+
+test "an invitation that has lapsed is refused, even before it has been withdrawn" {
+  var db = State {}
+  db.terms.put("eve", Term { number: 1 })
+  for (id, term) in [("ann", 0), ("bo", 1)] { db.invitations.put(id, Invited { by: "eve", term }) }
+  expect accept(edit db, "ann") fails _
+  accept(edit db, "bo")
+  expect db.invitations.all().keys() == ["ann"]
 }
 
 test "whatever races with a curator's removal, it succeeds and leaves no invitation of theirs" {

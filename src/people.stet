@@ -11,6 +11,7 @@ import ./account
 import ./account { UserName }
 import ./account_mail
 import ./curation
+import ./invitations
 import ./roles
 import ./roles { Role }
 import ./state { database, State }
@@ -51,7 +52,8 @@ pub data Person {
 pub Person is fields.Fields
 
 export query list(staff: Staff) -> List<Person> {
-  database.members().list().items.map(member => Person {
+  listed = database.members().list().items.filter(it => not database.state().has_lapsed(it.id))
+  listed.map(member => Person {
     id: member.id,
     name: account.name_of(database.state(), member.id),
     email: member.name,
@@ -77,18 +79,21 @@ Invitation is backend.Change {
     member = password_reset.invite(edit tx, @email, members.as_staff(staff), database)
     members.set_role(edit tx, member.id, @role.rank(), members.as_staff(staff), database)
     account.set_name(edit db, member.id, @name)
+    invitations.record(edit db, tx, member.id)
   }
 }
 
 // Removes someone who hasn't accepted, which ends their link and frees their address.
 export mutation withdraw(staff: Staff, edit db: State, edit tx: Tx, id: Text) {
-  members.withdraw_invitation(edit tx, id, members.as_staff(staff), database)
-  db.names.remove(id)
+  invitations.withdraw(edit db, edit tx, id, members.as_staff(staff))
 }
 
 export mutation set_role(staff: Staff, edit db: State, edit tx: Tx, id: Text, role: Role) {
   members.set_role(edit tx, id, role.rank(), members.as_staff(staff), database)
   if role is :researcher { curation.clear_bench(edit db, tx, id) }
+  if role is not :curator {
+    invitations.end_term(edit db, edit tx, id, members.as_staff(staff))
+  }
 }
 
 // For someone who has left. They're signed out and can't sign in, and their rows stay.
@@ -102,6 +107,7 @@ export mutation set_disabled(
   if is_disabled {
     members.disable(edit tx, id, members.as_staff(staff), database)
     curation.clear_bench(edit db, tx, id)
+    invitations.end_term(edit db, edit tx, id, members.as_staff(staff))
   } else {
     members.enable(edit tx, id, members.as_staff(staff), database)
   }

@@ -214,3 +214,22 @@ pub MoveIndexes is store.Indexes<MoveKey, Move> {
     @specimen.add(move.to)
   }
 }
+
+// An invitation that hasn't been accepted: the curator who sent it last, and their term's number.
+pub data Invited { by: Text, term: Int }
+
+pub data InvitedIndexes { by_term: store.Index<(Text, Int)> }
+
+pub InvitedIndexes is store.Indexes<Text, Invited> {
+  fn add_keys(edit self, _id: Text, invited: Invited) { @by_term.add((invited.by, invited.term)) }
+}
+
+// Someone's `number` goes up when they stop being a curator while they have invitations out.
+// `more_due` is when to go on withdrawing those, if there were too many for one change.
+pub data Term { number: Int, more_due: Moment? = none }
+
+pub data TermIndexes { more_due: store.Due }
+
+pub TermIndexes is store.Indexes<Text, Term> {
+  fn add_keys(edit self, _id: Text, term: Term) { @more_due.add(term.more_due) }
+}

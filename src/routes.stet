@@ -14,6 +14,7 @@ import ./family
 import ./field_records
 import ./history
 import ./hours
+import ./invitations
 import ./joins
 import ./pieces
 import ./ledger
@@ -58,6 +59,7 @@ pub fn add(edit router: backend.Router) {
   specimens.add_routes(edit router)
   backend.add_sign_out(edit router, database)
   router.background(() => account_mail.send_links(database))
+  router.background(() => invitations.withdraw_the_rest())
 }
 
 // Says who sent each request.

@@ -108,3 +108,10 @@ pub fn State.specimen_of(self, id: PieceId) -> SpecimenId {
 pub fn State.place(edit self, id: PieceId, to: SpecimenId) {
   if @specimen_of(id) != to { @placements.put(id, to) }
 }
+
+pub fn State.term_of(self, user_id: Str) -> Int { @terms.get(user_id)?.number else 0 }
+
+// Whether this is someone who was invited by a curator who has stopped being one since.
+pub fn State.has_lapsed(self, user_id: Str) -> Bool {
+  @invitations.get(user_id) is some(invited) and invited.term != @term_of(invited.by)
+}

@@ -21,8 +21,33 @@ inline fn is_on_own_bench(db: State, tx: Tx, id: PieceId) -> Bool {
 
 // ## People and blocks
 
+// A lapsed invitation may be withdrawn in the background, and its name goes with it.
 pub inline fn names_are_own(before: State, after: State, tx: Tx) -> Bool {
-  after.names.all_changes(before.names, (id, _, _) => is_by_or_curator(tx, id))
+  after.names.all_changes(before.names, (id, _, new_name) => {
+    is_by_or_curator(tx, id) or (new_name is none and before.has_lapsed(id))
+  })
+}
+
+pub inline fn curator_invites(before: State, after: State, tx: Tx) -> Bool {
+  after.invitations.all_changes(before.invitations, (_, _, new_invited) => {
+    invited = new_invited else return true
+    roles.is_curator(tx.role)
+      and invited.by == tx.user_id
+      and invited.term == before.term_of(invited.by)
+  })
+}
+
+pub inline fn invitations_are_kept(before: State, after: State, tx: Tx) -> Bool {
+  after.invitations.all_changes(before.invitations, (id, _, _) => {
+    is_by_or_curator(tx, id) or before.has_lapsed(id)
+  })
+}
+
+pub inline fn terms_move_on(before: State, after: State, tx: Tx) -> Bool {
+  after.terms.all_changes(before.terms, (id, _, _) => {
+    (was, now) = (before.term_of(id), after.term_of(id))
+    now == was or (now > was and roles.is_curator(tx.role))
+  })
 }
 
 pub inline fn records_are_own(before: State, after: State, tx: Tx) -> Bool {

@@ -5,7 +5,8 @@ import server/private_rows { Private }
 import ../share/inputs { FieldRecord, Line }
 import ../share/work { Stint }
 import ./records {
-  Block, Change, Departure, Event, Finish, Lowering, Move, Piece, Ruling, Specimen, Stage, Strike,
+  Block, Change, Departure, Event, Finish, Invited, Lowering, Move, Piece, Ruling, Specimen, Stage,
+  Strike, Term,
 }
 import ./roles { Role }
 
@@ -15,7 +16,8 @@ const finished = Stage.finished(Finish { outcome: :bone, catalog_number: "", at:
 // split into 4 and 5, which Mona has proposed to join again. Her second proposal was declined. She
 // has logged 10 hours on each of 1 and 3. Piece 6 is one that Karim has handed in, with an hour
 // of hers from the day before, which Hala has lowered from 3. She has put that piece in specimen 2,
-// and 1 is empty. Piece 6 left Mona's bench a week ago.
+// and 1 is empty. Piece 6 left Mona's bench a week ago. Hala has invited Ann in this term, and Di
+// in an earlier one.
 fn sample_lab() -> State {
   var lab = State {}
   lab.pieces.insert(1, Piece { label: "WH-1", name: "Skull", holder: "mona" })
@@ -34,6 +36,12 @@ fn sample_lab() -> State {
   for (id, name) in [(1, "A"), (2, "B")] { lab.specimens.insert(id, Specimen { name }) }
   lab.placements.insert(6, 2)
   lab.moves.insert((1, 6), move_by("hala", 0, 2))
+  lab.terms.insert("hala", Term { number: 1 })
+  for (id, term) in [("ann", 1), ("di", 0)] {
+    lab.invitations.insert(id, Invited { by: "hala", term })
+    lab.names.insert(id, id)
+  }
+
   lab
 }
 
@@ -142,6 +150,38 @@ test "only a curator sets someone else's name" {
   expect broken_by(each("mona", "hala"), lab => lab.names.put("mona", "Mona")) is none
   expect broken_by("karim", lab => lab.names.put("mona", "Mona"))
     == "only a curator sets someone else's name"
+
+  // The job that withdraws lapsed invitations has no user.
+  expect broken_by("", lab => lab.names.remove("di")) is none
+  expect broken_by("", lab => lab.names.remove("ann")) == "only a curator sets someone else's name"
+  expect broken_by("", lab => lab.names.put("di", "Di"))
+    == "only a curator sets someone else's name"
+}
+
+test "a curator invites in their own name, and for their present term" {
+  rule = "a curator invites in their own name, and for their present term"
+  id = each("bo", "ann", "di")
+  expect broken_by("hala", lab => lab.invitations.put(id, Invited { by: "hala", term: 1 })) is none
+  expect broken_by("hala", lab => lab.invitations.put(id, Invited { by: "hala", term: 2 })) == rule
+  expect broken_by(each("hala", "mona"), lab => lab.invitations.put(id, Invited {
+    by: "mona",
+    term: 0,
+  })) == rule
+}
+
+test "until it lapses, only a curator or the person invited ends an invitation" {
+  rule = "until it lapses, only a curator or the person invited ends an invitation"
+  expect broken_by(each("ann", "hala"), lab => lab.invitations.remove("ann")) is none
+  expect broken_by(each("mona", ""), lab => lab.invitations.remove("ann")) == rule
+  expect broken_by("", lab => lab.invitations.remove("di")) is none
+}
+
+test "only a curator ends a term, and none comes back" {
+  rule = "only a curator ends a term, and none comes back"
+  expect broken_by("hala", lab => lab.terms.put("eve", Term { number: 1 })) is none
+  expect broken_by("mona", lab => lab.terms.put("eve", Term { number: 1 })) == rule
+  expect broken_by("hala", lab => lab.terms.put("hala", Term { number: 0 })) == rule
+  expect broken_by("hala", lab => lab.terms.remove("hala")) == rule
 }
 
 test "a field record is written by its owner or a curator" {

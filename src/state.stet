@@ -13,8 +13,8 @@ import ./integrity
 import ./recording
 import ./records {
   Block, Change, Departure, DepartureIndexes, DepartureKey, Entry, EntryIndexes, EntryKey, Event,
-  Join, JoinId, JoinIndexes, Move, MoveIndexes, MoveKey, Piece, PieceId, PieceIndexes, Specimen,
-  SpecimenIndexes,
+  Invited, InvitedIndexes, Join, JoinId, JoinIndexes, Move, MoveIndexes, MoveKey, Piece, PieceId,
+  PieceIndexes, Specimen, SpecimenIndexes, Term, TermIndexes,
 }
 import ./roles { Role }
 import ./rules
@@ -44,6 +44,12 @@ pub type State {
   // A split or a join adds no row here, since those pieces take no late hours.
   pub departures: store.Table<DepartureKey, Departure, store.InMemory, DepartureIndexes> =
     store.Table(),
+
+  // By the id of the person who's invited. One from before senders were saved has no row.
+  pub invitations: store.Table<Text, Invited, store.InMemory, InvitedIndexes> = store.Table(),
+
+  // By user id. Read it with `term_of`, since most people have no row.
+  pub terms: store.Table<Text, Term, store.InMemory, TermIndexes> = store.Table(),
 }
 
 pub State is store.Tables
@@ -80,6 +86,8 @@ pub State is saved_state.Stored {
       placements: _,
       moves: _,
       departures: _,
+      invitations: _,
+      terms: _,
     } = after
 
     kept_names = tx.keeps_rule(
@@ -87,6 +95,24 @@ pub State is saved_state.Stored {
       rules.names_are_own(before, after, tx),
     )
     proved require kept_names
+
+    kept_inviting = tx.keeps_rule(
+      "a curator invites in their own name, and for their present term",
+      rules.curator_invites(before, after, tx),
+    )
+    proved require kept_inviting
+
+    kept_invitations = tx.keeps_rule(
+      "until it lapses, only a curator or the person invited ends an invitation",
+      rules.invitations_are_kept(before, after, tx),
+    )
+    proved require kept_invitations
+
+    kept_terms = tx.keeps_rule(
+      "only a curator ends a term, and none comes back",
+      rules.terms_move_on(before, after, tx),
+    )
+    proved require kept_terms
 
     kept_records = tx.keeps_rule(
       "a field record is written by its owner or a curator",

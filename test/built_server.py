@@ -18,7 +18,7 @@ class Lab:
     def start(self, email="curator@example.com"):
         """Signs in as that curator, who is added if they're new."""
         self.cookie = ""
-        settings = {"ADMIN_EMAIL": email, "ADMIN_PASSWORD": PASSWORD}
+        settings = {"ADMIN_EMAIL": email, "ADMIN_PASSWORD": PASSWORD, "SMTP": "log"}
         with open("server.log", "a") as log:
             self.server = subprocess.Popen(
                 [os.environ["PROGRAM"]], env=os.environ | settings, stdout=log, stderr=log
@@ -36,7 +36,7 @@ class Lab:
         self.server.terminate()
         self.server.wait()
 
-    def call(self, export, **arguments):
+    def post(self, export, arguments):
         headers = {
             "content-type": "application/json",
             "origin": f"http://127.0.0.1:{PORT}",
@@ -44,7 +44,16 @@ class Lab:
         }
         self.connection.request("POST", f"/_calls/{export}", json.dumps(arguments), headers)
         reply = self.connection.getresponse()
-        body = reply.read()
+        return reply, reply.read()
+
+    def refusal(self, export, **arguments):
+        """Returns the message, or None if the call goes through."""
+        reply, body = self.post(export, arguments)
+        assert reply.status < 500, (export, reply.status, body)
+        return None if reply.status == 200 else json.loads(body)["message"]
+
+    def call(self, export, **arguments):
+        reply, body = self.post(export, arguments)
         assert reply.status == 200, (export, reply.status, body)
         for cookie in reply.headers.get_all("set-cookie", []):
             self.cookie += cookie.split(";")[0] + "; "
