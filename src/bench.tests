@@ -1,5 +1,6 @@
 import test_tabs { css }
 import server/scenarios
+import ./history
 import ./lab { in_lab }
 
 with scenarios
@@ -40,6 +41,40 @@ test "a block is split, and its parts are numbered on from each other" with test
     expect tab.texts(css(".became a")) == ["WH-1/4 Head", "WH-1/5 Shaft"]
     expect tab.texts(css(".history p"))
       == ["Mona split it into WH-1/4 and WH-1/5", "Mona split it from WH-1"]
+  })
+}
+
+// The message at each of the split form's rows, or "" if it has none.
+fn row_messages(tab: test_tabs.BrowserTab) -> List<Text> {
+  List.filled_by(tab.count(css(".part-row")), at => {
+    tab.texts(css(".part-row:nth-of-type({at + 1}) .field-error")).join("")
+  })
+}
+
+const no_name = "Enter a name of up to 100 characters."
+
+test "a row that holds only spaces stops a split, and the form keeps what was typed"
+    with test_tabs {
+  set_time_limit(2m)
+  in_lab(lab => {
+    id = lab.block_for(lab.mona, "WH-1")
+    before = lab.rana.send(Server.history.of_piece(id))
+    (at, blank) = each((1, " "), (0, "   "), (2, "\u{a0}"))
+    var names: List<Text> = ["Jaw", "Scrap", "Rib"]
+    name = replace(edit names[at], blank)
+    tab = lab.mona.open("/pieces/{id}")
+    tab.click("Split")
+    tab.click("Add a piece")
+    for i, typed in names { tab.type("Piece {i + 1}", typed) }
+    tab.click("Split into 3 pieces")
+    expect lab.piece(id).status is :on_bench
+      and lab.rana.send(Server.history.of_piece(id)) == before
+    expect row_messages(tab) == names.map(it => Text(if it == blank { no_name } else { "" }))
+    expect [1, 2, 3].map(row => tab.value("Piece {row}")) == names
+
+    tab.type("Piece {at + 1}", name)
+    tab.click("Split into 3 pieces")
+    expect tab.texts(css(".became a")) == ["WH-1/1 Jaw", "WH-1/2 Scrap", "WH-1/3 Rib"]
   })
 }
 
