@@ -1,3 +1,4 @@
+import random
 import test_tabs { css }
 import server/scenarios
 import ./history
@@ -75,6 +76,47 @@ test "a row that holds only spaces stops a split, and the form keeps what was ty
     tab.type("Piece {at + 1}", name)
     tab.click("Split into 3 pieces")
     expect tab.texts(css(".became a")) == ["WH-1/1 Jaw", "WH-1/2 Scrap", "WH-1/3 Rib"]
+  })
+}
+
+const real_names: List<Text> = ["Jaw", "Jaw", "Rib, left", " Tooth ", "0", "ضلع"]
+const blanks: List<Text> = ["", " ", "  ", "\t", "\u{a0}", "\u{3000}", "\u{200b}", "\u{feff} "]
+
+test "a split makes a piece of each row, in order, or else marks the rows that stop it"
+    with test_tabs {
+  set_time_limit(3m)
+  var dice = random.new(each(0..2))
+  in_lab(lab => {
+    for round in 0..4 {
+      id = lab.block_for(lab.mona, "WH-{round}")
+      tab = lab.mona.open("/pieces/{id}")
+      tab.click("Split")
+      var rows = List<Text>()
+      for at in 0..3 + dice.below(4) {
+        if at >= 2 { tab.click("Add a piece") }
+        choices = if dice.below(3) == 0 { blanks } else { real_names }
+        rows.push(choices[dice.below(choices.size)])
+        tab.type("Piece {at + 1}", rows[at])
+      }
+
+      removed = dice.below(rows.size)
+      tab.click("Remove piece {removed + 1}")
+      _ = rows.remove(removed)
+
+      // Each press is refused, until the last blank row has been given a name.
+      while rows.find_where(it => blanks.has(it)) is some(at) {
+        tab.click("Split into {rows.size} pieces")
+        expect lab.piece(id).status is :on_bench
+        expect row_messages(tab).map(it => not it.is_empty()) == rows.map(it => blanks.has(it))
+        expect List.filled_by(rows.size, i => tab.value("Piece {i + 1}")) == rows
+        rows[at] = "Scrap {at}"
+        tab.type("Piece {at + 1}", rows[at])
+      }
+
+      tab.click("Split into {rows.size} pieces")
+      expect lab.rana.send(Server.pieces.detail(id)).became.map(it => Text(it.name)) == rows
+      tab.close()
+    }
   })
 }
 
