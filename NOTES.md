@@ -33,6 +33,7 @@ before it may.
 - No piece is ever deleted, and what it came from never changes.
 - No fragment gets lost. Every piece leads back to numbered blocks, and a piece that's split or
   joined leads on to the pieces that it became.
+- A split has a piece for every row of its form, or isn't saved. A blank row is refused.
 - No two pieces have the same label.
 - Only a curator assigns a piece, finishes it or reopens it.
 - Only the person who has a piece on their bench splits it.

@@ -27,7 +27,9 @@ pub view RenameDialog(piece: Summary, on.close) {
 }
 
 pub view SplitDialog(piece: Summary, on.close) {
-  // Each row keeps its number when another is removed, so that it keeps what was typed too.
+  // Each row keeps its number when another is removed, so that it keeps what was typed too. Its
+  // field's name has that number, since a form leaves out the blanks among fields that share a
+  // name.
   var rows: List<Int> = [0, 1]
   var next_row = 2
 
@@ -52,7 +54,7 @@ pub view SplitDialog(piece: Summary, on.close) {
         <div class="part-row">
           <Field
             label="Piece {i + 1}"
-            name="names"
+            name="names[{row}]"
             required
             autocomplete="off"
             autofocus={row != 1}
