@@ -91,6 +91,63 @@ test "a lowering needs a reason and a smaller amount, even from a screen that's 
   })
 }
 
+// Opens the form that has this title, for an entry of 1 March, and fills it in.
+fn open_form(tab: test_tabs.BrowserTab, title: Str, hours: Str? = none) {
+  tab.click("{title}, Mar 1, 2027")
+  expect tab.texts(css("dialog h2")) == [title]
+  if hours is some(amount) { tab.type("Hours that should count", amount) }
+  tab.type("What's wrong with it", "A slip")
+}
+
+fn lowered_since(hours: Str) -> List<Text> {
+  ["That entry has been lowered, and counts {hours} now. Open this form again to correct it."]
+}
+
+test "a form that shows 20 h doesn't strike out the 2 h that its entry has been lowered to" {
+  set_time_limit(2m)
+  in_lab(lab => {
+    (eve, block) = (member("Eve", :curator), lab.block_for(lab.mona, "WH-2"))
+    lab.mona.log(block, 20)
+    (jaw, rib) = lab.mona.split(block)
+    tab = lab.hala.open("/pieces/{block}")
+    open_form(tab, "Strike out 20 h on WH-2")
+    eve.send(Server.hours.lower(block, 1, 2, "Typed 20 for 2"))
+    for _ in 0..2 {
+      tab.click("Strike it out")
+      expect [block, jaw, rib].map(id => lab.labor(id)) == [2, 2, 2]
+      expect tab.texts(css(".form-error")) == lowered_since("2 h")
+    }
+
+    tab.click("Cancel")
+    open_form(tab, "Strike out 2 h on WH-2")
+    tab.click("Strike it out")
+    expect [block, jaw, rib].map(id => lab.labor(id)) == [0, 0, 0]
+  })
+}
+
+test "a correction is refused once its own entry has changed, but not once another has" {
+  set_time_limit(2m)
+  in_lab(lab => {
+    (eve, block) = (member("Eve", :curator), lab.block_for(lab.mona, "WH-3"))
+    lab.mona.log(block, 8)
+    (mona, hala) = (lab.mona.open("/hours"), lab.hala.open("/hours"))
+    open_form(mona, "Strike out 8 h on WH-3")
+    open_form(hala, "Lower 8 h on WH-3", hours: "5")
+    eve.send(Server.hours.lower(block, 1, 6, "Less a break"))
+    mona.click("Strike it out")
+    hala.click("Lower it")
+    expect lab.labor(block) == 6
+    for tab in [mona, hala] { expect tab.texts(css(".form-error")) == lowered_since("6 h") }
+
+    hala.click("Cancel")
+    open_form(hala, "Lower 6 h on WH-3", hours: "5")
+    lab.mona.log(block, 4)
+    eve.send(Server.hours.lower(block, 2, 3, "Less a break"))
+    hala.click("Lower it")
+    expect lab.labor(block) == 8 and hala.count(css("dialog h2")) == 0
+  })
+}
+
 test "only a curator corrects a closed piece's entry, and every correction outlasts a restart" {
   in_lab(lab => {
     (block, bone) = make_a_slip(lab)
