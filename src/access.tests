@@ -10,7 +10,6 @@ import ./people { id_of, invited }
 import ./bench
 import ./curation
 import ./joins
-import ./hours
 import ./field_records
 import ./ledger
 import ./specimens
@@ -82,8 +81,8 @@ fn do_some_work(lab: Lab, name: Str) {
 
   block = lab.block_for(lab.mona, "{name}-1")
   for _ in 0..2 { lab.mona.log(block, 1) }
-  lab.mona.send(Server.hours.strike(block, 1, "Wrong piece."))
-  lab.hala.send(Server.hours.lower(block, 2, 0.5, "Half of that."))
+  lab.mona.send(lab.striking(block, 1, "Wrong piece."))
+  lab.hala.send(lab.lowering(block, 2, 0.5, "Half of that."))
   lab.mona.send(Server.bench.hand_in(lab.seen(block)))
   lab.finish(block)
   lab.hala.send(Server.curation.reopen(lab.seen(block), "There's rock left."))

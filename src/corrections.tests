@@ -66,7 +66,7 @@ test "a lowering needs a reason and a smaller amount, even from a screen that's 
     (block, bone) = make_a_slip(lab)
     tab = lab.hala.open("/pieces/{bone}")
     tab.click("Lower 20 h on WH-1, Dec 1, 2026")
-    lab.hala.send(Server.hours.lower(block, 1, 2, "Typed 20 for 2"))
+    lab.hala.send(lab.lowering(block, 1, 2, "Typed 20 for 2"))
     for (amount, reason, refusal) in [
       ("3", "Slip", "Enter less than the 2 h that it counts now."),
       ("0", "Slip", "Enter more than 0 hours, and up to 24."),
@@ -85,7 +85,7 @@ test "a lowering needs a reason and a smaller amount, even from a screen that's 
       (`"hours":1,"reason":" "}`, 400),
       (`"hours":1,"reason":"Slip"}`, 200),
     ] {
-      body = `{"id":1,"number":1,` + rest
+      body = `{"id":1,"number":1,"shown":2,` + rest
       expect lab.hala.client.post("/_calls/hours/lower", body).status() == status
     }
   })
@@ -111,7 +111,7 @@ test "a form that shows 20 h doesn't strike out the 2 h that its entry has been 
     (jaw, rib) = lab.mona.split(block)
     tab = lab.hala.open("/pieces/{block}")
     open_form(tab, "Strike out 20 h on WH-2")
-    eve.send(Server.hours.lower(block, 1, 2, "Typed 20 for 2"))
+    eve.send(lab.lowering(block, 1, 2, "Typed 20 for 2"))
     for _ in 0..2 {
       tab.click("Strike it out")
       expect [block, jaw, rib].map(id => lab.labor(id)) == [2, 2, 2]
@@ -133,7 +133,7 @@ test "a correction is refused once its own entry has changed, but not once anoth
     (mona, hala) = (lab.mona.open("/hours"), lab.hala.open("/hours"))
     open_form(mona, "Strike out 8 h on WH-3")
     open_form(hala, "Lower 8 h on WH-3", hours: "5")
-    eve.send(Server.hours.lower(block, 1, 6, "Less a break"))
+    eve.send(lab.lowering(block, 1, 6, "Less a break"))
     mona.click("Strike it out")
     hala.click("Lower it")
     expect lab.labor(block) == 6
@@ -142,7 +142,7 @@ test "a correction is refused once its own entry has changed, but not once anoth
     hala.click("Cancel")
     open_form(hala, "Lower 6 h on WH-3", hours: "5")
     lab.mona.log(block, 4)
-    eve.send(Server.hours.lower(block, 2, 3, "Less a break"))
+    eve.send(lab.lowering(block, 2, 3, "Less a break"))
     hala.click("Lower it")
     expect lab.labor(block) == 8 and hala.count(css("dialog h2")) == 0
   })
@@ -151,15 +151,15 @@ test "a correction is refused once its own entry has changed, but not once anoth
 test "only a curator corrects a closed piece's entry, and every correction outlasts a restart" {
   in_lab(lab => {
     (block, bone) = make_a_slip(lab)
-    lab.hala.send(Server.hours.lower(block, 1, 2, "Typed 20 for 2"))
+    lab.hala.send(lab.lowering(block, 1, 2, "Typed 20 for 2"))
     closed = "WH-1 has been split into WH-1/1 and WH-1/2, so it takes no more work."
     for person in [copy lab.mona, copy lab.rana] {
-      expect person.send(Server.hours.lower(block, 1, 1, "Slip")) fails e and e.kind is :forbidden
-      expect person.refusal(Server.hours.strike(block, 1, "Slip")) == closed
+      expect person.send(lab.lowering(block, 1, 1, "Slip")) fails e and e.kind is :forbidden
+      expect person.refusal(lab.striking(block, 1, "Slip")) == closed
     }
 
     expect lab.mona.log(block, 1) fails e and e.message == closed
-    lab.hala.send(Server.hours.lower(block, 1, 1.5, "Less a break"))
+    lab.hala.send(lab.lowering(block, 1, 1.5, "Less a break"))
     expect lab.labor(bone) == 5.5
 
     tab = lab.hala.open("/hours?month=2026-12")
@@ -167,7 +167,7 @@ test "only a curator corrects a closed piece's entry, and every correction outla
     tab.type("What's wrong with it", "Wrong block")
     tab.click("Strike it out")
     expect lab.labor(bone) == 4 and tab.count(css(".ledger tr:last-child td button")) == 0
-    expect lab.hala.refusal(Server.hours.lower(block, 1, 1, "Slip"))
+    expect lab.hala.refusal(lab.lowering(block, 1, 1, "Slip"))
       == "That entry has already been struck out."
 
     kill()
@@ -186,7 +186,7 @@ test "on a phone, a lowered entry with a long label fits, and its two buttons ar
   in_lab(lab => {
     block = lab.block_for(lab.mona, "WADI-HITAN-2026-0114")
     lab.mona.log(block, 20.25)
-    lab.hala.send(Server.hours.lower(block, 1, 10.25, "A slip"))
+    lab.hala.send(lab.lowering(block, 1, 10.25, "A slip"))
     tab = lab.hala.open("/hours")
     tab.resize(390, 800)
     buttons = tab.bounding_boxes(css(".ledger td button"))
@@ -204,7 +204,7 @@ test "both of a curator's buttons are whole, however long the rest of their row 
     _ = person.send(Server.account.rename(Edit.of("sara", name)))
     (part, _) = person.split(lab.block_for(person, number))
     person.send(Server.hours.log(part, Work { ..work_of(20.25), method: :gluing, note }))
-    lab.hala.send(Server.hours.lower(part, 1, 10.25, "A slip"))
+    lab.hala.send(lab.lowering(part, 1, 10.25, "A slip"))
     for address in ["/hours", "/pieces/{part}"] {
       tab = lab.hala.open(address)
       for width in [1280, 1024, 390] {

@@ -1,7 +1,6 @@
 import test_tabs { css }
 import server/scenarios { kill, start }
 import ./curation
-import ./hours
 import ./lab { Lab, in_lab }
 import ./portions { prepare_dorudon }
 
@@ -33,7 +32,7 @@ test "the list has each specimen's hours, pieces and progress, and ends with the
     ]
 
     lab.finish(5, outcome: :matrix)
-    lab.hala.send(Server.hours.lower(1, 1, 5.01, "A slip"))
+    lab.hala.send(lab.lowering(1, 1, 5.01, "A slip"))
     lab.finish(4)
     expect list_in(lab)[0] == "Dorudon A | 2 | 2 | 0 | Complete | 15.01 h"
     lab.hala.send(Server.curation.reopen(lab.seen(5), "There's a tooth in it."))

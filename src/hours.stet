@@ -3,7 +3,7 @@ import calls
 import time
 import server/backend { Now, Staff, Tx, User }
 import ../share/inputs { Line, Remark }
-import ../share/work { Method, Stint, in_hours }
+import ../share/work { Hours, Method, Stint, in_hours }
 import ./access
 import ./records { Entry, Lowering, PieceId, Strike }
 import ./state { State }
@@ -63,15 +63,23 @@ export mutation log(user: User, now: Now, edit db: State, id: PieceId, done: Wor
   db.entries.insert((id, number), Entry { by: user.id, day, hours, method, note, logged_at: now })
 }
 
-// The entry stays on show, but no longer counts.
+// The entry stays on show, but no longer counts. `shown` is what the form said that it counts.
 export mutation strike(
   user: User,
   now: Now,
   edit db: State,
   id: PieceId,
   number: Int,
+  shown: Hours,
   reason: Remark,
 ) {
+  claim succeeds
+    == ((old db).entries.row((id, number)) is some(was)
+      and was.strike is none
+      and was.counted() == shown
+      and (old db).pieces.row(id) is some(piece)
+      and access.may_strike(user, piece, was))
+  claim db.entries.differs_only_at(old db.entries, (id, number))
   claim identical(db, State { ..old db, entries: db.entries })
 
   entry = access.entry_to_strike(db, user, id, number)
@@ -86,10 +94,14 @@ export mutation lower(
   edit tx: Tx,
   id: PieceId,
   number: Int,
+  shown: Hours,
   hours: Stint,
   reason: Remark,
 ) {
-  claim succeeds == ((old db).entries.row((id, number)) is some(was) and hours < was.counted())
+  claim succeeds
+    == ((old db).entries.row((id, number)) is some(was)
+      and was.counted() == shown
+      and hours < shown)
   claim identical(db, State { ..old db, entries: db.entries })
   claim if succeeds {
     db.entries.differs_only_at(old db.entries, (id, number))

@@ -42,11 +42,11 @@ test "a piece that was split, joined or finished takes no new work, and only a c
     // Mona had it, so she could still log late hours if it's finished.
     logger = if ending == "finished" { lab.karim } else { lab.mona }
     expect logger.log(id, 1) fails e and e.message.contains(ending)
-    expect lab.mona.send(Server.hours.strike(id, 1, "Wrong")) fails e and e.message.contains(ending)
+    expect lab.mona.send(lab.striking(id, 1, "Wrong")) fails e and e.message.contains(ending)
     expect lab.labor(id) == 2
 
     before = (lab.piece(id), lab.rana.send(Server.history.of_piece(id)))
-    lab.hala.send(Server.hours.strike(id, 1, "Wrong"))
+    lab.hala.send(lab.striking(id, 1, "Wrong"))
     expect lab.labor(id) == 0
     expect (lab.piece(id), lab.rana.send(Server.history.of_piece(id))) == before
   })
@@ -62,7 +62,7 @@ test "a day has 24 hours for each person, over all of their pieces" {
     lab.mona.log(second, 8, day: "2027-02-28")
     lab.karim.log(lab.block_for(lab.karim, "WH-3"), 24)
 
-    lab.mona.send(Server.hours.strike(first, 1, "That should be 2."))
+    lab.mona.send(lab.striking(first, 1, "That should be 2."))
     lab.mona.log(first, 2)
     expect lab.labor(first) == 2
   })
@@ -88,17 +88,17 @@ test "an entry is struck out once, by its author or a curator" {
     lab.mona.log(id, 2)
     lab.mona.log(id, 4)
     lab.assign(id, lab.karim)
-    expect lab.karim.refusal(Server.hours.strike(id, 1, "Wrong"))
+    expect lab.karim.refusal(lab.striking(id, 1, "Wrong"))
       == "Only a curator can strike out someone else's hours."
-    expect lab.mona.refusal(Server.hours.strike(id, 1, "Wrong"))
+    expect lab.mona.refusal(lab.striking(id, 1, "Wrong"))
       == "WH-1 has left your bench. Ask the curator to strike it out."
     expect lab.mona.send(Server.ledger.of_piece(id)).all(line => not line.may_strike)
-    lab.hala.send(Server.hours.strike(id, 3, "Wrong"))
+    lab.hala.send(lab.striking(id, 3, "Wrong"))
     lab.assign(id, lab.mona)
-    lab.mona.send(Server.hours.strike(id, 1, "Wrong"))
-    expect lab.hala.refusal(Server.hours.strike(id, 1, "Again"))
+    lab.mona.send(lab.striking(id, 1, "Wrong"))
+    expect lab.hala.refusal(lab.striking(id, 1, "Again"))
       == "That entry has already been struck out."
-    expect lab.hala.refusal(Server.hours.strike(id, 4, "Wrong")) == "There's no such entry."
+    expect lab.hala.refusal(lab.striking(id, 4, "Wrong")) == "There's no such entry."
     expect lab.labor(id) == 2
   })
 }
@@ -110,7 +110,7 @@ test "someone who has been made a researcher can't strike out hours or withdraw 
     proposal = lab.mona.propose(id, [lab.register("WH-2")])
     lab.mona.send(Server.bench.hand_in(lab.seen(id)))  // so that it still has her name on it
     lab.hala.send(Server.people.set_role(lab.mona.id, :researcher))
-    expect lab.mona.refusal(Server.hours.strike(id, 1, "Wrong"))
+    expect lab.mona.refusal(lab.striking(id, 1, "Wrong"))
       == "WH-1 has left your bench. Ask the curator to strike it out."
     expect lab.mona.refusal(Server.joins.withdraw(proposal))
       == "You're no longer a preparator. Ask the curator to decline it."
@@ -149,11 +149,11 @@ test "only a curator lowers an entry, and its author can still strike it out on 
   in_lab(lab => {
     id = lab.block_for(lab.mona, "WH-2")
     lab.mona.log(id, 8)
-    expect lab.mona.send(Server.hours.lower(id, 1, 5, "Slip")) fails e and e.kind is :forbidden
-    expect lab.hala.refusal(Server.hours.lower(id, 2, 5, "Slip")) == "There's no such entry."
-    lab.hala.send(Server.hours.lower(id, 1, 5, "Slip"))
+    expect lab.mona.send(lab.lowering(id, 1, 5, "Slip")) fails e and e.kind is :forbidden
+    expect lab.hala.refusal(lab.lowering(id, 2, 5, "Slip")) == "There's no such entry."
+    lab.hala.send(lab.lowering(id, 1, 5, "Slip"))
     expect lab.labor(id) == 5
-    lab.mona.send(Server.hours.strike(id, 1, "Wrong block"))
+    lab.mona.send(lab.striking(id, 1, "Wrong block"))
     expect lab.labor(id) == 0
   })
 }

@@ -3,7 +3,7 @@ import calls { Edit, Seen }
 import test_tabs
 import time
 import server/scenarios { TestClient }
-import ../share/inputs { FieldNumber, FieldRecord, Line, Name }
+import ../share/inputs { FieldNumber, FieldRecord, Line, Name, Remark }
 import ../share/status { Outcome }
 import ../share/work { Hours, Stint }
 import ./blocks
@@ -11,6 +11,7 @@ import ./curation { Verdict }
 import ./field_records
 import ./hours { Work }
 import ./joins { Fit, Proposal }
+import ./ledger
 import ./main { play }
 import ./moves
 import ./people { invited }
@@ -130,6 +131,27 @@ pub fn work_of(hours: Stint, day: Str = "2027-03-01") -> Work {
 
 pub fn Person.log(self, id: PieceId, hours: Stint, day: Str = "2027-03-01") {
   @send(Server.hours.log(id, work_of(hours, day: day)))
+}
+
+// What a form that's opened now would show that an entry counts. It's 0 if there's no such entry.
+fn Lab.counted(self, id: PieceId, number: Int) -> Hours {
+  lines = @hala.send(Server.ledger.of_piece(id))
+  lines.first_where(it => it.piece_id == id and it.number == number)?.counted else 0
+}
+
+// The calls to correct an entry, from a form that shows it as it is now.
+pub fn Lab.striking(self, id: PieceId, number: Int, reason: Remark) -> calls.ExportCall<()> {
+  Server.hours.strike(id, number, @counted(id, number), reason)
+}
+
+pub fn Lab.lowering(
+  self,
+  id: PieceId,
+  number: Int,
+  hours: Stint,
+  reason: Remark,
+) -> calls.ExportCall<()> {
+  Server.hours.lower(id, number, @counted(id, number), hours, reason)
 }
 
 pub fn Lab.labor(self, id: PieceId) -> Hours { @hala.send(Server.pieces.detail(id)).labor.total }

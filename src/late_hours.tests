@@ -151,11 +151,11 @@ test "a late entry changes no piece, and gives its author no other right to it" 
     expect lab.karim.refusal(Server.bench.hand_in(seen)) == refusal
     expect lab.karim.split(id) fails e and e.message == refusal
     expect lab.karim.propose(id, [lab.register("WH-1")]) fails e and e.message == refusal
-    expect lab.karim.refusal(Server.hours.strike(id, 2, "Wrong"))
+    expect lab.karim.refusal(lab.striking(id, 2, "Wrong"))
       == "WH-30 has left your bench. Ask the curator to strike it out."
 
     lab.mona.send(Server.bench.hand_in(seen))
-    lab.hala.send(Server.hours.lower(id, 2, 1, "Too much"))
+    lab.hala.send(lab.lowering(id, 2, 1, "Too much"))
     expect lab.labor(id) == 3
   })
 }

@@ -1,7 +1,6 @@
 import test_tabs { css }
 import server/scenarios
 import ./lab { in_lab }
-import ./hours
 
 with scenarios, test_tabs
 
@@ -71,7 +70,7 @@ test "the timesheet has each month's entries, and adds up those that match" {
   in_lab(lab => {
     (block, other) = (lab.block_for(lab.mona, "A"), lab.block_for(lab.karim, "B"))
     lab.mona.log(block, 16, day: "2027-02-10")
-    lab.mona.send(Server.hours.strike(block, 1, "Wrong"))
+    lab.mona.send(lab.striking(block, 1, "Wrong"))
     lab.mona.log(block, 1, day: "2027-01-31")
     lab.mona.log(block, 2, day: "2027-02-01")
     lab.karim.log(other, 4, day: "2027-02-28")

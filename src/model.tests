@@ -63,6 +63,7 @@ data ModelEntry {
   day: Text,
   hours: Hours,  // what it counts now, unless it's struck
   is_struck: Bool = false,
+  earlier: List<Hours> = [],  // what it counted before each lowering
 }
 
 data ModelProposal { parts: List<Int>, by: Who, is_decided: Bool = false }
@@ -328,14 +329,24 @@ fn Model.log_on(edit self, lab: Lab, edit dice: random.Rng, id: Int, who: Who, d
   true
 }
 
+// What a form shows that the entry counts. The form may have been open since before a lowering.
+fn ModelEntry.shown(self, edit dice: random.Rng) -> Hours {
+  if @earlier.is_empty() or dice.below(2) == 0 {
+    @hours
+  } else {
+    @earlier[dice.below(@earlier.size)]
+  }
+}
+
 fn Model.strike(edit self, lab: Lab, edit dice: random.Rng) -> Bool {
   if @entries.is_empty() { return false }
   at = @entries.size - 1 - dice.below(min(@entries.size, 6))
-  ModelEntry { piece, number, by, is_struck, .. } = copy @entries[at]
+  ModelEntry { piece, number, by, hours, is_struck, .. } = copy @entries[at]
   who = usually(edit dice, if dice.below(3) == 0 { Who.hala } else { by })
   may_strike = who is :hala or (who == by and @is_on_bench(who, piece))
-  call = Server.hours.strike(piece, number, "Wrong")
-  if not try_call(lab, who, call, may_strike and not is_struck) { return false }
+  shown = @entries[at].shown(edit dice)
+  call = Server.hours.strike(piece, number, shown, "Wrong")
+  if not try_call(lab, who, call, may_strike and not is_struck and shown == hours) { return false }
   @entries[at].is_struck = true
   true
 }
@@ -347,11 +358,11 @@ fn Model.lower(edit self, lab: Lab, edit dice: random.Rng) -> Bool {
   ModelEntry { piece, number, hours, is_struck, .. } = copy @entries[at]
   units = if dice.below(2) == 0 { hours.units - 1 + dice.below(3) } else { dice.below(500) }
   (who, lowered) = (usually(edit dice, :hala), Hours.units(units.clamp(1, 2_400)))
-  call = Server.hours.lower(piece, number, lowered, "Too much")
-  if not try_call(lab, who, call, who is :hala and not is_struck and lowered < hours) {
-    return false
-  }
-
+  shown = @entries[at].shown(edit dice)
+  call = Server.hours.lower(piece, number, shown, lowered, "Too much")
+  is_allowed = who is :hala and not is_struck and shown == hours and lowered < hours
+  if not try_call(lab, who, call, is_allowed) { return false }
+  @entries[at].earlier.push(hours)
   @entries[at].hours = lowered
   true
 }

@@ -27,7 +27,7 @@ test "a period has both its first and its last day, and leaves the portions as t
   in_lab(lab => {
     prepare_dorudon(lab)
     lab.mona.log(lab.block_for(lab.mona, "WH-3"), 8, day: "2026-12-15")
-    lab.hala.send(Server.hours.lower(1, 1, 5.01, "The bench book says so"))
+    lab.hala.send(lab.lowering(1, 1, 5.01, "The bench book says so"))
     person = each(lab.mona, lab.rana)
     tab = person.open("/specimens/1")
     shown = tab.texts(css(".heirs td"))
@@ -47,7 +47,7 @@ test "a period has both its first and its last day, and leaves the portions as t
     expect show(tab, "2026-12-02", "2026-12-02") == ["4 h", "Karim 4 h"]
     expect show(tab, "2026-12-03", "2026-12-30") == ["0 h"] and downloaded(person, tab).is_empty()
 
-    lab.hala.send(Server.hours.strike(2, 1, "Wrong block"))
+    lab.hala.send(lab.striking(2, 1, "Wrong block"))
     expect show(tab, "2026-12-01", "2026-12-31") == ["7.01 h", "Mona 7.01 h"]
     rows = downloaded(person, tab)
     expect rows.size == 3
@@ -77,10 +77,10 @@ test "the spreadsheet has the oldest day first, runs no formula, and is only for
     lab.mona.send(Server.hours.log(block, Work { ..work_of(3), method: :acid, note: "=1+1" }))
     lab.mona.log(block, 1, day: "2026-01-05")
     for hours in [2, 1] {
-      lab.hala.send(Server.hours.lower(block, 1, Hours.units(hours * 100), "Slip"))
+      lab.hala.send(lab.lowering(block, 1, Hours.units(hours * 100), "Slip"))
     }
 
-    lab.hala.send(Server.hours.strike(block, 1, "Twice"))
+    lab.hala.send(lab.striking(block, 1, "Twice"))
     expect lab.hala.client.get("/specimens/0/hours.csv").body.lines() == [
       "Day,Piece,Person,Method,Note,Hours first logged,Hours now,Corrections",
       "2026-01-05,WH-1,Mona,Air scribe,,1.00,1.00,",

@@ -3,7 +3,6 @@ import server/scenarios
 import ./bench
 import ./curation
 import ./history
-import ./hours
 import ./lab { Lab, in_lab }
 
 with scenarios, test_tabs
@@ -40,7 +39,7 @@ test "the portions and matrix add up, as pieces are finished and reopened and ho
       == "WH-1/2: 3.34 h, WH-1/3: 6.33 h, Join 1: 10.33 h, matrix: 0 h, of 20 h"
     lab.finish(5, outcome: :matrix)
     expect division_of(lab, 1) == "WH-1/2: 5 h, Join 1: 12 h, matrix: 3 h, of 20 h"
-    lab.hala.send(Server.hours.lower(1, 1, 5.01, "A slip"))
+    lab.hala.send(lab.lowering(1, 1, 5.01, "A slip"))
     expect division_of(lab, 1) == "WH-1/2: 2.51 h, Join 1: 9.5 h, matrix: 3 h, of 15.01 h"
     lab.finish(4)
     lab.hala.send(Server.curation.reopen(lab.seen(5), "There's a tooth in it."))

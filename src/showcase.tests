@@ -50,12 +50,12 @@ fn prepare_a_skull(lab: Lab) {
 
   dentary = lab.join(mona, parts[1], [middle, back], "Left dentary")
   mona.work(dentary, "02-15", 14, :gluing, "")
-  mona.send(Server.hours.strike(dentary, 1, "That should be 4."))
+  mona.send(lab.striking(dentary, 1, "That should be 4."))
   mona.work(dentary, "02-15", 4, :gluing, "Both breaks closed cleanly")
   lab.rana.send(Server.history.add_note(dentary, "Please leave the wear facets uncoated."))
   lab.finish(dentary, catalog_number: "CGM 60584")
   lab.finish(bulla, catalog_number: "CGM 60585")
-  lab.hala.send(Server.hours.lower(skull, 2, 7.5, "The bench book says 7.5."))
+  lab.hala.send(lab.lowering(skull, 2, 7.5, "The bench book says 7.5."))
 }
 
 fn prepare_a_spine(lab: Lab) {

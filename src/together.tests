@@ -153,7 +153,7 @@ test "every call that works on a piece is refused once it's split or joined" {
 
     refusals = [
       lab.mona.refusal(Server.hours.log(id, work_of(1))),
-      lab.mona.refusal(Server.hours.strike(id, 1, "Wrong")),
+      lab.mona.refusal(lab.striking(id, 1, "Wrong")),
       lab.mona.refusal(Server.bench.split(id, ["Jaw", "Rib"])),
       lab.mona.refusal(Server.bench.rename(id, Edit.of("Skull", "Jaw"))),
       lab.mona.refusal(Server.bench.hand_in(seen)),
@@ -222,8 +222,8 @@ test "when corrections race with each other and with new hours, the lowest stand
     (part, _) = lab.mona.split(id)
     simulate(only: [], () => {
       went_through = tasks.map_index(4, i => match i {
-        0 | 1 => lab.hala.refusal(Server.hours.lower(id, 1, 2, "Typed 20 for 2")) is none
-        2 => lab.hala.refusal(Server.hours.lower(id, 1, 12, "Typed 20 for 12")) is none
+        0 | 1 => lab.hala.refusal(lab.lowering(id, 1, 2, "Typed 20 for 2")) is none
+        2 => lab.hala.refusal(lab.lowering(id, 1, 12, "Typed 20 for 12")) is none
         else => lab.mona.refusal(Server.hours.log(other, work_of(22))) is none
       })
 

@@ -32,10 +32,10 @@ try:
     assert total(lab) == 28
     assert len(lab.call("ledger/of_month", asked="1027-01")["lines"]) == 1
 
-    lab.call("hours/lower", id=1, number=1, hours=2, reason="Typo")
-    lab.call("hours/lower", id=1, number=3, hours=5, reason="Typo")
+    lab.call("hours/lower", id=1, number=1, shown=20, hours=2, reason="Typo")
+    lab.call("hours/lower", id=1, number=3, shown=8, hours=5, reason="Typo")
     assert total(lab) == 7
-    lab.call("hours/strike", id=1, number=3, reason="Too old")
+    lab.call("hours/strike", id=1, number=3, shown=5, reason="Too old")
 
     lab.stop()
     lab.start()

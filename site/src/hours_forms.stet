@@ -52,7 +52,7 @@ pub view LowerDialog(line: Line, on.close) {
     <form
       key={(line.piece_id, line.number)}
       on.submit={
-        await Server.hours.lower(line.piece_id, line.number, form)
+        await Server.hours.lower(line.piece_id, line.number, line.counted, form)
         await on.close()
       }
     >
@@ -79,7 +79,7 @@ pub view StrikeDialog(line: Line, on.close) {
     <form
       key={(line.piece_id, line.number)}
       on.submit={
-        await Server.hours.strike(line.piece_id, line.number, form)
+        await Server.hours.strike(line.piece_id, line.number, line.counted, form)
         await on.close()
       }
     >
