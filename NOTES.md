@@ -54,6 +54,8 @@ before it may.
   each correction with its author and reason, stays on show for good.
 - A correction strikes an entry out, or lowers it to an amount above 0 and below what it counts now.
   A lowered entry can be lowered again or struck out. A struck one stays struck, and counts for 0.
+- An entry is corrected only by someone who was shown what it counts. If that has changed since the
+  form was opened, the correction is refused, with what it counts now.
 - A correction isn't work. It leaves the piece and its history as they are.
 - Every figure goes by what each entry counts now, and so does the limit of 24 hours that anyone
   logs for one day.
@@ -102,7 +104,6 @@ A *specimen* is one animal. Approved joins *tie* blocks together, directly or th
 - "Recently on your bench" has the pieces on which someone can log late hours, latest first, with
   when their time runs out. So it leaves out any that are back on their bench, split or joined. The
   board's search narrows it, and it isn't shown when it's empty.
-- A correction is judged by what the entry counts when it arrives, whatever its screen showed.
 - A piece's hours are shared if they were logged before a side branch was split away, but only while
   that branch, or something that came from it, is open or is a finished bone. Matrix shares none.
 - A block's hours to date include the work on all that came from it, so a join of two blocks counts

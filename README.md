@@ -46,6 +46,7 @@ A *piece* is a block, a fragment or a join, and is *open* until it's split, join
 
 **What it accepts:**
 - Hours are refused for a day before 2000, or one that hasn't begun anywhere. Any others that keep the rules above are saved, for the person, day and amount that were asked for.
+- A strike or a lowering is taken only if the entry counts just what the call says was shown. That a form sends the amount in its own heading is only tested.
 - A curator can lower an entry on any piece, to any amount above 0 that's below what it counts. The amount and the reason are saved.
 - Logging, lowering and striking out change no piece or its history.
 - The person who has a piece can split it, as long as the new labels are free. That they always are is only tested.
@@ -66,7 +67,7 @@ They don't cover signing in, giving roles, turning a reply into JSON or CSV, or 
 - That disabling or demoting a curator withdraws just the invitations that they sent last and nobody has accepted. Random invitations and removals are compared with a plain model (src/invitations.tests), and 2,500 are withdrawn on the built server (test/flooded_invitations.py).
 - That no two members get names that differ only in case, in the amount of space between words, or in the usual invisible marks. Some other blank characters get through.
 - That the other mutations accept what they should and save what was asked for, and the words of each refusal. Random days of assigning, logging on time and late, lowering, striking, splitting, joining, finishing and moving blocks are compared with a plain model (src/model.tests).
-- That an assignment, a hand-in, a finish, a sending back or an approval is refused if a piece has changed since its screen showed it. Declining or withdrawing a proposal, correcting an entry, and changing someone's role, make no such check. Also races, lost replies, crashes and restarts (src/together.tests, src/moves.tests, src/late_hours.tests).
+- That an assignment, a hand-in, a finish, a sending back or an approval is refused if a piece has changed since its screen showed it. Declining or withdrawing a proposal, and changing someone's role, make no such check. Also races, lost replies, crashes and restarts (src/together.tests, src/moves.tests, src/late_hours.tests).
 - A lab of 900 blocks on the built server (test/large_lab.py), and that every screen's queries answer for very deep families and very large proposals (test/extreme_labs.py).
 - That data from before entries could be lowered still opens, and can be corrected (test/older_data.py), that data from before specimens opens with every block in none (test/before_specimens.py), and that data from before late hours keeps its figures (test/before_late_hours.py).
 - That someone with 150,000 pieces on their bench can be demoted and disabled (test/flooded_bench.py).

@@ -61,12 +61,12 @@ test "every figure follows a lowered entry, which shows what was first logged an
   })
 }
 
-test "a lowering needs a reason and a smaller amount, even from a screen that's out of date" {
+test "a lowering needs a reason and a smaller amount" {
   in_lab(lab => {
     (block, bone) = make_a_slip(lab)
-    tab = lab.hala.open("/pieces/{bone}")
-    tab.click("Lower 20 h on WH-1, Dec 1, 2026")
     lab.hala.send(lab.lowering(block, 1, 2, "Typed 20 for 2"))
+    tab = lab.hala.open("/pieces/{bone}")
+    tab.click("Lower 2 h on WH-1, Dec 1, 2026")
     for (amount, reason, refusal) in [
       ("3", "Slip", "Enter less than the 2 h that it counts now."),
       ("0", "Slip", "Enter more than 0 hours, and up to 24."),
@@ -168,7 +168,7 @@ test "only a curator corrects a closed piece's entry, and every correction outla
     tab.click("Strike it out")
     expect lab.labor(bone) == 4 and tab.count(css(".ledger tr:last-child td button")) == 0
     expect lab.hala.refusal(lab.lowering(block, 1, 1, "Slip"))
-      == "That entry has already been struck out."
+      == "That entry has already been struck out. It counts 0 h now."
 
     kill()
     start([])

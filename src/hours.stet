@@ -83,7 +83,7 @@ export mutation strike(
   claim identical(db, State { ..old db, entries: db.entries })
 
   entry = access.entry_to_strike(db, user, id, number)
-  check_not_struck(entry)
+  check_shown(entry, shown)
   db.entries.put((id, number), Entry { ..entry, strike: Strike { by: user.id, at: now, reason } })
 }
 
@@ -111,7 +111,7 @@ export mutation lower(
   }
 
   var entry = db.entry(id, number)
-  check_not_struck(entry)
+  check_shown(entry, shown)
   if hours >= entry.counted() {
     fail calls.invalid(
       "Enter less than the {in_hours(entry.counted())} that it counts now.",
@@ -123,8 +123,15 @@ export mutation lower(
   db.entries.put((id, number), entry)
 }
 
-fn check_not_struck(entry: Entry) {
+// An entry's hours never go back up, so one that counts what was shown hasn't changed since.
+fn check_shown(entry: Entry, shown: Hours) {
   if entry.strike is not none {
-    fail calls.invalid("That entry has already been struck out.")
+    fail calls.invalid("That entry has already been struck out. It counts 0 h now.")
+  }
+
+  if entry.counted() != shown {
+    fail calls.invalid(
+      "That entry has been lowered, and counts {in_hours(entry.counted())} now. Open this form again to correct it."
+    )
   }
 }

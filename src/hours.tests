@@ -97,7 +97,7 @@ test "an entry is struck out once, by its author or a curator" {
     lab.assign(id, lab.mona)
     lab.mona.send(lab.striking(id, 1, "Wrong"))
     expect lab.hala.refusal(lab.striking(id, 1, "Again"))
-      == "That entry has already been struck out."
+      == "That entry has already been struck out. It counts 0 h now."
     expect lab.hala.refusal(lab.striking(id, 4, "Wrong")) == "There's no such entry."
     expect lab.labor(id) == 2
   })

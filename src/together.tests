@@ -215,19 +215,21 @@ test "of five entries at once, only as many go in as fit in the day" {
   })
 }
 
-test "when corrections race with each other and with new hours, the lowest stands" {
+test "when corrections race with each other and with new hours, only one is taken" {
   in_lab(lab => {
     (id, other) = (lab.block_for(lab.mona, "A"), lab.block_for(lab.mona, "B"))
     lab.mona.log(id, 20)
     (part, _) = lab.mona.split(id)
     simulate(only: [], () => {
       went_through = tasks.map_index(4, i => match i {
-        0 | 1 => lab.hala.refusal(lab.lowering(id, 1, 2, "Typed 20 for 2")) is none
-        2 => lab.hala.refusal(lab.lowering(id, 1, 12, "Typed 20 for 12")) is none
+        0 => lab.hala.refusal(Server.hours.strike(id, 1, 20, "Wrong block")) is none
+        1 => lab.hala.refusal(Server.hours.lower(id, 1, 20, 2, "Typed 20 for 2")) is none
+        2 => lab.hala.refusal(Server.hours.lower(id, 1, 20, 12, "Typed 20 for 12")) is none
         else => lab.mona.refusal(Server.hours.log(other, work_of(22))) is none
       })
 
-      expect went_through[0] != went_through[1] and lab.labor(part) == 2
+      expect went_through[..3].count(it => it) == 1
+      expect lab.labor(part) == if went_through[0] { 0 } else if went_through[1] { 2 } else { 12 }
       expect lab.labor(other) == if went_through[3] { 22 } else { 0 }
     })
   })
