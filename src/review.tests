@@ -1,6 +1,6 @@
 import test_tabs { css, role }
 import server/scenarios
-import ./lab { in_lab }
+import ./lab { Lab, in_lab }
 
 with scenarios, test_tabs
 
@@ -44,6 +44,47 @@ test "a piece is offered for a join by its label, however many others begin with
     tab.click("Propose a join")
     tab.type("Pieces that fit it", "wh-1")
     expect tab.texts(role(:option))[..2] == ["WH-1 Skull", "WH-100 Skull"]
+  })
+}
+
+const picker = "Pieces that fit it"
+const unpicked: List<Text> = ["Pick a piece from the list, or clear this text."]
+
+// The labels in each waiting proposal.
+fn proposed(lab: Lab) -> List<List<Text>> {
+  lab.hala.send(Server.review.waiting(none)).map(it => it.parts.map(part => copy part.label))
+}
+
+test "a proposal isn't sent while its picker holds a label that hasn't been picked" {
+  set_time_limit(2m)
+  in_lab(lab => {
+    own = lab.block_for(lab.mona, "WH-4")
+    for number in 5..=7 { _ = lab.register("WH-{number}") }
+    lab.finish(own + 2)
+    tab = lab.mona.open("/pieces/{own}")
+    tab.click("Propose a join")
+    tab.type("What they make together", "Left dentary")
+    tab.type("How they fit", "The grain runs on.")
+    for label in ["WH-5", "WH-6"] {
+      tab.type(picker, label)
+      tab.press("enter")
+    }
+
+    expect proposed(lab).is_empty() and tab.texts(css(".picker .field-error")) == unpicked
+    expect tab.is_visible("WH-5 Skull") and tab.value(picker) == "WH-6"
+
+    tab.type(picker, "WH-7")
+    tab.click("Send to the curator")
+    expect proposed(lab).is_empty() and tab.texts(css(".picker .field-error")) == unpicked
+    expect [picker, "What they make together", "How they fit"].map(field => tab.value(field))
+      == ["WH-7", "Left dentary", "The grain runs on."]
+
+    tab.click(picker)
+    tab.click(role(:option, "WH-7 Skull"))
+    expect tab.count(css(".field-error")) == 0
+    tab.click("Send to the curator")
+    expect proposed(lab) == [["WH-4", "WH-5", "WH-7"]]
+    expect tab.texts(css(".join h3")) == ["Join 1: Left dentary"]
   })
 }
 
