@@ -1,3 +1,4 @@
+import random
 import test_tabs { css, role }
 import server/scenarios
 import ./lab { Lab, in_lab }
@@ -85,6 +86,53 @@ test "a proposal isn't sent while its picker holds a label that hasn't been pick
     tab.click("Send to the curator")
     expect proposed(lab) == [["WH-4", "WH-5", "WH-7"]]
     expect tab.texts(css(".join h3")) == ["Join 1: Left dentary"]
+  })
+}
+
+// What someone does after typing in the picker.
+type Press = enter | option | send_button | enter_elsewhere
+
+test "a proposal has every piece that its form names, or else isn't sent" {
+  set_time_limit(3m)
+  var dice = random.new(each(0..2))
+  in_lab(lab => {
+    open: List<Text> = ["B", "C", "D"].map(letter => "WH-{letter}")
+    for label in open { _ = lab.register(label) }
+    lab.finish(lab.register("WH-F"))
+    own = lab.block_for(lab.mona, "WH-A")
+    texts = open + open + ["WH-A", "WH-F", "WH-typo", "WH-B, WH-C", "", " "]
+    tab = lab.mona.open("/pieces/{own}")
+    tab.click("Propose a join")
+    var picked = List<Text>(), sent = 0
+    for _ in 0..30 {
+      (text, press) = (texts[dice.below(texts.size)], Press.all[dice.below(Press.all.size)])
+      is_offered = open.has(text) and not picked.has(text)
+      if (press is :option and not is_offered) or (press is :enter and text.is_blank()) { continue }
+      tab.type(picker, text)
+      match press {
+        :enter => tab.press_in(picker, "enter")
+        :option => tab.click(role(:option, "{text} Skull"))
+        :send_button => tab.click("Send to the curator")
+        :enter_elsewhere => tab.press_in("What they make together", "enter")
+      }
+
+      if is_offered and press is :enter | :option {
+        picked.push(text)
+      } else if not text.is_blank() {
+        expect proposed(lab).is_empty() and tab.texts(css(".picker .field-error")) == unpicked
+        expect tab.value(picker) == text
+      } else if not picked.is_empty() {
+        expect proposed(lab) == [picked.sorted() + ["WH-A"]]
+        sent += 1
+        lab.mona.send(Server.joins.withdraw(sent))
+        picked.clear()
+        tab.click("Propose a join")
+      }
+
+      expect proposed(lab).is_empty()
+    }
+
+    expect sent > 0  // A form that never sent anything would pass the rest.
   })
 }
 
