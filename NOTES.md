@@ -37,6 +37,8 @@ before it may.
 - No two pieces have the same label.
 - Only a curator assigns a piece, finishes it or reopens it.
 - Only the person who has a piece on their bench splits it.
+- A proposal has every piece that its form named, or isn't saved. Nothing is sent while the picker
+  holds text, other than spaces, that hasn't been picked.
 - Pieces are joined only when a curator approves a proposal to join just those pieces.
 - A proposal is never reworded or deleted, and is decided only once.
 - A piece's history is only ever added to, and each change to the piece adds a line.

@@ -64,6 +64,7 @@ They don't cover signing in, giving roles, turning a reply into JSON or CSV, or 
 - In Chromium, that the drawing's labels are whole, that it opens with the piece's own box readable and a fragment's parent's too, and that each box can be reached by pointer and by keyboard (src/family.tests). Also that a curator's correction buttons are whole, as are those under "Recently on your bench", and that neither that list nor the specimens' screens scroll sideways.
 - That no reply gives away a find spot or an email address, even by a refusal, and that visitors are refused (src/access.tests).
 - That a piece goes only to someone who can work on it, that a join does go to a proposer who still has one of its pieces, and that a piece isn't finished while a proposal waits for it. The proved rules would let a curator's change break any of those.
+- That a split has a piece for each row of its form, and a proposal each piece that its form named, or else nothing is saved. Both forms are filled in at random in Chromium (src/bench.tests, src/review.tests).
 - That disabling or demoting a curator withdraws just the invitations that they sent last and nobody has accepted. Random invitations and removals are compared with a plain model (src/invitations.tests), and 2,500 are withdrawn on the built server (test/flooded_invitations.py).
 - That no two members get names that differ only in case, in the amount of space between words, or in the usual invisible marks. Some other blank characters get through.
 - That the other mutations accept what they should and save what was asked for, and the words of each refusal. Random days of assigning, logging on time and late, lowering, striking, splitting, joining, finishing and moving blocks are compared with a plain model (src/model.tests).

@@ -109,6 +109,11 @@ test "a proposal has every piece that its form names, or else isn't sent" {
       is_offered = open.has(text) and not picked.has(text)
       if (press is :option and not is_offered) or (press is :enter and text.is_blank()) { continue }
       tab.type(picker, text)
+      if press is :send_button and picked.size > 1 {
+        dropped = picked.remove(0)
+        tab.click(css(".picker [aria-label*='{dropped}']"))  // its chip's ×
+      }
+
       match press {
         :enter => tab.press_in(picker, "enter")
         :option => tab.click(role(:option, "{text} Skull"))
