@@ -1,0 +1,84 @@
+// Names of people and specimens that would show as something that they aren't.
+import test_tabs { css }
+import server/scenarios
+import ./lab { Lab, in_lab }
+import ./people
+import ./specimens
+
+with scenarios, test_tabs
+
+const control = "A name can't have a control character, such as a tab. Try typing it afresh."
+const braille = "A name can't have the blank Braille cell. Try typing it afresh."
+
+const direction =
+  "A name can't have a mark that overrides the text's direction. Try typing it afresh."
+
+const ordinary: List<Text> = ["Zoë O'Neil-Said", "منى", "علی\u{200c}رضا"]
+
+fn all_names(lab: Lab) -> List<Text> {
+  lab.hala.send(Server.people.list()).map(it => Text(it.name))
+    + lab.hala.send(Server.specimens.names()).map(it => Text(it.name))
+}
+
+// Types each name in the open form, and expects it to stay there with its refusal.
+fn expect_refused(
+  lab: Lab,
+  tab: test_tabs.BrowserTab,
+  field: Str,
+  button: Str,
+  cases: [(Str, Str)],
+) {
+  before = all_names(lab)
+  for (name, refusal) in cases {
+    tab.type(field, name)
+    tab.click(button)
+    expect all_names(lab) == before
+    expect tab.texts(css(".form-error")) == [refusal] and tab.value(field) == name
+  }
+}
+
+test "nobody takes or is invited under a name that hides or reorders its letters" {
+  in_lab(lab => {
+    is_invited = each(false, true)
+    tab = if is_invited { lab.hala.open("/people") } else { lab.karim.open("/account") }
+    (field, button) = if is_invited { ("Their name", "Invite") } else { ("Your name", "Save name") }
+    if is_invited {
+      tab.click("Invite someone")
+      tab.type("Their email", "ann@example.com")
+    }
+
+    expect_refused(lab, tab, field, button, [
+      ("Mona\u{2800}", braille),
+      ("Mona\u{1}", control),
+      ("\u{202e}anoM", direction),
+      ("\u{2800}", braille),
+      ("\u{202b}a\u{200f}n\u{200f}o\u{200f}M", direction),  // Chromium shows these two as Mona too.
+      ("\u{2067}na\u{200f}Mo\u{2069}", direction),
+    ])
+
+    name = ordinary[each(0..3)]
+    tab.type(field, name)
+    tab.click(button)
+    expect all_names(lab).has(name)
+  })
+}
+
+test "no specimen is given a name that hides or reorders its letters" {
+  in_lab(lab => {
+    (_, other) = (lab.specimen("Dorudon A"), lab.specimen("B"))
+    is_new = each(true, false)
+    tab = lab.hala.open(if is_new { "/specimens" } else { "/specimens/{other}" })
+    tab.click(if is_new { "New specimen" } else { "Rename" })
+    button = if is_new { "Create" } else { "Save" }
+    expect_refused(lab, tab, "Name", button, [
+      ("Dorudon\u{2800}A", braille),
+      ("\u{202e}A noduroD", direction),
+      ("\u{2800}", braille),
+    ])
+
+    name = ordinary[each(0..3)]
+    tab.type("Name", name)
+    tab.click(button)
+    expect all_names(lab).has(name)
+  })
+}
