@@ -1,11 +1,12 @@
 // Names of people and specimens that would show as something that they aren't.
+import calls { Edit }
 import test_tabs { css }
 import server/scenarios
+import ../share/inputs { Name }
+import ./account
 import ./lab { Lab, in_lab }
 import ./people
 import ./specimens
-
-with scenarios, test_tabs
 
 const control = "A name can't have a control character, such as a tab. Try typing it afresh."
 const braille = "A name can't have the blank Braille cell. Try typing it afresh."
@@ -37,7 +38,8 @@ fn expect_refused(
   }
 }
 
-test "nobody takes or is invited under a name that hides or reorders its letters" {
+test "nobody takes or is invited under a name that hides or reorders its letters"
+    with scenarios, test_tabs {
   in_lab(lab => {
     is_invited = each(false, true)
     tab = if is_invited { lab.hala.open("/people") } else { lab.karim.open("/account") }
@@ -63,7 +65,7 @@ test "nobody takes or is invited under a name that hides or reorders its letters
   })
 }
 
-test "no specimen is given a name that hides or reorders its letters" {
+test "no specimen is given a name that hides or reorders its letters" with scenarios, test_tabs {
   in_lab(lab => {
     (_, other) = (lab.specimen("Dorudon A"), lab.specimen("B"))
     is_new = each(true, false)
@@ -80,5 +82,41 @@ test "no specimen is given a name that hides or reorders its letters" {
     tab.type("Name", name)
     tab.click(button)
     expect all_names(lab).has(name)
+  })
+}
+
+// Unicode's controls, the blank Braille cell, and the bidi algorithm's explicit formatting.
+fn banned() -> List<Int> {
+  List.filled_by(0x20, i => i)
+    + List.filled_by(0x21, i => 0x7f + i)
+    + [0x2800]
+    + [0x202a, 0x202b, 0x202c, 0x202d, 0x202e, 0x2066, 0x2067, 0x2068, 0x2069]
+}
+
+test "of all the characters there are, just the banned ones are flaws" {
+  var flaws = List<Int>()
+  for code in 0..=0x10ffff {
+    letter = Char.of(code) else continue
+    if flaw_in("{letter}") is not none { flaws.push(code) }
+  }
+
+  expect flaws == banned().sorted()
+}
+
+test "each way of giving a name refuses each banned character, wherever it is" with scenarios {
+  in_lab(lab => {
+    animal = lab.specimen("B")
+    (before, after) = each(("", "Sara"), ("Sa", "ra"), ("Sara", ""))
+    for code in banned() {
+      name: Name = "{before}{Char.of(code) else never}{after}"
+      for refusal in [
+        lab.karim.refusal(Server.account.rename(Edit.of("Karim", name))),
+        lab.hala.refusal(Server.people.invite(name, "sara@example.com", :preparator)),
+        lab.hala.refusal(Server.specimens.create(name)),
+        lab.hala.refusal(Server.specimens.rename(animal, Edit.of("B", name))),
+      ] {
+        expect refusal?.starts_with("A name can't have") == true
+      }
+    }
   })
 }

@@ -4,6 +4,7 @@
 import time
 import server/saved_state { Tx }
 import ../share/specimen { no_specimen }
+import ./names
 import ./recording
 import ./records { Decision, Entry, Join, PieceId, Stage }
 import ./roles { Role }
@@ -26,6 +27,15 @@ pub inline fn names_are_own(before: State, after: State, tx: Tx) -> Bool {
   after.names.all_changes(before.names, (id, _, new_name) => {
     is_by_or_curator(tx, id) or (new_name is none and before.has_lapsed(id))
   })
+}
+
+pub inline fn new_names_are_plain(before: State, after: State) -> Bool {
+  after.names.all_new_values(before.names, name => name, name => names.flaw_in(name) is none)
+    and after.specimens.all_new_values(
+      before.specimens,
+      it => it.name,
+      name => names.flaw_in(name) is none,
+    )
 }
 
 pub inline fn curator_invites(before: State, after: State, tx: Tx) -> Bool {

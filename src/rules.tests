@@ -158,6 +158,13 @@ test "only a curator sets someone else's name" {
     == "only a curator sets someone else's name"
 }
 
+test "a new name has nothing that hides or reorders its letters" {
+  rule = "a new name has nothing that hides or reorders its letters"
+  expect broken_by("hala", lab => lab.names.put(each("ann", "bo"), "Mona\u{2800}")) == rule
+  expect broken_by("hala", lab => lab.specimens.put(each(1, 3), Specimen { name: "A\u{1}" }))
+    == rule
+}
+
 test "a curator invites in their own name, and for their present term" {
   rule = "a curator invites in their own name, and for their present term"
   id = each("bo", "ann", "di")

@@ -96,6 +96,12 @@ pub State is saved_state.Stored {
     )
     proved require kept_names
 
+    kept_plain_names = tx.keeps_rule(
+      "a new name has nothing that hides or reorders its letters",
+      rules.new_names_are_plain(before, after),
+    )
+    proved require kept_plain_names
+
     kept_inviting = tx.keeps_rule(
       "a curator invites in their own name, and for their present term",
       rules.curator_invites(before, after, tx),

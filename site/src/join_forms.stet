@@ -60,7 +60,11 @@ view PiecePicker(except: Int) {
     />
     // MultiSelect gives the form only what has been picked, so this stops it if there's more.
     if not @typed.is_blank() {
-      <input type="hidden" name="others" form-problem="Pick a piece from the list, or clear this text."/>
+      <input
+        type="hidden"
+        name="others"
+        form-problem="Pick a piece from the list, or clear this text."
+      />
     }
   </fieldset>
 }
