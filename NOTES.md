@@ -139,4 +139,8 @@ A *specimen* is one animal. Approved joins *tie* blocks together, directly or th
   whatever its case, spacing and invisible marks, or under one that shows as nothing. A curator
   who's added by ADMIN_EMAIL is called Curator, or Curator 2 and so on if that's taken. Two whom an
   early version both named Curator have their hours added together by name, until one takes another.
+- A new name for a person or a specimen is refused if it has a control character, even a tab, the
+  blank Braille cell, or an override of the text's direction. Embeddings and isolates count as
+  overrides (U+202A to U+202E, U+2066 to U+2069), since they can reorder letters too. Joiners and
+  the plain direction marks are taken. A name that's already saved stays until it's changed.
 - There's no quota on what a member adds, since members are invited colleagues.

@@ -53,12 +53,12 @@ A *piece* is a block, a fragment or a join, and is *open* until it's split, join
 - An approved join goes on nobody's bench but that of a proposer who had one of its parts. It never joins pieces of two specimens.
 - A move takes all the blocks that its form named and no others, and changes no piece, entry or piece's history.
 
-**Where the proofs stop.** They cover which pieces the server sends, and the figures above. The words beside those are only tested: people's names, a piece's status, and an entry's day, method and remarks. In particular, the proofs tell people apart by account, so they don't stop two from having names that look the same (see REVIEWS.md).
+**Where the proofs stop.** They cover which pieces the server sends, and the figures above. The words beside those are only tested: people's names, a piece's status, and an entry's day, method and remarks. In particular, the proofs tell people apart by account, so they don't stop two from having names that look the same.
 
 They don't cover signing in, giving roles, turning a reply into JSON or CSV, or any of the page but the picker. They don't promise that a call finishes, and they take Stet's store on trust. Of data that another version saved, they cover only what's under "The whole record".
 
 ## What's only checked or tested
-- The store checks on every change that labels are unique, and that no two specimens' names differ only in case or spacing.
+- The store checks on every change that labels are unique, and that no two specimens' names differ only in case or spacing. It also checks that no new name for a person or a specimen has a control character, the blank Braille cell or an override of the text's direction (src/names.stet).
 - That hours are divided equally, with the leftover hundredths to the oldest, and which count as matrix, is tested against a plain version. So are a specimen's counts, whether it's complete, its hours by person, that every screen gives a piece the same portion, and which blocks a move's form or a join's card names. Its hours by method, its spreadsheet and the words of its history are tested on examples.
 - How much of a total is shared is only tested, against a plain version. So are which entries a timesheet has, that no bone is listed twice, and everything on the page.
 - In Chromium, that the drawing's labels are whole, that it opens with the piece's own box readable and a fragment's parent's too, and that each box can be reached by pointer and by keyboard (src/family.tests). Also that a curator's correction buttons are whole, as are those under "Recently on your bench", and that neither that list nor the specimens' screens scroll sideways.
@@ -66,7 +66,7 @@ They don't cover signing in, giving roles, turning a reply into JSON or CSV, or 
 - That a piece goes only to someone who can work on it, that a join does go to a proposer who still has one of its pieces, and that a piece isn't finished while a proposal waits for it. The proved rules would let a curator's change break any of those.
 - That a split has a piece for each row of its form, and a proposal each piece that its form named, or else nothing is saved. Both forms are filled in at random in Chromium (src/bench.tests, src/review.tests).
 - That disabling or demoting a curator withdraws just the invitations that they sent last and nobody has accepted. Random invitations and removals are compared with a plain model (src/invitations.tests), and 2,500 are withdrawn on the built server (test/flooded_invitations.py).
-- That no two members get names that differ only in case, in the amount of space between words, or in the usual invisible marks. Some other blank characters get through.
+- That no two members get names that differ only in case, in the amount of space between words, or in the usual invisible marks. Letters that merely look alike aren't caught, so "Mona" with a Cyrillic o is taken beside Mona. Nor are the few other characters that a font may draw as blank, or digits and right-to-left letters that are put in another order by plain direction marks. Names that were saved before these checks stay as they are.
 - That the other mutations accept what they should and save what was asked for, and the words of each refusal. Random days of assigning, logging on time and late, lowering, striking, splitting, joining, finishing and moving blocks are compared with a plain model (src/model.tests).
 - That an assignment, a hand-in, a finish, a sending back or an approval is refused if a piece has changed since its screen showed it. Declining or withdrawing a proposal, and changing someone's role, make no such check. Also races, lost replies, crashes and restarts (src/together.tests, src/moves.tests, src/late_hours.tests).
 - A lab of 900 blocks on the built server (test/large_lab.py), and that every screen's queries answer for very deep families and very large proposals (test/extreme_labs.py).

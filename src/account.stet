@@ -3,6 +3,7 @@ import calls { Edit }
 import unicode
 import server/backend { Password, Session, User }
 import ../share/inputs
+import ./names
 import ./roles { Role }
 import ./state { database, State }
 
@@ -25,6 +26,7 @@ export mutation rename(user: User, edit db: State, change: Edit<UserName>) -> Us
 
 // Hours are shown and added up by name, so two people with the same one would be taken for one.
 pub fn set_name(edit db: State, user_id: Str, name: UserName) {
+  names.check_new(name, db.names.get(user_id))
   if as_read(name).is_empty() { fail calls.invalid("Enter a name that people can read.") }
   if is_taken(db, user_id, name) {
     fail calls.invalid("Someone in the lab already has that name. Add a surname or an initial.")

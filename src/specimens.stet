@@ -6,6 +6,7 @@ import server/backend { Staff, User }
 import ../share/inputs { Name }
 import ../share/specimen { SpecimenId, no_specimen, no_specimen_name }
 import ./lineage
+import ./names { check_new }
 import ./records { PieceId, Specimen }
 import ./state { State }
 
@@ -44,6 +45,7 @@ export mutation rename(_: Staff, edit db: State, id: SpecimenId, change: Edit<Na
 }
 
 fn set_name(edit db: State, id: SpecimenId, typed: Name) -> Name {
+  check_new(typed, db.specimens.get(id)?.name)
   key = records.name_key(typed)
   if key.is_empty() { fail calls.invalid("Enter a name that people can read.") }
 
