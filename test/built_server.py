@@ -17,7 +17,6 @@ class Lab:
 
     def start(self, email="curator@example.com"):
         """Signs in as that curator, who is added if they're new."""
-        self.cookie = ""
         settings = {"ADMIN_EMAIL": email, "ADMIN_PASSWORD": PASSWORD, "SMTP": "log"}
         with open("server.log", "a") as log:
             self.server = subprocess.Popen(
@@ -26,10 +25,14 @@ class Lab:
         for _ in range(300):
             self.connection = http.client.HTTPConnection("127.0.0.1", PORT, timeout=30)
             try:
-                return self.call("account/sign_in", email=email, password=PASSWORD)
+                return self.sign_in(email)
             except ConnectionError:
                 time.sleep(0.1)
         raise SystemExit("the server didn't start")
+
+    def sign_in(self, email):
+        self.cookie = ""
+        return self.call("account/sign_in", email=email, password=PASSWORD)
 
     def stop(self):
         self.connection.close()

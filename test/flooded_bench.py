@@ -4,7 +4,7 @@
 The store refuses a change of over 64 MiB, and these pieces come to more than that. Their block
 can still be moved to a specimen.
 """
-from built_server import PASSWORD, Lab
+from built_server import Lab
 
 PIECES, LONGEST_NAME = 150_000, "🐋" * 100
 
@@ -31,8 +31,7 @@ try:
     # If they're let back in, they can log late hours on what was taken from them.
     lab.call("people/set_disabled", id=vandal, is_disabled=False)
     lab.call("people/set_role", id=vandal, role="preparator")
-    lab.cookie = ""
-    lab.call("account/sign_in", email="vandal@example.com", password=PASSWORD)
+    lab.sign_in("vandal@example.com")
     lab.work_on(pieces[0], 1)
     assert lab.timed("pieces/detail", id=pieces[0])["labor"]["own"] == 1
 finally:
