@@ -1,9 +1,7 @@
 # Notes
 
 ## Open questions
-- Should late hours be taken on a piece that has been split or joined? SPEC.md says that it accepts
-  no further work, so they're refused for now, even within the seven days. A morning is therefore
-  still lost if the next preparator splits the piece, or a join is approved, before it's logged.
+None.
 
 ## Rules that always hold
 A *piece* is anything that can be worked on. A block is the first piece of its line. A piece is
@@ -50,8 +48,8 @@ before it may.
   last left less than 168 hours ago. A late entry's day had begun, somewhere on earth, when it left.
 - A late entry counts in every figure as any other does. It changes no piece or its history, and
   gives its author no other right to the piece.
-- A piece that has been split or joined never gains an entry, and no entry ever counts for more
-  than it did.
+- A piece that has been split or joined never gains an entry, not even a late one. No entry ever
+  counts for more than it did.
 - An entry is never deleted, and keeps its person, day, piece and method. What was first logged, and
   each correction with its author and reason, stays on show for good.
 - A correction strikes an entry out, or lowers it to an amount above 0 and below what it counts now.
