@@ -2,7 +2,7 @@
 """Checks that someone can be demoted and disabled, however much they've piled on their bench.
 
 The store refuses a change of over 64 MiB, and these pieces come to more than that. Their block
-can still be moved to a specimen.
+can still be moved to a specimen. They also have as many invitations out as one change withdraws.
 """
 from built_server import Lab
 
@@ -20,11 +20,15 @@ try:
     assert lab.timed("costs/list")["rows"][0]["open_count"] == len(pieces)
     assert lab.timed("costs/of_piece", id=pieces[-1])["animal"]["name"] == "Flood"
 
+    for number in range(1_000):
+        name, email = f"{number}{LONGEST_NAME}"[:100], f"guest{number}@example.com"
+        lab.call("people/invite", name=name, email=email, role="curator")
+
     lab.stop()
     lab.start()
     lab.timed("people/set_role", id=vandal, role="researcher")
     lab.timed("people/set_disabled", id=vandal, is_disabled=True)
-    [person] = [it for it in lab.call("people/list") if it["id"] == vandal]
+    [person] = [it for it in lab.call("people/list") if it["may_change"]]
     assert (person["role"], person["is_disabled"]) == ("researcher", True), person
     assert lab.seen(pieces[0])["status"] == "unassigned"
 
