@@ -24,7 +24,7 @@ A *piece* is a block, a fragment or a join, and is *open* until it's split, join
 - No new entry takes anyone over 24 hours for one day, going by what their entries count now.
 - A piece's history is only added to, and each change to the piece adds a line.
 - Only a curator creates or renames a specimen, or moves a piece to another. No specimen is deleted. Each block that moves adds a line to the specimens' history, with who moved it, where it was and where it went. That history is only added to.
-- An invitation is saved under the curator who sent it last. That it stops working when they're removed is only tested.
+- Only a curator is saved as an invitation's sender, and only in their own name. That every invitation is saved with its sender, and stops working when they're removed, is only tested.
 
 **The whole record** starts out like this, and every change keeps it so (src/integrity.stet, src/lineage_proofs.stet, src/ties.stet). A new version also checks this of the saved data, and won't start if it's wrong.
 - One piece is in another's ancestry just when the other is among what came from it.
@@ -55,7 +55,7 @@ A *piece* is a block, a fragment or a join, and is *open* until it's split, join
 
 **Where the proofs stop.** They cover which pieces the server sends, and the figures above. The words beside those are only tested: people's names, a piece's status, and an entry's day, method and remarks. In particular, the proofs tell people apart by account, so they don't stop two from having names that look the same.
 
-They don't cover signing in, giving roles, turning a reply into JSON or CSV, or any of the page but the picker. They don't promise that a call finishes, and they take Stet's store on trust. Of data that another version saved, they cover only what's under "The whole record".
+They don't cover signing in, giving roles, turning a reply into JSON or CSV, or any of the page but the picker's search. They don't promise that a call finishes, and they take Stet's store on trust. Of data that another version saved, they cover only what's under "The whole record".
 
 ## What's only checked or tested
 - The store checks on every change that labels are unique, and that no two specimens' names differ only in case or spacing. It also checks that no new name for a person or a specimen has a control character, the blank Braille cell or an override of the text's direction (src/names.stet).
@@ -71,7 +71,7 @@ They don't cover signing in, giving roles, turning a reply into JSON or CSV, or 
 - That an assignment, a hand-in, a finish, a sending back or an approval is refused if a piece has changed since its screen showed it. Declining or withdrawing a proposal, and changing someone's role, make no such check. Also races, lost replies, crashes and restarts (src/together.tests, src/moves.tests, src/late_hours.tests).
 - A lab of 900 blocks on the built server (test/large_lab.py), and that every screen's queries answer for very deep families and very large proposals (test/extreme_labs.py).
 - That data from before entries could be lowered still opens, and can be corrected (test/older_data.py), that data from before specimens opens with every block in none (test/before_specimens.py), that data from before late hours keeps its figures (test/before_late_hours.py), and that so does data with names that would now be refused, which can be changed (test/before_plain_names.py).
-- That someone with 150,000 pieces on their bench can be demoted and disabled (test/flooded_bench.py).
+- That someone with 150,000 pieces on their bench and 1,000 invitations out can be demoted and disabled (test/flooded_bench.py).
 
 ## Ready-made parts
 The page uses Stet's look, data tables, zoomable frame, dialogs, menus, toasts and MultiSelect. It leaves two that might seem to fit. extra/tree_view can't show a piece that has two parents. extra/sortable puts cards in order by dragging, but these cards have no order, and most moves between lanes need a form or someone else's say. "Recently on your bench" is cards like the rest of the board, and not a data table, since it has one order and the board's own search.
@@ -94,4 +94,4 @@ Earlier versions didn't save who sent an invitation. So an invitation from befor
 
 There's no quota on what a member adds, and nothing is deleted. Someone who floods the lab with notes or pieces can be disabled, but only a backup undoes a flood.
 
-A version that didn't save an invitation's sender won't start on data that has any. Nor will one from before late hours on data in which a piece has since left a bench, one from before specimens on data that has any, or one from before entries could be lowered once one has been. So take a backup before you upgrade.
+A version that didn't save who sent an invitation won't start on data that has a sender saved. Nor will one from before late hours on data in which a piece has since left a bench, one from before specimens on data that has any, or one from before entries could be lowered once one has been. So take a backup before you upgrade.
