@@ -120,6 +120,25 @@ test "a split makes a piece of each row, in order, or else marks the rows that s
   })
 }
 
+test "a split makes 2 to 50 pieces" with test_tabs {
+  set_time_limit(2m)
+  in_lab(lab => {
+    id = lab.block_for(lab.mona, "WH-1")
+    tab = lab.mona.open("/pieces/{id}")
+    tab.click("Split")
+    expect tab.count(css(".part-row")) == 2
+    expect tab.is_disabled("Remove piece 1") and tab.is_disabled("Remove piece 2")
+    for _ in 0..48 { tab.click("Add a piece") }
+    expect tab.is_disabled("Add a piece") and tab.is_visible("Split into 50 pieces")
+
+    body = `{"id":1,"names":[NAMES]}`.replace("NAMES", List.filled(51, `"Rib"`).join(","))
+    reply = lab.mona.client.post("/_calls/bench/split", body)
+    expect reply.status() == 400
+    expect reply.text_at("message") == "Split it into 2 to 50 pieces at a time."
+    expect lab.piece(id).status is :on_bench
+  })
+}
+
 test "only the person who has a piece splits it, and the parts stay with them" {
   in_lab(lab => {
     id = lab.block_for(lab.mona, "WH-1")

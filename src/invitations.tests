@@ -3,6 +3,7 @@ import random
 import tasks
 import server/scenarios { anonymous, checkpoint, kill, start, wait }
 import ./account { mailed_code, signed_in }
+import ./bench
 import ./lab { Person, in_lab, member }
 import ./main { play }
 import ./people { id_of }
@@ -84,6 +85,26 @@ test "a curator's invitations stay for as long as they're a curator" {
     lab.hala.send(Server.people.set_role(eve.id, :curator))
     lab.hala.send(Server.people.set_disabled(eve.id, false))
     for code in codes { expect is_accepted(code) }
+  })
+}
+
+test "a curator who's made a preparator loses their invitations, and once disabled their bench" {
+  in_lab(lab => {
+    eve = member("Eve", :curator)
+    (working, handed_in) = (lab.block_for(eve, "WH-1"), lab.block_for(eve, "WH-2"))
+    eve.send(Server.bench.hand_in(lab.seen(handed_in)))
+    _ = invite(eve, "Ann")
+    expect still_invited(lab.hala) == ["Ann"]
+
+    lab.hala.send(Server.people.set_role(eve.id, :preparator))
+    expect still_invited(lab.hala).is_empty()
+    expect [working, handed_in].all(id => lab.piece(id).holder == "Eve")
+
+    for is_disabled in [true, false] {
+      lab.hala.send(Server.people.set_disabled(eve.id, is_disabled))
+      expect lab.piece(working).status is :unassigned
+      expect lab.piece(handed_in).status is :handed_in and lab.piece(handed_in).holder == "Eve"
+    }
   })
 }
 

@@ -33,6 +33,8 @@ fn can_log(person: Person, id: Int, day: Str) -> Bool {
   status == 200
 }
 
+fn refusal_of(person: Person, id: Int) -> Text? { person.refusal(Server.hours.log(id, work_of(1))) }
+
 fn listed_for(person: Person) -> List<Text> {
   person.send(Server.board.cards()).recent.map(it => copy it.piece.label)
 }
@@ -248,6 +250,33 @@ test "a piece that was split or joined takes no late hours, and nor does what it
     }
 
     expect not can_log(lab.karim, became, "03-01")
+  })
+}
+
+test "a refusal says whether it's too late, the piece is closed, or it isn't on one's bench" {
+  in_lab(lab => {
+    (given, finished, split) = (
+      lab.block_for(lab.karim, "WH-1"),
+      lab.block_for(lab.karim, "WH-2"),
+      lab.block_for(lab.karim, "WH-3"),
+    )
+    lab.finish(finished)
+    for id in [given, split] { lab.assign(id, lab.mona) }
+    _ = lab.mona.split(split)
+    move_clock(24h * 8)
+
+    too_late = "left your bench over seven days ago, so it's too late to log hours on it."
+    closed = "WH-2 is finished. The curator would have to reopen it first."
+    expect refusal_of(lab.karim, given) == "WH-1 {too_late}"
+    expect refusal_of(lab.karim, finished) == "WH-2 {too_late}"
+    expect refusal_of(lab.karim, split)
+      == "WH-3 has been split into WH-3/1 and WH-3/2, so it takes no more work."
+    expect refusal_of(lab.mona, finished) == closed
+
+    lab.hala.send(Server.people.set_role(lab.karim.id, :researcher))
+    expect refusal_of(lab.karim, finished) == closed
+    expect refusal_of(lab.karim, given)
+      == "WH-1 isn't on your bench. Ask the curator to assign it to you."
   })
 }
 

@@ -120,3 +120,23 @@ test "each way of giving a name refuses each banned character, wherever it is" w
     }
   })
 }
+
+test "a space sets people apart but not specimens, and neither takes a name from the other"
+    with scenarios {
+  in_lab(lab => {
+    _ = lab.specimen("Dorudon A")
+    for (was, now) in [
+      ("Karim", "Dorudon A"), ("Dorudon A", "No specimen"), ("No specimen", "Mo na"),
+    ] {
+      expect lab.karim.send(Server.account.rename(Edit.of(was, now))) == now
+    }
+
+    _ = lab.specimen("Mona")
+    expect lab.hala.refusal(Server.specimens.create("Mo na"))
+      == "There's already a specimen called Mona."
+
+    // These are taken too, but what's wrong with the name itself comes first.
+    expect lab.rana.refusal(Server.account.rename(Edit.of("Rana", "Mona\t"))) == control
+    expect lab.hala.refusal(Server.specimens.create("Mona\t")) == control
+  })
+}
