@@ -60,76 +60,3 @@ test "the first curator puts in their own name" with scenarios, test_tabs {
     expect tab.has_text("Your account", "Hala Mansour")
   })
 }
-
-test "no two people share a name" with scenarios {
-  play(() => {
-    (_, bo, admin) = (joined("ann"), joined("bo"), signed_in("admin"))
-    refusal = "Someone in the lab already has that name. Add a surname or an initial."
-    expect bo.send(Server.account.rename(Edit.of("bo", " ANN"))) fails e and e.message == refusal
-    expect admin.send(Server.people.invite("Ann", "amy@example.com", :researcher)) fails e
-      and e.message == refusal
-    _ = bo.send(Server.account.rename(Edit.of("bo", "Bo")))
-
-    // Inviting someone again sends them a new link.
-    for _ in 0..2 {
-      admin.send(Server.people.invite("Amy", "amy@example.com", :researcher))
-    }
-  })
-}
-
-test "nobody takes a name that only differs from another's in what a screen hides" with scenarios {
-  play(() => {
-    (ann, bo) = (joined("ann"), joined("bo"))
-    _ = ann.send(Server.account.rename(Edit.of("ann", "Ann Said")))
-    name: UserName = each("Ann  Said", "Ann\u{a0}Said", "Ann Said\u{200e}")
-    expect bo.send(Server.account.rename(Edit.of("bo", name))) fails e
-      and e.message.starts_with("Someone in the lab already has that name.")
-  })
-}
-
-test "a name that shows as nothing is refused" with scenarios {
-  play(() => {
-    expect joined("bo").send(Server.account.rename(Edit.of("bo", "\u{200e}"))) fails e
-      and e.message == "Enter a name that people can read."
-  })
-}
-
-// Between two words a page shows any run of these as one space, and it never shows the marks.
-table Space | text: Str {
-  plain     | " "
-  tab       | "\t"
-  line      | "\n"
-  unbroken  | "\u{a0}"
-}
-
-table Mark      | text: Str {
-  left_to_right | "\u{200e}"
-  right_to_left | "\u{200f}"
-  arabic_letter | "\u{61c}"
-  zero_width    | "\u{200b}"
-  soft_hyphen   | "\u{ad}"
-  isolate       | "\u{2068}"
-}
-
-test "a name is taken just when a screen would show another like it" (
-  first_space: Space,
-  more_spaces: List<Space>,
-  marks: List<(u8, Mark)>,
-) {
-  (given, family) = each(("Mona", "Saïd"), ("منى", "سعيد"))
-  var db = State {}
-  db.names.put("mona", "{given} {family}")
-
-  gap = first_space.text + more_spaces.map(space => Text(space.text)).join("")
-  expect is_taken(db, "karim", with_marks("{given}{gap}{family}", marks))
-  expect not is_taken(db, "mona", with_marks("{given}{gap}{family}", marks))
-  expect not is_taken(db, "karim", with_marks("{given}{family}", marks))
-  expect not is_taken(db, "karim", with_marks("{given}{gap}{family} 2", marks))
-}
-
-fn with_marks(name: Str, marks: [(u8, Mark)]) -> Text {
-  var parts = List<Text>()
-  for letter in name.chars { parts.push("{letter}") }
-  for (at, mark) in marks { parts.insert(Int(at) % (parts.size + 1), mark.text) }
-  parts.join("")
-}

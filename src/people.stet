@@ -7,12 +7,12 @@ import fields
 import server/backend { After, Staff, Tx }
 import server/members
 import server/password_reset
+import ../share/inputs { Name }
 import ./account
-import ./account { UserName }
 import ./account_mail
 import ./curation
 import ./invitations
-import ./roles
+import ./names
 import ./roles { Role }
 import ./state { database, State }
 
@@ -31,7 +31,7 @@ pub fn add_first_curator() {
 // An earlier curator may never have put in their own name.
 fn name_curator(edit db: State, id: Str) {
   var name = "Curator", number = 1
-  while account.is_taken(db, id, name) {
+  while names.is_taken(db, id, name) {
     number += 1
     name = "Curator {number}"
   }
@@ -67,12 +67,12 @@ export query list(staff: Staff) -> List<Person> {
 // Adds a member, and mails them a link. Until they've used it, inviting them again sends a new one.
 // Checking the mail settings needs a port, which a transaction can't use. So this returns `After`,
 // and Invitation's `save` is the transaction.
-export mutation invite(_: Staff, name: UserName, email: Text, role: Role) -> After<Invitation, ()> {
+export mutation invite(_: Staff, name: Name, email: Text, role: Role) -> After<Invitation, ()> {
   account_mail.check_can_send()
   After(Invitation { name, email, role })
 }
 
-data Invitation { name: UserName, email: Text, role: Role }
+data Invitation { name: Name, email: Text, role: Role }
 
 Invitation is backend.Change {
   fn save(self, staff: Staff, edit db: State, edit tx: Tx) {

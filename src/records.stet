@@ -5,7 +5,7 @@ import ../share/inputs { FieldRecord, Line, Name, Note, Remark }
 import ../share/specimen { SpecimenId }
 import ../share/status { Outcome }
 import ../share/work { Hours, Method, Stint }
-import ./account
+import ./names
 
 // Pieces and joins are each numbered from 1, in the order that they came to be.
 pub type PieceId = Int
@@ -188,14 +188,11 @@ pub type Change =
 
 pub data Specimen { name: Name }
 
-// Two specimens' names have to differ by more than case or spacing, which this leaves out.
-pub fn name_key(name: Str) -> Text { account.as_read(name).replace(" ", "") }
-
 pub data SpecimenIndexes { name: store.Index<Text> }
 
 pub SpecimenIndexes is store.Indexes<SpecimenId, Specimen> {
   fn add_keys(edit self, _id: SpecimenId, animal: Specimen) {
-    @name.add_unique(name_key(animal.name))
+    @name.add_unique(names.specimen_key(animal.name))
   }
 }
 

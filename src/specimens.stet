@@ -6,7 +6,7 @@ import server/backend { Staff, User }
 import ../share/inputs { Name }
 import ../share/specimen { SpecimenId, no_specimen, no_specimen_name }
 import ./lineage
-import ./names { check_new }
+import ./names { check_for_specimen }
 import ./records { PieceId, Specimen }
 import ./state { State }
 
@@ -45,18 +45,7 @@ export mutation rename(_: Staff, edit db: State, id: SpecimenId, change: Edit<Na
 }
 
 fn set_name(edit db: State, id: SpecimenId, typed: Name) -> Name {
-  check_new(typed, db.specimens.get(id)?.name)
-  key = records.name_key(typed)
-  if key.is_empty() { fail calls.invalid("Enter a name that people can read.") }
-
-  if key == records.name_key(no_specimen_name) {
-    fail calls.invalid("That name is kept for the blocks that are in none.")
-  }
-
-  if db.specimens.find(it => it.name, key) is some((other_id, other)) and other_id != id {
-    fail calls.invalid("There's already a specimen called {other.name}.")
-  }
-
+  check_for_specimen(db, id, typed)
   name: Name = unicode.trim(typed)
   db.specimens.put(id, Specimen { name })
   name

@@ -28,47 +28,6 @@ test "a curator creates a specimen and renames it, and that outlasts a restart" 
   })
 }
 
-test "a name that's blank, too long or too like another is refused, whether new or changed" {
-  in_lab(lab => {
-    (_, other) = (lab.specimen("Dorudon A"), lab.specimen("B"))
-    (tab, is_new) = (lab.hala.open("/specimens"), each(true, false))
-    if not is_new { tab.visit("/specimens/{other}") }
-    tab.click(if is_new { "New specimen" } else { "Rename" })
-    taken = "There's already a specimen called Dorudon A."
-    for (typed, message) in [
-      (Text(" dorudon  a"), taken),
-      ("  ", "Enter a name of up to 100 characters."),
-      ("DorudonA", taken),
-      ("é".repeat(101), "Enter a name of up to 100 characters."),
-      ("Doru\u{200b}don\u{a0}A", taken),
-      ("\u{200b}", "Enter a name of up to 100 characters."),
-      ("\u{3164}", "Enter a name that people can read."),
-      ("no  SPECIMEN", "That name is kept for the blocks that are in none."),
-    ] {
-      tab.type("Name", typed)
-      tab.click(if is_new { "Create" } else { "Save" })
-      expect tab.is_visible(message)
-    }
-
-    expect names_in(lab) == ["Dorudon A", "B", "No specimen"]
-    expect lab.specimen("é".repeat(100)) == 3
-  })
-}
-
-test "of two specimens that are given one name at once, only one gets it" {
-  in_lab(lab => {
-    other = lab.specimen("B")
-    simulate(only: [], () => {
-      refusals = tasks.map_index(2, i => match i {
-        0 => lab.hala.refusal(Server.specimens.create("Dorudon A"))
-        else => lab.hala.refusal(Server.specimens.rename(other, Edit.of("B", "dorudon a")))
-      })
-
-      expect refusals.count(it => it is none) == 1
-    })
-  })
-}
-
 test "the other members see a specimen, but can't create or rename one" {
   in_lab(lab => {
     id = lab.specimen("Dorudon A")

@@ -3,13 +3,10 @@ import calls { Edit }
 import test_tabs { BrowserTab, css }
 import server/scenarios { move_clock }
 import ./account { signed_in }
-import ./bench
 import ./bones
 import ./curation
-import ./field_records
 import ./history
 import ./lab { Lab, in_lab }
-import ./ledger
 import ./main { play }
 
 with scenarios, test_tabs
