@@ -10,7 +10,7 @@ import ./joins
 import ./pieces { Summary }
 import ./recording
 import ./records { Change, DepartureKey, Finish, Piece, PieceId, Stage }
-import ./roles { Role }
+import ./roles
 import ./state { database, State }
 
 pub data Bench { key holder_id: Text, name: Text, piece_count: Int }
@@ -133,5 +133,5 @@ pub fn bench_of(tx: Tx, person_id: Str) -> Text? {
 }
 
 fn can_work(member: Member) -> Bool {
-  member.role >= Role.preparator.rank() and not member.disabled and not member.invited
+  roles.is_at_least_preparator(member.role) and not member.disabled and not member.invited
 }

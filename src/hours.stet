@@ -37,7 +37,7 @@ export mutation log(user: User, now: Now, edit db: State, id: PieceId, done: Wor
       and entry.strike is none
   }
 
-  access.check_may_log(db, user, now, id)
+  left_at = access.check_may_log(db, user, now, id)
   Work { day, hours, method, note } = done
   if day.year < first_year {
     fail calls.invalid("Hours can't be dated before 1 January {first_year}.", field: "day")
@@ -47,7 +47,7 @@ export mutation log(user: User, now: Now, edit db: State, id: PieceId, done: Wor
     fail calls.invalid("That day hasn't come yet.", field: "day")
   }
 
-  if access.left_lately(db, user, now, id) is some(at) and day > time.date(at + earliest_zone) {
+  if left_at is some(at) and day > time.date(at + earliest_zone) {
     fail calls.invalid("{db.piece(id).label} left your bench before that day began.", field: "day")
   }
 

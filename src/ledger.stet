@@ -73,7 +73,7 @@ fn lines(user: User, db: State, take entries: List<(EntryKey, Entry)>) -> List<L
     counted: entry.counted(),
     lowerings: entry.lowerings.map(it => told(db, it)),
     strike: entry.strike.map(it => struck(db, it)),
-    may_lower: entry.strike is none and access.may_lower(user),
+    may_lower: entry.strike is none and access.may_decide(user),
     may_strike: entry.strike is none
       and db.pieces.read(piece_id, piece => access.may_strike(user, piece, entry)) == true,
   })

@@ -17,6 +17,8 @@ pub fn with_rank(rank: Int) -> Role {
   Role.all.filter(role => role.rank() <= rank).max_by(role => role.rank()) else :researcher
 }
 
+pub fn is_at_least_preparator(rank: Int) -> Bool { rank >= Role.preparator.rank() }
+
 pub fn is_curator(rank: Int) -> Bool {
   claim result == (rank >= 5)
 

@@ -16,12 +16,8 @@ pub fn State.open_piece(self, id: PieceId) -> Piece {
   claim succeeds == @is_open(id)
 
   piece = @piece(id)
-  match piece.stage {
-    :working | :handed_in => piece
-    :finished(_) =>
-      fail calls.invalid("{piece.label} is finished. The curator would have to reopen it first.")
-    :split(_) | :joined(_, _) => fail @no_more_work(piece)
-  }
+  if not piece.is_open() { fail @no_more_work(piece) }
+  piece
 }
 
 pub fn State.entry(self, id: PieceId, number: Int) -> Entry {
@@ -29,10 +25,14 @@ pub fn State.entry(self, id: PieceId, number: Int) -> Entry {
 }
 
 // Whoever gets this probably has an old screen, so they're told what became of the piece.
-pub fn State.no_more_work(self, gone: Piece) -> calls.CallError {
-  verb = if gone.stage is :split(_) { "split" } else { "joined" }
+pub fn State.no_more_work(self, closed: Piece) -> calls.CallError {
+  if closed.stage is :finished(_) {
+    return calls.invalid("{closed.label} is finished. The curator would have to reopen it first.")
+  }
+
+  verb = if closed.stage is :split(_) { "split" } else { "joined" }
   calls.invalid(
-    "{gone.label} has been {verb} into {@labels(gone.children())}, so it takes no more work."
+    "{closed.label} has been {verb} into {@labels(closed.children())}, so it takes no more work."
   )
 }
 
