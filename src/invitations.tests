@@ -108,10 +108,13 @@ test "a curator who's made a preparator loses their invitations, and once disabl
   })
 }
 
-test "an invitation that has lapsed is refused, even before it has been withdrawn" {
+test "an invitation that's void is refused, even before it has been withdrawn" {
   var db = State {}
   db.terms.put("eve", Term { number: 1 })
-  for (id, term) in [("ann", 0), ("bo", 1)] { db.invitations.put(id, Invited { by: "eve", term }) }
+  for (id, term) in [("ann", 0), ("bo", 1)] {
+    db.invitations.put(id, Invitation { by: "eve", term })
+  }
+
   expect accept(edit db, "ann") fails _
   accept(edit db, "bo")
   expect db.invitations.all().keys() == ["ann"]

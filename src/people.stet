@@ -52,7 +52,10 @@ pub data Person {
 pub Person is fields.Fields
 
 export query list(staff: Staff) -> List<Person> {
-  listed = database.members().list().items.filter(it => not database.state().has_lapsed(it.id))
+  // Someone whose invitation is void is still a member until it's withdrawn, which can take a few
+  // seconds. They have to leave this list at once.
+  listed =
+    database.members().list().items.filter(it => not database.state().has_void_invitation(it.id))
   listed.map(member => Person {
     id: member.id,
     name: account.name_of(database.state(), member.id),
@@ -66,15 +69,15 @@ export query list(staff: Staff) -> List<Person> {
 
 // Adds a member, and mails them a link. Until they've used it, inviting them again sends a new one.
 // Checking the mail settings needs a port, which a transaction can't use. So this returns `After`,
-// and Invitation's `save` is the transaction.
-export mutation invite(_: Staff, name: Name, email: Text, role: Role) -> After<Invitation, ()> {
+// and Newcomer's `save` is the transaction.
+export mutation invite(_: Staff, name: Name, email: Text, role: Role) -> After<Newcomer, ()> {
   account_mail.check_can_send()
-  After(Invitation { name, email, role })
+  After(Newcomer { name, email, role })
 }
 
-data Invitation { name: Name, email: Text, role: Role }
+data Newcomer { name: Name, email: Text, role: Role }
 
-Invitation is backend.Change {
+Newcomer is backend.Change {
   fn save(self, staff: Staff, edit db: State, edit tx: Tx) {
     member = password_reset.invite(edit tx, @email, members.as_staff(staff), database)
     members.set_role(edit tx, member.id, @role.rank(), members.as_staff(staff), database)
@@ -89,11 +92,7 @@ export mutation withdraw(staff: Staff, edit db: State, edit tx: Tx, id: Text) {
 }
 
 export mutation set_role(staff: Staff, edit db: State, edit tx: Tx, id: Text, role: Role) {
-  members.set_role(edit tx, id, role.rank(), members.as_staff(staff), database)
-  if role is :researcher { curation.clear_bench(edit db, tx, id) }
-  if role is not :curator {
-    invitations.end_term(edit db, edit tx, id, members.as_staff(staff))
-  }
+  change_access(staff, edit db, edit tx, id, :give_role(role))
 }
 
 // For someone who has left. They're signed out and can't sign in, and their rows stay.
@@ -104,11 +103,27 @@ export mutation set_disabled(
   id: Text,
   is_disabled: Bool,
 ) {
-  if is_disabled {
-    members.disable(edit tx, id, members.as_staff(staff), database)
-    curation.clear_bench(edit db, tx, id)
-    invitations.end_term(edit db, edit tx, id, members.as_staff(staff))
-  } else {
-    members.enable(edit tx, id, members.as_staff(staff), database)
+  change_access(staff, edit db, edit tx, id, if is_disabled { :disable } else { :enable })
+}
+
+type AccessChange = give_role(Role) | disable | enable
+
+// Whatever demotes or disables someone goes through here, so that it's saved with what they lose.
+fn change_access(staff: Staff, edit db: State, edit tx: Tx, id: Str, change: AccessChange) {
+  permission = members.as_staff(staff)
+  match change {
+    :give_role(role) => members.set_role(edit tx, id, role.rank(), permission, database)
+    :disable => members.disable(edit tx, id, permission, database)
+    :enable => members.enable(edit tx, id, permission, database)
+  }
+
+  // Neither their bench nor their invitations come back if their access does.
+  match change {
+    :enable | :give_role(:curator) => {}
+    :give_role(:preparator) => invitations.void_all_from(edit db, edit tx, id, permission)
+    :disable | :give_role(:researcher) => {
+      curation.clear_bench(edit db, tx, id)
+      invitations.void_all_from(edit db, edit tx, id, permission)
+    }
   }
 }

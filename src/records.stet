@@ -213,16 +213,16 @@ pub MoveIndexes is store.Indexes<MoveKey, Move> {
 }
 
 // An invitation that hasn't been accepted: the curator who sent it last, and their term's number.
-pub data Invited { by: Text, term: Int }
+pub data Invitation { by: Text, term: Int }
 
-pub data InvitedIndexes { by_term: store.Index<(Text, Int)> }
+pub data InvitationIndexes { by_term: store.Index<(Text, Int)> }
 
-pub InvitedIndexes is store.Indexes<Text, Invited> {
-  fn add_keys(edit self, _id: Text, invited: Invited) { @by_term.add((invited.by, invited.term)) }
+pub InvitationIndexes is store.Indexes<Text, Invitation> {
+  fn add_keys(edit self, _id: Text, sent: Invitation) { @by_term.add((sent.by, sent.term)) }
 }
 
-// Someone's `number` goes up when they stop being a curator while they have invitations out.
-// `more_due` is when to go on withdrawing those, if there were too many for one change.
+// Someone's `number` goes up when they stop being a curator while they have invitations out, which
+// voids them. `more_due` is when to go on withdrawing those, if there were too many for one change.
 pub data Term { number: Int, more_due: Moment? = none }
 
 pub data TermIndexes { more_due: store.Due }

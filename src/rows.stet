@@ -111,7 +111,7 @@ pub fn State.place(edit self, id: PieceId, to: SpecimenId) {
 
 pub fn State.term_of(self, user_id: Str) -> Int { @terms.get(user_id)?.number else 0 }
 
-// Whether this is someone who was invited by a curator who has stopped being one since.
-pub fn State.has_lapsed(self, user_id: Str) -> Bool {
-  @invitations.get(user_id) is some(invited) and invited.term != @term_of(invited.by)
+// Whether they were invited by a curator who has stopped being one since, and hadn't accepted.
+pub fn State.has_void_invitation(self, user_id: Str) -> Bool {
+  @invitations.get(user_id) is some(sent) and sent.term != @term_of(sent.by)
 }

@@ -22,10 +22,10 @@ inline fn is_on_own_bench(db: State, tx: Tx, id: PieceId) -> Bool {
 
 // ## People and blocks
 
-// A lapsed invitation may be withdrawn in the background, and its name goes with it.
+// A void invitation may be withdrawn in the background, and its name goes with it.
 pub inline fn names_are_own(before: State, after: State, tx: Tx) -> Bool {
   after.names.all_changes(before.names, (id, _, new_name) => {
-    is_by_or_curator(tx, id) or (new_name is none and before.has_lapsed(id))
+    is_by_or_curator(tx, id) or (new_name is none and before.has_void_invitation(id))
   })
 }
 
@@ -39,17 +39,17 @@ pub inline fn new_names_are_plain(before: State, after: State) -> Bool {
 }
 
 pub inline fn curator_invites(before: State, after: State, tx: Tx) -> Bool {
-  after.invitations.all_changes(before.invitations, (_, _, new_invited) => {
-    invited = new_invited else return true
+  after.invitations.all_changes(before.invitations, (_, _, new_invitation) => {
+    invitation = new_invitation else return true
     roles.is_curator(tx.role)
-      and invited.by == tx.user_id
-      and invited.term == before.term_of(invited.by)
+      and invitation.by == tx.user_id
+      and invitation.term == before.term_of(invitation.by)
   })
 }
 
 pub inline fn invitations_are_kept(before: State, after: State, tx: Tx) -> Bool {
   after.invitations.all_changes(before.invitations, (id, _, _) => {
-    is_by_or_curator(tx, id) or before.has_lapsed(id)
+    is_by_or_curator(tx, id) or before.has_void_invitation(id)
   })
 }
 

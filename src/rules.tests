@@ -5,8 +5,8 @@ import server/private_rows { Private }
 import ../share/inputs { FieldRecord, Line }
 import ../share/work { Stint }
 import ./records {
-  Block, Change, Departure, Event, Finish, Invited, Lowering, Move, Piece, Ruling, Specimen, Stage,
-  Strike, Term,
+  Block, Change, Departure, Event, Finish, Invitation, Lowering, Move, Piece, Ruling, Specimen,
+  Stage, Strike, Term,
 }
 import ./roles { Role }
 
@@ -38,7 +38,7 @@ fn sample_lab() -> State {
   lab.moves.insert((1, 6), move_by("hala", 0, 2))
   lab.terms.insert("hala", Term { number: 1 })
   for (id, term) in [("ann", 1), ("di", 0)] {
-    lab.invitations.insert(id, Invited { by: "hala", term })
+    lab.invitations.insert(id, Invitation { by: "hala", term })
     lab.names.insert(id, id)
   }
 
@@ -151,7 +151,7 @@ test "only a curator sets someone else's name" {
   expect broken_by("karim", lab => lab.names.put("mona", "Mona"))
     == "only a curator sets someone else's name"
 
-  // The job that withdraws lapsed invitations has no user.
+  // The job that withdraws void invitations has no user.
   expect broken_by("", lab => lab.names.remove("di")) is none
   expect broken_by("", lab => lab.names.remove("ann")) == "only a curator sets someone else's name"
   expect broken_by("", lab => lab.names.put("di", "Di"))
@@ -168,16 +168,18 @@ test "a new name has nothing that hides or reorders its letters" {
 test "a curator invites in their own name, and for their present term" {
   rule = "a curator invites in their own name, and for their present term"
   id = each("bo", "ann", "di")
-  expect broken_by("hala", lab => lab.invitations.put(id, Invited { by: "hala", term: 1 })) is none
-  expect broken_by("hala", lab => lab.invitations.put(id, Invited { by: "hala", term: 2 })) == rule
-  expect broken_by(each("hala", "mona"), lab => lab.invitations.put(id, Invited {
+  expect broken_by("hala", lab => lab.invitations.put(id, Invitation { by: "hala", term: 1 }))
+    is none
+  expect broken_by("hala", lab => lab.invitations.put(id, Invitation { by: "hala", term: 2 }))
+    == rule
+  expect broken_by(each("hala", "mona"), lab => lab.invitations.put(id, Invitation {
     by: "mona",
     term: 0,
   })) == rule
 }
 
-test "until it lapses, only a curator or the person invited ends an invitation" {
-  rule = "until it lapses, only a curator or the person invited ends an invitation"
+test "until it's void, only a curator or the person invited ends an invitation" {
+  rule = "until it's void, only a curator or the person invited ends an invitation"
   expect broken_by(each("ann", "hala"), lab => lab.invitations.remove("ann")) is none
   expect broken_by(each("mona", ""), lab => lab.invitations.remove("ann")) == rule
   expect broken_by("", lab => lab.invitations.remove("di")) is none

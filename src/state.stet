@@ -13,8 +13,8 @@ import ./integrity
 import ./recording
 import ./records {
   Block, Change, Departure, DepartureIndexes, DepartureKey, Entry, EntryIndexes, EntryKey, Event,
-  Invited, InvitedIndexes, Join, JoinId, JoinIndexes, Move, MoveIndexes, MoveKey, Piece, PieceId,
-  PieceIndexes, Specimen, SpecimenIndexes, Term, TermIndexes,
+  Invitation, InvitationIndexes, Join, JoinId, JoinIndexes, Move, MoveIndexes, MoveKey, Piece,
+  PieceId, PieceIndexes, Specimen, SpecimenIndexes, Term, TermIndexes,
 }
 import ./roles { Role }
 import ./rules
@@ -46,7 +46,7 @@ pub type State {
     store.Table(),
 
   // By the id of the person who's invited. One from before senders were saved has no row.
-  pub invitations: store.Table<Text, Invited, store.InMemory, InvitedIndexes> = store.Table(),
+  pub invitations: store.Table<Text, Invitation, store.InMemory, InvitationIndexes> = store.Table(),
 
   // By user id. Read it with `term_of`, since most people have no row.
   pub terms: store.Table<Text, Term, store.InMemory, TermIndexes> = store.Table(),
@@ -109,7 +109,7 @@ pub State is saved_state.Stored {
     proved require kept_inviting
 
     kept_invitations = tx.keeps_rule(
-      "until it lapses, only a curator or the person invited ends an invitation",
+      "until it's void, only a curator or the person invited ends an invitation",
       rules.invitations_are_kept(before, after, tx),
     )
     proved require kept_invitations
