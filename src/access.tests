@@ -3,10 +3,9 @@ import time
 import server/access_test { Customer }
 import server/scenarios { anonymous }
 import server/two_worlds
-import ./account { joined, signed_in }
-import ./lab { Lab, member, staffed }
+import ./lab { Lab, member, signed_in, staffed }
 import ./main { play }
-import ./people { id_of, invited }
+import ./people
 import ./bench
 import ./curation
 import ./joins
@@ -31,7 +30,7 @@ test "nobody else can tell where a block was found, or that it has been recorded
     (jaw, _) = lab.mona.split(block)
     _ = worlds.secretly(
       owner: lab.rana.client,
-      outsiders: [lab.mona.client, joined("omar"), anonymous()],
+      outsiders: [lab.mona.client, member("omar").client, anonymous()],
       () => lab.rana.client.post_call(
         Server.field_records.set_find_spot(block, Edit.of("", "29.27 N"))
       ),
@@ -44,7 +43,7 @@ test "nobody else can tell where a block was found, or that it has been recorded
 test "only a curator can tell what a member's email address is" with scenarios {
   set_time_limit(5m)
   two_worlds.run(play, worlds => {
-    (admin, (bo, _)) = (signed_in("admin"), invited("bo"))
+    (admin, bo) = (signed_in("admin").client, member("bo").client)
     _ = worlds.secretly_either(
       owner: admin,
       outsiders: [bo, anonymous()],
@@ -59,7 +58,7 @@ test "only a curator can tell what a member's email address is" with scenarios {
 fn set_up_users(name: Str) -> Customer {
   lab = staffed("-{name}")
   do_some_work(lab, name)
-  (signed_out, leaver) = (joined("old-{name}"), member("left-{name}", :curator))
+  (signed_out, leaver) = (member("old-{name}").client, member("left-{name}", :curator))
   expect signed_out.post("/_calls/sign_out", "").status() == 204
   lab.hala.send(Server.people.set_disabled(leaver.id, true))
   Customer {
@@ -77,7 +76,7 @@ fn set_up_users(name: Str) -> Customer {
 // This gives the test a working call of each kind to copy.
 fn do_some_work(lab: Lab, name: Str) {
   lab.hala.send(Server.people.invite("Typo-{name}", "typo-{name}@example.com", :researcher))
-  lab.hala.send(Server.people.withdraw(id_of(lab.hala.client, "typo-{name}")))
+  lab.hala.send(Server.people.withdraw(lab.hala.id_of("typo-{name}")))
 
   block = lab.block_for(lab.mona, "{name}-1")
   for _ in 0..2 { lab.mona.log(block, 1) }

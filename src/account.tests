@@ -1,38 +1,13 @@
-// Scenes get their users from `joined` and `signed_in`, and from people.tests and lab.tests.
 import test_tabs { BrowserTab, open_tab }
-import server/scenarios { Checkpoint, TestClient, anonymous, as_user, becomes_true, last_as_reply }
+import server/scenarios { anonymous }
+import ./lab { member, sign_in_by_form, signed_in }
 import ./main { play }
-import ./people { invited }
+import ./people
 import ./reset
-
-// `Server.FILE.NAME(…)` makes the call that the page would. A client's `send` sends it and returns
-// the result, or fails as it would on the page. `post_call` returns the whole reply.
-pub fn joined(name: Str) -> TestClient { invited(name).0 }
-
-// Returns the code in the newest mail to them, which starts with that or with a link that ends in
-// it.
-pub fn mailed_code(name: Str, since: Checkpoint) -> Text {
-  to_them: Text = "MAIL {name.lower_ascii()}@example.com"
-  expect becomes_true(20s, () => not since.outgoing_calls(to_them).is_empty())
-  line = copy last_as_reply(since.outgoing_calls(to_them)).body.lines()[0]
-  Text(line.cut('#').1 else line)
-}
-
-// The settings in `play` add a curator, who is `signed_in("admin")`.
-pub fn signed_in(name: Str) -> TestClient {
-  signing_in = Server.account.sign_in("{name}@example.com", "a-password")
-  as_user(name).with_login(anonymous().post_call(signing_in))
-}
-
-pub fn sign_in_by_form(tab: BrowserTab, name: Str, password: Str) {
-  tab.type("Email", "{name}@example.com")
-  tab.type("Password", password)
-  tab.click("Sign in")
-}
 
 test "signing in takes the right password, which its owner can change" with scenarios, test_tabs {
   play(() => {
-    (_, tab) = (joined("ann"), open_tab("/"))
+    (_, tab) = (member("ann"), open_tab("/"))
     sign_in_by_form(tab, "ann", "a-wrong-one")
     expect tab.is_visible("Those details don't match an account.")
     sign_in_by_form(tab, "ann", "a-password")
@@ -54,7 +29,7 @@ test "an invitation's address can't be signed in to until its link is used" with
 
 test "the first curator puts in their own name" with scenarios, test_tabs {
   play(() => {
-    tab = signed_in("admin").open_tab("/account")
+    tab = signed_in("admin").open("/account")
     tab.type("Your name", "Hala Mansour")
     tab.click("Save name")
     expect tab.has_text("Your account", "Hala Mansour")

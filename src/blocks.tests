@@ -1,16 +1,15 @@
 import test_tabs { css }
 import server/scenarios
-import ./account { joined }
 import ./bench
 import ./curation
-import ./lab { in_lab }
+import ./lab { in_lab, member }
 import ./main { play }
 
 with scenarios, test_tabs
 
 test "a researcher registers a block, and its number can't be used again" {
   play(() => {
-    tab = joined("rana").open_tab("/blocks")
+    tab = member("rana").open("/blocks")
     expect tab.is_visible("No blocks have come in yet.")
     for number in [" wh-114 ", "Wh-114"] {
       tab.click("Register a block")

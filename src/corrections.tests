@@ -1,12 +1,12 @@
 // A curator puts wrong hours right, after their piece has been split, joined and finished.
 import calls { Edit }
 import test_tabs { css }
-import server/scenarios { kill, start }
+import server/scenarios
 import ./account
 import ./blocks
 import ./history
 import ./hours { Work }
-import ./lab { Lab, in_lab, member, work_of }
+import ./lab { Lab, in_lab, member, restart, work_of }
 
 with scenarios, test_tabs
 
@@ -170,8 +170,7 @@ test "only a curator corrects a closed piece's entry, and every correction outla
     expect lab.hala.refusal(lab.lowering(block, 1, 1, "Slip"))
       == "That entry has already been struck out. It counts 0 h now."
 
-    kill()
-    start([])
+    restart()
     expect slip_on(lab.rana.open("/pieces/{bone}")) == [
       "Mona",
       "Lowered to 2 h by Hala: Typed 20 for 2",

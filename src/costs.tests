@@ -1,7 +1,7 @@
 import test_tabs { css }
-import server/scenarios { kill, start }
+import server/scenarios
 import ./curation
-import ./lab { Lab, in_lab }
+import ./lab { Lab, in_lab, restart }
 import ./portions { prepare_dorudon }
 
 with scenarios, test_tabs
@@ -39,8 +39,7 @@ test "the list has each specimen's hours, pieces and progress, and ends with the
     expect list_in(lab)[0] == "Dorudon A | 2 | 2 | 1 | Not complete | 15.01 h"
 
     lab.move([2], other)
-    kill()
-    start([])
+    restart()
     expect list_in(lab) == [
       "Dorudon A | 0 | 0 | 0 | Not complete | 0 h",
       "Basilosaurus B | 2 | 2 | 1 | Not complete | 15.01 h",

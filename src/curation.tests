@@ -2,7 +2,7 @@ import test_tabs { css }
 import server/scenarios
 import ./history
 import ./lab { in_lab }
-import ./people { id_of }
+import ./people
 import ./bench
 
 with scenarios
@@ -17,7 +17,7 @@ test "only a curator assigns a piece, and only to someone who can work on it" {
 
     lab.hala.send(Server.people.set_disabled(lab.karim.id, true))
     lab.hala.send(Server.people.invite("Omar", "omar@example.com", :preparator))
-    for unfit in [copy lab.rana.id, copy lab.karim.id, id_of(lab.hala.client, "omar"), "nobody"] {
+    for unfit in [copy lab.rana.id, copy lab.karim.id, lab.hala.id_of("omar"), "nobody"] {
       expect lab.hala.refusal(Server.curation.assign(lab.seen(id), unfit))
         == "That person can't be given pieces. Choose one of the preparators."
     }

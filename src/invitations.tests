@@ -1,23 +1,16 @@
 // What becomes of a curator's invitations once they're no longer a curator.
 import random
 import tasks
-import server/scenarios { anonymous, checkpoint, kill, start, wait }
-import ./account { mailed_code, signed_in }
+import server/scenarios { anonymous, checkpoint, wait }
+import ./account
 import ./bench
-import ./lab { Person, in_lab, member }
+import ./lab { Person, in_lab, member, restart, signed_in }
 import ./main { play }
-import ./people { id_of }
+import ./people
 import ./reset
 import ./roles { Role }
 
 with scenarios
-
-// Returns the code in the link that's mailed to them.
-fn invite(sender: Person, name: Str, role: Role = :preparator) -> Text {
-  since = checkpoint()
-  sender.send(Server.people.invite(name, "{name.lower_ascii()}@example.com", role))
-  mailed_code(name, since)
-}
 
 fn is_accepted(code: Str) -> Bool {
   anonymous().send(Server.reset.set_password(code, "a-password")) catch refusal {
@@ -32,19 +25,14 @@ fn still_invited(curator: Person) -> List<Text> {
   curator.send(Server.people.list()).filter(it => it.is_invited).map(it => copy it.name)
 }
 
-fn restart() {
-  kill()
-  start([])
-}
-
 test "a curator who's removed loses the invitations that they sent last, for good" {
   set_time_limit(2m)
   in_lab(lab => {
     (hala, eve) = (copy lab.hala, member("Eve", :curator))
-    (ann, di) = (invite(eve, "Ann", :curator), invite(eve, "Di"))
-    expect is_accepted(invite(eve, "Bo"))
-    _ = invite(eve, "Cy")
-    (cy, flo) = (invite(hala, "Cy"), invite(hala, "Flo"))
+    (ann, di) = (eve.invite("Ann", :curator), eve.invite("Di"))
+    expect is_accepted(eve.invite("Bo"))
+    _ = eve.invite("Cy")
+    (cy, flo) = (hala.invite("Cy"), hala.invite("Flo"))
     if each(false, true) { restart() }
 
     hala.send(
@@ -72,7 +60,7 @@ test "a curator who's removed loses the invitations that they sent last, for goo
     hala.send(Server.people.set_role(eve.id, :curator))
     restart()
     expect not is_accepted(ann) and not is_accepted(di) and still_invited(hala).is_empty()
-    expect is_accepted(invite(hala, "Ann", :curator))
+    expect is_accepted(hala.invite("Ann", :curator))
     expect signed_in("ann").send(Server.account.me()).role is :curator
   })
 }
@@ -80,7 +68,7 @@ test "a curator who's removed loses the invitations that they sent last, for goo
 test "a curator's invitations stay for as long as they're a curator" {
   in_lab(lab => {
     eve = member("Eve", :curator)
-    codes = [invite(eve, "Ann", :curator), invite(eve, "Di")]
+    codes = [eve.invite("Ann", :curator), eve.invite("Di")]
     lab.hala.send(Server.people.set_disabled(lab.karim.id, true))
     lab.hala.send(Server.people.set_role(eve.id, :curator))
     lab.hala.send(Server.people.set_disabled(eve.id, false))
@@ -93,7 +81,7 @@ test "a curator who's made a preparator loses their invitations, and once disabl
     eve = member("Eve", :curator)
     (working, handed_in) = (lab.block_for(eve, "WH-1"), lab.block_for(eve, "WH-2"))
     eve.send(Server.bench.hand_in(lab.seen(handed_in)))
-    _ = invite(eve, "Ann")
+    _ = eve.invite("Ann")
     expect still_invited(lab.hala) == ["Ann"]
 
     lab.hala.send(Server.people.set_role(eve.id, :preparator))
@@ -124,7 +112,7 @@ test "whatever races with a curator's removal, it succeeds and leaves no invitat
   set_time_limit(2m)
   in_lab(lab => {
     eve = member("Eve", :curator)
-    code = invite(eve, "Ann", :curator)
+    code = eve.invite("Ann", :curator)
     removal =
       each(Server.people.set_disabled(eve.id, true), Server.people.set_role(eve.id, :preparator))
     simulate(only: [], () => {
@@ -162,37 +150,37 @@ fn Roll.curators(self) -> List<Text> {
 
 // The curator `by` takes the step on `name`, unless it makes no sense for them.
 fn Roll.try_step(edit self, step: Step, by: Text, name: Text, role: Role) {
-  client = signed_in(by)
+  curator = signed_in(by)
   found = copy @people.get(name)
   if step is :invite {
     if found is some(it) and (it.sender is none or it.is_disabled) { return }
-    code = invite(Person { client, id: id_of(client, by) }, name, role)
+    code = curator.invite(name, role)
     @people[name] = Listed { role, sender: by, code }
     @codes_sent.push(code)
     return
   }
 
   was = found else return
-  id = id_of(client, name)
+  id = curator.id_of(name)
   match step {
     :accept if was.code is some(code) => {
       expect is_accepted(code)
       @people[name] = Listed { role: was.role }
     }
     :withdraw if was.sender is not none => {
-      client.send(Server.people.withdraw(id))
+      curator.send(Server.people.withdraw(id))
       _ = @people.swap_remove(name)
     }
     :give_role if name != by => {
-      client.send(Server.people.set_role(id, role))
+      curator.send(Server.people.set_role(id, role))
       @people[name] = Listed { ..was, role }
     }
     :disable if name != by => {
-      client.send(Server.people.set_disabled(id, true))
+      curator.send(Server.people.set_disabled(id, true))
       @people[name] = Listed { ..was, is_disabled: true, code: none }
     }
     :enable if name != by => {
-      client.send(Server.people.set_disabled(id, false))
+      curator.send(Server.people.set_disabled(id, false))
       @people[name] = Listed { ..was, is_disabled: false }
     }
     :restart => restart()

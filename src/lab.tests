@@ -1,11 +1,15 @@
-// A lab for the scenes to play in, with the calls that its people make most.
+// The helpers that scenes share: a lab to play in, its people, and the calls that they make most.
 import calls { Edit, Seen }
-import test_tabs
+import test_tabs { BrowserTab }
 import time
-import server/scenarios { TestClient }
+import server/scenarios {
+  Checkpoint, TestClient, anonymous, as_user, becomes_true, checkpoint, last_as_reply,
+}
 import ../share/inputs { FieldNumber, FieldRecord, Line, Name, Remark }
 import ../share/status { Outcome }
 import ../share/work { Hours, Stint }
+import ./account
+import ./bench
 import ./blocks
 import ./curation { Verdict }
 import ./field_records
@@ -14,15 +18,15 @@ import ./joins { Fit, Proposal }
 import ./ledger
 import ./main { play }
 import ./moves
-import ./people { invited }
+import ./people
 import ./pieces { Summary }
 import ./records { JoinId, PieceId }
+import ./reset
 import ./review
 import ./roles { Role }
-import ./bench
 import ./specimens
 
-pub data Person { client: TestClient, id: Text }
+// ## The lab
 
 // Hala is the curator, Rana is a researcher, and Mona and Karim are preparators.
 pub data Lab { hala: Person, rana: Person, mona: Person, karim: Person }
@@ -39,13 +43,69 @@ pub fn staffed(suffix: Str) -> Lab {
   }
 }
 
-pub fn member(name: Str, role: Role) -> Person {
-  (client, id) = invited(name, role)
+// Kills the server, and starts it again with any further settings.
+pub fn restart(settings: [Text] = []) {
+  scenarios.kill()
+  scenarios.start(settings)
+}
+
+// ## People
+// Ann's address is ann@example.com, and everyone's password is "a-password".
+
+// Someone who is signed in.
+pub data Person { client: TestClient, id: Text }
+
+// A new member, whom the first curator has invited.
+pub fn member(name: Str, role: Role = :researcher) -> Person {
+  code = signed_in("admin").invite(name, role)
+  anonymous().send(Server.reset.set_password(code, "a-password"))
+  signed_in(name)
+}
+
+// Someone who is a member already. The settings in `play` add the first curator, as "admin".
+pub fn signed_in(name: Str) -> Person {
+  signing_in = Server.account.sign_in(address_of(name), "a-password")
+  client = as_user(name.lower_ascii()).with_login(anonymous().post_call(signing_in))
+  id = copy client.send(Server.account.me()).id
   Person { client, id }
 }
 
+pub fn sign_in_by_form(tab: BrowserTab, name: Str, password: Str) {
+  tab.type("Email", address_of(name))
+  tab.type("Password", password)
+  tab.click("Sign in")
+}
+
+fn address_of(name: Str) -> Text { "{name.lower_ascii()}@example.com" }
+
+// Returns the code in the link that's mailed to them.
+pub fn Person.invite(self, name: Str, role: Role = :preparator) -> Text {
+  since = checkpoint()
+  @send(Server.people.invite(name, address_of(name), role))
+  mailed_code(name, since)
+}
+
+// Returns the code in the newest mail to them, which starts with that or with a link that ends in
+// it.
+pub fn mailed_code(name: Str, since: Checkpoint) -> Text {
+  to_them: Text = "MAIL {address_of(name)}"
+  expect becomes_true(20s, () => not since.outgoing_calls(to_them).is_empty())
+  line = copy last_as_reply(since.outgoing_calls(to_them)).body.lines()[0]
+  Text(line.cut('#').1 else line)
+}
+
+// Has a curator look someone up in People, who may not have accepted yet.
+pub fn Person.id_of(self, name: Str) -> Text {
+  everyone = @send(Server.people.list())
+  copy (everyone.first_where(it => it.email == address_of(name)) else panic("not listed")).id
+}
+
+// ## Calls
+
+// `Server.FILE.NAME(…)` makes the call that the page would. This sends it and returns the result,
+// or fails as it would on the page. `client.post_call` returns the whole reply.
 pub fn Person.send<T: Owned>(self, call: calls.ExportCall<T>) -> T { @client.send(call) }
-pub fn Person.open(self, address: Str) -> test_tabs.BrowserTab { @client.open_tab(address) }
+pub fn Person.open(self, address: Str) -> BrowserTab { @client.open_tab(address) }
 
 // Returns what the person is told, or none if the call goes through.
 pub fn Person.refusal<T: Owned>(self, call: calls.ExportCall<T>) -> Text? {

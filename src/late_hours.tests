@@ -3,7 +3,7 @@ import calls { Edit }
 import tasks
 import test_tabs { BrowserTab, css }
 import time
-import server/scenarios { anonymous, kill, move_clock, start, wait }
+import server/scenarios { anonymous, move_clock, wait }
 import ./bench
 import ./board
 import ./bones
@@ -11,7 +11,7 @@ import ./costs
 import ./curation
 import ./history
 import ./hours
-import ./lab { Lab, Person, in_lab, work_of }
+import ./lab { Lab, Person, in_lab, restart, work_of }
 import ./people
 import ./periods { Period }
 
@@ -178,10 +178,7 @@ test "there are 168 hours to log in, with or without a restart" {
   in_lab(lab => {
     id = pass_on(lab)
     recent = lab.karim.send(Server.board.cards()).recent
-    if each(false, true) {
-      kill()
-      start([])
-    }
+    if each(false, true) { restart() }
 
     move_clock(168h - 1m)
     expect recent.size == 1 and lab.karim.send(Server.board.cards()).recent == recent

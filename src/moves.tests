@@ -1,10 +1,10 @@
 import calls { Seen }
 import tasks
 import test_tabs { BrowserTab, css }
-import server/scenarios { kill, start, wait }
+import server/scenarios { wait }
 import ./costs
 import ./history
-import ./lab { in_lab, member }
+import ./lab { in_lab, member, restart }
 import ./review
 
 with scenarios
@@ -22,8 +22,7 @@ test "blocks are put in, moved and taken out even once they're closed, and no pi
     lab.move([blocks[1], blocks[2]], a)
     expect lab.whereabouts(blocks) == ["A", "A", "A", "No specimen"]
     lab.move([blocks[0], blocks[3]], b)
-    kill()
-    start([])
+    restart()
     expect lab.whereabouts(blocks) == ["B", "B", "A", "B"]
     lab.move([blocks[1], blocks[2]], 0)
     expect lab.whereabouts(blocks) == ["No specimen", "No specimen", "No specimen", "B"]

@@ -3,8 +3,8 @@ import tasks
 import test_tabs { css }
 import server/scenarios
 import ../share/inputs { Name }
-import ./account { joined, signed_in }
-import ./lab { Lab, in_lab }
+import ./account
+import ./lab { Lab, in_lab, member, signed_in }
 import ./main { play }
 import ./people
 import ./specimens
@@ -47,7 +47,7 @@ test "a space sets people apart but not specimens, and neither takes a name from
 
 test "no two people share a name" with scenarios {
   play(() => {
-    (_, bo, admin) = (joined("ann"), joined("bo"), signed_in("admin"))
+    (_, bo, admin) = (member("ann"), member("bo"), signed_in("admin"))
     refusal = "Someone in the lab already has that name. Add a surname or an initial."
     expect bo.send(Server.account.rename(Edit.of("bo", " ANN"))) fails e and e.message == refusal
     expect admin.send(Server.people.invite("Ann", "amy@example.com", :researcher)) fails e
@@ -63,7 +63,7 @@ test "no two people share a name" with scenarios {
 
 test "nobody takes a name that only differs from another's in what a screen hides" with scenarios {
   play(() => {
-    (ann, bo) = (joined("ann"), joined("bo"))
+    (ann, bo) = (member("ann"), member("bo"))
     _ = ann.send(Server.account.rename(Edit.of("ann", "Ann Said")))
     name: Name = each("Ann  Said", "Ann\u{a0}Said", "Ann Said\u{200e}")
     expect bo.send(Server.account.rename(Edit.of("bo", name))) fails e
@@ -157,7 +157,7 @@ test "of two specimens that are given one name at once, only one gets it" with s
 
 test "a name that shows as nothing is refused" with scenarios {
   play(() => {
-    expect joined("bo").send(Server.account.rename(Edit.of("bo", "\u{200e}"))) fails e
+    expect member("bo").send(Server.account.rename(Edit.of("bo", "\u{200e}"))) fails e
       and e.message == "Enter a name that people can read."
   })
 }

@@ -1,28 +1,14 @@
 import test_tabs { open_tab }
-import server/scenarios { TestClient, anonymous, checkpoint }
-import ./account { mailed_code, signed_in }
+import server/scenarios { anonymous, checkpoint }
+import ./lab { mailed_code, member, restart, signed_in }
 import ./main { play }
 import ./people
 import ./reset
 import ./roles { Role }
 
-// Returns someone whom the first curator has invited, and their account's id.
-pub fn invited(name: Str, role: Role = :researcher) -> (TestClient, Text) {
-  (admin, since) = (signed_in("admin"), checkpoint())
-  login = name.lower_ascii()
-  admin.send(Server.people.invite(name, "{login}@example.com", role))
-  anonymous().send(Server.reset.set_password(mailed_code(login, since), "a-password"))
-  (signed_in(login), id_of(admin, login))
-}
-
-pub fn id_of(staff: TestClient, name: Str) -> Text {
-  everyone = staff.send(Server.people.list())
-  copy (everyone.first_where(it => it.email == "{name}@example.com") else panic("not listed")).id
-}
-
 test "a curator invites another, demotes them, and disables them" with scenarios, test_tabs {
   play(() => {
-    (office, since) = (signed_in("admin").open_tab("/"), checkpoint())
+    (office, since) = (signed_in("admin").open("/"), checkpoint())
     office.click("People")
     office.click("Invite someone")
     office.type("Their name", "ann")
@@ -44,27 +30,26 @@ test "a curator invites another, demotes them, and disables them" with scenarios
 
 test "only a curator can invite, give a role or disable" with scenarios {
   play(() => {
-    ((ann, _), (_, bo_id)) = (invited("ann", each(Role.researcher, Role.preparator)), invited("bo"))
+    (ann, bo) = (member("ann", each(Role.researcher, Role.preparator)), member("bo"))
     inviting = Server.people.invite("cy", "cy@example.com", :researcher)
     expect ann.send(inviting) fails e and e.kind is :forbidden
-    expect ann.send(Server.people.set_role(bo_id, :preparator)) fails e and e.kind is :forbidden
-    expect ann.send(Server.people.set_disabled(bo_id, true)) fails e and e.kind is :forbidden
+    expect ann.send(Server.people.set_role(bo.id, :preparator)) fails e and e.kind is :forbidden
+    expect ann.send(Server.people.set_disabled(bo.id, true)) fails e and e.kind is :forbidden
   })
 }
 
 test "a curator can disable another, even the first, but not themselves" with scenarios {
   play(() => {
-    ((ann, ann_id), first) = (invited("ann", :curator), signed_in("admin"))
-    ann.send(Server.people.set_disabled(id_of(ann, "admin"), true))
+    (ann, first) = (member("ann", :curator), signed_in("admin"))
+    ann.send(Server.people.set_disabled(first.id, true))
     expect first.send(Server.people.list()) fails e and e.kind is :signed_out
-    expect ann.send(Server.people.set_disabled(ann_id, true)) fails e and e.kind is :forbidden
+    expect ann.send(Server.people.set_disabled(ann.id, true)) fails e and e.kind is :forbidden
   })
 }
 
 test "a curator who's added by a new ADMIN_EMAIL doesn't get the first one's name" with scenarios {
   play(() => {
-    scenarios.kill()
-    scenarios.start(["ADMIN_EMAIL=second@example.com"])
+    restart(settings: ["ADMIN_EMAIL=second@example.com"])
     names = signed_in("second").send(Server.people.list()).map(person => person.name)
     expect names.sorted() == ["Curator", "Curator 2"]
   })

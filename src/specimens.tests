@@ -1,8 +1,8 @@
 import calls { Edit }
 import tasks
 import test_tabs { css }
-import server/scenarios { anonymous, kill, start }
-import ./lab { Lab, in_lab }
+import server/scenarios { anonymous }
+import ./lab { Lab, in_lab, restart }
 
 with scenarios, test_tabs
 
@@ -22,8 +22,7 @@ test "a curator creates a specimen and renames it, and that outlasts a restart" 
     tab.type("Name", "DORUDON A")
     tab.click("Save")
     expect tab.texts(css("h1")) == ["DORUDON A"]
-    kill()
-    start([])
+    restart()
     expect names_in(lab) == ["DORUDON A", "No specimen"]
   })
 }

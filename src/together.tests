@@ -2,14 +2,14 @@
 import calls { Edit }
 import tasks
 import test_tabs { BrowserTab, css }
-import server/scenarios { becomes_true, kill, start, wait }
+import server/scenarios { becomes_true, wait }
 import ./bench
 import ./curation { Verdict }
 import ./family
 import ./history
 import ./hours
 import ./joins { Proposal }
-import ./lab { Lab, in_lab, work_of }
+import ./lab { Lab, in_lab, restart, work_of }
 import ./pieces
 
 with scenarios
@@ -266,8 +266,7 @@ test "after a restart the totals are the same, and a split piece is still closed
     lab.mona.log(id, 20)
     (left, right) = lab.mona.split(id)
     whole = lab.join(lab.mona, left, [right])
-    kill()
-    start([])
+    restart()
     expect lab.labor(whole) == 20
     expect lab.mona.log(id, 1) fails e and e.message.starts_with("A has been split")
     expect lab.mona.log(whole, 5) fails e and e.message.starts_with("You've already logged 20 h")

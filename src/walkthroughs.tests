@@ -2,11 +2,10 @@
 import calls { Edit }
 import test_tabs { BrowserTab, css }
 import server/scenarios { move_clock }
-import ./account { signed_in }
 import ./bones
 import ./curation
 import ./history
-import ./lab { Lab, in_lab }
+import ./lab { Lab, in_lab, signed_in }
 import ./main { play }
 
 with scenarios, test_tabs
@@ -25,7 +24,7 @@ fn history_of(lab: Lab, id: Int) -> List<Text> {
 test "the first curator works alone, from a block to a bone" {
   set_time_limit(2m)
   play(() => {
-    tab = signed_in("admin").open_tab("/")
+    tab = signed_in("admin").open("/")
     tab.click("Register a block")
     tab.type("Field number", "WH-1")
     tab.type("Contents", "Jaw")
