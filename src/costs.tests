@@ -1,8 +1,8 @@
 import test_tabs { css }
 import server/scenarios
 import ./curation
+import ./dorudon { prepare_dorudon }
 import ./lab { Lab, in_lab, restart }
-import ./portions { prepare_dorudon }
 
 with scenarios, test_tabs
 
@@ -19,7 +19,7 @@ test "the list has each specimen's hours, pieces and progress, and ends with the
   set_time_limit(2m)
   in_lab(lab => {
     expect list_in(lab) == ["No specimen | 0 | 0 | 0 | Not complete | 0 h", "The lab's total 0 h"]
-    prepare_dorudon(lab)
+    whale = prepare_dorudon(lab)
     rock = lab.block_for(lab.mona, "WH-4")
     lab.mona.log(rock, 2)
     lab.finish(rock, outcome: :matrix)
@@ -31,14 +31,14 @@ test "the list has each specimen's hours, pieces and progress, and ends with the
       "The lab's total 22 h",
     ]
 
-    lab.finish(5, outcome: :matrix)
-    lab.hala.send(lab.lowering(1, 1, 5.01, "A slip"))
-    lab.finish(4)
+    lab.finish(whale.rest, outcome: :matrix)
+    lab.hala.send(lab.lowering(whale.first, 1, 5.01, "A slip"))
+    lab.finish(whale.rib)
     expect list_in(lab)[0] == "Dorudon A | 2 | 2 | 0 | Complete | 15.01 h"
-    lab.hala.send(Server.curation.reopen(lab.seen(5), "There's a tooth in it."))
+    lab.hala.send(Server.curation.reopen(lab.seen(whale.rest), "There's a tooth in it."))
     expect list_in(lab)[0] == "Dorudon A | 2 | 2 | 1 | Not complete | 15.01 h"
 
-    lab.move([2], other)
+    lab.move([whale.second], other)
     restart()
     expect list_in(lab) == [
       "Dorudon A | 0 | 0 | 0 | Not complete | 0 h",

@@ -2,10 +2,10 @@ import calls { Edit }
 import test_tabs { BrowserTab, css }
 import server/scenarios { anonymous }
 import ../share/work { Hours }
+import ./dorudon { prepare_dorudon }
 import ./field_records
 import ./hours { Work }
 import ./lab { Person, in_lab, work_of }
-import ./portions { prepare_dorudon }
 
 with scenarios, test_tabs
 
@@ -25,11 +25,11 @@ fn downloaded(person: Person, tab: BrowserTab) -> List<Text> {
 
 test "a period has both its first and its last day, and leaves the portions as they are" {
   in_lab(lab => {
-    prepare_dorudon(lab)
+    whale = prepare_dorudon(lab)
     lab.mona.log(lab.block_for(lab.mona, "WH-3"), 8, day: "2026-12-15")
-    lab.hala.send(lab.lowering(1, 1, 5.01, "The bench book says so"))
+    lab.hala.send(lab.lowering(whale.first, 1, 5.01, "The bench book says so"))
     person = each(lab.mona, lab.rana)
-    tab = person.open("/specimens/1")
+    tab = person.open("/specimens/{whale.id}")
     shown = tab.texts(css(".heirs td"))
     expect tab.texts(css(".period .amount, .by-method li")) == ["15.01 h", "Air scribe 15.01 h"]
 
@@ -47,7 +47,7 @@ test "a period has both its first and its last day, and leaves the portions as t
     expect show(tab, "2026-12-02", "2026-12-02") == ["4 h", "Karim 4 h"]
     expect show(tab, "2026-12-03", "2026-12-30") == ["0 h"] and downloaded(person, tab).is_empty()
 
-    lab.hala.send(lab.striking(2, 1, "Wrong block"))
+    lab.hala.send(lab.striking(whale.second, 1, "Wrong block"))
     expect show(tab, "2026-12-01", "2026-12-31") == ["7.01 h", "Mona 7.01 h"]
     rows = downloaded(person, tab)
     expect rows.size == 3

@@ -2,28 +2,14 @@ import test_tabs { css }
 import server/scenarios
 import ./bench
 import ./curation
+import ./dorudon { prepare_dorudon }
 import ./history
 import ./lab { Lab, in_lab }
 
 with scenarios, test_tabs
 
-// Dorudon A is specimen 1, and has WH-1 and WH-2, which are pieces 1 and 2. WH-1/1 to WH-1/3 are 3
-// to 5, and Join 1 is 6.
-pub fn prepare_dorudon(lab: Lab) {
-  (first, second) = (lab.block_for(lab.mona, "WH-1"), lab.block_for(lab.karim, "WH-2"))
-  lab.move([first, second], lab.specimen("Dorudon A"))
-  lab.mona.log(first, 10, day: "2026-12-01")
-  parts = lab.mona.send(Server.bench.split(first, ["Jaw", "Rib", "Rest"]))
-  lab.karim.log(second, 4, day: "2026-12-02")
-  lab.mona.log(parts[0], 2, day: "2026-12-31")
-  whole = lab.join(lab.mona, parts[0], [second])
-  lab.mona.log(whole, 1, day: "2027-01-01")
-  lab.mona.log(parts[2], 3, day: "2027-01-02")
-  lab.finish(whole)
-}
-
 // What a specimen's screen shows: each portion, and then its matrix and its hours.
-pub fn division_of(lab: Lab, id: Int) -> Text {
+fn division_of(lab: Lab, id: Int) -> Text {
   tab = lab.rana.open("/specimens/{id}")
   rows = tab.texts(css(".heirs td")).chunks(5).map(row => "{row[1]}: {row[4]}, ")
   figures = tab.texts(css("main > .stats .amount"))
@@ -34,30 +20,30 @@ pub fn division_of(lab: Lab, id: Int) -> Text {
 test "the portions and matrix add up, as pieces are finished and reopened and hours are lowered" {
   set_time_limit(2m)
   in_lab(lab => {
-    prepare_dorudon(lab)
-    expect division_of(lab, 1)
+    whale = prepare_dorudon(lab)
+    expect division_of(lab, whale.id)
       == "WH-1/2: 3.34 h, WH-1/3: 6.33 h, Join 1: 10.33 h, matrix: 0 h, of 20 h"
-    lab.finish(5, outcome: :matrix)
-    expect division_of(lab, 1) == "WH-1/2: 5 h, Join 1: 12 h, matrix: 3 h, of 20 h"
-    lab.hala.send(lab.lowering(1, 1, 5.01, "A slip"))
-    expect division_of(lab, 1) == "WH-1/2: 2.51 h, Join 1: 9.5 h, matrix: 3 h, of 15.01 h"
-    lab.finish(4)
-    lab.hala.send(Server.curation.reopen(lab.seen(5), "There's a tooth in it."))
-    expect division_of(lab, 1)
+    lab.finish(whale.rest, outcome: :matrix)
+    expect division_of(lab, whale.id) == "WH-1/2: 5 h, Join 1: 12 h, matrix: 3 h, of 20 h"
+    lab.hala.send(lab.lowering(whale.first, 1, 5.01, "A slip"))
+    expect division_of(lab, whale.id) == "WH-1/2: 2.51 h, Join 1: 9.5 h, matrix: 3 h, of 15.01 h"
+    lab.finish(whale.rib)
+    lab.hala.send(Server.curation.reopen(lab.seen(whale.rest), "There's a tooth in it."))
+    expect division_of(lab, whale.id)
       == "WH-1/2: 1.67 h, WH-1/3: 4.67 h, Join 1: 8.67 h, matrix: 0 h, of 15.01 h"
   })
 }
 
 test "a bone's screen, its row and the spreadsheet have its specimen and portion, beside its total" {
   in_lab(lab => {
-    prepare_dorudon(lab)
+    whale = prepare_dorudon(lab)
     lab.finish(lab.register("WH-3"))
-    tab = lab.rana.open("/pieces/6")
+    tab = lab.rana.open("/pieces/{whale.bone}")
     expect tab.texts(css(".stats .amount")) == ["17 h", "1 h", "16 h", "10 h", "10.33 h"]
-    tab.visit("/pieces/1")
+    tab.visit("/pieces/{whale.first}")
     expect not tab.is_visible("Portion")
     tab.click("Dorudon A")
-    expect tab.address() == "/specimens/1"
+    expect tab.address() == "/specimens/{whale.id}"
 
     tab.visit("/bones")
     expect tab.texts(css("tbody tr")).size == 2
