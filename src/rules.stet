@@ -1,6 +1,7 @@
 // What every change to the saved data has to follow, whichever mutation makes it. Each function
-// says whether a change keeps one rule, and `State.rules` has their wording. rules.tests breaks
-// each one. They're inline so that the prover can follow each row through a mutation's loops.
+// says whether a change keeps one rule. `State.rules` has their wording, and rules.tests breaks
+// each one, both in this order and under these headings. They're inline so that the prover can
+// follow each row through a mutation's loops.
 import time
 import server/saved_state { Tx }
 import ../share/specimen { no_specimen }
@@ -20,7 +21,7 @@ inline fn is_on_own_bench(db: State, tx: Tx, id: PieceId) -> Bool {
   db.is_open(id) and db.pieces.get(id)?.holder == tx.user_id and tx.role >= Role.preparator.rank()
 }
 
-// ## People and blocks
+// ## Names
 
 // A void invitation may be withdrawn in the background, and its name goes with it.
 pub inline fn names_are_own(before: State, after: State, tx: Tx) -> Bool {
@@ -37,6 +38,8 @@ pub inline fn new_names_are_plain(before: State, after: State) -> Bool {
       name => names.flaw_in(name) is none,
     )
 }
+
+// ## Invitations
 
 pub inline fn curator_invites(before: State, after: State, tx: Tx) -> Bool {
   after.invitations.all_changes(before.invitations, (_, _, new_invitation) => {
@@ -59,6 +62,8 @@ pub inline fn terms_move_on(before: State, after: State, tx: Tx) -> Bool {
     now == was or (now > was and roles.is_curator(tx.role))
   })
 }
+
+// ## Field records
 
 pub inline fn records_are_own(before: State, after: State, tx: Tx) -> Bool {
   after.blocks.all_changes(before.blocks, (_, old_block, new_block) => {
@@ -135,7 +140,7 @@ pub inline fn holder_splits(before: State, after: State, tx: Tx) -> Bool {
   })
 }
 
-// ## Stages and names
+// ## Stages and labels
 
 pub inline fn finished_pieces_are_fixed(before: State, after: State) -> Bool {
   after.pieces.all_changes(before.pieces, (_, old_piece, new_piece) => {

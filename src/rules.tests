@@ -1,5 +1,6 @@
 // These tests break each rule on purpose. The mutations never do, so nothing else would notice if a
-// rule were weakened or removed.
+// rule were weakened or removed. They have the order and headings of `State.rules`, and the first
+// test of each rule has its wording as a title.
 import time
 import server/private_rows { Private }
 import ../share/inputs { FieldRecord, Line }
@@ -146,6 +147,18 @@ fn force_lowerings(edit lab: State, id: Int, lowerings: [(Str, Stint)]) {
   })
 }
 
+fn move_by(by: Text, from: Int, to: Int) -> Move {
+  Move { by, at: Moment.epoch(), from, to, join: none }
+}
+
+// Moves block 1, and adds that line to the specimens' history.
+fn force_move(edit lab: State, to: Int, told: Move) {
+  lab.placements.put(1, to)
+  lab.moves.put((2, 1), told)
+}
+
+// ## Names
+
 test "only a curator sets someone else's name" {
   expect broken_by(each("mona", "hala"), lab => lab.names.put("mona", "Mona")) is none
   expect broken_by("karim", lab => lab.names.put("mona", "Mona"))
@@ -164,6 +177,8 @@ test "a new name has nothing that hides or reorders its letters" {
   expect broken_by("hala", lab => lab.specimens.put(each(1, 3), Specimen { name: "A\u{1}" }))
     == rule
 }
+
+// ## Invitations
 
 test "a curator invites in their own name, and for their present term" {
   rule = "a curator invites in their own name, and for their present term"
@@ -193,6 +208,8 @@ test "only a curator ends a term, and none comes back" {
   expect broken_by("hala", lab => lab.terms.remove("hala")) == rule
 }
 
+// ## Field records
+
 test "a field record is written by its owner or a curator" {
   rule = "a field record is written by its owner or a curator"
   expect broken_by("rana", lab => lab.blocks.put(2, block_by("rana", "Fayum"))) is none
@@ -213,15 +230,35 @@ test "a find spot belongs to whoever registered the block" {
   expect broken_by("hala", lab => lab.find_spots.put(1, Private<Line>("mona", "Here"))) == rule
 }
 
+// ## Pieces
+
 test "a piece that was split or joined never changes" {
   rule = "a piece that was split or joined never changes"
   expect broken_by("hala", lab => change_piece(edit lab, 3, it => it.name = "Tail")) == rule
   expect broken_by("hala", lab => change_piece(edit lab, 3, it => it.stage = :working)) == rule
-
-  note = Event { by: "hala", at: Moment.epoch(), change: :noted("Late") }
-  expect broken_by("hala", lab => lab.history.put((each(3, 99), 1), note))
-    == "a piece's history ends when it's split or joined"
 }
+
+test "only a curator assigns a piece" {
+  expect broken_by("hala", lab => change_piece(edit lab, 1, it => it.holder = "karim")) is none
+  expect broken_by(
+    each("mona", "karim"),
+    lab => change_piece(edit lab, 1, it => it.holder = "karim"),
+  ) == "only a curator assigns a piece"
+}
+
+test "a preparator can't register a block onto their own bench" {
+  block = Piece { label: "WH-9", name: "Skull", holder: "mona" }
+  expect broken_by("mona", lab => lab.pieces.put(9, block)) == "only a curator assigns a piece"
+}
+
+test "only a curator finishes or reopens a piece" {
+  (id, stage) = each((1, copy finished), (2, Stage.working))
+  expect broken_by("hala", lab => change_piece(edit lab, id, it => it.stage = copy stage)) is none
+  expect broken_by("mona", lab => change_piece(edit lab, id, it => it.stage = copy stage))
+    == "only a curator finishes or reopens a piece"
+}
+
+// ## Lineage
 
 test "no piece is deleted, or changes what it came from" {
   rule = "no piece is deleted, or changes what it came from"
@@ -245,11 +282,6 @@ test "two splits can't stand in for a join" {
   expect broken == "a new piece is a block, or takes the place of open pieces"
 }
 
-test "a preparator can't register a block onto their own bench" {
-  block = Piece { label: "WH-9", name: "Skull", holder: "mona" }
-  expect broken_by("mona", lab => lab.pieces.put(9, block)) == "only a curator assigns a piece"
-}
-
 test "a piece that's split or joined leads to what it became" {
   parts = each(List<Int>(), [8, 9], [4, 5])
   expect broken_by("mona", lab => change_piece(edit lab, 1, it => it.stage = :split(parts)))
@@ -262,34 +294,12 @@ test "only the person who has a piece splits it" {
     == "only the person who has a piece splits it"
 }
 
-test "only a curator assigns a piece" {
-  expect broken_by("hala", lab => change_piece(edit lab, 1, it => it.holder = "karim")) is none
-  expect broken_by(
-    each("mona", "karim"),
-    lab => change_piece(edit lab, 1, it => it.holder = "karim"),
-  ) == "only a curator assigns a piece"
-}
-
-test "only a curator finishes or reopens a piece" {
-  (id, stage) = each((1, copy finished), (2, Stage.working))
-  expect broken_by("hala", lab => change_piece(edit lab, id, it => it.stage = copy stage)) is none
-  expect broken_by("mona", lab => change_piece(edit lab, id, it => it.stage = copy stage))
-    == "only a curator finishes or reopens a piece"
-}
+// ## Stages and labels
 
 test "a finished piece changes only by being reopened" {
   rule = "a finished piece changes only by being reopened"
   expect broken_by("hala", lab => change_piece(edit lab, 2, it => it.holder = "karim")) == rule
   expect broken_by("hala", lab => change_piece(edit lab, 2, it => it.stage = :handed_in)) == rule
-}
-
-test "a finished piece takes no notes until it's reopened" {
-  change = each(Change.noted("Lovely"), Change.reopened("It's still finished"))
-  expect broken_by("hala", lab => lab.history.put((2, 1), Event {
-    by: "hala",
-    at: Moment.epoch(),
-    change,
-  })) == "a finished piece takes no notes until it's reopened"
 }
 
 test "the person who has a piece hands it in, and only a curator sends it back" {
@@ -323,6 +333,8 @@ test "a label changes only as an open block's number is corrected" {
 
   expect broken is none
 }
+
+// ## Joins
 
 test "a proposal is never reworded or deleted, and is decided once" {
   rule = "a proposal is never reworded or deleted, and is decided once"
@@ -365,6 +377,8 @@ test "an approval joins all of the proposal's pieces into a new one" {
   expect broken_by("hala", lab => force_ruling(edit lab, 1, "hala", :approved(each(1, 9)))) == rule
 }
 
+// ## Leaving a bench
+
 test "when a piece leaves a bench, the time is saved" {
   (holder, stage) = each((some("karim"), Stage.working), (none, :working), ("mona", copy finished))
   expect broken_with(:curator, "hala", (lab, _) => {
@@ -385,6 +399,8 @@ test "that time is set only as the piece leaves that person's bench" {
     lab.departures.put(("karim", 1), now)
   }) == rule
 }
+
+// ## Hours
 
 test "a piece that was split or joined gains no hours" {
   who = each("mona", "hala")
@@ -418,6 +434,13 @@ test "a late entry is a preparator's, within 168 hours, and for a day that had b
     broken = broken_with(role, "mona", (lab, _) => lab.entries.put((6, 2), entry), now: now)
     expect if is_taken { broken is none } else { broken == rule }
   }
+}
+
+test "a new entry hasn't been lowered" {
+  lowering = Lowering { by: "hala", at: Moment.epoch(), reason: "Slip", hours: 1 }
+  lowered = Entry { ..entry_by("mona", 2), lowerings: [lowering] }
+  expect broken_by("mona", lab => lab.entries.put((1, 2), lowered))
+    == "hours are logged in one's own name, by someone who has the piece or had it lately"
 }
 
 test "an entry is only ever corrected, by a curator or by its author on their own bench" {
@@ -459,13 +482,6 @@ test "only a curator lowers an entry, in their own name, and each lowering is ke
   expect broken == rule
 }
 
-test "a new entry hasn't been lowered" {
-  lowering = Lowering { by: "hala", at: Moment.epoch(), reason: "Slip", hours: 1 }
-  lowered = Entry { ..entry_by("mona", 2), lowerings: [lowering] }
-  expect broken_by("mona", lab => lab.entries.put((1, 2), lowered))
-    == "hours are logged in one's own name, by someone who has the piece or had it lately"
-}
-
 test "an entry is struck out in one's own name" {
   (caller, named) = each(("mona", "hala"), ("hala", "mona"))
   expect broken_by(caller, lab => force_strike(edit lab, 1, named))
@@ -474,19 +490,6 @@ test "an entry is struck out in one's own name" {
   struck = Entry { ..entry_by("mona", 1), strike: strike_by("mona") }
   expect broken_by("mona", lab => lab.entries.put((1, 2), struck))
     == "hours are logged in one's own name, by someone who has the piece or had it lately"
-}
-
-test "someone who has been made a researcher does no more bench work" {
-  expect broken_as(:researcher, "mona", lab => force_split(edit lab, 1, [8, 9]))
-    == "only the person who has a piece splits it"
-  expect broken_as(:researcher, "mona", lab => lab.joins.put(3, proposal_of([1, 5])))
-    == "a proposal is for open pieces, and one is on the proposer's bench"
-  expect broken_as(:researcher, "mona", lab => force_ruling(edit lab, 1, "mona", :withdrawn))
-    == "a curator rules on a proposal, or its proposer withdraws it"
-  expect broken_as(:researcher, "mona", lab => lab.entries.put((1, 2), entry_by("mona", 1)))
-    == "hours are logged in one's own name, by someone who has the piece or had it lately"
-  expect broken_as(:researcher, "mona", lab => force_strike(edit lab, 1, "mona"))
-    == "an entry is only ever corrected, by a curator or by its author on their own bench"
 }
 
 test "nobody logs more than 24 hours for one day" {
@@ -505,6 +508,8 @@ test "nobody logs more than 24 hours for one day" {
   expect broken_by("karim", lab => lab.entries.put((6, 2), entry_by("karim", 24))) is none
 }
 
+// ## History
+
 test "history is only added to, in one's own name" {
   rule = "history is only added to, in one's own name"
   note = Event { by: "rana", at: Moment.epoch(), change: :noted("Fragile") }
@@ -512,6 +517,21 @@ test "history is only added to, in one's own name" {
   expect broken_by("hala", lab => lab.history.put((1, 2), note)) == rule
   expect broken_by("rana", lab => lab.history.put((1, 1), note)) == rule
   expect broken_by("hala", lab => lab.history.remove((1, 1))) == rule
+}
+
+test "a piece's history ends when it's split or joined" {
+  note = Event { by: "hala", at: Moment.epoch(), change: :noted("Late") }
+  expect broken_by("hala", lab => lab.history.put((each(3, 99), 1), note))
+    == "a piece's history ends when it's split or joined"
+}
+
+test "a finished piece takes no notes until it's reopened" {
+  change = each(Change.noted("Lovely"), Change.reopened("It's still finished"))
+  expect broken_by("hala", lab => lab.history.put((2, 1), Event {
+    by: "hala",
+    at: Moment.epoch(),
+    change,
+  })) == "a finished piece takes no notes until it's reopened"
 }
 
 test "each change to a piece is a new revision, and is told in its history" {
@@ -541,6 +561,8 @@ test "an earlier line of history doesn't cover a later change" {
     == "each change to a piece is a new revision, and is told in its history"
 }
 
+// ## Specimens
+
 test "only a curator creates or renames a specimen, and none is deleted" {
   rule = "only a curator creates or renames a specimen, and none is deleted"
   id = each(1, 3)
@@ -548,16 +570,6 @@ test "only a curator creates or renames a specimen, and none is deleted" {
   expect broken_by("mona", lab => lab.specimens.put(id, Specimen { name: "C" })) == rule
   expect broken_by("hala", lab => lab.specimens.put(0, Specimen { name: "C" })) == rule
   expect broken_by("hala", lab => lab.specimens.remove(2)) == rule
-}
-
-fn move_by(by: Text, from: Int, to: Int) -> Move {
-  Move { by, at: Moment.epoch(), from, to, join: none }
-}
-
-// Moves block 1, and adds that line to the specimens' history.
-fn force_move(edit lab: State, to: Int, told: Move) {
-  lab.placements.put(1, to)
-  lab.moves.put((2, 1), told)
 }
 
 test "only a curator moves a piece, and only to a specimen that exists" {
@@ -587,6 +599,24 @@ test "a specimen's history is only added to, truly and in one's own name" {
   expect broken_by("hala", lab => lab.moves.put((1, 6), move_by("hala", 1, 2))) == rule
   expect broken_by("hala", lab => lab.moves.remove((1, 6))) == rule
 }
+
+// ## Several rules at once
+
+test "someone who has been made a researcher does no more bench work" {
+  expect broken_as(:researcher, "mona", lab => force_split(edit lab, 1, [8, 9]))
+    == "only the person who has a piece splits it"
+  expect broken_as(:researcher, "mona", lab => lab.joins.put(3, proposal_of([1, 5])))
+    == "a proposal is for open pieces, and one is on the proposer's bench"
+  expect broken_as(:researcher, "mona", lab => force_ruling(edit lab, 1, "mona", :withdrawn))
+    == "a curator rules on a proposal, or its proposer withdraws it"
+  expect broken_as(:researcher, "mona", lab => lab.entries.put((1, 2), entry_by("mona", 1)))
+    == "hours are logged in one's own name, by someone who has the piece or had it lately"
+  expect broken_as(:researcher, "mona", lab => force_strike(edit lab, 1, "mona"))
+    == "an entry is only ever corrected, by a curator or by its author on their own bench"
+}
+
+// ## The ties in `State.invariants`
+// ties.stet has their checks, and integrity.tests breaks the audits.
 
 test "a new piece is in the same specimen as what it came from" {
   rule = "a new piece is in the same specimen as what it came from"

@@ -71,7 +71,8 @@ pub State is saved_state.Stored {
   keeps_jobs = true
   staff_role = Role.curator.rank()  // The lowest rank for an export that takes `Staff`.
 
-  // This runs after every change. If a rule is broken, nothing is saved.
+  // This runs after every change. If a rule is broken, nothing is saved. rules.stet has each rule's
+  // check, and rules.tests its test, in this order and under these headings.
   fn rules(before: State, after: State, edit tx: saved_state.Tx) {
     // A new table won't compile until it's listed here, so that it isn't left without rules.
     State {
@@ -90,6 +91,8 @@ pub State is saved_state.Stored {
       terms: _,
     } = after
 
+    // ## Names
+
     kept_names = tx.keeps_rule(
       "only a curator sets someone else's name",
       rules.names_are_own(before, after, tx),
@@ -101,6 +104,8 @@ pub State is saved_state.Stored {
       "a new name has nothing that hides or reorders its letters",
       rules.new_names_are_plain(before, after),
     )
+
+    // ## Invitations
 
     kept_inviting = tx.keeps_rule(
       "a curator invites in their own name, and for their present term",
@@ -120,6 +125,8 @@ pub State is saved_state.Stored {
     )
     proved require kept_terms
 
+    // ## Field records
+
     kept_records = tx.keeps_rule(
       "a field record is written by its owner or a curator",
       rules.records_are_own(before, after, tx),
@@ -131,6 +138,8 @@ pub State is saved_state.Stored {
       rules.find_spots_are_own(before, after, tx),
     )
     proved require kept_find_spots
+
+    // ## Pieces
 
     kept_gone_pieces = tx.keeps_rule(
       "a piece that was split or joined never changes",
@@ -147,6 +156,8 @@ pub State is saved_state.Stored {
       rules.curator_finishes(before, after, tx),
     )
     proved require kept_finishing
+
+    // ## Lineage
 
     kept_origins = tx.keeps_rule(
       "no piece is deleted, or changes what it came from",
@@ -172,6 +183,8 @@ pub State is saved_state.Stored {
     )
     proved require kept_splitting
 
+    // ## Stages and labels
+
     kept_finished_pieces = tx.keeps_rule(
       "a finished piece changes only by being reopened",
       rules.finished_pieces_are_fixed(before, after),
@@ -195,6 +208,8 @@ pub State is saved_state.Stored {
       rules.owner_relabels(before, after, tx),
     )
     proved require kept_labels
+
+    // ## Joins
 
     kept_proposals = tx.keeps_rule(
       "a proposal is never reworded or deleted, and is decided once",
@@ -226,6 +241,8 @@ pub State is saved_state.Stored {
     )
     proved require kept_approvals
 
+    // ## Leaving a bench
+
     kept_leaving = tx.keeps_rule(
       "when a piece leaves a bench, the time is saved",
       rules.departures_are_recorded(before, after, tx),
@@ -237,6 +254,8 @@ pub State is saved_state.Stored {
       rules.departures_are_true(before, after, tx),
     )
     proved require kept_departures
+
+    // ## Hours
 
     kept_gone_hours = tx.keeps_rule(
       "a piece that was split or joined gains no hours",
@@ -278,6 +297,8 @@ pub State is saved_state.Stored {
     )
     proved require kept_days
 
+    // ## History
+
     kept_history = tx.keeps_rule(
       "history is only added to, in one's own name",
       rules.history_is_kept(before, after, tx),
@@ -301,6 +322,8 @@ pub State is saved_state.Stored {
       rules.changes_are_recorded(before, after),
     )
     proved require kept_recording
+
+    // ## Specimens
 
     kept_specimens = tx.keeps_rule(
       "only a curator creates or renames a specimen, and none is deleted",
