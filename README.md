@@ -70,7 +70,7 @@ They don't cover signing in, giving roles, turning a reply into JSON or CSV, or 
 - That the other mutations accept what they should and save what was asked for, and the words of each refusal. Random days of assigning, logging on time and late, lowering, striking, splitting, joining, finishing and moving blocks are compared with a plain model (src/model.tests).
 - That an assignment, a hand-in, a finish, a sending back or an approval is refused if a piece has changed since its screen showed it. Declining or withdrawing a proposal, and changing someone's role, make no such check. Also races, lost replies, crashes and restarts (src/together.tests, src/moves.tests, src/late_hours.tests).
 - A lab of 900 blocks on the built server (test/large_lab.py), and that every screen's queries answer for very deep families and very large proposals (test/extreme_labs.py).
-- That data from before entries could be lowered still opens, and can be corrected (test/older_data.py), that data from before specimens opens with every block in none (test/before_specimens.py), that data from before late hours keeps its figures (test/before_late_hours.py), and that so does data with names that would now be refused, which can be changed (test/before_plain_names.py).
+- That data from before entries could be lowered still opens, and can be corrected (test/before_lowering.py), that data from before specimens opens with every block in none (test/before_specimens.py), that data from before late hours keeps its figures (test/before_late_hours.py), and that so does data with names that would now be refused, which can be changed (test/before_plain_names.py).
 - That someone with 150,000 pieces on their bench and 1,000 invitations out can be demoted and disabled (test/flooded_bench.py).
 
 ## Ready-made parts

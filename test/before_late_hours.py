@@ -4,10 +4,7 @@
 That version wrote before_late_hours.tar.gz. Its curator had WH-1 to WH-3, which are pieces 1 to 3.
 They split WH-1 into 4 and 5, finished 4 and took 3 back to be assigned. WH-3 is in no specimen.
 """
-import pathlib
-import tarfile
-
-from built_server import Lab
+from built_server import running_lab
 
 
 def figures(lab):
@@ -16,12 +13,7 @@ def figures(lab):
     return totals, portions, [row["hours"] for row in lab.call("costs/list")["rows"]]
 
 
-with tarfile.open(pathlib.Path(__file__).with_suffix(".tar.gz")) as archive:
-    archive.extractall("data")
-
-lab = Lab()
-lab.start()
-try:
+with running_lab(archive="before_late_hours.tar.gz") as lab:
     assert figures(lab) == ([4, 2, 1, 7, 4], [2, 5, 2], [9, 1])
     assert lab.call("board/cards")["recent"] == []
 
@@ -29,10 +21,7 @@ try:
     lab.finish(2)
     recent = lab.call("board/cards")["recent"]
     assert [it["piece"]["label"] for it in recent] == ["WH-2"]
-    lab.stop()
-    lab.start()
+    lab.restart()
     assert lab.call("board/cards")["recent"] == recent
     lab.work_on(2, 1)
     assert figures(lab) == ([4, 3, 1, 7, 4], [3, 5, 2], [10, 1])
-finally:
-    lab.stop()

@@ -5,10 +5,7 @@ That version wrote before_plain_names.tar.gz. Mona has 2 h on WH-1, in "Dorudon 
 shows as hers, has 4.5 h on WH-2, in a specimen whose name shows as that one's. He split it into
 pieces 3 and 4. The curator invited Ann, who hasn't accepted.
 """
-import pathlib
-import tarfile
-
-from built_server import Lab
+from built_server import running_lab
 
 FALSE_MONA, FALSE_DORUDON = "Mona\u2800", "Dorudon\u2800A"
 
@@ -27,12 +24,7 @@ def invited(lab):
     return [it["name"] for it in lab.call("people/list") if it["is_invited"]]
 
 
-with tarfile.open(pathlib.Path(__file__).with_suffix(".tar.gz")) as archive:
-    archive.extractall("data")
-
-lab = Lab()
-lab.start()
-try:
+with running_lab(archive="before_plain_names.tar.gz") as lab:
     check_figures(lab, FALSE_MONA, FALSE_DORUDON)
     curator = lab.call("account/me")["id"]
     for name in [FALSE_DORUDON, "Dorudon B"]:
@@ -43,8 +35,7 @@ try:
     for name in [FALSE_MONA, "Karim"]:
         lab.call("account/rename", change={"was": FALSE_MONA, "now": name})
 
-    lab.stop()
-    lab.start("second@example.com")
+    lab.restart("second@example.com")
     check_figures(lab, "Karim", "Dorudon B")
 
     # Ann's invitation belongs to nobody, until it's sent again.
@@ -56,5 +47,3 @@ try:
     lab.sign_in("second@example.com")
     lab.call("people/set_disabled", id=curator, is_disabled=True)
     assert invited(lab) == []
-finally:
-    lab.stop()

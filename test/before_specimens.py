@@ -4,10 +4,7 @@
 That version wrote before_specimens.tar.gz. WH-1 to WH-3 are pieces 1 to 3. WH-1 was split into 4, 5
 and 6, and 4 was joined to WH-2, which made bone 7. A proposal to join 5 to WH-3 is waiting.
 """
-import pathlib
-import tarfile
-
-from built_server import Lab
+from built_server import running_lab
 
 
 def check(lab, expected_rows):
@@ -18,22 +15,14 @@ def check(lab, expected_rows):
     assert overview["total"] == 18.5
 
 
-with tarfile.open(pathlib.Path(__file__).with_suffix(".tar.gz")) as archive:
-    archive.extractall("data")
-
-lab = Lab()
-lab.start()
-try:
+with running_lab(archive="before_specimens.tar.gz") as lab:
     check(lab, [("No specimen", 3, 18.5)])
     heirs = lab.call("costs/of_specimen", id=0)["heirs"]
     assert [(it["piece"]["id"], it["portion"]) for it in heirs] == [(3, 1.5), (5, 3.34), (6, 3.33), (7, 10.33)]
 
     # The old join ties WH-1 to WH-2.
     lab.move([2], lab.call("specimens/create", name="Dorudon A"))
-    lab.stop()
-    lab.start()
+    lab.restart()
     check(lab, [("Dorudon A", 2, 17), ("No specimen", 1, 1.5)])
     [card] = lab.call("review/waiting", piece=None)
     assert card["intake"] == {"blocks": "WH-3", "into": {"id": 1, "name": "Dorudon A"}}
-finally:
-    lab.stop()

@@ -1,26 +1,47 @@
 """Runs the built server for the scripts beside this file, and calls it as its curator."""
+import contextlib
 import datetime
 import http.client
 import json
 import os
+import pathlib
 import subprocess
+import tarfile
+import tempfile
 import time
 
 PORT = int(os.environ["PORT"])
-PASSWORD = "a-password"
+PROGRAM = os.path.abspath(os.environ["PROGRAM"])
+FIRST_CURATOR, PASSWORD = "curator@example.com", "a-password"
+
+
+@contextlib.contextmanager
+def running_lab(email=FIRST_CURATOR, archive=None):
+    """Runs a server for the length of a `with`, on new data or on an archive in test/."""
+    lab = Lab(pathlib.Path(tempfile.mkdtemp(dir=".")))
+    if archive:
+        with tarfile.open(pathlib.Path(__file__).with_name(archive)) as saved:
+            saved.extractall(lab.folder / "data")
+    try:
+        lab.start(email)
+        yield lab
+    finally:
+        lab.stop()
 
 
 class Lab:
-    def __init__(self):
+    def __init__(self, folder):
+        self.folder = folder
+        self.log = folder / "server.log"
         self.cookie = ""
         self.entry_count = 0
 
-    def start(self, email="curator@example.com"):
+    def start(self, email):
         """Signs in as that curator, who is added if they're new."""
         settings = {"ADMIN_EMAIL": email, "ADMIN_PASSWORD": PASSWORD, "SMTP": "log"}
-        with open("server.log", "a") as log:
+        with self.log.open("a") as log:
             self.server = subprocess.Popen(
-                [os.environ["PROGRAM"]], env=os.environ | settings, stdout=log, stderr=log
+                [PROGRAM], cwd=self.folder, env=os.environ | settings, stdout=log, stderr=log
             )
         for _ in range(300):
             self.connection = http.client.HTTPConnection("127.0.0.1", PORT, timeout=30)
@@ -38,6 +59,10 @@ class Lab:
         self.connection.close()
         self.server.terminate()
         self.server.wait()
+
+    def restart(self, email=FIRST_CURATOR):
+        self.stop()
+        self.start(email)
 
     def post(self, export, arguments):
         headers = {

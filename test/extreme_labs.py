@@ -3,7 +3,7 @@
 
 The server stops a query after 10 s of work, so one whose work grows too fast fails here.
 """
-from built_server import Lab
+from built_server import running_lab
 
 
 def free_bones_one_by_one(lab, count=1200):
@@ -152,11 +152,7 @@ SHAPES = [
     propose_many_intakes,
 ]
 
-lab = Lab()
-lab.start()
-try:
+with running_lab() as lab:
     load_every_screen(lab, [build(lab) for build in SHAPES])
     move_everything(lab)
     check_specimens(lab)
-finally:
-    lab.stop()

@@ -4,13 +4,11 @@
 The store refuses a change of over 64 MiB, and these pieces come to more than that. Their block
 can still be moved to a specimen. They also have as many invitations out as one change withdraws.
 """
-from built_server import Lab
+from built_server import running_lab
 
 PIECES, LONGEST_NAME = 150_000, "🐋" * 100
 
-lab = Lab()
-lab.start("vandal@example.com")
-try:
+with running_lab("vandal@example.com") as lab:
     vandal = lab.call("account/me")["id"]
     pieces = [lab.add_block("A")]
     while len(pieces) < PIECES:
@@ -24,8 +22,7 @@ try:
         name, email = f"{number}{LONGEST_NAME}"[:100], f"guest{number}@example.com"
         lab.call("people/invite", name=name, email=email, role="curator")
 
-    lab.stop()
-    lab.start()
+    lab.restart()
     lab.timed("people/set_role", id=vandal, role="researcher")
     lab.timed("people/set_disabled", id=vandal, is_disabled=True)
     [person] = [it for it in lab.call("people/list") if it["may_change"]]
@@ -38,5 +35,3 @@ try:
     lab.sign_in("vandal@example.com")
     lab.work_on(pieces[0], 1)
     assert lab.timed("pieces/detail", id=pieces[0])["labor"]["own"] == 1
-finally:
-    lab.stop()

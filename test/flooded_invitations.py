@@ -1,10 +1,9 @@
 #!/usr/bin/env python3
 """Checks that a curator can be disabled with more invitations out than one change withdraws."""
-import pathlib
 import re
 import time
 
-from built_server import PASSWORD, Lab
+from built_server import PASSWORD, running_lab
 
 INVITATIONS = 2_500
 
@@ -17,23 +16,20 @@ def soon(condition):
     return result
 
 
-def mailed_codes():
-    codes = re.findall(r"/reset#(\w+)", pathlib.Path("server.log").read_text())
+def mailed_codes(lab):
+    codes = re.findall(r"/reset#(\w+)", lab.log.read_text())
     return codes if len(codes) >= INVITATIONS else None
 
 
-lab = Lab()
-lab.start("vandal@example.com")
-try:
+with running_lab("vandal@example.com") as lab:
     vandal = lab.call("account/me")["id"]
     for number in range(INVITATIONS):
         last = {"name": f"Guest {number}", "email": f"guest{number}@example.com", "role": "curator"}
         lab.call("people/invite", **last)
-    codes = soon(mailed_codes)
+    codes = soon(lambda: mailed_codes(lab))
     lab.call("reset/set_password", code=codes[1], password=PASSWORD)
 
-    lab.stop()
-    lab.start()
+    lab.restart()
     lab.timed("people/set_disabled", id=vandal, is_disabled=True)
     lab.call("people/set_disabled", id=vandal, is_disabled=False)
     for code in [codes[-1], codes[0]]:
@@ -45,5 +41,3 @@ try:
     elsewhere = last | {"email": "another@example.com"}
     soon(lambda: lab.refusal("people/invite", **elsewhere) is None)
     assert len(lab.call("people/list")) == 4
-finally:
-    lab.stop()

@@ -4,7 +4,7 @@
 Each whale comes in many blocks. A fragment of each block is joined to its spine, which is split and
 rejoined every time, so the routes back to the first block double with each one.
 """
-from built_server import Lab
+from built_server import running_lab
 
 WHALES, BLOCKS_PER_WHALE, ENTRIES_PER_PIECE = 30, 30, 6
 
@@ -54,12 +54,7 @@ def check(lab, spines):
     assert len(lab.timed("ledger/of_piece", id=spines[0])) == spine_hours
 
 
-lab = Lab()
-lab.start()
-try:
+with running_lab() as lab:
     spines = [prepare_whale(lab, whale) for whale in range(WHALES)]
-    lab.stop()
-    lab.start()
+    lab.restart()
     check(lab, spines)
-finally:
-    lab.stop()

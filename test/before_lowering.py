@@ -1,13 +1,10 @@
 #!/usr/bin/env python3
 """Starts the built server on data that was saved before entries could be lowered.
 
-That version wrote older_data.tar.gz. Its curator logged three entries on WH-1, one of them in the
+That version wrote before_lowering.tar.gz. Its curator logged three entries on WH-1, one of them in the
 year 1027, struck out another, and split the block into pieces 2 and 3.
 """
-import pathlib
-import tarfile
-
-from built_server import Lab
+from built_server import running_lab
 
 
 def entries(lab):
@@ -22,12 +19,7 @@ def total(lab):
 
 STRUCK = ("2026-12-02", 4, 0, [], "Struck out by Curator: Wrong block")
 
-with tarfile.open(pathlib.Path(__file__).with_suffix(".tar.gz")) as archive:
-    archive.extractall("data")
-
-lab = Lab()
-lab.start()
-try:
+with running_lab(archive="before_lowering.tar.gz") as lab:
     assert entries(lab) == [STRUCK, ("2026-12-01", 20, 20, [], None), ("1027-01-05", 8, 8, [], None)]
     assert total(lab) == 28
     assert len(lab.call("ledger/of_month", asked="1027-01")["lines"]) == 1
@@ -37,13 +29,10 @@ try:
     assert total(lab) == 7
     lab.call("hours/strike", id=1, number=3, shown=5, reason="Too old")
 
-    lab.stop()
-    lab.start()
+    lab.restart()
     assert total(lab) == 2
     assert entries(lab) == [
         STRUCK,
         ("2026-12-01", 20, 2, ["Lowered to 2 h by Curator: Typo"], None),
         ("1027-01-05", 8, 0, ["Lowered to 5 h by Curator: Typo"], "Struck out by Curator: Too old"),
     ]
-finally:
-    lab.stop()
