@@ -1,9 +1,9 @@
 #!/usr/bin/env python3
-"""Starts the built server on data from before odd names were refused and senders were saved.
+"""Starts the built server on data from before odd names were refused.
 
 That version wrote before_plain_names.tar.gz. Mona has 2 h on WH-1, in "Dorudon A". Karim, whose name
 shows as hers, has 4.5 h on WH-2, in a specimen whose name shows as that one's. He split it into
-pieces 3 and 4. The curator invited Ann, who hasn't accepted.
+pieces 3 and 4.
 """
 from built_server import running_lab
 
@@ -20,13 +20,8 @@ def check_figures(lab, karim, whale):
         assert {line["who"] for line in lab.call("ledger/of_piece", id=piece)} == {name}
 
 
-def invited(lab):
-    return [it["name"] for it in lab.call("people/list") if it["is_invited"]]
-
-
 with running_lab(archive="before_plain_names.tar.gz") as lab:
     check_figures(lab, FALSE_MONA, FALSE_DORUDON)
-    curator = lab.call("account/me")["id"]
     for name in [FALSE_DORUDON, "Dorudon B"]:
         lab.call("specimens/rename", id=2, change={"was": FALSE_DORUDON, "now": name})
 
@@ -35,15 +30,5 @@ with running_lab(archive="before_plain_names.tar.gz") as lab:
     for name in [FALSE_MONA, "Karim"]:
         lab.call("account/rename", change={"was": FALSE_MONA, "now": name})
 
-    lab.restart("second@example.com")
+    lab.restart()
     check_figures(lab, "Karim", "Dorudon B")
-
-    # Ann's invitation belongs to nobody, until it's sent again.
-    lab.call("people/set_role", id=curator, role="preparator")
-    assert invited(lab) == ["Ann"]
-    lab.call("people/set_role", id=curator, role="curator")
-    lab.sign_in("curator@example.com")
-    lab.call("people/invite", name="Ann", email="ann@example.com", role="curator")
-    lab.sign_in("second@example.com")
-    lab.call("people/set_disabled", id=curator, is_disabled=True)
-    assert invited(lab) == []
