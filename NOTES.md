@@ -41,10 +41,10 @@ before it may, and nothing from the rows after it.
 ### Hours
 - Hours are logged in one's own name, by someone who is then a preparator or a curator, on an open
   piece that's on their bench or else late. Nobody logs them on a piece that they never had.
-- *Late* hours are for a piece that last left one's bench less than 168 hours ago, and for a day
-  that had begun, somewhere on earth, when it left. A piece leaves a bench when it's reassigned,
-  taken back for any reason or finished, and not when it's handed in. Late hours count as any
-  others do. They change no piece or its history, and give no other right to the piece.
+- *Late* hours are for a piece that last left one's bench less than 168 hours ago and isn't back on
+  it, and for a day that had begun, somewhere on earth, when it left. A piece leaves a bench when
+  it's reassigned, taken back for any reason or finished, and not when it's handed in. Late hours
+  count as any others do. They change no piece or its history, and give no other right to the piece.
 - An entry is never deleted, and keeps its person, day, piece and method. What was first logged, and
   each correction with its author and reason, stays on show for good.
 - No entry ever counts for more than it did. A correction strikes it out, or lowers it to an amount
@@ -85,6 +85,7 @@ A *specimen* is one animal. Approved joins *tie* blocks together, directly or th
 ### People
 - People choose their own names. A curator who's added by ADMIN_EMAIL is called Curator, or
   Curator 2 and so on if that's taken.
+- Any curator can demote or disable another, but not themselves.
 - Someone can be given pieces once they've accepted their invitation.
 - When someone is disabled or made a researcher, the pieces that they're working on go back to be
   assigned, up to the oldest 10,000.
