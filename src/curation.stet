@@ -85,32 +85,17 @@ pub fn clear_bench(edit db: State, tx: Tx, holder_id: Str) {
   // This is saved along with the loss of their access, so it must never be too large to save.
   claim db.history.size() <= (old db).history.size() + most_cleared
 
-  // The invariants tell the prover that the loop takes pieces off this bench, and does no more.
+  // The proofs of the rules rely on these, in place of following the loop.
+  claim recording.all_recorded(old db, db)
+  claim if integrity.is_whole(old db) { integrity.is_whole(db) }
+  claim only_clears(old db, db, tx, holder_id)
+
   var cleared = 0
   for id in db.pieces.all_with_key(it => it.bench, holder_id).keys() {
     invariant cleared <= most_cleared and db.history.size() == (old db).history.size() + cleared
     invariant recording.all_recorded(old db, db)
     invariant if integrity.is_whole(old db) { integrity.is_whole(db) }
-    invariant every other: PieceId {
-      identical(db.pieces.row(other), (old db).pieces.row(other))
-        or ((old db).pieces.row(other) is some(was)
-          and was.stage is :working
-          and was.holder == holder_id
-          and db.pieces.row(other) is some(now)
-          and now == Piece { ..was, holder: none, revision: now.revision }
-          and db.departures.row((holder_id, other))?.at == tx.now)
-    }
-
-    invariant every key: (PieceId, Int) {
-      identical(db.history.row(key), (old db).history.row(key)) or (old db).is_open(key.0)
-    }
-
-    invariant every key: DepartureKey {
-      identical(db.departures.row(key), (old db).departures.row(key))
-        or (key.0 == holder_id
-          and db.departures.row(key)?.at == tx.now
-          and not identical(db.pieces.row(key.1), (old db).pieces.row(key.1)))
-    }
+    invariant only_clears(old db, db, tx, holder_id)
 
     if cleared == most_cleared { break }
     piece = db.open_piece(id)
@@ -119,6 +104,35 @@ pub fn clear_bench(edit db: State, tx: Tx, holder_id: Str) {
       cleared += 1
     }
   }
+}
+
+// Whether a change does no more to the pieces and their records than take some off that bench.
+spec fn only_clears(before: State, after: State, tx: Tx, holder_id: Str) -> Bool {
+  of_pieces = every id: PieceId {
+    identical(after.pieces.row(id), before.pieces.row(id))
+      or (before.pieces.row(id) is some(was)
+        and was.stage is :working
+        and was.holder == holder_id
+        and after.pieces.row(id) is some(now)
+        and now == Piece { ..was, holder: none, revision: now.revision }
+        and after.departures.row((holder_id, id))?.at == tx.now)
+  }
+
+  of_history = every key: (PieceId, Int) {
+    identical(after.history.row(key), before.history.row(key))
+      or (before.is_open(key.0)
+        and before.history.row(key) is none
+        and after.history.row(key)?.by == tx.user_id)
+  }
+
+  of_departures = every key: DepartureKey {
+    identical(after.departures.row(key), before.departures.row(key))
+      or (key.0 == holder_id
+        and after.departures.row(key)?.at == tx.now
+        and not identical(after.pieces.row(key.1), before.pieces.row(key.1)))
+  }
+
+  of_pieces and of_history and of_departures
 }
 
 fn hand_over(edit db: State, tx: Tx, id: PieceId, piece: Piece, holder: Text?) {

@@ -118,12 +118,12 @@ fn change_access(staff: Staff, edit db: State, edit tx: Tx, id: Str, change: Acc
   }
 
   // Neither their bench nor their invitations come back if their access does.
-  match change {
-    :enable | :give_role(:curator) => {}
-    :give_role(:preparator) => invitations.void_all_from(edit db, edit tx, id, permission)
-    :disable | :give_role(:researcher) => {
-      curation.clear_bench(edit db, tx, id)
-      invitations.void_all_from(edit db, edit tx, id, permission)
-    }
+  (loses_bench, loses_invitations) = match change {
+    :enable | :give_role(:curator) => (false, false)
+    :give_role(:preparator) => (false, true)
+    :disable | :give_role(:researcher) => (true, true)
   }
+
+  if loses_bench { curation.clear_bench(edit db, tx, id) }
+  if loses_invitations { invitations.void_all_from(edit db, edit tx, id, permission) }
 }
