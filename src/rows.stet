@@ -14,6 +14,7 @@ pub fn State.is_open(self, id: PieceId) -> Bool {
 
 pub fn State.open_piece(self, id: PieceId) -> Piece {
   claim succeeds == @is_open(id)
+  claim if succeeds { @pieces.row(id) is some(it) and identical(it, result) }
 
   piece = @piece(id)
   if not piece.is_open() { fail @no_more_work(piece) }
