@@ -1,4 +1,4 @@
-import test_tabs { BrowserTab, open_tab }
+import test_tabs { open_tab }
 import server/scenarios { anonymous }
 import ./lab { member, sign_in_by_form, signed_in }
 import ./main { play }

@@ -1,4 +1,4 @@
-import test_tabs { open_tab }
+import test_tabs
 import server/scenarios { anonymous, checkpoint }
 import ./lab { mailed_code, member, restart, signed_in }
 import ./main { play }

@@ -1,5 +1,5 @@
 // Short stories that each cross several features. README.md walks through the first.
-import calls { Edit }
+import calls
 import test_tabs { BrowserTab, css }
 import server/scenarios { move_clock }
 import ./bones
