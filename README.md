@@ -51,7 +51,7 @@ The proofs don't promise that a call finishes, and they take Stet's store on tru
 - How much of a total is shared, how hours are divided into portions, and which of them go to no fossil are compared with a plain model, over random days in the lab.
 - That a piece goes only to someone who can work on it, that it isn't finished while a join waits for it, and that it isn't assigned, handed in, finished or joined from an old screen are tested. So are races, lost replies, crashes and restarts.
 - Everything on the page is only tested, apart from the picker's search for a label. So are the spreadsheets' text, and the words that the server sends beside its figures, such as names, statuses and refusals.
-- The scripts in test/ run the built server on very large labs, and on data from earlier versions.
+- The scripts in test/ run the built server on very large labs, and on data from earlier versions. The two in slow/, on families of extreme shapes and on thousands of invitations, run only by `slow/run.sh`.
 
 ## Limits
 - A catalog number that was saved with a space after it isn't put first in a search, so 30 newer matches can crowd it out.

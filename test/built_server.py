@@ -1,4 +1,4 @@
-"""Runs the built server for the scripts beside this file, and calls it as its curator."""
+"""Runs the built server for the scripts in test/ and slow/, and calls it as its curator."""
 import contextlib
 import datetime
 import http.client

@@ -1,4 +1,4 @@
-"""Piles up pieces and invitations, for the flooded_ scripts beside this file."""
+"""Piles up pieces and invitations, for the scripts in test/ and slow/."""
 VANDAL, LONGEST_NAME = "vandal@example.com", "🐋" * 100
 
 
